@@ -1,0 +1,104 @@
+// The claim file for the storm that's being estimated. Another program is adding to it, so it may
+// end in the middle of a row, and one bad row mustn't stop the rest from being counted.
+import csv
+import ./records { BadLine, BadRow, Columns, Report }
+
+pub type ClaimFile {
+  // How many claims there are of each region, damage date and report date.
+  pub readonly counts: Map<Report, Int> = Map(),
+  // Each region's key, and its name as it was first written.
+  pub readonly region_names: Map<Text, Text> = Map(),
+  pub readonly bad_rows: Int = 0,
+  pub readonly first_bad_row: BadLine? = none,
+  // Rows that replaced an earlier one with the same claim_id.
+  pub readonly repeated_rows: Int = 0,
+  // The last line has no line break yet, so it hasn't been counted.
+  pub readonly has_partial_line: Bool = false,
+  by_id: Map<Text, Report> = Map(),
+  columns: Columns? = none,
+  reader: csv.LineReader,
+  // The whole lines that have been counted.
+  counted: List<u8> = [],
+  // False if those lines ended inside quotes, since more of the file could change what they mean.
+  can_resume: Bool = true,
+}
+
+pub fn ClaimFile.new() -> ClaimFile {
+  var reader = csv.line_reader(',')
+  (reader.reread_after_error, reader.max_row_bytes) = (true, Size.largest())
+  ClaimFile { reader }
+}
+
+// Takes in all that the file now holds. If it has only grown, just the new lines are parsed. If it
+// has no usable header, this fails and keeps the claims that it had.
+pub fn ClaimFile.update(edit self, contents: [u8]) {
+  if @columns is not none and @can_resume and contents.starts_with(@counted) {
+    return @count_lines(contents[@counted.size..])
+  }
+
+  var fresh = ClaimFile.new()
+  fresh.count_lines(contents)
+  if fresh.columns is none { fail BadLine { line: 1, reason: "there's no header yet" } }
+  self = fresh
+}
+
+fn ClaimFile.count_lines(edit self, bytes: [u8]) {
+  var at = 0
+  loop {
+    if @reader.reread_next() is some(step) {
+      @count_step(step)
+    } else if bytes[at..].find('\n') is some(size) {
+      @count_step(@reader.add_line(bytes[at..at + size + 1]))
+      at += size + 1
+    } else if @reader.is_mid_row() {
+      // Waiting for the quote to close would let one stray quote hide every later claim.
+      @can_resume = false
+      @count_step(@reader.end())
+    } else {
+      break
+    }
+  }
+
+  @counted.extend(bytes[..at])
+  @has_partial_line = at < bytes.size
+}
+
+fn ClaimFile.count_step(edit self, step: csv.LineResult) {
+  match step {
+    :need_input => {}
+    :row => @count_row() catch bad { @reject(bad.reason) }
+    :invalid(kind) => @reject("{kind.message()}")
+  }
+}
+
+fn ClaimFile.count_row(edit self) {
+  row = @reader.row
+  columns = @columns else {
+    @columns = Columns.read(row, ["claim_id", "region", "damage_date", "report_date"])
+    return
+  }
+
+  id = columns.text(row, "claim_id")
+  report = columns.report(row)
+  if not @region_names.has(report.region) {
+    @region_names[report.region] = columns.text(row, "region")
+  }
+
+  if @by_id.get(id) is some(earlier) {
+    @repeated_rows += 1
+    edit count = @counts.get(earlier) else panic("every claim has been counted")
+    count -= 1
+    if count == 0 { _ = @counts.swap_remove(earlier) }
+  }
+
+  @counts.increment(report)
+  @by_id[id] = report
+}
+
+// Nothing can be read without the header, so that's the one row whose rejection is a failure.
+fn ClaimFile.reject(edit self, reason: Str) {
+  bad = BadLine { line: @reader.line, reason }
+  if @columns is none { fail bad }
+  @bad_rows += 1
+  if @first_bad_row is none { @first_bad_row = bad }
+}

@@ -1,0 +1,79 @@
+const header = "claim_id,region,damage_date,report_date\n"
+
+fn file_of(contents: [u8]) -> ClaimFile {
+  var file = ClaimFile.new()
+  file.update(contents)
+  file
+}
+
+fn total(file: ClaimFile) -> Int { file.counts.values().sum() }
+
+test "columns are found by name, and regions match in any case" {
+  file = file_of(
+    "\u{feff}Report_Date,notes, region ,damage_date,claim_id\r\n"
+      + "1970-01-03 09:30,\"roof,\r\nand fence\",North,1970-01-02,a\r\n"
+      + "1970-01-03,, NORTH ,1970-01-02,b\r\n"
+  )
+  expect file.counts == Map.of_pairs([(Report { region: "north", damaged: 1, reported: 2 }, 2)])
+  expect file.region_names.values() == ["North"] and file.bad_rows == 0
+}
+
+test "a row that repeats an id replaces the earlier one" {
+  file = file_of(header + "a,North,1970-01-02,1970-01-03\na,South,1970-01-01,1970-01-03\n")
+  expect file.counts == Map.of_pairs([(Report { region: "south", damaged: 0, reported: 2 }, 1)])
+  expect file.repeated_rows == 1
+}
+
+test "a bad row is reported, and costs only itself" {
+  (row, reason) = each(
+    ("b,North,1970-01-05,1970-01-04", "it was reported before the damage"),
+    ("b,North,5/1/70,1970-01-06", "damage_date isn't a date like 2027-01-05"),
+    (",North,1970-01-05,1970-01-06", "claim_id is blank"),
+    ("b, ,1970-01-05,1970-01-06", "region is blank"),
+    ("b,North", "it has 2 cells, and not 4"),
+    ("b,\"North,1970-01-05,1970-01-06", "a quote isn't closed"),
+  )
+  file = file_of("{header}a,North,1970-01-02,1970-01-03\n{row}\nc,North,1970-01-02,1970-01-03\n")
+  expect total(file) == 2 and file.bad_rows == 1
+  expect file.first_bad_row == BadLine { line: 3, reason }
+}
+
+test "a line isn't counted until it has ended" {
+  var file = file_of(header + "a,North,1970-01-02,1970-01-03")
+  expect total(file) == 0 and file.has_partial_line and file.bad_rows == 0
+  file.update(header + "a,North,1970-01-02,1970-01-03\n")
+  expect total(file) == 1 and not file.has_partial_line
+}
+
+test "a file that's rewritten is counted afresh, unless it has lost its header" {
+  var file = file_of(header + "a,North,1970-01-02,1970-01-03\n")
+  file.update(header + "b,South,1970-01-02,1970-01-03\n")
+  expect file.region_names.values() == ["South"] and total(file) == 1
+  expect file.update("") fails BadLine { reason: "there's no header yet", .. }
+  expect file.update("id,region\n") fails BadLine { reason: "there's no claim_id column", .. }
+  expect total(file) == 1
+}
+
+table Piece  | text: Str {
+  north      | "a,North,1970-01-02,1970-01-03\n"
+  corrected  | "a,South,1970-01-02,1970-01-04\r\n"
+  two_lines  | "\"b\nb\",North,1970-01-02,1970-01-03\n"
+  other      | "c,North,1970-01-02,1970-01-03\n"
+  quote      | "\""
+  line_break | "\n"
+  junk       | "x,"
+}
+
+test "the claims are the same however the file arrived" (pieces: List<Piece>, steps: List<u8>) {
+  whole = concat([header, pieces.map(piece => piece.text).join("")])
+  var grown = file_of(header), size = header.size
+  for step in steps {
+    size = min(size + step % 40, whole.size)
+    grown.update(whole[..size])
+  }
+
+  grown.update(whole)
+  at_once = file_of(whole)
+  expect grown.counts == at_once.counts and total(grown) == grown.by_id.size
+  expect (grown.bad_rows, grown.first_bad_row) == (at_once.bad_rows, at_once.first_bad_row)
+}

@@ -1,0 +1,58 @@
+// What the input files have in common: CSV with a header, whose columns are found by name.
+import unicode
+import ./days { Day }
+
+// Why a row can't be used.
+pub data BadRow { reason: Text }
+
+// A bad row and its place in the file.
+pub data BadLine { line: Int, reason: Text }
+
+pub fn BadLine.message(self) -> Text { "line {@line}: {@reason}" }
+
+// All that the estimate needs to know of a claim. `region` is a `region_key`.
+pub data Report { region: Text, damaged: Day, reported: Day } where damaged <= reported
+
+// The files come from different systems, so "North" in one is "NORTH" in another.
+pub fn region_key(name: Str) -> Text { unicode.name_key(name) }
+
+pub type Columns { names: List<Text> }
+
+pub fn Columns.read(header: [Text], required: [Str]) -> Columns {
+  names = header.map(name => name.trim().lower_ascii())
+  for wanted in required {
+    count = names.count(name => name == wanted)
+    if count == 0 { fail BadRow { reason: "there's no {wanted} column" } }
+    if count > 1 {
+      fail BadRow { reason: "there's more than one {wanted} column" }
+    }
+  }
+
+  Columns { names }
+}
+
+// Returns the cell without the spaces around it, or none if it's blank or there's no such column.
+pub fn Columns.optional(self, row: [Text], name: Str) -> Text? {
+  if row.size != @names.size {
+    fail BadRow { reason: "it has {row.size.with_noun("cell", "cells")}, and not {@names.size}" }
+  }
+
+  cell = unicode.trim(row[try @names.find_where(each => each == name)])
+  if cell.is_empty() { none } else { copy cell }
+}
+
+pub fn Columns.text(self, row: [Text], name: Str) -> Text {
+  @optional(row, name) else fail BadRow { reason: "{name} is blank" }
+}
+
+pub fn Columns.day(self, row: [Text], name: Str) -> Day {
+  days.parse(@text(row, name)) else fail BadRow { reason: "{name} isn't a date like 2027-01-05" }
+}
+
+pub fn Columns.report(self, row: [Text]) -> Report {
+  region = region_key(@text(row, "region"))
+  damaged = @day(row, "damage_date")
+  reported = @day(row, "report_date")
+  if reported < damaged { fail BadRow { reason: "it was reported before the damage" } }
+  Report { region, damaged, reported }
+}
