@@ -1,0 +1,111 @@
+// The arithmetic that turns the claims seen so far for one damage date into a projected count.
+must only panic explicitly
+
+// A part of all the claims that will ever be made, in millionths.
+pub const whole = 1_000_000
+pub type Share = Int where 0 <= it <= whole
+
+// Below 2%, each claim would stand for more than fifty, and the result would mostly be noise.
+pub const min_share = 20_000
+
+// A trillion is far more claims than any file has, and leaves room to multiply.
+pub type Count = Int where 0 <= it <= 1_000_000_000_000
+
+// The claims reported on days that have finished, and so far on the day that hasn't.
+pub data Seen { finished: Count, unfinished: Count }
+
+// The share that past storms had reached by the start and by the end of the unfinished day.
+pub data Progress { day_start: Share, day_end: Share } where day_start <= day_end
+
+pub fn Progress.is_too_early(self) -> Bool {
+  claim result == (@day_start * 50 < whole)
+
+  @day_start < min_share
+}
+
+// Returns how many claims there will be once `share` of them are in, going by the finished days.
+fn scale(finished: Count, from: Share, share: Share) -> Int {
+  require min_share <= from <= share
+
+  claim finished <= result <= finished * 50
+  claim 2 * (result * from - finished * share).abs() <= from
+
+  (finished * share + from / 2) / from
+}
+
+// Returns how many claims are expected by the end of the unfinished day or a later one, when past
+// storms had reached `share`. If it's too early to tell, that's just those that have been seen.
+pub fn claims_by(seen: Seen, progress: Progress, share: Share) -> Int {
+  require share >= progress.day_end
+
+  // **Never below what's reported.**
+  claim result >= seen.finished + seen.unfinished
+  claim result <= seen.finished * 50 + seen.unfinished
+
+  // It's the finished days' claims scaled up, to the nearest claim, unless the unfinished day has
+  // already had more than was expected of it.
+  claim if not progress.is_too_early()
+      and (seen.finished + seen.unfinished) * progress.day_start
+        <= seen.finished * progress.day_end {
+    2 * (result * progress.day_start - seen.finished * share).abs() <= progress.day_start
+  }
+
+  reported = seen.finished + seen.unfinished
+  if progress.is_too_early() { return reported }
+
+  by_day_end = scale(seen.finished, progress.day_start, progress.day_end)
+  later = scale(seen.finished, progress.day_start, share) - by_day_end
+  max(by_day_end, reported) + later
+}
+
+// **An unfinished day.** However quiet it has been, the projection is no lower than if it hadn't
+// begun, and each claim that it brings adds one at most.
+pub proof fn unfinished_day_is_never_scaled(quiet: Seen, busy: Seen, progress: Progress) {
+  require quiet.finished == busy.finished and quiet.unfinished <= busy.unfinished
+
+  claim 0
+    <= claims_by(busy, progress, whole) - claims_by(quiet, progress, whole)
+    <= busy.unfinished - quiet.unfinished
+}
+
+// No day is projected to bring a negative number of claims.
+pub proof fn claims_only_grow(seen: Seen, progress: Progress, earlier: Share, later: Share) {
+  require progress.day_end <= earlier <= later
+
+  claim claims_by(seen, progress, earlier) <= claims_by(seen, progress, later)
+}
+
+// The figures for a damage date, a region or the whole storm. `is_partial` means that it's too
+// early to project some of it, and that part is in `projected` only as far as it has been reported.
+pub type Totals {
+  pub readonly reported: Int = 0,
+  pub readonly projected: Int = 0,
+  pub readonly is_partial: Bool = false,
+}
+  // **Never below what's reported,** wherever the figures came from.
+  claim 0 <= @reported <= @projected
+
+pub fn Totals.zero() -> Totals { Totals {} }
+
+pub fn Totals.of(seen: Seen, progress: Progress) -> Totals {
+  claim result.reported == seen.finished + seen.unfinished
+  claim result.projected == claims_by(seen, progress, whole)
+
+  Totals {
+    reported: seen.finished + seen.unfinished,
+    projected: claims_by(seen, progress, whole),
+    is_partial: progress.is_too_early(),
+  }
+}
+
+pub fn Totals.plus(self, other: Totals) -> Totals {
+  claim result.reported == @reported + other.reported
+  claim result.projected == @projected + other.projected
+
+  projected = @projected.checked_add(other.projected) else panic("no file has that many claims")
+  Totals {
+    reported: @reported + other.reported,
+    projected,
+    is_partial: @is_partial or other.is_partial,
+  }
+}
