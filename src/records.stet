@@ -1,4 +1,5 @@
 // What the input files have in common: CSV with a header, whose columns are found by name.
+import csv
 import unicode
 import ./days { Day }
 
@@ -55,4 +56,19 @@ pub fn Columns.report(self, row: [Text]) -> Report {
   reported = @day(row, "report_date")
   if reported < damaged { fail BadRow { reason: "it was reported before the damage" } }
   Report { region, damaged, reported }
+}
+
+// Reads a file that's complete, and fails with a BadLine at its first mistake.
+pub fn each_row(text: Str, required: [Str], use: fn(Columns, [Text]) fails BadRow) {
+  var reader = csv.reader(text, ',')
+  {
+    _ = reader.next()
+    columns = Columns.read(reader.row, required)
+    while reader.next() { use(columns, reader.row) }
+  } catch e {
+    fail match e {
+      BadRow(bad) => BadLine { line: reader.line, reason: bad.reason }
+      csv.ParseError(bad) => BadLine { line: bad.line, reason: "{bad.kind.message()}" }
+    }
+  }
 }

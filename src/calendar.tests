@@ -1,0 +1,46 @@
+import time
+import ./records { BadLine }
+
+expect Weekend.parse("Fri, sat") == Weekend { weekdays: Set.of([4, 5]) }
+expect Weekend.parse("none") == Weekend { weekdays: Set() }
+expect Weekend.parse("") is none and Weekend.parse("sat,sunny") is none
+
+test "a closure is for one region, or for all if it names none" {
+  expect parse_closures("date,region,why\n1970-01-02,,holiday\n1970-01-05,North,flood\n")
+    == [Closure { day: 1, region: none }, Closure { day: 4, region: "north" }]
+  expect parse_closures("date\n1970-01-02") == [Closure { day: 1, region: none }]
+}
+
+test "a mistake in the closures is reported with its line" {
+  expect parse_closures("") fails BadLine { line: 1, reason: "there's no date column" }
+  expect parse_closures("date\n1970-01-02\nsoon\n") fails BadLine { line: 3, .. }
+  expect parse_closures("date\n\"1970") fails BadLine { line: 2, reason: "a quote isn't closed" }
+}
+
+type NearDay = Int where -20 <= it <= 20
+type Weekday = Int where 0 <= it <= 6
+type Where = everywhere | here | elsewhere
+
+test "office time is what walking through the days gives" (
+  weekdays: List<Weekday>,
+  closed: List<(NearDay, Where)>,
+  from: NearDay,
+  length: u8,
+  pace: Pace,
+) {
+  closures = closed.map(((day, place)) => {
+    Closure { day, region: if place is :everywhere { none } else { copy place.name } }
+  })
+
+  offices = Calendar { weekend: Weekend { weekdays: Set.of(weekdays) }, closures }.offices("here")
+
+  var expected = 0
+  for day in from..from + length {
+    is_closed = weekdays.has(time.Date.from_day_number(day).weekday() - 1)
+      or closed.any(((listed, place)) => listed == day and place is not :elsewhere)
+    expect offices.is_closed(day) == is_closed
+    expected += if is_closed { pace } else { 100 }
+  }
+
+  expect offices.time_between(from, from + length, pace) == expected
+}
