@@ -32,6 +32,8 @@ pub fn Columns.read(header: [Text], required: [Str]) -> Columns {
   Columns { names }
 }
 
+pub fn Columns.has(self, name: Str) -> Bool { @names.any(each => each == name) }
+
 // Returns the cell without the spaces around it, or none if it's blank or there's no such column.
 pub fn Columns.optional(self, row: [Text], name: Str) -> Text? {
   if row.size != @names.size {
