@@ -1,0 +1,43 @@
+import ./fixtures { cohort, monday, never_closed, storm, weekends }
+
+fn percents(pattern: Pattern, region: Str, times: [Int]) -> List<Int> {
+  times.map(time => pattern.curve(region).share(time) / 10_000)
+}
+
+test "storms are pooled claim by claim, and a day's claims are spread over it" {
+  storms = [storm("Ada", monday, [10, 20]), storm("Bo", monday, [10, 20, 0, 40])]
+  pattern = Pattern.learn(storms, never_closed())
+  expect percents(pattern, "north", [0, 50, 100, 200, 300, 400, 999_999_999])
+    == [0, 10, 20, 60, 60, 100, 100]
+}
+
+test "a past storm's silent weekend isn't part of its delays" {
+  pattern = Pattern.learn([storm("Ada", monday + 4, [50, 0, 0, 30, 20])], weekends())
+  expect pattern.pace == 0 and percents(pattern, "north", [100, 200, 300]) == [50, 80, 100]
+}
+
+test "a closed day counts for as much as it brought in past storms" {
+  (saturday, sunday, pace) = each((15, 5, 25), (40, 40, 100), (90, 90, 100))
+  past_storm = storm("Ada", monday + 4, [50, saturday, sunday, 30])
+  expect Pattern.learn([past_storm], weekends()).pace == pace
+}
+
+test "a region has its own delays once it has 200 past claims" {
+  cohorts = [cohort("north", monday, [200]), cohort("south", monday, [0, 199])]
+  pattern = Pattern.learn([Storm.new("Ada", cohorts)], never_closed())
+  expect percents(pattern, "north", [100]) == [100]
+  expect percents(pattern, each("south", "new"), [100]) == [50]
+}
+
+test "a trillion claims and a delay of centuries don't overflow" {
+  counts = Map.of_pairs([(Int(monday), 999_999_999_999), (2_932_896, 1)])
+  huge = Storm.new("Ada", [Cohort { region: "north", damaged: monday, counts }])
+  expect percents(Pattern.learn([huge], weekends()), "north", [100, 999_999_999]) == [99, 100]
+}
+
+test "a curve rises from nothing to the whole" (first: u8, by_delay: List<u8>, start: u8) {
+  counts = [Int(first) + 1] + by_delay.map(count => Int(count))
+  curve = Pattern.learn([storm("Ada", monday + start, counts)], weekends()).curve("north")
+  expect curve.share(0) == 0 and curve.share(counts.size * 100) == whole
+  for time in 0..counts.size * 100 by 7 { expect curve.share(time) <= curve.share(time + 7) }
+}
