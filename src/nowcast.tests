@@ -1,0 +1,130 @@
+import ./calendar { Closure }
+import ./fixtures { cohort, monday, never_closed, storm, weekends }
+import ./past { Cohort, Storm }
+
+fn nowcast_of(live: [Cohort], today: Day, storms: [Storm], calendar: Calendar) -> Nowcast {
+  var counts = Map<Report, Int>()
+  for each in live {
+    for day, count in each.counts {
+      report = Report { region: each.region, damaged: each.damaged, reported: day }
+      counts.get_or_insert(report, 0) += count
+    }
+  }
+
+  Nowcast.of(counts, today, Pattern.learn(storms, calendar), calendar)
+}
+
+// 10%, 40%, 30% and 20% on four open days.
+fn usual() -> List<Storm> { [storm("Ada", monday - 70, [100, 400, 300, 200])] }
+
+fn counts(line: Line) -> List<Int> { line.cells.map(cell => cell.count) }
+
+test "the missing part of a row is filled in from past storms" {
+  nowcast = nowcast_of([cohort("north", monday, [20, 80, 5])], monday + 2, usual(), weekends())
+  line = nowcast.line(none, monday, 0, 5)
+  expect counts(line) == [20, 80, 5, 40, 0] and line.rest() == 55
+  expect line.cells.map(cell => cell.kind)
+    == [:finished, :finished, :unfinished, :projected, :projected]
+  expect (line.totals.reported, line.totals.projected) == (105, 200)
+}
+
+test "a file that has stalled doesn't have its last day finished by the clock" {
+  today = monday + each(2, 3, 400)
+  nowcast = nowcast_of([cohort("north", monday, [20, 80, 5])], today, usual(), weekends())
+  expect nowcast.unfinished_day == monday + 2 and nowcast.totals(none).projected == 200
+}
+
+test "a report dated in the future isn't counted, and finishes no day" {
+  live = [cohort("north", monday, [20, 80, 5, 0, 3])]
+  nowcast = nowcast_of(live, monday + 2, usual(), weekends())
+  expect nowcast.postdated == 3 and nowcast.unfinished_day == monday + 2
+  expect (nowcast.totals(none).reported, nowcast.totals(none).projected) == (105, 200)
+}
+
+test "a damage date with no finished day is counted as reported, and marked" {
+  live = [cohort("north", monday, [20, 5]), cohort("north", monday + 1, [9])]
+  nowcast = nowcast_of(live, monday + 1, usual(), weekends())
+  expect nowcast.totals(none).projected == 209 and nowcast.totals(none).is_partial
+  expect nowcast.line(none, monday + 1, 0, 2).cells.map(cell => cell.kind)
+    == [:unfinished, :unknown]
+}
+
+test "a silent weekend doesn't make the storm look small" {
+  live = [cohort("north", monday + 4, [20, 0, 0, 1])]
+  line = nowcast_of(live, monday + 7, usual(), weekends()).line(none, monday + 4, 0, 6)
+  expect counts(line) == [20, 0, 0, 1, 60, 40] and line.totals.projected == 200
+  expect line.cells.map(cell => cell.is_closed) == [false, true, true, false, false, false]
+
+  // The same claims with the offices open are from a much smaller storm.
+  expect nowcast_of(live, monday + 7, usual(), never_closed()).totals(none).projected == 25
+}
+
+test "a closure delays only its own region, and its projected claims too" {
+  closures = [1, 3].map(delay => Closure { day: monday + delay, region: "south" })
+  live = [cohort("north", monday, [20, 80, 1]), cohort("south", monday, [20, 0, 1])]
+  nowcast = nowcast_of(live, monday + 2, usual(), Calendar { ..weekends(), closures })
+  expect counts(nowcast.line("north", monday, 3, 5)) == [40, 0, 0, 0, 0]
+  expect counts(nowcast.line("south", monday, 3, 5)) == [0, 60, 0, 0, 40]
+  expect nowcast.totals(none).projected == 400
+}
+
+test "an empty file, and damage in a mistyped year, give plain answers" {
+  expect nowcast_of([], monday, usual(), weekends()).totals(none) == Totals.zero()
+
+  ancient = Cohort { region: "north", damaged: -700_000, counts: Map.of_pairs([(Int(monday), 1)]) }
+  totals = nowcast_of([ancient], monday, usual(), weekends()).totals(none)
+  expect totals.projected == 1 and not totals.is_partial
+}
+
+type Place = north | south
+type Offset = Int where 0 <= it <= 9
+type Delays = List<u8> where it.size <= 12
+
+test "the cells add up to their row, and the rows and regions to the total" (
+  live: List<(Place, Offset, Delays)>,
+  past_delays: Delays,
+  past_start: Offset,
+  age: Offset,
+) {
+  cohorts = live.map(((place, offset, delays)) => {
+    cohort(place.name, monday + offset, delays.map(count => Int(count)))
+  })
+
+  storms = [storm("Ada", monday - past_start, past_delays.map(count => Int(count)) + [1])]
+  calendar = Calendar { ..weekends(), closures: [Closure { day: monday + 2, region: "south" }] }
+  nowcast = nowcast_of(cohorts, monday + age, storms, calendar)
+
+  all = nowcast.totals(none)
+  expect all.reported + nowcast.postdated == cohorts.sum(each => each.counts.values().sum())
+  expect all.projected == nowcast.totals("north").projected + nowcast.totals("south").projected
+
+  lines = nowcast.damage_dates(none).map(damaged => nowcast.line(none, damaged, 0, 40))
+  expect all.projected == lines.sum(line => line.totals.projected)
+  for line in lines {
+    seen = line.cells.filter(cell => cell.kind is :finished | :unfinished)
+    expect seen.sum(cell => cell.count) == line.totals.reported
+    expect line.cells.all(cell => cell.count >= 0) and line.rest() >= 0
+  }
+}
+
+// With the offices always open, the method is the textbook one, worked out here in floats.
+test "it agrees with a plain chain ladder" (live: Delays, past_delays: Delays, so_far: u8) {
+  past_counts = past_delays.map(count => Int(count)) + [1]
+  live_counts = live.map(count => Int(count)) + [Int(so_far) + 1]
+  storms = [storm("Ada", monday, past_counts)]
+  totals = nowcast_of([cohort("north", monday, live_counts)], monday + 20, storms, never_closed())
+    .totals(none)
+
+  in_before = past_counts.first_items(live.size).sum()
+  in_on_the_day = past_counts.get(live.size) else 0
+  expect totals.is_partial == (in_before * 50 < past_counts.sum())
+  if totals.is_partial { return }
+
+  finished = F64(live_counts[..live.size].sum())
+  scale = finished / F64(in_before)
+  excess = max(F64(so_far) + 1.0 - scale * F64(in_on_the_day), 0.0)
+  expected = scale * F64(past_counts.sum()) + excess
+
+  // Two roundings to a whole claim, and shares that are kept to a millionth.
+  expect (F64(totals.projected) - expected).abs() <= 1.0 + expected / 10_000.0
+}
