@@ -1,5 +1,6 @@
 // Dates are kept as day numbers, so that a delay is a subtraction.
 import time
+import zone
 
 pub type Day = time.DayNumber
 
@@ -10,8 +11,13 @@ pub fn parse(text: Str) -> Day? {
   date.day_number()
 }
 
-pub fn text(day: Day) -> Text { "{time.Date.from_day_number(day)}" }
+pub fn label(day: Day) -> Text {
+  zone.format("%a %Y-%m-%d", time.Date.from_day_number(day).start_of_day())
+}
+
+pub fn local_day(now: Moment, local: zone.Zone) -> Day { local.to_local(now).date.day_number() }
 
 expect parse("1970-01-02") == 1
 expect parse("1970-01-02T23:59:00-08:00") == 1 and parse("1970-01-02 09:30") == 1
 expect parse("1970-01-021") is none and parse("1970-02-30") is none and parse("") is none
+expect label(1) == "Fri 1970-01-02"

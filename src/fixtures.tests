@@ -1,4 +1,7 @@
-// Small storms and calendars for the other tests.
+// Small storms, calendars and files for the other tests.
+import time
+import ./app { App }
+import ./claim_file { ClaimFile }
 import ./calendar { Calendar, Weekend }
 import ./days { Day }
 import ./past { Cohort, Storm }
@@ -22,4 +25,36 @@ pub fn cohort(region: Str, damaged: Day, by_delay: [Int]) -> Cohort {
 
 pub fn storm(name: Str, damaged: Day, by_delay: [Int]) -> Storm {
   Storm.new(name, [cohort("north", damaged, by_delay)])
+}
+
+// A claim file with a row for each claim in these cohorts.
+pub fn claims_csv(live: [Cohort]) -> Text {
+  var text = "claim_id,region,damage_date,report_date\n"
+  for each in live {
+    for day, count in each.counts {
+      cells = "{each.region},{date(each.damaged)},{date(day)}"
+      for number in 0..count {
+        text.add("{each.region}/{each.damaged}/{day}/{number},{cells}\n")
+      }
+    }
+  }
+
+  text
+}
+
+fn date(day: Day) -> time.Date { time.Date.from_day_number(day) }
+
+// On a Wednesday, after a storm on Monday. Ada had 50% of its claims by then, and Bo had 30%.
+pub fn sample_app(more_rows: Str = "", calendar: Calendar = weekends()) -> App {
+  var claims = ClaimFile.new()
+  claims.update(sample_claims() + more_rows)
+  storms = [
+    storm("Ada", monday - 70, [100, 400, 300, 200]),
+    storm("Bo", monday - 35, [100, 200, 300, 200, 200]),
+  ]
+  App.new(storms, calendar, claims, monday + 2)
+}
+
+pub fn sample_claims() -> Text {
+  claims_csv([cohort("North", monday, [20, 60, 5]), cohort("South", monday, [5, 15])])
 }

@@ -1,16 +1,30 @@
 // These tests run the real main on a simulated machine, where waiting takes no time.
 import extra/tui
 import server/scenarios { HostProcess, becomes_true, run_command, start_command, write_file }
+import ./fixtures { sample_claims }
 
-const claims = """
-  claim_id,region,damage_date,report_date
-  a,North,2020-01-06,2020-01-06
-  b,North,2020-01-06,2020-01-07
-
+// The same storms as `sample_app` has.
+const past_storms = """
+  storm,region,damage_date,report_date,claims
+  Ada,North,2019-10-28,2019-10-28,100
+  Ada,North,2019-10-28,2019-10-29,400
+  Ada,North,2019-10-28,2019-10-30,300
+  Ada,North,2019-10-28,2019-10-31,200
+  Bo,North,2019-12-02,2019-12-02,100
+  Bo,North,2019-12-02,2019-12-03,200
+  Bo,North,2019-12-02,2019-12-04,300
+  Bo,North,2019-12-02,2019-12-05,200
+  Bo,North,2019-12-02,2019-12-06,200
   """
 
+const arguments = "claims.csv --past past.csv"
+
 fn on_machine(story: fn()) {
-  scenarios.run(main, autostart: false, files: [("claims.csv", claims)], story)
+  scenarios.run(main, autostart: false, () => {
+    write_file("claims.csv", sample_claims())
+    write_file("past.csv", past_storms)
+    story()
+  })
 }
 
 fn screen(app: HostProcess) -> Text {
@@ -21,21 +35,49 @@ fn screen(app: HostProcess) -> Text {
 
 fn shows(app: HostProcess, text: Str) -> Bool { becomes_true(5s, () => screen(app).contains(text)) }
 
-test "it shows the claims, and q quits but Ctrl-C isn't a success" with scenarios {
-  (key, code) = each(("q", 0), ("\x03", 130))
+fn start_showing(text: Str, more_arguments: Str = "") -> HostProcess {
+  app = start_command(arguments + more_arguments, has_terminal: true)
+  expect shows(app, text)
+  app
+}
+
+fn quit(app: HostProcess) {
+  app.type_text("q")
+  expect app.wait_for_exit(5s) == 0
+}
+
+test "it shows the estimate, and q quits but Ctrl-C isn't a success" with scenarios {
   on_machine(() => {
-    app = start_command("claims.csv", has_terminal: true)
-    expect shows(app, "Reported 2")
-    app.type_text(key)
-    expect app.wait_for_exit(1s) == code
+    quit(start_showing("Projected 250   Reported 105"))
+
+    app = start_showing("Projected 250")
+    app.type_text("\x03")
+    expect app.wait_for_exit(5s) == 130
   })
+}
+
+test "the closures and the weekend come from the command line" with scenarios {
+  on_machine(() => {
+    write_file("closed.csv", "date,region\n2020-01-07,South\n")
+    quit(start_showing("Projected 400 ", " --closed closed.csv"))
+    quit(start_showing("A closed day counts 100%", " --weekend tue"))
+  })
+}
+
+fn expect_refusal(command: Str, code: Int, message: Str) {
+  result = run_command(command)
+  expect result.exit_code == code and result.stderr.contains(message)
 }
 
 test "it says why it can't start" with scenarios {
   on_machine(() => {
-    expect run_command("claims.csv").stderr.contains("can't use the terminal")
+    expect_refusal(arguments, 1, "can't use the terminal")
+    expect_refusal("{arguments} --closed nowhere.csv", 1, "nowhere.csv: no such file")
+    expect_refusal("{arguments} --weekend sunny", 2, "must be days such as fri,sat or none")
+
     write_file("claims.csv", "id\n")
-    result = run_command("claims.csv")
-    expect result.exit_code == 1 and result.stderr.contains("line 1: there's no claim_id column")
+    expect_refusal(arguments, 1, "claims.csv: line 1: there's no claim_id column")
+    write_file("past.csv", "{past_storms}\nBo,North,2019-12-02,2019-12-01,1")
+    expect_refusal(arguments, 1, "past.csv: line 11: it was reported before the damage")
   })
 }

@@ -74,3 +74,13 @@ pub fn each_row(text: Str, required: [Str], use: fn(Columns, [Text]) fails BadRo
     }
   }
 }
+
+pub fn text_of(bytes: [u8]) -> Str {
+  bytes.utf8() else {
+    index =
+      bytes.split('\n').list().find_where(line => line.utf8() is none) else panic("one isn't UTF-8")
+    fail BadLine { line: index + 1, reason: "it isn't UTF-8" }
+  }
+}
+
+expect text_of(['a', '\n', 0xe9, '\n']) fails BadLine { line: 2, .. }

@@ -1,0 +1,75 @@
+// The inputs and the estimate that follows from them. There are no ports here, and nothing about
+// the screen.
+import ./calendar { Calendar }
+import ./claim_file { ClaimFile }
+import ./days { Day }
+import ./nowcast { Nowcast }
+import ./past { Storm }
+import ./pattern { Pattern }
+
+pub type App {
+  pub readonly storms: List<Storm>,
+  pub readonly calendar: Calendar,
+  pub readonly claims: ClaimFile,
+  pub readonly pattern: Pattern,
+  pub readonly nowcast: Nowcast,
+}
+
+pub fn App.new(
+  take storms: List<Storm>,
+  take calendar: Calendar,
+  take claims: ClaimFile,
+  today: Day,
+) -> App {
+  pattern = Pattern.learn(storms, calendar)
+  nowcast = Nowcast.of(claims.counts, today, pattern, calendar)
+  App { storms, calendar, claims, pattern, nowcast }
+}
+
+pub fn App.region_name(self, region: Text?) -> Text {
+  key = region else return "All regions"
+  @claims.region_names.get(key) else key
+}
+
+// Says what in the input files has been left out of the figures, or looks like a mistake.
+pub fn App.warnings(self) -> List<Text> {
+  var warnings = List<Text>()
+  if @claims.first_bad_row is some(bad) {
+    warnings.push(
+      "{@claims.bad_rows.with_noun("bad row", "bad rows")} not counted, from {bad.message()}"
+    )
+  }
+
+  if @nowcast.postdated > 0 {
+    warnings.push(
+      "{@nowcast.postdated.with_noun("claim", "claims")} with a future report date not counted yet"
+    )
+  }
+
+  if @claims.has_partial_line {
+    warnings.push("The last line isn't counted until it has a line break")
+  }
+
+  if @claims.repeated_rows > 0 {
+    warnings.push(
+      "{@claims.repeated_rows.with_noun("row", "rows")} replaced an earlier one with the same claim_id"
+    )
+  }
+
+  if @unknown_closed_region() is some(region) {
+    warnings.push("The closures name a region that has no claims, past or present: {region}")
+  }
+
+  warnings
+}
+
+fn App.unknown_closed_region(self) -> Text? {
+  for region in Set.of(@calendar.closures.filter_map(closure => closure.region)) {
+    if @claims.region_names.has(region) { continue }
+    if not @storms.any(storm => storm.cohorts.any(cohort => cohort.region == region)) {
+      return region
+    }
+  }
+
+  none
+}

@@ -1,0 +1,16 @@
+// The colors and number formats that the parts of the screen share.
+import extra/tui { Style }
+import ./projection { Totals }
+
+pub const projected = Style { color: :cyan }
+pub const reported = Style { color: :green }
+pub const unfinished = Style { color: :yellow }
+pub const warning = Style { color: :red }
+pub const muted = Style { dim: true }
+
+// A plus marks a figure that lacks a part which it's too early to project.
+pub fn count(number: Int, is_partial: Bool) -> Text {
+  if is_partial { "{number.with_commas()}+" } else { number.with_commas() }
+}
+
+pub fn projected_count(totals: Totals) -> Text { count(totals.projected, totals.is_partial) }

@@ -1,0 +1,20 @@
+#!/usr/bin/env python3
+"""Types into the built program, and checks what it draws."""
+from pathlib import Path
+
+from terminal import Screen
+
+Path("claims.csv").write_text("""claim_id,region,damage_date,report_date
+a,North,2020-01-06,2020-01-06
+b,North,2020-01-06,2020-01-07
+""")
+Path("past.csv").write_text("""storm,region,damage_date,report_date,claims
+Ada,North,2019-01-07,2019-01-07,10
+Ada,North,2019-01-07,2019-01-08,90
+""")
+
+with Screen("claims.csv", "--past", "past.csv") as screen:
+    screen.wait_for("Projected 10 Reported 2 ")
+    screen.type("\x1b[C")
+    screen.wait_for("North 1 of 1")
+    screen.quit()
