@@ -15,9 +15,16 @@ pub fn label(day: Day) -> Text {
   zone.format("%a %Y-%m-%d", time.Date.from_day_number(day).start_of_day())
 }
 
+// Ten columns wide. It only has the year if that's far from `near`, so a mistyped one stands out.
+pub fn short_label(day: Day, near: Day) -> Text {
+  pattern = if (day - near).abs() < 180 { "%a %e %b" } else { "%Y-%m-%d" }
+  zone.format(pattern, time.Date.from_day_number(day).start_of_day())
+}
+
 pub fn local_day(now: Moment, local: zone.Zone) -> Day { local.to_local(now).date.day_number() }
 
 expect parse("1970-01-02") == 1
 expect parse("1970-01-02T23:59:00-08:00") == 1 and parse("1970-01-02 09:30") == 1
 expect parse("1970-01-021") is none and parse("1970-02-30") is none and parse("") is none
 expect label(1) == "Fri 1970-01-02"
+expect short_label(1, 9) == "Fri  2 Jan" and short_label(1, 366) == "1970-01-02"

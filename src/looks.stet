@@ -1,5 +1,5 @@
 // The colors and number formats that the parts of the screen share.
-import extra/tui { Style }
+import extra/tui { Frame, Style }
 import ./projection { Totals }
 
 pub const projected = Style { color: :cyan }
@@ -14,3 +14,8 @@ pub fn count(number: Int, is_partial: Bool) -> Text {
 }
 
 pub fn projected_count(totals: Totals) -> Text { count(totals.projected, totals.is_partial) }
+
+// Writes text so that it ends just before the column `end`.
+pub fn put_before(edit frame: Frame, end: Int, row: Int, text: Str, style: Style) {
+  frame.put(end - tui.display_width(text), row, text, style)
+}

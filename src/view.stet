@@ -4,9 +4,10 @@ import extra/tui { Run, Style }
 import ./app { App }
 import ./days
 import ./looks
+import ./triangle_view { Scroll }
 
 // What the user is looking at. A region of none is all of them together.
-pub data Selection { region: Text? = none }
+pub data Selection { region: Text? = none, scroll: Scroll = Scroll {} }
 
 // This runs again after every key or timer, so state changes only inside a handler.
 pub fn show(edit app: App, edit selection: Selection) {
@@ -21,9 +22,12 @@ pub fn show(edit app: App, edit selection: Selection) {
     basis(app, region)
   })
 
-  ui.spacer()
+  ui.with_size((_, rows) => {
+    triangle_view.show(app.nowcast, region, rows / 2, edit selection.scroll)
+  })
+
   for warning in app.warnings() { ui.label(" {warning}", style: looks.warning) }
-  ui.label(" ←→ region  q quit", style: looks.muted)
+  ui.label(" ←→ region  [ ] days  q quit", style: looks.muted)
 
   if ui.is_pressed(:right) { selection.region = regions[(position + 1) % regions.size] }
   if ui.is_pressed(:left) {

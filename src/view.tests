@@ -2,6 +2,9 @@
 import ./fixtures { sample_app }
 
 const right = "\x1b[C"
+const page_down = "\x1b[6~"
+const page_up = "\x1b[5~"
+const home = "\x1b[H"
 const left = "\x1b[D"
 
 // Returns the text on the screen after these keys are typed.
@@ -35,4 +38,30 @@ test "the arrows go round the regions" {
 test "an estimate that lacks a part says so" {
   screen = screen_after("", sample_app("x,North,2020-01-08,2020-01-08\n"))
   expect screen.contains("Projected 251+   Reported 106   To come 145+   + too early for some")
+}
+
+// Whether some line of the screen has these words, whatever the spaces between them.
+fn has_words(screen: Str, words: Str) -> Bool {
+  screen.lines().any(line => line.words().list().join(" ").contains(words))
+}
+
+test "the triangle marks what's unfinished, projected, closed and too early" {
+  screen = screen_after("", sample_app("x,North,2020-01-08,2020-01-08\n"))
+  expect has_words(screen, "Damaged 0 1 2 3 4 5 6 Rest Reported Projected")
+  expect has_words(screen, "Mon 6 Jan 25 75 5* ~50 ~25 ~0° ~0° 70 105 250")
+  expect has_words(screen, "Wed 8 Jan 1* ? ? ?° ?° ? ? 0+ 1 1+")
+}
+
+test "the triangle scrolls sideways, and what has gone off it is in the rest" {
+  expect has_words(screen_after("[]]]["), "Mon 6 Jan 5* ~50 ~25 ~0° ~0° ~0 ~0 170 105 250")
+  expect screen_after("]]" + home) == screen_after("")
+}
+
+test "damage dates that don't fit are a page away" {
+  rows = List.filled_by(9, at => "x{at},North,2019-12-1{at},2020-01-06\n").join("")
+  expect screen_after("", sample_app(rows)).contains("(1–6 of 10, PgUp PgDn)")
+
+  last = screen_after(page_down.repeat(3), sample_app(rows))
+  expect last.contains("(5–10 of 10") and last.contains("Mon  6 Jan")
+  expect screen_after(page_down.repeat(3) + page_up, sample_app(rows)).contains("(1–6 of 10")
 }
