@@ -9,8 +9,11 @@ import ./pattern { Pattern }
 
 pub type App {
   pub readonly storms: List<Storm>,
+  // The names of the storms that the estimate leaves out, in the order of `storms`.
+  pub readonly excluded: List<Text> = [],
   pub readonly calendar: Calendar,
   pub readonly claims: ClaimFile,
+  today: Day,
   pub readonly pattern: Pattern,
   pub readonly nowcast: Nowcast,
 }
@@ -23,8 +26,25 @@ pub fn App.new(
 ) -> App {
   pattern = Pattern.learn(storms, calendar)
   nowcast = Nowcast.of(claims.counts, today, pattern, calendar)
-  App { storms, calendar, claims, pattern, nowcast }
+  App { storms, calendar, claims, today, pattern, nowcast }
 }
+
+pub data LastStorm {}
+
+// Excludes a storm, or brings it back. There has to be one left to project from.
+pub fn App.toggle_storm(edit self, name: Str) {
+  (excluded, included) = (
+    @storms.filter(storm => @is_excluded(storm) != (storm.name == name)),
+    @storms.filter(storm => @is_excluded(storm) == (storm.name == name)),
+  )
+  if included.is_empty() { fail LastStorm {} }
+
+  @excluded = excluded.map(storm => storm.name)
+  @pattern = Pattern.learn(included, @calendar)
+  @nowcast = Nowcast.of(@claims.counts, @today, @pattern, @calendar)
+}
+
+pub fn App.is_excluded(self, storm: Storm) -> Bool { @excluded.has(storm.name) }
 
 pub fn App.region_name(self, region: Text?) -> Text {
   key = region else return "All regions"

@@ -7,7 +7,12 @@ import ./looks
 import ./triangle_view { Scroll }
 
 // What the user is looking at. A region of none is all of them together.
-pub data Selection { region: Text? = none, scroll: Scroll = Scroll {} }
+pub data Selection {
+  region: Text? = none,
+  scroll: Scroll = Scroll {},
+  storm: Size = 0,
+  refusal: Text? = none,
+}
 
 // This runs again after every key or timer, so state changes only inside a handler.
 pub fn show(edit app: App, edit selection: Selection) {
@@ -24,10 +29,11 @@ pub fn show(edit app: App, edit selection: Selection) {
 
   ui.with_size((_, rows) => {
     triangle_view.show(app.nowcast, region, rows / 2, edit selection.scroll)
+    storm_list(edit app, edit selection)
   })
 
   for warning in app.warnings() { ui.label(" {warning}", style: looks.warning) }
-  ui.label(" ←→ region  [ ] days  q quit", style: looks.muted)
+  help_line(edit selection)
 
   if ui.is_pressed(:right) { selection.region = regions[(position + 1) % regions.size] }
   if ui.is_pressed(:left) {
@@ -77,6 +83,50 @@ fn basis(app: App, region: Text?) {
     Run { text: " A closed day counts {app.pattern.pace}%.", style: looks.muted },
     Run { text: if is_borrowed { " Pooled delays." } else { "" }, style: looks.muted },
   ])
+}
+
+const storm_columns = [
+  ui.TableColumn { title: "", width: :fill },
+  ui.TableColumn { title: "Claims", width: :fit, align: :right },
+  ui.TableColumn { title: "Median", width: :fit, align: :right },
+]
+
+fn storm_list(edit app: App, edit selection: Selection) {
+  ui.panel("Past storms", width: :fixed(31), () => {
+    selection.storm = ui.table_list(
+      "storms",
+      storm_columns,
+      app.storms.size,
+      selection.storm,
+      takes_focus: false,
+      (row, column) => {
+        storm = app.storms[row]
+        style = Style { dim: app.is_excluded(storm) }
+        match column {
+          0 => ui.label("[{if app.is_excluded(storm) { " " } else { "x" }}] {storm.name}", style)
+          1 => ui.label(storm.claims.with_commas(), style, :right)
+          else => ui.label("{storm.median_delay}d", style, :right)
+        }
+      },
+    )
+  })
+
+  if ui.is_pressed(:char(' ')) {
+    selection.refusal = none
+    app.toggle_storm(app.storms[selection.storm].name) catch _ {
+      selection.refusal = "That's the last past storm, and the projection needs one."
+    }
+  }
+}
+
+fn help_line(edit selection: Selection) {
+  refusal = selection.refusal else return ui.label(
+    " ←→ region  ↑↓ storm  Space exclude  [ ] days  q quit",
+    style: looks.muted,
+  )
+
+  ui.label(" {refusal}", style: looks.warning)
+  if ui.after("refusal", 3s) { selection.refusal = none }
 }
 
 fn one_line(take runs: List<Run>) { ui.styled_text(runs, wraps: false) }

@@ -2,6 +2,7 @@
 import ./fixtures { sample_app }
 
 const right = "\x1b[C"
+const down = "\x1b[B"
 const page_down = "\x1b[6~"
 const page_up = "\x1b[5~"
 const home = "\x1b[H"
@@ -64,4 +65,18 @@ test "damage dates that don't fit are a page away" {
   last = screen_after(page_down.repeat(3), sample_app(rows))
   expect last.contains("(5–10 of 10") and last.contains("Mon  6 Jan")
   expect screen_after(page_down.repeat(3) + page_up, sample_app(rows)).contains("(1–6 of 10")
+}
+
+test "Space excludes the selected storm, and brings it back" {
+  screen = screen_after(down + " ")
+  expect has_words(screen, "[x] Ada 1,000 1d") and has_words(screen, "[ ] Bo 1,000 2d")
+  expect screen.contains("Projected 200 ")
+  expect screen_after(" ").contains("Projected 334 ")
+  expect screen_after("  ").contains("Projected 250 ")
+}
+
+test "the last storm can't be excluded" {
+  screen = screen_after(" " + down + " ")
+  expect screen.contains("That's the last past storm") and has_words(screen, "[x] Bo")
+  expect screen.contains("Projected 334 ")
 }
