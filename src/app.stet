@@ -16,6 +16,8 @@ pub type App {
   today: Day,
   pub readonly pattern: Pattern,
   pub readonly nowcast: Nowcast,
+  // Why the claim file couldn't be read at the last try.
+  pub read_problem: Text? = none,
 }
 
 pub fn App.new(
@@ -41,6 +43,20 @@ pub fn App.toggle_storm(edit self, name: Str) {
 
   @excluded = excluded.map(storm => storm.name)
   @pattern = Pattern.learn(included, @calendar)
+  @estimate()
+}
+
+// Takes in all that the claim file now holds.
+pub fn App.update_claims(edit self, contents: [u8]) {
+  @claims.update(contents)
+  @estimate()
+}
+
+pub fn App.set_today(edit self, today: Day) {
+  if replace(edit @today, today) != today { @estimate() }
+}
+
+fn App.estimate(edit self) {
   @nowcast = Nowcast.of(@claims.counts, @today, @pattern, @calendar)
 }
 
@@ -54,6 +70,7 @@ pub fn App.region_name(self, region: Text?) -> Text {
 // Says what in the input files has been left out of the figures, or looks like a mistake.
 pub fn App.warnings(self) -> List<Text> {
   var warnings = List<Text>()
+  if @read_problem is some(problem) { warnings.push("Not up to date: {problem}") }
   if @claims.first_bad_row is some(bad) {
     warnings.push(
       "{@claims.bad_rows.with_noun("bad row", "bad rows")} not counted, from {bad.message()}"

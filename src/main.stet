@@ -1,6 +1,6 @@
 // nowcast CLAIMS --past FILE
 //
-// Reads the files, and shows the estimate until the user quits.
+// Follows the claim file, and shows the estimate until the user quits.
 import cli
 import io
 import screen_io { ScreenIo }
@@ -12,6 +12,7 @@ import ./app { App }
 import ./calendar { Calendar, Closure, Weekend }
 import ./claim_file { ClaimFile }
 import ./days
+import ./follower { Follower }
 import ./past
 import ./records { BadLine }
 import ./view
@@ -34,9 +35,9 @@ type WeekendText = Text where Weekend.parse(it) is not none, "must be days such 
 
 type Failure { message: Text }
 
-// Passes a file's text to `parse`, and words any failure for the user.
-fn load<T: Owned>(path: Path, parse: fn([u8]) -> T fails BadLine) -> T {
-  parse(io.read(path)) catch e {
+// Words a failure to read or to parse the file at `path` for the user.
+fn explain<T: Owned>(path: Path, work: fn() -> T fails io.Error | BadLine) -> T {
+  work() catch e {
     fail match e {
       io.Error(problem) => Failure { message: "{problem.unquoted()}" }
       BadLine(bad) => Failure { message: "{path.display()}: {bad.message()}" }
@@ -44,29 +45,51 @@ fn load<T: Owned>(path: Path, parse: fn([u8]) -> T fails BadLine) -> T {
   }
 }
 
-fn load_app(options: Options, local: zone.Zone) -> App {
-  storms = load(options.past.path(), bytes => past.parse(records.text_of(bytes)))
+fn load<T: Owned>(path: Path, parse: fn(Str) -> T fails BadLine) -> T {
+  explain(path, () => parse(records.text_of(io.read(path))))
+}
+
+// Keeps the app in step with the clock and the files.
+type Live { app: App, follower: Follower, local: zone.Zone }
+
+fn Live.start(options: Options) -> Live {
+  local = zone.local(system.time_zone()) catch e { fail Failure { message: "{e}" } }
+  storms = load(options.past.path(), past.parse)
   closures = if options.closed is some(file) {
-    load(file.path(), bytes => calendar.parse_closures(records.text_of(bytes)))
+    load(file.path(), calendar.parse_closures)
   } else {
     List<Closure>()
   }
 
   weekend = Weekend.parse(options.weekend) else panic("its type has checked that")
-  var claims = ClaimFile.new()
-  load(options.claims.path(), bytes => claims.update(bytes))
-  App.new(storms, Calendar { weekend, closures }, claims, days.local_day(Clock.now(), local))
+  var claims = ClaimFile.new(), follower = Follower.new(options.claims.path())
+  explain(options.claims.path(), () => follower.check(contents => claims.update(contents)))
+  app = App.new(storms, Calendar { weekend, closures }, claims, days.local_day(Clock.now(), local))
+  Live { app, follower, local }
 }
+
+// A file that can't be read leaves the last figures on the screen, with a warning.
+fn Live.refresh(edit self) {
+  @app.set_today(days.local_day(Clock.now(), @local))
+  @app.read_problem = none
+  path = copy @follower.path
+  explain(path, () => @follower.check(contents => @app.update_claims(contents))) catch failure {
+    @app.read_problem = failure.message
+  }
+}
+
+const refresh_interval = 1s
 
 // How long the program has to finish after a signal such as SIGTERM.
 const time_to_stop = 5s
 
 // Takes over the terminal, runs the view until it ends, and then puts the terminal back.
-fn run_on_screen(edit app: App) -> ui.Ending {
+fn run_on_screen(edit live: Live) -> ui.Ending {
   var selection = view.Selection {}
   (ending, received) = terminal.full_screen(time_to_stop, screen => with ScreenIo = screen.io() {
     ui.run_without_undo(ui.Options {}, (edit provider) => with ui.View = edit provider {
-      view.show(edit app, edit selection)
+      if ui.every("refresh", refresh_interval) { live.refresh() }
+      view.show(edit live.app, edit selection)
     })
   }) catch e {
     fail Failure { message: "can't use the terminal: {e}" }
@@ -78,9 +101,8 @@ fn run_on_screen(edit app: App) -> ui.Ending {
 }
 
 fn run(options: Options) -> ui.Ending {
-  local = zone.local(system.time_zone()) catch e { fail Failure { message: "{e}" } }
-  var app = load_app(options, local)
-  run_on_screen(edit app)
+  var live = Live.start(options)
+  run_on_screen(edit live)
 }
 
 fn main() -> u8 {

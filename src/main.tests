@@ -1,6 +1,9 @@
 // These tests run the real main on a simulated machine, where waiting takes no time.
+import time
 import extra/tui
-import server/scenarios { HostProcess, becomes_true, run_command, start_command, write_file }
+import server/scenarios {
+  HostProcess, becomes_true, run_command, start_command, write_file, remove_file, move_clock, wait,
+}
 import ./fixtures { sample_claims }
 
 // The same storms as `sample_app` has.
@@ -79,5 +82,61 @@ test "it says why it can't start" with scenarios {
     expect_refusal(arguments, 1, "claims.csv: line 1: there's no claim_id column")
     write_file("past.csv", "{past_storms}\nBo,North,2019-12-02,2019-12-01,1")
     expect_refusal(arguments, 1, "past.csv: line 11: it was reported before the damage")
+  })
+}
+
+const late_claim = "late,North,2020-01-06,2020-01-07\n"
+
+test "the figures follow the file as it grows" with scenarios {
+  on_machine(() => {
+    app = start_showing("Reported 105")
+    write_file("claims.csv", sample_claims() + late_claim.first_bytes(20))
+    expect shows(app, "The last line isn't counted") and shows(app, "Reported 105")
+
+    write_file("claims.csv", sample_claims() + late_claim)
+    expect shows(app, "Projected 253   Reported 106")
+    quit(app)
+  })
+}
+
+test "the figures stay, with a warning, while the file is missing or empty" with scenarios {
+  on_machine(() => {
+    app = start_showing("Reported 105")
+    remove_file("claims.csv")
+    expect shows(app, "Not up to date: claims.csv: no such file") and shows(app, "Reported 105")
+    write_file("claims.csv", "")
+    expect shows(app, "there's no header yet") and shows(app, "Reported 105")
+
+    write_file("claims.csv", sample_claims() + late_claim)
+    expect shows(app, "Reported 106") and not screen(app).contains("Not up to date")
+    quit(app)
+  })
+}
+
+test "a file that's being exported again is waited for, but one that stays smaller is read"
+    with scenarios {
+  on_machine(() => {
+    app = start_showing("Reported 105")
+    lines = sample_claims().lines().map(line => "{line}\n")
+    for count in 1..=12 {
+      write_file("claims.csv", lines[..=count].join(""))
+      wait(300ms)
+      expect screen(app).contains("Reported 105")
+    }
+
+    expect shows(app, "Reported 12 ")
+    quit(app)
+  })
+}
+
+test "a claim that's dated tomorrow is counted when tomorrow comes" with scenarios {
+  on_machine(() => {
+    tomorrow = time.date(Clock.now() + 24h)
+    write_file("claims.csv", sample_claims() + "early,North,2020-01-06,{tomorrow}\n")
+    app = start_showing("1 claim with a future report date")
+    expect shows(app, "Reported 105")
+    move_clock(24h)
+    expect shows(app, "Reported 106")
+    quit(app)
   })
 }

@@ -17,4 +17,7 @@ with Screen("claims.csv", "--past", "past.csv") as screen:
     screen.wait_for("Projected 10 Reported 2 ")
     screen.type("\x1b[C")
     screen.wait_for("North 1 of 1")
+    with open("claims.csv", "a") as claims:
+        claims.write("c,North,2020-01-06,2020-01-06\n")
+    screen.wait_for("Projected 20 Reported 3 ")
     screen.quit()

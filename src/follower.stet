@@ -1,0 +1,26 @@
+// Watches a file that another program is writing.
+import io
+
+pub type Follower {
+  pub readonly path: Path,
+  last_read: io.Stat? = none,
+  last_seen: io.Stat? = none,
+}
+
+pub fn Follower.new(path: Path) -> Follower { Follower { path } }
+
+// Passes the file's contents to `use` if they've changed since it last took them.
+pub fn Follower.check<E>(edit self, use: fn([u8]) fails E) {
+  file = io.open(@path)
+  stat = file.stat()
+  is_settled = replace(edit @last_seen, stat) == stat
+  if @last_read == stat { return }
+
+  // A file that has shrunk is probably being exported again. Half of it would put a false dip in
+  // the record of estimates, so wait until two checks find it the same.
+  if @last_read is some(earlier) and stat.size < earlier.size and not is_settled { return }
+
+  // Reading a fixed size means that a busy writer can't keep the read from finishing.
+  use(file.read_exact(0, stat.size) else fail file.error(:changed))
+  @last_read = stat
+}
