@@ -1,6 +1,8 @@
 // The arithmetic that turns the claims seen so far for one damage date into a projected count.
 must only panic explicitly
 
+import json { Json }
+
 // A part of all the claims that will ever be made, in millionths.
 pub const whole = 1_000_000
 pub type Share = Int where 0 <= it <= whole
@@ -84,6 +86,8 @@ pub type Totals {
 }
   // **Never below what's reported,** wherever the figures came from.
   claim 0 <= @reported <= @projected
+
+pub Totals is Json
 
 pub fn Totals.zero() -> Totals { Totals {} }
 

@@ -1,0 +1,82 @@
+// Every estimate that has been made. They're stored as figures and never worked out again, so that
+// nothing learned later can reach them.
+import json { Json }
+import time
+import ./projection { Totals }
+import ./records { BadLine }
+
+// A region of none is all of them together.
+pub data Estimate {
+  at: Moment,
+  region: Text?,
+  totals: Totals,
+  unfinished_day: time.Date,
+  excluded: List<Text>,
+}
+
+Estimate is Json { is_saved = true }
+
+pub type History {
+  pub readonly estimates: List<Estimate> = [],
+  // Lines of the file that couldn't be read, as a power cut may leave.
+  pub readonly damaged_lines: Int = 0,
+  // How many of the estimates are in the file.
+  saved: Size = 0,
+  latest: Map<Text?, Estimate> = Map(),
+}
+  claim @saved <= @estimates.size
+  // **Earlier estimates stay as they were.**
+  claim every method { begins_with(@estimates, old @estimates) }
+
+pub spec fn begins_with(all: [Estimate], earlier: [Estimate]) -> Bool {
+  earlier.size <= all.size and all[..earlier.size] == earlier
+}
+
+pub fn History.new() -> History { History {} }
+
+// How each line of the file starts.
+const line_start = `{"at":`
+
+// Refuses a file of some other kind, since the caller is going to add to it.
+pub fn History.parse(contents: [u8]) -> History {
+  start = contents.cut('\n').0.first_items(line_start.size).split(0).first()
+    else panic("a split has a part")
+  if not line_start.bytes.starts_with(start) or contents.starts_with("\n") {
+    fail BadLine { line: 1, reason: "this isn't a history of estimates" }
+  }
+
+  var history = History {}
+  for line in contents.split('\n') {
+    if line.utf8() is some(text) and json.try_decode<Estimate>(text) is some(estimate) {
+      history.add(estimate)
+    } else if not line.is_empty() {
+      history.damaged_lines += 1
+    }
+  }
+
+  history.mark_saved()
+  history
+}
+
+// Adds the estimate, unless it only repeats the region's latest one.
+pub fn History.record(edit self, estimate: Estimate) {
+  if @latest.get(estimate.region) is some(last)
+      and estimate == Estimate { ..last, at: estimate.at } {
+    return
+  }
+
+  @add(estimate)
+}
+
+fn History.add(edit self, estimate: Estimate) {
+  @latest[estimate.region] = estimate
+  @estimates.push(estimate)
+}
+
+pub fn History.has_unsaved(self) -> Bool { @saved < @estimates.size }
+
+pub fn History.unsaved_lines(self) -> Text {
+  @estimates[@saved..].map(estimate => "{json.encode(estimate)}\n").join("")
+}
+
+pub fn History.mark_saved(edit self) { @saved = @estimates.size }

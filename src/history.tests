@@ -1,0 +1,54 @@
+import ./projection { Progress, Seen }
+
+fn estimate(second: Int, region: Text?, finished: u8) -> Estimate {
+  Estimate {
+    at: Moment.from_ms(second * 1000),
+    region,
+    totals: Totals.of(
+      Seen { finished, unfinished: 0 },
+      Progress { day_start: 500_000, day_end: 500_000 },
+    ),
+    unfinished_day: time.Date.from_day_number(0),
+    excluded: ["Ada"],
+  }
+}
+
+const saved_line = `{"at":"1970-01-01T00:00:01.000Z","region":"north","totals":{"reported":5,"projected":10,"is_partial":false},"unfinished_day":"1970-01-01","excluded":["Ada"]}`
+
+test "an estimate is recorded when it differs from its region's last, and saved once" {
+  var history = History.new()
+  history.record(estimate(1, "north", 5))
+  expect history.unsaved_lines() == "{saved_line}\n"
+  history.mark_saved()
+
+  for each in [
+    estimate(2, none, 5),
+    estimate(3, "north", 5),
+    estimate(4, "north", 6),
+    estimate(5, "north", 5),
+  ] {
+    history.record(each)
+  }
+
+  expect History.parse(history.unsaved_lines()).estimates.map(each => each.at.seconds())
+    == [2, 4, 5]
+}
+
+test "a line that's cut off anywhere costs only itself" {
+  torn = saved_line.first_bytes(each(1..saved_line.size))
+  history = History.parse(
+    each("{torn}\n{saved_line}\n", "{saved_line}\n{torn}", "{torn}\x00\x00\n{saved_line}")
+  )
+  expect history.estimates == [estimate(1, "north", 5)]
+  expect history.damaged_lines == 1 and not history.has_unsaved()
+}
+
+test "a line that projects fewer than were reported isn't believed" {
+  history = History.parse(saved_line.replace(`"projected":10`, `"projected":4`))
+  expect history.estimates.is_empty() and history.damaged_lines == 1
+}
+
+test "a file of another kind is refused" {
+  expect History.parse(each("claim_id,region\n", "\nnotes", `{"name":1}`)) fails BadLine { .. }
+  expect History.parse("").estimates.is_empty()
+}
