@@ -1,5 +1,5 @@
 import ./calendar { Closure }
-import ./fixtures { monday, sample_app, sample_claims, storm, weekends }
+import ./fixtures { monday, sample_app, sample_claims, storm, wednesday_noon, weekends }
 
 test "whatever isn't counted gets a warning" {
   expect sample_app().warnings().is_empty()
@@ -21,10 +21,10 @@ test "a closure for a misspelled region gets a warning" {
     == ["The closures name a region that has no claims, past or present: nroth"]
 }
 
-fn app_with(storms: List<Storm>) -> App {
+fn app_with(storms: List<Storm>, earlier: History = History.new()) -> App {
   var claims = ClaimFile.new()
   claims.update(sample_claims())
-  App.new(storms, weekends(), claims, monday + 2)
+  App.new(storms, weekends(), claims, earlier, Zone.new_utc(), wednesday_noon)
 }
 
 test "an excluded storm might as well not be in the file" (
@@ -35,11 +35,48 @@ test "an excluded storm might as well not be in the file" (
   usual = storm("Ada", monday - 73, [100, 40, 20, 400, 300, 200])
   odd = storm("Odd", monday - start, by_delay.map(count => Int(count)) + [1])
   var app = app_with(if is_first { [odd, usual] } else { [usual, odd] })
-  app.toggle_storm("Odd")
+  app.toggle_storm("Odd", wednesday_noon)
 
   without = app_with([usual])
   expect app.pattern.pace == without.pattern.pace
   for region in ["north", "south"] {
     expect app.nowcast.line(region, monday, 0, 14) == without.nowcast.line(region, monday, 0, 14)
   }
+}
+
+fn recorded(app: App, region: Text?) -> List<Int> {
+  app.history.estimates.filter(each => each.region == region).map(each => each.totals.projected)
+}
+
+test "a backdated claim and an exclusion each add an estimate, in the regions that they touch" {
+  var app = sample_app()
+  app.update_claims(sample_claims() + "late,South,2020-01-06,2020-01-06\n", wednesday_noon + 1h)
+  app.toggle_storm("Bo", wednesday_noon + 2h)
+  app.check_date(wednesday_noon + 24h)
+  expect recorded(app, none) == [250, 253, 202]
+  expect recorded(app, "north") == [200, 160] and recorded(app, "south") == [50, 53, 42]
+  expect app.history.estimates.last()?.at == wednesday_noon + 2h
+}
+
+test "an exclusion outlasts a restart, unless that storm is the only one left" {
+  var first = sample_app()
+  first.toggle_storm("Bo", wednesday_noon)
+  second = sample_app(earlier: first.history)
+  expect second.excluded == ["Bo"] and recorded(second, none) == [250, 200]
+  expect app_with([storm("Bo", monday, [1])], first.history).excluded.is_empty()
+}
+
+test "today is the local date" {
+  var claims = ClaimFile.new()
+  claims.update(sample_claims())
+  hawaii = zone.parse_posix("HST10") else panic("that's a zone")
+  app = App.new(
+    [storm("Ada", monday, [1])],
+    weekends(),
+    claims,
+    History.new(),
+    hawaii,
+    wednesday_noon - 3h,
+  )
+  expect app.nowcast.postdated == 5
 }

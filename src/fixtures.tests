@@ -1,13 +1,16 @@
 // Small storms, calendars and files for the other tests.
 import time
+import zone { Zone }
 import ./app { App }
 import ./claim_file { ClaimFile }
 import ./calendar { Calendar, Weekend }
 import ./days { Day }
+import ./history { History }
 import ./past { Cohort, Storm }
 
 // 6 January 2020.
 pub const monday: Day = 18_267
+pub const wednesday_noon = date(monday + 2).start_of_day() + 12h
 
 pub fn never_closed() -> Calendar { Calendar { weekend: Weekend { weekdays: Set() } } }
 
@@ -45,14 +48,18 @@ pub fn claims_csv(live: [Cohort]) -> Text {
 fn date(day: Day) -> time.Date { time.Date.from_day_number(day) }
 
 // On a Wednesday, after a storm on Monday. Ada had 50% of its claims by then, and Bo had 30%.
-pub fn sample_app(more_rows: Str = "", calendar: Calendar = weekends()) -> App {
+pub fn sample_app(
+  more_rows: Str = "",
+  calendar: Calendar = weekends(),
+  earlier: History = History.new(),
+) -> App {
   var claims = ClaimFile.new()
   claims.update(sample_claims() + more_rows)
   storms = [
     storm("Ada", monday - 70, [100, 400, 300, 200]),
     storm("Bo", monday - 35, [100, 200, 300, 200, 200]),
   ]
-  App.new(storms, calendar, claims, monday + 2)
+  App.new(storms, calendar, claims, earlier, Zone.new_utc(), wednesday_noon)
 }
 
 pub fn sample_claims() -> Text {

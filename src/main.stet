@@ -1,4 +1,4 @@
-// nowcast CLAIMS --past FILE
+// nowcast CLAIMS --past FILE --history FILE
 //
 // Follows the claim file, and shows the estimate until the user quits.
 import cli
@@ -11,17 +11,21 @@ import extra/term_ui as ui
 import ./app { App }
 import ./calendar { Calendar, Closure, Weekend }
 import ./claim_file { ClaimFile }
-import ./days
 import ./follower { Follower }
+import ./history { History }
 import ./past
 import ./records { BadLine }
 import ./view
+
+// No file is ever rewritten or removed. The program only adds lines to one.
+claim never uses files except [files.read, io.append_lines]
 
 // Estimates how many claims a storm has caused, allowing for those that aren't reported yet.
 // CLAIMS is a CSV file with the columns claim_id, region, damage_date and report_date.
 data Options {
   claims: cli.File,
   past: cli.File,  // CSV of past storms: storm, region, damage_date, report_date and maybe claims
+  history: cli.File,  // where this storm's estimates are kept; it's created if it's missing
   closed: cli.File?,  // CSV of days when offices are closed: date, and maybe region
   weekend: WeekendText = "sat,sun",  // the days when all offices close each week, or none
 }
@@ -50,7 +54,7 @@ fn load<T: Owned>(path: Path, parse: fn(Str) -> T fails BadLine) -> T {
 }
 
 // Keeps the app in step with the clock and the files.
-type Live { app: App, follower: Follower, local: zone.Zone }
+type Live { app: App, follower: Follower, history_path: Path }
 
 fn Live.start(options: Options) -> Live {
   local = zone.local(system.time_zone()) catch e { fail Failure { message: "{e}" } }
@@ -64,18 +68,40 @@ fn Live.start(options: Options) -> Live {
   weekend = Weekend.parse(options.weekend) else panic("its type has checked that")
   var claims = ClaimFile.new(), follower = Follower.new(options.claims.path())
   explain(options.claims.path(), () => follower.check(contents => claims.update(contents)))
-  app = App.new(storms, Calendar { weekend, closures }, claims, days.local_day(Clock.now(), local))
-  Live { app, follower, local }
+  history_path = options.history.path()
+  earlier = explain(history_path, () => {
+    History.parse(io.read(history_path) catch io.Error { reason: :missing, .. } { [] })
+  })
+
+  app = App.new(storms, Calendar { weekend, closures }, claims, earlier, local, Clock.now())
+  Live { app, follower, history_path }
 }
 
 // A file that can't be read leaves the last figures on the screen, with a warning.
 fn Live.refresh(edit self) {
-  @app.set_today(days.local_day(Clock.now(), @local))
+  @app.check_date(Clock.now())
   @app.read_problem = none
   path = copy @follower.path
-  explain(path, () => @follower.check(contents => @app.update_claims(contents))) catch failure {
+  explain(
+    path,
+    () => @follower.check(contents => @app.update_claims(contents, Clock.now())),
+  ) catch failure {
     @app.read_problem = failure.message
   }
+}
+
+// Another copy may be adding to the same file, but the screen can't wait long for it.
+const time_to_lock = 500ms
+
+// Estimates that can't be saved are kept for the next try.
+fn Live.save(edit self) {
+  if not @app.history.has_unsaved() { return }
+  io.append_lines(@history_path, @app.history.unsaved_lines(), wait: time_to_lock) catch e {
+    @app.save_problem = "{e.unquoted()}"
+    return
+  }
+
+  @app.mark_saved()
 }
 
 const refresh_interval = 1s
@@ -88,8 +114,12 @@ fn run_on_screen(edit live: Live) -> ui.Ending {
   var selection = view.Selection {}
   (ending, received) = terminal.full_screen(time_to_stop, screen => with ScreenIo = screen.io() {
     ui.run_without_undo(ui.Options {}, (edit provider) => with ui.View = edit provider {
-      if ui.every("refresh", refresh_interval) { live.refresh() }
-      view.show(edit live.app, edit selection)
+      is_due = ui.every("refresh", refresh_interval)
+      if is_due { live.refresh() }
+
+      // An estimate is saved before it's drawn. After a failure, only the timer tries again.
+      if is_due or live.app.save_problem is none { live.save() }
+      view.show(edit live.app, edit selection, Clock.now())
     })
   }) catch e {
     fail Failure { message: "can't use the terminal: {e}" }
@@ -102,7 +132,14 @@ fn run_on_screen(edit live: Live) -> ui.Ending {
 
 fn run(options: Options) -> ui.Ending {
   var live = Live.start(options)
-  run_on_screen(edit live)
+  ending = run_on_screen(edit live)
+  live.save()
+  if live.app.save_problem is some(problem) {
+    Console.print(live.app.history.unsaved_lines().trim_end())
+    fail Failure { message: "the estimates above couldn't be saved: {problem}" }
+  }
+
+  ending
 }
 
 fn main() -> u8 {

@@ -2,7 +2,8 @@
 import time
 import extra/tui
 import server/scenarios {
-  HostProcess, becomes_true, run_command, start_command, write_file, remove_file, move_clock, wait,
+  HostProcess, becomes_true, run_command, start_command, write_file, remove_file, move_clock,
+  read_file, set_disk_fault, power_loss, wait,
 }
 import ./fixtures { sample_claims }
 
@@ -20,7 +21,7 @@ const past_storms = """
   Bo,North,2019-12-02,2019-12-06,200
   """
 
-const arguments = "claims.csv --past past.csv"
+const arguments = "claims.csv --past past.csv --history history.jsonl"
 
 fn on_machine(story: fn()) {
   scenarios.run(main, autostart: false, () => {
@@ -77,6 +78,12 @@ test "it says why it can't start" with scenarios {
     expect_refusal(arguments, 1, "can't use the terminal")
     expect_refusal("{arguments} --closed nowhere.csv", 1, "nowhere.csv: no such file")
     expect_refusal("{arguments} --weekend sunny", 2, "must be days such as fri,sat or none")
+
+    expect_refusal(
+      "claims.csv --past past.csv --history claims.csv",
+      1,
+      "isn't a history of estimates",
+    )
 
     write_file("claims.csv", "id\n")
     expect_refusal(arguments, 1, "claims.csv: line 1: there's no claim_id column")
@@ -138,5 +145,73 @@ test "a claim that's dated tomorrow is counted when tomorrow comes" with scenari
     move_clock(24h)
     expect shows(app, "Reported 106")
     quit(app)
+  })
+}
+
+fn saved_text() -> Text { read_file("history.jsonl") else "" }
+
+// The projections for all regions together.
+fn saved_projections() -> List<Int> {
+  History.parse(saved_text()).estimates
+    .filter(each => each.region is none)
+    .map(each => each.totals.projected)
+}
+
+test "estimates that were shown outlast a power cut, and new inputs only add to them"
+    with scenarios {
+  on_machine(() => {
+    first = start_showing("Projected 250")
+    first.type_text(" ")
+    expect shows(first, "Projected 334")
+    power_loss()
+    before = saved_text()
+    expect saved_projections() == [250, 334]
+
+    write_file("claims.csv", sample_claims() + late_claim)
+    write_file("past.csv", past_storms + "\nBo,North,2019-12-02,2019-12-09,500")
+    quit(start_showing("[ ] Ada"))
+    expect saved_text().starts_with(before) and saved_projections() == [250, 334, 505]
+  })
+}
+
+test "estimates wait for a full disk, and are printed if it stays full" with scenarios {
+  on_machine(() => {
+    set_disk_fault(:full)
+    app = start_showing("Estimates not saved yet")
+    app.type_text(" ")
+    expect shows(app, "Projected 334")
+    set_disk_fault(:ok)
+    expect becomes_true(5s, () => not screen(app).contains("not saved"))
+    expect saved_projections() == [250, 334]
+
+    set_disk_fault(:full)
+    app.type_text(" q")
+    expect app.wait_for_exit(5s) == 1 and app.terminal_output().contains(`"projected":250`)
+    expect saved_projections() == [250, 334]
+  })
+}
+
+test "two screens can add to one history at the same time" with scenarios {
+  on_machine(() => {
+    apps = [start_showing("Projected 250"), start_showing("Projected 250")]
+    apps[0].type_text(" ")
+    apps[1].type_text("\x1b[B ")
+    expect shows(apps[0], "Projected 334") and shows(apps[1], "Projected 200")
+    for app in apps { quit(app) }
+    expect saved_projections().sorted() == [200, 250, 334]
+    expect History.parse(saved_text()).damaged_lines == 0
+  })
+}
+
+test "whatever fails during a run, the earlier estimates are kept and the next run adds its own"
+    with scenarios {
+  on_machine(() => {
+    quit(start_showing("Projected 250"))
+    before = saved_text()
+    write_file("claims.csv", sample_claims() + late_claim)
+    _ = simulate(() => run_command(arguments, input: "q", has_terminal: true))
+
+    quit(start_showing("Projected 253"))
+    expect saved_text().starts_with(before) and saved_projections() == [250, 253]
   })
 }

@@ -15,9 +15,9 @@ pub data Selection {
 }
 
 // This runs again after every key or timer, so state changes only inside a handler.
-pub fn show(edit app: App, edit selection: Selection) {
+pub fn show(edit app: App, edit selection: Selection, now: Moment) {
   // A correction to the file can take away a region's last claim.
-  regions: List<Text?> = [none] + app.nowcast.region_keys().map(key => some(key))
+  regions = app.regions()
   position = regions.find_where(region => region == selection.region) else 0
   region = regions[position]
 
@@ -29,7 +29,7 @@ pub fn show(edit app: App, edit selection: Selection) {
 
   ui.with_size((_, rows) => {
     triangle_view.show(app.nowcast, region, rows / 2, edit selection.scroll)
-    storm_list(edit app, edit selection)
+    storm_list(edit app, edit selection, now)
   })
 
   for warning in app.warnings() { ui.label(" {warning}", style: looks.warning) }
@@ -91,7 +91,7 @@ const storm_columns = [
   ui.TableColumn { title: "Median", width: :fit, align: :right },
 ]
 
-fn storm_list(edit app: App, edit selection: Selection) {
+fn storm_list(edit app: App, edit selection: Selection, now: Moment) {
   ui.panel("Past storms", width: :fixed(31), () => {
     selection.storm = ui.table_list(
       "storms",
@@ -113,7 +113,7 @@ fn storm_list(edit app: App, edit selection: Selection) {
 
   if ui.is_pressed(:char(' ')) {
     selection.refusal = none
-    app.toggle_storm(app.storms[selection.storm].name) catch _ {
+    app.toggle_storm(app.storms[selection.storm].name, now) catch _ {
       selection.refusal = "That's the last past storm, and the projection needs one."
     }
   }

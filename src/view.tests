@@ -1,5 +1,5 @@
 // A Session runs the view with no terminal.
-import ./fixtures { sample_app }
+import ./fixtures { sample_app, wednesday_noon }
 
 const right = "\x1b[C"
 const down = "\x1b[B"
@@ -13,7 +13,7 @@ fn screen_after(keys: Str, take app: App = sample_app(), size: (Int, Int) = (80,
   var selection = Selection {}, session = ui.Session.new(size)
   session.send_keys(keys)
   frame = session.render((edit provider) => with ui.View = edit provider {
-    show(edit app, edit selection)
+    show(edit app, edit selection, wednesday_noon)
   })
 
   frame.text()

@@ -1,5 +1,6 @@
 #!/usr/bin/env python3
 """Types into the built program, and checks what it draws."""
+import json
 from pathlib import Path
 
 from terminal import Screen
@@ -13,7 +14,7 @@ Ada,North,2019-01-07,2019-01-07,10
 Ada,North,2019-01-07,2019-01-08,90
 """)
 
-with Screen("claims.csv", "--past", "past.csv") as screen:
+with Screen("claims.csv", "--past", "past.csv", "--history", "history.jsonl") as screen:
     screen.wait_for("Projected 10 Reported 2 ")
     screen.type("\x1b[C")
     screen.wait_for("North 1 of 1")
@@ -21,3 +22,6 @@ with Screen("claims.csv", "--past", "past.csv") as screen:
         claims.write("c,North,2020-01-06,2020-01-06\n")
     screen.wait_for("Projected 20 Reported 3 ")
     screen.quit()
+
+saved = [json.loads(line) for line in Path("history.jsonl").read_text().splitlines()]
+assert [each["totals"]["projected"] for each in saved if "region" not in each] == [10, 20], saved
