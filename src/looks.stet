@@ -1,4 +1,5 @@
 // The colors and number formats that the parts of the screen share.
+import zone { Zone }
 import extra/tui { Frame, Style }
 import ./projection { Totals }
 
@@ -19,3 +20,5 @@ pub fn projected_count(totals: Totals) -> Text { count(totals.projected, totals.
 pub fn put_before(edit frame: Frame, end: Int, row: Int, text: Str, style: Style) {
   frame.put(end - tui.display_width(text), row, text, style)
 }
+
+pub fn moment(at: Moment, local: Zone) -> Text { local.format("%a %e %b %H:%M", at) }

@@ -3,6 +3,7 @@ import extra/term_ui as ui
 import extra/tui { Run, Style }
 import ./app { App }
 import ./days
+import ./graph
 import ./looks
 import ./triangle_view { Scroll }
 
@@ -29,7 +30,10 @@ pub fn show(edit app: App, edit selection: Selection, now: Moment) {
 
   ui.with_size((_, rows) => {
     triangle_view.show(app.nowcast, region, rows / 2, edit selection.scroll)
-    storm_list(edit app, edit selection, now)
+    ui.row(height: :fill, () => {
+      graph.show(app.history, region, app.local)
+      storm_list(edit app, edit selection, now)
+    })
   })
 
   for warning in app.warnings() { ui.label(" {warning}", style: looks.warning) }

@@ -80,3 +80,24 @@ test "the last storm can't be excluded" {
   expect screen.contains("That's the last past storm") and has_words(screen, "[x] Bo")
   expect screen.contains("Projected 334 ")
 }
+
+test "the graph shows the region's own estimates, and moves with an exclusion" {
+  expect screen_after("").contains("400┤") and screen_after(left).contains("60┤")
+  expect screen_after(" ").contains("└▲") and not screen_after("").contains("└▲")
+}
+
+test "any keys can be pressed on a screen of any size" (choices: List<u8>, columns: u8, rows: u8) {
+  var app = sample_app("x,North,2020-01-08,2020-01-08\n"), selection = Selection {}
+  var session = ui.Session.new((Int(columns), Int(rows)))
+  for step, choice in choices.first_items(30) {
+    before = copy app.history.estimates
+    _ = session.render((edit provider) => with ui.View = edit provider {
+      show(edit app, edit selection, wednesday_noon + 1m * step)
+    })
+
+    expect app.history.estimates[..before.size] == before and app.excluded.size < app.storms.size
+
+    events = session.active_events()
+    session.send_event(events[choice % events.size])
+  }
+}

@@ -1,0 +1,48 @@
+import time
+import ./history { Estimate }
+import ./projection { Progress, Seen }
+
+// Twice as many are projected as were reported.
+fn estimate(hour: Int, reported: u32, excluded: List<Text> = [], region: Text? = none) -> Estimate {
+  progress = Progress { day_start: 500_000, day_end: 500_000 }
+  totals = Totals.of(Seen { finished: reported, unfinished: 0 }, progress)
+  Estimate {
+    at: Moment.epoch() + 1h * hour,
+    region,
+    totals,
+    unfinished_day: time.Date.from_day_number(0),
+    excluded,
+  }
+}
+
+fn drawing(estimates: [Estimate], size: (Int, Int)) -> Text {
+  var history = History.new(), frame = Frame.new(size)
+  for each in estimates { history.record(each) }
+  draw(edit frame, points_of(history, none), Zone.new_utc())
+  frame.text()
+}
+
+test "each estimate holds until the next, and a change of storms is marked" {
+  estimates = [
+    estimate(0, 250),
+    estimate(1, 9_999, region: "north"),
+    estimate(10, 500),
+    estimate(30, 400, ["Bo"]),
+  ]
+  expect drawing(estimates, (42, 7)).lines() == [
+    "1,000┤           ⡏⠉⠉⠉⠉⠉⠉⠉⠉⠉⠉⠉⠉⠉⠉⠉⠉⠉⠉⠉⠉⠉⠉⡇",
+    "     │           ⡇                      ⠉⠉",
+    "  500┤⠤⠤⠤⠤⠤⠤⠤⠤⠤⠤⠤⠇⠄⠄⠄⠄⠄⠄⠄⠄⠄⠄⠄⠄⠄⠄⠄⠄⠄⠄⠄⠄⠄⠄⡄⡀",
+    "     │⠄⠄⠄⠄⠄⠄⠄⠄⠄⠄⠄⠅",
+    "    0┤",
+    "     └──────────────────────────────────▲─",
+    "      Thu  1 Jan 00:00    Fri  2 Jan 06:00",
+  ]
+}
+
+test "any estimates can be drawn at any size" (made: List<(i16, u32)>, columns: u8, rows: u8) {
+  _ = drawing(made.map(((hour, reported)) => estimate(hour, reported)), (Int(columns), Int(rows)))
+}
+
+expect [0, 2, 3, 13, 17, 1_000, 1_001].map(highest => axis_top(highest))
+  == [2, 2, 4, 16, 20, 1_000, 1_200]
