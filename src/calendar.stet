@@ -6,15 +6,18 @@ import ./records
 // Office time is counted in hundredths of an open day.
 pub const open_day = 100
 
-// How much office time passes on a closed day.
-pub type Pace = Int where 0 <= it <= open_day
+pub type PartOfDay = Int where 0 <= it <= open_day
+
+// What a closed day is worth. `on_the_day` passes while it lasts, and `on_reopening` is added to
+// the next open day, when those who couldn't get through call again.
+pub data Pace { on_the_day: PartOfDay, on_reopening: PartOfDay }
 
 // The days of the week on which every office is closed, where 0 is Monday.
 pub data Weekend { weekdays: Set<Int> }
 
 const weekday_names = ["mon", "tue", "wed", "thu", "fri", "sat", "sun"]
 
-// Reads a list such as "fri,sat", or "none".
+// Reads a list such as "fri,sat", or "none". Offices have to open on some day.
 pub fn Weekend.parse(text: Str) -> Weekend? {
   var weekdays = Set<Int>()
   if text != "none" {
@@ -23,7 +26,7 @@ pub fn Weekend.parse(text: Str) -> Weekend? {
     }
   }
 
-  Weekend { weekdays }
+  if weekdays.size == 7 { none } else { Weekend { weekdays } }
 }
 
 // Day 0 was a Thursday.
@@ -64,7 +67,11 @@ pub fn Offices.is_closed(self, day: Int) -> Bool { @closed_days(day, day + 1) ==
 // Returns the office time from the start of one day to the start of another.
 pub fn Offices.time_between(self, from: Int, to: Int, pace: Pace) -> Int {
   closed = @closed_days(from, to)
-  (to - from - closed) * open_day + closed * pace
+  var closed_since = to
+  while closed_since > from and @is_closed(closed_since - 1) { closed_since -= 1 }
+
+  reopened = closed - (to - closed_since)
+  (to - from - closed) * open_day + closed * pace.on_the_day + reopened * pace.on_reopening
 }
 
 // This doesn't visit each day, since a mistyped year can put centuries between the two.

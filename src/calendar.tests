@@ -4,6 +4,7 @@ import ./records { BadLine }
 expect Weekend.parse("Fri, sat") == Weekend { weekdays: Set.of([4, 5]) }
 expect Weekend.parse("none") == Weekend { weekdays: Set() }
 expect Weekend.parse("") is none and Weekend.parse("sat,sunny") is none
+expect Weekend.parse("mon,tue,wed,thu,fri,sat,sun") is none
 
 test "a closure is for one region, or for all if it names none" {
   expect parse_closures("date,region,why\n1970-01-02,,holiday\n1970-01-05,North,flood\n")
@@ -34,12 +35,13 @@ test "office time is what walking through the days gives" (
 
   offices = Calendar { weekend: Weekend { weekdays: Set.of(weekdays) }, closures }.offices("here")
 
-  var expected = 0
+  var expected = 0, backlog = 0
   for day in from..from + length {
     is_closed = weekdays.has(time.Date.from_day_number(day).weekday() - 1)
       or closed.any(((listed, place)) => listed == day and place is not :elsewhere)
     expect offices.is_closed(day) == is_closed
-    expected += if is_closed { pace } else { 100 }
+    expected += if is_closed { pace.on_the_day } else { 100 + backlog }
+    backlog = if is_closed { backlog + pace.on_reopening } else { 0 }
   }
 
   expect offices.time_between(from, from + length, pace) == expected

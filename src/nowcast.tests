@@ -59,6 +59,13 @@ test "a silent weekend doesn't make the storm look small" {
   expect nowcast_of(live, monday + 7, usual(), never_closed()).totals(none).projected == 25
 }
 
+test "the rush on reopening doesn't make the storm look large" {
+  // Both storms bring 100 claims a day for a week, but a weekend's come on Monday.
+  storms = [storm("Ada", monday - 67, [100, 100, 0, 0, 300, 100, 100])]
+  live = [cohort("north", monday + 5, [0, 0, 300, 1])]
+  expect nowcast_of(live, monday + 8, storms, weekends()).totals(none).projected == 700
+}
+
 test "a closure delays only its own region, and its projected claims too" {
   closures = [1, 3].map(delay => Closure { day: monday + delay, region: "south" })
   live = [cohort("north", monday, [20, 80, 1]), cohort("south", monday, [20, 0, 1])]

@@ -1,5 +1,5 @@
 // What the past storms say about how quickly claims come in.
-import ./calendar { Calendar, Offices, Pace, open_day }
+import ./calendar { Calendar, Offices, Pace, PartOfDay, open_day }
 import ./past { Cohort, Storm }
 import ./projection { Share, whole }
 
@@ -24,17 +24,18 @@ pub fn Curve.share(self, time: Int) -> Share {
   weight.mul_div(whole, @knots[@knots.size - 1].weight, :floor) else panic("a curve has claims")
 }
 
-// The claims reported on a day are spread evenly over that day's office time. Each weighs a
-// multiple of both lengths of day, so that the rates are exact.
+// A claim weighs enough to be divided over a day's office time with no rounding that matters.
+const claim_weight = 1_000_000
+
+// The claims reported on a day are spread evenly over that day's office time.
 fn Curve.of(cohorts: [Cohort], offices: Map<Text, Offices>, pace: Pace) -> Curve {
-  closed_day = max(pace, 1)
   var rate_changes = Map<Int, Int>()
   for cohort in cohorts {
     local = offices[cohort.region]
     for day, count in cohort.counts {
       start = local.time_between(cohort.damaged, day, pace)
-      length = if local.is_closed(day) { closed_day } else { open_day }
-      rate = count * (open_day * closed_day / length)
+      length = max(local.time_between(cohort.damaged, day + 1, pace) - start, 1)
+      rate = (count * claim_weight).ceil_div(length)
       rate_changes.get_or_insert(start, 0) += rate
       rate_changes.get_or_insert(start + length, 0) -= rate
     }
@@ -50,34 +51,41 @@ fn Curve.of(cohorts: [Cohort], offices: Map<Text, Offices>, pace: Pace) -> Curve
   Curve { knots }
 }
 
-// Compares the claims on each closed day with the mean of the nearest open day on either side. If
-// there's nothing to compare, no time passes on a closed day.
+// Compares each closure, and the day of reopening, with the mean of the ordinary days on either
+// side. If there's nothing to compare, closed days are worth nothing.
 fn measure_pace(cohorts: [Cohort], offices: Map<Text, Offices>) -> Pace {
-  var on_closed_days = 0, on_either_side = 0
+  // These are all doubled, so that a mean is a whole number.
+  var if_open = 0, while_closed = 0, extra_on_reopening = 0
   for cohort in cohorts {
     local = offices[cohort.region]
-    var last_open: Int? = none, closed_run = List<Int>()
-    for day in cohort.damaged..cohort.damaged + days_compared {
-      count = cohort.counts.get(day) else 0
-      if local.is_closed(day) {
-        closed_run.push(count)
-        continue
-      }
+    counts =
+      List.filled_by(days_compared, delay => cohort.counts.get(cohort.damaged + delay) else 0)
+    closed = List.filled_by(days_compared, delay => local.is_closed(cohort.damaged + delay))
+    for before in 0..days_compared - 1 {
+      if closed[before] or not closed[before + 1] { continue }
+      length = closed[before + 1..].find(false) else break
+      (reopening, after) = (before + length + 1, before + length + 2)
+      if after == days_compared or closed[after] { continue }
 
-      if last_open is some(before) {
-        on_closed_days += closed_run.sum()
-        on_either_side += closed_run.size * (before + count)
-      }
-
-      last_open = count
-      closed_run.clear()
+      ordinary = counts[before] + counts[after]
+      if_open += length * ordinary
+      while_closed += 2 * counts[before + 1..reopening].sum()
+      extra_on_reopening += 2 * counts[reopening] - ordinary
     }
   }
 
-  // If closed days were the busier ones, closing evidently holds nobody up.
-  if on_closed_days == 0 { return 0 }
-  if on_closed_days * 2 >= on_either_side { return open_day }
-  (on_closed_days * 2 * open_day + on_either_side / 2) / on_either_side
+  on_the_day = part_of_day(while_closed, if_open)
+  Pace {
+    on_the_day,
+    on_reopening: min(part_of_day(extra_on_reopening, if_open), open_day - on_the_day),
+  }
+}
+
+// Chance can put the ratio outside 0 to 1, but a closed day isn't worth more than an open one.
+fn part_of_day(claims: Int, if_open: Int) -> PartOfDay {
+  if claims <= 0 { return 0 }
+  if claims >= if_open { return open_day }
+  (claims * open_day + if_open / 2) / if_open
 }
 
 pub type Pattern {

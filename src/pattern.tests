@@ -13,13 +13,20 @@ test "storms are pooled claim by claim, and a day's claims are spread over it" {
 
 test "a past storm's silent weekend isn't part of its delays" {
   pattern = Pattern.learn([storm("Ada", monday + 4, [50, 0, 0, 30, 20])], weekends())
-  expect pattern.pace == 0 and percents(pattern, "north", [100, 200, 300]) == [50, 80, 100]
+  expect pattern.pace == Pace { on_the_day: 0, on_reopening: 0 }
+  expect percents(pattern, "north", [100, 200, 300]) == [50, 80, 100]
 }
 
-test "a closed day counts for as much as it brought in past storms" {
-  (saturday, sunday, pace) = each((15, 5, 25), (40, 40, 100), (90, 90, 100))
-  past_storm = storm("Ada", monday + 4, [50, saturday, sunday, 30])
-  expect Pattern.learn([past_storm], weekends()).pace == pace
+test "a closed day counts for as much as it brought in past storms, then and on reopening" {
+  (saturday_to_monday, on_the_day, on_reopening) = each(
+    ([15, 5, 40], 25, 0),
+    ([15, 5, 80], 25, 50),
+    ([15, 5, 900], 25, 75),
+    ([40, 40, 40], 100, 0),
+    ([90, 90, 90], 100, 0),
+  )
+  past_storm = storm("Ada", monday + 4, [50] + saturday_to_monday + [30])
+  expect Pattern.learn([past_storm], weekends()).pace == Pace { on_the_day, on_reopening }
 }
 
 test "a region has its own delays once it has 200 past claims" {

@@ -25,7 +25,7 @@ pub fn show(edit app: App, edit selection: Selection, now: Moment) {
   ui.column(padding: (1, 0), () => {
     heading(app, region, position, regions.size)
     figures(app, region)
-    basis(app, region)
+    basis(app)
   })
 
   ui.with_size((_, rows) => {
@@ -48,10 +48,15 @@ pub fn show(edit app: App, edit selection: Selection, now: Moment) {
 }
 
 fn heading(app: App, region: Text?, position: Int, count: Int) {
+  is_borrowed = region is some(key) and not app.pattern.has_own_curve(key)
   one_line([
     Run { text: "Storm Claims Nowcast  ", style: Style { bold: true } },
     Run { text: " {app.region_name(region)} ", style: Style { reverse: true, bold: true } },
     Run { text: if position == 0 { "" } else { " {position} of {count - 1}" }, style: looks.muted },
+    Run {
+      text: if is_borrowed { "  Pooled delays: few past claims" } else { "" },
+      style: looks.muted,
+    },
   ])
 }
 
@@ -75,17 +80,19 @@ fn figures(app: App, region: Text?) {
   ])
 }
 
-fn basis(app: App, region: Text?) {
+fn basis(app: App) {
   if app.nowcast.region_keys().is_empty() { return ui.label("No claims have been reported yet.") }
 
-  is_borrowed = region is some(key) and not app.pattern.has_own_curve(key)
+  pace = app.pattern.pace
   one_line([
     Run {
       text: "{days.label(app.nowcast.unfinished_day)} is unfinished.",
       style: looks.unfinished,
     },
-    Run { text: " A closed day counts {app.pattern.pace}%.", style: looks.muted },
-    Run { text: if is_borrowed { " Pooled delays." } else { "" }, style: looks.muted },
+    Run {
+      text: " A closed day counts {pace.on_the_day}%, +{pace.on_reopening}% on reopening.",
+      style: looks.muted,
+    },
   ])
 }
 
