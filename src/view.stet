@@ -4,6 +4,7 @@ import extra/tui { Run, Style }
 import ./app { App }
 import ./days
 import ./graph
+import ./history_view
 import ./looks
 import ./triangle_view { Scroll }
 
@@ -13,6 +14,8 @@ pub data Selection {
   scroll: Scroll = Scroll {},
   storm: Size = 0,
   refusal: Text? = none,
+  // The selected row of the list of estimates, while that's open.
+  estimate: Size? = none,
 }
 
 // This runs again after every key or timer, so state changes only inside a handler.
@@ -44,7 +47,19 @@ pub fn show(edit app: App, edit selection: Selection, now: Moment) {
     selection.region = regions[(position - 1).floor_mod(regions.size)]
   }
 
+  if ui.is_pressed(:char('e')) { selection.estimate = 0 }
   if ui.is_pressed(:char('q')) { ui.quit() }
+  estimate_dialog(app, region, edit selection)
+}
+
+fn estimate_dialog(app: App, region: Text?, edit selection: Selection) {
+  selected = selection.estimate else return
+  ui.dialog("estimates", "Estimates: {app.region_name(region)}", :fixed(70), :percent(75), () => {
+    selection.estimate = history_view.show(app.history, region, app.local, selected)
+    ui.label("↑↓ scroll  Esc close  q quit", style: looks.muted)
+    if ui.is_pressed(:escape) or ui.is_pressed(:char('e')) { selection.estimate = none }
+    if ui.is_pressed(:char('q')) { ui.quit() }
+  })
 }
 
 fn heading(app: App, region: Text?, position: Int, count: Int) {
@@ -132,7 +147,7 @@ fn storm_list(edit app: App, edit selection: Selection, now: Moment) {
 
 fn help_line(edit selection: Selection) {
   refusal = selection.refusal else return ui.label(
-    " ←→ region  ↑↓ storm  Space exclude  [ ] days  q quit",
+    " ←→ region  ↑↓ storm  Space exclude  [ ] days  e estimates  q quit",
     style: looks.muted,
   )
 

@@ -86,6 +86,14 @@ test "the graph shows the region's own estimates, and moves with an exclusion" {
   expect screen_after(" ").contains("└▲") and not screen_after("").contains("└▲")
 }
 
+test "e lists the region's estimates as they were made" {
+  screen = screen_after(right + " e")
+  expect screen.contains("Estimates: North")
+  expect has_words(screen, "Wed 8 Jan 12:00 85 267 Ada")
+    and has_words(screen, "Wed 8 Jan 12:00 85 200 │")
+  expect screen_after("e e") == screen_after("")
+}
+
 test "any keys can be pressed on a screen of any size" (choices: List<u8>, columns: u8, rows: u8) {
   var app = sample_app("x,North,2020-01-08,2020-01-08\n"), selection = Selection {}
   var session = ui.Session.new((Int(columns), Int(rows)))

@@ -1,0 +1,31 @@
+// The figures behind the graph: a region's estimates, with the newest first.
+import zone { Zone }
+import extra/term_ui as ui
+import extra/tui { Style }
+import ./history { History }
+import ./looks
+
+const columns = [
+  ui.TableColumn { title: "Made", width: :fixed(16) },
+  ui.TableColumn { title: "Reported", width: :fixed(10), align: :right },
+  ui.TableColumn { title: "Projected", width: :fixed(11), align: :right },
+  ui.TableColumn { title: "Excluded", width: :fill },
+]
+
+// Returns the row that's now selected.
+pub fn show(history: History, region: Text?, local: Zone, selected: Size) -> Size {
+  var positions = List<Int>()
+  for position, estimate in reverse history.estimates {
+    if estimate.region == region { positions.push(position) }
+  }
+
+  ui.table_list("estimates", columns, positions.size, selected, (row, column) => {
+    estimate = history.estimates[positions[row]]
+    match column {
+      0 => ui.label(looks.moment(estimate.at, local))
+      1 => ui.label(estimate.totals.reported.with_commas(), Style {}, :right)
+      2 => ui.label(looks.projected_count(estimate.totals), Style {}, :right)
+      else => ui.label(estimate.excluded.join(", "))
+    }
+  })
+}
