@@ -37,16 +37,30 @@ pub fn show(history: History, region: Text?, local: Zone) {
   })
 }
 
-// The least round number that's no smaller than `highest`. Its half is round too.
+// The least round number, from 10 up, that's no smaller than `highest`. Its half is round too.
 fn axis_top(highest: Int) -> i128 {
   var unit: i128 = 1
   loop {
-    for step in [2, 4, 6, 8, 10, 12, 16] {
+    for step in [10, 12, 16, 20, 24, 30, 40, 50, 60, 80] {
       if step * unit >= highest { return step * unit }
     }
 
     unit *= 10
   }
+}
+
+// A longer time with no change is drawn at this length, so that it can't squeeze out the rest.
+const longest_gap = 48h
+
+// Spreads the points from 0 to `last_x` by their times.
+fn positions(points: [Point], last_x: Int) -> List<Int> {
+  var elapsed = 0s, times: List<Int> = [0]
+  for at in 1..points.size {
+    elapsed += min(points[at].at - points[at - 1].at, longest_gap)
+    times.push(elapsed.ms())
+  }
+
+  times.map(time => time * last_x / max(elapsed.ms(), 1))
 }
 
 fn draw(edit frame: Frame, points: [Point], local: Zone) {
@@ -70,10 +84,8 @@ fn draw(edit frame: Frame, points: [Point], local: Zone) {
     )
   }
 
-  // Each estimate holds until the next. The last gets a few dots, so that it shows as a level.
-  (start, end) = (points[0].at, points[points.size - 1].at)
-  last_x = max(plot.width() - 4, 0)
-  xs = points.map(point => (point.at - start).ms() * last_x / max((end - start).ms(), 1))
+  // The last estimate gets a few dots, so that it shows as a level.
+  xs = positions(points, max(plot.width() - 4, 0))
   plot.add_steps(xs, top, true, at => (points[at].totals.reported, looks.reported))
   plot.add_steps(xs, top, false, at => {
     totals = points[at].totals
@@ -82,10 +94,17 @@ fn draw(edit frame: Frame, points: [Point], local: Zone) {
 
   plot.put(edit frame, left)
 
+  for at in 1..points.size {
+    if points[at].at - points[at - 1].at > longest_gap {
+      frame.put(left + (xs[at - 1] + xs[at]) / 4, rows, "≈", looks.muted)
+    }
+  }
+
   for at, point in points {
     if point.is_new_basis { frame.put(left + xs[at] / 2, rows, "▲", Style {}) }
   }
 
+  (start, end) = (points[0].at, points[points.size - 1].at)
   (from, to) = (looks.moment(start, local), looks.moment(end, local))
   if columns > from.size + to.size or start == end { frame.put(left, rows + 1, from, looks.muted) }
   if start != end {

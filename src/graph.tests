@@ -40,9 +40,14 @@ test "each estimate holds until the next, and a change of storms is marked" {
   ]
 }
 
+test "a long quiet spell is cut short, and marked" {
+  text = drawing([estimate(0, 250), estimate(48, 500), estimate(9_000, 400, ["Bo"])], (42, 7))
+  expect text.lines()[5] == "     └─────────────────────────≈────────▲─"
+}
+
 test "any estimates can be drawn at any size" (made: List<(i16, u32)>, columns: u8, rows: u8) {
   _ = drawing(made.map(((hour, reported)) => estimate(hour, reported)), (Int(columns), Int(rows)))
 }
 
-expect [0, 2, 3, 13, 17, 1_000, 1_001].map(highest => axis_top(highest))
-  == [2, 2, 4, 16, 20, 1_000, 1_200]
+expect [0, 13, 17, 81, 1_000, 1_001, 2_076].map(highest => axis_top(highest))
+  == [10, 16, 20, 100, 1_000, 1_200, 2_400]
