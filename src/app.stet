@@ -139,6 +139,12 @@ pub fn App.warnings(self) -> List<Text> {
     )
   }
 
+  if @nowcast.unfinished_day < @today {
+    warnings.push(
+      "No claims since {days.label(@nowcast.unfinished_day)}, so the figures are as of that day"
+    )
+  }
+
   if @claims.has_partial_line {
     warnings.push("The last line isn't counted until it has a line break")
   }

@@ -15,6 +15,12 @@ test "whatever isn't counted gets a warning" {
   ]
 }
 
+test "a file that's behind the clock gets a warning" {
+  var app = sample_app()
+  app.check_date(wednesday_noon + 12h)
+  expect app.warnings() == ["No claims since Wed 2020-01-08, so the figures are as of that day"]
+}
+
 test "a closure for a misspelled region gets a warning" {
   closures = ["south", "nroth"].map(region => Closure { day: monday, region: copy region })
   expect sample_app(calendar: Calendar { ..weekends(), closures }).warnings()
