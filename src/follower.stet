@@ -18,7 +18,9 @@ pub fn Follower.check<E>(edit self, use: fn([u8]) fails E) {
 
   // A file that has shrunk is probably being exported again. Half of it would put a false dip in
   // the record of estimates, so wait until two checks find it the same.
-  if @last_read is some(earlier) and stat.size < earlier.size and not is_settled { return }
+  if @last_read is some(earlier) and stat.size < earlier.size and not is_settled {
+    fail file.error(:changed)
+  }
 
   // Reading a fixed size means that a busy writer can't keep the read from finishing.
   use(file.read_exact(0, stat.size) else fail file.error(:changed))

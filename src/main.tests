@@ -131,7 +131,8 @@ test "a file that's being exported again is waited for, but one that stays small
       expect screen(app).contains("Reported 105")
     }
 
-    expect shows(app, "Reported 12 ")
+    expect screen(app).contains("Not up to date: claims.csv")
+    expect shows(app, "Reported 12 ") and not screen(app).contains("Not up to date")
     quit(app)
   })
 }
