@@ -19,3 +19,27 @@
 5. A storm that I've excluded has no effect on the estimate.
 6. Every claim in the file is counted once, or I'm told that it wasn't.
 7. The figures add up: the cells to their row, and the rows and regions to the total.
+
+## Other rules
+- It's too early to project a damage date until past storms had 2% of their claims by that point.
+- A region uses its own past delays if the included storms have 200 claims there. Otherwise it uses
+  those of all regions together, and the screen says so. Storms are weighted by their claims.
+- A closed day's worth is measured in the four weeks after each past damage date, across all
+  regions. It's nothing if those weeks had no closure, and never more than an open day.
+- "All regions" is the sum of the regions. Its cell is marked as closed if any of them was.
+- The last past storm can't be excluded. Exclusions apply to every region, and a restart takes them
+  from the history's last estimate.
+- A claim's date is taken as written, whatever time or offset follows it. One that's reported after
+  today, in the machine's time zone, isn't counted until that day.
+- Names of columns, regions and storms match in any case. Claim ids match exactly, and a row that
+  repeats one replaces the earlier row.
+- A bad row in the claim file is left out with a warning, and so is a last line with no line break.
+  A bad row in the past storms or the closures stops the program from starting. Those two files are
+  read only at the start, and the past storms can have at most a trillion claims.
+- If the claim file goes missing, loses its header, or has shrunk and is still changing, the last
+  figures stay, with a warning.
+- An estimate is recorded for each region whenever its figures, the unfinished day or the exclusions
+  change. Those that can't be saved are tried again each second, and printed at exit if need be.
+- A damaged line in the history is skipped with a warning. A file that isn't a history is refused.
+- Two screens can share a history, but each sees the other's estimates only when it's restarted.
+- The exit code is 0 after q, 130 after Ctrl-C, 2 for a wrong command line and 1 for other failures.

@@ -1,4 +1,78 @@
 # Storm Claims Nowcast
 
-A live estimate of how many insurance claims a storm has caused, allowing for those that people
-haven't reported yet. So far it only counts the claims in a file.
+A live estimate, on a full terminal screen, of how many insurance claims a storm has caused,
+allowing for those that people haven't reported yet. It follows a growing claim file, fills a
+triangle of damage dates against days taken to report, and projects the rest from past storms.
+
+    stet build
+    cp sample/history.jsonl tmp/
+    tmp/main sample/claims.csv --past sample/past.csv --closed sample/closed.csv --history tmp/history.jsonl
+
+The sample is a made-up storm of 1,600 claims, seen on its seventh day. The past storm Cora was
+unusually slow, so try excluding it.
+
+```
+ Storm Claims Nowcast   All regions
+ Projected 2,076   Reported 933   To come 1,143
+ Mon 2026-11-16 is unfinished. A closed day counts 29%, +22% on reopening.
+╭ Claims by days taken to report ──────────────────────────────────────────────╮
+│Damaged      0    1    2    3    4    5    6          Rest  Reported Projected│
+│Tue 10 Nov  41  161   86° 151   18°  14°  41*          508       512     1,020│
+│Wed 11 Nov  27   68° 147   26°  19°  57* ~54           395       344       793│
+│Thu 12 Nov   7°  36    8°   8°  18* ~23  ~19           144        77       263│
+│* so far, on an unfinished day  ~ projected  ° offices closed  ? too early    │
+╰──────────────────────────────────────────────────────────────────────────────╯
+```
+
+"Rest" is the part of a row's projection that isn't in the cells on the screen. A `+` after a figure
+means that it's too early to project some damage dates, which count only as far as they're reported.
+Below the triangle are the past storms and the graph, where ▲ marks a change in the excluded storms
+and ≈ a gap of more than two days.
+
+| Key | What it does |
+|-|-|
+| ← → | Switch region |
+| ↑ ↓, Space | Choose a past storm, and exclude it or bring it back |
+| `[` `]`, PgUp PgDn, Home | Scroll the triangle's days and dates, and go back to the start |
+| e | List the region's earlier estimates |
+| q | Quit |
+
+## Files
+The inputs are UTF-8 CSV with a header. Other columns are ignored. Dates are written as 2027-01-05,
+and may be followed by a time.
+
+| File | Columns |
+|-|-|
+| The claim file, checked every second | `claim_id`, `region`, `damage_date`, `report_date` |
+| `--past` | `storm`, `region`, `damage_date`, `report_date`, and `claims` if a row stands for several |
+| `--closed`, optional | `date`, and `region` if it isn't every office. List closures during past storms too |
+
+Offices are also closed on Saturdays and Sundays, unless you give `--weekend fri,sat`, say, or
+`--weekend none`. `--history` is where the estimates are kept, as a line of JSON each. Use a new one
+for each storm.
+
+## The method
+For each region and damage date, the claims from finished days are divided by the share that past
+storms had reached by then. Delays are measured in office time, in which a closed day counts for
+part of a day and lengthens the day of reopening. Both amounts are measured from the past storms.
+
+The latest day in the claim file is unfinished. Its claims count as reported, but raise the
+projection only once there are more than the whole day was expected to bring.
+
+The result is a single figure, with no range. On made-up storms of 20,000 claims it's within 15%
+after five days and 8% after seven. Sooner than that, it has been over 50% too high for a storm that
+began on a Saturday. It hasn't been tried on real claims.
+
+## What's proved
+- No projected total is below the reported count beside it: for a damage date, a region, the whole
+  storm or an estimate read from the history.
+- Given a damage date's counts and shares, a quiet unfinished day can't lower its projection, and
+  each claim on that day adds at most one. The unfinished day is the latest report date that isn't
+  in the future. Sorting the claims into finished and unfinished days is only tested.
+- While the program runs, new claims, a new date or an exclusion never change or remove an earlier
+  estimate, and the only way it writes a file is by adding lines.
+
+Only tested: reading the files and counting each claim once, the delay curves, the allowance for
+closed offices, that an excluded storm has no effect, that the triangle adds up, the screen, and
+that saved estimates come back after a power cut or a full disk. With two million claims and a
+million past ones, it starts in about 3 seconds and uses 400 MB.
