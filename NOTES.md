@@ -40,6 +40,7 @@
   figures stay, with a warning.
 - An estimate is recorded for each region whenever its figures, the unfinished day or the exclusions
   change. Those that can't be saved are tried again each second, and printed at exit if need be.
-- A damaged line in the history is skipped with a warning. A file that isn't a history is refused.
+- A damaged line in the history is skipped with a warning, and a repeated one is read once. A file
+  that isn't a history is refused.
 - Two screens can share a history, but each sees the other's estimates only when it's restarted.
 - The exit code is 0 after q, 130 after Ctrl-C, 2 for a wrong command line and 1 for other failures.

@@ -45,8 +45,11 @@ pub fn History.parse(contents: [u8]) -> History {
     fail BadLine { line: 1, reason: "this isn't a history of estimates" }
   }
 
-  var history = History {}
+  var history = History {}, seen = Set<List<u8>>()
   for line in contents.split('\n') {
+    // A save that fails partway is tried again in full, which can repeat its first lines.
+    if not seen.add(copy line) { continue }
+
     if line.utf8() is some(text) and json.try_decode<Estimate>(text) is some(estimate) {
       history.add(estimate)
     } else if not line.is_empty() {

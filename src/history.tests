@@ -43,6 +43,14 @@ test "a line that's cut off anywhere costs only itself" {
   expect history.damaged_lines == 1 and not history.has_unsaved()
 }
 
+test "lines that a second try at saving repeated are read once" {
+  var history = History.new()
+  for second in 1..=3 { history.record(estimate(second, none, u8(second))) }
+  lines = history.unsaved_lines()
+  expect History.parse("{lines.first_bytes(lines.size - 9)}\n{lines}").estimates
+    == history.estimates
+}
+
 test "a line that projects fewer than were reported isn't believed" {
   history = History.parse(saved_line.replace(`"projected":10`, `"projected":4`))
   expect history.estimates.is_empty() and history.damaged_lines == 1
