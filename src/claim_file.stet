@@ -48,8 +48,13 @@ fn ClaimFile.count_lines(edit self, bytes: [u8]) {
     if @reader.reread_next() is some(step) {
       @count_step(step)
     } else if bytes[at..].find('\n') is some(size) {
-      @count_step(@reader.add_line(bytes[at..at + size + 1]))
-      at += size + 1
+      line = bytes[at..at + size + 1]
+      if @would_swallow(line) {
+        @count_step(@reader.end())
+      } else {
+        @count_step(@reader.add_line(line))
+        at += line.size
+      }
     } else if @reader.is_mid_row() {
       // Waiting for the quote to close would let one stray quote hide every later claim.
       @can_resume = false
@@ -61,6 +66,14 @@ fn ClaimFile.count_lines(edit self, bytes: [u8]) {
 
   @counted.extend(bytes[..at])
   @has_partial_line = at < bytes.size
+}
+
+// Whether a quote that's still open would make one row of this line's claim and an earlier one.
+fn ClaimFile.would_swallow(self, line: [u8]) -> Bool {
+  @reader.is_mid_row()
+    and @columns is some(columns)
+    and columns.resembles_row(line)
+    and @reader.unfinished_lines().split('\n').any(earlier => columns.resembles_row(earlier))
 }
 
 fn ClaimFile.count_step(edit self, step: csv.LineResult) {

@@ -77,3 +77,65 @@ test "the claims are the same however the file arrived" (pieces: List<Piece>, st
   expect grown.counts == at_once.counts and total(grown) == grown.by_id.size
   expect (grown.bad_rows, grown.first_bad_row) == (at_once.bad_rows, at_once.first_bad_row)
 }
+
+const notes_header = "claim_id,region,damage_date,report_date,notes\n"
+
+fn noted(id: Int, note: Str) -> Text { "{id},North,1970-01-02,1970-01-03,{note}\n" }
+
+test "two stray quotes cost their own rows, and not the rows between them" {
+  between = each(0, 1, 105)
+  rows = List.filled_by(between, at => noted(at + 1, "roof")).join("")
+  file = file_of(notes_header + noted(0, `"6 inch`) + rows + noted(106, `branch 6"`))
+  expect total(file) == between and file.bad_rows == 2
+  expect file.first_bad_row == BadLine { line: 2, reason: "a quote isn't closed" }
+}
+
+test "a note can still have several lines, with commas and dates in them" {
+  note = each(
+    "\"roof\nfence, shed, car, gutter, door, gate\"",
+    "\"calls:\n1970-01-04 no answer, 1970-01-05 booked\"",
+    "\"visits:\n1970-01-04 roof, fence, shed, car, gutter\"",
+  )
+  file = file_of(
+    each(
+      notes_header + noted(1, note),
+      "claim_id,notes,region,damage_date,report_date\n1,{note},North,1970-01-02,1970-01-03\n",
+    )
+  )
+  expect total(file) == 1 and file.bad_rows == 0
+}
+
+table Note    | text: [u8]         | is_valid: Bool {
+  plain       | "roof"             | true
+  empty       | `""`               | true
+  quoted      | `"roof, 6"" hole"` | true
+  two_lines   | "\"roof\nfence\""  | true
+  opens       | `"6 inch, or so`   | false
+  closes      | `branch 6"`        | false
+  inside      | `a 6" branch`      | false
+  reopens     | `6","7`            | false
+  bare_return | "roof\rfence"      | false
+  latin_1     | ['c', 0xe9]        | false
+}
+
+test "whatever the notes hold, each good row is counted and each other one is reported" (
+  notes: List<Note>,
+  is_note_last: Bool,
+) {
+  var contents = concat([
+    if is_note_last { notes_header } else { "claim_id,notes,region,damage_date,report_date\n" },
+  ])
+  cells = "North,1970-01-02,1970-01-03"
+  for id, note in notes {
+    contents += if is_note_last {
+      concat(["{id},{cells},", note.text, "\n"])
+    } else {
+      concat(["{id},", note.text, ",{cells}\n"])
+    }
+  }
+
+  file = file_of(contents)
+  for id, note in notes { expect file.by_id.has("{id}") == note.is_valid }
+  expect total(file) == notes.count(note => note.is_valid)
+  expect file.bad_rows == notes.count(note => not note.is_valid)
+}

@@ -17,7 +17,8 @@ pub data Report { region: Text, damaged: Day, reported: Day } where damaged <= r
 // The files come from different systems, so "North" in one is "NORTH" in another.
 pub fn region_key(name: Str) -> Text { unicode.name_key(name) }
 
-pub type Columns { names: List<Text> }
+// `dates` is how many of the required columns hold a date.
+pub type Columns { names: List<Text>, dates: Int }
 
 pub fn Columns.read(header: [Text], required: [Str]) -> Columns {
   names = header.map(name => name.trim().lower_ascii())
@@ -29,7 +30,19 @@ pub fn Columns.read(header: [Text], required: [Str]) -> Columns {
     }
   }
 
-  Columns { names }
+  Columns { names, dates: required.count(name => name.ends_with("date")) }
+}
+
+// Whether the line has enough cells and dates to be a row by itself, if its quotes are ignored. Two
+// stray quotes make one valid cell of all the rows between them, and only this tells it from a
+// note.
+pub fn Columns.resembles_row(self, line: [u8]) -> Bool {
+  cells = line.split(',').list()
+  cells.size >= @names.size and cells.count(cell => is_date(cell)) >= @dates
+}
+
+fn is_date(cell: [u8]) -> Bool {
+  days.parse(unicode.trim(cell.trim().trim_chars("\"").utf8_lossy())) is not none
 }
 
 pub fn Columns.has(self, name: Str) -> Bool { @names.any(each => each == name) }
