@@ -36,8 +36,8 @@
 - A bad row in the claim file is left out with a warning, and so is a last line with no line break.
   A bad row in the past storms or the closures stops the program from starting. Those two files are
   read only at the start, and the past storms can have at most a trillion claims.
-- A quoted cell can have line breaks. But if two lines of a claim's row each have a whole row's
-  cells, with two dates among them, the quote is taken for a stray one, and each line is read alone.
+- A quoted cell can have line breaks. But if two lines of a row, or one of a header, each have a
+  whole row's cells and dates, the quote is taken for a stray one, and its first line is a bad row.
 - If the claim file goes missing, loses its header, or has shrunk and is still changing, the last
   figures stay, with a warning.
 - An estimate is recorded for each region whenever its figures, the unfinished day or the exclusions

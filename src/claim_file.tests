@@ -139,3 +139,13 @@ test "whatever the notes hold, each good row is counted and each other one is re
   expect total(file) == notes.count(note => note.is_valid)
   expect file.bad_rows == notes.count(note => not note.is_valid)
 }
+
+test "a header is refused if it has swallowed a claim, or names a column twice" {
+  expect file_of(
+    notes_header.replace("notes", `"notes`) + noted(1, `branch 6"`) + noted(2, "")
+  ) fails BadLine { line: 1, reason: "a quote isn't closed" }
+  expect file_of(notes_header.replace("notes", "Region")) fails BadLine {
+    line: 1,
+    reason: "there's more than one region column",
+  }
+}

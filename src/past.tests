@@ -21,3 +21,18 @@ test "a count that can't be right is refused" {
 }
 
 expect parse("{header}\n") fails BadLine { reason: "there are no claims below the header", .. }
+
+test "two stray quotes are refused, since they'd hide the rows between them" {
+  row = "Ada,North,1970-01-01,1970-01-02"
+  expect parse("{header},notes\n{row},\n{row},\"6 inch\n{row},\n{row},branch 6\"\n") fails BadLine {
+    line: 3,
+    reason: "a quote isn't closed",
+  }
+
+  expect parse("{header},\"notes\n{row},branch 6\"\n{row},\n") fails BadLine {
+    line: 1,
+    reason: "a quote isn't closed",
+  }
+
+  expect parse("{header},\"other\nnotes\"\n{row},\"roof,\nfence\"\n")[0].claims == 1
+}

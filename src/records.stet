@@ -30,7 +30,16 @@ pub fn Columns.read(header: [Text], required: [Str]) -> Columns {
     }
   }
 
-  Columns { names, dates: required.count(name => name.ends_with("date")) }
+  columns = Columns { names, dates: required.count(name => name.ends_with("date")) }
+  columns.refuse_swallowed_rows(header, own_rows: 0)
+  columns
+}
+
+fn Columns.refuse_swallowed_rows(self, cells: [Text], own_rows: Int) {
+  if cells.any(cell => cell.has('\n'))
+      and cells.join(",").lines().count(line => @resembles_row(line)) > own_rows {
+    fail BadRow { reason: "{csv.ErrorKind.unclosed_quote.message()}" }
+  }
 }
 
 // Whether the line has enough cells and dates to be a row by itself, if its quotes are ignored. Two
@@ -79,7 +88,10 @@ pub fn each_row(text: Str, required: [Str], use: fn(Columns, [Text]) fails BadRo
   {
     _ = reader.next()
     columns = Columns.read(reader.row, required)
-    while reader.next() { use(columns, reader.row) }
+    while reader.next() {
+      columns.refuse_swallowed_rows(reader.row, own_rows: 1)
+      use(columns, reader.row)
+    }
   } catch e {
     fail match e {
       BadRow(bad) => BadLine { line: reader.line, reason: bad.reason }
