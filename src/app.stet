@@ -40,7 +40,11 @@ pub fn App.new(
   now: Moment,
 ) -> App {
   var excluded = storms.map(storm => storm.name)
-  excluded.retain(name => earlier.estimates.last() is some(last) and last.excluded.has(name))
+  excluded.retain(name => {
+    earlier.estimates.last() is some(last)
+      and last.excluded.any(saved => past.storm_key(saved) == past.storm_key(name))
+  })
+
   if excluded.size == storms.size { excluded.clear() }
 
   today = days.local_day(now, local)

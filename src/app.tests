@@ -72,6 +72,13 @@ test "an exclusion outlasts a restart, unless that storm is the only one left" {
   expect app_with([storm("Bo", monday, [1])], first.history).excluded.is_empty()
 }
 
+test "an exclusion outlasts a restart on a file that has the storm's name in another case" {
+  var first = sample_app()
+  first.toggle_storm("Bo", wednesday_noon)
+  second = app_with([first.storms[0], Storm { ..first.storms[1], name: "BO" }], first.history)
+  expect second.excluded == ["BO"] and second.nowcast.totals(none).projected == 200
+}
+
 test "today is the local date" {
   var claims = ClaimFile.new()
   claims.update(sample_claims())

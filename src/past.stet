@@ -9,6 +9,9 @@ pub data Cohort { region: Text, damaged: Day, counts: Map<Int, Int> = Map() }
 
 pub data Storm { name: Text, cohorts: List<Cohort>, claims: Int, median_delay: Int }
 
+// "Cora" and "CORA" are one storm.
+pub fn storm_key(name: Str) -> Text { unicode.name_key(name) }
+
 // Returns the storms in the order that the file first names them. Each has at least one claim.
 pub fn parse(text: Str) -> List<Storm> {
   var names = Map<Text, Text>(), cohorts = Map<(Text, Text, Day), Cohort>(), total: Count = 0
@@ -19,7 +22,7 @@ pub fn parse(text: Str) -> List<Storm> {
     total = Count.of(total + claims) else fail BadRow { reason: "that's over a trillion claims" }
     if claims == 0 { return }
 
-    storm = unicode.name_key(name)
+    storm = storm_key(name)
     _ = names.get_or_insert(storm, name)
     edit cohort = cohorts.get_or_insert((storm, report.region, report.damaged), Cohort {
       region: report.region,
