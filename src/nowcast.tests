@@ -1,6 +1,8 @@
-import ./calendar { Closure }
+import random
+import ./calendar { Closure, Weekend }
 import ./fixtures { cohort, monday, never_closed, storm, weekends }
 import ./past { Cohort, Storm }
+import ./plain_model { Model }
 
 fn nowcast_of(live: [Cohort], today: Day, storms: [Storm], calendar: Calendar) -> Nowcast {
   var counts = Map<Report, Int>()
@@ -134,4 +136,87 @@ test "it agrees with a plain chain ladder" (live: Delays, past_delays: Delays, s
 
   // Two roundings to a whole claim, and shares that are kept to a millionth.
   expect (F64(totals.projected) - expected).abs() <= 1.0 + expected / 10_000.0
+}
+
+const places: List<Text> = ["north", "south", "west"]
+
+// Up to five weeks of claims, which may be a handful or thousands, and fall off on closed days.
+fn random_cohort(edit rng: random.Rng, region: Str, damaged: Day, calendar: Calendar) -> Cohort {
+  most = [3, 12, 400][rng.below(3)]
+  by_delay = List.filled_by(rng.below(35), delay => {
+    is_closed = plain_model.is_closed(calendar, region, damaged + delay)
+    rng.below(most) / if is_closed { 3 } else { 1 }
+  })
+
+  cohort(region, damaged, by_delay + [1])
+}
+
+// Up to four closures during the past storms, and four during the live one.
+fn random_calendar(edit rng: random.Rng) -> Calendar {
+  weekdays = Set.of([5, 6].first_items(rng.below(3)))
+  closures = List.filled_by(rng.below(9), at => Closure {
+    day: monday - 70 * (at % 2) + rng.below(14),
+    region: places.get(rng.below(4)).map(name => copy name),
+  })
+
+  Calendar { weekend: Weekend { weekdays }, closures }
+}
+
+// There are two roundings to a whole claim. And a past claim is spread over its day in millionths,
+// which costs up to 0.1% on the longest day of reopening here, at each of two shares.
+fn is_near(actual: Int, expected: F64, row_total: F64) -> Bool {
+  (F64(actual) - expected).abs() <= 1.0 + row_total * 0.002
+}
+
+test "it agrees with the plain model, over regions, damage dates and closures" (seed: u64) {
+  var rng = random.new(seed)
+  calendar = random_calendar(edit rng)
+  storms = List.filled_by(1 + rng.below(2), _ => {
+    Storm.new("Past", List.filled_by(1 + rng.below(3), _ => {
+      random_cohort(edit rng, places[rng.below(2)], monday - 70 + rng.below(7), calendar)
+    }))
+  })
+
+  var live = List<Cohort>()
+  for place in places {
+    for damaged in [monday + rng.below(3), monday + 3 + rng.below(4)] {
+      live.push(random_cohort(edit rng, place, damaged, calendar))
+    }
+  }
+
+  today = monday + rng.below(21)
+  nowcast = nowcast_of(live, today, storms, calendar)
+  model = Model.new(storms.flat_map(each => each.cohorts), calendar)
+  expect Pattern.learn(storms, calendar).pace == model.pace
+
+  last = live.flat_map(each => each.counts.keys()).filter(day => day <= today).max() else today
+  expect nowcast.unfinished_day == last
+  for each in live.filter(each => each.counts.any((day, _) => day <= today)) {
+    expect_plain_line(nowcast.line(each.region, each.damaged, 0, 25), each, last, model)
+  }
+}
+
+fn expect_plain_line(line: Line, live: Cohort, unfinished_day: Int, model: Model) {
+  age = unfinished_day - live.damaged
+  seen = List.filled_by(age + 1, delay => live.counts.get(live.damaged + delay) else 0)
+  expect counts(line)[..=age] == seen and line.totals.reported == seen.sum()
+  for delay, cell in line.cells {
+    expect cell.is_closed
+      == plain_model.is_closed(model.calendar, live.region, live.damaged + delay)
+  }
+
+  // Only rounding decides a share that's within a hair of 2%.
+  shares = model.shares(live, live.damaged + line.cells.size)
+  expect line.totals.is_partial == (shares[age] < 0.02) or (shares[age] - 0.02).abs() < 0.000_03
+  if line.totals.is_partial {
+    expect line.totals.projected == seen.sum()
+    return
+  }
+
+  scaled = F64(seen[..age].sum()) / shares[age]
+  excess = max(F64(seen[age]) - scaled * (shares[age + 1] - shares[age]), 0.0)
+  expect is_near(line.totals.projected, scaled + excess, scaled)
+  for delay in age + 1..line.cells.size {
+    expect is_near(line.cells[delay].count, scaled * (shares[delay + 1] - shares[delay]), scaled)
+  }
 }

@@ -1,0 +1,92 @@
+// The method as README.md and NOTES.md describe it, worked out slowly, a day at a time and in
+// floats. It calls none of the program's code and uses none of its constants.
+import time
+import ./calendar { Calendar, Pace }
+import ./past { Cohort }
+
+pub data Model { past: List<Cohort>, calendar: Calendar, pace: Pace }
+
+pub fn Model.new(past: [Cohort], calendar: Calendar) -> Model {
+  Model { past, calendar, pace: plain_pace(past, calendar) }
+}
+
+pub fn is_closed(calendar: Calendar, region: Str, day: Int) -> Bool {
+  calendar.weekend.weekdays.has(time.Date.from_day_number(day).weekday() - 1)
+    or calendar.closures.any(
+      closure => closure.day == day and (closure.region else region) == region
+    )
+}
+
+fn claims_on(cohort: Cohort, day: Int) -> F64 { F64(cohort.counts.get(day) else 0) }
+
+// A closure is compared if the four weeks hold the open day before it and two open days after it.
+fn plain_pace(past: [Cohort], calendar: Calendar) -> Pace {
+  var if_open = 0.0, while_closed = 0.0, extra = 0.0
+  for cohort in past {
+    var open_days = List<Int>()
+    for day in cohort.damaged..cohort.damaged + 4 * 7 {
+      if not is_closed(calendar, cohort.region, day) { open_days.push(day) }
+    }
+
+    for at in 2..open_days.size {
+      (before, reopening, after) = (open_days[at - 2], open_days[at - 1], open_days[at])
+      if reopening == before + 1 or after != reopening + 1 { continue }
+
+      ordinary = (claims_on(cohort, before) + claims_on(cohort, after)) / 2.0
+      extra += claims_on(cohort, reopening) - ordinary
+      for day in before + 1..reopening {
+        if_open += ordinary
+        while_closed += claims_on(cohort, day)
+      }
+    }
+  }
+
+  on_the_day = percent(while_closed, if_open, at_most: 100)
+  Pace { on_the_day, on_reopening: percent(extra, if_open, at_most: 100 - on_the_day) }
+}
+
+fn percent(part: F64, all: F64, at_most: Int) -> Int {
+  if part <= 0.0 { 0 } else { (100.0 * part / all).round().to_int_clamped(0, at_most) }
+}
+
+// The office time at the start of each day from the damage on, in hundredths of an open day.
+fn Model.day_starts(self, cohort: Cohort, last_day: Int) -> List<Int> {
+  var starts: List<Int> = [0], elapsed = 0, backlog = 0
+  for day in cohort.damaged..last_day {
+    if is_closed(@calendar, cohort.region, day) {
+      elapsed += @pace.on_the_day
+      backlog += @pace.on_reopening
+    } else {
+      elapsed += 100 + backlog
+      backlog = 0
+    }
+
+    starts.push(elapsed)
+  }
+
+  starts
+}
+
+fn size_of(cohorts: [Cohort]) -> Int { cohorts.sum(cohort => cohort.counts.values().sum()) }
+
+// The share of past claims that was in by the start of each day, from the damage to `last_day`.
+pub fn Model.shares(self, live: Cohort, last_day: Int) -> List<F64> {
+  own = @past.filter(cohort => cohort.region == live.region)
+  basis = if size_of(own) >= 200 { own } else { copy @past }
+  times = @day_starts(live, last_day)
+
+  var claims = List.filled(times.size, 0.0)
+  for cohort in basis {
+    starts = @day_starts(cohort, (cohort.counts.keys().max() else cohort.damaged) + 1)
+    for day, count in cohort.counts {
+      (start, end) = (starts[day - cohort.damaged], starts[day - cohort.damaged + 1])
+      for at, now in times {
+        if now > start {
+          claims[at] += F64(count) * min(F64(now - start) / F64(end - start), 1.0)
+        }
+      }
+    }
+  }
+
+  claims.map(count => count / F64(size_of(basis)))
+}
