@@ -77,6 +77,14 @@ test "a closure delays only its own region, and its projected claims too" {
   expect nowcast.totals(none).projected == 400
 }
 
+test "a region is projected from its own past delays, if it has enough" {
+  // After one day, the north had 80% of its claims, the south 20%, and both together 50%.
+  cohorts = [cohort("north", monday - 70, [160, 40]), cohort("south", monday - 70, [40, 160])]
+  live = ["north", "south", "west"].map(region => cohort(region, monday, [80, 1]))
+  nowcast = nowcast_of(live, monday + 1, [Storm.new("Ada", cohorts)], weekends())
+  expect nowcast.region_keys().map(key => nowcast.totals(key).projected) == [100, 400, 160]
+}
+
 test "an empty file, and damage in a mistyped year, give plain answers" {
   expect nowcast_of([], monday, usual(), weekends()).totals(none) == Totals.zero()
 
@@ -219,4 +227,19 @@ fn expect_plain_line(line: Line, live: Cohort, unfinished_day: Int, model: Model
   for delay in age + 1..line.cells.size {
     expect is_near(line.cells[delay].count, scaled * (shares[delay + 1] - shares[delay]), scaled)
   }
+}
+
+test "listing a closure during the storm never makes it look smaller" (seed: u64) {
+  var rng = random.new(seed)
+  calendar = random_calendar(edit rng)
+  storms = [Storm.new("Past", [random_cohort(edit rng, "north", monday - 70, calendar)])]
+  live = [random_cohort(edit rng, "north", monday + rng.below(7), calendar)]
+  today = live[0].damaged + rng.below(14)
+  closures = calendar.closures + [Closure { day: monday + rng.below(14), region: none }]
+
+  open = nowcast_of(live, today, storms, calendar).totals(none)
+  closed = nowcast_of(live, today, storms, Calendar { ..calendar, closures }).totals(none)
+
+  // Rounding can cost one claim.
+  expect closed.is_partial or closed.projected >= open.projected - 1
 }

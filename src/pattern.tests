@@ -1,3 +1,4 @@
+import ./calendar { Closure }
 import ./fixtures { cohort, monday, never_closed, storm, weekends }
 
 fn percents(pattern: Pattern, region: Str, times: [Int]) -> List<Int> {
@@ -15,6 +16,22 @@ test "a past storm's silent weekend isn't part of its delays" {
   pattern = Pattern.learn([storm("Ada", monday + 4, [50, 0, 0, 30, 20])], weekends())
   expect pattern.pace == Pace { on_the_day: 0, on_reopening: 0 }
   expect percents(pattern, "north", [100, 200, 300]) == [50, 80, 100]
+}
+
+test "nor is a closure that's listed for it, unless that was in another region" {
+  (region, after_two_days): (Text?, Int) = each((none, 80), ("north", 80), ("south", 50))
+  calendar = Calendar { ..never_closed(), closures: [Closure { day: monday + 1, region }] }
+  pattern = Pattern.learn([storm("Ada", monday, [50, 0, 30, 20])], calendar)
+  expect percents(pattern, "north", [200]) == [after_two_days]
+}
+
+test "a closed day's worth is measured in the four weeks after the damage, and no later" {
+  // The second open day after the closure has to be in those weeks too.
+  (delay, on_the_day) = each((1, 25), (13, 25), (25, 25), (26, 0), (30, 0))
+  by_delay = List.filled_by(35, at => if at == delay { 10 } else { 40 })
+  closures: List<Closure> = [Closure { day: monday + delay, region: "north" }]
+  pattern = Pattern.learn([storm("Ada", monday, by_delay)], Calendar { ..never_closed(), closures })
+  expect pattern.pace == Pace { on_the_day, on_reopening: 0 }
 }
 
 test "a closed day counts for as much as it brought in past storms, then and on reopening" {
