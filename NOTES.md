@@ -40,8 +40,9 @@
   whole row's cells and dates, the quote is taken for a stray one, and its first line is a bad row.
 - If the claim file goes missing, loses its header, or has shrunk and is still changing, the last
   figures stay, with a warning.
-- An estimate is recorded for each region whenever its figures, the unfinished day or the exclusions
-  change. Those that can't be saved are tried again each second, and printed at exit if need be.
+- An estimate is recorded for each region that has claims whenever its figures, the unfinished day
+  or the exclusions change. Those that can't be saved are tried again each second, and printed at
+  exit if need be.
 - A damaged line in the history is skipped with a warning, and a repeated one is read once. A file
   that isn't a history is refused.
 - Two screens can share a history, but each sees the other's estimates only when it's restarted.

@@ -64,6 +64,16 @@ test "a backdated claim and an exclusion each add an estimate, in the regions th
   expect app.history.estimates.last()?.at == wednesday_noon + 2h
 }
 
+test "a claim that's dated tomorrow reaches no estimate until midnight, which records one" {
+  var app = sample_app("early,North,2020-01-06,2020-01-09\n")
+  app.check_date(wednesday_noon + 12h - 1s)
+  expect app.history.estimates == sample_app().history.estimates
+
+  app.check_date(wednesday_noon + 12h)
+  expect recorded(app, none) == [250, 150] and app.nowcast.totals(none).projected == 150
+  expect app.history.estimates.last()?.at == wednesday_noon + 12h
+}
+
 test "an exclusion outlasts a restart, unless that storm is the only one left" {
   var first = sample_app()
   first.toggle_storm("Bo", wednesday_noon)
@@ -92,4 +102,92 @@ test "today is the local date" {
     wednesday_noon - 3h,
   )
   expect app.nowcast.postdated == 5
+}
+
+type Place = north | south
+type Few = Int where 0 <= it <= 2
+type Delay = Int where 0 <= it <= 5
+
+// A batch of claims that has the number of an earlier one corrects it.
+data Batch { number: Few, place: Place, damaged: Few, delay: Delay }
+
+type Event = batch(Batch) | toggle(Few) | half_a_day | clock_set_back | restart
+type Events = List<Event> where it.size <= 20
+
+fn batch_file(batches: [Batch]) -> Text {
+  var text = "claim_id,region,damage_date,report_date\n"
+  for batch in batches {
+    damaged = time.Date.from_day_number(monday + batch.damaged)
+    reported = time.Date.from_day_number(monday + batch.damaged + batch.delay)
+    for at in 0..5 {
+      text.add("{batch.number}/{at},{batch.place},{damaged},{reported}\n")
+    }
+  }
+
+  text
+}
+
+fn start(batches: [Batch], storms: [Storm], earlier: History, now: Moment) -> App {
+  var claims = ClaimFile.new()
+  claims.update(batch_file(batches))
+  App.new(storms, weekends(), claims, earlier, Zone.new_utc(), now)
+}
+
+test "whatever happens, the screen and the history have what a fresh start on the known claims gives" (
+  events: Events,
+) {
+  storms = sample_app().storms + [storm("Cy", monday - 18, [50, 20, 5, 5, 90, 10])]
+  var now = wednesday_noon, batches = List<Batch>(), included = [true; 3], saved = ""
+  var app = start([], storms, History.new(), now)
+  for event in events {
+    before = copy app.history.estimates
+    now += 1s
+    match event {
+      :batch(batch) => {
+        batches.push(batch)
+        app.update_claims(batch_file(batches), now)
+      }
+      :toggle(at) => if included[at] and included.count(is_in => is_in) == 1 {
+        expect app.toggle_storm(storms[at].name, now) fails LastStorm {}
+      } else {
+        included[at] = not included[at]
+        app.toggle_storm(storms[at].name, now)
+      }
+      :half_a_day | :clock_set_back => {
+        now += if event is :half_a_day { 12h } else { -12h }
+        app.check_date(now)
+      }
+      :restart => {
+        saved += app.history.unsaved_lines()
+        app = start(batches, storms, History.parse(saved), now)
+      }
+    }
+
+    known = Map
+      .of(batches, batch => (batch.number, batch))
+      .values()
+      .filter(batch => monday + batch.damaged + batch.delay <= time.date(now).day_number())
+    used = storms.filter(each => included[storms.find(each) else panic("it's one of them")])
+    fresh = start(known, used, History.new(), now)
+    expect app.regions() == fresh.regions() and app.nowcast.totals(none).reported == known.size * 5
+    expect app.history.estimates[..before.size] == before
+
+    for region in app.regions() {
+      shown = Estimate {
+        at: now,
+        region,
+        totals: fresh.nowcast.totals(region),
+        unfinished_day: time.Date.from_day_number(fresh.nowcast.unfinished_day),
+        excluded: storms.filter(each => not used.has(each)).map(each => each.name),
+      }
+
+      is_news = before
+          .last_where(each => each.region == region)
+          .map(last => Estimate { ..last, at: now })
+        != shown
+      added = app.history.estimates[before.size..].filter(each => each.region == region)
+      expect added == if is_news { [shown] } else { List<Estimate>() }
+      expect app.nowcast.totals(region) == shown.totals
+    }
+  }
 }

@@ -144,7 +144,10 @@ test "a claim that's dated tomorrow is counted when tomorrow comes" with scenari
     app = start_showing("1 claim with a future report date")
     expect shows(app, "Reported 105")
     move_clock(24h)
-    expect shows(app, "Reported 106")
+    moved_at = Clock.now()
+    expect shows(app, "Projected 106   Reported 106") and saved_projections() == [250, 106]
+    last = History.parse(saved_text()).estimates.last() else panic("there are two")
+    expect moved_at <= last.at <= Clock.now()
     quit(app)
   })
 }
