@@ -22,6 +22,16 @@ pub type ClaimFile {
   // False if those lines ended inside quotes, since more of the file could change what they mean.
   can_resume: Bool = true,
 }
+  // **Every claim is counted once,** under its own region and dates.
+  claim @counts.values().sum() == @by_id.size
+  claim every report: Report {
+    (@counts.get(report) else 0) == @by_id.values().count(each => each == report)
+  }
+  // A claim that has been corrected leaves no trace, which could otherwise finish a day.
+  claim every _, count in @counts { count > 0 }
+
+// The rows that are in the counts or in a warning.
+spec fn ClaimFile.rows_accounted_for(self) -> Int { @by_id.size + @repeated_rows + @bad_rows }
 
 pub fn ClaimFile.new() -> ClaimFile {
   var reader = csv.line_reader(',')
@@ -32,6 +42,8 @@ pub fn ClaimFile.new() -> ClaimFile {
 // Takes in all that the file now holds. If it has only grown, just the new lines are parsed. If it
 // has no usable header, this fails and keeps the claims that it had.
 pub fn ClaimFile.update(edit self, contents: [u8]) {
+  claim if fails { identical(@counts, old @counts) }
+
   if @columns is not none and @can_resume and contents.starts_with(@counted) {
     return @count_lines(contents[@counted.size..])
   }
@@ -43,6 +55,8 @@ pub fn ClaimFile.update(edit self, contents: [u8]) {
 }
 
 fn ClaimFile.count_lines(edit self, bytes: [u8]) {
+  claim if old @columns is not none { succeeds }
+
   var at = 0
   loop {
     if @reader.reread_next() is some(step) {
@@ -77,6 +91,14 @@ fn ClaimFile.would_swallow(self, line: [u8]) -> Bool {
 }
 
 fn ClaimFile.count_step(edit self, step: csv.LineResult) {
+  // **Each row after the header is counted, or else reported** as a repeat or a bad row.
+  claim if old @columns is not none {
+    succeeds
+      and @columns is not none
+      and @rows_accounted_for()
+        == (old self).rows_accounted_for() + if step is :need_input { 0 } else { 1 }
+  }
+
   match step {
     :need_input => {}
     :row => @count_row() catch bad { @reject(bad.reason) }
