@@ -1,5 +1,7 @@
 // The triangle of damage dates against days taken to report, with its missing part projected.
 // Each region is projected by itself. A `region` of none means their sum.
+part nowcast_terms
+
 import ./calendar { Calendar, Offices, Pace }
 import ./days { Day }
 import ./pattern { Curve, Pattern }
@@ -28,17 +30,8 @@ pub type Nowcast {
   regions: Map<Text, Region>,
 }
 
-// The clock alone can't finish a day, since the file may be behind it. So the unfinished day is the
-// last on which a claim was reported, or today if there are none.
-fn find_unfinished_day(reports: [Report], today: Day) -> Day {
-  claim result <= today
-  claim every report in reports { report.reported <= result or report.reported > today }
-  claim reports.all(report => report.reported > today)
-    or reports.any(report => report.reported == result)
-
-  reports.filter(report => report.reported <= today).max_by(report => report.reported)?.reported
-    else today
-}
+// A report, and the number of claims that have it.
+type Tally = MapEntry<Report, Int>
 
 pub fn Nowcast.of(
   counts: Map<Report, Int>,
@@ -46,30 +39,82 @@ pub fn Nowcast.of(
   pattern: Pattern,
   calendar: Calendar,
 ) -> Nowcast {
-  unfinished_day = find_unfinished_day(counts.keys(), today)
-  var regions = Map<Text, Region>(), postdated = 0
-  for report, count in counts {
-    if report.reported > today {
-      postdated += count
-      continue
-    }
+  spec all = counts.entry_list()
+  spec last = result.unfinished_day
 
+  // The unfinished day is the latest report date that isn't in the future.
+  claim last <= today
+  claim every tally in all { tally.key.reported <= last or tally.key.reported > today }
+  claim all.all(tally => tally.key.reported > today) or all.any(tally => tally.key.reported == last)
+
+  // **An unfinished day.** Its claims, and no others, are kept apart from those that get scaled.
+  claim is_sorted_from(result.regions, all, last)
+
+  // **Every claim is counted once,** in its own region, unless it's dated in the future.
+  claim result.reported(none) == claims_where(all, report => report.reported <= today)
+  claim every key: Text {
+    result.reported(key)
+      == claims_where(all, report => report.region == key and report.reported <= today)
+  }
+
+  claim result.postdated == claims_where(all, report => report.reported > today)
+
+  tallies = counts.entry_list()
+  known = tallies.filter(tally => tally.key.reported <= today)
+  postdated = tallies.sum(tally => if tally.key.reported > today { tally.value } else { 0 })
+
+  // The clock alone can't finish a day, since the file may be behind it.
+  unfinished_day = known.max_by(tally => tally.key.reported)?.key.reported else today
+  regions = sort_into_regions(known, unfinished_day, pattern, calendar)
+  proof sorting_ignores_the_future(regions, all, today, unfinished_day)
+  Nowcast { unfinished_day, postdated, regions }
+}
+
+fn sort_into_regions(
+  tallies: [Tally],
+  unfinished_day: Day,
+  pattern: Pattern,
+  calendar: Calendar,
+) -> Map<Text, Region> {
+  proved require every tally in tallies { tally.key.reported <= unfinished_day }
+
+  claim is_sorted_from(result, tallies, unfinished_day) and has_all_of(result, tallies)
+
+  // Each region gets the delays and the closures that go with its name.
+  claim every key, region in result {
+    identical(region.curve, pattern.curve(key))
+      and identical(region.offices, calendar.offices(key))
+      and region.pace == pattern.pace
+  }
+
+  var regions = Map<Text, Region>()
+  for at, tally in tallies {
+    invariant is_sorted_from(regions, tallies[..at], unfinished_day)
+    invariant has_all_of(regions, tallies[..at])
+
+    report = tally.key
     edit region = regions.get_or_insert_by(report.region, () => Region {
       offices: calendar.offices(report.region),
       curve: pattern.curve(report.region),
       pace: pattern.pace,
     })
 
-    edit row = region.rows.get_or_insert(report.damaged, Row {})
-    row.counts[report.reported] = count
-    if report.reported < unfinished_day {
-      row.seen.finished += count
-    } else {
-      row.seen.unfinished += count
-    }
+    region.add(report, tally.value, unfinished_day)
   }
 
-  Nowcast { unfinished_day, postdated, regions }
+  regions
+}
+
+fn Region.add(edit self, report: Report, count: Int, unfinished_day: Day) {
+  claim @reported() == (old self).reported() + count
+
+  edit row = @rows.get_or_insert(report.damaged, Row {})
+  row.counts[report.reported] = count
+  if report.reported < unfinished_day {
+    row.seen.finished += count
+  } else {
+    row.seen.unfinished += count
+  }
 }
 
 // The keys of the regions that have claims, sorted.
@@ -90,15 +135,28 @@ pub fn Nowcast.damage_dates(self, region: Text?) -> List<Day> {
   dates.keys().sorted()
 }
 
-pub fn Nowcast.totals(self, region: Text?) -> Totals {
-  var totals = Totals.zero()
-  @each_region(
-    region,
-    each => for damaged, row in each.rows {
-      totals = totals.plus(Totals.of(row.seen, each.progress(damaged, @unfinished_day)))
-    },
-  )
+fn Region.totals(self, unfinished_day: Day) -> Totals {
+  claim result.reported == @reported() and result.projected == @projected(unfinished_day)
 
+  var totals = Totals.zero()
+  for damaged, row in @rows {
+    totals = totals.plus(Totals.of(row.seen, @progress(damaged, unfinished_day)))
+  }
+
+  totals
+}
+
+pub fn Nowcast.totals(self, region: Text?) -> Totals {
+  // **The figures add up:** the rows to their region, and the regions to the total.
+  claim result.reported == @reported(region)
+  claim result.projected == sum_over(@regions, region, each => each.projected(@unfinished_day))
+
+  if region is some(key) {
+    return @regions.get(key)?.totals(@unfinished_day) else Totals.zero()
+  }
+
+  var totals = Totals.zero()
+  for _, each in @regions { totals = totals.plus(each.totals(@unfinished_day)) }
   totals
 }
 

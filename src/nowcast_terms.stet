@@ -1,0 +1,99 @@
+// The terms that the nowcast's claims are stated in, and their lemmas. None of this runs.
+part of nowcast
+
+// How many of these claims have a report that passes the test.
+pub spec fn claims_where(tallies: [Tally], test: fn(Report) -> Bool) -> Int {
+  tallies.sum(tally => if test(tally.key) { tally.value } else { 0 })
+}
+
+// How many claims of one region and damage date were reported on a day that passes the test.
+spec fn row_claims(tallies: [Tally], key: Text, damaged: Day, test: fn(Day) -> Bool) -> Int {
+  claims_where(
+    tallies,
+    each => each.region == key and each.damaged == damaged and test(each.reported),
+  )
+}
+
+spec fn seen_in(regions: Map<Text, Region>, key: Text, damaged: Day) -> Seen {
+  regions.get(key)?.rows.get(damaged)?.seen else Seen { finished: 0, unfinished: 0 }
+}
+
+// In each row, the finished claims are those from before the day `last`, and the unfinished ones
+// are those from that day.
+spec fn is_sorted_from(regions: Map<Text, Region>, tallies: [Tally], last: Day) -> Bool {
+  every key: Text, damaged: Day {
+    seen = seen_in(regions, key, damaged)
+    seen.finished == row_claims(tallies, key, damaged, day => day < last)
+      and seen.unfinished == row_claims(tallies, key, damaged, day => day == last)
+  }
+}
+
+// One region's figure, or for none, the sum of them all.
+spec fn sum_over(regions: Map<Text, Region>, region: Text?, figure: fn(Region) -> Int) -> Int {
+  key = region else return regions.values().sum(each => figure(each))
+  if regions.get(key) is some(only) { figure(only) } else { 0 }
+}
+
+pub spec fn Nowcast.reported(self, region: Text?) -> Int {
+  sum_over(@regions, region, each => each.reported())
+}
+
+spec fn Region.reported(self) -> Int {
+  @rows.values().sum(row => row.seen.finished + row.seen.unfinished)
+}
+
+spec fn Region.projected(self, unfinished_day: Day) -> Int {
+  @rows.entry_list().sum(row => @projected_row(row.key, row.value.seen, unfinished_day) else 0)
+}
+
+// The result is optional so that a proof can read a call that panics as none.
+fn Region.projected_row(self, damaged: Day, seen: Seen, unfinished_day: Day) -> Int? {
+  projection.claims_by(seen, @progress(damaged, unfinished_day), projection.whole)
+}
+
+spec fn has_all_of(regions: Map<Text, Region>, tallies: [Tally]) -> Bool {
+  sum_over(regions, none, each => each.reported()) == tallies.sum(tally => tally.value)
+    and every key: Text {
+      sum_over(regions, key, each => each.reported())
+        == claims_where(tallies, each => each.region == key)
+    }
+}
+
+spec fn known_by(tallies: [Tally], today: Day) -> [Tally] {
+  tallies.filter(tally => tally.key.reported <= today)
+}
+
+proof fn sorting_ignores_the_future(
+  regions: Map<Text, Region>,
+  all: [Tally],
+  today: Day,
+  last: Day,
+) {
+  require last <= today and is_sorted_from(regions, known_by(all, today), last)
+
+  claim is_sorted_from(regions, all, last)
+
+  prove every key: Text, damaged: Day {
+    row_claims(known_by(all, today), key, damaged, day => day < last)
+        == row_claims(all, key, damaged, day => day < last)
+      and row_claims(known_by(all, today), key, damaged, day => day == last)
+        == row_claims(all, key, damaged, day => day == last)
+  } by {
+    row_ignores_the_future(all, today, key, damaged, day => day < last)
+    row_ignores_the_future(all, today, key, damaged, day => day == last)
+  }
+}
+
+proof fn row_ignores_the_future(
+  all: [Tally],
+  today: Day,
+  key: Text,
+  damaged: Day,
+  test: fn(Day) -> Bool,
+) {
+  require every day: Day {
+    if test(day) { day <= today }
+  }
+
+  claim row_claims(known_by(all, today), key, damaged, test) == row_claims(all, key, damaged, test)
+}
