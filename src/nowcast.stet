@@ -70,6 +70,23 @@ pub fn Nowcast.of(
   Nowcast { unfinished_day, postdated, regions }
 }
 
+// **Only what was known at the time.** Claims that are dated in the future change nothing in the
+// nowcast but the count of them.
+pub proof fn future_claims_have_no_effect(
+  counts: Map<Report, Int>,
+  others: Map<Report, Int>,
+  today: Day,
+  pattern: Pattern,
+  calendar: Calendar,
+) {
+  require known_by(counts.entry_list(), today) == known_by(others.entry_list(), today)
+
+  claim if Nowcast.of(counts, today, pattern, calendar) returns one
+      and Nowcast.of(others, today, pattern, calendar) returns other {
+    identical(one, Nowcast { ..other, postdated: one.postdated })
+  }
+}
+
 fn sort_into_regions(
   tallies: [Tally],
   unfinished_day: Day,
