@@ -1,5 +1,7 @@
 // The inputs and the estimates that follow from them. There are no ports here, and nothing about
 // the screen, so the caller says what time it is.
+part app_terms
+
 import time
 import zone { Zone }
 import ./calendar { Calendar }
@@ -9,6 +11,8 @@ import ./history { Estimate, History }
 import ./nowcast { Nowcast }
 import ./past { Storm }
 import ./pattern { Pattern }
+import ./projection { Totals }
+import ./records { Report }
 
 pub type App {
   pub readonly storms: List<Storm>,
@@ -29,6 +33,24 @@ pub type App {
   claim every method {
     history.begins_with(@history.estimates, old @history.estimates)
   }
+  // **An estimate has the figures that are shown as it's made.**
+  claim every method {
+    every estimate in added(@history, old @history) { is_shown(estimate, @nowcast, @excluded) }
+  }
+  // No figure is shown without being recorded. `App.new` starts this off, and the next claim too.
+  claim every method {
+    if old is_recorded(@history, @nowcast, @excluded) { is_recorded(@history, @nowcast, @excluded) }
+  }
+  // **Only what was known at the time.** The figures are never stale.
+  claim every method {
+    if old is_current(@nowcast, @claims.counts, @today, @pattern, @calendar) {
+      is_current(@nowcast, @claims.counts, @today, @pattern, @calendar)
+    }
+  }
+  // **An excluded storm has no effect,** since the pattern is what the others give by themselves.
+  claim pattern_without(@excluded, @storms, @calendar) is some(pattern)
+    and identical(@pattern, pattern)
+  claim every method except [toggle_storm] { @excluded == old @excluded }
 
 // The storms that the last estimate excluded stay excluded, unless no others are left.
 pub fn App.new(
@@ -39,6 +61,17 @@ pub fn App.new(
   take local: Zone,
   now: Moment,
 ) -> App {
+  claim is_current(
+    result.nowcast, result.claims.counts, result.today, result.pattern, result.calendar,
+  )
+  claim history.begins_with(result.history.estimates, (old earlier).estimates)
+  claim every estimate in added(result.history, old earlier) {
+    is_shown(estimate, result.nowcast, result.excluded)
+  }
+
+  claim is_recorded(result.history, result.nowcast, result.excluded)
+  claim result.is_as_of(now, old earlier)
+
   var excluded = storms.map(storm => storm.name)
   excluded.retain(name => {
     earlier.estimates.last() is some(last)
@@ -50,26 +83,21 @@ pub fn App.new(
   today = days.local_day(now, local)
   pattern = Pattern.learn(storms.filter(storm => not excluded.has(storm.name)), calendar)
   nowcast = Nowcast.of(claims.counts, today, pattern, calendar)
-  var app = App {
-    storms,
-    excluded,
-    calendar,
-    local,
-    claims,
-    today,
-    pattern,
-    nowcast,
-    history: earlier,
-  }
-
-  app.record(now)
-  app
+  record(edit earlier, nowcast, excluded, now)
+  App { storms, excluded, calendar, local, claims, today, pattern, nowcast, history: earlier }
 }
 
 pub data LastStorm {}
 
 // Excludes a storm, or brings it back. There has to be one left to project from.
 pub fn App.toggle_storm(edit self, name: Str, now: Moment) {
+  claim if succeeds { @is_as_of(now, old @history) }
+  claim if succeeds {
+    every storm in @storms {
+      @excluded.has(storm.name) == ((old @excluded).has(storm.name) != (storm.name == name))
+    }
+  }
+
   (excluded, included) = (
     @storms.filter(storm => @is_excluded(storm) != (storm.name == name)),
     @storms.filter(storm => @is_excluded(storm) == (storm.name == name)),
@@ -77,33 +105,67 @@ pub fn App.toggle_storm(edit self, name: Str, now: Moment) {
   if included.is_empty() { fail LastStorm {} }
 
   @excluded = excluded.map(storm => storm.name)
+  prove every storm in @storms {
+    @excluded.has(storm.name) == ((old @excluded).has(storm.name) != (storm.name == name))
+  }
+
+  proof filter_same(
+    @storms,
+    storm => not @excluded.has(storm.name),
+    storm => (old @excluded).has(storm.name) == (storm.name == name),
+  )
+  prove identical(included, @storms.filter(storm => not @excluded.has(storm.name)))
   @pattern = Pattern.learn(included, @calendar)
   @estimate(now)
 }
 
 // Takes in all that the claim file now holds.
 pub fn App.update_claims(edit self, contents: [u8], now: Moment) {
+  claim if succeeds { @is_as_of(now, old @history) }
+
   @claims.update(contents)
   @estimate(now)
 }
 
 // A new day can make claims count that were dated in the future.
 pub fn App.check_date(edit self, now: Moment) {
+  claim @is_as_of(now, old @history)
+
   if days.local_day(now, @local) != @today { @estimate(now) }
 }
 
 fn App.estimate(edit self, now: Moment) {
+  claim is_current(@nowcast, @claims.counts, @today, @pattern, @calendar)
+  claim is_recorded(@history, @nowcast, @excluded)
+  claim @is_as_of(now, old @history)
+
   @today = days.local_day(now, @local)
   @nowcast = Nowcast.of(@claims.counts, @today, @pattern, @calendar)
-  @record(now)
+  record(edit @history, @nowcast, @excluded, now)
 }
 
 // Every region is recorded, and not only the one on the screen.
-fn App.record(edit self, now: Moment) {
-  unfinished_day = time.Date.from_day_number(@nowcast.unfinished_day)
-  for region in @regions() {
-    totals = @nowcast.totals(region)
-    @history.record(Estimate { at: now, region, totals, unfinished_day, excluded: copy @excluded })
+fn record(edit made: History, nowcast: Nowcast, excluded: [Text], now: Moment) {
+  claim history.begins_with(made.estimates, old made.estimates)
+    and is_recorded(made, nowcast, excluded)
+  claim every estimate in added(made, old made) {
+    estimate.at == now and is_shown(estimate, nowcast, excluded)
+  }
+
+  unfinished_day = time.Date.from_day_number(nowcast.unfinished_day)
+  regions = regions_of(nowcast)
+  for index, region in regions {
+    invariant history.begins_with(made.estimates, old made.estimates)
+    invariant every estimate in added(made, old made) {
+      estimate.at == now and is_shown(estimate, nowcast, excluded)
+    }
+
+    invariant every done in regions[..index] {
+      history.last_for(made.estimates, done) is some(last) and is_shown(last, nowcast, excluded)
+    }
+
+    totals = nowcast.totals(region)
+    made.record(Estimate { at: now, region, totals, unfinished_day, excluded: copy excluded })
   }
 }
 
@@ -113,9 +175,13 @@ pub fn App.mark_saved(edit self) {
 }
 
 // All regions together, as none, and then each one's key.
-pub fn App.regions(self) -> List<Text?> {
+pub fn App.regions(self) -> List<Text?> { regions_of(@nowcast) }
+
+fn regions_of(nowcast: Nowcast) -> List<Text?> {
+  claim every region: Text? { result.has(region) == can_show(nowcast, region) }
+
   var regions: List<Text?> = [none]
-  for key in @nowcast.region_keys() { regions.push(key) }
+  for key in nowcast.region_keys() { regions.push(key) }
   regions
 }
 

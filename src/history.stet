@@ -25,11 +25,17 @@ pub type History {
   latest: Map<Text?, Estimate> = Map(),
 }
   claim @saved <= @estimates.size
+  claim every region: Text? { @latest.get(region) == last_for(@estimates, region) }
   // **Earlier estimates stay as they were.**
   claim every method { begins_with(@estimates, old @estimates) }
 
 pub spec fn begins_with(all: [Estimate], earlier: [Estimate]) -> Bool {
   earlier.size <= all.size and all[..earlier.size] == earlier
+}
+
+pub spec fn last_for(estimates: [Estimate], region: Text?) -> Estimate? {
+  last = estimates.last() else return none
+  if last.region == region { last } else { last_for(estimates[..estimates.size - 1], region) }
 }
 
 pub fn History.new() -> History { History {} }
@@ -63,6 +69,13 @@ pub fn History.parse(contents: [u8]) -> History {
 
 // Adds the estimate, unless it only repeats the region's latest one.
 pub fn History.record(edit self, estimate: Estimate) {
+  claim @estimates == old @estimates or @estimates == old @estimates + [estimate]
+  claim last_for(@estimates, estimate.region) is some(last)
+    and Estimate { ..last, at: estimate.at } == estimate
+  claim every other: Text? {
+    other == estimate.region or last_for(@estimates, other) == last_for(old @estimates, other)
+  }
+
   if @latest.get(estimate.region) is some(last)
       and estimate == Estimate { ..last, at: estimate.at } {
     return

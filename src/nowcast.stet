@@ -135,7 +135,11 @@ fn Region.add(edit self, report: Report, count: Int, unfinished_day: Day) {
 }
 
 // The keys of the regions that have claims, sorted.
-pub fn Nowcast.region_keys(self) -> List<Text> { @regions.keys().sorted() }
+pub fn Nowcast.region_keys(self) -> List<Text> {
+  claim every key: Text { result.has(key) == @has_region(key) }
+
+  @regions.keys().sorted()
+}
 
 fn Nowcast.each_region(self, region: Text?, use: fn(Region)) {
   key = region else {

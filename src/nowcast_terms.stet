@@ -34,6 +34,8 @@ spec fn sum_over(regions: Map<Text, Region>, region: Text?, figure: fn(Region) -
   if regions.get(key) is some(only) { figure(only) } else { 0 }
 }
 
+pub spec fn Nowcast.has_region(self, key: Text) -> Bool { @regions.has(key) }
+
 pub spec fn Nowcast.reported(self, region: Text?) -> Int {
   sum_over(@regions, region, each => each.reported())
 }
