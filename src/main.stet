@@ -20,6 +20,9 @@ import ./view
 // No file is ever rewritten or removed. The program only adds lines to one.
 claim never uses files except [files.read, io.append_lines]
 
+// Only a save marks estimates as saved.
+claim never uses App.mark_saved except [Live.save]
+
 // Estimates how many claims a storm has caused, allowing for those that aren't reported yet.
 // CLAIMS is a CSV file with the columns claim_id, region, damage_date and report_date.
 data Options {
@@ -79,6 +82,8 @@ fn Live.start(options: Options) -> Live {
 
 // A file that can't be read leaves the last figures on the screen, with a warning.
 fn Live.refresh(edit self) {
+  claim history.begins_with(@app.history.estimates, old @app.history.estimates)
+
   @app.check_date(Clock.now())
   @app.read_problem = none
   path = copy @follower.path
@@ -95,6 +100,13 @@ const time_to_lock = 500ms
 
 // Estimates that can't be saved are kept for the next try.
 fn Live.save(edit self) {
+  claim before io.append_lines(path, lines, _) {
+    path == old @history_path and lines == (old self).app.history.unsaved_lines().bytes
+  }
+
+  claim @app.history.estimates == old @app.history.estimates
+  claim before App.mark_saved(_) { io.append_lines returned _ }
+
   if not @app.history.has_unsaved() { return }
   io.append_lines(@history_path, @app.history.unsaved_lines(), wait: time_to_lock) catch e {
     @app.save_problem = "{e.unquoted()}"
