@@ -25,6 +25,12 @@ test "a closure for a misspelled region gets a warning" {
   closures = ["south", "nroth"].map(region => Closure { day: monday, region: copy region })
   expect sample_app(calendar: Calendar { ..weekends(), closures }).warnings()
     == ["The closures name a region that has no claims, past or present: nroth"]
+
+  // The north has only past claims here.
+  north: List<Closure> = [Closure { day: monday, region: "north" }]
+  var app = sample_app(calendar: Calendar { ..weekends(), closures: north })
+  app.update_claims("claim_id,region,damage_date,report_date\n", wednesday_noon)
+  expect app.warnings().is_empty()
 }
 
 fn app_with(storms: List<Storm>, earlier: History = History.new()) -> App {

@@ -9,6 +9,7 @@ expect Weekend.parse("mon,tue,wed,thu,fri,sat,sun") is none
 test "a closure is for one region, or for all if it names none" {
   expect parse_closures("date,region,why\n1970-01-02,,holiday\n1970-01-05,North,flood\n")
     == [Closure { day: 1, region: none }, Closure { day: 4, region: "north" }]
+  expect parse_closures("date,region\n1970-01-02,ÅLAND")[0].region == records.region_key("åland")
   expect parse_closures("date\n1970-01-02") == [Closure { day: 1, region: none }]
 }
 

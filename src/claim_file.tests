@@ -24,12 +24,19 @@ test "a row that repeats an id replaces the earlier one" {
   expect file.repeated_rows == 1
 }
 
+test "ids that differ in case are different claims, but such regions are one in any alphabet" {
+  file = file_of(header + "a,Åland,1970-01-02,1970-01-03\nA,åLAND,1970-01-02,1970-01-03\n")
+  expect file.counts.values() == [2] and file.repeated_rows == 0
+}
+
 test "a bad row is reported, and costs only itself" {
   (row, reason) = each(
     ("b,North,1970-01-05,1970-01-04", "it was reported before the damage"),
     ("b,North,5/1/70,1970-01-06", "damage_date isn't a date like 2027-01-05"),
     (",North,1970-01-05,1970-01-06", "claim_id is blank"),
     ("b, ,1970-01-05,1970-01-06", "region is blank"),
+    // Two rows that have lost the line break between them.
+    ("b,North,1970-01-05,1970-01-06,d,North,1970-01-05,1970-01-06", "it has 8 cells, and not 4"),
     ("b,North", "it has 2 cells, and not 4"),
     ("b,\"North,1970-01-05,1970-01-06", "a quote isn't closed"),
   )
@@ -88,6 +95,17 @@ test "two stray quotes cost their own rows, and not the rows between them" {
   file = file_of(notes_header + noted(0, `"6 inch`) + rows + noted(106, `branch 6"`))
   expect total(file) == between and file.bad_rows == 2
   expect file.first_bad_row == BadLine { line: 2, reason: "a quote isn't closed" }
+}
+
+test "a stray quote is found on a row whose dates are quoted" {
+  first = `0,North,"1970-01-02","1970-01-03","6 inch`
+  file = file_of("{notes_header}{first}\n{noted(1, `branch 6"`)}")
+  expect total(file) == 0 and file.bad_rows == 2
+}
+
+test "a very long note doesn't cost a claim" {
+  file = file_of(notes_header + noted(1, "x".repeat(1 << 20)) + noted(2, ""))
+  expect total(file) == 2 and file.bad_rows == 0
 }
 
 test "a note can still have several lines, with commas and dates in them" {

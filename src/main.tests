@@ -65,6 +65,9 @@ test "the closures and the weekend come from the command line" with scenarios {
     write_file("closed.csv", "date,region\n2020-01-07,South\n")
     quit(start_showing("Projected 400 ", " --closed closed.csv"))
     quit(start_showing("A closed day counts 100%", " --weekend tue"))
+
+    // Saturday and Sunday, by default.
+    quit(start_showing("~25   ~0°  ~0°"))
   })
 }
 
@@ -85,6 +88,8 @@ test "it says why it can't start" with scenarios {
       "isn't a history of estimates",
     )
 
+    expect_refusal("claims.csv --past past.csv --history .", 1, "folder")
+
     write_file("claims.csv", "id\n")
     expect_refusal(arguments, 1, "claims.csv: line 1: there's no claim_id column")
     write_file("past.csv", "{past_storms}\nBo,North,2019-12-02,2019-12-01,1")
@@ -102,6 +107,20 @@ test "the figures follow the file as it grows" with scenarios {
 
     write_file("claims.csv", sample_claims() + late_claim)
     expect shows(app, "Projected 253   Reported 106")
+    quit(app)
+  })
+}
+
+test "a correction is followed, even if the file keeps its size and the region on the screen goes"
+    with scenarios {
+  on_machine(() => {
+    app = start_showing("Projected 250")
+    app.type_text("\x1b[D")
+    expect shows(app, "South  2 of 2")
+    write_file("claims.csv", sample_claims().replace(",South,", ",North,"))
+    expect shows(app, "All regions") and shows(app, "Reported 105")
+    app.type_text("\x1b[D")
+    expect shows(app, "North  1 of 1") and shows(app, "Reported 105")
     quit(app)
   })
 }
@@ -159,6 +178,33 @@ fn saved_projections() -> List<Int> {
   History.parse(saved_text()).estimates
     .filter(each => each.region is none)
     .map(each => each.totals.projected)
+}
+
+// The action has to record an estimate, which has to have the time of that action.
+fn expect_timely_estimate(action: fn()) {
+  wait(10s)
+  (start, count) = (Clock.now(), History.parse(saved_text()).estimates.size)
+  action()
+  added = copy History.parse(saved_text()).estimates[count..]
+  expect not added.is_empty() and added.all(each => start <= each.at <= Clock.now())
+}
+
+test "each estimate has the time at which it was made" with scenarios {
+  on_machine(() => {
+    var apps = List<HostProcess>()
+    expect_timely_estimate(() => apps.push(start_showing("Projected 250")))
+    expect_timely_estimate(() => {
+      write_file("claims.csv", sample_claims() + late_claim)
+      expect shows(apps[0], "Reported 106")
+    })
+
+    expect_timely_estimate(() => {
+      apps[0].type_text(" ")
+      expect shows(apps[0], "[ ] Ada")
+    })
+
+    quit(apps[0])
+  })
 }
 
 test "estimates that were shown outlast a power cut, and new inputs only add to them"

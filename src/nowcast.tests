@@ -117,6 +117,14 @@ test "the cells add up to their row, and the rows and regions to the total" (
 
   lines = nowcast.damage_dates(none).map(damaged => nowcast.line(none, damaged, 0, 40))
   expect all.projected == lines.sum(line => line.totals.projected)
+  for damaged in nowcast.damage_dates(none) {
+    parts = nowcast.region_keys().map(key => nowcast.line(key, damaged, 0, 14))
+    for at, cell in nowcast.line(none, damaged, 0, 14).cells {
+      expect cell.count == parts.sum(part => part.cells[at].count)
+      expect cell.is_closed == parts.any(part => part.cells[at].is_closed)
+    }
+  }
+
   for line in lines {
     seen = line.cells.filter(cell => cell.kind is :finished | :unfinished)
     expect seen.sum(cell => cell.count) == line.totals.reported

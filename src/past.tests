@@ -1,3 +1,5 @@
+import ./fixtures { cohort }
+
 const header = "storm,region,damage_date,report_date"
 
 test "a row is one claim, unless there's a column for how many" {
@@ -12,6 +14,15 @@ test "a row is one claim, unless there's a column for how many" {
   expect single == grouped
   expect single.map(storm => "{storm.name} {storm.claims} {storm.median_delay}")
     == ["Ada 3 3", "Bo 1 0"]
+}
+
+test "a storm's claims are kept apart by region and by damage date" {
+  storms = parse(
+    "{header}\nAda,North,1970-01-01,1970-01-03\nAda,South,1970-01-01,1970-01-03\n"
+      + "Ada,North,1970-01-02,1970-01-03\n"
+  )
+  expect storms[0].cohorts
+    == [cohort("north", 0, [0, 0, 1]), cohort("south", 0, [0, 0, 1]), cohort("north", 1, [0, 1])]
 }
 
 test "a count that can't be right is refused" {

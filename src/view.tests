@@ -55,6 +55,10 @@ test "the triangle marks what's unfinished, projected, closed and too early" {
   expect has_words(screen, "Wed 8 Jan 1* ? ? ?° ?° ? ? 0+ 1 1+")
 }
 
+test "a region's triangle has only its own claims" {
+  expect has_words(screen_after(left), "Mon 6 Jan 5 15 0* ~10 ~5 ~0° ~0° 15 20 50")
+}
+
 test "the triangle scrolls sideways, and what has gone off it is in the rest" {
   expect has_words(screen_after("[]]]["), "Mon 6 Jan 5* ~50 ~25 ~0° ~0° ~0 ~0 170 105 250")
   expect screen_after("]]" + home) == screen_after("")

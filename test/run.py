@@ -1,6 +1,8 @@
 #!/usr/bin/env python3
 """Types into the built program, and checks what it draws."""
+from datetime import datetime, timedelta, timezone
 import json
+import os
 from pathlib import Path
 
 from terminal import Screen
@@ -25,3 +27,12 @@ with Screen("claims.csv", "--past", "past.csv", "--history", "history.jsonl") as
 
 saved = [json.loads(line) for line in Path("history.jsonl").read_text().splitlines()]
 assert [each["totals"]["projected"] for each in saved if "region" not in each] == [10, 20], saved
+
+# These two time zones are 26 hours apart, so today in the first is always in the second's future.
+with open("claims.csv", "a") as claims:
+    claims.write(f"d,North,2020-01-06,{datetime.now(timezone(timedelta(hours=14))).date()}\n")
+
+for zone, shown in ("EAST-14", "Reported 4 "), ("WEST+12", "1 claim with a future report date"):
+    os.environ["TZ"] = zone
+    with Screen("claims.csv", "--past", "past.csv", "--history", "history.jsonl") as screen:
+        screen.wait_for(shown)
