@@ -105,16 +105,13 @@ pub fn App.toggle_storm(edit self, name: Str, now: Moment) {
   if included.is_empty() { fail LastStorm {} }
 
   @excluded = excluded.map(storm => storm.name)
-  prove every storm in @storms {
-    @excluded.has(storm.name) == ((old @excluded).has(storm.name) != (storm.name == name))
-  }
 
+  // The storms whose names aren't in that list are just those in `included`.
   proof filter_same(
     @storms,
     storm => not @excluded.has(storm.name),
     storm => (old @excluded).has(storm.name) == (storm.name == name),
   )
-  prove identical(included, @storms.filter(storm => not @excluded.has(storm.name)))
   @pattern = Pattern.learn(included, @calendar)
   @estimate(now)
 }

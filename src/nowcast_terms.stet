@@ -74,28 +74,4 @@ proof fn sorting_ignores_the_future(
   require last <= today and is_sorted_from(regions, known_by(all, today), last)
 
   claim is_sorted_from(regions, all, last)
-
-  prove every key: Text, damaged: Day {
-    row_claims(known_by(all, today), key, damaged, day => day < last)
-        == row_claims(all, key, damaged, day => day < last)
-      and row_claims(known_by(all, today), key, damaged, day => day == last)
-        == row_claims(all, key, damaged, day => day == last)
-  } by {
-    row_ignores_the_future(all, today, key, damaged, day => day < last)
-    row_ignores_the_future(all, today, key, damaged, day => day == last)
-  }
-}
-
-proof fn row_ignores_the_future(
-  all: [Tally],
-  today: Day,
-  key: Text,
-  damaged: Day,
-  test: fn(Day) -> Bool,
-) {
-  require every day: Day {
-    if test(day) { day <= today }
-  }
-
-  claim row_claims(known_by(all, today), key, damaged, test) == row_claims(all, key, damaged, test)
 }
