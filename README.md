@@ -64,15 +64,35 @@ after five days and 8% after seven. Sooner than that, it has been over 50% too h
 began on a Saturday. It hasn't been tried on real claims.
 
 ## What's proved
-- No projected total is below the reported count beside it: for a damage date, a region, the whole
-  storm or an estimate read from the history.
-- Given a damage date's counts and shares, a quiet unfinished day can't lower its projection, and
-  each claim on that day adds at most one. The unfinished day is the latest report date that isn't
-  in the future. Sorting the claims into finished and unfinished days is only tested.
-- While the program runs, new claims, a new date or an exclusion never change or remove an earlier
-  estimate, and the only way it writes a file is by adding lines.
+- **Never below what's reported.** No projected total is below the reported count beside it: for a
+  damage date, a region, the whole storm or an estimate read from the history.
+- **The unfinished day** is the latest report date that isn't in the future. For each region and
+  damage date, that day's claims and no others are kept apart from the finished ones. Given the past
+  storms' shares, a quiet unfinished day can't lower the projection, and each claim on it adds at
+  most one. Working out those shares is only tested.
+- **Each claim is counted once.** Every row that the CSV reader finds in the claim file is counted,
+  or else added to the number of bad or repeated rows. The reported total, for a region or the whole
+  storm, is the number of claims counted there that aren't dated in the future. Splitting the file
+  into rows, reading their cells and showing the warnings are only tested.
+- **The totals add up.** A region's figures are the sum of its damage dates', and the storm's are
+  the sum of its regions'. The triangle's cells, and the totals beside its rows, are only tested.
+- **Earlier estimates stay as they were.** While the program runs, new claims, a new date or an
+  exclusion never change or remove one. The only way it writes a file is by adding lines, and
+  estimates count as saved only once that has succeeded. Reading them back is only tested.
+- **An estimate uses only what was known at the time.** When it's recorded, it has the figures that
+  the screen is given, and the screen is never given totals that haven't been recorded. They're what
+  that day's date, the claims read so far and the included storms give. Claims with a future report
+  date change none of them, though such a row still replaces an earlier one with its id. Reading the
+  clock and the time zone, noticing that the file has changed, and drawing are only tested.
+- **An excluded storm has no effect.** The figures are those that the other storms would give by
+  themselves. Keeping an exclusion across a restart is only tested.
 
-Only tested: reading the files and counting each claim once, the delay curves, the allowance for
-closed offices, that an excluded storm has no effect, that the triangle adds up, the screen, and
-that saved estimates come back after a power cut or a full disk. With two million claims and a
-million past ones, it starts in about 3 seconds and uses 400 MB.
+The proofs are about calls that finish, and don't rule out a crash. These are checked as the program
+runs, and would stop it: that a share is between none and all, that it doesn't fall during the
+unfinished day, and that no count overflows.
+
+The delay curves and the allowance for closed offices are only tested. They're compared with a slow,
+plain model (src/plain_model.tests) on generated storms with several regions, damage dates and
+closures, and with the true size of made-up storms. It's also only tested that saved estimates come
+back after a power cut or a full disk. With two million claims and a million past ones, it starts in
+about 3 seconds and uses 400 MB.
