@@ -6,11 +6,11 @@
   that was reported on a later day. A file that gets whole days in a nightly batch is therefore
   projected a day later than it could be, and one region's feed stalling alone isn't noticed.
 - **Should a claim that arrived with a future date finish a day?** It does once its date comes, like
-  any other. So if the export is behind at that midnight, one mistyped date finishes a day early, and
-  the estimate dips until the file catches up. There's a warning only while the date is in the future.
-- **Should a note that spans lines always get a warning?** It doesn't, since valid files have them. Two
-  stray quotes are noticed by the whole rows that they'd join (see below). So they can still hide a
-  row that's bad anyway, such as one with a malformed date, if they join it to at most one good row.
+  any other. So if the export is behind at that midnight, one mistyped date finishes a day early,
+  and the estimate dips until the file catches up. The warning lasts only until that midnight.
+- **Should a note that spans lines always get a warning?** It doesn't, since valid files have them.
+  Two stray quotes are noticed by the whole rows that they'd join (see below). So they can still
+  hide a row that's bad anyway, as with a malformed date, if they join it to at most one good row.
 - **Should the graph go back to before the screen was first run?** It doesn't. A claim file doesn't
   say when each row reached it, so an estimate worked out afterward could use what nobody knew then.
 - **Are the past storms fully reported?** They're taken to be. One that's still receiving claims

@@ -70,10 +70,10 @@ began on a Saturday. It hasn't been tried on real claims.
   damage date, that day's claims and no others are kept apart from the finished ones. Given the past
   storms' shares, a quiet unfinished day can't lower the projection, and each claim on it adds at
   most one. Working out those shares is only tested.
-- **Each claim is counted once.** Every row that the CSV reader finds in the claim file is counted,
-  or else added to the number of bad or repeated rows. The reported total, for a region or the whole
-  storm, is the number of claims counted there that aren't dated in the future. Splitting the file
-  into rows, reading their cells and showing the warnings are only tested.
+- **Each claim is counted once.** Once a row has been taken from the claim file, it's counted, or
+  else added to the number of bad or repeated rows. The reported total, for a region or the whole
+  storm, is the number of claims counted there that aren't dated in the future. Taking every row
+  from the file, reading its cells and showing the warnings are only tested.
 - **The totals add up.** A region's figures are the sum of its damage dates', and the storm's are
   the sum of its regions'. The triangle's cells, and the totals beside its rows, are only tested.
 - **Earlier estimates stay as they were.** While the program runs, new claims, a new date or an
