@@ -171,6 +171,28 @@ test "a claim that's dated tomorrow is counted when tomorrow comes" with scenari
   })
 }
 
+fn days_from_now(count: Int) -> time.Date { time.date(Clock.now() + 24h * count) }
+
+// The sample, as if its unfinished Wednesday were today. It needs `--weekend none`.
+fn claims_up_to_today() -> Text {
+  sample_claims()
+    .replace("2020-01-06", "{days_from_now(-2)}")
+    .replace("2020-01-07", "{days_from_now(-1)}")
+    .replace("2020-01-08", "{days_from_now(0)}")
+}
+
+test "a mistyped date doesn't finish the day on which the export stopped" with scenarios {
+  on_machine(() => {
+    typo = "typo,North,{days_from_now(-2)},{days_from_now(1)}\n"
+    write_file("claims.csv", claims_up_to_today() + typo)
+    app = start_showing("Projected 250   Reported 105", " --weekend none")
+    move_clock(24h)
+    wait(3s)
+    expect saved_projections() == [250] and shows(app, "No claims since")
+    quit(app)
+  })
+}
+
 fn saved_text() -> Text { read_file("history.jsonl") else "" }
 
 // The projections for all regions together.
