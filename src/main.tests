@@ -193,6 +193,37 @@ test "a mistyped date doesn't finish the day on which the export stopped" with s
   })
 }
 
+type DaysAhead = Int where 0 <= it <= 4
+type Hours = Int where 1 <= it <= 48
+type Few<T> = List<T> where it.size <= 3
+
+test "time alone never changes an estimate, whatever the file's dates and across restarts" (
+  reports: Few<DaysAhead>,
+  waits: Few<(Hours, Bool)>,
+) with scenarios {
+  on_machine(() => {
+    var claims = claims_up_to_today()
+    for id, ahead in reports {
+      claims.add("{id},South,{days_from_now(-1)},{days_from_now(ahead)}\n")
+    }
+
+    write_file("claims.csv", claims)
+    var app = start_showing("Projected", " --weekend none")
+    before = saved_text()
+    for (hours, is_restarted) in waits {
+      move_clock(1h * hours)
+      wait(2s)
+      if is_restarted {
+        quit(app)
+        app = start_showing("Projected", " --weekend none")
+      }
+    }
+
+    quit(app)
+    expect saved_text() == before
+  })
+}
+
 fn saved_text() -> Text { read_file("history.jsonl") else "" }
 
 // The projections for all regions together.
