@@ -5,9 +5,10 @@
   behind it or have stalled. So a day is finished once the claim file has a claim, in any region,
   that was reported on a later day. A file that gets whole days in a nightly batch is therefore
   projected a day later than it could be, and one region's feed stalling alone isn't noticed.
-- **Should a claim that arrived with a future date finish a day?** It does once its date comes, like
-  any other. So if the export is behind at that midnight, one mistyped date finishes a day early,
-  and the estimate dips until the file catches up. The warning lasts only until that midnight.
+- **Should a claim that arrived with a future date ever finish a day?** It does once the file has
+  been written on that date, which covers an export that has stopped. But one that's still being
+  written, hours behind, can have a day finished early by one mistyped date, and the estimate dips
+  until it catches up. The alternative is to wait for several claims from the next day.
 - **Should a note that spans lines always get a warning?** It doesn't, since valid files have them.
   Two stray quotes are noticed by the whole rows that they'd join (see below). So they can still
   hide a row that's bad anyway, as with a malformed date, if they join it to at most one good row.
@@ -36,7 +37,8 @@
 - The last past storm can't be excluded. Exclusions apply to every region, and a restart takes them
   from the history's last estimate.
 - A claim's date is taken as written, whatever time or offset follows it. One that's reported after
-  today, in the machine's time zone, isn't counted until that day.
+  today, or after the day that the file was last written, isn't counted yet, and gets a warning.
+  Both days are in the machine's time zone, and the second comes from the file's modification time.
 - Names of columns, regions and storms match in any case. Claim ids match exactly, and a row that
   repeats one replaces the earlier row.
 - A bad row in the claim file is left out with a warning, and so is a last line with no line break.

@@ -66,10 +66,11 @@ began on a Saturday. It hasn't been tried on real claims.
 ## What's proved
 - **Never below what's reported.** No projected total is below the reported count beside it: for a
   damage date, a region, the whole storm or an estimate read from the history.
-- **The unfinished day** is the latest report date that isn't in the future. For each region and
-  damage date, that day's claims and no others are kept apart from the finished ones. Given the past
-  storms' shares, a quiet unfinished day can't lower the projection, and each claim on it adds at
-  most one. Working out those shares is only tested.
+- **The unfinished day** is the latest report date that isn't in the future, which here and below
+  means after today or after the day that the file was written. For each region and damage date,
+  that day's claims and no others are kept apart from the finished ones. Given the past storms'
+  shares, a quiet unfinished day can't lower the projection, and each claim on it adds at most one.
+  Working out those shares is only tested.
 - **Each claim is counted once.** Once a row has been taken from the claim file, it's counted, or
   else added to the number of bad or repeated rows. The reported total, for a region or the whole
   storm, is the number of claims counted there that aren't dated in the future. Taking every row
@@ -83,7 +84,8 @@ began on a Saturday. It hasn't been tried on real claims.
   the screen is given, and the screen is never given totals that haven't been recorded. They're what
   that day's date, the claims read so far and the included storms give. Claims with a future report
   date change none of them, though such a row still replaces an earlier one with its id. Reading the
-  clock and the time zone, noticing that the file has changed, and drawing are only tested.
+  clock, the time zone and the file's time, noticing that the file has changed, and drawing are only
+  tested.
 - **An excluded storm has no effect.** The figures are those that the other storms would give by
   themselves. Keeping an exclusion across a restart is only tested.
 

@@ -22,6 +22,8 @@ pub type App {
   pub readonly local: Zone,
   pub readonly claims: ClaimFile,
   today: Day,
+  // The day on which the claim file was last written. It can't know of any later one.
+  written_on: Day,
   pub readonly pattern: Pattern,
   pub readonly nowcast: Nowcast,
   pub readonly history: History,
@@ -37,16 +39,21 @@ pub type App {
   claim every method {
     every estimate in added(@history, old @history) { is_shown(estimate, @nowcast, @excluded) }
   }
-  // No figure is shown without being recorded. `App.new` starts this off, and the next claim too.
+  // No figure is shown without being recorded. `App.new` starts this off, and the next two.
   claim every method {
     if old is_recorded(@history, @nowcast, @excluded) { is_recorded(@history, @nowcast, @excluded) }
   }
   // **Only what was known at the time.** The figures are never stale.
   claim every method {
-    if old is_current(@nowcast, @claims.counts, @today, @pattern, @calendar) {
-      is_current(@nowcast, @claims.counts, @today, @pattern, @calendar)
+    if old is_current(@nowcast, @claims.counts, min(@today, @written_on), @pattern, @calendar) {
+      is_current(@nowcast, @claims.counts, min(@today, @written_on), @pattern, @calendar)
     }
   }
+  // **An unfinished day.** No day is finished unless the file was written after it had ended.
+  claim every method {
+    if old (@nowcast.unfinished_day <= @written_on) { @nowcast.unfinished_day <= @written_on }
+  }
+  claim every method except [update_claims] { @written_on == old @written_on }
   // **An excluded storm has no effect,** since the pattern is what the others give by themselves.
   claim pattern_without(@excluded, @storms, @calendar) is some(pattern)
     and identical(@pattern, pattern)
@@ -57,12 +64,17 @@ pub fn App.new(
   take storms: List<Storm>,
   take calendar: Calendar,
   take claims: ClaimFile,
+  written: Moment,
   take earlier: History,
   take local: Zone,
   now: Moment,
 ) -> App {
   claim is_current(
-    result.nowcast, result.claims.counts, result.today, result.pattern, result.calendar,
+    result.nowcast,
+    result.claims.counts,
+    min(result.today, result.written_on),
+    result.pattern,
+    result.calendar,
   )
   claim history.begins_with(result.history.estimates, (old earlier).estimates)
   claim every estimate in added(result.history, old earlier) {
@@ -71,6 +83,8 @@ pub fn App.new(
 
   claim is_recorded(result.history, result.nowcast, result.excluded)
   claim result.is_as_of(now, old earlier)
+  claim result.nowcast.unfinished_day <= result.written_on
+  claim result.written_on == days.local_day(written, result.local)
 
   var excluded = storms.map(storm => storm.name)
   excluded.retain(name => {
@@ -80,11 +94,22 @@ pub fn App.new(
 
   if excluded.size == storms.size { excluded.clear() }
 
-  today = days.local_day(now, local)
+  (today, written_on) = (days.local_day(now, local), days.local_day(written, local))
   pattern = Pattern.learn(storms.filter(storm => not excluded.has(storm.name)), calendar)
-  nowcast = Nowcast.of(claims.counts, today, pattern, calendar)
+  nowcast = Nowcast.of(claims.counts, min(today, written_on), pattern, calendar)
   record(edit earlier, nowcast, excluded, now)
-  App { storms, excluded, calendar, local, claims, today, pattern, nowcast, history: earlier }
+  App {
+    storms,
+    excluded,
+    calendar,
+    local,
+    claims,
+    today,
+    written_on,
+    pattern,
+    nowcast,
+    history: earlier,
+  }
 }
 
 pub data LastStorm {}
@@ -117,14 +142,16 @@ pub fn App.toggle_storm(edit self, name: Str, now: Moment) {
 }
 
 // Takes in all that the claim file now holds.
-pub fn App.update_claims(edit self, contents: [u8], now: Moment) {
+pub fn App.update_claims(edit self, contents: [u8], written: Moment, now: Moment) {
   claim if succeeds { @is_as_of(now, old @history) }
+  claim @written_on == if succeeds { days.local_day(written, @local) } else { old @written_on }
 
   @claims.update(contents)
+  @written_on = days.local_day(written, @local)
   @estimate(now)
 }
 
-// A new day can make claims count that were dated in the future.
+// A new day changes the figures only if the clock was behind the file's own time.
 pub fn App.check_date(edit self, now: Moment) {
   claim @is_as_of(now, old @history)
 
@@ -132,12 +159,13 @@ pub fn App.check_date(edit self, now: Moment) {
 }
 
 fn App.estimate(edit self, now: Moment) {
-  claim is_current(@nowcast, @claims.counts, @today, @pattern, @calendar)
+  claim is_current(@nowcast, @claims.counts, min(@today, @written_on), @pattern, @calendar)
   claim is_recorded(@history, @nowcast, @excluded)
+  claim @nowcast.unfinished_day <= @written_on
   claim @is_as_of(now, old @history)
 
   @today = days.local_day(now, @local)
-  @nowcast = Nowcast.of(@claims.counts, @today, @pattern, @calendar)
+  @nowcast = Nowcast.of(@claims.counts, min(@today, @written_on), @pattern, @calendar)
   record(edit @history, @nowcast, @excluded, now)
 }
 
@@ -201,9 +229,13 @@ pub fn App.warnings(self) -> List<Text> {
   }
 
   if @nowcast.postdated > 0 {
-    warnings.push(
-      "{@nowcast.postdated.with_noun("claim", "claims")} with a future report date not counted yet"
-    )
+    why = if @written_on < @today {
+      "dated after the file was written"
+    } else {
+      "with a future report date"
+    }
+
+    warnings.push("{@nowcast.postdated.with_noun("claim", "claims")} {why} not counted yet")
   }
 
   if @nowcast.unfinished_day < @today {

@@ -29,14 +29,14 @@ test "a closure for a misspelled region gets a warning" {
   // The north has only past claims here.
   north: List<Closure> = [Closure { day: monday, region: "north" }]
   var app = sample_app(calendar: Calendar { ..weekends(), closures: north })
-  app.update_claims("claim_id,region,damage_date,report_date\n", wednesday_noon)
+  app.update_claims("claim_id,region,damage_date,report_date\n", wednesday_noon, wednesday_noon)
   expect app.warnings().is_empty()
 }
 
 fn app_with(storms: List<Storm>, earlier: History = History.new()) -> App {
   var claims = ClaimFile.new()
   claims.update(sample_claims())
-  App.new(storms, weekends(), claims, earlier, Zone.new_utc(), wednesday_noon)
+  App.new(storms, weekends(), claims, wednesday_noon, earlier, Zone.new_utc(), wednesday_noon)
 }
 
 test "an excluded storm might as well not be in the file" (
@@ -62,7 +62,8 @@ fn recorded(app: App, region: Text?) -> List<Int> {
 
 test "a backdated claim and an exclusion each add an estimate, in the regions that they touch" {
   var app = sample_app()
-  app.update_claims(sample_claims() + "late,South,2020-01-06,2020-01-06\n", wednesday_noon + 1h)
+  one_pm = wednesday_noon + 1h
+  app.update_claims(sample_claims() + "late,South,2020-01-06,2020-01-06\n", one_pm, one_pm)
   app.toggle_storm("Bo", wednesday_noon + 2h)
   app.check_date(wednesday_noon + 24h)
   expect recorded(app, none) == [250, 253, 202]
@@ -70,14 +71,31 @@ test "a backdated claim and an exclusion each add an estimate, in the regions th
   expect app.history.estimates.last()?.at == wednesday_noon + 2h
 }
 
-test "a claim that's dated tomorrow reaches no estimate until midnight, which records one" {
-  var app = sample_app("early,North,2020-01-06,2020-01-09\n")
-  app.check_date(wednesday_noon + 12h - 1s)
+const early_claim = "early,North,2020-01-06,2020-01-09\n"
+const midnight = wednesday_noon + 12h
+
+test "a claim that's dated tomorrow reaches no estimate until the file is written on that day" {
+  var app = sample_app(early_claim)
+  app.update_claims(sample_claims() + early_claim, written: midnight - 1s, now: midnight)
+  expect app.history.estimates == sample_app().history.estimates
+  expect app.warnings() == [
+    "1 claim dated after the file was written not counted yet",
+    "No claims since Wed 2020-01-08, so the figures are as of that day",
+  ]
+
+  app.update_claims(sample_claims() + early_claim, written: midnight, now: midnight)
+  expect recorded(app, none) == [250, 150] and app.warnings().is_empty()
+}
+
+test "if the file's time is ahead of the clock, such a claim waits for midnight, which records it" {
+  var app = sample_app()
+  app.update_claims(sample_claims() + early_claim, written: midnight, now: wednesday_noon)
+  app.check_date(midnight - 1s)
   expect app.history.estimates == sample_app().history.estimates
 
-  app.check_date(wednesday_noon + 12h)
+  app.check_date(midnight)
   expect recorded(app, none) == [250, 150] and app.nowcast.totals(none).projected == 150
-  expect app.history.estimates.last()?.at == wednesday_noon + 12h
+  expect app.history.estimates.last()?.at == midnight
 }
 
 test "an exclusion outlasts a restart, unless that storm is the only one left" {
@@ -95,7 +113,9 @@ test "an exclusion outlasts a restart on a file that has the storm's name in ano
   expect second.excluded == ["BO"] and second.nowcast.totals(none).projected == 200
 }
 
-test "today is the local date" {
+test "today is the local date, and so is the day that the file was written" {
+  (written, now) =
+    each((wednesday_noon, wednesday_noon - 3h), (wednesday_noon - 3h, wednesday_noon))
   var claims = ClaimFile.new()
   claims.update(sample_claims())
   hawaii = zone.parse_posix("HST10") else panic("that's a zone")
@@ -103,9 +123,10 @@ test "today is the local date" {
     [storm("Ada", monday, [1])],
     weekends(),
     claims,
+    written,
     History.new(),
     hawaii,
-    wednesday_noon - 3h,
+    now,
   )
   expect app.nowcast.postdated == 5
 }
@@ -133,10 +154,10 @@ fn batch_file(batches: [Batch]) -> Text {
   text
 }
 
-fn start(batches: [Batch], storms: [Storm], earlier: History, now: Moment) -> App {
+fn start(batches: [Batch], written: Moment, storms: [Storm], earlier: History, now: Moment) -> App {
   var claims = ClaimFile.new()
   claims.update(batch_file(batches))
-  App.new(storms, weekends(), claims, earlier, Zone.new_utc(), now)
+  App.new(storms, weekends(), claims, written, earlier, Zone.new_utc(), now)
 }
 
 test "whatever happens, the screen and the history have what a fresh start on the known claims gives" (
@@ -144,14 +165,16 @@ test "whatever happens, the screen and the history have what a fresh start on th
 ) {
   storms = sample_app().storms + [storm("Cy", monday - 18, [50, 20, 5, 5, 90, 10])]
   var now = wednesday_noon, batches = List<Batch>(), included = [true; 3], saved = ""
-  var app = start([], storms, History.new(), now)
+  var written = now
+  var app = start([], written, storms, History.new(), now)
   for event in events {
     before = copy app.history.estimates
     now += 1s
     match event {
       :batch(batch) => {
         batches.push(batch)
-        app.update_claims(batch_file(batches), now)
+        written = now
+        app.update_claims(batch_file(batches), written, now)
       }
       :toggle(at) => if included[at] and included.count(is_in => is_in) == 1 {
         expect app.toggle_storm(storms[at].name, now) fails LastStorm {}
@@ -165,16 +188,17 @@ test "whatever happens, the screen and the history have what a fresh start on th
       }
       :restart => {
         saved += app.history.unsaved_lines()
-        app = start(batches, storms, History.parse(saved), now)
+        app = start(batches, written, storms, History.parse(saved), now)
       }
     }
 
+    last_known_day = time.date(min(now, written)).day_number()
     known = Map
       .of(batches, batch => (batch.number, batch))
       .values()
-      .filter(batch => monday + batch.damaged + batch.delay <= time.date(now).day_number())
+      .filter(batch => monday + batch.damaged + batch.delay <= last_known_day)
     used = storms.filter(each => included[storms.find(each) else panic("it's one of them")])
-    fresh = start(known, used, History.new(), now)
+    fresh = start(known, written, used, History.new(), now)
     expect app.regions() == fresh.regions() and app.nowcast.totals(none).reported == known.size * 5
     expect app.history.estimates[..before.size] == before
 

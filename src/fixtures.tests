@@ -59,7 +59,7 @@ pub fn sample_app(
     storm("Ada", monday - 70, [100, 400, 300, 200]),
     storm("Bo", monday - 35, [100, 200, 300, 200, 200]),
   ]
-  App.new(storms, calendar, claims, earlier, Zone.new_utc(), wednesday_noon)
+  App.new(storms, calendar, claims, wednesday_noon, earlier, Zone.new_utc(), wednesday_noon)
 }
 
 pub fn sample_claims() -> Text {

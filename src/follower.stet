@@ -9,8 +9,9 @@ pub type Follower {
 
 pub fn Follower.new(path: Path) -> Follower { Follower { path } }
 
-// Passes the file's contents to `use` if they've changed since it last took them.
-pub fn Follower.check<E>(edit self, use: fn([u8]) fails E) {
+// Passes the file's contents and the time that it was written to `use`, if it has changed since
+// they were last taken.
+pub fn Follower.check<E>(edit self, use: fn([u8], Moment) fails E) {
   file = io.open(@path)
   stat = file.stat()
   is_settled = replace(edit @last_seen, stat) == stat
@@ -23,6 +24,6 @@ pub fn Follower.check<E>(edit self, use: fn([u8]) fails E) {
   }
 
   // Reading a fixed size means that a busy writer can't keep the read from finishing.
-  use(file.read_exact(0, stat.size) else fail file.error(:changed))
+  use(file.read_exact(0, stat.size) else fail file.error(:changed), stat.modified.moment())
   @last_read = stat
 }

@@ -70,13 +70,26 @@ fn Live.start(options: Options) -> Live {
 
   weekend = Weekend.parse(options.weekend) else panic("its type has checked that")
   var claims = ClaimFile.new(), follower = Follower.new(options.claims.path())
-  explain(options.claims.path(), () => follower.check(contents => claims.update(contents)))
+  var written: Moment? = none
+  explain(options.claims.path(), () => follower.check((contents, at) => {
+    claims.update(contents)
+    written = at
+  }))
+
   history_path = options.history.path()
   earlier = explain(history_path, () => {
     History.parse(io.read(history_path) catch io.Error { reason: :missing, .. } { [] })
   })
 
-  app = App.new(storms, Calendar { weekend, closures }, claims, earlier, local, Clock.now())
+  app = App.new(
+    storms,
+    Calendar { weekend, closures },
+    claims,
+    written else panic("the first check reads the file"),
+    earlier,
+    local,
+    Clock.now(),
+  )
   Live { app, follower, history_path }
 }
 
@@ -89,7 +102,9 @@ fn Live.refresh(edit self) {
   path = copy @follower.path
   explain(
     path,
-    () => @follower.check(contents => @app.update_claims(contents, Clock.now())),
+    () => @follower.check(
+      (contents, written) => @app.update_claims(contents, written, Clock.now())
+    ),
   ) catch failure {
     @app.read_problem = failure.message
   }

@@ -156,17 +156,21 @@ test "a file that's being exported again is waited for, but one that stays small
   })
 }
 
-test "a claim that's dated tomorrow is counted when tomorrow comes" with scenarios {
+test "a claim that's dated tomorrow is counted when the file is written tomorrow" with scenarios {
   on_machine(() => {
     tomorrow = time.date(Clock.now() + 24h)
-    write_file("claims.csv", sample_claims() + "early,North,2020-01-06,{tomorrow}\n")
+    claims = sample_claims() + "early,North,2020-01-06,{tomorrow}\n"
+    write_file("claims.csv", claims)
     app = start_showing("1 claim with a future report date")
     expect shows(app, "Reported 105")
     move_clock(24h)
-    moved_at = Clock.now()
+    expect shows(app, "1 claim dated after the file was written") and shows(app, "Reported 105")
+
+    write_file("claims.csv", claims)
+    written = Clock.now()
     expect shows(app, "Projected 106   Reported 106") and saved_projections() == [250, 106]
     last = History.parse(saved_text()).estimates.last() else panic("there are two")
-    expect moved_at <= last.at <= Clock.now()
+    expect written <= last.at <= Clock.now()
     quit(app)
   })
 }

@@ -4,6 +4,7 @@ from datetime import datetime, timedelta, timezone
 import json
 import os
 from pathlib import Path
+import time
 
 from terminal import Screen
 
@@ -36,3 +37,9 @@ for zone, shown in ("EAST-14", "Reported 4 "), ("WEST+12", "1 claim with a futur
     os.environ["TZ"] = zone
     with Screen("claims.csv", "--past", "past.csv", "--history", "history.jsonl") as screen:
         screen.wait_for(shown)
+
+# That claim can't have been known to a file that was written two days ago.
+os.environ["TZ"] = "EAST-14"
+os.utime("claims.csv", (time.time() - 48 * 3600,) * 2)
+with Screen("claims.csv", "--past", "past.csv", "--history", "history.jsonl") as screen:
+    screen.wait_for("1 claim dated after the file was written")
