@@ -5,7 +5,7 @@ import server/scenarios {
   HostProcess, becomes_true, run_command, start_command, write_file, remove_file, move_clock,
   read_file, set_disk_fault, power_loss, wait,
 }
-import ./fixtures { sample_claims }
+import ./fixtures { claims_csv, cohort, monday, sample_claims }
 
 // The same storms as `sample_app` has.
 const past_storms = """
@@ -152,6 +152,25 @@ test "a file that's being exported again is waited for, but one that stays small
 
     expect screen(app).contains("Not up to date: claims.csv")
     expect shows(app, "Reported 12 ") and not screen(app).contains("Not up to date")
+    quit(app)
+  })
+}
+
+// The sample a day later, with each region's rows together. It gives the same projection.
+fn next_export() -> Text {
+  claims_csv([cohort("North", monday, [20, 60, 60, 5]), cohort("South", monday, [5, 15, 15])])
+}
+
+test "half of a new export isn't recorded, though it has paused or outgrown the old one"
+    with scenarios {
+  (lines, pause) = each((1, 3s), (120, 1500ms))
+  on_machine(() => {
+    app = start_showing("Projected 250   Reported 105")
+    write_file("claims.csv", next_export().lines()[..lines].map(line => "{line}\n").join(""))
+    wait(pause)
+    write_file("claims.csv", next_export())
+    wait(10s)
+    expect shows(app, "Projected 250   Reported 180") and saved_projections() == [250, 250]
     quit(app)
   })
 }
