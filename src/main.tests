@@ -1,4 +1,5 @@
 // These tests run the real main on a simulated machine, where waiting takes no time.
+import random
 import time
 import extra/tui
 import server/scenarios {
@@ -171,6 +172,31 @@ test "half of a new export isn't recorded, though it has paused or outgrown the 
     write_file("claims.csv", next_export())
     wait(10s)
     expect shows(app, "Projected 250   Reported 180") and saved_projections() == [250, 250]
+    quit(app)
+  })
+}
+
+test "only a whole export is recorded, whatever its order, its pieces and its pauses" (
+  seed: u64,
+  overwrites: Bool,
+) with scenarios {
+  var rng = random.new(seed), lines = next_export().lines().map(line => "{line}\n")
+  rng.shuffle(edit lines[1..])
+  (earlier, export) = (sample_claims(), lines.join(""))
+  sizes = List.filled_by(1 + rng.below(5), _ => rng.below(export.size)).sorted()
+  pauses = sizes.map(_ => 100ms * rng.below(90))
+
+  on_machine(() => {
+    app = start_showing("Reported 105")
+    for at, size in sizes {
+      rest = if overwrites { earlier[min(size, earlier.size)..] } else { "" }
+      write_file("claims.csv", export[..size] + rest)
+      wait(pauses[at])
+    }
+
+    write_file("claims.csv", export)
+    wait(10s)
+    expect shows(app, "Reported 180") and saved_projections() == [250, 250]
     quit(app)
   })
 }
