@@ -9,6 +9,9 @@
   been written on that date, which covers an export that has stopped. But one that's still being
   written, hours behind, can have a day finished early by one mistyped date, and the estimate dips
   until it catches up. The alternative is to wait for several claims from the next day.
+- **Can the export be written under another name, and then renamed?** Nothing else says for sure that
+  it's complete. Part of one is still recorded as an estimate if it outlasts the waits below, if the
+  screen starts in the middle of it, or if it's a batch that's added slowly and out of date order.
 - **Should a note that spans lines always get a warning?** It doesn't, since valid files have them.
   Two stray quotes are noticed by the whole rows that they'd join (see below). So they can still
   hide a row that's bad anyway, as with a malformed date, if they join it to at most one good row.
@@ -46,8 +49,9 @@
   read only at the start, and the past storms can have at most a trillion claims.
 - A quoted cell can have line breaks. But if two lines of a row, or one of a header, each have a
   whole row's cells and dates, the quote is taken for a stray one, and its first line is a bad row.
-- If the claim file goes missing, loses its header, or has shrunk and is still changing, the last
-  figures stay, with a warning.
+- If the claim file goes missing or loses its header, the last figures stay, with a warning.
+- They also stay if it's rewritten and not just added to, until it has been still for ten seconds,
+  or has been seen at its old size or more for a minute.
 - An estimate is recorded for each region that has claims whenever its figures, the unfinished day
   or the exclusions change. Those that can't be saved are tried again each second, and printed at
   exit if need be.

@@ -1,29 +1,52 @@
-// Watches a file that another program is writing.
+// Watches a file that another program is writing, and is meant to be checked once a second.
 import io
+import xxh
+
+// A file that has been rewritten may be part of a new export, which would put a false dip in the
+// record of estimates. So it has to stay the same for this many checks.
+const checks_to_settle = 10
+
+// A busy file never settles, so it's also taken once this many checks have found it no smaller.
+const checks_at_full_size = 60
+
+data Version { stat: io.Stat, checksum: u64 }
 
 pub type Follower {
   pub readonly path: Path,
-  last_read: io.Stat? = none,
+  last_taken: Version? = none,
   last_seen: io.Stat? = none,
+  still_checks: Int = 0,
+  full_size_checks: Int = 0,
 }
 
 pub fn Follower.new(path: Path) -> Follower { Follower { path } }
 
+pub type Status = up_to_date | being_rewritten
+
 // Passes the file's contents and the time that it was written to `use`, if it has changed since
-// they were last taken.
-pub fn Follower.check<E>(edit self, use: fn([u8], Moment) fails E) {
+// they were last taken. A file that has only been added to is taken at once.
+pub fn Follower.check<E>(edit self, use: fn([u8], Moment) fails E) -> Status {
   file = io.open(@path)
   stat = file.stat()
-  is_settled = replace(edit @last_seen, stat) == stat
-  if @last_read == stat { return }
+  @still_checks = if replace(edit @last_seen, stat) == stat { @still_checks + 1 } else { 0 }
+  if @last_taken?.stat == stat { return :up_to_date }
 
-  // A file that has shrunk is probably being exported again. Half of it would put a false dip in
-  // the record of estimates, so wait until two checks find it the same.
-  if @last_read is some(earlier) and stat.size < earlier.size and not is_settled {
-    fail file.error(:changed)
+  is_settled = @still_checks >= checks_to_settle
+  if @last_taken is some(earlier) and stat.size < earlier.stat.size and not is_settled {
+    return :being_rewritten
   }
 
   // Reading a fixed size means that a busy writer can't keep the read from finishing.
-  use(file.read_exact(0, stat.size) else fail file.error(:changed), stat.modified.moment())
-  @last_read = stat
+  contents = file.read_exact(0, stat.size) else fail file.error(:changed)
+  if @last_taken is some(earlier) and not is_settled and not earlier.begins(contents) {
+    @full_size_checks += 1
+    if @full_size_checks < checks_at_full_size { return :being_rewritten }
+  }
+
+  use(contents, stat.modified.moment())
+  @last_taken = Version { stat, checksum: xxh.xxh64(contents) }
+  @full_size_checks = 0
+  :up_to_date
 }
+
+fn Version.begins(self, contents: [u8]) -> Bool { xxh.xxh64(contents[..@stat.size]) == @checksum }

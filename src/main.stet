@@ -71,7 +71,7 @@ fn Live.start(options: Options) -> Live {
   weekend = Weekend.parse(options.weekend) else panic("its type has checked that")
   var claims = ClaimFile.new(), follower = Follower.new(options.claims.path())
   var written: Moment? = none
-  explain(options.claims.path(), () => follower.check((contents, at) => {
+  _ = explain(options.claims.path(), () => follower.check((contents, at) => {
     claims.update(contents)
     written = at
   }))
@@ -100,13 +100,18 @@ fn Live.refresh(edit self) {
   @app.check_date(Clock.now())
   @app.read_problem = none
   path = copy @follower.path
-  explain(
+  status = explain(
     path,
     () => @follower.check(
       (contents, written) => @app.update_claims(contents, written, Clock.now())
     ),
   ) catch failure {
     @app.read_problem = failure.message
+    return
+  }
+
+  if status is :being_rewritten {
+    @app.read_problem = "{path.display()} was rewritten, and may not be complete yet"
   }
 }
 

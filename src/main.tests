@@ -112,6 +112,9 @@ test "the figures follow the file as it grows" with scenarios {
   })
 }
 
+// How long a file that has been rewritten has to stay the same.
+const settling_time = 10s
+
 test "a correction is followed, even if the file keeps its size and the region on the screen goes"
     with scenarios {
   on_machine(() => {
@@ -119,6 +122,7 @@ test "a correction is followed, even if the file keeps its size and the region o
     app.type_text("\x1b[D")
     expect shows(app, "South  2 of 2")
     write_file("claims.csv", sample_claims().replace(",South,", ",North,"))
+    wait(settling_time)
     expect shows(app, "All regions") and shows(app, "Reported 105")
     app.type_text("\x1b[D")
     expect shows(app, "North  1 of 1") and shows(app, "Reported 105")
@@ -132,6 +136,7 @@ test "the figures stay, with a warning, while the file is missing or empty" with
     remove_file("claims.csv")
     expect shows(app, "Not up to date: claims.csv: no such file") and shows(app, "Reported 105")
     write_file("claims.csv", "")
+    wait(settling_time)
     expect shows(app, "there's no header yet") and shows(app, "Reported 105")
 
     write_file("claims.csv", sample_claims() + late_claim)
@@ -152,6 +157,7 @@ test "a file that's being exported again is waited for, but one that stays small
     }
 
     expect screen(app).contains("Not up to date: claims.csv")
+    wait(settling_time)
     expect shows(app, "Reported 12 ") and not screen(app).contains("Not up to date")
     quit(app)
   })
@@ -170,7 +176,7 @@ test "half of a new export isn't recorded, though it has paused or outgrown the 
     write_file("claims.csv", next_export().lines()[..lines].map(line => "{line}\n").join(""))
     wait(pause)
     write_file("claims.csv", next_export())
-    wait(10s)
+    wait(settling_time)
     expect shows(app, "Projected 250   Reported 180") and saved_projections() == [250, 250]
     quit(app)
   })
@@ -195,8 +201,30 @@ test "only a whole export is recorded, whatever its order, its pieces and its pa
     }
 
     write_file("claims.csv", export)
-    wait(10s)
+    wait(settling_time)
     expect shows(app, "Reported 180") and saved_projections() == [250, 250]
+    quit(app)
+  })
+}
+
+test "a file that never settles holds up each correction for a minute, with a warning"
+    with scenarios {
+  on_machine(() => {
+    app = start_showing("Reported 105")
+    var claims = sample_claims()
+    for (from, to) in [("South", "West"), ("West", "Wold")] {
+      claims = claims.replace(",{from},", ",{to},")
+      for second in 1..=62 {
+        claims.add("{to}{second},North,2020-01-06,2020-01-08\n")
+        write_file("claims.csv", claims)
+        wait(1s)
+        if second == 58 { expect screen(app).contains("claims.csv was rewritten") }
+      }
+
+      app.type_text("\x1b[D")
+      expect shows(app, "{to}  2 of 2") and not screen(app).contains("Not up to date")
+    }
+
     quit(app)
   })
 }
