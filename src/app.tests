@@ -1,5 +1,7 @@
 import ./calendar { Closure }
-import ./fixtures { monday, sample_app, sample_claims, storm, wednesday_noon, weekends }
+import ./fixtures {
+  claims_csv, cohort, monday, sample_app, sample_claims, storm, wednesday_noon, weekends,
+}
 
 test "whatever isn't counted gets a warning" {
   expect sample_app().warnings().is_empty()
@@ -31,6 +33,18 @@ test "a closure for a misspelled region gets a warning" {
   var app = sample_app(calendar: Calendar { ..weekends(), closures: north })
   app.update_claims("claim_id,region,damage_date,report_date\n", wednesday_noon, wednesday_noon)
   expect app.warnings().is_empty()
+}
+
+test "a region that's closed and silent gets a warning, since the total has nothing for it" {
+  closures = [0, 1].map(delay => Closure { day: monday + delay, region: "south" })
+  var app = sample_app(calendar: Calendar { ..weekends(), closures })
+  app.update_claims(
+    claims_csv([cohort("North", monday, [20, 60, 5])]),
+    wednesday_noon,
+    wednesday_noon,
+  )
+  expect app.nowcast.totals(none).projected == 200
+  expect app.warnings().has("May be too low until an open day has finished in: south")
 }
 
 fn app_with(storms: List<Storm>, earlier: History = History.new()) -> App {
