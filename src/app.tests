@@ -47,6 +47,51 @@ test "a region that's closed and silent gets a warning, since the total has noth
   expect app.warnings().has("May be too low until an open day has finished in: south")
 }
 
+type Weekday = Int where 0 <= it <= 4
+type Age = Int where 1 <= it <= 12
+
+test "a closure's lull never makes the storm look small without a warning" (
+  ends: (Weekday, Weekday),
+  is_everywhere: Bool,
+  age: Age,
+) {
+  // Weekends bring a quarter of an open day's claims. The closure brings none, until it's over.
+  usual = List.filled_by(21, delay => if delay % 7 < 5 { 40 } else { 10 })
+  (first, last) = (min(ends.0, ends.1), max(ends.0, ends.1))
+  reopening = if last == 4 { 7 } else { last + 1 }
+  var lulled = copy usual, closures = List<Closure>()
+  for delay in first..=last {
+    closures.push(Closure {
+      day: monday + delay,
+      region: if is_everywhere { none } else { "south" },
+    })
+
+    lulled[reopening] += replace(edit lulled[delay], 0)
+  }
+
+  north = if is_everywhere { lulled } else { usual }
+  var claims = ClaimFile.new()
+  claims.update(claims_csv([
+    cohort("North", monday, north[..age] + [1]),
+    cohort("South", monday, lulled[..age]),
+  ]))
+  now = wednesday_noon + 24h * (age - 2)
+  storms = [Storm.new("Ada", ["north", "south"].map(key => cohort(key, monday - 70, usual)))]
+  app = App.new(
+    storms,
+    Calendar { ..weekends(), closures },
+    claims,
+    now,
+    History.new(),
+    Zone.new_utc(),
+    now,
+  )
+
+  is_warned = not app.warnings().is_empty()
+  expect app.nowcast.totals(none).projected >= 2 * usual.sum() or is_warned
+  expect is_warned == (first < age <= reopening)
+}
+
 fn app_with(storms: List<Storm>, earlier: History = History.new()) -> App {
   var claims = ClaimFile.new()
   claims.update(sample_claims())
