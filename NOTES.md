@@ -12,6 +12,10 @@
 - **Can the export be written under another name, and then renamed?** Nothing else says for sure that
   it's complete. Part of one is still recorded as an estimate if it outlasts the waits below, if the
   screen starts in the middle of it, or if it's a batch that's added slowly and out of date order.
+- **Is a closure that the storm forced like a weekend?** It's taken to be, but it can be silent. With
+  half of a made-up storm's claims shut out for three days, 20,000 showed as 9,092, and as 27,167
+  after the reopening. So rule 4 is kept there only by a warning. The alternative is a column in the
+  closures for those that take no claims at all.
 - **Should a note that spans lines always get a warning?** It doesn't, since valid files have them.
   Two stray quotes are noticed by the whole rows that they'd join (see below). So they can still
   hide a row that's bad anyway, as with a malformed date, if they join it to at most one good row.
@@ -36,6 +40,7 @@
   those of all regions together, and the screen says so. Storms are weighted by their claims.
 - A closed day's worth is measured in the four weeks after each past damage date, across all
   regions. It's nothing if those weeks had no closure, and never more than an open day.
+- A listed closure gets a warning that the estimate may be too low, until an open day has finished.
 - "All regions" is the sum of the regions. Its cell is marked as closed if any of them was.
 - The last past storm can't be excluded. Exclusions apply to every region, and a restart takes them
   from the history's last estimate.

@@ -244,6 +244,13 @@ pub fn App.warnings(self) -> List<Text> {
     )
   }
 
+  // A closure can be far quieter than the past ones were, and only the reopening shows that.
+  closed = @calendar.closures_just_before(@nowcast.unfinished_day)
+  if not closed.is_empty() {
+    names = Set.of(closed.map(closure => @region_name(closure.region))).keys().join(", ")
+    warnings.push("May be too low after a closure, until an open day has finished: {names}")
+  }
+
   if @claims.has_partial_line {
     warnings.push("The last line isn't counted until it has a line break")
   }

@@ -44,7 +44,7 @@ test "a region that's closed and silent gets a warning, since the total has noth
     wednesday_noon,
   )
   expect app.nowcast.totals(none).projected == 200
-  expect app.warnings().has("May be too low until an open day has finished in: south")
+  expect app.warnings().has("May be too low after a closure, until an open day has finished: south")
 }
 
 type Weekday = Int where 0 <= it <= 4

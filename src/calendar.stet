@@ -47,6 +47,13 @@ pub fn parse_closures(text: Str) -> List<Closure> {
 
 pub data Calendar { weekend: Weekend, closures: List<Closure> = [] }
 
+// The closures that no open day has followed before `day`.
+pub fn Calendar.closures_just_before(self, day: Day) -> List<Closure> {
+  var last_weekday = day - 1
+  while @weekend.has(last_weekday) { last_weekday -= 1 }
+  @closures.filter(closure => last_weekday <= closure.day < day)
+}
+
 // One region's calendar. `other_days` is sorted, and has no repeats and no day of a weekend.
 pub type Offices { weekend: Weekend, other_days: List<Day> }
 

@@ -119,12 +119,12 @@ test "any keys can be pressed on a screen of any size" (choices: List<u8>, colum
 test "every warning is on the screen, even when they all come at once" {
   rows = List.filled_by(9, at => "x{at},North,2019-12-1{at},2020-01-06\n").join("")
     + "x,North\ny,North,2020-01-06,2020-02-09\ny,North,2020-01-06,2020-02-10\nz,No"
-  calendar = Calendar { ..weekends(), closures: [Closure { day: monday, region: "nroth" }] }
+  calendar = Calendar { ..weekends(), closures: [Closure { day: monday + 1, region: "nroth" }] }
   var app = sample_app(rows, calendar, History.parse(`{"at":`))
   app.check_date(wednesday_noon + 24h)
   (app.read_problem, app.save_problem) = ("it's missing", "the disk is full")
   warnings = app.warnings()
-  expect warnings.size == 9
+  expect warnings.size == 10
 
   screen = screen_after("", app, size: (80, each(24, 16, 12)))
   for warning in warnings { expect screen.contains(warning) }
