@@ -56,3 +56,7 @@ test "office time is what walking through the days gives" (
 
   expect offices.time_between(from, from + length, pace) == expected
 }
+
+test "a range of closed days is refused, and not taken for its first day" {
+  expect parse_closures("date\n2026-12-24 to 2026-12-28\n") fails records.BadLine { line: 2, .. }
+}
