@@ -60,3 +60,13 @@ test "office time is what walking through the days gives" (
 test "a range of closed days is refused, and not taken for its first day" {
   expect parse_closures("date\n2026-12-24 to 2026-12-28\n") fails records.BadLine { line: 2, .. }
 }
+
+test "a closure's date can be followed by a time, but by nothing that names more days" {
+  time = each("", "T00:00:00Z", "T09:30:00.000+01:00", " 0:00", " 12:00:00 AM", " 00:00:00 UTC")
+  start = "date\n2026-12-24{time}"
+  expect parse_closures(start) == parse_closures("date\n2026-12-24")
+
+  separator = each(" ", " - ", " – ", " to ", "/", "..", "; ")
+  end = each("2026-12-28{time}", "28", "28 Dec", "Monday", "12/28/2026")
+  expect parse_closures("{start}{separator}{end}") fails records.BadLine { line: 2, .. }
+}
