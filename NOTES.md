@@ -52,6 +52,7 @@
 - A bad row in the claim file is left out with a warning, and so is a last line with no line break.
   A bad row in the past storms or the closures stops the program from starting. Those two files are
   read only at the start, and the past storms can have at most a trillion claims.
+- A closure whose date is followed by anything but a time, such as the end of a range, is a bad row.
 - A quoted cell can have line breaks. But if two lines of a row, or one of a header, each have a
   whole row's cells and dates, the quote is taken for a stray one, and its first line is a bad row.
 - If the claim file goes missing or loses its header, the last figures stay, with a warning.

@@ -45,7 +45,7 @@ and may be followed by a time.
 |-|-|
 | The claim file, checked every second | `claim_id`, `region`, `damage_date`, `report_date` |
 | `--past` | `storm`, `region`, `damage_date`, `report_date`, and `claims` if a row stands for several |
-| `--closed`, optional | `date`, and `region` if it isn't every office. List closures during past storms too |
+| `--closed`, optional | A row for each day: `date`, and `region` if it isn't every office. List closures during past storms too |
 
 Offices are also closed on Saturdays and Sundays, unless you give `--weekend fri,sat`, say, or
 `--weekend none`. `--history` is where the estimates are kept, as a line of JSON each. Use a new one

@@ -1,7 +1,7 @@
 // When the offices are closed. Delays are measured in office time, which passes slowly while they
 // are, so a storm on a Friday can be compared with one on a Monday.
 import ./days { Day }
-import ./records
+import ./records { BadRow }
 
 // Office time is counted in hundredths of an open day.
 pub const open_day = 100
@@ -39,7 +39,12 @@ pub fn parse_closures(text: Str) -> List<Closure> {
   var closures = List<Closure>()
   records.each_row(text, ["date"], (columns, row) => {
     region = columns.optional(row, "region").map(name => records.region_key(name))
-    closures.push(Closure { day: columns.day(row, "date"), region })
+    day = columns.day(row, "date")
+    if not days.is_one_day(columns.text(row, "date")) {
+      fail BadRow { reason: "only a time can follow the date, so give each closed day a row" }
+    }
+
+    closures.push(Closure { day, region })
   })
 
   closures

@@ -62,7 +62,15 @@ test "a range of closed days is refused, and not taken for its first day" {
 }
 
 test "a closure's date can be followed by a time, but by nothing that names more days" {
-  time = each("", "T00:00:00Z", "T09:30:00.000+01:00", " 0:00", " 12:00:00 AM", " 00:00:00 UTC")
+  time = each(
+    "",
+    "T00:00:00Z",
+    "T09:30:00.000+01:00",
+    " 0:00",
+    " 12:00:00 AM",
+    " 00:00:00 UTC",
+    " 00:00 -0500",
+  )
   start = "date\n2026-12-24{time}"
   expect parse_closures(start) == parse_closures("date\n2026-12-24")
 

@@ -11,6 +11,22 @@ pub fn parse(text: Str) -> Day? {
   date.day_number()
 }
 
+// Whether a text that `parse` accepts has nothing after its date but a time, and so isn't a range.
+pub fn is_one_day(text: Str) -> Bool {
+  text.size <= 10 or text.bytes[11..].words().all(word => {
+    is_clock(word) or ["am", "pm", "utc", "gmt"].any(name => word.equals_no_case_ascii(name))
+  })
+}
+
+const clock_chars = ascii_set("0123456789:.+-Z")
+
+// A time or an offset, such as 9:30, 09:30:00.000-05:00 or +0100.
+fn is_clock(word: [u8]) -> Bool {
+  (word.has(':') or (word.size == 5 and word[0] is '+' | '-'))
+    and word.all(byte => clock_chars.has(byte))
+    and ".-".bytes.all(mark => word.count(byte => byte == mark) <= 1)
+}
+
 pub fn label(day: Day) -> Text {
   zone.format("%a %Y-%m-%d", time.Date.from_day_number(day).start_of_day())
 }
