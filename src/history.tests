@@ -60,3 +60,7 @@ test "a file of another kind is refused" {
   expect History.parse(each("claim_id,region\n", "\nnotes", `{"name":1}`)) fails BadLine { .. }
   expect History.parse("").estimates.is_empty()
 }
+
+test "a JSON file isn't taken for a history whose first line was cut off" {
+  expect History.parse("\{\n  \"theme\": \"dark\"\n}\n") fails BadLine { .. }
+}
