@@ -64,3 +64,16 @@ test "a file of another kind is refused" {
 test "a JSON file isn't taken for a history whose first line was cut off" {
   expect History.parse("\{\n  \"theme\": \"dark\"\n}\n") fails BadLine { .. }
 }
+
+test "whatever a file starts with, it's refused if it has something else and no estimate" {
+  start = saved_line.first_bytes(each(0..=7)) + each("", "\x00\x00", "\n", "\r\n")
+  other =
+    each("\x00\x18ftypmp42", "\n  \"a\": 1\n}\n", "\n\{\"at\":\"noon\",\"event\":\"login\"}\n")
+  expect History.parse(start + other) fails BadLine { .. }
+}
+
+test "a history that has nothing but lines that were cut off is still a history" {
+  torn = saved_line.first_bytes(each(0..saved_line.size)) + each("", "\x00\x00")
+  expect History.parse(torn).estimates.is_empty()
+  expect History.parse("\{\n{torn}").estimates.is_empty()
+}
