@@ -62,6 +62,6 @@
   or the exclusions change. Those that can't be saved are tried again each second, and printed at
   exit if need be.
 - A damaged line in the history is skipped with a warning, and a repeated one is read once. A file
-  that isn't a history is refused.
+  that isn't a history is refused, as is one with no estimate and more than cut-off lines.
 - Two screens can share a history, but each sees the other's estimates only when it's restarted.
 - The exit code is 0 after q, 130 after Ctrl-C, 2 for a wrong command line and 1 for other failures.

@@ -43,13 +43,22 @@ pub fn History.new() -> History { History {} }
 // How each line of the file starts.
 const line_start = `{"at":`
 
+const not_a_history = BadLine { line: 1, reason: "this isn't a history of estimates" }
+
+// Whether the line could be what a power cut left of an estimate, which may end in zeros.
+fn is_remnant(line: [u8]) -> Bool {
+  end = line.find_or_end(0)
+  written = line[..end].trim_end()
+  line[end..].all(byte => byte == 0)
+    and line_start.bytes.starts_with(written.first_items(line_start.size))
+    and (written.contains(`"totals":`) or not written.ends_with("}"))
+}
+
 // Refuses a file of some other kind, since the caller is going to add to it.
 pub fn History.parse(contents: [u8]) -> History {
   start = contents.cut('\n').0.first_items(line_start.size).split(0).first()
     else panic("a split has a part")
-  if not line_start.bytes.starts_with(start) or contents.starts_with("\n") {
-    fail BadLine { line: 1, reason: "this isn't a history of estimates" }
-  }
+  if not line_start.bytes.starts_with(start) or contents.starts_with("\n") { fail not_a_history }
 
   var history = History {}, seen = Set<List<u8>>()
   for line in contents.split('\n') {
@@ -61,6 +70,10 @@ pub fn History.parse(contents: [u8]) -> History {
     } else if not line.is_empty() {
       history.damaged_lines += 1
     }
+  }
+
+  if history.estimates.is_empty() and not contents.split('\n').all(line => is_remnant(line)) {
+    fail not_a_history
   }
 
   history.mark_saved()
