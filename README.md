@@ -79,7 +79,8 @@ began on a Saturday. It hasn't been tried on real claims.
   the sum of its regions'. The triangle's cells, and the totals beside its rows, are only tested.
 - **Earlier estimates stay as they were.** While the program runs, new claims, a new date or an
   exclusion never change or remove one. The only way it writes a file is by adding lines, and
-  estimates count as saved only once that has succeeded. Reading them back is only tested.
+  estimates count as saved only once that has succeeded. Turning them into lines, and reading them
+  back, are only tested.
 - **An estimate uses only what was known at the time.** When it's recorded, it has the figures that
   the screen is given, and the screen is never given totals that haven't been recorded. They're what
   that day's date, the claims read so far and the included storms give. Claims with a future report

@@ -22,6 +22,7 @@ claim never uses files except [files.read, io.append_lines]
 
 // Only a save marks estimates as saved.
 claim never uses App.mark_saved except [Live.save]
+claim never uses History.mark_saved except [App.mark_saved, History.parse]
 
 // Estimates how many claims a storm has caused, allowing for those that aren't reported yet.
 // CLAIMS is a CSV file with the columns claim_id, region, damage_date and report_date.
