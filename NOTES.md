@@ -4,7 +4,8 @@
 - **When is a day finished?** The spec doesn't say. The clock can't tell, since an export may be hours
   behind it or have stalled. So a day is finished once the claim file has a claim, in any region,
   that was reported on a later day. A file that gets whole days in a nightly batch is therefore
-  projected a day later than it could be, and one region's feed stalling alone isn't noticed.
+  projected a day later than it could be, and one region's feed stalling alone isn't noticed: two
+  days of that took a trial's 250 down to 207. The alternative is an unfinished day for each region.
 - **Should a claim that arrived with a future date ever finish a day?** It does once the file has
   been written on that date, which covers an export that has stopped. But one that's still being
   written, hours behind, can have a day finished early by one mistyped date, and the estimate dips
@@ -18,11 +19,19 @@
   closures for those that take no claims at all.
 - **Should a note that spans lines always get a warning?** It doesn't, since valid files have them.
   Two stray quotes are noticed by the whole rows that they'd join (see below). So they can still
-  hide a row that's bad anyway, as with a malformed date, if they join it to at most one good row.
+  hide any number of rows that are bad anyway, as with malformed dates, if they join them to at most
+  one good row. And a row that's pasted into a valid note is counted in place of that note's own,
+  with a warning. If notes never span lines, refusing those would end both.
+- **Should other columns be ignored without a word?** They are, so a misnamed optional one isn't
+  noticed. With `office` for `region`, one region's closure shuts them all, and with `count` for
+  `claims`, each row is one claim. The alternative is to require both columns.
+- **Whose exclusions should a restart take, if two screens share a history?** It takes those of the
+  screen that recorded last, which can bring back a storm that the other had excluded.
 - **Should the graph go back to before the screen was first run?** It doesn't. A claim file doesn't
   say when each row reached it, so an estimate worked out afterward could use what nobody knew then.
 - **Are the past storms fully reported?** They're taken to be. One that's still receiving claims
-  makes reporting look faster than it is, and should be excluded.
+  makes reporting look faster than it is, and should be excluded. Nothing warns of that, even if
+  it's the storm that's being estimated.
 
 ## Rules that must always hold
 1. The projected count is never below the number already reported.

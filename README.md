@@ -61,7 +61,8 @@ projection only once there are more than the whole day was expected to bring.
 
 The result is a single figure, with no range. On made-up storms of 20,000 claims it's within 15%
 after five days and 8% after seven. Sooner than that, it has been over 50% too high for a storm that
-began on a Saturday. It hasn't been tried on real claims.
+began on a Saturday. Around a closure that takes no claims at all, it has been over 50% too low,
+with a warning, and then 35% too high. It hasn't been tried on real claims.
 
 ## What's proved
 - **Never below what's reported.** No projected total is below the reported count beside it: for a
