@@ -45,6 +45,20 @@ pub fn claims_csv(live: [Cohort]) -> Text {
   text
 }
 
+// A file of past storms, each of which is a name and its claims.
+pub fn past_csv(storms: [(Str, List<Cohort>)]) -> Text {
+  var text = "storm,region,damage_date,report_date,claims\n"
+  for (name, cohorts) in storms {
+    for each in cohorts {
+      for day, count in each.counts {
+        text.add("{name},{each.region},{date(each.damaged)},{date(day)},{count}\n")
+      }
+    }
+  }
+
+  text
+}
+
 fn date(day: Day) -> time.Date { time.Date.from_day_number(day) }
 
 // On a Wednesday, after a storm on Monday. Ada had 50% of its claims by then, and Bo had 30%.
@@ -64,4 +78,9 @@ pub fn sample_app(
 
 pub fn sample_claims() -> Text {
   claims_csv([cohort("North", monday, [20, 60, 5]), cohort("South", monday, [5, 15])])
+}
+
+// Whether some line of the screen has these words, whatever the spaces between them.
+pub fn has_words(screen: Str, words: Str) -> Bool {
+  screen.lines().any(line => line.words().list().join(" ").contains(words))
 }

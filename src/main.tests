@@ -6,7 +6,9 @@ import server/scenarios {
   HostProcess, becomes_true, run_command, start_command, write_file, remove_file, move_clock,
   read_file, set_disk_fault, power_loss, wait,
 }
-import ./fixtures { claims_csv, cohort, monday, sample_claims }
+import ./days { Day }
+import ./fixtures { claims_csv, cohort, has_words, monday, past_csv, sample_claims }
+import ./past { Cohort }
 
 // The same storms as `sample_app` has.
 const past_storms = """
@@ -393,5 +395,91 @@ test "whatever fails during a run, the earlier estimates are kept and the next r
 
     quit(start_showing("Projected 253"))
     expect saved_text().starts_with(before) and saved_projections() == [250, 253]
+  })
+}
+
+// In the tests below, Ada was on Monday 2026-08-31, and the live storm is on Monday 2026-11-09.
+const ada_day: Day = 20_696
+const storm_day: Day = 20_766
+
+fn ada() -> List<Cohort> {
+  ["north", "south"].map(region => cohort(region, ada_day, [100, 400, 300, 200]))
+}
+
+// Each list has a region's claims by day, from the Monday on.
+fn november_claims(north: [Int], south: [Int]) -> Text {
+  claims_csv([cohort("North", storm_day, north), cohort("South", storm_day, south)])
+}
+
+fn in_november(north: [Int], south: [Int], story: fn()) {
+  on_machine(() => {
+    move_clock(time.Date.from_day_number(storm_day + 7).start_of_day() - Clock.now())
+    write_file("claims.csv", november_claims(north, south))
+    write_file("past.csv", past_csv([("Ada", ada())]))
+    story()
+  })
+}
+
+fn add_claims(north: [Int], south: [Int]) {
+  rows = november_claims(north, south).lines()[1..].map(row => "late/{row}\n")
+  earlier = read_file("claims.csv") else panic("it has been written")
+  write_file("claims.csv", "{earlier}{rows.join("")}")
+}
+
+fn next_region_shows(app: HostProcess, name: Str, figures: Str) -> Bool {
+  app.type_text("\x1b[C")
+  shows(app, "Nowcast   {name} ") and screen(app).contains(figures)
+}
+
+// Each of a region's saved estimates, as its projection, its reported count and its unfinished day.
+fn saved_figures(region: Text?) -> List<Text> {
+  History.parse(saved_text()).estimates.filter(each => each.region == region).map(each => {
+    plus = if each.totals.is_partial { "+" } else { "" }
+    "{each.totals.projected}{plus} {each.totals.reported} {each.unfinished_day}"
+  })
+}
+
+test "a region whose feed has stopped keeps its own unfinished day, until it catches up"
+    with scenarios {
+  in_november([20, 80, 60, 5], [20, 8], () => {
+    app = start_showing("Projected 400   Reported 193")
+    expect screen(app).contains("Feed may have stalled on Tue 2026-11-10: South")
+    expect screen(app).contains("Thu 2026-11-12 is unfinished")
+    expect has_words(screen(app), "Mon 9 Nov 40 88* ~120 ~45 ~0 ~0° ~0° 107 193 400")
+
+    expect next_region_shows(app, "North", "Projected 200   Reported 165")
+    expect screen(app).contains("Thu 2026-11-12 is unfinished")
+    expect next_region_shows(app, "South", "Projected 200   Reported 28")
+    expect screen(app).contains("Tue 2026-11-10 is unfinished")
+    expect has_words(screen(app), "Mon 9 Nov 20 8* ~60 ~40 ~0 ~0° ~0° 72 28 200")
+
+    add_claims([], [0, 72, 60, 5])
+    expect next_region_shows(app, "All regions", "Projected")
+    expect shows(app, "Projected 400   Reported 330") and not screen(app).contains("stalled")
+    expect saved_figures("south") == ["200 28 2026-11-10", "200 165 2026-11-12"]
+    expect saved_figures("north") == ["200 165 2026-11-12"]
+    expect saved_figures(none) == ["400 193 2026-11-12", "400 330 2026-11-12"]
+    quit(app)
+  })
+}
+
+test "a region that was expected to send only nine claims hasn't stalled" with scenarios {
+  in_november([20, 80, 60, 5], [20, 4], () => {
+    app = start_showing("Projected 230   Reported 189")
+    expect not screen(app).contains("stalled")
+    quit(app)
+  })
+}
+
+test "a region that stalled on the first day is too early to project" with scenarios {
+  in_november([20, 80, 60, 5], [20], () => {
+    app = start_showing("Projected 220+   Reported 185")
+    expect screen(app).contains("Feed may have stalled on Mon 2026-11-09: South")
+    expect has_words(screen(app), "Mon 9 Nov 40* 80* 60* 5* ~0 ~0° ~0° 35+ 185 220+")
+
+    expect next_region_shows(app, "North", "Projected 200 ")
+    expect next_region_shows(app, "South", "Projected 20+")
+    expect has_words(screen(app), "Mon 9 Nov 20* ? ? ? ? ?° ?° 0+ 20 20+")
+    quit(app)
   })
 }

@@ -1,6 +1,6 @@
 // A Session runs the view with no terminal.
 import ./calendar { Calendar, Closure }
-import ./fixtures { monday, sample_app, wednesday_noon, weekends }
+import ./fixtures { has_words, monday, sample_app, wednesday_noon, weekends }
 import ./history { History }
 
 const right = "\x1b[C"
@@ -41,11 +41,6 @@ test "the arrows go round the regions" {
 test "an estimate that lacks a part says so" {
   screen = screen_after("", sample_app("x,North,2020-01-08,2020-01-08\n"))
   expect screen.contains("Projected 251+   Reported 106   To come 145+   + too early for some")
-}
-
-// Whether some line of the screen has these words, whatever the spaces between them.
-fn has_words(screen: Str, words: Str) -> Bool {
-  screen.lines().any(line => line.words().list().join(" ").contains(words))
 }
 
 test "the triangle marks what's unfinished, projected, closed and too early" {
