@@ -207,9 +207,26 @@ test "it agrees with the plain model, over regions, damage dates and closures" (
 
   last = live.flat_map(each => each.counts.keys()).filter(day => day <= today).max() else today
   expect nowcast.unfinished_day == last
-  for each in live.filter(each => each.counts.any((day, _) => day <= today)) {
-    expect_plain_line(nowcast.line(each.region, each.damaged, 0, 25), each, last, model)
+  known = live.filter(each => each.counts.any((day, _) => day <= today))
+  for region, own in known.group_by(each => each.region) {
+    latest = own.flat_map(each => each.counts.keys()).filter(day => day <= today).max() else today
+    own_day = first_unfinished_day(nowcast, region, own[0].damaged)
+
+    // Only rounding decides it within a hair of ten claims, or of 2%.
+    expect if own_day == last {
+      model.expected_since(own, latest, last, least_share: 0.020_03) < 10.1
+    } else {
+      own_day == latest and model.expected_since(own, latest, last, least_share: 0.019_97) > 9.9
+    }
+
+    for each in own {
+      expect_plain_line(nowcast.line(region, each.damaged, 0, 25), each, own_day, model)
+    }
   }
+}
+
+fn first_unfinished_day(nowcast: Nowcast, region: Text, damaged: Day) -> Int {
+  damaged + nowcast.line(region, damaged, 0, 25).cells.count(cell => cell.kind is :finished)
 }
 
 fn expect_plain_line(line: Line, live: Cohort, unfinished_day: Int, model: Model) {
@@ -250,4 +267,28 @@ test "listing a closure during the storm never makes it look smaller" (seed: u64
 
   // Rounding can cost one claim.
   expect closed.is_partial or closed.projected >= open.projected - 1
+}
+
+type Weekday = Int where 0 <= it <= 4
+type Scale = Int where 1 <= it <= 50
+type Percent = Int where 10 <= it <= 100
+
+test "wherever a feed stops, its region keeps the figures that it had, and the others theirs" (
+  stop: (Weekday, Percent),
+  days_later: Offset,
+  scale: Scale,
+) {
+  // Even a tenth of the first day's claims is enough to expect more than ten on the next.
+  by_delay = List.filled_by(16, delay => (400 - 20 * delay) * scale)
+  storms = [storm("Ada", monday - 70, by_delay)]
+  (stopped, today) = (stop.0, stop.0 + 2 + days_later)
+  north = cohort("north", monday, by_delay[..=today])
+  south = cohort("south", monday, by_delay[..stopped] + [by_delay[stopped] * stop.1 / 100])
+
+  now = nowcast_of([north, south], monday + today, storms, never_closed())
+  then = nowcast_of([south], monday + stopped, storms, never_closed())
+  north_alone = nowcast_of([north], monday + today, storms, never_closed())
+  expect now.line("south", monday, 0, 20) == then.line("south", monday, 0, 20)
+  expect now.line("north", monday, 0, 20) == north_alone.line("north", monday, 0, 20)
+  expect now.totals(none) == north_alone.totals(none).plus(then.totals(none))
 }

@@ -90,3 +90,28 @@ pub fn Model.shares(self, live: Cohort, last_day: Int) -> List<F64> {
 
   claims.map(count => count / F64(size_of(basis)))
 }
+
+// What a region's projection expects on the days between `after` and the unfinished one. A damage
+// date with less than `least_share` in has no projection.
+pub fn Model.expected_since(
+  self,
+  own: [Cohort],
+  after: Int,
+  unfinished_day: Int,
+  least_share: F64,
+) -> F64 {
+  var expected = 0.0
+  for live in own {
+    shares = @shares(live, unfinished_day)
+    reached = shares[unfinished_day - live.damaged]
+    if reached < least_share { continue }
+
+    finished = live.counts.filter((day, _) => day < unfinished_day).values().sum()
+    for day in after + 1..unfinished_day {
+      delay = day - live.damaged
+      expected += F64(finished) / reached * (shares[delay + 1] - shares[delay])
+    }
+  }
+
+  expected
+}
