@@ -1,11 +1,6 @@
 # Notes
 
 ## Open questions
-- **When is a day finished?** The spec doesn't say. The clock can't tell, since an export may be hours
-  behind it or have stalled. So a day is finished once the claim file has a claim, in any region,
-  that was reported on a later day. A file that gets whole days in a nightly batch is therefore
-  projected a day later than it could be, and one region's feed stalling alone isn't noticed: two
-  days of that took a trial's 250 down to 207. The alternative is an unfinished day for each region.
 - **Should a claim that arrived with a future date ever finish a day?** It does once the file has
   been written on that date, which covers an export that has stopped. But one that's still being
   written, hours behind, can have a day finished early by one mistyped date, and the estimate dips
@@ -42,6 +37,8 @@
 5. A storm that I've excluded has no effect on the estimate.
 6. Every claim in the file is counted once, or I'm told that it wasn't.
 7. The figures add up: the cells to their row, and the rows and regions to the total.
+8. A stalled region's unfinished day isn't treated as a complete one, and the stall changes no other
+   region's figures.
 
 ## Other rules
 - It's too early to project a damage date until past storms had 2% of their claims by that point.
@@ -50,7 +47,12 @@
 - A closed day's worth is measured in the four weeks after each past damage date, across all
   regions. It's nothing if those weeks had no closure, and never more than an open day.
 - A listed closure gets a warning that the estimate may be too low, until an open day has finished.
-- "All regions" is the sum of the regions. Its cell is marked as closed if any of them was.
+- "All regions" is the sum of the regions, and has the file's unfinished day. Its cell is marked as
+  closed or projected if any of them is. It's finished only if its day is finished in every region,
+  even one that has no claims for that damage date. Otherwise it has the claims so far, if any
+  region's cell has.
+- A damage date that's too early to project expects nothing toward a stall. A claim that isn't
+  counted yet doesn't end one.
 - The last past storm can't be excluded. Exclusions apply to every region, and a restart takes them
   from the history's last estimate.
 - A claim's date is taken as written, whatever time or offset follows it. One that's reported after
@@ -67,7 +69,7 @@
 - If the claim file goes missing or loses its header, the last figures stay, with a warning.
 - They also stay if it's rewritten and not just added to, until it has been still for ten seconds,
   or has been seen at its old size or more for a minute.
-- An estimate is recorded for each region that has claims whenever its figures, the unfinished day
+- An estimate is recorded for each region that has claims whenever its figures, its unfinished day
   or the exclusions change. Those that can't be saved are tried again each second, and printed at
   exit if need be.
 - A damaged line in the history is skipped with a warning, and a repeated one is read once. A file

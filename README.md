@@ -59,6 +59,10 @@ part of a day and lengthens the day of reopening. Both amounts are measured from
 The latest day in the claim file is unfinished. Its claims count as reported, but raise the
 projection only once there are more than the whole day was expected to bring.
 
+A region has stalled if it has no claims after some day, although its projection by that method
+expects at least 10 on the finished days since. Its own latest report date is then its unfinished
+day, with a warning, until it has a later claim. Other regions keep the file's unfinished day.
+
 The result is a single figure, with no range. On made-up storms of 20,000 claims it's within 15%
 after five days and 8% after seven. Sooner than that, it has been over 50% too high for a storm that
 began on a Saturday. Around a closure that takes no claims at all, it has been over 50% too low,

@@ -177,7 +177,6 @@ fn record(edit made: History, nowcast: Nowcast, excluded: [Text], now: Moment) {
     estimate.at == now and is_shown(estimate, nowcast, excluded)
   }
 
-  unfinished_day = time.Date.from_day_number(nowcast.unfinished_day)
   regions = regions_of(nowcast)
   for index, region in regions {
     invariant history.begins_with(made.estimates, old made.estimates)
@@ -190,6 +189,7 @@ fn record(edit made: History, nowcast: Nowcast, excluded: [Text], now: Moment) {
     }
 
     totals = nowcast.totals(region)
+    unfinished_day = time.Date.from_day_number(nowcast.unfinished_day_in(region))
     made.record(Estimate { at: now, region, totals, unfinished_day, excluded: copy excluded })
   }
 }
@@ -215,6 +215,14 @@ pub fn App.is_excluded(self, storm: Storm) -> Bool { @excluded.has(storm.name) }
 pub fn App.region_name(self, region: Text?) -> Text {
   key = region else return "All regions"
   @claims.region_names.get(key) else key
+}
+
+// Names the regions that have stalled. Those that stopped on the same day share a warning.
+pub fn App.stall_warnings(self) -> List<Text> {
+  @nowcast.stalls.entry_list().group_by(stall => stall.value).map((day, stalls) => {
+    names = stalls.map(stall => @region_name(stall.key)).sorted().join(", ")
+    "Feed may have stalled on {days.label(day)}: {names}"
+  })
 }
 
 // Says what has been left out of the figures or looks like a mistake, the most serious first.

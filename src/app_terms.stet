@@ -17,7 +17,8 @@ spec fn can_show(nowcast: Nowcast, region: Text?) -> Bool {
 
 spec fn is_shown(estimate: Estimate, nowcast: Nowcast, excluded: [Text]) -> Bool {
   estimate.totals == totals_of(nowcast, estimate.region)
-    and estimate.unfinished_day == time.Date.from_day_number(nowcast.unfinished_day)
+    and estimate.unfinished_day
+      == time.Date.from_day_number(nowcast.unfinished_day_in(estimate.region))
     and estimate.excluded == excluded
 }
 

@@ -243,7 +243,9 @@ test "a claim that's dated tomorrow is counted when the file is written tomorrow
 
     write_file("claims.csv", claims)
     written = Clock.now()
-    expect shows(app, "Projected 106   Reported 106") and saved_projections() == [250, 106]
+
+    // The north's days have all finished, at 86. The south has been silent, and stays at 50.
+    expect shows(app, "Projected 136   Reported 106") and saved_projections() == [250, 136]
     last = History.parse(saved_text()).estimates.last() else panic("there are two")
     expect written <= last.at <= Clock.now()
     quit(app)
@@ -428,7 +430,7 @@ fn add_claims(north: [Int], south: [Int]) {
 
 fn next_region_shows(app: HostProcess, name: Str, figures: Str) -> Bool {
   app.type_text("\x1b[C")
-  shows(app, "Nowcast   {name} ") and screen(app).contains(figures)
+  shows(app, "Nowcast   {name}") and screen(app).contains(figures)
 }
 
 // Each of a region's saved estimates, as its projection, its reported count and its unfinished day.
@@ -445,7 +447,7 @@ test "a region whose feed has stopped keeps its own unfinished day, until it cat
     app = start_showing("Projected 400   Reported 193")
     expect screen(app).contains("Feed may have stalled on Tue 2026-11-10: South")
     expect screen(app).contains("Thu 2026-11-12 is unfinished")
-    expect has_words(screen(app), "Mon 9 Nov 40 88* ~120 ~45 ~0 ~0° ~0° 107 193 400")
+    expect has_words(screen(app), "Mon 9 Nov 40 88* ~120 ~45 ~0 ~0° 107 193 400")
 
     expect next_region_shows(app, "North", "Projected 200   Reported 165")
     expect screen(app).contains("Thu 2026-11-12 is unfinished")

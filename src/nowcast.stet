@@ -11,20 +11,47 @@ import ./records { Report }
 // One damage date in one region. `counts` is by the day of the report.
 data Row { counts: Map<Int, Int> = Map(), seen: Seen = Seen { finished: 0, unfinished: 0 } }
 
-data Region { offices: Offices, curve: Frozen<Curve>, pace: Pace, rows: Map<Day, Row> = Map() }
+data Region {
+  offices: Offices,
+  curve: Frozen<Curve>,
+  pace: Pace,
+  // This is the file's unfinished day, or an earlier one if the region has stalled.
+  unfinished_day: Day,
+  rows: Map<Day, Row> = Map(),
+}
 
 // The share that past storms had reached by the start of `day`.
 fn Region.share(self, damaged: Day, day: Int) -> Share {
   @curve.share(@offices.time_between(damaged, day, @pace))
 }
 
-fn Region.progress(self, damaged: Day, day: Day) -> Progress {
-  Progress { day_start: @share(damaged, day), day_end: @share(damaged, day + 1) }
+fn Region.progress(self, damaged: Day) -> Progress {
+  Progress {
+    day_start: @share(damaged, @unfinished_day),
+    day_end: @share(damaged, @unfinished_day + 1),
+  }
+}
+
+// A silence that should have brought this many claims isn't chance.
+const claims_missed_in_a_stall = 10
+
+fn Region.has_stalled(self, latest_report: Day) -> Bool {
+  if latest_report == @unfinished_day { return false }
+
+  var expected = 0
+  for damaged, row in @rows {
+    share = @share(damaged, latest_report + 1)
+    expected += projection.expected_since(row.seen, @progress(damaged), share)
+  }
+
+  expected >= claims_missed_in_a_stall * projection.whole
 }
 
 pub type Nowcast {
-  // This day and all after it are unfinished.
+  // The file's unfinished day. It and all after it are unfinished in every region.
   pub readonly unfinished_day: Day,
+  // The regions whose feeds seem to have stopped, each with its latest report date.
+  pub readonly stalls: Map<Text, Day>,
   // Claims whose report date is still in the future. They aren't counted.
   pub readonly postdated: Int,
   regions: Map<Text, Region>,
@@ -47,8 +74,15 @@ pub fn Nowcast.of(
   claim every tally in all { tally.key.reported <= last or tally.key.reported > today }
   claim all.all(tally => tally.key.reported > today) or all.any(tally => tally.key.reported == last)
 
+  // A region has that day too, unless it has stalled, and then it has its own latest report date.
+  claim every key: Text {
+    result.unfinished_day_in(key) == (result.stalls.get(key) else last)
+  }
+
+  claim every key, day in result.stalls { is_latest_in(known_by(all, today), key, day) }
+
   // **An unfinished day.** Its claims, and no others, are kept apart from those that get scaled.
-  claim is_sorted_from(result.regions, all, last)
+  claim is_sorted_from(result.regions, all, last, result.stalls)
 
   // **Every claim is counted once,** in its own region, unless it's dated in the future.
   claim result.reported(none) == claims_where(all, report => report.reported <= today)
@@ -65,9 +99,27 @@ pub fn Nowcast.of(
 
   // The clock alone can't finish a day, since the file may be behind it.
   unfinished_day = known.max_by(tally => tally.key.reported)?.key.reported else today
-  regions = sort_into_regions(known, unfinished_day, pattern, calendar)
-  proof sorting_ignores_the_future(regions, all, today, unfinished_day)
-  Nowcast { unfinished_day, postdated, regions }
+  var regions = sort_into_regions(known, unfinished_day, Map(), pattern, calendar)
+  stalls = latest_reports(known).filter((key, latest) => regions[key].has_stalled(latest))
+  if not stalls.is_empty() {
+    regions = sort_into_regions(known, unfinished_day, stalls, pattern, calendar)
+  }
+
+  proof sorting_ignores_the_future(regions, all, today, unfinished_day, stalls)
+  Nowcast { unfinished_day, stalls, postdated, regions }
+}
+
+// Each region's latest report date.
+fn latest_reports(tallies: [Tally]) -> Map<Text, Day> {
+  claim every key, day in result { is_latest_in(tallies, key, day) }
+
+  var latest = Map<Text, Day>()
+  for tally in tallies {
+    edit day = latest.get_or_insert(tally.key.region, tally.key.reported)
+    day = max(day, tally.key.reported)
+  }
+
+  latest
 }
 
 // **Only what was known at the time.** Claims that are dated in the future change nothing in the
@@ -90,23 +142,27 @@ pub proof fn future_claims_have_no_effect(
 fn sort_into_regions(
   tallies: [Tally],
   unfinished_day: Day,
+  stalls: Map<Text, Day>,
   pattern: Pattern,
   calendar: Calendar,
 ) -> Map<Text, Region> {
-  proved require every tally in tallies { tally.key.reported <= unfinished_day }
+  proved require every tally in tallies {
+    tally.key.reported <= (stalls.get(tally.key.region) else unfinished_day)
+  }
 
-  claim is_sorted_from(result, tallies, unfinished_day) and has_all_of(result, tallies)
+  claim is_sorted_from(result, tallies, unfinished_day, stalls) and has_all_of(result, tallies)
 
-  // Each region gets the delays and the closures that go with its name.
+  // Each region gets the delays, the closures and the unfinished day that go with its name.
   claim every key, region in result {
     identical(region.curve, pattern.curve(key))
       and identical(region.offices, calendar.offices(key))
       and region.pace == pattern.pace
+      and region.unfinished_day == (stalls.get(key) else unfinished_day)
   }
 
   var regions = Map<Text, Region>()
   for at, tally in tallies {
-    invariant is_sorted_from(regions, tallies[..at], unfinished_day)
+    invariant is_sorted_from(regions, tallies[..at], unfinished_day, stalls)
     invariant has_all_of(regions, tallies[..at])
 
     report = tally.key
@@ -114,20 +170,21 @@ fn sort_into_regions(
       offices: calendar.offices(report.region),
       curve: pattern.curve(report.region),
       pace: pattern.pace,
+      unfinished_day: stalls.get(report.region) else unfinished_day,
     })
 
-    region.add(report, tally.value, unfinished_day)
+    region.add(report, tally.value)
   }
 
   regions
 }
 
-fn Region.add(edit self, report: Report, count: Int, unfinished_day: Day) {
+fn Region.add(edit self, report: Report, count: Int) {
   claim @reported() == (old self).reported() + count
 
   edit row = @rows.get_or_insert(report.damaged, Row {})
   row.counts[report.reported] = count
-  if report.reported < unfinished_day {
+  if report.reported < @unfinished_day {
     row.seen.finished += count
   } else {
     row.seen.unfinished += count
@@ -139,6 +196,12 @@ pub fn Nowcast.region_keys(self) -> List<Text> {
   claim every key: Text { result.has(key) == @has_region(key) }
 
   @regions.keys().sorted()
+}
+
+// All regions together have the file's.
+pub fn Nowcast.unfinished_day_in(self, region: Text?) -> Day {
+  if region is some(key) and @regions.get(key) is some(only) { return only.unfinished_day }
+  @unfinished_day
 }
 
 fn Nowcast.each_region(self, region: Text?, use: fn(Region)) {
@@ -156,12 +219,12 @@ pub fn Nowcast.damage_dates(self, region: Text?) -> List<Day> {
   dates.keys().sorted()
 }
 
-fn Region.totals(self, unfinished_day: Day) -> Totals {
-  claim result.reported == @reported() and result.projected == @projected(unfinished_day)
+fn Region.totals(self) -> Totals {
+  claim result.reported == @reported() and result.projected == @projected()
 
   var totals = Totals.zero()
   for damaged, row in @rows {
-    totals = totals.plus(Totals.of(row.seen, @progress(damaged, unfinished_day)))
+    totals = totals.plus(Totals.of(row.seen, @progress(damaged)))
   }
 
   totals
@@ -170,18 +233,17 @@ fn Region.totals(self, unfinished_day: Day) -> Totals {
 pub fn Nowcast.totals(self, region: Text?) -> Totals {
   // **The figures add up:** the rows to their region, and the regions to the total.
   claim result.reported == @reported(region)
-  claim result.projected == sum_over(@regions, region, each => each.projected(@unfinished_day))
+  claim result.projected == sum_over(@regions, region, each => each.projected())
 
-  if region is some(key) {
-    return @regions.get(key)?.totals(@unfinished_day) else Totals.zero()
-  }
+  if region is some(key) { return @regions.get(key)?.totals() else Totals.zero() }
 
   var totals = Totals.zero()
-  for _, each in @regions { totals = totals.plus(each.totals(@unfinished_day)) }
+  for _, each in @regions { totals = totals.plus(each.totals()) }
   totals
 }
 
-// An unfinished cell has the claims so far, and an unknown one is too early to project.
+// An unfinished cell has the claims so far, and an unknown one is too early to project. A sum of
+// cells is projected if any of them is, and finished only if its day is finished in every region.
 pub type CellKind = finished | unfinished | projected | unknown
 
 // `is_closed` means closed in any of the regions that were added up.
@@ -195,17 +257,26 @@ pub fn Line.rest(self) -> Int { @totals.projected - @cells.sum(cell => cell.coun
 // Returns `width` cells of one of the `damage_dates`, from the delay `first_delay` on.
 pub fn Nowcast.line(self, region: Text?, damaged: Day, first_delay: Size, width: Size) -> Line {
   first_day = damaged + first_delay
+  var first_unfinished = @unfinished_day
+  @each_region(region, each => {
+    first_unfinished = min(first_unfinished, each.unfinished_day)
+  })
+
   var totals = Totals.zero()
-  var cells = List.filled_by(width, at => Cell { kind: @kind_before_projecting(first_day + at) })
+  var cells = List.filled_by(width, at => Cell {
+    kind: if first_day + at < first_unfinished { :finished } else { :unknown },
+  })
+
   @each_region(region, each => {
     row = each.rows.get(damaged) else return
-    progress = each.progress(damaged, @unfinished_day)
+    progress = each.progress(damaged)
     totals = totals.plus(Totals.of(row.seen, progress))
 
     for at, edit cell in cells {
       day = first_day + at
       if each.offices.is_closed(day) { cell.is_closed = true }
-      if day <= @unfinished_day {
+      if day <= each.unfinished_day {
+        if cell.kind is :unknown { cell.kind = :unfinished }
         cell.count += row.counts.get(day) else 0
       } else if not progress.is_too_early() {
         cell.kind = :projected
@@ -216,14 +287,4 @@ pub fn Nowcast.line(self, region: Text?, damaged: Day, first_delay: Size, width:
   })
 
   Line { cells, totals }
-}
-
-fn Nowcast.kind_before_projecting(self, day: Int) -> CellKind {
-  if day < @unfinished_day {
-    :finished
-  } else if day == @unfinished_day {
-    :unfinished
-  } else {
-    :unknown
-  }
 }

@@ -210,7 +210,7 @@ test "it agrees with the plain model, over regions, damage dates and closures" (
   known = live.filter(each => each.counts.any((day, _) => day <= today))
   for region, own in known.group_by(each => each.region) {
     latest = own.flat_map(each => each.counts.keys()).filter(day => day <= today).max() else today
-    own_day = first_unfinished_day(nowcast, region, own[0].damaged)
+    own_day = nowcast.unfinished_day_in(region)
 
     // Only rounding decides it within a hair of ten claims, or of 2%.
     expect if own_day == last {
@@ -225,15 +225,13 @@ test "it agrees with the plain model, over regions, damage dates and closures" (
   }
 }
 
-fn first_unfinished_day(nowcast: Nowcast, region: Text, damaged: Day) -> Int {
-  damaged + nowcast.line(region, damaged, 0, 25).cells.count(cell => cell.kind is :finished)
-}
-
 fn expect_plain_line(line: Line, live: Cohort, unfinished_day: Int, model: Model) {
   age = unfinished_day - live.damaged
   seen = List.filled_by(age + 1, delay => live.counts.get(live.damaged + delay) else 0)
   expect counts(line)[..=age] == seen and line.totals.reported == seen.sum()
   for delay, cell in line.cells {
+    expect (cell.kind is :finished) == (delay < age)
+    expect (cell.kind is :unfinished) == (delay == age)
     expect cell.is_closed
       == plain_model.is_closed(model.calendar, live.region, live.damaged + delay)
   }
@@ -291,4 +289,30 @@ test "wherever a feed stops, its region keeps the figures that it had, and the o
   expect now.line("south", monday, 0, 20) == then.line("south", monday, 0, 20)
   expect now.line("north", monday, 0, 20) == north_alone.line("north", monday, 0, 20)
   expect now.totals(none) == north_alone.totals(none).plus(then.totals(none))
+}
+
+test "a region has stalled once exactly ten claims are missing, over all its damage dates" {
+  // From Wednesday to Friday, Monday's damage expects 1/3 of its claims, and Tuesday's 2/3.
+  storms = [storm("Ada", monday - 70, [200, 200, 200])]
+  (from_monday, has_stalled) = each((10, true), (9, false))
+  live = [
+    cohort("north", monday, [1, 0, 0, 0, 1]),
+    cohort("south", monday, [from_monday]),
+    cohort("south", monday + 1, [10]),
+  ]
+  nowcast = nowcast_of(live, monday + 4, storms, weekends())
+  expect nowcast.unfinished_day_in("south") == if has_stalled { monday + 1 } else { monday + 4 }
+}
+
+test "a claim that's dated in the future doesn't end a stall" {
+  live = [cohort("north", monday, [20, 80, 60, 5]), cohort("south", monday, [20, 8, 0, 0, 1])]
+  nowcast = nowcast_of(live, monday + 3, usual(), weekends())
+  expect nowcast.unfinished_day_in("south") == monday + 1
+}
+
+test "a stall leaves unfinished even a damage date that the region has sent nothing for" {
+  live = [cohort("north", monday + 1, [20, 80, 5]), cohort("south", monday, [20, 8])]
+  line = nowcast_of(live, monday + 3, usual(), weekends()).line(none, monday + 1, 0, 4)
+  expect counts(line) == [20, 80, 5, 40]
+  expect line.cells.map(cell => cell.kind) == [:unfinished, :unfinished, :unfinished, :projected]
 }

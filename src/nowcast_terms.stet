@@ -18,14 +18,26 @@ spec fn seen_in(regions: Map<Text, Region>, key: Text, damaged: Day) -> Seen {
   regions.get(key)?.rows.get(damaged)?.seen else Seen { finished: 0, unfinished: 0 }
 }
 
-// In each row, the finished claims are those from before the day `last`, and the unfinished ones
-// are those from that day.
-spec fn is_sorted_from(regions: Map<Text, Region>, tallies: [Tally], last: Day) -> Bool {
+// In each row, the finished claims are those from before its region's unfinished day, and the
+// unfinished ones are those from that day. That's `last`, unless the region has stalled.
+spec fn is_sorted_from(
+  regions: Map<Text, Region>,
+  tallies: [Tally],
+  last: Day,
+  stalls: Map<Text, Day>,
+) -> Bool {
   every key: Text, damaged: Day {
     seen = seen_in(regions, key, damaged)
-    seen.finished == row_claims(tallies, key, damaged, day => day < last)
-      and seen.unfinished == row_claims(tallies, key, damaged, day => day == last)
+    own_last = stalls.get(key) else last
+    seen.finished == row_claims(tallies, key, damaged, day => day < own_last)
+      and seen.unfinished == row_claims(tallies, key, damaged, day => day == own_last)
   }
+}
+
+// The region has a claim that was reported on that day, and none after it.
+spec fn is_latest_in(tallies: [Tally], key: Text, day: Day) -> Bool {
+  tallies.any(tally => tally.key.region == key and tally.key.reported == day)
+    and every tally in tallies { tally.key.region != key or tally.key.reported <= day }
 }
 
 // One region's figure, or for none, the sum of them all.
@@ -44,13 +56,13 @@ spec fn Region.reported(self) -> Int {
   @rows.values().sum(row => row.seen.finished + row.seen.unfinished)
 }
 
-spec fn Region.projected(self, unfinished_day: Day) -> Int {
-  @rows.entry_list().sum(row => @projected_row(row.key, row.value.seen, unfinished_day) else 0)
+spec fn Region.projected(self) -> Int {
+  @rows.entry_list().sum(row => @projected_row(row.key, row.value.seen) else 0)
 }
 
 // The result is optional so that a proof can read a call that panics as none.
-fn Region.projected_row(self, damaged: Day, seen: Seen, unfinished_day: Day) -> Int? {
-  projection.claims_by(seen, @progress(damaged, unfinished_day), projection.whole)
+fn Region.projected_row(self, damaged: Day, seen: Seen) -> Int? {
+  projection.claims_by(seen, @progress(damaged), projection.whole)
 }
 
 spec fn has_all_of(regions: Map<Text, Region>, tallies: [Tally]) -> Bool {
@@ -70,8 +82,10 @@ proof fn sorting_ignores_the_future(
   all: [Tally],
   today: Day,
   last: Day,
+  stalls: Map<Text, Day>,
 ) {
-  require last <= today and is_sorted_from(regions, known_by(all, today), last)
+  require last <= today and every _, day in stalls { day <= today }
+  require is_sorted_from(regions, known_by(all, today), last, stalls)
 
-  claim is_sorted_from(regions, all, last)
+  claim is_sorted_from(regions, all, last, stalls)
 }

@@ -60,6 +60,16 @@ pub fn claims_by(seen: Seen, progress: Progress, share: Share) -> Int {
   max(by_day_end, reported) + later
 }
 
+// Returns how many claims the projection puts between `share` and the start of the unfinished day,
+// in millionths of a claim. It rounds up, so that thirds still add up to a whole one.
+pub fn expected_since(seen: Seen, progress: Progress, share: Share) -> Int {
+  require share <= progress.day_start
+
+  if progress.is_too_early() { return 0 }
+  (seen.finished * whole).mul_div(progress.day_start - share, progress.day_start, :ceiling)
+    else panic("a part is no more than the whole")
+}
+
 // **An unfinished day.** However quiet it has been, the projection is no lower than if it hadn't
 // begun, and each claim that it brings adds one at most.
 pub proof fn unfinished_day_is_never_scaled(quiet: Seen, busy: Seen, progress: Progress) {

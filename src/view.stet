@@ -28,7 +28,7 @@ pub fn show(edit app: App, edit selection: Selection, now: Moment) {
   ui.column(padding: (1, 0), () => {
     heading(app, region, position, regions.size)
     figures(app, region)
-    basis(app)
+    basis(app, region)
   })
 
   ui.with_size((_, rows) => {
@@ -37,6 +37,11 @@ pub fn show(edit app: App, edit selection: Selection, now: Moment) {
       graph.show(app.history, region, app.local)
       storm_list(edit app, edit selection, now)
     })
+  })
+
+  // These wrap, so that every region is named.
+  ui.column(padding: (1, 0), () => {
+    for warning in app.stall_warnings() { ui.text(warning, style: looks.warning) }
   })
 
   for warning in app.warnings() { ui.label(" {warning}", style: looks.warning) }
@@ -95,13 +100,13 @@ fn figures(app: App, region: Text?) {
   ])
 }
 
-fn basis(app: App) {
+fn basis(app: App, region: Text?) {
   if app.nowcast.region_keys().is_empty() { return ui.label("No claims have been reported yet.") }
 
   pace = app.pattern.pace
   one_line([
     Run {
-      text: "{days.label(app.nowcast.unfinished_day)} is unfinished.",
+      text: "{days.label(app.nowcast.unfinished_day_in(region))} is unfinished.",
       style: looks.unfinished,
     },
     Run {

@@ -1,6 +1,6 @@
 // A Session runs the view with no terminal.
 import ./calendar { Calendar, Closure }
-import ./fixtures { has_words, monday, sample_app, wednesday_noon, weekends }
+import ./fixtures { claims_csv, cohort, has_words, monday, sample_app, wednesday_noon, weekends }
 import ./history { History }
 
 const right = "\x1b[C"
@@ -123,4 +123,14 @@ test "every warning is on the screen, even when they all come at once" {
 
   screen = screen_after("", app, size: (80, each(24, 16, 12)))
   for warning in warnings { expect screen.contains(warning) }
+}
+
+test "every region that has stalled is named, and the triangle stays on the screen" {
+  names = List.filled_by(30, at => "Zone{at + 10}")
+  live = names.map(name => cohort(name, monday, [20])) + [cohort("North", monday, [20, 60, 5])]
+  var app = sample_app()
+  app.update_claims(claims_csv(live), wednesday_noon, wednesday_noon)
+
+  screen = screen_after("", app)
+  expect names.all(name => screen.contains(name)) and screen.contains("Mon  6 Jan")
 }
