@@ -485,3 +485,67 @@ test "a region that stalled on the first day is too early to project" with scena
     quit(app)
   })
 }
+
+const with_closures = " --closed closed.csv"
+
+fn close_south(dates: [Str], no_claims: Str) {
+  rows = dates.map(date => "{date},south,{no_claims}\n")
+  write_file("closed.csv", "date,region,no_claims\n{rows.join("")}")
+}
+
+test "a region that could take no claims keeps its projection, with a plus" with scenarios {
+  in_november([20, 80, 60, 5], [20], () => {
+    close_south(["2026-11-10", "2026-11-11"], "yes")
+    app = start_showing("Projected 400+", with_closures)
+    expect not screen(app).contains("stalled")
+    expect next_region_shows(app, "North", "Projected 200 ")
+    expect next_region_shows(app, "South", "Projected 200+")
+    expect has_words(screen(app), "Mon 9 Nov 20 0° 0° 0* ~0 ~0° ~0° 180+ 20 200+")
+    expect saved_figures("south") == ["200+ 20 2026-11-12"]
+    quit(app)
+  })
+}
+
+test "the claims that were shut out aren't multiplied up when they come" with scenarios {
+  (no_claims, projected) = each(("yes", 201), ("no", 400))
+  in_november([], [20, 0, 0, 180, 1], () => {
+    close_south(["2026-11-10", "2026-11-11"], no_claims)
+    quit(start_showing("Projected {projected}   Reported 201", with_closures))
+  })
+}
+
+test "it doesn't start if no_claims is neither yes nor no" with scenarios {
+  in_november([], [20, 0, 0, 180, 1], () => {
+    close_south(["2026-11-10", "2026-11-11"], "maybe")
+    expect_refusal(arguments + with_closures, 1, "closed.csv: line 2: no_claims")
+  })
+}
+
+test "a total that lacks a shut region has a plus, until an open day has finished" with scenarios {
+  in_november([20, 80, 60, 5], [], () => {
+    close_south(["2026-11-09", "2026-11-10", "2026-11-11"], "yes")
+    app = start_showing("Projected 200+   Reported 165", with_closures)
+    expect next_region_shows(app, "North", "Projected 200 ")
+    expect next_region_shows(app, "All regions", "Projected 200+")
+
+    add_claims([0, 0, 0, 0, 1], [])
+    expect shows(app, "Projected 166   Reported 166")
+    expect saved_figures(none) == ["200+ 165 2026-11-12", "166 166 2026-11-13"]
+    quit(app)
+  })
+}
+
+test "a past storm's forced closure delays its claims, and says nothing of other closed days"
+    with scenarios {
+  (no_claims, shown) = each(
+    ("yes", ["Projected 200   Reported 95", "counts 0%, +0% on reopening"]),
+    ("no", ["Reported 95", "counts 0%, +100% on reopening"]),
+  )
+  in_november([], [20, 70, 5], () => {
+    write_file("past.csv", past_csv([("Ada", [cohort("south", ada_day, [100, 0, 700, 200])])]))
+    close_south(["2026-09-01"], no_claims)
+    app = start_showing(shown[0], with_closures)
+    expect screen(app).contains(shown[1])
+    quit(app)
+  })
+}
