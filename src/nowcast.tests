@@ -1,5 +1,6 @@
 import random
-import ./calendar { Closure, Weekend }
+import time
+import ./calendar { Closure, Weekend, parse_closures }
 import ./fixtures { cohort, monday, never_closed, storm, weekends }
 import ./past { Cohort, Storm }
 import ./plain_model { Model }
@@ -315,4 +316,60 @@ test "a stall leaves unfinished even a damage date that the region has sent noth
   line = nowcast_of(live, monday + 3, usual(), weekends()).line(none, monday + 1, 0, 4)
   expect counts(line) == [20, 80, 5, 40]
   expect line.cells.map(cell => cell.kind) == [:unfinished, :unfinished, :unfinished, :projected]
+}
+
+// Closures that took no claims, from `first` to `last`. A blank region is every office.
+fn forced_closures(first: Day, last: Day, region: Str) -> List<Closure> {
+  var text = "date,region,no_claims\n"
+  for day in first..=last { text.add("{time.Date.from_day_number(day)},{region},yes\n") }
+  parse_closures(text)
+}
+
+test "a day that could take no claims never lowers a projection by being quiet" (seed: u64) {
+  var rng = random.new(seed)
+  ordinary = random_calendar(edit rng)
+  storms = [Storm.new("Past", [random_cohort(edit rng, "south", monday - 70, ordinary)])]
+  first = monday + 1 + rng.below(10)
+  reopening = first + 1 + rng.below(9)
+  closures = ordinary.closures + forced_closures(first, reopening - 1, ["south", ""][rng.below(2)])
+  calendar = Calendar { ..ordinary, closures }
+
+  // The north's claim is only there to finish the days before it.
+  var south = random_cohort(edit rng, "south", monday, ordinary)
+  south.counts.retain((day, _) => day < first)
+  [before, after] = [first, reopening].map(today => {
+    nowcast_of([south, cohort("north", today, [1])], today, storms, calendar).totals("south")
+  }) else panic("there are two")
+
+  expect after == before
+}
+
+type Age = Int where 1 <= it <= 16
+
+test "whenever a closure shuts claims out, the storm keeps its size, with a plus until they're in" (
+  ends: (Offset, Offset),
+  is_everywhere: Bool,
+  age: Age,
+) {
+  // Weekends bring a quarter of an open day's claims.
+  by_delay = List.filled_by(28, delay => if delay % 7 < 5 { 40 } else { 10 })
+  (first, last) = (1 + min(ends.0, ends.1), 1 + max(ends.0, ends.1))
+  var reopening = last + 1, lulled = copy by_delay
+  while reopening % 7 >= 5 { reopening += 1 }
+  for delay in first..=last { lulled[reopening] += replace(edit lulled[delay], 0) }
+
+  live = [
+    cohort("north", monday, (if is_everywhere { lulled } else { by_delay })[..age] + [1]),
+    cohort("south", monday, lulled[..age]),
+  ]
+  closures =
+    forced_closures(monday + first, monday + last, if is_everywhere { "" } else { "south" })
+  storms = [storm("Ada", monday - 70, by_delay)]
+  nowcast = nowcast_of(live, monday + age, storms, Calendar { ..weekends(), closures })
+
+  is_shut = first <= age <= reopening
+  expect nowcast.totals("south").projected == by_delay.sum()
+  expect nowcast.totals("south").is_partial == is_shut
+  expect nowcast.totals(none).is_partial == is_shut
+  expect nowcast.totals("north").is_partial == (is_shut and is_everywhere)
 }
