@@ -8,10 +8,6 @@
 - **Can the export be written under another name, and then renamed?** Nothing else says for sure that
   it's complete. Part of one is still recorded as an estimate if it outlasts the waits below, if the
   screen starts in the middle of it, or if it's a batch that's added slowly and out of date order.
-- **Is a closure that the storm forced like a weekend?** It's taken to be, but it can be silent. With
-  half of a made-up storm's claims shut out for three days, 20,000 showed as 9,092, and as 27,167
-  after the reopening. So rule 4 is kept there only by a warning. The alternative is a column in the
-  closures for those that take no claims at all.
 - **Should a note that spans lines always get a warning?** It doesn't, since valid files have them.
   Two stray quotes are noticed by the whole rows that they'd join (see below). So they can still
   hide any number of rows that are bad anyway, as with malformed dates, if they join them to at most
@@ -39,6 +35,7 @@
 7. The figures add up: the cells to their row, and the rows and regions to the total.
 8. A stalled region's unfinished day isn't treated as a complete one, and the stall changes no other
    region's figures.
+9. A day that could take no claims never lowers a projection by being quiet.
 
 ## Other rules
 - It's too early to project a damage date until past storms had 2% of their claims by that point.
@@ -47,6 +44,9 @@
 - A closed day's worth is measured in the four weeks after each past damage date, across all
   regions. It's nothing if those weeks had no closure, and never more than an open day.
 - A listed closure gets a warning that the estimate may be too low, until an open day has finished.
+- The `+` for a `no_claims` day is on the triangle's rows too. In a region that has stalled, it stays
+  until an open day has finished there. A region with no claims has no screen or estimates of its
+  own, so its `+` shows only in All regions.
 - "All regions" is the sum of the regions, and has the file's unfinished day. Its cell is marked as
   closed or projected if any of them is. It's finished only if its day is finished in every region,
   even one that has no claims for that damage date. Otherwise it has the claims so far, if any

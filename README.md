@@ -25,8 +25,8 @@ unusually slow, so try excluding it.
 ```
 
 "Rest" is the part of a row's projection that isn't in the cells on the screen. A `+` after a figure
-means that it's too early to project some damage dates, which count only as far as they're reported.
-Below the triangle are the past storms and the graph, where ▲ marks a change in the excluded storms
+means that it's too early to project some damage dates, which count only as far as they're reported,
+or that a closure is still holding claims back. Below the triangle are the past storms and the graph, where ▲ marks a change in the excluded storms
 and ≈ a gap of more than two days.
 
 | Key | What it does |
@@ -45,7 +45,7 @@ and may be followed by a time.
 |-|-|
 | The claim file, checked every second | `claim_id`, `region`, `damage_date`, `report_date` |
 | `--past` | `storm`, `region`, `damage_date`, `report_date`, and `claims` if a row stands for several |
-| `--closed`, optional | A row for each day: `date`, and `region` if it isn't every office. List closures during past storms too |
+| `--closed`, optional | A row for each day: `date`, `region` if it isn't every office, and `no_claims` (`yes`, `no` or blank). List closures during past storms too |
 
 Offices are also closed on Saturdays and Sundays, unless you give `--weekend fri,sat`, say, or
 `--weekend none`. `--history` is where the estimates are kept, as a line of JSON each. Use a new one
@@ -56,6 +56,12 @@ For each region and damage date, the claims from finished days are divided by th
 storms had reached by then. Delays are measured in office time, in which a closed day counts for
 part of a day and lengthens the day of reopening. Both amounts are measured from the past storms.
 
+A closure with `no_claims` of `yes` is a day on which no claims could be taken. It counts for nothing
+while it lasts, and all that it would have counted is added to the next open day. Claims that are
+dated on it still count. That goes for past storms too, where a run of closed days that includes one
+isn't used to measure the two amounts. Once the file reaches such a day, the region and All regions
+have a `+` until an open day after it has finished.
+
 The latest day in the claim file is unfinished. Its claims count as reported, but raise the
 projection only once there are more than the whole day was expected to bring.
 
@@ -65,8 +71,8 @@ day, with a warning, until it has a later claim. Other regions keep the file's u
 
 The result is a single figure, with no range. On made-up storms of 20,000 claims it's within 15%
 after five days and 8% after seven. Sooner than that, it has been over 50% too high for a storm that
-began on a Saturday. Around a closure that takes no claims at all, it has been over 50% too low,
-with a warning, and then 35% too high. It hasn't been tried on real claims.
+began on a Saturday. Around a closure that took no claims but wasn't marked `no_claims`, it has been
+over 50% too low, with a warning, and then 35% too high. It hasn't been tried on real claims.
 
 ## What's proved
 - **Never below what's reported.** No projected total is below the reported count beside it: for a

@@ -32,8 +32,8 @@ pub fn Weekend.parse(text: Str) -> Weekend? {
 // Day 0 was a Thursday.
 fn Weekend.has(self, day: Int) -> Bool { @weekdays.has((day + 3).floor_mod(7)) }
 
-// A closure with no region is for every office.
-pub data Closure { day: Day, region: Text? }
+// A closure with no region is for every office. A forced one means that no claims could be taken.
+pub data Closure { day: Day, region: Text?, is_forced: Bool = false }
 
 pub fn parse_closures(text: Str) -> List<Closure> {
   var closures = List<Closure>()
@@ -44,7 +44,13 @@ pub fn parse_closures(text: Str) -> List<Closure> {
       fail BadRow { reason: "only a time can follow the date, so give each closed day a row" }
     }
 
-    closures.push(Closure { day, region })
+    is_forced = match columns.optional(row, "no_claims").map(cell => cell.lower_ascii()) else "no" {
+      "yes" => true
+      "no" => false
+      else => fail BadRow { reason: "no_claims isn't yes, no or blank" }
+    }
+
+    closures.push(Closure { day, region, is_forced })
   })
 
   closures
@@ -59,35 +65,74 @@ pub fn Calendar.closures_just_before(self, day: Day) -> List<Closure> {
   @closures.filter(closure => last_weekday <= closure.day < day)
 }
 
-// One region's calendar. `other_days` is sorted, and has no repeats and no day of a weekend.
-pub type Offices { weekend: Weekend, other_days: List<Day> }
+// One region's calendar. Both lists are sorted, and have no repeats. `other_days` has the ordinary
+// closures that aren't on a weekend. A forced day can be one of those too, or on a weekend.
+pub type Offices { weekend: Weekend, other_days: List<Day>, forced_days: List<Day> }
 
-pub fn Calendar.offices(self, region: Str) -> Offices {
-  var other_days = List<Day>()
+// With no region, only the closures that are for every office apply.
+pub fn Calendar.offices(self, region: Str?) -> Offices {
+  var other_days = Set<Day>(), forced_days = Set<Day>()
   for closure in @closures {
-    if closure.region is some(only) and only != region { continue }
-    if not @weekend.has(closure.day) { other_days.push(closure.day) }
+    if closure.region is some(only) and region != only { continue }
+    if closure.is_forced {
+      forced_days.add(closure.day)
+    } else if not @weekend.has(closure.day) {
+      other_days.add(closure.day)
+    }
   }
 
-  other_days.sort()
-  other_days.dedup()
-  Offices { weekend: @weekend, other_days }
+  Offices {
+    weekend: @weekend,
+    other_days: other_days.keys().sorted(),
+    forced_days: forced_days.keys().sorted(),
+  }
 }
 
-pub fn Offices.is_closed(self, day: Int) -> Bool { @closed_days(day, day + 1) == 1 }
+fn Offices.last_forced_by(self, day: Int) -> Day? {
+  @forced_days[..@forced_days.partition_point(forced => forced <= day)].last()
+}
+
+pub fn Offices.is_forced_shut(self, day: Int) -> Bool { @last_forced_by(day) == day }
+
+pub fn Offices.is_closed(self, day: Int) -> Bool {
+  @is_forced_shut(day) or @ordinary_closed_days(day, day + 1) == 1
+}
+
+// Whether a forced closure has begun by `today`, and no open day has followed it before
+// `unfinished_day`.
+pub fn Offices.has_backlog(self, today: Day, unfinished_day: Day) -> Bool {
+  forced = @last_forced_by(today) else return false
+  for day in forced + 1..unfinished_day {
+    if not @is_closed(day) { return false }
+  }
+
+  true
+}
+
+// Whether that's so of any region, even one that only the closures name.
+pub fn Calendar.has_backlog(self, unfinished_day: Day) -> Bool {
+  @closures.any(closure => closure.is_forced)
+    and Set.of(@closures.map(closure => closure.region))
+      .any(region => { @offices(region).has_backlog(unfinished_day, unfinished_day) })
+}
 
 // Returns the office time from the start of one day to the start of another.
 pub fn Offices.time_between(self, from: Int, to: Int, pace: Pace) -> Int {
-  closed = @closed_days(from, to)
-  var closed_since = to
-  while closed_since > from and @is_closed(closed_since - 1) { closed_since -= 1 }
+  var closed_since = to, while_closed = 0
+  while closed_since > from and @is_closed(closed_since - 1) {
+    closed_since -= 1
+    if not @is_forced_shut(closed_since) { while_closed += pace.on_the_day }
+  }
 
-  reopened = closed - (to - closed_since)
-  (to - from - closed) * open_day + closed * pace.on_the_day + reopened * pace.on_reopening
+  // An open day has followed all the earlier ones, so a forced day has by now counted for as much
+  // as it would have anyway.
+  closed = @ordinary_closed_days(from, closed_since)
+  open = closed_since - from - closed
+  open * open_day + closed * (pace.on_the_day + pace.on_reopening) + while_closed
 }
 
 // This doesn't visit each day, since a mistyped year can put centuries between the two.
-fn Offices.closed_days(self, from: Int, to: Int) -> Int {
+fn Offices.ordinary_closed_days(self, from: Int, to: Int) -> Int {
   require from <= to
 
   weeks = (to - from) / 7

@@ -13,6 +13,13 @@ test "a closure is for one region, or for all if it names none" {
   expect parse_closures("date\n1970-01-02") == [Closure { day: 1, region: none }]
 }
 
+test "no_claims is yes, no or blank, in any case" {
+  (cell, is_forced) = each(("yes", true), (" YES ", true), ("No", false), ("", false))
+  start = "date,No_Claims\n1970-01-02"
+  expect parse_closures("{start},{cell}") == [Closure { day: 1, region: none, is_forced }]
+  expect parse_closures("{start},{each("y", "true", "1", "yes no")}") fails BadLine { line: 2, .. }
+}
+
 test "a mistake in the closures is reported with its line" {
   expect parse_closures("") fails BadLine { line: 1, reason: "there's no date column" }
   expect parse_closures("date\n1970-01-02\nsoon\n") fails BadLine { line: 3, .. }
@@ -34,24 +41,30 @@ type Where = everywhere | here | elsewhere
 
 test "office time is what walking through the days gives" (
   weekdays: List<Weekday>,
-  closed: List<(NearDay, Where)>,
+  closed: List<(NearDay, Where, Bool)>,
   from: NearDay,
   length: u8,
   pace: Pace,
 ) {
-  closures = closed.map(((day, place)) => {
-    Closure { day, region: if place is :everywhere { none } else { copy place.name } }
+  closures = closed.map(((day, place, is_forced)) => {
+    Closure { day, region: if place is :everywhere { none } else { copy place.name }, is_forced }
   })
 
   offices = Calendar { weekend: Weekend { weekdays: Set.of(weekdays) }, closures }.offices("here")
 
   var expected = 0, backlog = 0
   for day in from..from + length {
+    rows = closed.filter(((listed, place, _)) => listed == day and place is not :elsewhere)
     is_closed = weekdays.has(time.Date.from_day_number(day).weekday() - 1)
-      or closed.any(((listed, place)) => listed == day and place is not :elsewhere)
-    expect offices.is_closed(day) == is_closed
-    expected += if is_closed { pace.on_the_day } else { 100 + backlog }
-    backlog = if is_closed { backlog + pace.on_reopening } else { 0 }
+      or rows.any(((_, _, is_forced)) => not is_forced)
+    takes_no_claims = rows.any(((_, _, is_forced)) => is_forced)
+    expect offices.is_closed(day) == (is_closed or takes_no_claims)
+    if takes_no_claims {
+      backlog += if is_closed { pace.on_the_day + pace.on_reopening } else { 100 }
+    } else {
+      expected += if is_closed { pace.on_the_day } else { 100 + backlog }
+      backlog = if is_closed { backlog + pace.on_reopening } else { 0 }
+    }
   }
 
   expect offices.time_between(from, from + length, pace) == expected

@@ -9,7 +9,7 @@ pub const unfinished = Style { color: :yellow }
 pub const warning = Style { color: :red }
 pub const muted = Style { dim: true }
 
-// A plus marks a figure that lacks a part which it's too early to project.
+// A plus marks a figure that may lack a part which it's too early to project.
 pub fn count(number: Int, is_partial: Bool) -> Text {
   if is_partial { "{number.with_commas()}+" } else { number.with_commas() }
 }

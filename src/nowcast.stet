@@ -47,6 +47,11 @@ fn Region.has_stalled(self, latest_report: Day) -> Bool {
   expected >= claims_missed_in_a_stall * projection.whole
 }
 
+// If the region has stalled, the days since haven't finished, so they can't have cleared it.
+fn Region.has_backlog(self, file_day: Day) -> Bool {
+  @offices.has_backlog(file_day, @unfinished_day)
+}
+
 pub type Nowcast {
   // The file's unfinished day. It and all after it are unfinished in every region.
   pub readonly unfinished_day: Day,
@@ -55,6 +60,8 @@ pub type Nowcast {
   // Claims whose report date is still in the future. They aren't counted.
   pub readonly postdated: Int,
   regions: Map<Text, Region>,
+  // Whether a forced closure is holding claims back anywhere. That region may have none yet.
+  has_any_backlog: Bool,
 }
 
 // A report, and the number of claims that have it.
@@ -106,7 +113,9 @@ pub fn Nowcast.of(
   }
 
   proof sorting_ignores_the_future(regions, all, today, unfinished_day, stalls)
-  Nowcast { unfinished_day, stalls, postdated, regions }
+  has_any_backlog = calendar.has_backlog(unfinished_day)
+    or regions.any((_, region) => region.has_backlog(unfinished_day))
+  Nowcast { unfinished_day, stalls, postdated, regions, has_any_backlog }
 }
 
 // Each region's latest report date.
@@ -204,6 +213,11 @@ pub fn Nowcast.unfinished_day_in(self, region: Text?) -> Day {
   @unfinished_day
 }
 
+fn Nowcast.has_backlog(self, region: Text?) -> Bool {
+  key = region else return @has_any_backlog
+  @regions.get(key) is some(only) and only.has_backlog(@unfinished_day)
+}
+
 fn Nowcast.each_region(self, region: Text?, use: fn(Region)) {
   key = region else {
     for _, each in @regions { use(each) }
@@ -235,11 +249,14 @@ pub fn Nowcast.totals(self, region: Text?) -> Totals {
   claim result.reported == @reported(region)
   claim result.projected == sum_over(@regions, region, each => each.projected())
 
-  if region is some(key) { return @regions.get(key)?.totals() else Totals.zero() }
-
   var totals = Totals.zero()
-  for _, each in @regions { totals = totals.plus(each.totals()) }
-  totals
+  if region is some(key) {
+    if @regions.get(key) is some(only) { totals = only.totals() }
+  } else {
+    for _, each in @regions { totals = totals.plus(each.totals()) }
+  }
+
+  totals.with_backlog(@has_backlog(region))
 }
 
 // An unfinished cell has the claims so far, and an unknown one is too early to project. A sum of
@@ -286,5 +303,5 @@ pub fn Nowcast.line(self, region: Text?, damaged: Day, first_delay: Size, width:
     }
   })
 
-  Line { cells, totals }
+  Line { cells, totals: totals.with_backlog(@has_backlog(region)) }
 }

@@ -103,13 +103,15 @@ test "the cells add up to their row, and the rows and regions to the total" (
   past_delays: Delays,
   past_start: Offset,
   age: Offset,
+  is_forced: Bool,
 ) {
   cohorts = live.map(((place, offset, delays)) => {
     cohort(place.name, monday + offset, delays.map(count => Int(count)))
   })
 
   storms = [storm("Ada", monday - past_start, past_delays.map(count => Int(count)) + [1])]
-  calendar = Calendar { ..weekends(), closures: [Closure { day: monday + 2, region: "south" }] }
+  closures: List<Closure> = [Closure { day: monday + 2, region: "south", is_forced }]
+  calendar = Calendar { ..weekends(), closures }
   nowcast = nowcast_of(cohorts, monday + age, storms, calendar)
 
   all = nowcast.totals(none)
@@ -122,6 +124,10 @@ test "the cells add up to their row, and the rows and regions to the total" (
     parts = nowcast.region_keys().map(key => nowcast.line(key, damaged, 0, 14))
     for at, cell in nowcast.line(none, damaged, 0, 14).cells {
       expect cell.count == parts.sum(part => part.cells[at].count)
+      kinds = parts.map(part => part.cells[at].kind)
+      expect (cell.kind is :projected) == kinds.has(:projected)
+      expect (cell.kind is :finished) == kinds.all(kind => kind is :finished)
+      expect cell.kind is not :unknown or cell.count == 0
       expect cell.is_closed == parts.any(part => part.cells[at].is_closed)
     }
   }
@@ -174,6 +180,7 @@ fn random_calendar(edit rng: random.Rng) -> Calendar {
   closures = List.filled_by(rng.below(9), at => Closure {
     day: monday - 70 * (at % 2) + rng.below(14),
     region: places.get(rng.below(4)).map(name => copy name),
+    is_forced: rng.below(3) == 0,
   })
 
   Calendar { weekend: Weekend { weekdays }, closures }
@@ -220,13 +227,19 @@ test "it agrees with the plain model, over regions, damage dates and closures" (
       own_day == latest and model.expected_since(own, latest, last, least_share: 0.019_97) > 9.9
     }
 
-    for each in own {
-      expect_plain_line(nowcast.line(region, each.damaged, 0, 25), each, own_day, model)
-    }
+    has_plus = plain_model.has_plus(calendar, region, last, own_day)
+    lines = own.map(each => nowcast.line(region, each.damaged, 0, 25))
+    for at, line in lines { expect_plain_line(line, own[at], own_day, has_plus, model) }
+    expect nowcast.totals(region).is_partial == lines.any(line => line.totals.is_partial)
   }
+
+  expect nowcast.totals(none).is_partial == places.any(place => {
+    nowcast.totals(place).is_partial
+      or plain_model.has_plus(calendar, place, last, nowcast.unfinished_day_in(place))
+  })
 }
 
-fn expect_plain_line(line: Line, live: Cohort, unfinished_day: Int, model: Model) {
+fn expect_plain_line(line: Line, live: Cohort, unfinished_day: Int, has_plus: Bool, model: Model) {
   age = unfinished_day - live.damaged
   seen = List.filled_by(age + 1, delay => live.counts.get(live.damaged + delay) else 0)
   expect counts(line)[..=age] == seen and line.totals.reported == seen.sum()
@@ -239,8 +252,10 @@ fn expect_plain_line(line: Line, live: Cohort, unfinished_day: Int, model: Model
 
   // Only rounding decides a share that's within a hair of 2%.
   shares = model.shares(live, live.damaged + line.cells.size)
-  expect line.totals.is_partial == (shares[age] < 0.02) or (shares[age] - 0.02).abs() < 0.000_03
-  if line.totals.is_partial {
+  is_too_early = line.cells[age + 1].kind is :unknown
+  expect is_too_early == (shares[age] < 0.02) or (shares[age] - 0.02).abs() < 0.000_03
+  expect line.totals.is_partial == (is_too_early or has_plus)
+  if is_too_early {
     expect line.totals.projected == seen.sum()
     return
   }
@@ -372,4 +387,21 @@ test "whenever a closure shuts claims out, the storm keeps its size, with a plus
   expect nowcast.totals("south").is_partial == is_shut
   expect nowcast.totals(none).is_partial == is_shut
   expect nowcast.totals("north").is_partial == (is_shut and is_everywhere)
+}
+
+test "a region that stalls before it reopens keeps its plus" {
+  live = [cohort("north", monday, [20, 80, 60, 40, 1]), cohort("south", monday, [20, 80])]
+  calendar = Calendar { ..weekends(), closures: forced_closures(monday + 2, monday + 2, "south") }
+  nowcast = nowcast_of(live, monday + 4, usual(), calendar)
+  expect nowcast.unfinished_day_in("south") == monday + 1
+  expect nowcast.totals("south").projected == 200 and nowcast.totals("south").is_partial
+  expect nowcast.totals(none).is_partial and not nowcast.totals("north").is_partial
+}
+
+test "a region with no claims keeps the total's plus through its own ordinary closure" {
+  closures =
+    forced_closures(monday + 1, monday + 1, "") + [Closure { day: monday + 2, region: "south" }]
+  live = [cohort("north", monday, [20, 0, 140, 1])]
+  nowcast = nowcast_of(live, monday + 3, usual(), Calendar { ..weekends(), closures })
+  expect nowcast.totals(none).is_partial and not nowcast.totals("north").is_partial
 }

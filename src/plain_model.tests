@@ -10,11 +10,34 @@ pub fn Model.new(past: [Cohort], calendar: Calendar) -> Model {
   Model { past, calendar, pace: plain_pace(past, calendar) }
 }
 
-pub fn is_closed(calendar: Calendar, region: Str, day: Int) -> Bool {
+fn is_listed(calendar: Calendar, region: Str, day: Int, is_forced: Bool) -> Bool {
+  calendar.closures.any(closure => {
+    closure.day == day and (closure.region else region) == region and closure.is_forced == is_forced
+  })
+}
+
+fn takes_no_claims(calendar: Calendar, region: Str, day: Int) -> Bool {
+  is_listed(calendar, region, day, is_forced: true)
+}
+
+fn is_closed_anyway(calendar: Calendar, region: Str, day: Int) -> Bool {
   calendar.weekend.weekdays.has(time.Date.from_day_number(day).weekday() - 1)
-    or calendar.closures.any(
-      closure => closure.day == day and (closure.region else region) == region
-    )
+    or is_listed(calendar, region, day, is_forced: false)
+}
+
+pub fn is_closed(calendar: Calendar, region: Str, day: Int) -> Bool {
+  takes_no_claims(calendar, region, day) or is_closed_anyway(calendar, region, day)
+}
+
+// A day that took no claims brings a plus once the file reaches it, until an open day has finished.
+pub fn has_plus(calendar: Calendar, region: Str, file_day: Int, own_day: Int) -> Bool {
+  var is_waiting = false
+  for day in (calendar.closures.map(closure => closure.day).min() else file_day)..=file_day {
+    if takes_no_claims(calendar, region, day) { is_waiting = true }
+    if day < own_day and not is_closed(calendar, region, day) { is_waiting = false }
+  }
+
+  is_waiting
 }
 
 fn claims_on(cohort: Cohort, day: Int) -> F64 { F64(cohort.counts.get(day) else 0) }
@@ -31,10 +54,12 @@ fn plain_pace(past: [Cohort], calendar: Calendar) -> Pace {
     for at in 2..open_days.size {
       (before, reopening, after) = (open_days[at - 2], open_days[at - 1], open_days[at])
       if reopening == before + 1 or after != reopening + 1 { continue }
+      run = List.filled_by(reopening - before - 1, offset => before + 1 + offset)
+      if run.any(day => takes_no_claims(calendar, cohort.region, day)) { continue }
 
       ordinary = (claims_on(cohort, before) + claims_on(cohort, after)) / 2.0
       extra += claims_on(cohort, reopening) - ordinary
-      for day in before + 1..reopening {
+      for day in run {
         if_open += ordinary
         while_closed += claims_on(cohort, day)
       }
@@ -53,7 +78,10 @@ fn percent(part: F64, all: F64, at_most: Int) -> Int {
 fn Model.day_starts(self, cohort: Cohort, last_day: Int) -> List<Int> {
   var starts: List<Int> = [0], elapsed = 0, backlog = 0
   for day in cohort.damaged..last_day {
-    if is_closed(@calendar, cohort.region, day) {
+    is_ordinary = is_closed_anyway(@calendar, cohort.region, day)
+    if takes_no_claims(@calendar, cohort.region, day) {
+      backlog += if is_ordinary { @pace.on_the_day + @pace.on_reopening } else { 100 }
+    } else if is_ordinary {
       elapsed += @pace.on_the_day
       backlog += @pace.on_reopening
     } else {

@@ -88,7 +88,8 @@ pub proof fn claims_only_grow(seen: Seen, progress: Progress, earlier: Share, la
 }
 
 // The figures for a damage date, a region or the whole storm. `is_partial` means that it's too
-// early to project some of it, and that part is in `projected` only as far as it has been reported.
+// early to project some of it, and that part is in `projected` only as far as it has been reported,
+// or else that a forced closure is still holding claims back.
 pub type Totals {
   pub readonly reported: Int = 0,
   pub readonly projected: Int = 0,
@@ -122,4 +123,8 @@ pub fn Totals.plus(self, other: Totals) -> Totals {
     projected,
     is_partial: @is_partial or other.is_partial,
   }
+}
+
+pub fn Totals.with_backlog(self, has_backlog: Bool) -> Totals {
+  Totals { ..self, is_partial: @is_partial or has_backlog }
 }
