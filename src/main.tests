@@ -549,3 +549,32 @@ test "a past storm's forced closure delays its claims, and says nothing of other
     quit(app)
   })
 }
+
+test "it doesn't start if the past storms' claims column is misnamed" with scenarios {
+  in_november([20, 5], [], () => {
+    write_file("past.csv", past_csv([("Ada", ada())]).replace(",claims\n", ",count\n"))
+    expect_refusal(arguments, 1, "past.csv: line 1: there's no claims column")
+  })
+}
+
+test "it doesn't start if the closures' region column is misnamed" with scenarios {
+  in_november([20, 80, 5], [], () => {
+    write_file("closed.csv", "date,office\n2026-11-10,south\n")
+    expect_refusal(arguments + with_closures, 1, "closed.csv: line 1: there's no region column")
+  })
+}
+
+test "it starts without the optional columns, if there's nothing to mistake for them"
+    with scenarios {
+  closures = each("date\n2026-12-25\n", "date,no_claims\n2026-12-25,yes\n")
+  (columns, cells) = each(("", ""), (",claim_id,peril", ",A1,wind"))
+  in_november([20, 5], [], () => {
+    write_file("closed.csv", closures)
+    write_file(
+      "past.csv",
+      "storm,region,damage_date,report_date{columns}\n"
+        + "Ada,north,2026-08-31,2026-08-31{cells}\nAda,north,2026-08-31,2026-09-01{cells}\n",
+    )
+    quit(start_showing("Projected 40   Reported 25", with_closures))
+  })
+}
