@@ -91,3 +91,19 @@ test "a closure's date can be followed by a time, but by nothing that names more
   end = each("2026-12-28{time}", "28", "28 Dec", "Monday", "12/28/2026")
   expect parse_closures("{start}{separator}{end}") fails records.BadLine { line: 2, .. }
 }
+
+test "a closure is taken for every office only if no column could be its region" {
+  region_name = each("", "region,", " Region ,", "office,", "regions,", ",")
+  (forced_name, note_name) = (each("", ",no_claims"), each("", ",why"))
+  header = "{region_name}date{forced_name}{note_name}"
+  before = if region_name == "" { "" } else { "south," }
+  text = "{header}\n{before}1970-01-02{",no".repeat("{forced_name}{note_name}".count(","))}\n"
+
+  if region_name is "region," | " Region ," {
+    expect parse_closures(text) == [Closure { day: 1, region: "south" }]
+  } else if region_name == "" and note_name == "" {
+    expect parse_closures(text) == [Closure { day: 1, region: none }]
+  } else {
+    expect parse_closures(each(text, header)) fails BadLine { line: 1, .. }
+  }
+}

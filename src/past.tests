@@ -47,3 +47,18 @@ test "two stray quotes are refused, since they'd hide the rows between them" {
 
   expect parse("{header},\"other\nnotes\"\n{row},\"roof,\nfence\"\n")[0].claims == 1
 }
+
+test "a row is taken for one claim only if it has an id, or no column could be its count" {
+  count_name = each("", ",claims", ", Claims ", ",count", ",claim", ",claims_2026", ",")
+  (id_name, note_name) = (each("", ",claim_id"), each("", ",peril"))
+  extra = "{id_name}{count_name}{note_name}"
+  text = "{header}{extra}\nAda,North,1970-01-01,1970-01-02{",7".repeat(extra.count(","))}\n"
+
+  if count_name is ",claims" | ", Claims " {
+    expect parse(text)[0].claims == 7
+  } else if id_name != "" or extra == "" {
+    expect parse(text)[0].claims == 1
+  } else {
+    expect parse(text) fails BadLine { line: 1, .. }
+  }
+}
