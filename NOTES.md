@@ -13,9 +13,6 @@
   hide any number of rows that are bad anyway, as with malformed dates, if they join them to at most
   one good row. And a row that's pasted into a valid note is counted in place of that note's own,
   with a warning. If notes never span lines, refusing those would end both.
-- **Should other columns be ignored without a word?** They are, so a misnamed optional one isn't
-  noticed. With `office` for `region`, one region's closure shuts them all, and with `count` for
-  `claims`, each row is one claim. The alternative is to require both columns.
 - **Whose exclusions should a restart take, if two screens share a history?** It takes those of the
   screen that recorded last, which can bring back a storm that the other had excluded.
 - **Should the graph go back to before the screen was first run?** It doesn't. A claim file doesn't

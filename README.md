@@ -38,14 +38,17 @@ and ≈ a gap of more than two days.
 | q | Quit |
 
 ## Files
-The inputs are UTF-8 CSV with a header. Other columns are ignored. Dates are written as 2027-01-05,
-and may be followed by a time.
+The inputs are UTF-8 CSV with a header. Other columns are ignored, except as below. Dates are
+written as 2027-01-05, and may be followed by a time.
 
 | File | Columns |
 |-|-|
 | The claim file, checked every second | `claim_id`, `region`, `damage_date`, `report_date` |
 | `--past` | `storm`, `region`, `damage_date`, `report_date`, and `claims` if a row stands for several |
 | `--closed`, optional | A row for each day: `date`, `region` if it isn't every office, and `no_claims` (`yes`, `no` or blank). List closures during past storms too |
+
+A misnamed column would change the answer, so the program doesn't start if the past storms have an
+unknown column and neither `claims` nor `claim_id`, or if the closures have one and no `region`.
 
 Offices are also closed on Saturdays and Sundays, unless you give `--weekend fri,sat`, say, or
 `--weekend none`. `--history` is where the estimates are kept, as a line of JSON each. Use a new one

@@ -1,7 +1,7 @@
 // When the offices are closed. Delays are measured in office time, which passes slowly while they
 // are, so a storm on a Friday can be compared with one on a Monday.
 import ./days { Day }
-import ./records { BadRow }
+import ./records { BadRow, Columns }
 
 // Office time is counted in hundredths of an open day.
 pub const open_day = 100
@@ -35,9 +35,13 @@ fn Weekend.has(self, day: Int) -> Bool { @weekdays.has((day + 3).floor_mod(7)) }
 // A closure with no region is for every office. A forced one means that no claims could be taken.
 pub data Closure { day: Day, region: Text?, is_forced: Bool = false }
 
+fn check_header(columns: Columns) {
+  columns.refuse_misnamed("region", known: ["date", "no_claims"])
+}
+
 pub fn parse_closures(text: Str) -> List<Closure> {
   var closures = List<Closure>()
-  records.each_row(text, ["date"], (columns, row) => {
+  records.each_row(text, ["date"], check_header, (columns, row) => {
     region = columns.optional(row, "region").map(name => records.region_key(name))
     day = columns.day(row, "date")
     if not days.is_one_day(columns.text(row, "date")) {

@@ -27,12 +27,11 @@ test "a mistake in the closures is reported with its line" {
 }
 
 test "two stray quotes don't hide a closure" {
-  expect parse_closures("date,why\n1970-01-02,\"6 inch snow\n1970-01-05,snow 9\"\n") fails BadLine {
-    line: 2,
-    reason: "a quote isn't closed",
-  }
+  expect parse_closures(
+    "date,region,why\n1970-01-02,,\"6 inch snow\n1970-01-05,,snow 9\"\n"
+  ) fails BadLine { line: 2, reason: "a quote isn't closed" }
 
-  expect parse_closures("date,why\n1970-01-02,\"snow\nice, and wind\"\n").size == 1
+  expect parse_closures("date,region,why\n1970-01-02,,\"snow\nice, and wind\"\n").size == 1
 }
 
 type NearDay = Int where -20 <= it <= 20

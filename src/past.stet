@@ -2,7 +2,7 @@
 import unicode
 import ./days { Day }
 import ./projection { Count }
-import ./records { BadLine, BadRow }
+import ./records { BadLine, BadRow, Columns }
 
 // One storm's claims for one region and damage date, counted by the day that they were reported.
 pub data Cohort { region: Text, damaged: Day, counts: Map<Int, Int> = Map() }
@@ -12,10 +12,17 @@ pub data Storm { name: Text, cohorts: List<Cohort>, claims: Int, median_delay: I
 // "Cora" and "CORA" are one storm.
 pub fn storm_key(name: Str) -> Text { unicode.name_key(name) }
 
+const required_columns = ["storm", "region", "damage_date", "report_date"]
+
+// Rows that have ids are one claim each, whatever other columns there are.
+fn check_header(columns: Columns) {
+  if not columns.has("claim_id") { columns.refuse_misnamed("claims", known: required_columns) }
+}
+
 // Returns the storms in the order that the file first names them. Each has at least one claim.
 pub fn parse(text: Str) -> List<Storm> {
   var names = Map<Text, Text>(), cohorts = Map<(Text, Text, Day), Cohort>(), total: Count = 0
-  records.each_row(text, ["storm", "region", "damage_date", "report_date"], (columns, row) => {
+  records.each_row(text, required_columns, check_header, (columns, row) => {
     name = columns.text(row, "storm")
     report = columns.report(row)
     claims = if columns.has("claims") { parse_count(columns.text(row, "claims")) } else { 1 }

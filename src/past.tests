@@ -34,18 +34,17 @@ test "a count that can't be right is refused" {
 expect parse("{header}\n") fails BadLine { reason: "there are no claims below the header", .. }
 
 test "two stray quotes are refused, since they'd hide the rows between them" {
-  row = "Ada,North,1970-01-01,1970-01-02"
-  expect parse("{header},notes\n{row},\n{row},\"6 inch\n{row},\n{row},branch 6\"\n") fails BadLine {
-    line: 3,
-    reason: "a quote isn't closed",
-  }
+  row = "Ada,North,1970-01-01,1970-01-02,1"
+  expect parse(
+    "{header},claims,notes\n{row},\n{row},\"6 inch\n{row},\n{row},branch 6\"\n"
+  ) fails BadLine { line: 3, reason: "a quote isn't closed" }
 
-  expect parse("{header},\"notes\n{row},branch 6\"\n{row},\n") fails BadLine {
+  expect parse("{header},claims,\"notes\n{row},branch 6\"\n{row},\n") fails BadLine {
     line: 1,
     reason: "a quote isn't closed",
   }
 
-  expect parse("{header},\"other\nnotes\"\n{row},\"roof,\nfence\"\n")[0].claims == 1
+  expect parse("{header},claims,\"other\nnotes\"\n{row},\"roof,\nfence\"\n")[0].claims == 1
 }
 
 test "a row is taken for one claim only if it has an id, or no column could be its count" {

@@ -56,6 +56,14 @@ fn is_date(cell: [u8]) -> Bool {
 
 pub fn Columns.has(self, name: Str) -> Bool { @names.any(each => each == name) }
 
+// If the optional column `wanted` is missing, one that isn't `known` may be it under another name.
+pub fn Columns.refuse_misnamed(self, wanted: Str, known: [Str]) {
+  if @has(wanted) { return }
+  if @names.first_where(name => not known.has(name)) is some(unknown) {
+    fail BadRow { reason: "there's no {wanted} column, but there's an unknown one, \"{unknown}\"" }
+  }
+}
+
 // Returns the cell without the spaces around it, or none if it's blank or there's no such column.
 pub fn Columns.optional(self, row: [Text], name: Str) -> Text? {
   if row.size != @names.size {
@@ -83,11 +91,17 @@ pub fn Columns.report(self, row: [Text]) -> Report {
 }
 
 // Reads a file that's complete, and fails with a BadLine at its first mistake.
-pub fn each_row(text: Str, required: [Str], use: fn(Columns, [Text]) fails BadRow) {
+pub fn each_row(
+  text: Str,
+  required: [Str],
+  check_header: fn(Columns) fails BadRow,
+  use: fn(Columns, [Text]) fails BadRow,
+) {
   var reader = csv.reader(text, ',')
   {
     _ = reader.next()
     columns = Columns.read(reader.row, required)
+    check_header(columns)
     while reader.next() {
       columns.refuse_swallowed_rows(reader.row, own_rows: 1)
       use(columns, reader.row)
