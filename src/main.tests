@@ -578,3 +578,27 @@ test "it starts without the optional columns, if there's nothing to mistake for 
     quit(start_showing("Projected 40   Reported 25", with_closures))
   })
 }
+
+test "a past storm that's still receiving claims gets a warning, until it's excluded"
+    with scenarios {
+  in_november([20, 80, 5], [], () => {
+    bea: List<Cohort> = [cohort("north", storm_day, [200, 800])]
+    write_file("past.csv", past_csv([("Ada", ada()), ("Bea", bea)]))
+    app = start_showing("Projected 133 ")
+    expect screen(app).contains("Bea may not be fully reported")
+
+    app.type_text("\x1b[B ")
+    expect shows(app, "Projected 200 ") and not screen(app).contains("fully reported")
+    quit(app)
+  })
+}
+
+test "a past storm gets that warning for eight weeks" with scenarios {
+  (began, is_warned) = each(("2026-09-17", true), ("2026-09-16", false))
+  in_november([20, 80, 5], [], () => {
+    write_file("past.csv", past_csv([("Ada", ada())]) + "Bea,north,{began},{began},1\n")
+    app = start_showing("Reported 105")
+    expect screen(app).contains("Bea may not be fully reported") == is_warned
+    quit(app)
+  })
+}
