@@ -280,3 +280,27 @@ test "whatever happens, the screen and the history have what a fresh start on th
     }
   }
 }
+
+type DaysAgo = Int where -10 <= it <= 120
+type Starts = List<DaysAgo> where 1 <= it.size <= 3
+
+test "just the included storms of the last eight weeks are named, whatever the clock says" (
+  starts: [Starts; 3],
+  left_out: Few?,
+  days_later: u8,
+) {
+  unfinished_day = monday + 2
+  storms = List.filled_by(3, at => {
+    Storm.new("Storm{at}", starts[at].map(ago => cohort("north", unfinished_day - ago, [5, 5])))
+  })
+
+  var app = app_with(storms)
+  now = wednesday_noon + 24h * days_later
+  app.check_date(now)
+  if left_out is some(at) { app.toggle_storm(storms[at].name, now) }
+
+  for at, each in storms {
+    is_named = app.warnings().any(warning => warning.contains(each.name))
+    expect is_named == (left_out != at and starts[at].all(ago => ago < 8 * 7))
+  }
+}
