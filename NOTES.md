@@ -17,9 +17,6 @@
   screen that recorded last, which can bring back a storm that the other had excluded.
 - **Should the graph go back to before the screen was first run?** It doesn't. A claim file doesn't
   say when each row reached it, so an estimate worked out afterward could use what nobody knew then.
-- **Are the past storms fully reported?** They're taken to be. One that's still receiving claims
-  makes reporting look faster than it is, and should be excluded. Nothing warns of that, even if
-  it's the storm that's being estimated.
 
 ## Rules that must always hold
 1. The projected count is never below the number already reported.

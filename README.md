@@ -72,6 +72,9 @@ A region has stalled if it has no claims after some day, although its projection
 expects at least 10 on the finished days since. Its own latest report date is then its unfinished
 day, with a warning, until it has a later claim. Other regions keep the file's unfinished day.
 
+Past storms are taken to be fully reported. An included one gets a warning if it began less than 56
+days before the file's unfinished day, since one that's still open makes the estimate too low.
+
 The result is a single figure, with no range. On made-up storms of 20,000 claims it's within 15%
 after five days and 8% after seven. Sooner than that, it has been over 50% too high for a storm that
 began on a Saturday. Around a closure that took no claims but wasn't marked `no_claims`, it has been

@@ -259,6 +259,12 @@ pub fn App.warnings(self) -> List<Text> {
     warnings.push("May be too low after a closure, until an open day has finished: {names}")
   }
 
+  for storm in @storms {
+    if not @is_excluded(storm) and storm.may_be_open(@nowcast.unfinished_day) {
+      warnings.push("Past storm {storm.name} may not be fully reported, since it's so recent")
+    }
+  }
+
   if @claims.has_partial_line {
     warnings.push("The last line isn't counted until it has a line break")
   }

@@ -71,7 +71,7 @@ pub fn sample_app(
   claims.update(sample_claims() + more_rows)
   storms = [
     storm("Ada", monday - 70, [100, 400, 300, 200]),
-    storm("Bo", monday - 35, [100, 200, 300, 200, 200]),
+    storm("Bo", monday - 63, [100, 200, 300, 200, 200]),
   ]
   App.new(storms, calendar, claims, wednesday_noon, earlier, Zone.new_utc(), wednesday_noon)
 }

@@ -17,11 +17,11 @@ const past_storms = """
   Ada,North,2019-10-28,2019-10-29,400
   Ada,North,2019-10-28,2019-10-30,300
   Ada,North,2019-10-28,2019-10-31,200
-  Bo,North,2019-12-02,2019-12-02,100
-  Bo,North,2019-12-02,2019-12-03,200
-  Bo,North,2019-12-02,2019-12-04,300
-  Bo,North,2019-12-02,2019-12-05,200
-  Bo,North,2019-12-02,2019-12-06,200
+  Bo,North,2019-11-04,2019-11-04,100
+  Bo,North,2019-11-04,2019-11-05,200
+  Bo,North,2019-11-04,2019-11-06,300
+  Bo,North,2019-11-04,2019-11-07,200
+  Bo,North,2019-11-04,2019-11-08,200
   """
 
 const arguments = "claims.csv --past past.csv --history history.jsonl"
@@ -95,7 +95,7 @@ test "it says why it can't start" with scenarios {
 
     write_file("claims.csv", "id\n")
     expect_refusal(arguments, 1, "claims.csv: line 1: there's no claim_id column")
-    write_file("past.csv", "{past_storms}\nBo,North,2019-12-02,2019-12-01,1")
+    write_file("past.csv", "{past_storms}\nBo,North,2019-11-04,2019-11-03,1")
     expect_refusal(arguments, 1, "past.csv: line 11: it was reported before the damage")
   })
 }
@@ -352,7 +352,7 @@ test "estimates that were shown outlast a power cut, and new inputs only add to 
     expect saved_projections() == [250, 334]
 
     write_file("claims.csv", sample_claims() + late_claim)
-    write_file("past.csv", past_storms + "\nBo,North,2019-12-02,2019-12-09,500")
+    write_file("past.csv", past_storms + "\nBo,North,2019-11-04,2019-11-11,500")
     quit(start_showing("[ ] Ada"))
     expect saved_text().starts_with(before) and saved_projections() == [250, 334, 505]
   })

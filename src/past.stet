@@ -69,3 +69,10 @@ pub fn Storm.new(name: Str, take cohorts: List<Cohort>) -> Storm {
 
   panic("a storm has at least one claim")
 }
+
+// People are taken to go on reporting claims for this long after a storm begins.
+const days_to_report = 56
+
+pub fn Storm.may_be_open(self, day: Day) -> Bool {
+  @cohorts.all(cohort => cohort.damaged > day - days_to_report)
+}
