@@ -161,6 +161,8 @@ fn sort_into_regions(
 
   claim is_sorted_from(result, tallies, unfinished_day, stalls) and has_all_of(result, tallies)
 
+  claim every tally in tallies { result.has(tally.key.region) }
+
   // Each region gets the delays, the closures and the unfinished day that go with its name.
   claim every key, region in result {
     identical(region.curve, pattern.curve(key))
@@ -173,6 +175,10 @@ fn sort_into_regions(
   for at, tally in tallies {
     invariant is_sorted_from(regions, tallies[..at], unfinished_day, stalls)
     invariant has_all_of(regions, tallies[..at])
+    invariant every done in tallies[..at] { regions.has(done.key.region) }
+    invariant every key, region in regions {
+      region.unfinished_day == (stalls.get(key) else unfinished_day)
+    }
 
     report = tally.key
     edit region = regions.get_or_insert_by(report.region, () => Region {
