@@ -18,6 +18,8 @@ pub data Selection {
   estimate: Size? = none,
 }
 
+const max_stall_rows = 5
+
 // This runs again after every key or timer, so state changes only inside a handler.
 pub fn show(edit app: App, edit selection: Selection, now: Moment) {
   // A correction to the file can take away a region's last claim.
@@ -39,8 +41,8 @@ pub fn show(edit app: App, edit selection: Selection, now: Moment) {
     })
   })
 
-  // These wrap, so that every region is named.
-  ui.column(padding: (1, 0), () => {
+  // These wrap, to name every region, but mustn't crowd out the figures.
+  ui.column(height: :at_most(max_stall_rows), padding: (1, 0), () => {
     for warning in app.stall_warnings() { ui.text(warning, style: looks.warning) }
   })
 

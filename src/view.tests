@@ -125,12 +125,22 @@ test "every warning is on the screen, even when they all come at once" {
   for warning in warnings { expect screen.contains(warning) }
 }
 
-test "every region that has stalled is named, and the triangle stays on the screen" {
-  names = List.filled_by(30, at => "Zone{at + 10}")
+// The north is up to date, and these regions sent nothing after Monday.
+fn screen_with_stalls(names: [Text]) -> Text {
   live = names.map(name => cohort(name, monday, [20])) + [cohort("North", monday, [20, 60, 5])]
   var app = sample_app()
   app.update_claims(claims_csv(live), wednesday_noon, wednesday_noon)
+  screen_after("", app)
+}
 
-  screen = screen_after("", app)
+test "every region that has stalled is named, and the triangle stays on the screen" {
+  names = List.filled_by(30, at => "Zone{at + 10}")
+  screen = screen_with_stalls(names)
   expect names.all(name => screen.contains(name)) and screen.contains("Mon  6 Jan")
+}
+
+test "hundreds of stalls don't push the figures off the screen" {
+  screen = screen_with_stalls(List.filled_by(300, at => "Zone{at}"))
+  expect screen.contains("Projected 6,200+") and screen.contains("Mon  6 Jan")
+  expect screen.contains("Feed may have stalled on Mon 2020-01-06: Zone0, ")
 }
