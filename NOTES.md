@@ -1,22 +1,10 @@
 # Notes
 
 ## Open questions
-- **Should a claim that arrived with a future date ever finish a day?** It does once the file has
-  been written on that date, which covers an export that has stopped. But one that's still being
-  written, hours behind, can have a day finished early by one mistyped date, and the estimate dips
-  until it catches up. The alternative is to wait for several claims from the next day.
-- **Can the export be written under another name, and then renamed?** Nothing else says for sure that
-  it's complete. Part of one is still recorded as an estimate if it outlasts the waits below, if the
-  screen starts in the middle of it, or if it's a batch that's added slowly and out of date order.
-- **Should a note that spans lines always get a warning?** It doesn't, since valid files have them.
-  Two stray quotes are noticed by the whole rows that they'd join (see below). So they can still
-  hide any number of rows that are bad anyway, as with malformed dates, if they join them to at most
-  one good row. And a row that's pasted into a valid note is counted in place of that note's own,
-  with a warning. If notes never span lines, refusing those would end both.
-- **Whose exclusions should a restart take, if two screens share a history?** It takes those of the
-  screen that recorded last, which can bring back a storm that the other had excluded.
-- **Should the graph go back to before the screen was first run?** It doesn't. A claim file doesn't
-  say when each row reached it, so an estimate worked out afterward could use what nobody knew then.
+- **Should a shut region that has no claims yet get a screen of its own?** It would show 0+. It has
+  none, like any region without claims, so its `+` is shown and recorded only in All regions.
+- **Should a misnamed `no_claims` be refused?** It isn't if the closures have `region`, since other
+  columns are then allowed. Those days count as ordinary closures, with no `+`.
 
 ## Rules that must always hold
 1. The projected count is never below the number already reported.
@@ -39,8 +27,7 @@
   regions. It's nothing if those weeks had no closure, and never more than an open day.
 - A listed closure gets a warning that the estimate may be too low, until an open day has finished.
 - The `+` for a `no_claims` day is on the triangle's rows too. In a region that has stalled, it stays
-  until an open day has finished there. A region with no claims has no screen or estimates of its
-  own, so its `+` shows only in All regions.
+  until an open day has finished there, whatever the other regions have sent.
 - "All regions" is the sum of the regions, and has the file's unfinished day. Its cell is marked as
   closed or projected if any of them is. It's finished only if its day is finished in every region,
   even one that has no claims for that damage date. Otherwise it has the claims so far, if any

@@ -26,8 +26,8 @@ unusually slow, so try excluding it.
 
 "Rest" is the part of a row's projection that isn't in the cells on the screen. A `+` after a figure
 means that it's too early to project some damage dates, which count only as far as they're reported,
-or that a closure is still holding claims back. Below the triangle are the past storms and the graph, where ▲ marks a change in the excluded storms
-and ≈ a gap of more than two days.
+or that a closure is still holding claims back. Below the triangle are the past storms and the
+graph, where ▲ marks a change in the excluded storms and ≈ a gap of more than two days.
 
 | Key | What it does |
 |-|-|
@@ -59,11 +59,11 @@ For each region and damage date, the claims from finished days are divided by th
 storms had reached by then. Delays are measured in office time, in which a closed day counts for
 part of a day and lengthens the day of reopening. Both amounts are measured from the past storms.
 
-A closure with `no_claims` of `yes` is a day on which no claims could be taken. It counts for nothing
-while it lasts, and all that it would have counted is added to the next open day. Claims that are
-dated on it still count. That goes for past storms too, where a run of closed days that includes one
-isn't used to measure the two amounts. Once the file reaches such a day, the region and All regions
-have a `+` until an open day after it has finished.
+A closure with `no_claims` of `yes` is a day on which no claims could be taken. It counts for
+nothing while it lasts, and all that it would have counted is added to the next open day. Claims
+that are dated on it still count. That goes for past storms too, where a run of closed days that
+includes one isn't used to measure the two amounts. Once the file reaches such a day, the region and
+All regions have a `+` until an open day after it has finished.
 
 The latest day in the claim file is unfinished. Its claims count as reported, but raise the
 projection only once there are more than the whole day was expected to bring.
@@ -75,19 +75,37 @@ day, with a warning, until it has a later claim. Other regions keep the file's u
 Past storms are taken to be fully reported. An included one gets a warning if it began less than 56
 days before the file's unfinished day, since one that's still open makes the estimate too low.
 
+## Limits
 The result is a single figure, with no range. On made-up storms of 20,000 claims it's within 15%
 after five days and 8% after seven. Sooner than that, it has been over 50% too high for a storm that
 began on a Saturday. Around a closure that took no claims but wasn't marked `no_claims`, it has been
 over 50% too low, with a warning, and then 35% too high. It hasn't been tried on real claims.
 
+The rules for stalls, forced closures and recent storms are guesses.
+- A small region's stall isn't noticed, and nor is any stall until a whole silent day has finished.
+- A backlog that takes days to clear makes the estimate too low meanwhile, even after the `+` goes.
+- A past storm that's still receiving claims after 56 days gets no warning.
+
+**Write each export under another name, and then rename it.** Otherwise part of one can be recorded
+as an estimate: after a long pause, if the screen starts in the middle of it, or if a batch is added
+slowly and out of date order. The other limits are these:
+- A file that gets whole days in a nightly batch is projected a day later than it could be.
+- In an export that's still being written but is hours behind, one mistyped date can finish a day
+  early, and the estimate dips until it catches up.
+- A note that spans lines gets no warning, so two stray quotes can hide rows that are bad anyway. A
+  row that's pasted into a note is counted in place of the note's own, with a warning.
+- If two screens share a history, a restart takes the exclusions of the one that recorded last.
+- The graph doesn't go back to before the screen was first run.
+
 ## What's proved
 - **Never below what's reported.** No projected total is below the reported count beside it: for a
   damage date, a region, the whole storm or an estimate read from the history.
-- **The unfinished day** is the latest report date that isn't in the future, which here and below
-  means after today or after the day that the file was written. For each region and damage date,
-  that day's claims and no others are kept apart from the finished ones. Given the past storms'
-  shares, a quiet unfinished day can't lower the projection, and each claim on it adds at most one.
-  Working out those shares is only tested.
+- **The file's unfinished day** is the latest report date that isn't in the future, which here and
+  below means after today or after the day that the file was written. A region that's taken to have
+  stalled has its own latest report date instead, and every other region keeps the file's. For each
+  region and damage date, that day's claims and no others are kept apart from the finished ones.
+  Given the past storms' shares, a quiet unfinished day can't lower the projection, and each claim
+  on it adds at most one. Working out those shares, and which regions have stalled, is only tested.
 - **Each claim is counted once.** Once a row has been taken from the claim file, it's counted, or
   else added to the number of bad or repeated rows. The reported total, for a region or the whole
   storm, is the number of claims counted there that aren't dated in the future. Taking every row
@@ -111,8 +129,9 @@ The proofs are about calls that finish, and don't rule out a crash. These are ch
 runs, and would stop it: that a share is between none and all, that it doesn't fall during the
 unfinished day, and that no count overflows.
 
-The delay curves and the allowance for closed offices are only tested. They're compared with a slow,
-plain model (src/plain_model.tests) on generated storms with several regions, damage dates and
-closures, and with the true size of made-up storms. It's also only tested that saved estimates come
-back after a power cut or a full disk. With two million claims and a million past ones, it starts in
-about 3 seconds and uses 400 MB.
+The delay curves, the allowance for closed offices and the `+` are only tested, and so is the rule
+that a quiet `no_claims` day never lowers a projection. They're compared with a slow, plain model
+(src/plain_model.tests) on generated storms with several regions, damage dates, stalls and closures,
+and with the true size of made-up storms. It's also only tested that misnamed columns are refused,
+that recent storms get a warning, and that saved estimates come back after a power cut or a full
+disk. With two million claims and a million past ones, it starts in about 3 seconds and uses 400 MB.
