@@ -122,7 +122,9 @@ test "the cells add up to their row, and the rows and regions to the total" (
   expect all.projected == lines.sum(line => line.totals.projected)
   for damaged in nowcast.damage_dates(none) {
     parts = nowcast.region_keys().map(key => nowcast.line(key, damaged, 0, 14))
-    for at, cell in nowcast.line(none, damaged, 0, 14).cells {
+    line = nowcast.line(none, damaged, 0, 14)
+    expect line.totals.reported == parts.sum(part => part.totals.reported)
+    for at, cell in line.cells {
       expect cell.count == parts.sum(part => part.cells[at].count)
       kinds = parts.map(part => part.cells[at].kind)
       expect (cell.kind is :projected) == kinds.has(:projected)
@@ -132,10 +134,18 @@ test "the cells add up to their row, and the rows and regions to the total" (
     }
   }
 
-  for line in lines {
-    seen = line.cells.filter(cell => cell.kind is :finished | :unfinished)
-    expect seen.sum(cell => cell.count) == line.totals.reported
-    expect line.cells.all(cell => cell.count >= 0) and line.rest() >= 0
+  regions: List<Text?> = [none, "north", "south"]
+  for region in regions {
+    for damaged in nowcast.damage_dates(region) {
+      line = nowcast.line(region, damaged, 0, 40)
+      expect line.cells.all(cell => cell.count >= 0) and line.rest() >= 0
+
+      // During a stall, one region's claims can share a cell with another's projection.
+      if region is not none or nowcast.stalls.is_empty() {
+        seen = line.cells.filter(cell => cell.kind is :finished | :unfinished)
+        expect seen.sum(cell => cell.count) == line.totals.reported
+      }
+    }
   }
 }
 
