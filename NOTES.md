@@ -26,8 +26,8 @@
 - A closed day's worth is measured in the four weeks after each past damage date, across all
   regions. It's nothing if those weeks had no closure, and never more than an open day.
 - A listed closure gets a warning that the estimate may be too low, until an open day has finished.
-- The `+` for a `no_claims` day is on the triangle's rows too. In a region that has stalled, it stays
-  until an open day has finished there, whatever the other regions have sent.
+- The `+` for a `no_claims` day is on the triangle's rows too. In a region that has stalled, it
+  stays until an open day has finished there, whatever the other regions have sent.
 - "All regions" is the sum of the regions, and has the file's unfinished day. Its cell is marked as
   closed or projected if any of them is. It's finished only if its day is finished in every region,
   even one that has no claims for that damage date. Otherwise it has the claims so far, if any

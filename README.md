@@ -127,11 +127,12 @@ slowly and out of date order. The other limits are these:
 
 The proofs are about calls that finish, and don't rule out a crash. These are checked as the program
 runs, and would stop it: that a share is between none and all, that it doesn't fall during the
-unfinished day, and that no count overflows.
+unfinished day or a region's silence, and that no count overflows.
 
-The delay curves, the allowance for closed offices and the `+` are only tested, and so is the rule
-that a quiet `no_claims` day never lowers a projection. They're compared with a slow, plain model
-(src/plain_model.tests) on generated storms with several regions, damage dates, stalls and closures,
-and with the true size of made-up storms. It's also only tested that misnamed columns are refused,
-that recent storms get a warning, and that saved estimates come back after a power cut or a full
-disk. With two million claims and a million past ones, it starts in about 3 seconds and uses 400 MB.
+The delay curves, the allowance for closed offices and the `+` are only tested, and so are the rules
+that a stall changes no other region's figures and that a quiet `no_claims` day never lowers a
+projection. They're compared with a slow, plain model (src/plain_model.tests) on generated storms
+with several regions, damage dates, stalls and closures, and with the true size of made-up storms.
+It's also only tested that misnamed columns are refused, that recent storms get a warning, and that
+saved estimates come back after a power cut or a full disk. With two million claims and a million
+past ones, it starts in about 3 seconds and uses 400 MB.

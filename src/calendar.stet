@@ -117,7 +117,7 @@ pub fn Offices.has_backlog(self, today: Day, unfinished_day: Day) -> Bool {
 pub fn Calendar.has_backlog(self, unfinished_day: Day) -> Bool {
   @closures.any(closure => closure.is_forced)
     and Set.of(@closures.map(closure => closure.region))
-      .any(region => { @offices(region).has_backlog(unfinished_day, unfinished_day) })
+      .any(region => @offices(region).has_backlog(unfinished_day, unfinished_day))
 }
 
 // Returns the office time from the start of one day to the start of another.
