@@ -1,11 +1,5 @@
 # Notes
 
-## Open questions
-- **Should a shut region that has no claims yet get a screen of its own?** It would show 0+. It has
-  none, like any region without claims, so its `+` is shown and recorded only in All regions.
-- **Should a misnamed `no_claims` be refused?** It isn't if the closures have `region`, since other
-  columns are then allowed. Those days count as ordinary closures, with no `+`.
-
 ## Rules that must always hold
 1. The projected count is never below the number already reported.
 2. An unfinished day isn't treated as a complete one: a quiet morning doesn't pull the estimate down,
@@ -18,6 +12,9 @@
 8. A stalled region's unfinished day isn't treated as a complete one, and the stall changes no other
    region's figures.
 9. A day that could take no claims never lowers a projection by being quiet.
+10. In every range, on the screen or in the history, Reported ≤ low end ≤ Projected ≤ high end.
+11. An excluded storm has no effect on the range.
+12. An earlier estimate keeps the range that it was made with.
 
 ## Other rules
 - It's too early to project a damage date until past storms had 2% of their claims by that point.
@@ -32,6 +29,10 @@
   closed or projected if any of them is. It's finished only if its day is finished in every region,
   even one that has no claims for that damage date. Otherwise it has the claims so far, if any
   region's cell has.
+- The caption for a `+` gives the causes of every `+` in Projected, the range and Alone: too early,
+  a closure, or both. If it's too early only for a past storm alone, it says that.
+- A range is called probably too narrow by the number of included storms, even if one of them has
+  no claims in the region, or is too early to project it.
 - A damage date that's too early to project expects nothing toward a stall. A claim that isn't
   counted yet doesn't end one.
 - Stall warnings take at most five lines. Each region's own screen gives its unfinished day.
@@ -51,10 +52,12 @@
 - If the claim file goes missing or loses its header, the last figures stay, with a warning.
 - They also stay if it's rewritten and not just added to, until it has been still for ten seconds,
   or has been seen at its old size or more for a minute.
-- An estimate is recorded for each region that has claims whenever its figures, its unfinished day
-  or the exclusions change. Those that can't be saved are tried again each second, and printed at
-  exit if need be.
-- A damaged line in the history is skipped with a warning, and a repeated one is read once. A file
-  that isn't a history is refused, as is one with no estimate and more than cut-off lines.
+- An estimate is recorded for each region that has claims whenever its figures, its range, its
+  unfinished day or the exclusions change. Those that can't be saved are tried again each second,
+  and printed at exit if need be. Alone isn't recorded.
+- An estimate that was made without a range is never given one, in the list or in the graph.
+- A damaged line in the history is skipped with a warning, and a repeated one is read once. A line
+  whose range breaks rule 10 is damaged. A file that isn't a history is refused, as is one with no
+  estimate and more than cut-off lines.
 - Two screens can share a history, but each sees the other's estimates only when it's restarted.
 - The exit code is 0 after q, 130 after Ctrl-C, 2 for a wrong command line and 1 for other failures.

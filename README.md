@@ -94,6 +94,9 @@ slowly and out of date order. The other limits are these:
   early, and the estimate dips until it catches up.
 - A note that spans lines gets no warning, so two stray quotes can hide rows that are bad anyway. A
   row that's pasted into a note is counted in place of the note's own, with a warning.
+- A shut region that has no claims yet has no screen, so its `+` is only in All regions.
+- A misnamed `no_claims` isn't noticed if the closures have `region`. Those days count as ordinary
+  closures, with no `+`.
 - If two screens share a history, a restart takes the exclusions of the one that recorded last.
 - The graph doesn't go back to before the screen was first run.
 
