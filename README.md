@@ -26,8 +26,9 @@ unusually slow, so try excluding it.
 
 "Rest" is the part of a row's projection that isn't in the cells on the screen. A `+` after a figure
 means that it's too early to project some damage dates, which count only as far as they're reported,
-or that a closure is still holding claims back. Below the triangle are the past storms and the
-graph, where ▲ marks a change in the excluded storms and ≈ a gap of more than two days.
+or that a closure is still holding claims back. A caption says which. Below the triangle are the
+past storms and the graph, where ▲ marks a change in the excluded storms and ≈ a gap of more than
+two days.
 
 | Key | What it does |
 |-|-|

@@ -1,6 +1,7 @@
 // The colors and number formats that the parts of the screen share.
 import zone { Zone }
-import extra/tui { Frame, Style }
+import extra/term_ui as ui
+import extra/tui { Frame, Run, Style }
 import ./projection { Totals }
 
 pub const projected = Style { color: :cyan }
@@ -9,7 +10,8 @@ pub const unfinished = Style { color: :yellow }
 pub const warning = Style { color: :red }
 pub const muted = Style { dim: true }
 
-// A plus marks a figure that may lack a part which it's too early to project.
+// A plus marks a figure that may lack a part which it's too early to project, or which a closure
+// is holding back.
 pub fn count(number: Int, is_partial: Bool) -> Text {
   if is_partial { "{number.with_commas()}+" } else { number.with_commas() }
 }
@@ -19,6 +21,18 @@ pub fn projected_count(totals: Totals) -> Text { count(totals.projected, totals.
 // Writes text so that it ends just before the column `end`.
 pub fn put_before(edit frame: Frame, end: Int, row: Int, text: Str, style: Style) {
   frame.put(end - tui.display_width(text), row, text, style)
+}
+
+pub fn one_line(take runs: List<Run>) { ui.styled_text(runs, wraps: false) }
+
+// Puts `second` after `first` and a gap, or on a line of its own if it would be cut off there.
+pub fn one_line_or_two(first: List<Run>, gap: Str, second: List<Run>) {
+  ui.with_size(height: :fit, (columns, _) => {
+    both = first + [Run { text: gap }] + second
+    if both.sum(run => tui.display_width(run.text)) <= columns { return one_line(both) }
+    one_line(first)
+    one_line(second)
+  })
 }
 
 pub fn moment(at: Moment, local: Zone) -> Text { local.format("%a %e %b %H:%M", at) }

@@ -219,9 +219,19 @@ pub fn Nowcast.unfinished_day_in(self, region: Text?) -> Day {
   @unfinished_day
 }
 
-fn Nowcast.has_backlog(self, region: Text?) -> Bool {
+// This is one cause of a plus, and `is_too_early` is the other.
+pub fn Nowcast.has_backlog(self, region: Text?) -> Bool {
   key = region else return @has_any_backlog
   @regions.get(key) is some(only) and only.has_backlog(@unfinished_day)
+}
+
+pub fn Nowcast.is_too_early(self, region: Text?) -> Bool {
+  var is_too_early = false
+  @each_region(region, each => {
+    if each.totals().is_partial { is_too_early = true }
+  })
+
+  is_too_early
 }
 
 fn Nowcast.each_region(self, region: Text?, use: fn(Region)) {

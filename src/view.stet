@@ -5,7 +5,7 @@ import ./app { App }
 import ./days
 import ./graph
 import ./history_view
-import ./looks
+import ./looks { one_line }
 import ./triangle_view { Scroll }
 
 // What the user is looking at. A region of none is all of them together.
@@ -85,7 +85,7 @@ fn heading(app: App, region: Text?, position: Int, count: Int) {
 fn figures(app: App, region: Text?) {
   totals = app.nowcast.totals(region)
   to_come = looks.count(totals.projected - totals.reported, totals.is_partial)
-  one_line([
+  runs: List<Run> = [
     Run {
       text: "Projected {looks.projected_count(totals)}",
       style: Style { ..looks.projected, bold: true },
@@ -95,11 +95,18 @@ fn figures(app: App, region: Text?) {
       style: Style { ..looks.reported, bold: true },
     },
     Run { text: "   To come {to_come}" },
-    Run {
-      text: if totals.is_partial { "   + too early for some" } else { "" },
-      style: looks.unfinished,
-    },
-  ])
+  ]
+  causes = causes_of_plus(app, region)
+  if causes.is_empty() { return one_line(runs) }
+  caption = Run { text: "+ {causes.join(", and ")}", style: looks.unfinished }
+  looks.one_line_or_two(runs, "   ", [caption])
+}
+
+fn causes_of_plus(app: App, region: Text?) -> List<Text> {
+  var causes = List<Text>()
+  if app.nowcast.is_too_early(region) { causes.push("too early for some") }
+  if app.nowcast.has_backlog(region) { causes.push("a closure delays some") }
+  causes
 }
 
 fn basis(app: App, region: Text?) {
@@ -161,5 +168,3 @@ fn help_line(edit selection: Selection) {
   ui.label(" {refusal}", style: looks.warning)
   if ui.after("refusal", 3s) { selection.refusal = none }
 }
-
-fn one_line(take runs: List<Run>) { ui.styled_text(runs, wraps: false) }

@@ -43,6 +43,24 @@ test "an estimate that lacks a part says so" {
   expect screen.contains("Projected 251+   Reported 106   To come 145+   + too early for some")
 }
 
+// It's too early for some of the north's claims, and the south can't take any today.
+fn app_with_both_causes() -> App {
+  closure = Closure { day: monday + 2, region: "south", is_forced: true }
+  sample_app("x,North,2020-01-08,2020-01-08\n", Calendar { ..weekends(), closures: [closure] })
+}
+
+test "the caption for a plus gives the region's own causes" {
+  (key, ending) =
+    each((right, "115+   + too early for some"), (left, "30+   + a closure delays some"))
+  expect screen_after(key, app_with_both_causes()).lines()[1].ends_with(ending)
+}
+
+test "a caption that would be cut off gets a line of its own" {
+  both = "+ too early for some, and a closure delays some"
+  expect screen_after("", app_with_both_causes()).lines()[2] == " {both}"
+  expect screen_after("", app_with_both_causes(), (100, 24)).lines()[1].ends_with("145+   {both}")
+}
+
 test "the triangle marks what's unfinished, projected, closed and too early" {
   screen = screen_after("", sample_app("x,North,2020-01-08,2020-01-08\n"))
   expect has_words(screen, "Damaged 0 1 2 3 4 5 6 Rest Reported Projected")
