@@ -8,7 +8,7 @@ import ./calendar { Calendar }
 import ./claim_file { ClaimFile }
 import ./days { Day }
 import ./history { Estimate, History }
-import ./nowcast { Nowcast }
+import ./nowcast { Alone, Nowcast, OwnPattern }
 import ./past { Storm }
 import ./pattern { Pattern }
 import ./projection { Totals }
@@ -26,6 +26,9 @@ pub type App {
   written_on: Day,
   pub readonly pattern: Pattern,
   pub readonly nowcast: Nowcast,
+  // These two are in the order of `storms`, and have the excluded ones too.
+  own_patterns: List<OwnPattern>,
+  pub readonly alone: List<Alone>,
   pub readonly history: History,
   // Why the claim file couldn't be read, or the history saved, at the last try.
   pub read_problem: Text? = none,
@@ -97,6 +100,8 @@ pub fn App.new(
   (today, written_on) = (days.local_day(now, local), days.local_day(written, local))
   pattern = Pattern.learn(storms.filter(storm => not excluded.has(storm.name)), calendar)
   nowcast = Nowcast.of(claims.counts, min(today, written_on), pattern, calendar)
+  own_patterns = storms.map(storm => OwnPattern.learn(storm, calendar))
+  alone = own_patterns.map(own => nowcast.alone(own))
   record(edit earlier, nowcast, excluded, now)
   App {
     storms,
@@ -108,6 +113,8 @@ pub fn App.new(
     written_on,
     pattern,
     nowcast,
+    own_patterns,
+    alone,
     history: earlier,
   }
 }
@@ -166,6 +173,7 @@ fn App.estimate(edit self, now: Moment) {
 
   @today = days.local_day(now, @local)
   @nowcast = Nowcast.of(@claims.counts, min(@today, @written_on), @pattern, @calendar)
+  @alone = @own_patterns.map(own => @nowcast.alone(own))
   record(edit @history, @nowcast, @excluded, now)
 }
 

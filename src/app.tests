@@ -277,6 +277,7 @@ test "whatever happens, the screen and the history have what a fresh start on th
       added = app.history.estimates[before.size..].filter(each => each.region == region)
       expect added == if is_news { [shown] } else { List<Estimate>() }
       expect app.nowcast.totals(region) == shown.totals
+      expect app.alone.filter(each => not app.excluded.has(each.storm)) == fresh.alone
     }
   }
 }

@@ -27,13 +27,15 @@ fn points_of(history: History, region: Text?) -> List<Point> {
 pub fn show(history: History, region: Text?, local: Zone) {
   ui.panel("How the estimate has moved", width: :fill, () => {
     ui.canvas((edit frame) => draw(edit frame, points_of(history, region), local))
-    legend: List<Run> = [
+    lines: List<Run> = [
       Run { text: "⠒ projected", style: looks.projected },
       Run { text: "  ⠒ partial", style: looks.unfinished },
-      Run { text: "  ⠂⠂ reported", style: looks.reported },
+    ]
+    more: List<Run> = [
+      Run { text: "⠂⠂ reported", style: looks.reported },
       Run { text: "  ▲ storms", style: looks.muted },
     ]
-    ui.styled_text(legend, wraps: false)
+    looks.one_line_or_two(lines, "  ", more)
   })
 }
 

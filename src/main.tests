@@ -602,3 +602,124 @@ test "a past storm gets that warning for eight weeks" with scenarios {
     quit(app)
   })
 }
+
+const ada_delays = [100, 400, 300, 200]
+const bea_delays = [300, 500, 100, 100]
+const cy_delays = [50, 150, 300, 500]
+
+fn by_region(north: [Int], south: [Int]) -> List<Cohort> {
+  [cohort("north", ada_day, north), cohort("south", ada_day, south)]
+}
+
+// Bea was quicker than Ada, and Cy was slower.
+fn write_three_storms(
+  bea: List<Cohort> = by_region(bea_delays, bea_delays),
+  cy: List<Cohort> = by_region(cy_delays, cy_delays),
+) {
+  write_file("past.csv", past_csv([("Ada", ada()), ("Bea", bea), ("Cy", cy)]))
+}
+
+// The last column of the list of past storms, from the top down.
+fn alone_figures(app: HostProcess) -> Text {
+  rows = screen(app).lines().filter(line => line.contains("│[x] ") or line.contains("│[ ] "))
+  rows
+    .filter_map(row => row.trim_suffix("│").words().list().last().map(word => copy word))
+    .join(" ")
+}
+
+const up = "\x1b[A"
+const down = "\x1b[B"
+
+test "each past storm shows its own projection, even once it's excluded" with scenarios {
+  in_november([200, 800, 50], [], () => {
+    write_three_storms()
+    app = start_showing("Projected 2,000 ")
+    expect alone_figures(app) == "2,000 1,250 5,000"
+
+    app.type_text("{down}{down} ")
+    expect shows(app, "Projected 1,538 ") and alone_figures(app) == "2,000 1,250 5,000"
+
+    app.type_text("{up} ")
+    expect shows(app, "Projected 2,000 ") and alone_figures(app) == "2,000 1,250 5,000"
+    quit(app)
+  })
+}
+
+test "a small storm, and a busy unfinished day" with scenarios {
+  (north, projected, alone) =
+    each(([20, 80, 5], "200", "200 125 500"), ([200, 800, 700], "2,233", "2,100 1,825 5,000"))
+  in_november(north, [], () => {
+    write_three_storms()
+    app = start_showing("Projected {projected} ")
+    expect alone_figures(app) == alone
+    quit(app)
+  })
+}
+
+test "storms that differ in opposite ways in two regions agree on the total" with scenarios {
+  in_november([200, 800, 50], [200, 800, 50], () => {
+    write_three_storms(by_region(bea_delays, cy_delays), by_region(cy_delays, bea_delays))
+    app = start_showing("Projected 4,000 ")
+    expect alone_figures(app) == "4,000 6,250 6,250"
+    expect next_region_shows(app, "North", "Projected 2,000 ")
+    expect alone_figures(app) == "2,000 1,250 5,000"
+    expect next_region_shows(app, "South", "Projected 2,000 ")
+    expect alone_figures(app) == "2,000 5,000 1,250"
+    quit(app)
+  })
+}
+
+const late_start = [0, 200, 300, 500]
+
+test "a storm that it's too early for counts at the estimate's figure, with a plus" with scenarios {
+  in_november([200, 50], [], () => {
+    write_three_storms(cy: by_region(late_start, late_start))
+    app = start_showing("Projected 1,500 ")
+    expect alone_figures(app) == "2,000 667 1,500+"
+    expect screen(app).contains("+ too early for a past storm")
+    quit(app)
+  })
+}
+
+test "on the first day it's too early for every storm" with scenarios {
+  in_november([200], [], () => {
+    write_three_storms(cy: by_region(late_start, late_start))
+    app = start_showing("Projected 200+")
+    expect alone_figures(app) == "200+ 200+ 200+"
+    quit(app)
+  })
+}
+
+test "a region that has stalled in the estimate has stalled for every storm" with scenarios {
+  in_november([200, 800, 600, 50], [30, 6], () => {
+    write_three_storms()
+    app = start_showing("Projected 2,382 ")
+    expect alone_figures(app) == "2,300 1,878 3,800"
+    expect next_region_shows(app, "North", "Projected 2,182 ")
+    expect next_region_shows(app, "South", "Projected 200 ")
+    expect alone_figures(app) == "300 100 600"
+    quit(app)
+  })
+}
+
+test "a closure's plus is on every storm's figure, and isn't called too early" with scenarios {
+  in_november([200, 800, 50], [], () => {
+    write_three_storms()
+    close_south(["2026-11-11"], "yes")
+    app = start_showing("Projected 2,000+", with_closures)
+    expect alone_figures(app) == "2,000+ 1,250+ 5,000+"
+    expect screen(app).lines()[1].ends_with("950+   + a closure delays some")
+    expect next_region_shows(app, "North", "Projected 2,000 ")
+    expect alone_figures(app) == "2,000 1,250 5,000"
+    quit(app)
+  })
+}
+
+test "a storm with no claims in a region borrows its own delays from elsewhere" with scenarios {
+  in_november([], [200, 800, 50], () => {
+    write_three_storms(cy: [cohort("north", ada_day, cy_delays)])
+    app = start_showing("Projected 1,538 ")
+    expect alone_figures(app) == "2,000 1,250 5,000"
+    quit(app)
+  })
+}

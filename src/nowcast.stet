@@ -1,9 +1,10 @@
 // The triangle of damage dates against days taken to report, with its missing part projected.
 // Each region is projected by itself. A `region` of none means their sum.
-part nowcast_terms
+part nowcast_alone, nowcast_terms
 
 import ./calendar { Calendar, Offices, Pace }
 import ./days { Day }
+import ./past { Storm }
 import ./pattern { Curve, Pattern }
 import ./projection { Progress, Seen, Share, Totals }
 import ./records { Report }
@@ -25,10 +26,12 @@ fn Region.share(self, damaged: Day, day: Int) -> Share {
   @curve.share(@offices.time_between(damaged, day, @pace))
 }
 
-fn Region.progress(self, damaged: Day) -> Progress {
+fn Region.progress(self, damaged: Day) -> Progress { @progress_by(damaged, @curve, @pace) }
+
+fn Region.progress_by(self, damaged: Day, curve: Curve, pace: Pace) -> Progress {
   Progress {
-    day_start: @share(damaged, @unfinished_day),
-    day_end: @share(damaged, @unfinished_day + 1),
+    day_start: curve.share(@offices.time_between(damaged, @unfinished_day, pace)),
+    day_end: curve.share(@offices.time_between(damaged, @unfinished_day + 1, pace)),
   }
 }
 
@@ -272,7 +275,7 @@ pub fn Nowcast.totals(self, region: Text?) -> Totals {
     for _, each in @regions { totals = totals.plus(each.totals()) }
   }
 
-  totals.with_backlog(@has_backlog(region))
+  totals.with_plus(@has_backlog(region))
 }
 
 // An unfinished cell has the claims so far, and an unknown one is too early to project. A sum of
@@ -319,5 +322,5 @@ pub fn Nowcast.line(self, region: Text?, damaged: Day, first_delay: Size, width:
     }
   })
 
-  Line { cells, totals: totals.with_backlog(@has_backlog(region)) }
+  Line { cells, totals: totals.with_plus(@has_backlog(region)) }
 }

@@ -2,7 +2,7 @@ import random
 import time
 import ./calendar { Closure, Weekend, parse_closures }
 import ./fixtures { cohort, monday, never_closed, storm, weekends }
-import ./past { Cohort, Storm }
+import ./past { Cohort }
 import ./plain_model { Model }
 
 fn nowcast_of(live: [Cohort], today: Day, storms: [Storm], calendar: Calendar) -> Nowcast {
@@ -244,6 +244,15 @@ test "it agrees with the plain model, over regions, damage dates and closures" (
     expect nowcast.has_backlog(region) == has_plus
     expect nowcast.is_too_early(region)
       == lines.any(line => line.cells.any(cell => cell.kind is :unknown))
+
+    for each in storms { expect_plain_alone(nowcast, each, own, has_plus, calendar) }
+  }
+
+  for each in storms {
+    alone = nowcast.alone(OwnPattern.learn(each, calendar))
+    sum = alone.totals("north").plus(alone.totals("south")).plus(alone.totals("west"))
+    expect alone.totals(none) == sum.with_plus(nowcast.has_backlog(none))
+    expect alone.is_too_early(none) == places.any(place => alone.is_too_early(place))
   }
 
   expect nowcast.is_too_early(none) == places.any(place => nowcast.is_too_early(place))
@@ -252,6 +261,34 @@ test "it agrees with the plain model, over regions, damage dates and closures" (
     nowcast.totals(place).is_partial
       or plain_model.has_plus(calendar, place, last, nowcast.unfinished_day_in(place))
   })
+}
+
+// `own` is one region's claims.
+fn expect_plain_alone(
+  nowcast: Nowcast,
+  past_storm: Storm,
+  own: [Cohort],
+  has_plus: Bool,
+  calendar: Calendar,
+) {
+  (region, model) = (own[0].region, Model.new(past_storm.cohorts, calendar))
+  day = nowcast.unfinished_day_in(region)
+  var expected = 0.0, is_too_early = false
+  for live in own {
+    projection = model.projection(live, day, least_share: 0.020_03)
+
+    // Only rounding decides a share that's within a hair of 2%.
+    if projection != model.projection(live, day, least_share: 0.019_97) { return }
+    if projection is none { is_too_early = true }
+    expected += projection else F64(nowcast.line(region, live.damaged, 0, 0).totals.projected)
+  }
+
+  alone = nowcast.alone(OwnPattern.learn(past_storm, calendar))
+  totals = alone.totals(region)
+  expect (F64(totals.projected) - expected).abs() <= F64(own.size) + expected * 0.002
+  expect totals.reported == nowcast.totals(region).reported
+  expect alone.is_too_early(region) == is_too_early
+  expect totals.is_partial == (is_too_early or has_plus)
 }
 
 fn expect_plain_line(line: Line, live: Cohort, unfinished_day: Int, has_plus: Bool, model: Model) {
@@ -281,6 +318,20 @@ fn expect_plain_line(line: Line, live: Cohort, unfinished_day: Int, has_plus: Bo
   for delay in age + 1..line.cells.size {
     expect is_near(line.cells[delay].count, scaled * (shares[delay + 1] - shares[delay]), scaled)
   }
+}
+
+test "the only storm projects alone just what the estimate does" (seed: u64) {
+  var rng = random.new(seed)
+  calendar = random_calendar(edit rng)
+  only = Storm.new("Past", places[..2].map(place => {
+    random_cohort(edit rng, place, monday - 70, calendar)
+  }))
+
+  live = places.map(place => random_cohort(edit rng, place, monday + rng.below(7), calendar))
+  nowcast = nowcast_of(live, monday + rng.below(21), [only], calendar)
+  alone = nowcast.alone(OwnPattern.learn(only, calendar))
+  expect alone.totals(none) == nowcast.totals(none)
+  for place in places { expect alone.totals(place) == nowcast.totals(place) }
 }
 
 test "listing a closure during the storm never makes it look smaller" (seed: u64) {

@@ -143,3 +143,13 @@ pub fn Model.expected_since(
 
   expected
 }
+
+// One damage date's projection, or none if less than `least_share` is in.
+pub fn Model.projection(self, live: Cohort, unfinished_day: Int, least_share: F64) -> F64? {
+  shares = @shares(live, unfinished_day + 1)
+  age = unfinished_day - live.damaged
+  if shares[age] < least_share { return none }
+
+  scaled = F64(live.counts.filter((day, _) => day < unfinished_day).values().sum()) / shares[age]
+  scaled + max(claims_on(live, unfinished_day) - scaled * (shares[age + 1] - shares[age]), 0.0)
+}

@@ -125,6 +125,6 @@ pub fn Totals.plus(self, other: Totals) -> Totals {
   }
 }
 
-pub fn Totals.with_backlog(self, has_backlog: Bool) -> Totals {
-  Totals { ..self, is_partial: @is_partial or has_backlog }
+pub fn Totals.with_plus(self, has_plus: Bool) -> Totals {
+  Totals { ..self, is_partial: @is_partial or has_plus }
 }

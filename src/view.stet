@@ -37,7 +37,7 @@ pub fn show(edit app: App, edit selection: Selection, now: Moment) {
     triangle_view.show(app.nowcast, region, rows / 2, edit selection.scroll)
     ui.row(height: :fill, () => {
       graph.show(app.history, region, app.local)
-      storm_list(edit app, edit selection, now)
+      storm_list(edit app, region, edit selection, now)
     })
   })
 
@@ -104,7 +104,12 @@ fn figures(app: App, region: Text?) {
 
 fn causes_of_plus(app: App, region: Text?) -> List<Text> {
   var causes = List<Text>()
-  if app.nowcast.is_too_early(region) { causes.push("too early for some") }
+  if app.nowcast.is_too_early(region) {
+    causes.push("too early for some")
+  } else if app.alone.any(alone => alone.is_too_early(region)) {
+    causes.push("too early for a past storm")
+  }
+
   if app.nowcast.has_backlog(region) { causes.push("a closure delays some") }
   causes
 }
@@ -125,14 +130,20 @@ fn basis(app: App, region: Text?) {
   ])
 }
 
-const storm_columns = [
-  ui.TableColumn { title: "", width: :fill },
-  ui.TableColumn { title: "Claims", width: :fit, align: :right },
-  ui.TableColumn { title: "Median", width: :fit, align: :right },
-]
+// The width of the list of storms, apart from the figures in Alone.
+const storm_list_width = 32
 
-fn storm_list(edit app: App, edit selection: Selection, now: Moment) {
-  ui.panel("Past storms", width: :fixed(31), () => {
+fn storm_list(edit app: App, region: Text?, edit selection: Selection, now: Moment) {
+  alone = app.alone.map(each => looks.projected_count(each.totals(region)))
+  alone_width = max(alone.map(figure => figure.size).max() else 0, "Alone".size)
+  storm_columns = [
+    ui.TableColumn { title: "", width: :fill },
+    ui.TableColumn { title: "Claims", width: :fit, align: :right },
+    ui.TableColumn { title: "Median", width: :fit, align: :right },
+    ui.TableColumn { title: "Alone", width: :fixed(alone_width), align: :right },
+  ]
+
+  ui.panel("Past storms", width: :fixed(storm_list_width + alone_width), () => {
     selection.storm = ui.table_list(
       "storms",
       storm_columns,
@@ -145,7 +156,8 @@ fn storm_list(edit app: App, edit selection: Selection, now: Moment) {
         match column {
           0 => ui.label("[{if app.is_excluded(storm) { " " } else { "x" }}] {storm.name}", style)
           1 => ui.label(storm.claims.with_commas(), style, :right)
-          else => ui.label("{storm.median_delay}d", style, :right)
+          2 => ui.label("{storm.median_delay}d", style, :right)
+          else => ui.label(alone[row], style, :right)
         }
       },
     )

@@ -88,7 +88,7 @@ test "damage dates that don't fit are a page away" {
 
 test "Space excludes the selected storm, and brings it back" {
   screen = screen_after(down + " ")
-  expect has_words(screen, "[x] Ada 1,000 1d") and has_words(screen, "[ ] Bo 1,000 2d")
+  expect has_words(screen, "[x] Ada 1,000 1d 200") and has_words(screen, "[ ] Bo 1,000 2d 334")
   expect screen.contains("Projected 200 ")
   expect screen_after(" ").contains("Projected 334 ")
   expect screen_after("  ").contains("Projected 250 ")

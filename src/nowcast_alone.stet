@@ -1,0 +1,57 @@
+// What each past storm would project if it were the only one included.
+part of nowcast
+
+// The delays and the worth of a closed day that one storm gives by itself.
+pub data OwnPattern { storm: Text, pattern: Pattern }
+
+pub fn OwnPattern.learn(storm: Storm, calendar: Calendar) -> OwnPattern {
+  OwnPattern { storm: storm.name, pattern: Pattern.learn([storm], calendar) }
+}
+
+// One storm's figures for every region. They're kept, since they're too slow to work out for each
+// frame.
+pub type Alone {
+  pub readonly storm: Text,
+  by_region: Map<Text?, Totals> = Map(),
+  too_early: Set<Text?> = Set(),
+}
+
+// A region with no claims has nothing to project.
+pub fn Alone.totals(self, region: Text?) -> Totals { @by_region.get(region) else Totals.zero() }
+
+pub fn Alone.is_too_early(self, region: Text?) -> Bool { @too_early.has(region) }
+
+fn Alone.put(edit self, region: Text?, totals: Totals, has_backlog: Bool) {
+  if totals.is_partial { @too_early.add(region) }
+  @by_region[region] = totals.with_plus(has_backlog)
+}
+
+// Each region keeps the unfinished day that this nowcast gave it.
+pub fn Nowcast.alone(self, own: OwnPattern) -> Alone {
+  var alone = Alone { storm: own.storm }, all = Totals.zero()
+  for key, region in @regions {
+    totals = region.totals_by(own.pattern.curve(key), own.pattern.pace)
+    alone.put(key, totals, @has_backlog(key))
+    all = all.plus(totals)
+  }
+
+  alone.put(none, all, @has_backlog(none))
+  alone
+}
+
+// A damage date that's too early for this curve counts at the region's own figure, with a plus.
+fn Region.totals_by(self, curve: Curve, pace: Pace) -> Totals {
+  var totals = Totals.zero()
+  for damaged, row in @rows {
+    progress = @progress_by(damaged, curve, pace)
+    totals = totals.plus(
+      if progress.is_too_early() {
+        Totals.of(row.seen, @progress(damaged)).with_plus(true)
+      } else {
+        Totals.of(row.seen, progress)
+      }
+    )
+  }
+
+  totals
+}
