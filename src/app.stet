@@ -12,6 +12,7 @@ import ./nowcast { Alone, Nowcast, OwnPattern }
 import ./past { Storm }
 import ./pattern { Pattern }
 import ./projection { Totals }
+import ./range { Range }
 import ./records { Report }
 
 pub type App {
@@ -216,6 +217,16 @@ fn regions_of(nowcast: Nowcast) -> List<Text?> {
   var regions: List<Text?> = [none]
   for key in nowcast.region_keys() { regions.push(key) }
   regions
+}
+
+pub fn App.range(self, region: Text?) -> Range? { range_of(@nowcast, @alone, @excluded, region) }
+
+fn range_of(nowcast: Nowcast, alone: [Alone], excluded: [Text], region: Text?) -> Range? {
+  included = alone.filter_map(each => {
+    if excluded.has(each.storm) { none } else { each.totals(region) }
+  })
+
+  Range.around(nowcast.totals(region), nowcast.finished(region), included)
 }
 
 pub fn App.is_excluded(self, storm: Storm) -> Bool { @excluded.has(storm.name) }

@@ -113,6 +113,8 @@ test "an excluded storm might as well not be in the file" (
   for region in ["north", "south"] {
     expect app.nowcast.line(region, monday, 0, 14) == without.nowcast.line(region, monday, 0, 14)
   }
+
+  for region in app.regions() { expect app.range(region) == without.range(region) }
 }
 
 fn recorded(app: App, region: Text?) -> List<Int> {
@@ -278,6 +280,7 @@ test "whatever happens, the screen and the history have what a fresh start on th
       expect added == if is_news { [shown] } else { List<Estimate>() }
       expect app.nowcast.totals(region) == shown.totals
       expect app.alone.filter(each => not app.excluded.has(each.storm)) == fresh.alone
+      expect app.range(region) == fresh.range(region)
     }
   }
 }

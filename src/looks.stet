@@ -3,6 +3,7 @@ import zone { Zone }
 import extra/term_ui as ui
 import extra/tui { Frame, Run, Style }
 import ./projection { Totals }
+import ./range { Range }
 
 pub const projected = Style { color: :cyan }
 pub const reported = Style { color: :green }
@@ -17,6 +18,10 @@ pub fn count(number: Int, is_partial: Bool) -> Text {
 }
 
 pub fn projected_count(totals: Totals) -> Text { count(totals.projected, totals.is_partial) }
+
+pub fn ends(range: Range) -> Text {
+  "{range.low.with_commas()} to {count(range.high, range.is_partial)}"
+}
 
 // Writes text so that it ends just before the column `end`.
 pub fn put_before(edit frame: Frame, end: Int, row: Int, text: Str, style: Style) {

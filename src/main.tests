@@ -627,31 +627,42 @@ fn alone_figures(app: HostProcess) -> Text {
     .join(" ")
 }
 
+fn range_line(app: HostProcess) -> Text { screen(app).lines()[2].trim() }
+
+const too_narrow = "   probably too narrow: under 3 past storms"
+
 const up = "\x1b[A"
 const down = "\x1b[B"
 
-test "each past storm shows its own projection, even once it's excluded" with scenarios {
+test "each past storm shows its own projection, but only the included ones widen the range"
+    with scenarios {
   in_november([200, 800, 50], [], () => {
     write_three_storms()
     app = start_showing("Projected 2,000 ")
     expect alone_figures(app) == "2,000 1,250 5,000"
+    expect range_line(app) == "Range 1,160 to 5,090"
 
     app.type_text("{down}{down} ")
     expect shows(app, "Projected 1,538 ") and alone_figures(app) == "2,000 1,250 5,000"
+    expect range_line(app) == "Range 1,192 to 2,058{too_narrow}"
 
     app.type_text("{up} ")
     expect shows(app, "Projected 2,000 ") and alone_figures(app) == "2,000 1,250 5,000"
+    expect range_line(app) == "Range 1,910 to 2,090{too_narrow}"
     quit(app)
   })
 }
 
 test "a small storm, and a busy unfinished day" with scenarios {
-  (north, projected, alone) =
-    each(([20, 80, 5], "200", "200 125 500"), ([200, 800, 700], "2,233", "2,100 1,825 5,000"))
+  (north, projected, alone, ends) = each(
+    ([20, 80, 5], "200", "200 125 500", "105 to 529"),
+    ([200, 800, 700], "2,233", "2,100 1,825 5,000", "1,720 to 5,105"),
+  )
   in_november(north, [], () => {
     write_three_storms()
     app = start_showing("Projected {projected} ")
     expect alone_figures(app) == alone
+    expect range_line(app) == "Range {ends}"
     quit(app)
   })
 }
@@ -661,10 +672,17 @@ test "storms that differ in opposite ways in two regions agree on the total" wit
     write_three_storms(by_region(bea_delays, cy_delays), by_region(cy_delays, bea_delays))
     app = start_showing("Projected 4,000 ")
     expect alone_figures(app) == "4,000 6,250 6,250"
+    expect range_line(app) == "Range 3,873 to 6,377"
     expect next_region_shows(app, "North", "Projected 2,000 ")
     expect alone_figures(app) == "2,000 1,250 5,000"
+    expect range_line(app) == "Range 1,160 to 5,090"
     expect next_region_shows(app, "South", "Projected 2,000 ")
     expect alone_figures(app) == "2,000 5,000 1,250"
+    expect range_line(app) == "Range 1,160 to 5,090"
+
+    app.type_text(" ")
+    expect next_region_shows(app, "All regions", "Projected 4,000 ") and shows(app, "[ ] Ada")
+    expect range_line(app) == "Range 3,873 to 6,377{too_narrow}"
     quit(app)
   })
 }
@@ -676,6 +694,7 @@ test "a storm that it's too early for counts at the estimate's figure, with a pl
     write_three_storms(cy: by_region(late_start, late_start))
     app = start_showing("Projected 1,500 ")
     expect alone_figures(app) == "2,000 667 1,500+"
+    expect range_line(app) == "Range 469 to 2,198+"
     expect screen(app).contains("+ too early for a past storm")
     quit(app)
   })
@@ -686,6 +705,7 @@ test "on the first day it's too early for every storm" with scenarios {
     write_three_storms(cy: by_region(late_start, late_start))
     app = start_showing("Projected 200+")
     expect alone_figures(app) == "200+ 200+ 200+"
+    expect range_line(app) == "It's too early for a range."
     quit(app)
   })
 }
@@ -695,9 +715,11 @@ test "a region that has stalled in the estimate has stalled for every storm" wit
     write_three_storms()
     app = start_showing("Projected 2,382 ")
     expect alone_figures(app) == "2,300 1,878 3,800"
+    expect range_line(app) == "Range 1,811 to 3,867"
     expect next_region_shows(app, "North", "Projected 2,182 ")
     expect next_region_shows(app, "South", "Projected 200 ")
     expect alone_figures(app) == "300 100 600"
+    expect range_line(app) == "Range 36 to 668"
     quit(app)
   })
 }
@@ -708,9 +730,11 @@ test "a closure's plus is on every storm's figure, and isn't called too early" w
     close_south(["2026-11-11"], "yes")
     app = start_showing("Projected 2,000+", with_closures)
     expect alone_figures(app) == "2,000+ 1,250+ 5,000+"
+    expect range_line(app) == "Range 1,160 to 5,090+"
     expect screen(app).lines()[1].ends_with("950+   + a closure delays some")
     expect next_region_shows(app, "North", "Projected 2,000 ")
     expect alone_figures(app) == "2,000 1,250 5,000"
+    expect range_line(app) == "Range 1,160 to 5,090"
     quit(app)
   })
 }
@@ -720,6 +744,7 @@ test "a storm with no claims in a region borrows its own delays from elsewhere" 
     write_three_storms(cy: [cohort("north", ada_day, cy_delays)])
     app = start_showing("Projected 1,538 ")
     expect alone_figures(app) == "2,000 1,250 5,000"
+    expect range_line(app) == "Range 1,192 to 5,058"
     quit(app)
   })
 }

@@ -278,6 +278,16 @@ pub fn Nowcast.totals(self, region: Text?) -> Totals {
   totals.with_plus(@has_backlog(region))
 }
 
+// The claims from finished days, going by each region's own unfinished day.
+pub fn Nowcast.finished(self, region: Text?) -> Int {
+  var finished = 0
+  @each_region(region, each => {
+    for _, row in each.rows { finished += row.seen.finished }
+  })
+
+  finished
+}
+
 // An unfinished cell has the claims so far, and an unknown one is too early to project. A sum of
 // cells is projected if any of them is, and finished only if its day is finished in every region.
 pub type CellKind = finished | unfinished | projected | unknown

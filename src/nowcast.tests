@@ -241,6 +241,8 @@ test "it agrees with the plain model, over regions, damage dates and closures" (
     lines = own.map(each => nowcast.line(region, each.damaged, 0, 25))
     for at, line in lines { expect_plain_line(line, own[at], own_day, has_plus, model) }
     expect nowcast.totals(region).is_partial == lines.any(line => line.totals.is_partial)
+    expect nowcast.finished(region)
+      == own.sum(each => each.counts.filter((day, _) => day < own_day).values().sum())
     expect nowcast.has_backlog(region) == has_plus
     expect nowcast.is_too_early(region)
       == lines.any(line => line.cells.any(cell => cell.kind is :unknown))
@@ -255,6 +257,7 @@ test "it agrees with the plain model, over regions, damage dates and closures" (
     expect alone.is_too_early(none) == places.any(place => alone.is_too_early(place))
   }
 
+  expect nowcast.finished(none) == places.sum(place => nowcast.finished(place))
   expect nowcast.is_too_early(none) == places.any(place => nowcast.is_too_early(place))
 
   expect nowcast.totals(none).is_partial == places.any(place => {

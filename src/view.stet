@@ -6,6 +6,7 @@ import ./days
 import ./graph
 import ./history_view
 import ./looks { one_line }
+import ./range { min_storms }
 import ./triangle_view { Scroll }
 
 // What the user is looking at. A region of none is all of them together.
@@ -30,11 +31,12 @@ pub fn show(edit app: App, edit selection: Selection, now: Moment) {
   ui.column(padding: (1, 0), () => {
     heading(app, region, position, regions.size)
     figures(app, region)
+    range_line(app, region)
     basis(app, region)
   })
 
   ui.with_size((_, rows) => {
-    triangle_view.show(app.nowcast, region, rows / 2, edit selection.scroll)
+    triangle_view.show(app.nowcast, region, rows.ceil_div(2), edit selection.scroll)
     ui.row(height: :fill, () => {
       graph.show(app.history, region, app.local)
       storm_list(edit app, region, edit selection, now)
@@ -112,6 +114,18 @@ fn causes_of_plus(app: App, region: Text?) -> List<Text> {
 
   if app.nowcast.has_backlog(region) { causes.push("a closure delays some") }
   causes
+}
+
+fn range_line(app: App, region: Text?) {
+  range = app.range(region) else return ui.label("It's too early for a range.", style: looks.muted)
+  is_narrow = app.storms.size - app.excluded.size < min_storms
+  one_line([
+    Run { text: "Range {looks.ends(range)}", style: looks.projected },
+    Run {
+      text: if is_narrow { "   probably too narrow: under {min_storms} past storms" } else { "" },
+      style: looks.unfinished,
+    },
+  ])
 }
 
 fn basis(app: App, region: Text?) {

@@ -1,6 +1,10 @@
 // A Session runs the view with no terminal.
+import zone { Zone }
 import ./calendar { Calendar, Closure }
-import ./fixtures { claims_csv, cohort, has_words, monday, sample_app, wednesday_noon, weekends }
+import ./claim_file { ClaimFile }
+import ./fixtures {
+  claims_csv, cohort, has_words, monday, sample_app, storm, wednesday_noon, weekends,
+}
 import ./history { History }
 
 const right = "\x1b[C"
@@ -161,4 +165,35 @@ test "hundreds of stalls don't push the figures off the screen" {
   screen = screen_with_stalls(List.filled_by(300, at => "Zone{at}"))
   expect screen.contains("Projected 6,200+") and screen.contains("Mon  6 Jan")
   expect screen.contains("Feed may have stalled on Mon 2020-01-06: Zone0, ")
+}
+
+test "the range and Alone aren't cut off in the millions, even beside long names and captions" {
+  var claims = ClaimFile.new()
+  claims.update(claims_csv([
+    cohort("North", monday, [24_000, 0, 1]),
+    cohort("North", monday + 2, [1]),
+  ]))
+  storms = [
+    storm("A storm with a very long name", monday - 70, [100_000, 0, 4_900_000]),
+    storm("Bo", monday - 7, [22, 0, 978]),
+  ]
+  calendar = Calendar {
+    ..weekends(),
+    closures: [Closure { day: monday + 2, region: "south", is_forced: true }],
+  }
+
+  app = App.new(
+    storms,
+    calendar,
+    claims,
+    wednesday_noon,
+    History.new(),
+    Zone.new_utc(),
+    wednesday_noon,
+  )
+  screen = screen_after("", app)
+  expect screen.contains("Range 1,075,573 to 1,215,338+   probably too narrow: under 3 past storms")
+  expect has_words(screen, "5,000,000 2d 1,200,001+")
+    and has_words(screen, "[x] Bo 1,000 2d 1,090,910+")
+  expect screen.contains("+ too early for some, and a closure delays some")
 }

@@ -1,0 +1,41 @@
+// How far off a projection may be, going by how much the past storms differ, and by chance.
+must only panic explicitly
+
+import ./projection { Totals }
+
+// `is_partial` is the high end's plus.
+pub data Range { low: Int, high: Int, is_partial: Bool }
+
+// `finished` is the number of claims from finished days, and `alone` has what each included storm
+// projects by itself. With no such claims, it's too early for a range.
+pub fn Range.around(totals: Totals, finished: Int, alone: [Totals]) -> Range? {
+  require 0 <= finished <= totals.reported
+
+  if finished == 0 { return none }
+
+  var lowest = totals.projected, highest = totals.projected
+  for each in alone {
+    lowest = min(lowest, each.projected)
+    highest = max(highest, each.projected)
+  }
+
+  margin = margin_for_chance(totals.projected, finished)
+  Range {
+    low: max(lowest - margin, totals.reported),
+    high: highest.checked_add(margin) else panic("no file has that many claims"),
+    is_partial: totals.is_partial or alone.any(each => each.is_partial),
+  }
+}
+
+// 2 × √(P × (P − F) ÷ F), rounded up. It's in whole numbers, so that an exact root stays as it is.
+fn margin_for_chance(projected: Int, finished: Int) -> Int {
+  require 0 < finished <= projected
+
+  square = projected.checked_mul(4)?.mul_div(projected - finished, finished, :ceiling)
+    else panic("no file has that many claims")
+  root = square.isqrt()
+  if root * root == square { root } else { root + 1 }
+}
+
+// With fewer included storms than this, a range is probably too narrow.
+pub const min_storms = 3

@@ -1,0 +1,44 @@
+import ./projection { Progress, Seen }
+
+fn unscaled(count: Int) -> Totals {
+  Totals.of(
+    Seen { finished: count, unfinished: 0 },
+    Progress { day_start: 1_000_000, day_end: 1_000_000 },
+  )
+}
+
+// 2,000 are projected from 1,000, and 1,050 have been reported.
+fn halfway() -> Totals {
+  Totals.of(
+    Seen { finished: 1_000, unfinished: 50 },
+    Progress { day_start: 500_000, day_end: 800_000 },
+  )
+}
+
+test "the margin is rounded up, unless it's exact" {
+  expect margin_for_chance(2_000, 1_000) == 90 and margin_for_chance(200, 100) == 29
+  expect margin_for_chance(100, 50) == 20 and margin_for_chance(7, 7) == 0
+  expect margin_for_chance(50_000_000_000_000, 1_000_000_000_000) == 98_994_950
+}
+
+test "the margin agrees with the formula in floats" (finished: u16, to_come: u16) {
+  (f, p) = (F64(finished) + 1.0, F64(finished) + 1.0 + F64(to_come))
+  margin = margin_for_chance(Int(finished) + 1 + to_come, Int(finished) + 1)
+  expect F64(margin) == (2.0 * (p * (p - f) / f).sqrt()).ceil()
+}
+
+test "the range takes in Projected, even if every storm is on one side of it" {
+  expect Range.around(halfway(), 1_000, [unscaled(3_000), unscaled(2_500)])
+    == Range { low: 1_910, high: 3_090, is_partial: false }
+  expect Range.around(halfway(), 1_000, [unscaled(1_100), unscaled(1_500)])
+    == Range { low: 1_050, high: 2_090, is_partial: false }
+}
+
+test "the high end has a plus if any figure has, even the lowest" {
+  (on_projected, on_lowest) = (each(false, true), each(false, true))
+  alone = [unscaled(1_500).with_plus(on_lowest), unscaled(3_000)]
+  expect Range.around(halfway().with_plus(on_projected), 1_000, alone)?.is_partial
+    == (on_projected or on_lowest)
+}
+
+expect Range.around(halfway(), 0, [halfway()]) is none
