@@ -103,7 +103,7 @@ pub fn App.new(
   nowcast = Nowcast.of(claims.counts, min(today, written_on), pattern, calendar)
   own_patterns = storms.map(storm => OwnPattern.learn(storm, calendar))
   alone = own_patterns.map(own => nowcast.alone(own))
-  record(edit earlier, nowcast, excluded, now)
+  record(edit earlier, nowcast, alone, excluded, now)
   App {
     storms,
     excluded,
@@ -175,11 +175,11 @@ fn App.estimate(edit self, now: Moment) {
   @today = days.local_day(now, @local)
   @nowcast = Nowcast.of(@claims.counts, min(@today, @written_on), @pattern, @calendar)
   @alone = @own_patterns.map(own => @nowcast.alone(own))
-  record(edit @history, @nowcast, @excluded, now)
+  record(edit @history, @nowcast, @alone, @excluded, now)
 }
 
 // Every region is recorded, and not only the one on the screen.
-fn record(edit made: History, nowcast: Nowcast, excluded: [Text], now: Moment) {
+fn record(edit made: History, nowcast: Nowcast, alone: [Alone], excluded: [Text], now: Moment) {
   claim history.begins_with(made.estimates, old made.estimates)
     and is_recorded(made, nowcast, excluded)
   claim every estimate in added(made, old made) {
@@ -197,9 +197,16 @@ fn record(edit made: History, nowcast: Nowcast, excluded: [Text], now: Moment) {
       history.last_for(made.estimates, done) is some(last) and is_shown(last, nowcast, excluded)
     }
 
-    totals = nowcast.totals(region)
+    (totals, range) = (nowcast.totals(region), range_of(nowcast, alone, excluded, region))
     unfinished_day = time.Date.from_day_number(nowcast.unfinished_day_in(region))
-    made.record(Estimate { at: now, region, totals, unfinished_day, excluded: copy excluded })
+    made.record(Estimate {
+      at: now,
+      region,
+      totals,
+      range,
+      unfinished_day,
+      excluded: copy excluded,
+    })
   }
 }
 

@@ -268,6 +268,7 @@ test "whatever happens, the screen and the history have what a fresh start on th
         at: now,
         region,
         totals: fresh.nowcast.totals(region),
+        range: fresh.range(region),
         unfinished_day: time.Date.from_day_number(fresh.nowcast.unfinished_day_in(region)),
         excluded: storms.filter(each => not used.has(each)).map(each => each.name),
       }

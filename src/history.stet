@@ -3,16 +3,19 @@
 import json { Json }
 import time
 import ./projection { Totals }
+import ./range { Range }
 import ./records { BadLine }
 
-// A region of none is all of them together.
+// A region of none is all of them together. There's no range if it was too early for one, or if the
+// estimate is from before the program had ranges.
 pub data Estimate {
   at: Moment,
   region: Text?,
   totals: Totals,
+  range: Range? = none,
   unfinished_day: time.Date,
   excluded: List<Text>,
-}
+} where range is not some(ends) or ends.fits(totals)
 
 Estimate is Json { is_saved = true }
 

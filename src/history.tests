@@ -56,6 +56,35 @@ test "a line that projects fewer than were reported isn't believed" {
   expect history.estimates.is_empty() and history.damaged_lines == 1
 }
 
+fn line_with_range(members: Str) -> Text {
+  saved_line.replace(`"unfinished_day"`, "\"range\":\{{members}},\"unfinished_day\"")
+}
+
+test "a range is saved and read back, and a line without one has none" {
+  ranged = Estimate {
+    ..estimate(1, "north", 5),
+    range: Range { low: 6, high: 19, is_partial: true },
+  }
+
+  var history = History.parse("{saved_line}\n")
+  history.record(ranged)
+  expect history.estimates.map(each => each.range) == [none, ranged.range]
+  expect history.unsaved_lines() == line_with_range(`"low":6,"high":19,"is_partial":true`) + "\n"
+  expect History.parse(history.unsaved_lines()).estimates == [ranged]
+}
+
+test "a line is damaged unless its range is from Reported or more, and takes in Projected" {
+  (low, high) = (each(-1, 4, 5, 10, 11), each(4, 9, 10, 11, Int.max_value()))
+  history = History.parse(line_with_range("\"low\":{low},\"high\":{high},\"is_partial\":false"))
+  is_sound = low is 5 | 10 and high >= 10
+  expect (history.estimates.size, history.damaged_lines) == if is_sound { (1, 0) } else { (0, 1) }
+}
+
+test "a line with half a range is damaged" {
+  half = each(`"low":6,"is_partial":false`, `"high":19,"is_partial":false`)
+  expect History.parse(line_with_range(half)).damaged_lines == 1
+}
+
 test "a file of another kind is refused" {
   expect History.parse(each("claim_id,region\n", "\nnotes", `{"name":1}`)) fails BadLine { .. }
   expect History.parse("").estimates.is_empty()

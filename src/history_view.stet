@@ -9,6 +9,7 @@ const columns = [
   ui.TableColumn { title: "Made", width: :fixed(16) },
   ui.TableColumn { title: "Reported", width: :fixed(10), align: :right },
   ui.TableColumn { title: "Projected", width: :fixed(11), align: :right },
+  ui.TableColumn { title: "Range", width: :fit, align: :right },
   ui.TableColumn { title: "Excluded", width: :fill },
 ]
 
@@ -25,6 +26,7 @@ pub fn show(history: History, region: Text?, local: Zone, selected: Size) -> Siz
       0 => ui.label(looks.moment(estimate.at, local))
       1 => ui.label(estimate.totals.reported.with_commas(), Style {}, :right)
       2 => ui.label(looks.projected_count(estimate.totals), Style {}, :right)
+      3 => ui.label(estimate.range.map(range => looks.ends(range)) else "", Style {}, :right)
       else => ui.label(estimate.excluded.join(", "))
     }
   })

@@ -649,6 +649,17 @@ test "each past storm shows its own projection, but only the included ones widen
     app.type_text("{up} ")
     expect shows(app, "Projected 2,000 ") and alone_figures(app) == "2,000 1,250 5,000"
     expect range_line(app) == "Range 1,910 to 2,090{too_narrow}"
+
+    app.type_text("e")
+    expect shows(app, "Estimates: All regions")
+    for row in [
+      "2,000 1,910 to 2,090 Bea, Cy",
+      "1,538 1,192 to 2,058 Cy",
+      "2,000 1,160 to 5,090 │",
+    ] {
+      expect has_words(screen(app), "1,050 {row}")
+    }
+
     quit(app)
   })
 }
@@ -706,6 +717,7 @@ test "on the first day it's too early for every storm" with scenarios {
     app = start_showing("Projected 200+")
     expect alone_figures(app) == "200+ 200+ 200+"
     expect range_line(app) == "It's too early for a range."
+    expect saved_figures(none) == ["200+ 200 2026-11-09"] and not saved_text().contains("range")
     quit(app)
   })
 }
@@ -746,5 +758,50 @@ test "a storm with no claims in a region borrows its own delays from elsewhere" 
     expect alone_figures(app) == "2,000 1,250 5,000"
     expect range_line(app) == "Range 1,192 to 5,058"
     quit(app)
+  })
+}
+
+// What the program saved for 200, 800 and 50 claims in the north, before it had ranges.
+const old_history = """
+  \{"at":"2026-11-11T12:00:00.000Z","totals":\{"reported":1050,"projected":2000,"is_partial":false},"unfinished_day":"2026-11-11","excluded":[]}
+  \{"at":"2026-11-11T12:00:00.000Z","region":"north","totals":\{"reported":1050,"projected":2000,"is_partial":false},"unfinished_day":"2026-11-11","excluded":[]}
+
+  """
+
+fn saved_ranges(region: Text?) -> List<Text> {
+  History.parse(saved_text()).estimates.filter(each => each.region == region).map(each => {
+    if each.range is some(range) { "{range.low} to {range.high}" } else { "none" }
+  })
+}
+
+test "an old history's estimates get no range, and a change in the range alone is recorded"
+    with scenarios {
+  in_november([200, 800, 50], [], () => {
+    write_three_storms()
+    write_file("history.jsonl", old_history)
+    first = start_showing("Range 1,160 to 5,090")
+    expect not screen(first).contains("damaged")
+    first.type_text("e")
+    expect shows(first, "Estimates: All regions")
+    expect has_words(screen(first), "Wed 11 Nov 12:00 1,050 2,000 │")
+    expect has_words(screen(first), "1,050 2,000 1,160 to 5,090 │")
+    quit(first)
+
+    before = saved_text()
+    quit(start_showing("Range 1,160 to 5,090"))
+    expect saved_text() == before and before.starts_with(old_history)
+
+    write_file("past.csv", past_csv([("Ada", ada())]))
+    quit(start_showing("Range 1,910 to 2,090"))
+    expect saved_text().starts_with(before)
+    regions: List<Text?> = [none, "north"]
+    for region in regions {
+      expect saved_ranges(region) == ["none", "1160 to 5090", "1910 to 2090"]
+      expect saved_figures(region).all(figures => figures == "2000 1050 2026-11-11")
+    }
+
+    write_file("history.jsonl", saved_text().replace(`"low":1160`, `"low":1000`))
+    quit(start_showing("2 damaged lines in the history skipped"))
+    expect saved_ranges(none) == ["none", "1910 to 2090"]
   })
 }

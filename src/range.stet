@@ -1,10 +1,17 @@
 // How far off a projection may be, going by how much the past storms differ, and by chance.
 must only panic explicitly
 
+import json { Json }
 import ./projection { Totals }
 
 // `is_partial` is the high end's plus.
 pub data Range { low: Int, high: Int, is_partial: Bool }
+
+pub Range is Json
+
+pub fn Range.fits(self, totals: Totals) -> Bool {
+  totals.reported <= @low <= totals.projected <= @high
+}
 
 // `finished` is the number of claims from finished days, and `alone` has what each included storm
 // projects by itself. With no such claims, it's too early for a range.

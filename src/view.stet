@@ -63,7 +63,7 @@ pub fn show(edit app: App, edit selection: Selection, now: Moment) {
 
 fn estimate_dialog(app: App, region: Text?, edit selection: Selection) {
   selected = selection.estimate else return
-  ui.dialog("estimates", "Estimates: {app.region_name(region)}", :fixed(70), :percent(75), () => {
+  ui.dialog("estimates", "Estimates: {app.region_name(region)}", :fixed(90), :percent(75), () => {
     selection.estimate = history_view.show(app.history, region, app.local, selected)
     ui.label("↑↓ scroll  Esc close  q quit", style: looks.muted)
     if ui.is_pressed(:escape) or ui.is_pressed(:char('e')) { selection.estimate = none }

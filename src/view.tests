@@ -112,8 +112,8 @@ test "the graph shows the region's own estimates, and moves with an exclusion" {
 test "e lists the region's estimates as they were made" {
   screen = screen_after(right + " e")
   expect screen.contains("Estimates: North")
-  expect has_words(screen, "Wed 8 Jan 12:00 85 267 Ada")
-    and has_words(screen, "Wed 8 Jan 12:00 85 200 │")
+  expect has_words(screen, "Wed 8 Jan 12:00 85 267 217 to 317 Ada")
+    and has_words(screen, "Wed 8 Jan 12:00 85 200 125 to 302 │")
   expect screen_after("e e") == screen_after("")
 }
 
