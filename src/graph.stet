@@ -5,9 +5,10 @@ import extra/tui { Frame, Run, Style }
 import ./history { History }
 import ./looks
 import ./projection { Totals }
+import ./range { Range }
 
 // `is_new_basis` means that the excluded storms differ from those of the point before.
-data Point { at: Moment, totals: Totals, is_new_basis: Bool }
+data Point { at: Moment, totals: Totals, range: Range?, is_new_basis: Bool }
 
 fn points_of(history: History, region: Text?) -> List<Point> {
   var points = List<Point>(), previous: Int? = none
@@ -15,7 +16,13 @@ fn points_of(history: History, region: Text?) -> List<Point> {
     if estimate.region != region { continue }
     is_new_basis =
       previous is some(before) and history.estimates[before].excluded != estimate.excluded
-    points.push(Point { at: estimate.at, totals: estimate.totals, is_new_basis })
+    points.push(Point {
+      at: estimate.at,
+      totals: estimate.totals,
+      range: estimate.range,
+      is_new_basis,
+    })
+
     previous = index
   }
 
@@ -30,6 +37,7 @@ pub fn show(history: History, region: Text?, local: Zone) {
     lines: List<Run> = [
       Run { text: "⠒ projected", style: looks.projected },
       Run { text: "  ⠒ partial", style: looks.unfinished },
+      Run { text: "  ⠒ ⠒ range", style: looks.range_ends },
     ]
     more: List<Run> = [
       Run { text: "⠂⠂ reported", style: looks.reported },
@@ -66,8 +74,8 @@ fn positions(points: [Point], last_x: Int) -> List<Int> {
 }
 
 fn draw(edit frame: Frame, points: [Point], local: Zone) {
-  highest = points.max_by(point => point.totals.projected) else return
-  top = axis_top(highest.totals.projected)
+  highest = points.map(point => point.range?.high else point.totals.projected).max() else return
+  top = axis_top(highest)
   left = "{top}".with_commas().size + 1
   (columns, rows) = (frame.columns - left, frame.rows - 2)
   if columns < 2 or rows < 1 { return }
@@ -88,8 +96,20 @@ fn draw(edit frame: Frame, points: [Point], local: Zone) {
 
   // The last estimate gets a few dots, so that it shows as a level.
   xs = positions(points, max(plot.width() - 4, 0))
-  plot.add_steps(xs, top, true, at => (points[at].totals.reported, looks.reported))
-  plot.add_steps(xs, top, false, at => {
+  plot.add_steps(
+    xs,
+    top,
+    :dashed,
+    at => points[at].range.map(range => (range.low, looks.range_ends)),
+  )
+  plot.add_steps(
+    xs,
+    top,
+    :dashed,
+    at => points[at].range.map(range => (range.high, looks.range_ends)),
+  )
+  plot.add_steps(xs, top, :dotted, at => (points[at].totals.reported, looks.reported))
+  plot.add_steps(xs, top, :solid, at => {
     totals = points[at].totals
     (totals.projected, if totals.is_partial { looks.unfinished } else { looks.projected })
   })
@@ -129,19 +149,34 @@ fn Plot.height_of(self, value: i128, top: i128) -> Int {
   Int(((top - value) * (@rows * 4 - 1) + top / 2) / top)
 }
 
-// Draws a level from each x to the next, joined by upright strokes.
-fn Plot.add_steps(edit self, xs: [Int], top: i128, is_dotted: Bool, step: fn(Int) -> (Int, Style)) {
+// Lines differ in their stroke as well as their color, for terminals that have no colors.
+type Stroke = solid | dotted | dashed
+
+fn Stroke.has_dot(self, position: Int) -> Bool {
+  match self {
+    :solid => true
+    :dotted => position % 2 == 0
+    :dashed => position % 4 < 2
+  }
+}
+
+// Draws a level from each x to the next, joined by upright strokes. A step of none leaves a gap.
+fn Plot.add_steps(edit self, xs: [Int], top: i128, stroke: Stroke, step: fn(Int) -> (Int, Style)?) {
   var last_y: Int? = none
   for at, x in xs {
-    (value, style) = step(at)
+    (value, style) = step(at) else {
+      last_y = none
+      continue
+    }
+
     y = @height_of(value, top)
     from_y = last_y else y
     for each in min(y, from_y)..=max(y, from_y) {
-      if not is_dotted or each % 2 == 0 { @set(x, each, style) }
+      if stroke.has_dot(each) { @set(x, each, style) }
     }
 
     for each in x..(xs.get(at + 1) else @width()) {
-      if not is_dotted or each % 2 == 0 { @set(each, y, style) }
+      if stroke.has_dot(each) { @set(each, y, style) }
     }
 
     last_y = y

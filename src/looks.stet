@@ -6,6 +6,7 @@ import ./projection { Totals }
 import ./range { Range }
 
 pub const projected = Style { color: :cyan }
+pub const range_ends = Style { color: :magenta }
 pub const reported = Style { color: :green }
 pub const unfinished = Style { color: :yellow }
 pub const warning = Style { color: :red }

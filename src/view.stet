@@ -120,7 +120,7 @@ fn range_line(app: App, region: Text?) {
   range = app.range(region) else return ui.label("It's too early for a range.", style: looks.muted)
   is_narrow = app.storms.size - app.excluded.size < min_storms
   one_line([
-    Run { text: "Range {looks.ends(range)}", style: looks.projected },
+    Run { text: "Range {looks.ends(range)}", style: looks.range_ends },
     Run {
       text: if is_narrow { "   probably too narrow: under {min_storms} past storms" } else { "" },
       style: looks.unfinished,

@@ -105,7 +105,7 @@ test "the last storm can't be excluded" {
 }
 
 test "the graph shows the region's own estimates, and moves with an exclusion" {
-  expect screen_after("").contains("300┤") and screen_after(left).contains("50┤")
+  expect screen_after("").contains("400┤") and screen_after(left).contains("100┤")
   expect screen_after(" ").contains("└▲") and not screen_after("").contains("└▲")
 }
 
