@@ -9,11 +9,12 @@ triangle of damage dates against days taken to report, and projects the rest fro
     tmp/main sample/claims.csv --past sample/past.csv --closed sample/closed.csv --history tmp/history.jsonl
 
 The sample is a made-up storm of 1,600 claims, seen on its seventh day. The past storm Cora was
-unusually slow, so try excluding it.
+unusually slow, as its figure under Alone shows, so try excluding it.
 
 ```
  Storm Claims Nowcast   All regions
  Projected 2,076   Reported 933   To come 1,143
+ Range 1,614 to 4,461
  Mon 2026-11-16 is unfinished. A closed day counts 29%, +22% on reopening.
 ╭ Claims by days taken to report ──────────────────────────────────────────────╮
 │Damaged      0    1    2    3    4    5    6          Rest  Reported Projected│
@@ -22,20 +23,25 @@ unusually slow, so try excluding it.
 │Thu 12 Nov   7°  36    8°   8°  18* ~23  ~19           144        77       263│
 │* so far, on an unfinished day  ~ projected  ° offices closed  ? too early    │
 ╰──────────────────────────────────────────────────────────────────────────────╯
+╭ How the estimate has moved ─────────────╮╭ Past storms ──────────────────────╮
+│5,000┤                                  ⠤││               Claims Median Alone │
+│     │                                   ││[x] Agnes       1,498     3d 1,762 │
+│2,500┤                ⣀⣀⣀⣀⣀⣀⣀⣀⣀⣀⣀⣀⣀⣀⣀⣀⣀⣀⣀││[x] Bram        2,192     4d 1,728 │
+│     │    ⣀⣀⣀⣀⡖⠒⠒⠒⠋⠉⠉⠉⠁        ⡀⡀⡀⡀⡀⡀⡀⡀⡂⡒││[x] Cora        1,731    11d 4,347 │
 ```
 
 "Rest" is the part of a row's projection that isn't in the cells on the screen. A `+` after a figure
 means that it's too early to project some damage dates, which count only as far as they're reported,
-or that a closure is still holding claims back. A caption says which. Below the triangle are the
-past storms and the graph, where ▲ marks a change in the excluded storms and ≈ a gap of more than
-two days.
+or that a closure is still holding claims back. A caption says which. In the graph, Projected is
+solid, the ends of the range are dashed and Reported is dotted. ▲ marks a change in the excluded
+storms, and ≈ a gap of more than two days.
 
 | Key | What it does |
 |-|-|
 | ← → | Switch region |
 | ↑ ↓, Space | Choose a past storm, and exclude it or bring it back |
 | `[` `]`, PgUp PgDn, Home | Scroll the triangle's days and dates, and go back to the start |
-| e | List the region's earlier estimates |
+| e | List the region's earlier estimates, with the ranges that they were made with |
 | q | Quit |
 
 ## Files
@@ -76,11 +82,36 @@ day, with a warning, until it has a later claim. Other regions keep the file's u
 Past storms are taken to be fully reported. An included one gets a warning if it began less than 56
 days before the file's unfinished day, since one that's still open makes the estimate too low.
 
+## Alone, and the range
+Alone is what Projected would be if that storm were the only one included, with its own delays and
+its own worth of a closed day. Excluded storms show it too. Every region keeps the unfinished day
+that the estimate gives it. If it's too early for that storm to project a damage date, the date
+counts at the estimate's own figure, and Alone has a `+`.
+
+The range runs from the lowest to the highest of Projected and the included storms' Alone figures.
+Each end is widened by a margin for chance, 2 × √(P × (P − F) ÷ F) rounded up, where P is Projected
+and F is the number of claims from finished days. The low end stops at Reported, and the high end
+has a `+` if any of those figures has. While F is 0, there's no range. All regions gets its range
+from its own figures, so it isn't the sum of the regions' ranges.
+
+**The range is a guide, and not a confidence interval.** It shows how much the past storms disagree,
+so a storm that's quicker or slower than all of them can fall outside it. With fewer than three, the
+screen says that it's probably too narrow. Even the sample's range of three just misses its 1,600.
+
+This is how often the range for All regions held the true size of 100 made-up storms of 2,000
+claims (test/held.py). Each storm, past or live, had its own speed, with delays from two thirds to
+one and a half times the usual length.
+
+| Past storms included | 1 | 2 | 3 | 5 | 10 |
+|-|-:|-:|-:|-:|-:|
+| After three days | 15% | 50% | 67% | 80% | 89% |
+| After seven days | 15% | 57% | 68% | 80% | 96% |
+
 ## Limits
-The result is a single figure, with no range. On made-up storms of 20,000 claims it's within 15%
-after five days and 8% after seven. Sooner than that, it has been over 50% too high for a storm that
-began on a Saturday. Around a closure that took no claims but wasn't marked `no_claims`, it has been
-over 50% too low, with a warning, and then 35% too high. It hasn't been tried on real claims.
+On made-up storms of 20,000 claims that are as quick as the past ones, Projected is within 15% after
+five days and 8% after seven. Sooner than that, it has been over 50% too high for a storm that began
+on a Saturday. Around a closure that took no claims but wasn't marked `no_claims`, it has been over
+50% too low, with a warning, and then 35% too high. It hasn't been tried on real claims.
 
 The rules for stalls, forced closures and recent storms are guesses.
 - A small region's stall isn't noticed, and nor is any stall until a whole silent day has finished.
@@ -99,7 +130,9 @@ slowly and out of date order. The other limits are these:
 - A misnamed `no_claims` isn't noticed if the closures have `region`. Those days count as ordinary
   closures, with no `+`.
 - If two screens share a history, a restart takes the exclusions of the one that recorded last.
-- The graph doesn't go back to before the screen was first run.
+- The graph doesn't go back to before the screen was first run, and estimates from before the
+  program had ranges have none.
+- Warnings come first on a short screen. At 24 rows, a dozen leave no room for the past storms.
 
 ## What's proved
 - **Never below what's reported.** No projected total is below the reported count beside it: for a
