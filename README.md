@@ -150,26 +150,33 @@ slowly and out of date order. The other limits are these:
 - **The totals add up.** A region's figures are the sum of its damage dates', and the storm's are
   the sum of its regions'. The triangle's cells, and the totals beside its rows, are only tested.
 - **Earlier estimates stay as they were.** While the program runs, new claims, a new date or an
-  exclusion never change or remove one. The only way it writes a file is by adding lines, and
-  estimates count as saved only once that has succeeded. Turning them into lines, and reading them
-  back, are only tested.
-- **An estimate uses only what was known at the time.** When it's recorded, it has the figures that
-  the screen is given, and the screen is never given totals that haven't been recorded. They're what
-  that day's date, the claims read so far and the included storms give. Claims with a future report
-  date change none of them, though such a row still replaces an earlier one with its id. Reading the
-  clock, the time zone and the file's time, noticing that the file has changed, and drawing are only
-  tested.
-- **An excluded storm has no effect.** The figures are those that the other storms would give by
-  themselves. Keeping an exclusion across a restart is only tested.
+  exclusion never change or remove one, or its range. The only way it writes a file is by adding
+  lines, and estimates count as saved only once that has succeeded. Turning them into lines, and
+  reading them back, are only tested.
+- **An estimate uses only what was known at the time.** When it's recorded, it has the totals and
+  the range that the screen is given, and the screen is never given any that haven't been recorded.
+  They're what that day's date, the claims read so far and the included storms give. Claims with a
+  future report date change none of them, though such a row still replaces an earlier one with its
+  id. Reading the clock, the time zone and the file's time, noticing that the file has changed, and
+  drawing are only tested.
+- **An excluded storm has no effect.** The totals and the range are those that the other storms
+  would give by themselves. Keeping an exclusion across a restart is only tested.
+- **Reported ≤ low end ≤ Projected ≤ high end** in the range that the screen is given, and so in
+  each one that's recorded. A range that's read from the history is checked as it's read.
+- **The range follows its rule,** given F and the Alone figures: its ends, its margin and its `+`,
+  and that there is one unless F is 0. No Alone is ever out of date. Counting F, and working out
+  Alone, are only tested.
 
 The proofs are about calls that finish, and don't rule out a crash. These are checked as the program
 runs, and would stop it: that a share is between none and all, that it doesn't fall during the
-unfinished day or a region's silence, and that no count overflows.
+unfinished day or a region's silence, that F is no more than Reported, and that no count overflows.
 
-The delay curves, the allowance for closed offices and the `+` are only tested, and so are the rules
-that a stall changes no other region's figures and that a quiet `no_claims` day never lowers a
-projection. They're compared with a slow, plain model (src/plain_model.tests) on generated storms
-with several regions, damage dates, stalls and closures, and with the true size of made-up storms.
+The delay curves, the allowance for closed offices, Alone, and the `+` on Projected and its caption
+are only tested, and so are the rules that a stall changes no other region's figures and that a
+quiet `no_claims` day never lowers a projection. They're compared with a slow, plain model
+(src/plain_model.tests) on generated storms with several regions, damage dates, stalls and closures,
+and with the true size of made-up storms.
 It's also only tested that misnamed columns are refused, that recent storms get a warning, and that
 saved estimates come back after a power cut or a full disk. With two million claims and a million
-past ones, it starts in about 3 seconds and uses 400 MB.
+past ones, it starts in about 3 seconds and uses 400 MB. With 500,000 claims, 150 regions and 20 past
+storms, the slowest key, Space, takes about 0.2 seconds, or 0.7 with a year of damage dates.

@@ -41,11 +41,15 @@ pub type App {
   }
   // **An estimate has the figures that are shown as it's made.**
   claim every method {
-    every estimate in added(@history, old @history) { is_shown(estimate, @nowcast, @excluded) }
+    every estimate in added(@history, old @history) {
+      is_shown(estimate, @nowcast, @alone, @excluded)
+    }
   }
   // No figure is shown without being recorded. `App.new` starts this off, and the next two.
   claim every method {
-    if old is_recorded(@history, @nowcast, @excluded) { is_recorded(@history, @nowcast, @excluded) }
+    if old is_recorded(@history, @nowcast, @alone, @excluded) {
+      is_recorded(@history, @nowcast, @alone, @excluded)
+    }
   }
   // **Only what was known at the time.** The figures are never stale.
   claim every method {
@@ -61,6 +65,15 @@ pub type App {
   // **An excluded storm has no effect,** since the pattern is what the others give by themselves.
   claim pattern_without(@excluded, @storms, @calendar) is some(pattern)
     and identical(@pattern, pattern)
+  // Each storm's Alone is never stale, and comes from that storm and the nowcast, and no other.
+  claim @own_patterns.size == @storms.size and @alone.size == @storms.size
+  claim every at, storm in @storms {
+    own_pattern_of(storm, @calendar) is some(own) and identical(@own_patterns[at], own)
+  }
+  claim every at, own in @own_patterns {
+    alone_of(@nowcast, own) is some(alone) and identical(@alone[at], alone)
+  }
+  claim every at, storm in @storms { @alone[at].storm == storm.name }
   claim every method except [toggle_storm] { @excluded == old @excluded }
 
 // The storms that the last estimate excluded stay excluded, unless no others are left.
@@ -82,10 +95,10 @@ pub fn App.new(
   )
   claim history.begins_with(result.history.estimates, (old earlier).estimates)
   claim every estimate in added(result.history, old earlier) {
-    is_shown(estimate, result.nowcast, result.excluded)
+    is_shown(estimate, result.nowcast, result.alone, result.excluded)
   }
 
-  claim is_recorded(result.history, result.nowcast, result.excluded)
+  claim is_recorded(result.history, result.nowcast, result.alone, result.excluded)
   claim result.is_as_of(now, old earlier)
   claim result.nowcast.unfinished_day <= result.written_on
   claim result.written_on == days.local_day(written, result.local)
@@ -168,7 +181,7 @@ pub fn App.check_date(edit self, now: Moment) {
 
 fn App.estimate(edit self, now: Moment) {
   claim is_current(@nowcast, @claims.counts, min(@today, @written_on), @pattern, @calendar)
-  claim is_recorded(@history, @nowcast, @excluded)
+  claim is_recorded(@history, @nowcast, @alone, @excluded)
   claim @nowcast.unfinished_day <= @written_on
   claim @is_as_of(now, old @history)
 
@@ -181,20 +194,21 @@ fn App.estimate(edit self, now: Moment) {
 // Every region is recorded, and not only the one on the screen.
 fn record(edit made: History, nowcast: Nowcast, alone: [Alone], excluded: [Text], now: Moment) {
   claim history.begins_with(made.estimates, old made.estimates)
-    and is_recorded(made, nowcast, excluded)
+    and is_recorded(made, nowcast, alone, excluded)
   claim every estimate in added(made, old made) {
-    estimate.at == now and is_shown(estimate, nowcast, excluded)
+    estimate.at == now and is_shown(estimate, nowcast, alone, excluded)
   }
 
   regions = regions_of(nowcast)
   for index, region in regions {
     invariant history.begins_with(made.estimates, old made.estimates)
     invariant every estimate in added(made, old made) {
-      estimate.at == now and is_shown(estimate, nowcast, excluded)
+      estimate.at == now and is_shown(estimate, nowcast, alone, excluded)
     }
 
     invariant every done in regions[..index] {
-      history.last_for(made.estimates, done) is some(last) and is_shown(last, nowcast, excluded)
+      history.last_for(made.estimates, done) is some(last)
+        and is_shown(last, nowcast, alone, excluded)
     }
 
     (totals, range) = (nowcast.totals(region), range_of(nowcast, alone, excluded, region))
@@ -226,14 +240,42 @@ fn regions_of(nowcast: Nowcast) -> List<Text?> {
   regions
 }
 
-pub fn App.range(self, region: Text?) -> Range? { range_of(@nowcast, @alone, @excluded, region) }
+pub fn App.range(self, region: Text?) -> Range? {
+  // **Reported ≤ low end ≤ Projected ≤ high end,** for the figures that are shown beside it.
+  claim if result is some(range) {
+    totals = @nowcast.totals(region)
+    totals.reported <= range.low <= totals.projected <= range.high
+  }
+
+  range_of(@nowcast, @alone, @excluded, region)
+}
 
 fn range_of(nowcast: Nowcast, alone: [Alone], excluded: [Text], region: Text?) -> Range? {
-  included = alone.filter_map(each => {
-    if excluded.has(each.storm) { none } else { each.totals(region) }
-  })
-
+  included = included_totals(alone, excluded, region)
   Range.around(nowcast.totals(region), nowcast.finished(region), included)
+}
+
+fn included_totals(alone: [Alone], excluded: [Text], region: Text?) -> List<Totals> {
+  claim result
+    == alone.filter(each => not excluded.has(each.storm)).map(each => each.totals(region))
+
+  alone.filter_map(each => if excluded.has(each.storm) { none } else { each.totals(region) })
+}
+
+// **An excluded storm has no effect on the range,** whatever it projects, or if it isn't there.
+pub proof fn range_ignores_the_excluded(
+  nowcast: Nowcast,
+  alone: [Alone],
+  others: [Alone],
+  excluded: [Text],
+  region: Text?,
+) {
+  require identical(
+    alone.filter(each => not excluded.has(each.storm)),
+    others.filter(each => not excluded.has(each.storm)),
+  )
+
+  claim range_of(nowcast, alone, excluded, region) == range_of(nowcast, others, excluded, region)
 }
 
 pub fn App.is_excluded(self, storm: Storm) -> Bool { @excluded.has(storm.name) }

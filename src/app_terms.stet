@@ -15,18 +15,21 @@ spec fn can_show(nowcast: Nowcast, region: Text?) -> Bool {
   if region is some(key) { nowcast.has_region(key) } else { true }
 }
 
-spec fn is_shown(estimate: Estimate, nowcast: Nowcast, excluded: [Text]) -> Bool {
+spec fn is_shown(estimate: Estimate, nowcast: Nowcast, alone: [Alone], excluded: [Text]) -> Bool {
   estimate.totals == totals_of(nowcast, estimate.region)
+    and known_range(nowcast, alone, excluded, estimate.region) is some(range)
+    and estimate.range == range
     and estimate.unfinished_day
       == time.Date.from_day_number(nowcast.unfinished_day_in(estimate.region))
     and estimate.excluded == excluded
 }
 
 // Whichever region is on the screen, its last estimate has the figures that are shown.
-spec fn is_recorded(made: History, nowcast: Nowcast, excluded: [Text]) -> Bool {
+spec fn is_recorded(made: History, nowcast: Nowcast, alone: [Alone], excluded: [Text]) -> Bool {
   every region: Text? {
     if can_show(nowcast, region) {
-      history.last_for(made.estimates, region) is some(last) and is_shown(last, nowcast, excluded)
+      history.last_for(made.estimates, region) is some(last)
+        and is_shown(last, nowcast, alone, excluded)
     }
   }
 }
@@ -56,3 +59,13 @@ fn nowcast_of(
 }
 
 fn totals_of(nowcast: Nowcast, region: Text?) -> Totals? { nowcast.totals(region) }
+
+fn known_range(nowcast: Nowcast, alone: [Alone], excluded: [Text], region: Text?) -> Range?? {
+  some(range_of(nowcast, alone, excluded, region))
+}
+
+fn own_pattern_of(storm: Storm, calendar: Calendar) -> OwnPattern? {
+  OwnPattern.learn(storm, calendar)
+}
+
+fn alone_of(nowcast: Nowcast, own: OwnPattern) -> Alone? { nowcast.alone(own) }

@@ -28,6 +28,8 @@ fn Alone.put(edit self, region: Text?, totals: Totals, has_backlog: Bool) {
 
 // Each region keeps the unfinished day that this nowcast gave it.
 pub fn Nowcast.alone(self, own: OwnPattern) -> Alone {
+  claim result.storm == own.storm
+
   var alone = Alone { storm: own.storm }, all = Totals.zero()
   for key, region in @regions {
     totals = region.totals_by(own.pattern.curve(key), own.pattern.pace)

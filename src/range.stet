@@ -18,6 +18,24 @@ pub fn Range.fits(self, totals: Totals) -> Bool {
 pub fn Range.around(totals: Totals, finished: Int, alone: [Totals]) -> Range? {
   require 0 <= finished <= totals.reported
 
+  claim (result is none) == (finished == 0)
+
+  // **Reported ≤ low end ≤ Projected ≤ high end.**
+  claim if result is some(range) {
+    totals.reported <= range.low <= totals.projected <= range.high
+  }
+
+  // It reaches the margin beyond every figure, as far as Reported allows, and no further.
+  claim if result is some(range) {
+    figures = alone + [totals]
+    margin = margin_for_chance(totals.projected, finished)
+    figures.all(each => each.projected + margin <= range.high)
+      and figures.any(each => each.projected + margin == range.high)
+      and figures.all(each => max(each.projected - margin, totals.reported) >= range.low)
+      and figures.any(each => max(each.projected - margin, totals.reported) == range.low)
+      and range.is_partial == figures.any(each => each.is_partial)
+  }
+
   if finished == 0 { return none }
 
   var lowest = totals.projected, highest = totals.projected
@@ -37,6 +55,10 @@ pub fn Range.around(totals: Totals, finished: Int, alone: [Totals]) -> Range? {
 // 2 × √(P × (P − F) ÷ F), rounded up. It's in whole numbers, so that an exact root stays as it is.
 fn margin_for_chance(projected: Int, finished: Int) -> Int {
   require 0 < finished <= projected
+
+  spec wanted = 4 * projected * (projected - finished)
+  claim result >= 0 and result * result * finished >= wanted
+  claim result == 0 or (result - 1) * (result - 1) * finished < wanted
 
   square = projected.checked_mul(4)?.mul_div(projected - finished, finished, :ceiling)
     else panic("no file has that many claims")
