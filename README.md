@@ -175,8 +175,8 @@ The delay curves, the allowance for closed offices, Alone, and the `+` on Projec
 are only tested, and so are the rules that a stall changes no other region's figures and that a
 quiet `no_claims` day never lowers a projection. They're compared with a slow, plain model
 (src/plain_model.tests) on generated storms with several regions, damage dates, stalls and closures,
-and with the true size of made-up storms.
-It's also only tested that misnamed columns are refused, that recent storms get a warning, and that
-saved estimates come back after a power cut or a full disk. With two million claims and a million
-past ones, it starts in about 3 seconds and uses 400 MB. With 500,000 claims, 150 regions and 20 past
-storms, the slowest key, Space, takes about 0.2 seconds, or 0.7 with a year of damage dates.
+and with the true size of made-up storms. It's also only tested that misnamed columns are refused,
+that recent storms get a warning, and that saved estimates come back after a power cut or a full
+disk. With two million claims and a million past ones, it starts in about 3 seconds and uses 400 MB.
+With 500,000 claims, 150 regions and 20 past storms, the slowest key, Space, takes about 0.2
+seconds, or 0.7 with a year of damage dates.
