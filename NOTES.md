@@ -1,5 +1,10 @@
 # Notes
 
+## Open question
+- Should a region that has reported more claims than it has policies get a warning? Its cap can't
+  hold there without breaking rules 1 and 10, so Projected, each Alone and the high end stay at
+  Reported, with nothing to come. For now the only sign is `capped by policies`.
+
 ## Rules that must always hold
 1. The projected count is never below the number already reported.
 2. An unfinished day isn't treated as a complete one: a quiet morning doesn't pull the estimate down,
@@ -15,6 +20,9 @@
 10. In every range, on the screen or in the history, Reported ≤ low end ≤ Projected ≤ high end.
 11. An excluded storm has no effect on the range.
 12. An earlier estimate keeps the range that it was made with.
+13. No claim is projected beyond a region's cap. Claims that have been reported always count.
+14. A cap changes no other region's figures.
+15. Without `--policies`, or where no cap is reached, every figure is what it would be with no caps.
 
 ## Other rules
 - It's too early to project a damage date until past storms had 2% of their claims by that point.
@@ -33,6 +41,14 @@
   a closure, or both. If it's too early only for a past storm alone, it says that.
 - A range is called probably too narrow by the number of included storms, even if one of them has
   no claims in the region, or is too early to project it.
+- For All regions, the high end's cap is the whole file's total, even with listed regions that have
+  no claims, but it never takes the high end below Projected. An unlisted region lifts that cap only
+  once it has a claim that's counted.
+- `capped by policies` is about the figures on that screen, including an excluded storm's Alone.
+- Under a cap, the claims to come are rounded as a running total, by damage date and then by day, so
+  that they add up. A row is within one claim of its exact part, and a cell within two.
+- A date that's too early for a past storm counts in its Alone at the estimate's uncapped figure.
+- Listed regions with no claims, past or present, share one warning, which says how many there are.
 - A damage date that's too early to project expects nothing toward a stall. A claim that isn't
   counted yet doesn't end one.
 - Stall warnings take at most five lines. Each region's own screen gives its unfinished day.
@@ -44,11 +60,12 @@
 - Names of columns, regions and storms match in any case. Claim ids match exactly, and a row that
   repeats one replaces the earlier row.
 - A bad row in the claim file is left out with a warning, and so is a last line with no line break.
-  A bad row in the past storms or the closures stops the program from starting. Those two files are
-  read only at the start, and the past storms can have at most a trillion claims.
+  A bad row in the past storms, the closures or the policies stops the program from starting. Those
+  files are read only at the start, and the past storms can have at most a trillion claims.
 - A closure whose date is followed by anything but a time, such as the end of a range, is a bad row.
 - A quoted cell can have line breaks. But if two lines of a row, or one of a header, each have a
   whole row's cells and dates, the quote is taken for a stray one, and its first line is a bad row.
+  The policies have no dates, so there it goes by a number in the `policies` column.
 - If the claim file goes missing or loses its header, the last figures stay, with a warning.
 - They also stay if it's rewritten and not just added to, until it has been still for ten seconds,
   or has been seen at its old size or more for a minute.
