@@ -11,6 +11,7 @@ import ./history { Estimate, History }
 import ./nowcast { Alone, Nowcast, OwnPattern }
 import ./past { Storm }
 import ./pattern { Pattern }
+import ./policies { Policies }
 import ./projection { Totals }
 import ./range { Range }
 import ./records { Report }
@@ -20,6 +21,7 @@ pub type App {
   // The names of the storms that the estimate leaves out, in the order of `storms`.
   pub readonly excluded: List<Text>,
   pub readonly calendar: Calendar,
+  policies: Policies,
   pub readonly local: Zone,
   pub readonly claims: ClaimFile,
   today: Day,
@@ -85,6 +87,7 @@ pub fn App.new(
   take earlier: History,
   take local: Zone,
   now: Moment,
+  take policies: Policies = Policies {},
 ) -> App {
   claim is_current(
     result.nowcast,
@@ -121,6 +124,7 @@ pub fn App.new(
     storms,
     excluded,
     calendar,
+    policies,
     local,
     claims,
     today,
@@ -343,8 +347,14 @@ pub fn App.warnings(self) -> List<Text> {
     )
   }
 
-  if @unknown_closed_region() is some(region) {
+  if @without_claims(@calendar.closures.filter_map(each => each.region)).first() is some(region) {
     warnings.push("The closures name a region that has no claims, past or present: {region}")
+  }
+
+  unknown = @without_claims(@policies.caps.keys())
+  if not unknown.is_empty() {
+    regions = if unknown.size == 1 { "a region that has" } else { "{unknown.size} regions with" }
+    warnings.push("The policies name {regions} no claims, past or present: {unknown.join(", ")}")
   }
 
   if @history.damaged_lines > 0 {
@@ -356,13 +366,13 @@ pub fn App.warnings(self) -> List<Text> {
   warnings
 }
 
-fn App.unknown_closed_region(self) -> Text? {
-  for region in Set.of(@calendar.closures.filter_map(closure => closure.region)) {
-    if @claims.region_names.has(region) { continue }
-    if not @storms.any(storm => storm.cohorts.any(cohort => cohort.region == region)) {
-      return region
-    }
+// Those of these regions that have no claims, past or present.
+fn App.without_claims(self, regions: [Text]) -> List<Text> {
+  var unknown = Set.of(regions.filter(region => not @claims.region_names.has(region)))
+  for storm in @storms {
+    if unknown.is_empty() { break }
+    for cohort in storm.cohorts { _ = unknown.swap_remove(cohort.region) }
   }
 
-  none
+  regions.filter(region => unknown.has(region))
 }

@@ -14,6 +14,7 @@ import ./claim_file { ClaimFile }
 import ./follower { Follower }
 import ./history { History }
 import ./past
+import ./policies { Policies }
 import ./records { BadLine }
 import ./view
 
@@ -31,6 +32,7 @@ data Options {
   past: cli.File,  // CSV of past storms: storm, region, damage_date, report_date and maybe claims
   history: cli.File,  // where this storm's estimates are kept; it's created if it's missing
   closed: cli.File?,  // CSV of days when offices are closed: date, and maybe region
+  policies: cli.File?,  // CSV that caps each region's projection: region and policies
   weekend: WeekendText = "sat,sun",  // the days when all offices close each week, or none
 }
 
@@ -69,6 +71,12 @@ fn Live.start(options: Options) -> Live {
     List<Closure>()
   }
 
+  insured = if options.policies is some(file) {
+    load(file.path(), policies.parse)
+  } else {
+    Policies {}
+  }
+
   weekend = Weekend.parse(options.weekend) else panic("its type has checked that")
   var claims = ClaimFile.new(), follower = Follower.new(options.claims.path())
   var written: Moment? = none
@@ -90,6 +98,7 @@ fn Live.start(options: Options) -> Live {
     earlier,
     local,
     Clock.now(),
+    insured,
   )
   Live { app, follower, history_path }
 }

@@ -805,3 +805,37 @@ test "an old history's estimates get no range, and a change in the range alone i
     expect saved_ranges(none) == ["none", "1910 to 2090"]
   })
 }
+
+const with_policies = " --policies policies.csv"
+
+fn write_policies(rows: Str) { write_file("policies.csv", "region,policies\n{rows}\n") }
+
+test "it doesn't start if the policies have a mistake" with scenarios {
+  (text, message) = each(
+    ("region,policies\nnorth,0\n", "line 2: policies isn't a whole number from 1 to a billion"),
+    ("region,policies\nnorth,12.5\n", "line 2: policies isn't a whole number"),
+    ("region,policies\nnorth,\n", "line 2: policies is blank"),
+    ("region,policies\nnorth,3000\nNorth,3000\n", "line 3: North is listed twice"),
+    ("region,homes\nnorth,3000\n", "line 1: there's no policies column"),
+  )
+  in_november([200, 800, 50], [], () => {
+    write_file("policies.csv", text)
+    expect_refusal(arguments + with_policies, 1, "policies.csv: {message}")
+  })
+}
+
+test "policies for a misspelled region get a warning, and cap nothing" with scenarios {
+  // The south has only past claims.
+  (rows, warning) = each(
+    ("nroth,3000", "a region that has no claims, past or present: nroth"),
+    ("nroth,30\nsouth,30\nwset,30", "2 regions with no claims, past or present: nroth, wset"),
+  )
+  in_november([200, 800, 50], [], () => {
+    write_three_storms()
+    write_policies(rows)
+    app = start_showing("The policies name {warning}", with_policies)
+    expect screen(app).contains("Projected 2,000 ") and not screen(app).contains("capped")
+    expect alone_figures(app) == "2,000 1,250 5,000" and range_line(app) == "Range 1,160 to 5,090"
+    quit(app)
+  })
+}

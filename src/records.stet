@@ -17,8 +17,9 @@ pub data Report { region: Text, damaged: Day, reported: Day } where damaged <= r
 // The files come from different systems, so "North" in one is "NORTH" in another.
 pub fn region_key(name: Str) -> Text { unicode.name_key(name) }
 
-// `dates` is how many of the required columns hold a date.
-pub type Columns { names: List<Text>, dates: Int }
+// `dates` is how many of the required columns hold a date. The policies have none, so `number_at`
+// is the column that marks one of their rows.
+pub type Columns { names: List<Text>, dates: Int, number_at: Int? }
 
 pub fn Columns.read(header: [Text], required: [Str]) -> Columns {
   names = header.map(name => name.trim().lower_ascii())
@@ -30,7 +31,9 @@ pub fn Columns.read(header: [Text], required: [Str]) -> Columns {
     }
   }
 
-  columns = Columns { names, dates: required.count(name => name.ends_with("date")) }
+  dates = required.count(name => name.ends_with("date"))
+  number_at = if dates == 0 { names.find_where(name => name == "policies") } else { none }
+  columns = Columns { names, dates, number_at }
   columns.refuse_swallowed_rows(header, own_rows: 0)
   columns
 }
@@ -47,12 +50,12 @@ fn Columns.refuse_swallowed_rows(self, cells: [Text], own_rows: Int) {
 // note.
 pub fn Columns.resembles_row(self, line: [u8]) -> Bool {
   cells = line.split(',').list()
-  cells.size >= @names.size and cells.count(cell => is_date(cell)) >= @dates
+  cells.size >= @names.size
+    and cells.count(cell => days.parse(bare(cell)) is not none) >= @dates
+    and (@number_at is not some(at) or bare(cells[at]).to_int() is not none)
 }
 
-fn is_date(cell: [u8]) -> Bool {
-  days.parse(unicode.trim(cell.trim().trim_chars("\"").utf8_lossy())) is not none
-}
+fn bare(cell: [u8]) -> Text { copy unicode.trim(cell.trim().trim_chars("\"").utf8_lossy()) }
 
 pub fn Columns.has(self, name: Str) -> Bool { @names.any(each => each == name) }
 

@@ -1,0 +1,29 @@
+// How many policies each region has. The program projects no further than that.
+import ./records { BadRow }
+
+pub type Cap = Int where 1 <= it <= 1_000_000_000
+
+// The keys are `region_key`s. A region that isn't listed has no cap.
+pub data Policies { caps: Map<Text, Cap> = Map() }
+
+pub fn parse(text: Str) -> Policies {
+  var caps = Map<Text, Cap>()
+  records.each_row(
+    text,
+    ["region", "policies"],
+    _ => {},
+    (columns, row) => {
+      name = columns.text(row, "region")
+      key = records.region_key(name)
+      if caps.has(key) { fail BadRow { reason: "{name} is listed twice" } }
+      caps[key] = parse_cap(columns.text(row, "policies"))
+    },
+  )
+
+  Policies { caps }
+}
+
+fn parse_cap(cell: Str) -> Cap {
+  if cell.to_int() is some(number) and Cap.of(number) is some(cap) { return cap }
+  fail BadRow { reason: "policies isn't a whole number from 1 to a billion" }
+}
