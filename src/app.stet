@@ -55,8 +55,15 @@ pub type App {
   }
   // **Only what was known at the time.** The figures are never stale.
   claim every method {
-    if old is_current(@nowcast, @claims.counts, min(@today, @written_on), @pattern, @calendar) {
-      is_current(@nowcast, @claims.counts, min(@today, @written_on), @pattern, @calendar)
+    if old is_current(
+      @nowcast,
+      @claims.counts,
+      min(@today, @written_on),
+      @pattern,
+      @calendar,
+      @policies,
+    ) {
+      is_current(@nowcast, @claims.counts, min(@today, @written_on), @pattern, @calendar, @policies)
     }
   }
   // **An unfinished day.** No day is finished unless the file was written after it had ended.
@@ -95,6 +102,7 @@ pub fn App.new(
     min(result.today, result.written_on),
     result.pattern,
     result.calendar,
+    result.policies,
   )
   claim history.begins_with(result.history.estimates, (old earlier).estimates)
   claim every estimate in added(result.history, old earlier) {
@@ -116,7 +124,7 @@ pub fn App.new(
 
   (today, written_on) = (days.local_day(now, local), days.local_day(written, local))
   pattern = Pattern.learn(storms.filter(storm => not excluded.has(storm.name)), calendar)
-  nowcast = Nowcast.of(claims.counts, min(today, written_on), pattern, calendar)
+  nowcast = Nowcast.of(claims.counts, min(today, written_on), pattern, calendar, policies)
   own_patterns = storms.map(storm => OwnPattern.learn(storm, calendar))
   alone = own_patterns.map(own => nowcast.alone(own))
   record(edit earlier, nowcast, alone, excluded, now)
@@ -184,13 +192,20 @@ pub fn App.check_date(edit self, now: Moment) {
 }
 
 fn App.estimate(edit self, now: Moment) {
-  claim is_current(@nowcast, @claims.counts, min(@today, @written_on), @pattern, @calendar)
+  claim is_current(
+    @nowcast,
+    @claims.counts,
+    min(@today, @written_on),
+    @pattern,
+    @calendar,
+    @policies,
+  )
   claim is_recorded(@history, @nowcast, @alone, @excluded)
   claim @nowcast.unfinished_day <= @written_on
   claim @is_as_of(now, old @history)
 
   @today = days.local_day(now, @local)
-  @nowcast = Nowcast.of(@claims.counts, min(@today, @written_on), @pattern, @calendar)
+  @nowcast = Nowcast.of(@claims.counts, min(@today, @written_on), @pattern, @calendar, @policies)
   @alone = @own_patterns.map(own => @nowcast.alone(own))
   record(edit @history, @nowcast, @alone, @excluded, now)
 }

@@ -7,8 +7,10 @@ spec fn is_current(
   today: Day,
   pattern: Pattern,
   calendar: Calendar,
+  policies: Policies,
 ) -> Bool {
-  nowcast_of(counts, today, pattern, calendar) is some(fresh) and identical(nowcast, fresh)
+  nowcast_of(counts, today, pattern, calendar, policies) is some(fresh)
+    and identical(nowcast, fresh)
 }
 
 spec fn can_show(nowcast: Nowcast, region: Text?) -> Bool {
@@ -54,8 +56,9 @@ fn nowcast_of(
   today: Day,
   pattern: Pattern,
   calendar: Calendar,
+  policies: Policies,
 ) -> Nowcast? {
-  Nowcast.of(counts, today, pattern, calendar)
+  Nowcast.of(counts, today, pattern, calendar, policies)
 }
 
 fn totals_of(nowcast: Nowcast, region: Text?) -> Totals? { nowcast.totals(region) }

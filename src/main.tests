@@ -839,3 +839,19 @@ test "policies for a misspelled region get a warning, and cap nothing" with scen
     quit(app)
   })
 }
+
+test "a cap shrinks every damage date's claims to come in the same proportion" with scenarios {
+  (option, total, first, second) = each(
+    ("", "3,000", "1,050 2,000│", "200 1,000│"),
+    (with_policies, "2,125", "1,050 1,525│", "200 600│"),
+  )
+  in_november([], [], () => {
+    live = [cohort("North", storm_day, [200, 800, 50]), cohort("North", storm_day + 1, [150, 50])]
+    write_file("claims.csv", claims_csv(live))
+    write_three_storms()
+    write_policies("north,2125")
+    app = start_showing("Projected {total} ", option)
+    expect has_words(screen(app), first) and has_words(screen(app), second)
+    quit(app)
+  })
+}

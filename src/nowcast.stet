@@ -1,11 +1,12 @@
 // The triangle of damage dates against days taken to report, with its missing part projected.
 // Each region is projected by itself. A `region` of none means their sum.
-part nowcast_alone, nowcast_terms
+part nowcast_alone, nowcast_caps, nowcast_terms
 
 import ./calendar { Calendar, Offices, Pace }
 import ./days { Day }
 import ./past { Storm }
 import ./pattern { Curve, Pattern }
+import ./policies { Policies }
 import ./projection { Progress, Seen, Share, Totals }
 import ./records { Report }
 
@@ -62,7 +63,11 @@ pub type Nowcast {
   pub readonly stalls: Map<Text, Day>,
   // Claims whose report date is still in the future. They aren't counted.
   pub readonly postdated: Int,
+  // These know nothing of the caps, which apply to the figures that come from them.
   regions: Map<Text, Region>,
+  policies: Policies,
+  // A capped row depends on all the others in its region, which is too slow for each frame.
+  capped_rows: Map<Text, Map<Day, Totals>>,
   // Whether a forced closure is holding claims back anywhere. That region may have none yet.
   has_any_backlog: Bool,
 }
@@ -75,6 +80,7 @@ pub fn Nowcast.of(
   today: Day,
   pattern: Pattern,
   calendar: Calendar,
+  policies: Policies,
 ) -> Nowcast {
   spec all = counts.entry_list()
   spec last = result.unfinished_day
@@ -118,7 +124,8 @@ pub fn Nowcast.of(
   proof sorting_ignores_the_future(regions, all, today, unfinished_day, stalls)
   has_any_backlog = calendar.has_backlog(unfinished_day)
     or regions.any((_, region) => region.has_backlog(unfinished_day))
-  Nowcast { unfinished_day, stalls, postdated, regions, has_any_backlog }
+  capped_rows = cap_rows(regions, policies)
+  Nowcast { unfinished_day, stalls, postdated, regions, policies, capped_rows, has_any_backlog }
 }
 
 // Each region's latest report date.
@@ -142,11 +149,12 @@ pub proof fn future_claims_have_no_effect(
   today: Day,
   pattern: Pattern,
   calendar: Calendar,
+  policies: Policies,
 ) {
   require known_by(counts.entry_list(), today) == known_by(others.entry_list(), today)
 
-  claim if Nowcast.of(counts, today, pattern, calendar) returns one
-      and Nowcast.of(others, today, pattern, calendar) returns other {
+  claim if Nowcast.of(counts, today, pattern, calendar, policies) returns one
+      and Nowcast.of(others, today, pattern, calendar, policies) returns other {
     identical(one, Nowcast { ..other, postdated: one.postdated })
   }
 }
@@ -230,25 +238,25 @@ pub fn Nowcast.has_backlog(self, region: Text?) -> Bool {
 
 pub fn Nowcast.is_too_early(self, region: Text?) -> Bool {
   var is_too_early = false
-  @each_region(region, each => {
+  @each_region(region, (_, each) => {
     if each.totals().is_partial { is_too_early = true }
   })
 
   is_too_early
 }
 
-fn Nowcast.each_region(self, region: Text?, use: fn(Region)) {
+fn Nowcast.each_region(self, region: Text?, use: fn(Text, Region)) {
   key = region else {
-    for _, each in @regions { use(each) }
+    for each_key, each in @regions { use(each_key, each) }
     return
   }
 
-  if @regions.get(key) is some(only) { use(only) }
+  if @regions.get(key) is some(only) { use(key, only) }
 }
 
 pub fn Nowcast.damage_dates(self, region: Text?) -> List<Day> {
   var dates = Set<Day>()
-  @each_region(region, each => dates.extend(each.rows.keys()))
+  @each_region(region, (_, each) => dates.extend(each.rows.keys()))
   dates.keys().sorted()
 }
 
@@ -266,13 +274,15 @@ fn Region.totals(self) -> Totals {
 pub fn Nowcast.totals(self, region: Text?) -> Totals {
   // **The figures add up:** the rows to their region, and the regions to the total.
   claim result.reported == @reported(region)
-  claim result.projected == sum_over(@regions, region, each => each.projected())
+  claim result.projected == @projected(region)
 
   var totals = Totals.zero()
   if region is some(key) {
-    if @regions.get(key) is some(only) { totals = only.totals() }
+    if @regions.get(key) is some(only) { totals = only.totals().capped(@policies.cap(key)) }
   } else {
-    for _, each in @regions { totals = totals.plus(each.totals()) }
+    for key, each in @regions {
+      totals = totals.plus(each.totals().capped(@policies.cap(key)))
+    }
   }
 
   totals.with_plus(@has_backlog(region))
@@ -281,7 +291,7 @@ pub fn Nowcast.totals(self, region: Text?) -> Totals {
 // The claims from finished days, going by each region's own unfinished day.
 pub fn Nowcast.finished(self, region: Text?) -> Int {
   var finished = 0
-  @each_region(region, each => {
+  @each_region(region, (_, each) => {
     for _, row in each.rows { finished += row.seen.finished }
   })
 
@@ -304,7 +314,7 @@ pub fn Line.rest(self) -> Int { @totals.projected - @cells.sum(cell => cell.coun
 pub fn Nowcast.line(self, region: Text?, damaged: Day, first_delay: Size, width: Size) -> Line {
   first_day = damaged + first_delay
   var first_unfinished = @unfinished_day
-  @each_region(region, each => {
+  @each_region(region, (_, each) => {
     first_unfinished = min(first_unfinished, each.unfinished_day)
   })
 
@@ -313,10 +323,13 @@ pub fn Nowcast.line(self, region: Text?, damaged: Day, first_delay: Size, width:
     kind: if first_day + at < first_unfinished { :finished } else { :unknown },
   })
 
-  @each_region(region, each => {
+  @each_region(region, (key, each) => {
     row = each.rows.get(damaged) else return
     progress = each.progress(damaged)
-    totals = totals.plus(Totals.of(row.seen, progress))
+    uncapped = Totals.of(row.seen, progress)
+    capped = if @capped_rows.get(key) is some(rows) { rows[damaged] } else { uncapped }
+    (all, left) = (uncapped.to_come(), capped.to_come())
+    totals = totals.plus(capped)
 
     for at, edit cell in cells {
       day = first_day + at
@@ -326,8 +339,10 @@ pub fn Nowcast.line(self, region: Text?, damaged: Day, first_delay: Size, width:
         cell.count += row.counts.get(day) else 0
       } else if not progress.is_too_early() {
         cell.kind = :projected
-        cell.count += projection.claims_by(row.seen, progress, each.share(damaged, day + 1))
-          - projection.claims_by(row.seen, progress, each.share(damaged, day))
+        by_start = projection.claims_by(row.seen, progress, each.share(damaged, day))
+        by_end = projection.claims_by(row.seen, progress, each.share(damaged, day + 1))
+        cell.count += projection.shrink(by_end - capped.reported, all, left)
+          - projection.shrink(by_start - capped.reported, all, left)
       }
     }
   })

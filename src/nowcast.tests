@@ -4,8 +4,15 @@ import ./calendar { Closure, Weekend, parse_closures }
 import ./fixtures { cohort, monday, never_closed, storm, weekends }
 import ./past { Cohort }
 import ./plain_model { Model }
+import ./policies { Cap }
 
-fn nowcast_of(live: [Cohort], today: Day, storms: [Storm], calendar: Calendar) -> Nowcast {
+fn nowcast_of(
+  live: [Cohort],
+  today: Day,
+  storms: [Storm],
+  calendar: Calendar,
+  policies: Policies = Policies {},
+) -> Nowcast {
   var counts = Map<Report, Int>()
   for each in live {
     for day, count in each.counts {
@@ -14,11 +21,15 @@ fn nowcast_of(live: [Cohort], today: Day, storms: [Storm], calendar: Calendar) -
     }
   }
 
-  Nowcast.of(counts, today, Pattern.learn(storms, calendar), calendar)
+  Nowcast.of(counts, today, Pattern.learn(storms, calendar), calendar, policies)
 }
 
 // 10%, 40%, 30% and 20% on four open days.
 fn usual() -> List<Storm> { [storm("Ada", monday - 70, [100, 400, 300, 200])] }
+
+fn capping(region: Str, cap: Cap) -> Policies {
+  Policies { caps: Map.of_pairs([(copy region, cap)]) }
+}
 
 fn counts(line: Line) -> List<Int> { line.cells.map(cell => cell.count) }
 
@@ -104,6 +115,7 @@ test "the cells add up to their row, and the rows and regions to the total" (
   past_start: Offset,
   age: Offset,
   is_forced: Bool,
+  south_cap: u16?,
 ) {
   cohorts = live.map(((place, offset, delays)) => {
     cohort(place.name, monday + offset, delays.map(count => Int(count)))
@@ -112,7 +124,8 @@ test "the cells add up to their row, and the rows and regions to the total" (
   storms = [storm("Ada", monday - past_start, past_delays.map(count => Int(count)) + [1])]
   closures: List<Closure> = [Closure { day: monday + 2, region: "south", is_forced }]
   calendar = Calendar { ..weekends(), closures }
-  nowcast = nowcast_of(cohorts, monday + age, storms, calendar)
+  policies = if south_cap is some(cap) { capping("south", Int(cap) + 1) } else { Policies {} }
+  nowcast = nowcast_of(cohorts, monday + age, storms, calendar, policies)
 
   all = nowcast.totals(none)
   expect all.reported + nowcast.postdated == cohorts.sum(each => each.counts.values().sum())
@@ -473,4 +486,95 @@ test "a region with no claims keeps the total's plus through its own ordinary cl
   live = [cohort("north", monday, [20, 0, 140, 1])]
   nowcast = nowcast_of(live, monday + 3, usual(), Calendar { ..weekends(), closures })
   expect nowcast.totals(none).is_partial and not nowcast.totals("north").is_partial
+}
+
+test "a cap that's below the reported claims leaves them all, with none to come" {
+  live = [cohort("north", monday, [20, 80, 5])]
+  nowcast = nowcast_of(live, monday + 2, usual(), weekends(), capping("north", each(1, 104, 105)))
+  line = nowcast.line(none, monday, 0, 5)
+  expect counts(line) == [20, 80, 5, 0, 0] and line.rest() == 0
+  expect nowcast.totals(none).projected == 105 and nowcast.totals("north").projected == 105
+}
+
+test "rows that tie share the last claim under a cap, whatever the order of the file" {
+  storms = [storm("Ada", monday - 70, [500, 0, 0, 0, 0, 500])]
+  live =
+    [0, 1, 2].map(at => cohort("north", monday + at, [10])) + [cohort("south", monday + 3, [1])]
+  in_order = if each(false, true) { live } else { live.reversed() }
+  nowcast = nowcast_of(in_order, monday + 3, storms, never_closed(), capping("north", 31))
+  expect [0, 1, 2].map(at => nowcast.line("north", monday + at, 0, 0).totals.projected)
+    == [10, 11, 10]
+}
+
+test "caps lower the figures as the plain model says, and change nothing else" (seed: u64) {
+  var rng = random.new(seed)
+  calendar = random_calendar(edit rng)
+  storms = List.filled_by(2, _ => {
+    Storm.new("Past", [random_cohort(edit rng, places[rng.below(2)], monday - 70, calendar)])
+  })
+
+  var live = List<Cohort>()
+  for place in places {
+    for at in 0..4 {
+      live.push(random_cohort(edit rng, place, monday + 2 * at, calendar))
+    }
+  }
+
+  today = monday + rng.below(21)
+  before = nowcast_of(live, today, storms, calendar)
+  var policies = Policies {}
+  for place in places {
+    totals = before.totals(place)
+    choices = [
+      0,
+      rng.below(totals.reported + 1),
+      totals.reported + rng.below(totals.to_come() + 1),
+      totals.projected - 1 + rng.below(3),
+    ]
+    if Cap.of(choices[rng.below(4)]) is some(cap) { policies.caps[place] = cap }
+  }
+
+  after = nowcast_of(live, today, storms, calendar, policies)
+  expect after.stalls == before.stalls
+  for place in places {
+    expect_capped(after.totals(place), before.totals(place), policies.caps.get(place))
+    expect_shrunk_rows(after, before, place)
+  }
+
+  expect after.totals(none).projected == places.sum(place => after.totals(place).projected)
+  expect after.totals(none).is_partial == before.totals(none).is_partial
+}
+
+fn expect_capped(after: Totals, before: Totals, cap: Int?) {
+  expect after.projected == plain_model.capped(before.projected, before.reported, cap)
+  expect after.reported == before.reported and after.is_partial == before.is_partial
+}
+
+fn expect_shrunk_rows(after: Nowcast, before: Nowcast, region: Text) {
+  (left, all) = (after.totals(region).to_come(), before.totals(region).to_come())
+  var sum = 0
+  for damaged in before.damage_dates(region) {
+    (line, full) = (after.line(region, damaged, 0, 25), before.line(region, damaged, 0, 25))
+    sum += line.totals.projected
+    if left == all {
+      expect line == full
+      continue
+    }
+
+    proportion = F64(left) / F64(all)
+    expect (F64(line.totals.to_come()) - F64(full.totals.to_come()) * proportion).abs() < 1.0
+    expect line.totals.reported == full.totals.reported
+    expect line.totals.is_partial == full.totals.is_partial and 0 <= line.rest() <= full.rest()
+    for at, cell in line.cells {
+      was = full.cells[at]
+      if cell.kind is :projected {
+        expect (F64(cell.count) - F64(was.count) * proportion).abs() < 2.0
+        expect 0 <= cell.count <= was.count and Cell { ..cell, count: was.count } == was
+      } else {
+        expect cell == was
+      }
+    }
+  }
+
+  expect sum == after.totals(region).projected
 }

@@ -52,6 +52,18 @@ pub spec fn Nowcast.reported(self, region: Text?) -> Int {
   sum_over(@regions, region, each => each.reported())
 }
 
+// A region's rows added up and then capped, or for none, the sum of those figures.
+pub spec fn Nowcast.projected(self, region: Text?) -> Int {
+  key = region else return @regions.entry_list()
+    .sum(each => { each.value.projected_within(@policies.cap(each.key)) })
+
+  if @regions.get(key) is some(only) { only.projected_within(@policies.cap(key)) } else { 0 }
+}
+
+spec fn Region.projected_within(self, cap: Int?) -> Int {
+  if cap is some(most) and @projected() > most { max(most, @reported()) } else { @projected() }
+}
+
 spec fn Region.reported(self) -> Int {
   @rows.values().sum(row => row.seen.finished + row.seen.unfinished)
 }

@@ -153,3 +153,9 @@ pub fn Model.projection(self, live: Cohort, unfinished_day: Int, least_share: F6
   scaled = F64(live.counts.filter((day, _) => day < unfinished_day).values().sum()) / shares[age]
   scaled + max(claims_on(live, unfinished_day) - scaled * (shares[age + 1] - shares[age]), 0.0)
 }
+
+// A region's figure under its cap. Claims that have been reported count, however many they are.
+pub fn capped(figure: Int, reported: Int, policies: Int?) -> Int {
+  cap = policies else return figure
+  if figure <= cap { figure } else if reported > cap { reported } else { cap }
+}

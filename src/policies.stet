@@ -6,6 +6,8 @@ pub type Cap = Int where 1 <= it <= 1_000_000_000
 // The keys are `region_key`s. A region that isn't listed has no cap.
 pub data Policies { caps: Map<Text, Cap> = Map() }
 
+pub fn Policies.cap(self, region: Str) -> Int? { @caps.get(region) }
+
 pub fn parse(text: Str) -> Policies {
   var caps = Map<Text, Cap>()
   records.each_row(

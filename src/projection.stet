@@ -128,3 +128,39 @@ pub fn Totals.plus(self, other: Totals) -> Totals {
 pub fn Totals.with_plus(self, has_plus: Bool) -> Totals {
   Totals { ..self, is_partial: @is_partial or has_plus }
 }
+
+pub fn Totals.to_come(self) -> Int { @projected - @reported }
+
+// A cap takes away only claims that are still to come, even if more than it have been reported.
+pub fn Totals.capped(self, cap: Int?) -> Totals {
+  Totals { ..self, projected: max(min(@projected, cap else @projected), @reported) }
+}
+
+pub fn Totals.is_lowered_by(self, cap: Int?) -> Bool { @capped(cap).projected < @projected }
+
+// Returns what's left of `some_to_come`, to the nearest claim, if all that are to come shrink from
+// `all` to `left`.
+pub fn shrink(some_to_come: Int, all: Int, left: Int) -> Int {
+  require 0 <= some_to_come <= all and 0 <= left <= all
+
+  if left == all { return some_to_come }
+  some_to_come.mul_div(left, all, :half_up) else panic("a part is no more than the whole")
+}
+
+// Shrinks every row's claims to come in the same proportion, until their sum fits the cap. It's the
+// running total that's rounded, so no claim is lost or gained by that.
+pub fn shrink_to(cap: Int, rows: [Totals]) -> List<Totals> {
+  var sum = Totals.zero()
+  for row in rows { sum = sum.plus(row) }
+  (all, left) = (sum.to_come(), sum.capped(cap).to_come())
+
+  var shrunk = List<Totals>(), before = 0
+  for row in rows {
+    after = before + row.to_come()
+    kept = shrink(after, all, left) - shrink(before, all, left)
+    shrunk.push(row.capped(row.reported + kept))
+    before = after
+  }
+
+  shrunk
+}
