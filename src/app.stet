@@ -270,8 +270,8 @@ pub fn App.range(self, region: Text?) -> Range? {
 }
 
 fn range_of(nowcast: Nowcast, alone: [Alone], excluded: [Text], region: Text?) -> Range? {
-  included = included_totals(alone, excluded, region)
-  Range.around(nowcast.totals(region), nowcast.finished(region), included)
+  (totals, included) = (nowcast.totals(region), included_totals(alone, excluded, region))
+  Range.around(totals, nowcast.finished(region), included)?.capped(nowcast.cap(region), totals)
 }
 
 fn included_totals(alone: [Alone], excluded: [Text], region: Text?) -> List<Totals> {

@@ -1,4 +1,5 @@
 import ./calendar { Closure }
+import ./policies { Cap }
 import ./fixtures {
   claims_csv, cohort, monday, sample_app, sample_claims, storm, wednesday_noon, weekends,
 }
@@ -308,4 +309,49 @@ test "just the included storms of the last eight weeks are named, whatever the c
     is_named = app.warnings().any(warning => warning.contains(each.name))
     expect is_named == (left_out != at and starts[at].all(ago => ago < 8 * 7))
   }
+}
+
+test "the total's high end stops at the whole file's policies, if every counted claim has a cap" {
+  // The highest figure is 250, or 251 with the west's claim, and the margin is 39.
+  (rows, high) = each(
+    ("", 255),
+    ("x,West,2020-01-06,2020-01-09\n", 255),
+    ("x,West,2020-01-08,2020-01-08\n", 290),
+  )
+  app = sample_app(rows, caps: [("north", 200), ("south", 50), ("east", 5)])
+  expect app.range(none)?.high == high
+}
+
+type FewPolicies = Int where 1 <= it <= 400
+
+test "whatever the caps, the range holds Projected, is recorded, and leaves other regions alone" (
+  north: FewPolicies,
+  south: FewPolicies?,
+  excludes_bo: Bool,
+) {
+  var caps: List<(Text, Cap)> = [("north", north)]
+  if south is some(cap) { caps.push(("south", cap)) }
+  var app = sample_app(caps: caps), without_north = sample_app(caps: caps[1..])
+  if excludes_bo {
+    app.toggle_storm("Bo", wednesday_noon)
+    without_north.toggle_storm("Bo", wednesday_noon)
+  }
+
+  for region in app.regions() {
+    (totals, range) = (app.nowcast.totals(region), app.range(region) else panic("F isn't 0"))
+    expect totals.reported <= range.low <= totals.projected <= range.high
+    saved = History.parse(app.history.unsaved_lines()).estimates
+    last = saved.last_where(each => each.region == region) else panic("it has been recorded")
+    expect last.totals == totals and last.range == range
+  }
+
+  // The north has reported 85 claims, and the south 20.
+  expect (app.range("north")?.high else 0) <= max(north, 85)
+  if south is some(cap) {
+    expect (app.range(none)?.high else 0) <= max(north, 85) + max(cap, 20)
+  }
+
+  expect app.range("south") == without_north.range("south")
+  expect app.nowcast.line("south", monday, 0, 9)
+    == without_north.nowcast.line("south", monday, 0, 9)
 }

@@ -7,6 +7,7 @@ import ./calendar { Calendar, Weekend }
 import ./days { Day }
 import ./history { History }
 import ./past { Cohort, Storm }
+import ./policies { Cap, Policies }
 
 // 6 January 2020.
 pub const monday: Day = 18_267
@@ -66,6 +67,7 @@ pub fn sample_app(
   more_rows: Str = "",
   calendar: Calendar = weekends(),
   earlier: History = History.new(),
+  caps: [(Text, Cap)] = [],
 ) -> App {
   var claims = ClaimFile.new()
   claims.update(sample_claims() + more_rows)
@@ -73,7 +75,17 @@ pub fn sample_app(
     storm("Ada", monday - 70, [100, 400, 300, 200]),
     storm("Bo", monday - 63, [100, 200, 300, 200, 200]),
   ]
-  App.new(storms, calendar, claims, wednesday_noon, earlier, Zone.new_utc(), wednesday_noon)
+  policies = Policies { caps: Map.of_pairs(copy caps) }
+  App.new(
+    storms,
+    calendar,
+    claims,
+    wednesday_noon,
+    earlier,
+    Zone.new_utc(),
+    wednesday_noon,
+    policies,
+  )
 }
 
 pub fn sample_claims() -> Text {

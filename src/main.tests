@@ -855,3 +855,110 @@ test "a cap shrinks every damage date's claims to come in the same proportion" w
     quit(app)
   })
 }
+
+// Projected, each Alone and the range.
+fn all_figures(app: HostProcess) -> Text {
+  projected = screen(app).lines()[1].words().list()[1]
+  "{projected}; {alone_figures(app)}; {range_line(app).trim_prefix("Range ")}"
+}
+
+fn next_figures(app: HostProcess, region: Str) -> Text {
+  expect next_region_shows(app, region, "Projected")
+  all_figures(app)
+}
+
+test "a cap lowers just the figures that are above it" with scenarios {
+  (policies, figures) = each(
+    (3_000, "2,000; 2,000 1,250 3,000; 1,160 to 3,000"),
+    (5_089, "2,000; 2,000 1,250 5,000; 1,160 to 5,089"),
+    (5_090, "2,000; 2,000 1,250 5,000; 1,160 to 5,090"),
+  )
+  in_november([200, 800, 50], [], () => {
+    write_three_storms()
+    write_policies("north,{policies}")
+    app = start_showing("Projected 2,000 ", with_policies)
+    expect all_figures(app) == figures and next_figures(app, "North") == figures
+    expect has_words(screen(app), "Mon 9 Nov 200 800 50* ~533 ~0 ~0° 417 1,050 2,000")
+    quit(app)
+  })
+}
+
+test "a capped estimate is recorded as it's shown, after the one from before the cap"
+    with scenarios {
+  in_november([200, 800, 50], [], () => {
+    write_three_storms()
+    write_policies("north,1500")
+    quit(start_showing("Projected 2,000 "))
+
+    app = start_showing("Projected 1,500   Reported 1,050   To come 450", with_policies)
+    expect all_figures(app) == "1,500; 1,500 1,250 1,500; 1,195 to 1,500"
+    expect has_words(screen(app), "Mon 9 Nov 200 800 50* ~252 ~0 ~0° 198 1,050 1,500")
+
+    // The file is read only at the start.
+    write_policies("north,1200")
+    wait(settling_time)
+    app.type_text("e")
+    expect shows(app, "Estimates: All regions")
+    expect has_words(screen(app), "1,050 2,000 1,160 to 5,090 │")
+    expect has_words(screen(app), "1,050 1,500 1,195 to 1,500 │")
+    quit(app)
+    expect saved_ranges(none) == ["1160 to 5090", "1195 to 1500"]
+    expect saved_figures("north") == ["2000 1050 2026-11-11", "1500 1050 2026-11-11"]
+  })
+}
+
+test "All regions adds up the capped figures, and has a cap if each region does" with scenarios {
+  (rows, all, south) = each(
+    ("NORTH,1500", "3,500 2,500 6,500; 2,397 to 6,603", "2,000 1,250 5,000; 1,160 to 5,090"),
+    (
+      "NORTH,1500\nsouth,4000",
+      "3,500 2,500 5,500; 2,397 to 5,500",
+      "2,000 1,250 4,000; 1,160 to 4,000",
+    ),
+  )
+  in_november([200, 800, 50], [200, 800, 50], () => {
+    write_three_storms()
+    write_policies(rows)
+    app = start_showing("Projected 3,500 ", with_policies)
+    expect all_figures(app) == "3,500; {all}"
+    expect next_figures(app, "North") == "1,500; 1,500 1,250 1,500; 1,195 to 1,500"
+    expect next_figures(app, "South") == "2,000; {south}"
+    quit(app)
+  })
+}
+
+test "a stall is decided without the cap" with scenarios {
+  in_november([200, 800, 600, 50], [30, 6], () => {
+    write_three_storms()
+    write_policies("south,40")
+    app = start_showing("Projected 2,222 ", with_policies)
+    expect screen(app).contains("Feed may have stalled on Tue 2026-11-10: South")
+    expect next_region_shows(app, "North", "Projected 2,182 ")
+    expect next_figures(app, "South") == "40; 40 40 40; 36 to 40"
+    quit(app)
+  })
+}
+
+test "claims that arrive beyond the cap all count, and the history still opens" with scenarios {
+  in_november([200, 800, 50], [], () => {
+    write_three_storms()
+    write_policies("north,1060")
+    app = start_showing("Projected 1,060   Reported 1,050", with_policies)
+    add_claims([0, 0, 20], [])
+    expect shows(app, "Projected 1,070   Reported 1,070   To come 0")
+    expect all_figures(app) == "1,070; 1,070 1,070 1,070; 1,070 to 1,070"
+    expect next_figures(app, "North") == "1,070; 1,070 1,070 1,070; 1,070 to 1,070"
+    quit(app)
+    expect saved_ranges(none) == ["1050 to 1060", "1070 to 1070"]
+  })
+}
+
+test "a capped figure keeps its plus" with scenarios {
+  in_november([200, 50], [], () => {
+    write_three_storms(cy: by_region(late_start, late_start))
+    write_policies("north,1000")
+    app = start_showing("Projected 1,000 ", with_policies)
+    expect all_figures(app) == "1,000; 1,000 667 1,000+; 540 to 1,000+"
+    quit(app)
+  })
+}

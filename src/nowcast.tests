@@ -543,6 +543,16 @@ test "caps lower the figures as the plain model says, and change nothing else" (
 
   expect after.totals(none).projected == places.sum(place => after.totals(place).projected)
   expect after.totals(none).is_partial == before.totals(none).is_partial
+
+  for own in storms.map(each => OwnPattern.learn(each, calendar)) {
+    (alone, full) = (after.alone(own), before.alone(own))
+    for place in places {
+      expect_capped(alone.totals(place), full.totals(place), policies.caps.get(place))
+    }
+
+    expect alone.totals(none).projected == places.sum(place => alone.totals(place).projected)
+    expect alone.totals(none).is_partial == full.totals(none).is_partial
+  }
 }
 
 fn expect_capped(after: Totals, before: Totals, cap: Int?) {

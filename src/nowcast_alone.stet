@@ -32,7 +32,8 @@ pub fn Nowcast.alone(self, own: OwnPattern) -> Alone {
 
   var alone = Alone { storm: own.storm }, all = Totals.zero()
   for key, region in @regions {
-    totals = region.totals_by(own.pattern.curve(key), own.pattern.pace)
+    uncapped = region.totals_by(own.pattern.curve(key), own.pattern.pace)
+    totals = uncapped.capped(@policies.cap(key))
     alone.put(key, totals, @has_backlog(key))
     all = all.plus(totals)
   }
@@ -42,6 +43,7 @@ pub fn Nowcast.alone(self, own: OwnPattern) -> Alone {
 }
 
 // A damage date that's too early for this curve counts at the region's own figure, with a plus.
+// That's the figure before any cap.
 fn Region.totals_by(self, curve: Curve, pace: Pace) -> Totals {
   var totals = Totals.zero()
   for damaged, row in @rows {

@@ -1,6 +1,12 @@
 // Where a cap lowers a region's projection, and what that leaves for each damage date.
 part of nowcast
 
+// All regions together have a cap only if each one that has claims does.
+pub fn Nowcast.cap(self, region: Text?) -> Int? {
+  if region is some(key) { return @policies.cap(key) }
+  if @regions.any((key, _) => @policies.cap(key) is none) { none } else { @policies.total() }
+}
+
 // The rows of just those regions whose cap lowers Projected.
 fn cap_rows(regions: Map<Text, Region>, policies: Policies) -> Map<Text, Map<Day, Totals>> {
   var capped = Map<Text, Map<Day, Totals>>()

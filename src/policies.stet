@@ -8,6 +8,11 @@ pub data Policies { caps: Map<Text, Cap> = Map() }
 
 pub fn Policies.cap(self, region: Str) -> Int? { @caps.get(region) }
 
+// There's no total if no region is listed.
+pub fn Policies.total(self) -> Int? {
+  if @caps.is_empty() { none } else { @caps.values().sum(cap => Int(cap)) }
+}
+
 pub fn parse(text: Str) -> Policies {
   var caps = Map<Text, Cap>()
   records.each_row(

@@ -52,6 +52,11 @@ pub fn Range.around(totals: Totals, finished: Int, alone: [Totals]) -> Range? {
   }
 }
 
+// Projected can be above the cap, if more claims than that have been reported.
+pub fn Range.capped(self, cap: Int?, totals: Totals) -> Range {
+  Range { ..self, high: max(min(@high, cap else @high), totals.projected) }
+}
+
 // 2 × √(P × (P − F) ÷ F), rounded up. It's in whole numbers, so that an exact root stays as it is.
 fn margin_for_chance(projected: Int, finished: Int) -> Int {
   require 0 < finished <= projected
