@@ -269,6 +269,16 @@ pub fn App.range(self, region: Text?) -> Range? {
   range_of(@nowcast, @alone, @excluded, region)
 }
 
+// Whether a cap lowers Projected, the high end or any Alone, even an excluded storm's.
+pub fn App.is_capped(self, region: Text?) -> Bool {
+  if @nowcast.is_capped(region) or @alone.any(each => each.is_capped(region)) { return true }
+
+  cap = @nowcast.cap(region) else return false
+  (totals, included) = (@nowcast.totals(region), included_totals(@alone, @excluded, region))
+  range = Range.around(totals, @nowcast.finished(region), included) else return false
+  range.capped(cap, totals) != range
+}
+
 fn range_of(nowcast: Nowcast, alone: [Alone], excluded: [Text], region: Text?) -> Range? {
   (totals, included) = (nowcast.totals(region), included_totals(alone, excluded, region))
   Range.around(totals, nowcast.finished(region), included)?.capped(nowcast.cap(region), totals)

@@ -856,10 +856,13 @@ test "a cap shrinks every damage date's claims to come in the same proportion" w
   })
 }
 
-// Projected, each Alone and the range.
+// Projected, each Alone, the range, and whether the screen says that a cap lowers any of them.
 fn all_figures(app: HostProcess) -> Text {
-  projected = screen(app).lines()[1].words().list()[1]
-  "{projected}; {alone_figures(app)}; {range_line(app).trim_prefix("Range ")}"
+  shown = screen(app)
+  projected = shown.lines()[1].words().list()[1]
+  ends = shown.lines().filter_map(line => line.strip_prefix(" Range ")).join("")
+  caption = if shown.contains("capped by policies") { "; capped" } else { "" }
+  "{projected}; {alone_figures(app)}; {ends}{caption}"
 }
 
 fn next_figures(app: HostProcess, region: Str) -> Text {
@@ -869,8 +872,8 @@ fn next_figures(app: HostProcess, region: Str) -> Text {
 
 test "a cap lowers just the figures that are above it" with scenarios {
   (policies, figures) = each(
-    (3_000, "2,000; 2,000 1,250 3,000; 1,160 to 3,000"),
-    (5_089, "2,000; 2,000 1,250 5,000; 1,160 to 5,089"),
+    (3_000, "2,000; 2,000 1,250 3,000; 1,160 to 3,000; capped"),
+    (5_089, "2,000; 2,000 1,250 5,000; 1,160 to 5,089; capped"),
     (5_090, "2,000; 2,000 1,250 5,000; 1,160 to 5,090"),
   )
   in_november([200, 800, 50], [], () => {
@@ -891,7 +894,7 @@ test "a capped estimate is recorded as it's shown, after the one from before the
     quit(start_showing("Projected 2,000 "))
 
     app = start_showing("Projected 1,500   Reported 1,050   To come 450", with_policies)
-    expect all_figures(app) == "1,500; 1,500 1,250 1,500; 1,195 to 1,500"
+    expect all_figures(app) == "1,500; 1,500 1,250 1,500; 1,195 to 1,500; capped"
     expect has_words(screen(app), "Mon 9 Nov 200 800 50* ~252 ~0 ~0° 198 1,050 1,500")
 
     // The file is read only at the start.
@@ -909,11 +912,15 @@ test "a capped estimate is recorded as it's shown, after the one from before the
 
 test "All regions adds up the capped figures, and has a cap if each region does" with scenarios {
   (rows, all, south) = each(
-    ("NORTH,1500", "3,500 2,500 6,500; 2,397 to 6,603", "2,000 1,250 5,000; 1,160 to 5,090"),
+    (
+      "NORTH,1500",
+      "3,500 2,500 6,500; 2,397 to 6,603; capped",
+      "2,000 1,250 5,000; 1,160 to 5,090",
+    ),
     (
       "NORTH,1500\nsouth,4000",
-      "3,500 2,500 5,500; 2,397 to 5,500",
-      "2,000 1,250 4,000; 1,160 to 4,000",
+      "3,500 2,500 5,500; 2,397 to 5,500; capped",
+      "2,000 1,250 4,000; 1,160 to 4,000; capped",
     ),
   )
   in_november([200, 800, 50], [200, 800, 50], () => {
@@ -921,7 +928,7 @@ test "All regions adds up the capped figures, and has a cap if each region does"
     write_policies(rows)
     app = start_showing("Projected 3,500 ", with_policies)
     expect all_figures(app) == "3,500; {all}"
-    expect next_figures(app, "North") == "1,500; 1,500 1,250 1,500; 1,195 to 1,500"
+    expect next_figures(app, "North") == "1,500; 1,500 1,250 1,500; 1,195 to 1,500; capped"
     expect next_figures(app, "South") == "2,000; {south}"
     quit(app)
   })
@@ -934,7 +941,7 @@ test "a stall is decided without the cap" with scenarios {
     app = start_showing("Projected 2,222 ", with_policies)
     expect screen(app).contains("Feed may have stalled on Tue 2026-11-10: South")
     expect next_region_shows(app, "North", "Projected 2,182 ")
-    expect next_figures(app, "South") == "40; 40 40 40; 36 to 40"
+    expect next_figures(app, "South") == "40; 40 40 40; 36 to 40; capped"
     quit(app)
   })
 }
@@ -946,8 +953,8 @@ test "claims that arrive beyond the cap all count, and the history still opens" 
     app = start_showing("Projected 1,060   Reported 1,050", with_policies)
     add_claims([0, 0, 20], [])
     expect shows(app, "Projected 1,070   Reported 1,070   To come 0")
-    expect all_figures(app) == "1,070; 1,070 1,070 1,070; 1,070 to 1,070"
-    expect next_figures(app, "North") == "1,070; 1,070 1,070 1,070; 1,070 to 1,070"
+    expect all_figures(app) == "1,070; 1,070 1,070 1,070; 1,070 to 1,070; capped"
+    expect next_figures(app, "North") == "1,070; 1,070 1,070 1,070; 1,070 to 1,070; capped"
     quit(app)
     expect saved_ranges(none) == ["1050 to 1060", "1070 to 1070"]
   })
@@ -958,7 +965,7 @@ test "a capped figure keeps its plus" with scenarios {
     write_three_storms(cy: by_region(late_start, late_start))
     write_policies("north,1000")
     app = start_showing("Projected 1,000 ", with_policies)
-    expect all_figures(app) == "1,000; 1,000 667 1,000+; 540 to 1,000+"
+    expect all_figures(app) == "1,000; 1,000 667 1,000+; 540 to 1,000+; capped"
     quit(app)
   })
 }

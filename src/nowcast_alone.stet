@@ -14,12 +14,15 @@ pub type Alone {
   pub readonly storm: Text,
   by_region: Map<Text?, Totals> = Map(),
   too_early: Set<Text?> = Set(),
+  capped: Set<Text?> = Set(),
 }
 
 // A region with no claims has nothing to project.
 pub fn Alone.totals(self, region: Text?) -> Totals { @by_region.get(region) else Totals.zero() }
 
 pub fn Alone.is_too_early(self, region: Text?) -> Bool { @too_early.has(region) }
+
+pub fn Alone.is_capped(self, region: Text?) -> Bool { @capped.has(region) }
 
 fn Alone.put(edit self, region: Text?, totals: Totals, has_backlog: Bool) {
   if totals.is_partial { @too_early.add(region) }
@@ -34,6 +37,11 @@ pub fn Nowcast.alone(self, own: OwnPattern) -> Alone {
   for key, region in @regions {
     uncapped = region.totals_by(own.pattern.curve(key), own.pattern.pace)
     totals = uncapped.capped(@policies.cap(key))
+    if totals != uncapped {
+      alone.capped.add(key)
+      alone.capped.add(none)
+    }
+
     alone.put(key, totals, @has_backlog(key))
     all = all.plus(totals)
   }

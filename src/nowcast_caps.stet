@@ -7,6 +7,11 @@ pub fn Nowcast.cap(self, region: Text?) -> Int? {
   if @regions.any((key, _) => @policies.cap(key) is none) { none } else { @policies.total() }
 }
 
+// Whether a cap lowers Projected.
+pub fn Nowcast.is_capped(self, region: Text?) -> Bool {
+  if region is some(key) { @capped_rows.has(key) } else { not @capped_rows.is_empty() }
+}
+
 // The rows of just those regions whose cap lowers Projected.
 fn cap_rows(regions: Map<Text, Region>, policies: Policies) -> Map<Text, Map<Day, Totals>> {
   var capped = Map<Text, Map<Day, Totals>>()

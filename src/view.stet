@@ -99,8 +99,11 @@ fn figures(app: App, region: Text?) {
     Run { text: "   To come {to_come}" },
   ]
   causes = causes_of_plus(app, region)
-  if causes.is_empty() { return one_line(runs) }
-  caption = Run { text: "+ {causes.join(", and ")}", style: looks.unfinished }
+  var captions = List<Text>()
+  if not causes.is_empty() { captions.push("+ {causes.join(", and ")}") }
+  if app.is_capped(region) { captions.push("capped by policies") }
+  if captions.is_empty() { return one_line(runs) }
+  caption = Run { text: captions.join("   "), style: looks.unfinished }
   looks.one_line_or_two(runs, "   ", [caption])
 }
 

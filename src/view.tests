@@ -6,6 +6,7 @@ import ./fixtures {
   claims_csv, cohort, has_words, monday, sample_app, storm, wednesday_noon, weekends,
 }
 import ./history { History }
+import ./policies { Cap, Policies }
 
 const right = "\x1b[C"
 const down = "\x1b[B"
@@ -196,4 +197,42 @@ test "the range and Alone aren't cut off in the millions, even beside long names
   expect has_words(screen, "5,000,000 2d 1,200,001+")
     and has_words(screen, "[x] Bo 1,000 2d 1,090,910+")
   expect screen.contains("+ too early for some, and a closure delays some")
+}
+
+fn says_capped(keys: Str, caps: [(Text, Cap)]) -> Bool {
+  screen_after(keys, sample_app(caps: caps)).contains("capped by policies")
+}
+
+test "the caption for a cap is about the figures on that screen" {
+  // The north's highest Alone is Bo's 267, and its high end is 302.
+  expect says_capped(right, [("north", 301)]) and not says_capped("", [("north", 301)])
+  expect says_capped("", [("north", 266)]) and not says_capped(left, [("north", 266)])
+
+  // Without Bo, the high end is 180, but Bo's Alone is still shown.
+  expect says_capped("{right}{down} ", [("north", 266)])
+  expect not says_capped("{right}{down} ", [("north", 267)])
+}
+
+test "the caption for a cap fits beside the longest others, and takes no more lines" {
+  var claims = ClaimFile.new()
+  claims.update(claims_csv([cohort("North", monday, [24_000, 0, 1])]))
+  storms = [
+    storm("Ada", monday - 70, [110_000, 0, 4_890_000]),
+    storm("Bo", monday - 63, [1, 0, 999]),
+  ]
+  calendar = Calendar {
+    ..weekends(),
+    closures: [Closure { day: monday + 2, region: "south", is_forced: true }],
+  }
+
+  policies = Policies { caps: Map.of_pairs([("north", 1_000_000)]) }
+  now = wednesday_noon
+  app = App.new(storms, calendar, claims, now, History.new(), Zone.new_utc(), now, policies)
+  screen = screen_after("", app)
+  expect screen.lines()[1..4] == [
+    " Projected 1,000,000+   Reported 24,001   To come 975,999+",
+    " + too early for a past storm, and a closure delays some   capped by policies",
+    " Range 987,245 to 1,000,000+   probably too narrow: under 3 past storms",
+  ]
+  expect has_words(screen, "[x] Bo 1,000 2d 1,000,000+") and screen.contains("q quit")
 }
