@@ -29,19 +29,29 @@ KEYS = [
     ("Space", " ", rf"\[ \] S0 [\d,]+ \d+d {MILLIONS} "),
     ("Down and Space", "\x1b[B ", r"\[ \] S1 "),
     ("]", "]", "Damaged 1 2 "),
-    ("PgDn", "\x1b[6~", r"–10 of 10"),
+    ("PgDn", "\x1b[6~", "–{page_end} of 10"),
     ("e", "e", rf"500,000 {MILLIONS} {MILLIONS} to {MILLIONS} S0, S1 "),
     ("e and Left", "e\x1b[D", f"{REGIONS} of {REGIONS}"),
     ("Right", "\x1b[C", rf"Range {MILLIONS} to {MILLIONS} "),
 ]
 
-with Screen("claims.csv", "--past", "past.csv", "--history", "history") as screen:
-    screen.wait_for(f"Reported {CLAIMS:,} ")
-    for name, keys, answer in KEYS:
-        start = time.monotonic()
-        screen.type(keys + "\x0c")
-        screen.wait_for(answer)
-        took = time.monotonic() - start
-        print(f"{name}: {took:.2f} s")
-        assert took < 1, name
-    screen.quit()
+with open("policies.csv", "w") as file:
+    # Every region is capped, and the insurer has thousands more that the storm missed.
+    file.write("region,policies\n")
+    file.writelines(f"R{region},8000\n" for region in range(5_000))
+
+# With the policies, a caption and a warning each take a line, so the triangle's pages are shorter.
+for history, options, shown, page_end in [
+    ("history", [], f"Reported {CLAIMS:,} ", "10"),
+    ("capped", ["--policies", "policies.csv"], "Projected 1,200,000 .* capped by policies", "8"),
+]:
+    with Screen("claims.csv", "--past", "past.csv", "--history", history, *options) as screen:
+        screen.wait_for(shown)
+        for name, keys, answer in KEYS:
+            start = time.monotonic()
+            screen.type(keys + "\x0c")
+            screen.wait_for(answer.replace("{page_end}", page_end))
+            took = time.monotonic() - start
+            print(name, *options, f"took {took:.2f} s")
+            assert took < 1, name
+        screen.quit()
