@@ -266,6 +266,11 @@ pub fn App.range(self, region: Text?) -> Range? {
     totals.reported <= range.low <= totals.projected <= range.high
   }
 
+  // **No claim is projected beyond a cap** by the high end either, unless Projected is beyond it.
+  claim if result is some(range) and @nowcast.cap(region) is some(cap) {
+    range.high <= cap or range.high == @nowcast.totals(region).projected
+  }
+
   range_of(@nowcast, @alone, @excluded, region)
 }
 

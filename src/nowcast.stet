@@ -109,6 +109,10 @@ pub fn Nowcast.of(
 
   claim result.postdated == claims_where(all, report => report.reported > today)
 
+  // **The figures add up** under the caps that were given.
+  claim identical(result.policies, policies)
+  claim rows_add_up(result.regions, policies, result.capped_rows)
+
   tallies = counts.entry_list()
   known = tallies.filter(tally => tally.key.reported <= today)
   postdated = tallies.sum(tally => if tally.key.reported > today { tally.value } else { 0 })
@@ -122,6 +126,11 @@ pub fn Nowcast.of(
   }
 
   proof sorting_ignores_the_future(regions, all, today, unfinished_day, stalls)
+  prove every key: Text {
+    claims_where(known, report => report.region == key)
+      == claims_where(all, report => report.region == key and report.reported <= today)
+  }
+
   has_any_backlog = calendar.has_backlog(unfinished_day)
     or regions.any((_, region) => region.has_backlog(unfinished_day))
   capped_rows = cap_rows(regions, policies)
@@ -275,6 +284,11 @@ pub fn Nowcast.totals(self, region: Text?) -> Totals {
   // **The figures add up:** the rows to their region, and the regions to the total.
   claim result.reported == @reported(region)
   claim result.projected == @projected(region)
+
+  // **No claim is projected beyond a region's cap.**
+  claim if region is some(key) and @cap(key) is some(cap) {
+    result.projected <= cap or result.projected == result.reported
+  }
 
   var totals = Totals.zero()
   if region is some(key) {

@@ -33,6 +33,12 @@ fn Alone.put(edit self, region: Text?, totals: Totals, has_backlog: Bool) {
 pub fn Nowcast.alone(self, own: OwnPattern) -> Alone {
   claim result.storm == own.storm
 
+  // **No claim is projected beyond a region's cap.**
+  claim every key, cap in @policies.caps {
+    totals = result.totals(key)
+    totals.projected <= cap or totals.projected == totals.reported
+  }
+
   var alone = Alone { storm: own.storm }, all = Totals.zero()
   for key, region in @regions {
     uncapped = region.totals_by(own.pattern.curve(key), own.pattern.pace)

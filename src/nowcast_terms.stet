@@ -61,7 +61,21 @@ pub spec fn Nowcast.projected(self, region: Text?) -> Int {
 }
 
 spec fn Region.projected_within(self, cap: Int?) -> Int {
-  if cap is some(most) and @projected() > most { max(most, @reported()) } else { @projected() }
+  projection.within(@projected(), @reported(), cap)
+}
+
+// Each region's rows add up to its capped figure, whether or not the cap has shrunk them.
+spec fn rows_add_up(
+  regions: Map<Text, Region>,
+  policies: Policies,
+  capped_rows: Map<Text, Map<Day, Totals>>,
+) -> Bool {
+  every key, region in regions { adds_up(region, policies.cap(key), capped_rows.get(key)) }
+}
+
+spec fn adds_up(region: Region, cap: Int?, capped_rows: Map<Day, Totals>?) -> Bool {
+  rows = capped_rows else return region.projected_within(cap) == region.projected()
+  region.projected_within(cap) == rows.values().sum(row => row.projected)
 }
 
 spec fn Region.reported(self) -> Int {

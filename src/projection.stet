@@ -131,9 +131,26 @@ pub fn Totals.with_plus(self, has_plus: Bool) -> Totals {
 
 pub fn Totals.to_come(self) -> Int { @projected - @reported }
 
+pub spec fn within(projected: Int, reported: Int, cap: Int?) -> Int {
+  if cap is some(most) and projected > most { max(most, reported) } else { projected }
+}
+
 // A cap takes away only claims that are still to come, even if more than it have been reported.
 pub fn Totals.capped(self, cap: Int?) -> Totals {
+  claim result.reported == @reported and result.is_partial == @is_partial
+  claim result.projected == within(@projected, @reported, cap)
+
   Totals { ..self, projected: max(min(@projected, cap else @projected), @reported) }
+}
+
+// **An unfinished day,** under a cap. More claims on it still can't lower a region's projection,
+// and each adds one at most.
+pub proof fn cap_never_scales_a_claim(quiet: Totals, busy: Totals, cap: Int?) {
+  require 0 <= busy.projected - quiet.projected <= busy.reported - quiet.reported
+
+  claim 0
+    <= busy.capped(cap).projected - quiet.capped(cap).projected
+    <= busy.reported - quiet.reported
 }
 
 pub fn Totals.is_lowered_by(self, cap: Int?) -> Bool { @capped(cap).projected < @projected }
@@ -143,24 +160,65 @@ pub fn Totals.is_lowered_by(self, cap: Int?) -> Bool { @capped(cap).projected < 
 pub fn shrink(some_to_come: Int, all: Int, left: Int) -> Int {
   require 0 <= some_to_come <= all and 0 <= left <= all
 
+  claim 0 <= result <= left and is_nearest(result, some_to_come, all, left)
+
   if left == all { return some_to_come }
   some_to_come.mul_div(left, all, :half_up) else panic("a part is no more than the whole")
+}
+
+spec fn is_nearest(kept: Int, some_to_come: Int, all: Int, left: Int) -> Bool {
+  if all == 0 { kept == 0 } else { -all < 2 * (kept * all - some_to_come * left) <= all }
+}
+
+// Rounding never takes a row below what it has reported, or above what it had before the cap.
+proof fn rounding_keeps_order(
+  before: Int,
+  after: Int,
+  kept_before: Int,
+  kept: Int,
+  all: Int,
+  left: Int,
+) {
+  require 0 <= before <= after <= all and 0 <= left <= all
+  require is_nearest(kept_before, before, all, left) and is_nearest(kept, after, all, left)
+
+  claim 0 <= kept - kept_before <= after - before
 }
 
 // Shrinks every row's claims to come in the same proportion, until their sum fits the cap. It's the
 // running total that's rounded, so no claim is lost or gained by that.
 pub fn shrink_to(cap: Int, rows: [Totals]) -> List<Totals> {
-  var sum = Totals.zero()
-  for row in rows { sum = sum.plus(row) }
-  (all, left) = (sum.to_come(), sum.capped(cap).to_come())
+  claim result.size == rows.size
+  claim result.sum(row => row.projected)
+    == within(rows.sum(row => row.projected), rows.sum(row => row.reported), cap)
 
-  var shrunk = List<Totals>(), before = 0
-  for row in rows {
-    after = before + row.to_come()
-    kept = shrink(after, all, left) - shrink(before, all, left)
-    shrunk.push(row.capped(row.reported + kept))
-    before = after
+  var sum = Totals.zero()
+  for at, row in rows {
+    invariant sum.projected == rows[..at].sum(each => each.projected)
+    invariant sum.reported == rows[..at].sum(each => each.reported)
+
+    sum = sum.plus(row)
   }
 
+  (all, left) = (sum.to_come(), sum.capped(cap).to_come())
+
+  var shrunk = List<Totals>(), before = 0, kept_before = 0
+  for at, row in rows {
+    invariant all - before
+      == rows[at..].sum(each => each.projected) - rows[at..].sum(each => each.reported)
+    invariant 0 <= before <= all and shrunk.size == at
+    invariant 0 <= kept_before <= left and is_nearest(kept_before, before, all, left)
+    invariant shrunk.sum(each => each.projected)
+      == rows[..at].sum(each => each.reported) + kept_before
+
+    prove rows[at + 1..].sum(each => each.reported) <= rows[at + 1..].sum(each => each.projected)
+    after = before + row.to_come()
+    kept = shrink(after, all, left)
+    proof rounding_keeps_order(before, after, kept_before, kept, all, left)
+    shrunk.push(row.capped(row.reported + (kept - kept_before)))
+    (before, kept_before) = (after, kept)
+  }
+
+  prove before == all and kept_before == left
   shrunk
 }

@@ -54,6 +54,11 @@ pub fn Range.around(totals: Totals, finished: Int, alone: [Totals]) -> Range? {
 
 // Projected can be above the cap, if more claims than that have been reported.
 pub fn Range.capped(self, cap: Int?, totals: Totals) -> Range {
+  claim result.low == @low and result.is_partial == @is_partial
+  claim if @fits(totals) {
+    result.high == projection.within(@high, totals.projected, cap)
+  }
+
   Range { ..self, high: max(min(@high, cap else @high), totals.projected) }
 }
 
