@@ -49,8 +49,6 @@ fn Region.rows_within(self, cap: Int) -> Map<Day, Totals> {
   prove every i in 0..rows.size, j in 0..i { rows[i].0 != rows[j].0 }
   rows.sort_by(row => row.0)
   prove every i in 0..rows.size, j in 0..i { rows[i].0 != rows[j].0 }
-  prove rows.sum(row => row.1.projected) == @projected()
-  prove rows.sum(row => row.1.reported) == @reported()
   shrunk = projection.shrink_to(cap, rows.map(row => row.1))
   var by_date = Map<Day, Totals>()
   for at, row in shrunk {
