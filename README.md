@@ -53,6 +53,7 @@ written as 2027-01-05, and may be followed by a time.
 | The claim file, checked every second | `claim_id`, `region`, `damage_date`, `report_date` |
 | `--past` | `storm`, `region`, `damage_date`, `report_date`, and `claims` if a row stands for several |
 | `--closed`, optional | A row for each day: `date`, `region` if it isn't every office, and `no_claims` (`yes`, `no` or blank). List closures during past storms too |
+| `--policies`, optional | A row for each region that has a cap: `region`, and `policies`, a whole number from 1 to a billion |
 
 A misnamed column would change the answer, so the program doesn't start if the past storms have an
 unknown column and neither `claims` nor `claim_id`, or if the closures have one and no `region`.
@@ -107,6 +108,23 @@ one and a half times the usual length.
 | After three days | 15% | 50% | 67% | 80% | 89% |
 | After seven days | 15% | 57% | 68% | 80% | 96% |
 
+## Capping a region at its policies
+With `--policies FILE`, the program projects no further than each listed region's number of
+policies. The file is read once, at the start. A missing column, a bad row or a region that's listed
+twice stops the program from starting, and a region with no claims, past or present, gets a warning.
+
+- A region's Projected and each Alone are worked out as above, and then capped. All regions adds up
+  the capped figures. Stalls and every `+` are decided without the caps.
+- If the cap lowers Projected, the claims to come shrink in the same proportion for every damage
+  date and every projected cell.
+- The range is worked out from the capped figures, and then its high end is capped. For All regions
+  that cap is the file's total, and applies only if every region that has claims is listed.
+- Reported claims always count. If a region has more of them than policies, Projected, each Alone
+  and both ends of the range are Reported. The high end for All regions is never below Projected.
+
+The screen says `capped by policies` while a cap lowers its Projected, any Alone or the high end.
+Estimates are recorded as they're shown, and the history doesn't say which of them were capped.
+
 ## Limits
 On made-up storms of 20,000 claims that are as quick as the past ones, Projected is within 15% after
 five days and 8% after seven. Sooner than that, it has been over 50% too high for a storm that began
@@ -142,13 +160,15 @@ slowly and out of date order. The other limits are these:
   stalled has its own latest report date instead, and every other region keeps the file's. For each
   region and damage date, that day's claims and no others are kept apart from the finished ones.
   Given the past storms' shares, a quiet unfinished day can't lower the projection, and each claim
-  on it adds at most one. Working out those shares, and which regions have stalled, is only tested.
+  on it adds at most one. Under a cap, that's so of the region's total, but not of each damage date.
+  Working out the shares, and which regions have stalled, is only tested.
 - **Each claim is counted once.** Once a row has been taken from the claim file, it's counted, or
   else added to the number of bad or repeated rows. The reported total, for a region or the whole
   storm, is the number of claims counted there that aren't dated in the future. Taking every row
   from the file, reading its cells and showing the warnings are only tested.
 - **The totals add up.** A region's figures are the sum of its damage dates', and the storm's are
-  the sum of its regions'. The triangle's cells, and the totals beside its rows, are only tested.
+  the sum of its regions', with or without caps. The triangle's cells, and the totals beside its
+  rows, are only tested.
 - **Earlier estimates stay as they were.** While the program runs, new claims, a new date or an
   exclusion never change or remove one, or its range. The only way it writes a file is by adding
   lines, and estimates count as saved only once that has succeeded. Turning them into lines, and
@@ -164,12 +184,21 @@ slowly and out of date order. The other limits are these:
 - **Reported ≤ low end ≤ Projected ≤ high end** in the range that the screen is given, and so in
   each one that's recorded. A range that's read from the history is checked as it's read.
 - **The range follows its rule,** given F and the Alone figures: its ends, its margin and its `+`,
-  and that there is one unless F is 0. No Alone is ever out of date. Counting F, and working out
-  Alone, are only tested.
+  and that there is one unless F is 0. Capping it changes only its high end. No Alone is ever out
+  of date. Counting F, and working out Alone, are only tested.
+- **No claim is projected beyond a region's cap.** Its Projected, each Alone and its high end are at
+  most the cap, or else have nothing to come. The high end for All regions is at most the file's
+  total, or else is Projected, if every region that has claims is listed. That an Alone counts the
+  same reported claims as Projected is only tested.
+- **Projected is lowered only if it's above the cap,** and then to the cap or Reported, whichever is
+  higher. A cap changes no stall, and no other region's Projected or Reported. It's only tested that
+  it leaves other regions' Alone, range and cells as they were, and those of a region that doesn't
+  reach it. So are reading the policies, shrinking in proportion and the caption.
 
 The proofs are about calls that finish, and don't rule out a crash. These are checked as the program
 runs, and would stop it: that a share is between none and all, that it doesn't fall during the
-unfinished day or a region's silence, that F is no more than Reported, and that no count overflows.
+unfinished day or a region's silence, that F is no more than Reported, that a capped row's cells
+come from within its claims to come, and that no count overflows.
 
 The delay curves, the allowance for closed offices, Alone, and the `+` on Projected and its caption
 are only tested, and so are the rules that a stall changes no other region's figures and that a
@@ -179,4 +208,4 @@ and with the true size of made-up storms. It's also only tested that misnamed co
 that recent storms get a warning, and that saved estimates come back after a power cut or a full
 disk. With two million claims and a million past ones, it starts in about 3 seconds and uses 400 MB.
 With 500,000 claims, 150 regions and 20 past storms, the slowest key, Space, takes about 0.2
-seconds, or 0.7 with a year of damage dates.
+seconds, or 0.7 with a year of damage dates, with or without caps.
