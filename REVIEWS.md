@@ -1,0 +1,86 @@
+# Reviews
+
+## 2027-01-07, at 78584e9
+Four bugs, none in the arithmetic. Unless it says otherwise, each case has the three past storms of
+the `--policies` ticket, and claims in north that were damaged on Monday 2026-11-09 and number 200,
+800 and 50 by day. The screen is 80 by 24.
+
+### Bugs, worst first
+**1. Two stray quotes in the policies can drop a region's cap, with no warning.**
+
+    region,manager,policies,note
+    south,"Smith, J",4000,"big
+    north,Jones,1500,pipe 12"
+
+- Right: it doesn't start, and names line 2. Both lines have a whole row's cells and a number under
+  `policies`, which NOTES.md says is taken for a stray quote. With `Smith` for `"Smith, J"`, it is.
+- Seen: it starts with no warning about the policies, and projects 2,000, with a range of 1,160 to
+  5,090, for a region that's listed with 1,500.
+
+**2. Past storms whose names begin alike can't be told apart, on a screen of any width.** Call the
+three storms `Hurricane Ian`, `Hurricane Ida` and `Hurricane Irma`.
+- Right: the list shows which is which, at least where there's room. It's where the user picks the
+  storm to exclude, and the only place that says whose Alone is whose.
+- Seen: all three rows read `[x] Hurricane…`, at 80, 150 and 250 columns.
+
+**3. A misspelled region in the closures isn't called unknown if another region with no claims comes
+before it.** North has 200, 0 and 50 claims by day, and islands is an office that no storm has hit.
+
+    date,region,no_claims
+    2026-11-10,islands,yes
+    2026-11-10,nroth,yes
+
+- Right: a warning that `nroth` has no claims, as there is without the row for islands, or at least
+  that two regions have none. Spelled correctly, north projects 1,333+.
+- Seen: north projects 400, and the warning is "The closures name a region that has no claims, past
+  or present: islands". `nroth` appears only in "May be too low after a closure", as a real region
+  would.
+
+**4. Two stray quotes can hide a good claim, if the first is on a bad row.** This is the whole file:
+
+    claim_id,region,damage_date,report_date,note
+    A,north,2026-11-09,2026-11-1,"big
+    B,north,2026-11-09,2026-11-09,pipe 12"
+    C,north,2026-11-09,2026-11-10,
+
+- Right: B is counted, or the warning counts it too (rule 6 in NOTES.md). README.md says that stray
+  quotes hide only rows that are bad anyway.
+- Seen: Reported is 1, with "1 bad row not counted, from line 2". Nothing accounts for B.
+
+### For the owner to decide
+These follow README.md or NOTES.md, or aren't ruled out there, but could hurt a user. Each was seen.
+- **A storm with no claims on its first day looks finished on its second.** With 0 and 800 by day,
+  it shows Projected 800, To come 0 and no `+`. The only hint is that it's too early for a range.
+- **One claim ends a stall.** North has 200, 800, 600, 50, and south has 200, 800 and then silence.
+  One south claim on Thursday takes south from 1,666 to 1,364 and removes the warning, though
+  Wednesday's claims are still missing.
+- **Rows that repeat a `claim_id` in the past storms all count,** with no warning, though in the
+  claim file they replace each other. With Ada alone as a row for each claim, repeating her last 500
+  takes Projected from 2,000 to 3,000. An old claim file that's reused as a past storm may do this.
+- **An ordinary note can stop the program from starting.** Under `region,policies,note`, the valid
+  row `north,1500,"Homes only.⏎Was 1,450, before the merger"` is refused with "a quote isn't
+  closed". The ticket says that other columns are ignored. In the claim file, a note whose second
+  line is `2026-11-09 rang, 2026-11-10 visited, roof, gutter, fence` costs its claim, with a warning.
+- **A misspelled region in the policies can be off the edge of its warning.** After four real
+  regions with no claims, `nroth` isn't shown, and north has no cap.
+- **A cap that's below Reported gets no warning of its own** (the open question in NOTES.md). With
+  300 typed for 3,000, it shows Projected 1,050, To come 0 and a range of 1,050 to 1,050.
+- **The history doesn't mark a cap,** so adding one looks like a fall from 2,000 to 1,500.
+- **A history that's removed during a run** is begun again with no warning. The earlier estimates
+  are gone at the next start, though the screen still had them.
+- **A misnamed `no_claims`,** such as `noclaims`, loses the `+` without a word.
+- **Starting in the middle of an export** records the part for good: 100+, and then 2,000.
+- **With two screens on one history,** Cy was excluded on one, and was back in after a restart.
+
+### What else was tried, and held
+- 300 random storms through the built program, each with and without caps, with stalls, both kinds
+  of closure and four weekends. Caps were at and around Reported, Projected and the high end. Cells,
+  rows and regions added up, each cap, caption and `+` was right, rows and cells shrank in
+  proportion, other regions were unchanged, and the history matched the screen.
+- Policies with a BOM, CRLF, blank lines, no rows or bad numbers, and from a pipe.
+- A claim file that was cut short, doubled, removed, renamed into place, or behind a link that
+  moved. Control characters and line breaks in names, and dates in the years 1 and 9999.
+- A history that was cut short, behind a link, in a missing folder or one of the input files.
+- Keys with the list of estimates open, and on screens from 1 by 1 to 300 by 100.
+- 500,000 bad rows or stray quotes, and 1.2 million earlier estimates: each starts within a second.
+  With 2,000 capped regions, 20 past storms and 100,000 closures, it takes 10 seconds.
