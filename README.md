@@ -153,59 +153,63 @@ slowly and out of date order. The other limits are these:
 - Warnings come first on a short screen. At 24 rows, a dozen leave no room for the past storms.
 
 ## What's proved
+The proofs cover what happens between reading and drawing. Reading the files and the clock, noticing
+that the claim file has changed, and drawing the figures, captions and warnings are only tested.
+
 - **Never below what's reported.** No projected total is below the reported count beside it: for a
   damage date, a region, the whole storm or an estimate read from the history.
-- **The file's unfinished day** is the latest report date that isn't in the future, which here and
-  below means after today or after the day that the file was written. A region that's taken to have
-  stalled has its own latest report date instead, and every other region keeps the file's. For each
-  region and damage date, that day's claims and no others are kept apart from the finished ones.
-  Given the past storms' shares, a quiet unfinished day can't lower the projection, and each claim
-  on it adds at most one. Under a cap, that's so of the region's total, but not of each damage date.
-  Working out the shares, and which regions have stalled, is only tested.
-- **Each claim is counted once.** Once a row has been taken from the claim file, it's counted, or
-  else added to the number of bad or repeated rows. The reported total, for a region or the whole
-  storm, is the number of claims counted there that aren't dated in the future. Taking every row
-  from the file, reading its cells and showing the warnings are only tested.
-- **The totals add up.** A region's figures are the sum of its damage dates', and the storm's are
-  the sum of its regions', with or without caps. The triangle's cells, and the totals beside its
-  rows, are only tested.
+- **The file's unfinished day** is its latest report date that isn't in the future. Here and below,
+  that means after today or after the day that the file was written. A stalled region has its own
+  latest report date instead. Deciding which regions have stalled is only tested.
+- **An unfinished day isn't treated as a complete one.** Its claims, and no others, are kept apart
+  from the finished ones. While it stays the unfinished day, being quiet can't lower Projected, and
+  each claim on it adds at most one. Under a cap, that's so of a region, but not of each damage date.
+- **Each claim is counted once.** Each row that's read from the claim file is counted, or else added
+  to the number of bad or repeated rows. Reported, for a region or the whole storm, is the number of
+  claims counted there that aren't dated in the future. Splitting the file into rows is only tested.
+- **Projected and Reported add up,** from damage dates to their region and from regions to the whole
+  storm, with or without caps. The triangle's cells, the totals beside its rows and adding up Alone
+  are only tested.
 - **Earlier estimates stay as they were.** While the program runs, new claims, a new date or an
   exclusion never change or remove one, or its range. The only way it writes a file is by adding
   lines, and estimates count as saved only once that has succeeded. Turning them into lines, and
   reading them back, are only tested.
-- **An estimate uses only what was known at the time.** When it's recorded, it has the totals and
-  the range that the screen is given, and the screen is never given any that haven't been recorded.
-  They're what that day's date, the claims read so far and the included storms give. Claims with a
-  future report date change none of them, though such a row still replaces an earlier one with its
-  id. Reading the clock, the time zone and the file's time, noticing that the file has changed, and
-  drawing are only tested.
-- **An excluded storm has no effect.** The totals and the range are those that the other storms
-  would give by themselves. Keeping an exclusion across a restart is only tested.
-- **Reported ≤ low end ≤ Projected ≤ high end** in the range that the screen is given, and so in
-  each one that's recorded. A range that's read from the history is checked as it's read.
-- **The range follows its rule,** given F and the Alone figures: its ends, its margin and its `+`,
-  and that there is one unless F is 0. Capping it changes only its high end. No Alone is ever out
-  of date. Counting F, and working out Alone, are only tested.
+- **An estimate uses only what was known at the time:** that day's date, the claims read so far and
+  the included storms. A claim that's dated in the future changes nothing, except that it still
+  replaces an earlier row with its id. Each region's current Projected, Reported and range are
+  always its latest recorded estimate. That the screen gets that same range is only tested.
+- **An excluded storm has no effect.** Projected and the range are what the other storms would give
+  by themselves. Keeping an exclusion across a restart is only tested.
+- **Reported ≤ low end ≤ Projected ≤ high end** in every range that's shown or recorded. A range
+  that's read from the history is checked as it's read.
+- **The range's formula** gives the ends, the margin and the `+` that are described above, and gives
+  a range whenever there are claims from finished days. No Alone is ever out of date. That the
+  formula is given the right figures, and that its answer is the one shown, are only tested.
 - **No claim is projected beyond a region's cap.** Its Projected, each Alone and its high end are at
-  most the cap, or else have nothing to come. The high end for All regions is at most the file's
-  total, or else is Projected, if every region that has claims is listed. That an Alone counts the
-  same reported claims as Projected is only tested.
-- **Projected is lowered only if it's above the cap,** and then to the cap or Reported, whichever is
-  higher. A cap changes no stall, and no other region's Projected or Reported. It's only tested that
-  it leaves other regions' Alone, range and cells as they were, and those of a region that doesn't
-  reach it. So are reading the policies, shrinking in proportion and the caption.
+  most the cap, unless more claims than that have been reported, and then they're Reported. That an
+  Alone counts the same reported claims as Projected is only tested. If every region that has claims
+  is listed, the high end for All regions is at most the file's total, or Projected if that's higher.
+- **A cap lowers Projected only if it's above the cap,** and then to the cap or Reported, whichever
+  is higher. That can move the low end too. A cap changes no stall, and no other region's Projected
+  or Reported. It's only tested that Alone, the range and the cells stay the same in other regions
+  and where no cap is reached, and that the claims to come shrink in proportion.
 
-The proofs are about calls that finish, and don't rule out a crash. These are checked as the program
-runs, and would stop it: that a share is between none and all, that it doesn't fall during the
-unfinished day or a region's silence, that F is no more than Reported, that a capped row's cells
-come from within its claims to come, and that no count overflows.
+The proofs don't rule out a crash. The program checks these as it runs, and would stop if one failed:
+- The share of claims that past storms had reached is from 0 to 100%, and doesn't fall during the
+  unfinished day or a region's silence.
+- The claims from finished days are no more than Reported.
+- A capped row's cells come from within its claims to come.
+- No count overflows.
 
-The delay curves, the allowance for closed offices, Alone, and the `+` on Projected and its caption
-are only tested, and so are the rules that a stall changes no other region's figures and that a
-quiet `no_claims` day never lowers a projection. They're compared with a slow, plain model
-(src/plain_model.tests) on generated storms with several regions, damage dates, stalls and closures,
-and with the true size of made-up storms. It's also only tested that misnamed columns are refused,
-that recent storms get a warning, and that saved estimates come back after a power cut or a full
-disk. With two million claims and a million past ones, it starts in about 3 seconds and uses 400 MB.
-With 500,000 claims, 150 regions and 20 past storms, the slowest key, Space, takes about 0.2
-seconds, or 0.7 with a year of damage dates, with or without caps.
+**How good the estimate is isn't proved.** The past storms' delays, the allowance for closed offices,
+Alone and the `+` on Projected are only tested. So are the rules that a stall changes no other
+region's figures and that a quiet `no_claims` day never lowers a projection. They're compared with a
+slow, plain model (src/plain_model.tests) on generated storms with several regions, damage dates,
+stalls and closures, and with the true size of made-up storms. It's also only tested that misnamed
+columns are refused, that recent storms get a warning, and that saved estimates come back after a
+power cut or a full disk.
+
+## Speed
+With two million claims and a million past ones, it starts in about 3 seconds and uses 400 MB. With
+500,000 claims, 150 regions and 20 past storms, the slowest key, Space, takes about 0.2 seconds, or
+0.7 with a year of damage dates, with or without caps.
