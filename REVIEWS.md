@@ -84,3 +84,71 @@ These follow README.md or NOTES.md, or aren't ruled out there, but could hurt a 
 - Keys with the list of estimates open, and on screens from 1 by 1 to 300 by 100.
 - 500,000 bad rows or stray quotes, and 1.2 million earlier estimates: each starts within a second.
   With 2,000 capped regions, 20 past storms and 100,000 closures, it takes 10 seconds.
+
+## 2027-01-07, second review, at 0edfaa2
+One new bug, in the arithmetic. The code hasn't changed since the review above, so its four are
+still open. Cases have the same past storms, claims and screen as there, unless they say otherwise.
+
+### Bug
+**5. With many small regions, the claims to come can vanish, and the range closes around the wrong
+figure.** Three past storms were each damaged on Monday 2026-08-31, with 100, 400, 400 and 100
+claims by day in each of north and south. Each of 150 other regions has claims that were damaged on
+Monday 2026-11-09 and number 1, 1 and 2 by day. One of them has one more claim, on Thursday.
+- Right: about 667. Finished days have 600 claims, every region uses the pooled delays, and past
+  storms had 90% by then. With the same claims all in one region, it shows 667, and 649 to 685.
+- Seen: All regions shows Projected 601, To come 0 and a range of 601 to 604, with no `+` and no
+  warning that it may be too low. Every Alone is 601.
+- It can be too high as well. If the past storms have 100, 200, 300 and 400, and the regions have 0,
+  0 and 1, it shows 300 and a range of 265 to 335, where 250 is right.
+- It doesn't take contrived numbers. These storms are from test/storms.py. The live one began on
+  2020-01-06, there are four past ones of the same size, and each claim has a random region.
+
+| True size | Day | Regions | Reported | To come | Range |
+|-:|-:|-:|-:|-:|-|
+| 500 | 14 | 1 | 447 | 56 | 485 to 524 |
+| 500 | 14 | 150 | 447 | 12 | 447 to 468 |
+| 20,000 | 21 | 150 | 19,002 | 1,019 | 19,897 to 20,172 |
+| 20,000 | 21 | 2,000 | 19,002 | 65 | 19,011 to 19,112 |
+
+### For the owner to decide
+These follow README.md, NOTES.md or a ticket, or aren't ruled out there. Each was seen.
+- **One old date takes away a recent storm's warning.** A past storm that began on 2026-11-02 is
+  called so recent, and pulls 2,000 down to 1,750. With one claim's damage date mistyped as
+  2025-11-02, the warning goes. So it does if the storm reuses an older one's name, which merges them.
+- **A weekend at the very start of a past storm isn't measured.** Move the past storms to Saturday
+  2026-08-29, so that half of their claims are on closed days. A closed day then counts 0%, and
+  the screen shows 1,050 with 0 to come, in place of 2,000. NOTES.md gives 0% only for no closure.
+- **Claims dated on a `no_claims` day are multiplied up.** The only past storm has 100, 50, 650 and
+  200, and the live one has 100, 50 and 5. Both Tuesdays are `no_claims`. The live storm is repeating
+  one of 1,000 claims, but shows 1,500+ and a range of 1,267 to 1,733+.
+- **A stalled region loses its closure's warning before an open day has finished there.** Move the
+  past storms to Thursday 2026-09-03. South is closed on Tuesday and has 200, 10 and 1, and north has
+  claims up to Friday. South shows 420, where its Monday points to 1,333, and warns only of the stall.
+- **One mistyped date can end the storm, if an old export is copied or written again.** One more
+  claim, reported on 2026-12-10, gives To come 0 and a range of 1,051 to 1,054. README.md's limit
+  speaks only of a dip in an export that's hours behind.
+- **Excluded storms come back without a word if no other is left.** Exclude Ada and Cy, take Bea out
+  of the file, and restart: both are included, and that's recorded.
+- **A file that's cut short in its last number is accepted,** unlike the claim file. If the past
+  storms are in north alone and end in `50` for `500`, with no line break, it projects 1,700.
+  Policies that end in `north,150` are taken too.
+- **An optional column can be there twice,** and the first is used with no warning. Past storms with
+  another `claims` column in front, all 1s, give a range of 1,910 to 2,090, and not 1,160 to 5,090.
+- **An export that pauses for ten seconds after its header records an estimate of 0** for good.
+- **A file that replaces the history during a run is added to,** even a CSV. The next start refuses it.
+- **Warnings crowd out the graph well before the past storms.** With eight damage dates, four
+  warnings leave it one row, and six leave it blank.
+
+### What else was tried, and held
+- Made-up storms of 2,000 claims in 1 and 50 regions, and 20,000 in 150, from day 5 to day 21. Each
+  Projected was within 5% of the true size.
+- 25 random claim files with repeats, two-line notes and stray quotes, each added in 13 pieces that
+  were cut at any byte. The figures and warnings were the same as from reading the whole file.
+- Claim files with a BOM, CRLF, CR alone, blank lines, Latin-1, UTF-16, inch marks and odd dates, and
+  from a pipe. Each row was counted or warned of, or the file was refused.
+- New claims while a key is held or the list of estimates is open, 41 Spaces at once and then a
+  restart, and scrolling with 30 damage dates and 20 storms.
+- A locked history, SIGTERM and SIGHUP with unsaved estimates, half an export after the program had
+  been suspended, no terminal, and six forms of `TZ`.
+- 500,000 claims with 200 past storms, a year of closed days, a new claim each second or 600,000
+  earlier estimates. Each started within two seconds, and the keys that were timed took under one.
