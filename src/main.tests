@@ -969,3 +969,18 @@ test "a capped figure keeps its plus" with scenarios {
     quit(app)
   })
 }
+
+test "a share of exactly 2% is enough to project from, and less isn't" with scenarios {
+  (last_days, figures) = each(
+    ([11, 3], "500; 500; 186 to 814{too_narrow}"),
+    ([10, 4], "500; 500; 186 to 814{too_narrow}"),
+    ([11, 4], "11+; 11+; 11 to 14+{too_narrow}"),
+  )
+  in_november([10, 1], [], () => {
+    only = cohort("north", ada_day, [2, 18, 20, 20, 20, 3, 3] + last_days)
+    write_file("past.csv", past_csv([("Ada", [only])]))
+    app = start_showing("Reported 11 ")
+    expect all_figures(app) == figures
+    quit(app)
+  })
+}

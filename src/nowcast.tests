@@ -402,6 +402,13 @@ test "a region has stalled once exactly ten claims are missing, over all its dam
   expect nowcast.unfinished_day_in("south") == if has_stalled { monday + 1 } else { monday + 4 }
 }
 
+test "exactly ten missing claims are a stall even if the share has no exact decimal" {
+  // Half the claims come on Monday and a sixth on Tuesday, so Tuesday should bring a quarter of 40.
+  storms = [storm("Ada", monday - 70, [300, 100, 200])]
+  live = [cohort("north", monday, [3, 1, 1]), cohort("south", monday, [40])]
+  expect nowcast_of(live, monday + 2, storms, weekends()).unfinished_day_in("south") == monday
+}
+
 test "a claim that's dated in the future doesn't end a stall" {
   live = [cohort("north", monday, [20, 80, 60, 5]), cohort("south", monday, [20, 8, 0, 0, 1])]
   nowcast = nowcast_of(live, monday + 3, usual(), weekends())
