@@ -3,7 +3,7 @@ import time
 import ./calendar { Closure, Weekend, parse_closures }
 import ./fixtures { cohort, monday, never_closed, storm, weekends }
 import ./past { Cohort }
-import ./plain_model { Model }
+import ./plain_model { Model, float_error }
 import ./policies { Cap }
 
 fn nowcast_of(
@@ -180,8 +180,7 @@ test "it agrees with a plain chain ladder" (live: Delays, past_delays: Delays, s
   excess = max(F64(so_far) + 1.0 - scale * F64(in_on_the_day), 0.0)
   expected = scale * F64(past_counts.sum()) + excess
 
-  // Two roundings to a whole claim, and shares that are kept to a millionth.
-  expect (F64(totals.projected) - expected).abs() <= 1.0 + expected / 10_000.0
+  expect is_near(totals.projected, expected)
 }
 
 const places: List<Text> = ["north", "south", "west"]
@@ -209,10 +208,9 @@ fn random_calendar(edit rng: random.Rng) -> Calendar {
   Calendar { weekend: Weekend { weekdays }, closures }
 }
 
-// There are two roundings to a whole claim. And a past claim is spread over its day in millionths,
-// which costs up to 0.1% on the longest day of reopening here, at each of two shares.
-fn is_near(actual: Int, expected: F64, row_total: F64) -> Bool {
-  (F64(actual) - expected).abs() <= 1.0 + row_total * 0.002
+// There are two roundings to a whole claim.
+fn is_near(actual: Int, expected: F64) -> Bool {
+  (F64(actual) - expected).abs() <= 1.0 + float_error
 }
 
 test "it agrees with the plain model, over regions, damage dates and closures" (seed: u64) {
@@ -242,13 +240,7 @@ test "it agrees with the plain model, over regions, damage dates and closures" (
   for region, own in known.group_by(each => each.region) {
     latest = own.flat_map(each => each.counts.keys()).filter(day => day <= today).max() else today
     own_day = nowcast.unfinished_day_in(region)
-
-    // Only rounding decides it within a hair of ten claims, or of 2%.
-    expect if own_day == last {
-      model.expected_since(own, latest, last, least_share: 0.020_03) < 10.1
-    } else {
-      own_day == latest and model.expected_since(own, latest, last, least_share: 0.019_97) > 9.9
-    }
+    expect own_day == if model.has_stalled(own, latest, last) { latest } else { last }
 
     has_plus = plain_model.has_plus(calendar, region, last, own_day)
     lines = own.map(each => nowcast.line(region, each.damaged, 0, 25))
@@ -291,17 +283,14 @@ fn expect_plain_alone(
   day = nowcast.unfinished_day_in(region)
   var expected = 0.0, is_too_early = false
   for live in own {
-    projection = model.projection(live, day, least_share: 0.020_03)
-
-    // Only rounding decides a share that's within a hair of 2%.
-    if projection != model.projection(live, day, least_share: 0.019_97) { return }
+    projection = model.projection(live, day)
     if projection is none { is_too_early = true }
     expected += projection else F64(nowcast.line(region, live.damaged, 0, 0).totals.projected)
   }
 
   alone = nowcast.alone(OwnPattern.learn(past_storm, calendar))
   totals = alone.totals(region)
-  expect (F64(totals.projected) - expected).abs() <= F64(own.size) + expected * 0.002
+  expect (F64(totals.projected) - expected).abs() <= F64(own.size) + float_error
   expect totals.reported == nowcast.totals(region).reported
   expect alone.is_too_early(region) == is_too_early
   expect totals.is_partial == (is_too_early or has_plus)
@@ -318,10 +307,9 @@ fn expect_plain_line(line: Line, live: Cohort, unfinished_day: Int, has_plus: Bo
       == plain_model.is_closed(model.calendar, live.region, live.damaged + delay)
   }
 
-  // Only rounding decides a share that's within a hair of 2%.
   shares = model.shares(live, live.damaged + line.cells.size)
   is_too_early = line.cells[age + 1].kind is :unknown
-  expect is_too_early == (shares[age] < 0.02) or (shares[age] - 0.02).abs() < 0.000_03
+  expect is_too_early == plain_model.is_too_early(shares[age])
   expect line.totals.is_partial == (is_too_early or has_plus)
   if is_too_early {
     expect line.totals.projected == seen.sum()
@@ -330,9 +318,9 @@ fn expect_plain_line(line: Line, live: Cohort, unfinished_day: Int, has_plus: Bo
 
   scaled = F64(seen[..age].sum()) / shares[age]
   excess = max(F64(seen[age]) - scaled * (shares[age + 1] - shares[age]), 0.0)
-  expect is_near(line.totals.projected, scaled + excess, scaled)
+  expect is_near(line.totals.projected, scaled + excess)
   for delay in age + 1..line.cells.size {
-    expect is_near(line.cells[delay].count, scaled * (shares[delay + 1] - shares[delay]), scaled)
+    expect is_near(line.cells[delay].count, scaled * (shares[delay + 1] - shares[delay]))
   }
 }
 

@@ -65,3 +65,32 @@ test "a curve rises from nothing to the whole" (first: u8, by_delay: List<u8>, s
   expect curve.share(0) == 0 and curve.share(counts.size * 100) == whole
   for time in 0..counts.size * 100 by 7 { expect curve.share(time) <= curve.share(time + 7) }
 }
+
+// So a share that has reached a threshold, such as 2%, is never taken to be short of it.
+test "a share is the exact one to its last digit, and is never rounded down past that" (
+  first: u8,
+  by_delay: List<u8>,
+  start: u8,
+) {
+  counts = [Int(first) + 1] + by_delay.first_items(30).map(count => Int(count))
+  pattern = Pattern.learn([storm("Ada", monday + start, counts)], weekends())
+  offices = weekends().offices("north")
+  starts = List.filled_by(counts.size + 1, delay => {
+    offices.time_between(monday + start, monday + start + delay, pattern.pace)
+  })
+
+  lengths = List.filled_by(counts.size, delay => max(starts[delay + 1] - starts[delay], 1))
+  var denominator = 1
+  for length in Set.of(lengths) { denominator *= length }
+
+  for time in 0..=starts[counts.size] by 25 {
+    var claims: i128 = 0
+    for delay, count in counts {
+      passed = (time - starts[delay]).clamp(0, lengths[delay])
+      claims += count * passed * (denominator / lengths[delay])
+    }
+
+    exact = claims * whole / (denominator * counts.sum())
+    expect exact <= pattern.curve("north").share(time) <= exact + 1
+  }
+}

@@ -119,20 +119,19 @@ pub fn Model.shares(self, live: Cohort, last_day: Int) -> List<F64> {
   claims.map(count => count / F64(size_of(basis)))
 }
 
-// What a region's projection expects on the days between `after` and the unfinished one. A damage
-// date with less than `least_share` in has no projection.
-pub fn Model.expected_since(
-  self,
-  own: [Cohort],
-  after: Int,
-  unfinished_day: Int,
-  least_share: F64,
-) -> F64 {
+// How far off floats may be. The tests' storms are too small to come this near a limit and miss it.
+pub const float_error = 0.000_000_001
+
+pub fn is_too_early(share: F64) -> Bool { share < 0.02 * (1.0 - float_error) }
+
+// Whether a region's projection expects ten claims on the days between `after` and the unfinished
+// one. A damage date that's too early has no projection.
+pub fn Model.has_stalled(self, own: [Cohort], after: Int, unfinished_day: Int) -> Bool {
   var expected = 0.0
   for live in own {
     shares = @shares(live, unfinished_day)
     reached = shares[unfinished_day - live.damaged]
-    if reached < least_share { continue }
+    if is_too_early(reached) { continue }
 
     finished = live.counts.filter((day, _) => day < unfinished_day).values().sum()
     for day in after + 1..unfinished_day {
@@ -141,14 +140,14 @@ pub fn Model.expected_since(
     }
   }
 
-  expected
+  expected >= 10.0 - float_error
 }
 
-// One damage date's projection, or none if less than `least_share` is in.
-pub fn Model.projection(self, live: Cohort, unfinished_day: Int, least_share: F64) -> F64? {
+// One damage date's projection, or none if it's too early.
+pub fn Model.projection(self, live: Cohort, unfinished_day: Int) -> F64? {
   shares = @shares(live, unfinished_day + 1)
   age = unfinished_day - live.damaged
-  if shares[age] < least_share { return none }
+  if is_too_early(shares[age]) { return none }
 
   scaled = F64(live.counts.filter((day, _) => day < unfinished_day).values().sum()) / shares[age]
   scaled + max(claims_on(live, unfinished_day) - scaled * (shares[age + 1] - shares[age]), 0.0)
