@@ -1,10 +1,10 @@
 import time
 import ./history { Estimate }
-import ./projection { Progress, Seen }
+import ./projection { Progress, Seen, whole }
 
 // Twice as many are projected as were reported.
 fn estimate(hour: Int, reported: u32, excluded: List<Text> = [], region: Text? = none) -> Estimate {
-  progress = Progress { day_start: 500_000, day_end: 500_000 }
+  progress = Progress { day_start: whole / 2, day_end: whole / 2 }
   totals = Totals.of(Seen { finished: reported, unfinished: 0 }, progress)
   Estimate {
     at: Moment.epoch() + 1h * hour,

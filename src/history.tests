@@ -1,4 +1,4 @@
-import ./projection { Progress, Seen }
+import ./projection { Progress, Seen, whole }
 
 fn estimate(second: Int, region: Text?, finished: u8) -> Estimate {
   Estimate {
@@ -6,7 +6,7 @@ fn estimate(second: Int, region: Text?, finished: u8) -> Estimate {
     region,
     totals: Totals.of(
       Seen { finished, unfinished: 0 },
-      Progress { day_start: 500_000, day_end: 500_000 },
+      Progress { day_start: whole / 2, day_end: whole / 2 },
     ),
     unfinished_day: time.Date.from_day_number(0),
     excluded: ["Ada"],

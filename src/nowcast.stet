@@ -42,13 +42,13 @@ const claims_missed_in_a_stall = 10
 fn Region.has_stalled(self, latest_report: Day) -> Bool {
   if latest_report == @unfinished_day { return false }
 
-  var expected = 0
+  var expected: i128 = 0
   for damaged, row in @rows {
     share = @share(damaged, latest_report + 1)
     expected += projection.expected_since(row.seen, @progress(damaged), share)
   }
 
-  expected >= claims_missed_in_a_stall * projection.whole
+  expected >= claims_missed_in_a_stall * i128(projection.whole)
 }
 
 // If the region has stalled, the days since haven't finished, so they can't have cleared it.

@@ -11,33 +11,37 @@ pub const min_own_claims = 200
 const days_compared = 28
 
 // `weight` is the claims that are in at this office time, and `rate` is how fast it then grows.
-data Knot { time: Int, weight: Int, rate: Int }
+data Knot { time: Int, weight: i128, rate: i128 }
 
 // The share of claims that have been reported, as a function of office time since the damage.
-pub type Curve { knots: List<Knot> } where knots.size >= 2
+pub type Curve { knots: List<Knot>, claims: Int } where knots.size >= 2
 
+// The share is rounded down, so it reaches a limit such as 2% just when the exact one does.
 pub fn Curve.share(self, time: Int) -> Share {
   before = @knots.partition_point(knot => knot.time <= time)
   if before == 0 { return 0 }
   knot = @knots[before - 1]
   weight = knot.weight + knot.rate * (time - knot.time)
-  weight.mul_div(whole, @knots[@knots.size - 1].weight, :floor) else panic("a curve has claims")
+  Int(min(weight / (i128(@claims) * extra_digits), whole))
 }
 
-// A claim weighs enough to be divided over a day's office time with no rounding that matters.
-const claim_weight = 1_000_000
+// A day's rate is rounded up, so a weight can be a little over, but is never short. These digits
+// keep that excess out of the share.
+const extra_digits = 10_000_000
+const claim_weight = i128(whole) * extra_digits
 
 // The claims reported on a day are spread evenly over that day's office time.
 fn Curve.of(cohorts: [Cohort], offices: Map<Text, Offices>, pace: Pace) -> Curve {
-  var rate_changes = Map<Int, Int>()
+  var rate_changes = Map<Int, i128>(), claims = 0
   for cohort in cohorts {
     local = offices[cohort.region]
     for day, count in cohort.counts {
       start = local.time_between(cohort.damaged, day, pace)
       length = max(local.time_between(cohort.damaged, day + 1, pace) - start, 1)
-      rate = (count * claim_weight).ceil_div(length)
+      rate = (count * claim_weight + length - 1) / length
       rate_changes.get_or_insert(start, 0) += rate
       rate_changes.get_or_insert(start + length, 0) -= rate
+      claims += count
     }
   }
 
@@ -48,7 +52,7 @@ fn Curve.of(cohorts: [Cohort], offices: Map<Text, Offices>, pace: Pace) -> Curve
     knots.push(knot)
   }
 
-  Curve { knots }
+  Curve { knots, claims }
 }
 
 // Compares each closure, and the day of reopening, with the mean of the ordinary days on either

@@ -2,7 +2,7 @@ import ./calendar { Closure }
 import ./fixtures { cohort, monday, never_closed, storm, weekends }
 
 fn percents(pattern: Pattern, region: Str, times: [Int]) -> List<Int> {
-  times.map(time => pattern.curve(region).share(time) / 10_000)
+  times.map(time => pattern.curve(region).share(time) / (whole / 100))
 }
 
 test "storms are pooled claim by claim, and a day's claims are spread over it" {

@@ -3,12 +3,12 @@ must only panic explicitly
 
 import json { Json }
 
-// A part of all the claims that will ever be made, in millionths.
-pub const whole = 1_000_000
+// A part of all the claims that will ever be made. It has enough digits to scale a trillion claims.
+pub const whole = 1_000_000_000_000_000_000
 pub type Share = Int where 0 <= it <= whole
 
 // Below 2%, each claim would stand for more than fifty, and the result would mostly be noise.
-pub const min_share = 20_000
+pub const min_share = whole / 50
 
 // A trillion is far more claims than any file has, and leaves room to multiply.
 pub type Count = Int where 0 <= it <= 1_000_000_000_000
@@ -32,7 +32,7 @@ fn scale(finished: Count, from: Share, share: Share) -> Int {
   claim finished <= result <= finished * 50
   claim 2 * (result * from - finished * share).abs() <= from
 
-  (finished * share + from / 2) / from
+  Int((i128(finished) * share + from / 2) / from)
 }
 
 // Returns how many claims are expected by the end of the unfinished day or a later one, when past
@@ -61,13 +61,15 @@ pub fn claims_by(seen: Seen, progress: Progress, share: Share) -> Int {
 }
 
 // Returns how many claims the projection puts between `share` and the start of the unfinished day,
-// in millionths of a claim. It rounds up, so that thirds still add up to a whole one.
-pub fn expected_since(seen: Seen, progress: Progress, share: Share) -> Int {
+// where `whole` is one claim. It's never short, so that thirds still add up to a whole one.
+pub fn expected_since(seen: Seen, progress: Progress, share: Share) -> i128 {
   require share <= progress.day_start
 
   if progress.is_too_early() { return 0 }
-  (seen.finished * whole).mul_div(progress.day_start - share, progress.day_start, :ceiling)
-    else panic("a part is no more than the whole")
+
+  // Shares are rounded down, so the exact one is below this.
+  reached = progress.day_start + 1
+  seen.finished * (whole - i128(share) * whole / reached)
 }
 
 // **An unfinished day.** However quiet it has been, the projection is no lower than if it hadn't

@@ -1,5 +1,5 @@
 // A quarter of the claims are usually in by the start of this day, and 40% by its end.
-const usual = Progress { day_start: 250_000, day_end: 400_000 }
+const usual = Progress { day_start: whole / 4, day_end: whole / 100 * 40 }
 
 fn projected(finished: Count, unfinished: Count) -> Int {
   Totals.of(Seen { finished, unfinished }, usual).projected
@@ -13,10 +13,10 @@ test "the unfinished day changes nothing until it has brought more than was expe
 
 test "it's too early to project from less than 2%" {
   seen = Seen { finished: 10, unfinished: 5 }
-  early = Totals.of(seen, Progress { day_start: each(0, 19_999), day_end: 100_000 })
+  early = Totals.of(seen, Progress { day_start: each(0, whole / 50 - 1), day_end: whole / 10 })
   expect early == Totals { reported: 15, projected: 15, is_partial: true }
 
-  ready = Totals.of(seen, Progress { day_start: 20_000, day_end: 100_000 })
+  ready = Totals.of(seen, Progress { day_start: whole / 50, day_end: whole / 10 })
   expect ready == Totals { reported: 15, projected: 500 }
   expect ready.plus(early) == Totals { reported: 30, projected: 515, is_partial: true }
 }

@@ -1,17 +1,14 @@
-import ./projection { Progress, Seen }
+import ./projection { Progress, Seen, whole }
 
 fn unscaled(count: Int) -> Totals {
-  Totals.of(
-    Seen { finished: count, unfinished: 0 },
-    Progress { day_start: 1_000_000, day_end: 1_000_000 },
-  )
+  Totals.of(Seen { finished: count, unfinished: 0 }, Progress { day_start: whole, day_end: whole })
 }
 
 // 2,000 are projected from 1,000, and 1,050 have been reported.
 fn halfway() -> Totals {
   Totals.of(
     Seen { finished: 1_000, unfinished: 50 },
-    Progress { day_start: 500_000, day_end: 800_000 },
+    Progress { day_start: whole / 2, day_end: whole / 100 * 80 },
   )
 }
 

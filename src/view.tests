@@ -193,7 +193,7 @@ test "the range and Alone aren't cut off in the millions, even beside long names
     wednesday_noon,
   )
   screen = screen_after("", app)
-  expect screen.contains("Range 1,075,573 to 1,215,338+   probably too narrow: under 3 past storms")
+  expect screen.contains("Range 1,075,574 to 1,215,337+   probably too narrow: under 3 past storms")
   expect has_words(screen, "5,000,000 2d 1,200,001+")
     and has_words(screen, "[x] Bo 1,000 2d 1,090,910+")
   expect screen.contains("+ too early for some, and a closure delays some")
