@@ -984,3 +984,85 @@ test "a share of exactly 2% is enough to project from, and less isn't" with scen
     quit(app)
   })
 }
+
+fn write_three_alike(by_delay: [Int]) {
+  names = ["Ada", "Bea", "Cy"]
+  write_file("past.csv", past_csv(names.map(name => (name, by_region(by_delay, by_delay)))))
+}
+
+// Each of r000 to r149 has these claims from Monday to Wednesday, and r000 has one on Thursday.
+fn write_small_regions(by_delay: [Int]) {
+  live = List.filled_by(150, at => {
+    cohort("r{at.zero_pad(3)}", storm_day, by_delay + [if at == 0 { 1 } else { 0 }])
+  })
+
+  write_file("claims.csv", claims_csv(live))
+}
+
+fn saved_small_regions() -> List<Int> {
+  History.parse(saved_text()).estimates
+    .filter(each => each.region is not none)
+    .map(each => each.totals.projected)
+}
+
+test "small regions' claims to come are added up before they're rounded" with scenarios {
+  in_november([], [], () => {
+    write_three_alike([100, 400, 400, 100])
+    write_small_regions([1, 1, 2])
+    app = start_showing("Reported 601 ")
+    expect all_figures(app) == "667; 667 667 667; 649 to 685"
+    expect screen(app).contains("To come 66") and has_words(screen(app), "601 667│")
+    expect saved_figures(none) == ["667 601 2026-11-12"] and saved_ranges(none) == ["649 to 685"]
+    expect saved_small_regions() == [5] + List.filled(149, 4)
+    expect next_region_shows(app, "r000", "Projected 5 ")
+    expect next_region_shows(app, "r001", "Projected 4 ")
+    quit(app)
+  })
+}
+
+test "a cap that takes part of a claim from each small region lowers the total" with scenarios {
+  in_november([], [], () => {
+    write_three_alike([100, 400, 400, 100])
+    write_small_regions([1, 1, 2])
+    write_policies(List.filled_by(100, at => "r{(at + 1).zero_pad(3)},4").join("\n"))
+    app = start_showing("Reported 601 ", with_policies)
+    expect all_figures(app) == "623; 623 623 623; 613 to 633; capped"
+
+    // No figure on this region's own screen is any lower for its cap.
+    expect next_region_shows(app, "r000", "Projected 5 ")
+    expect next_figures(app, "r001") == "4; 4 4 4; 4 to 4"
+    quit(app)
+  })
+}
+
+test "small regions that each round up don't raise the total" with scenarios {
+  in_november([], [], () => {
+    write_three_alike([100, 200, 300, 400])
+    write_small_regions([0, 0, 1])
+    app = start_showing("Reported 151 ")
+    expect all_figures(app) == "250; 250 250 250; 224 to 276"
+    expect saved_small_regions() == List.filled(150, 2)
+    quit(app)
+  })
+}
+
+test "a region's damage dates are added up before they're rounded" with scenarios {
+  in_november([], [], () => {
+    write_three_alike([100, 200, 300, 400])
+    live = [
+      cohort("North", storm_day, [1]),
+      cohort("North", storm_day + 1, [2]),
+      cohort("North", storm_day + 2, [1, 1]),
+    ]
+    write_file("claims.csv", claims_csv(live))
+    app = start_showing("Reported 5 ")
+    for next in ["North", "All regions"] {
+      expect all_figures(app) == "18; 18 18 18; 5 to 34"
+      rows = screen(app).lines().filter(line => line.contains(" Nov ") and line.ends_with("│"))
+      expect rows[..3].map(row => row.cut_last(' ').1 else "") == ["2│", "6│", "10│"]
+      expect next_region_shows(app, next, "Projected")
+    }
+
+    quit(app)
+  })
+}
