@@ -551,7 +551,7 @@ test "caps lower the figures as the plain model says, and change nothing else" (
 }
 
 fn expect_capped(after: Totals, before: Totals, cap: Int?) {
-  expect after.projected == plain_model.capped(before.projected, before.reported, cap)
+  expect F64(after.projected) == plain_model.capped(F64(before.projected), before.reported, cap)
   expect after.reported == before.reported and after.is_partial == before.is_partial
 }
 
@@ -582,4 +582,111 @@ fn expect_shrunk_rows(after: Nowcast, before: Nowcast, region: Text) {
   }
 
   expect sum == after.totals(region).projected
+}
+
+// One damage date's figures in the plain model, after any cap, with nothing rounded.
+data PlainRow { region: Text, damaged: Day, projected: F64, cells: List<F64> }
+
+const cells_compared = 8
+
+fn claims_in(live: Cohort) -> Int { live.counts.values().sum() }
+
+// `own` is one region's claims.
+fn plain_rows(model: Model, own: [Cohort], unfinished_day: Day, cap: Int?) -> List<PlainRow> {
+  figures = own.map(live => model.projection(live, unfinished_day) else F64(claims_in(live)))
+  reported = own.sum(live => claims_in(live))
+  to_come = figures.sum() - F64(reported)
+  left = plain_model.capped(figures.sum(), reported, cap) - F64(reported)
+  proportion = if left < to_come { left / to_come } else { 1.0 }
+  List.filled_by(own.size, at => {
+    live = own[at]
+    cells = List.filled_by(cells_compared, delay => {
+      day = live.damaged + delay
+      if day <= unfinished_day { return F64(live.counts.get(day) else 0) }
+      model.expected_on(live, unfinished_day, day) * proportion
+    })
+
+    projected = F64(claims_in(live)) + (figures[at] - F64(claims_in(live))) * proportion
+    PlainRow { region: live.region, damaged: live.damaged, projected, cells }
+  })
+}
+
+fn plain_alone(alone: Model, estimate: Model, own: [Cohort], day: Day, cap: Int?) -> F64 {
+  figure = own.sum(live => {
+    alone.projection(live, day) else (estimate.projection(live, day) else F64(claims_in(live)))
+  })
+
+  plain_model.capped(figure, own.sum(live => claims_in(live)), cap)
+}
+
+fn is_within(claims: F64, actual: Int, expected: F64) -> Bool {
+  (F64(actual) - expected).abs() <= claims + float_error
+}
+
+// `rows` are those of every region on that screen.
+fn expect_rounded_once(nowcast: Nowcast, region: Text?, rows: [PlainRow]) {
+  projected = nowcast.totals(region).projected
+  expect is_within(0.5, projected, rows.sum(row => row.projected))
+
+  var sum = 0
+  for damaged, parts in rows.group_by(row => row.damaged) {
+    line = nowcast.line(region, damaged, 0, cells_compared)
+    sum += line.totals.projected
+    expect is_within(1.0, line.totals.projected, parts.sum(part => part.projected))
+    expect is_within(2.0, line.rest(), parts.sum(part => part.projected - part.cells.sum()))
+    expect line.rest() >= 0 and nowcast.line(region, damaged, 5, 2).cells == line.cells[5..7]
+    for at, cell in line.cells {
+      expect cell.count >= 0 and is_within(1.0, cell.count, parts.sum(part => part.cells[at]))
+    }
+  }
+
+  expect sum == projected
+}
+
+test "however many regions and damage dates there are, no rounding adds up" (seed: u64) {
+  var rng = random.new(seed)
+  calendar = random_calendar(edit rng)
+  storms = List.filled_by(2, _ => {
+    storm("Past", monday - 70 + rng.below(7), List.filled_by(9, _ => rng.below(60)) + [1])
+  })
+
+  // Most regions are small, and some have stalled or have a cap near their claims.
+  var live = Map<Text, List<Cohort>>(), policies = Policies {}
+  last = rng.below(8)
+  for at in 0..[1, 3, 30][rng.below(3)] {
+    (key, most) = (places.get(at) else "r{at}", [2, 2, 3, 40][rng.below(4)])
+    latest = if rng.below(4) == 0 { rng.below(last + 1) } else { last }
+    own = List.filled_by(1 + rng.below(latest + 1), offset => {
+      cohort(key, monday + offset, [1] + List.filled_by(latest - offset, _ => rng.below(most)))
+    })
+
+    cap = 1 + rng.below(3 * own.sum(each => claims_in(each)))
+    if rng.below(3) == 0 { policies.caps[key] = cap }
+    live[key] = own
+  }
+
+  nowcast = nowcast_of(live.values().join([]), monday + last, storms, calendar, policies)
+  model = Model.new(storms.flat_map(each => each.cohorts), calendar)
+  var all = List<PlainRow>()
+  for key, own in live {
+    rows = plain_rows(model, own, nowcast.unfinished_day_in(key), policies.caps.get(key))
+    expect_rounded_once(nowcast, key, rows)
+    all.extend(rows)
+  }
+
+  expect_rounded_once(nowcast, none, all)
+
+  for each in storms {
+    (alone, by_itself) =
+      (nowcast.alone(OwnPattern.learn(each, calendar)), Model.new(each.cohorts, calendar))
+    var sum = 0.0
+    for key, own in live {
+      figure =
+        plain_alone(by_itself, model, own, nowcast.unfinished_day_in(key), policies.caps.get(key))
+      expect is_within(0.5, alone.totals(key).projected, figure)
+      sum += figure
+    }
+
+    expect is_within(0.5, alone.totals(none).projected, sum)
+  }
 }

@@ -153,8 +153,18 @@ pub fn Model.projection(self, live: Cohort, unfinished_day: Int) -> F64? {
   scaled + max(claims_on(live, unfinished_day) - scaled * (shares[age + 1] - shares[age]), 0.0)
 }
 
+// What one damage date's projection expects on a day after the unfinished one.
+pub fn Model.expected_on(self, live: Cohort, unfinished_day: Int, day: Int) -> F64 {
+  shares = @shares(live, day + 1)
+  (reached, delay) = (shares[unfinished_day - live.damaged], day - live.damaged)
+  if is_too_early(reached) { return 0.0 }
+
+  finished = live.counts.filter((reported, _) => reported < unfinished_day).values().sum()
+  F64(finished) / reached * (shares[delay + 1] - shares[delay])
+}
+
 // A region's figure under its cap. Claims that have been reported count, however many they are.
-pub fn capped(figure: Int, reported: Int, policies: Int?) -> Int {
+pub fn capped(figure: F64, reported: Int, policies: Int?) -> F64 {
   cap = policies else return figure
-  if figure <= cap { figure } else if reported > cap { reported } else { cap }
+  if figure <= F64(cap) { figure } else if reported > cap { F64(reported) } else { F64(cap) }
 }
