@@ -13,7 +13,8 @@
 4. A lull while the offices are closed isn't mistaken for a small storm.
 5. A storm that I've excluded has no effect on the estimate.
 6. Every claim in the file is counted once, or I'm told that it wasn't.
-7. The figures add up: the cells to their row, and the rows and regions to the total.
+7. The figures add up: on each screen, the cells to their row and the rows to Projected. The regions
+   add up to All regions, exactly for Reported, and before rounding for Projected and Alone.
 8. A stalled region's unfinished day isn't treated as a complete one, and the stall changes no other
    region's figures.
 9. A day that could take no claims never lowers a projection by being quiet.
@@ -23,6 +24,8 @@
 13. No claim is projected beyond a region's cap. Claims that have been reported always count.
 14. A cap changes no other region's figures.
 15. Without `--policies`, or where no cap is reached, every figure is what it would be with no caps.
+16. However many regions and damage dates there are, rounding to whole claims moves no Projected or
+    Alone by as much as one claim.
 
 ## Other rules
 - It's too early to project a damage date until past storms had 2% of their claims by that point.
@@ -44,9 +47,10 @@
 - For All regions, the high end's cap is the whole file's total, even with listed regions that have
   no claims, but it never takes the high end below Projected. An unlisted region lifts that cap only
   once it has a claim that's counted.
-- `capped by policies` is about the figures on that screen, including an excluded storm's Alone.
-- Under a cap, the claims to come are rounded as a running total, by damage date and then by day, so
-  that they add up. A row is within one claim of its exact part, and a cell within two.
+- `capped by policies` is about the figures on that screen, including an excluded storm's Alone. A
+  cap that lowers none of them once they're rounded gets no caption.
+- A half is rounded up. A screen's rows and cells are rounded as a running total, by damage date and
+  then by day, so one can move by a claim when an earlier one changes, or go up by one under a cap.
 - A date that's too early for a past storm counts in its Alone at the estimate's uncapped figure.
 - Listed regions with no claims, past or present, share one warning, which says how many there are.
 - A damage date that's too early to project expects nothing toward a stall. A claim that isn't

@@ -13,21 +13,21 @@ unusually slow, as its figure under Alone shows, so try excluding it.
 
 ```
  Storm Claims Nowcast   All regions
- Projected 2,076   Reported 933   To come 1,143
- Range 1,614 to 4,461
+ Projected 2,075   Reported 933   To come 1,142
+ Range 1,613 to 4,460
  Mon 2026-11-16 is unfinished. A closed day counts 29%, +22% on reopening.
 ╭ Claims by days taken to report ──────────────────────────────────────────────╮
 │Damaged      0    1    2    3    4    5    6          Rest  Reported Projected│
 │Tue 10 Nov  41  161   86° 151   18°  14°  41*          508       512     1,020│
-│Wed 11 Nov  27   68° 147   26°  19°  57* ~54           395       344       793│
-│Thu 12 Nov   7°  36    8°   8°  18* ~23  ~19           144        77       263│
+│Wed 11 Nov  27   68° 147   26°  19°  57* ~55           394       344       793│
+│Thu 12 Nov   7°  36    8°   8°  18* ~23  ~19           143        77       262│
 │* so far, on an unfinished day  ~ projected  ° offices closed  ? too early    │
 ╰──────────────────────────────────────────────────────────────────────────────╯
 ╭ How the estimate has moved ─────────────╮╭ Past storms ──────────────────────╮
 │5,000┤                                  ⠤││               Claims Median Alone │
-│     │                                   ││[x] Agnes       1,498     3d 1,762 │
-│2,500┤                ⣀⣀⣀⣀⣀⣀⣀⣀⣀⣀⣀⣀⣀⣀⣀⣀⣀⣀⣀││[x] Bram        2,192     4d 1,728 │
-│     │    ⣀⣀⣀⣀⡖⠒⠒⠒⠋⠉⠉⠉⠁        ⡀⡀⡀⡀⡀⡀⡀⡀⡂⡒││[x] Cora        1,731    11d 4,347 │
+│     │                                   ││[x] Agnes       1,498     3d 1,763 │
+│2,500┤                ⣀⣀⣀⣀⣀⣀⣀⣀⣀⣀⣀⣀⣀⣀⣀⣀⣀⣀⣀││[x] Bram        2,192     4d 1,727 │
+│     │    ⣀⣀⣀⣀⡖⠒⠒⠒⠋⠉⠉⠉⠁        ⡀⡀⡀⡀⡀⡀⡀⡀⡂⡒││[x] Cora        1,731    11d 4,346 │
 ```
 
 "Rest" is the part of a row's projection that isn't in the cells on the screen. A `+` after a figure
@@ -83,6 +83,12 @@ day, with a warning, until it has a later claim. Other regions keep the file's u
 Past storms are taken to be fully reported. An included one gets a warning if it began less than 56
 days before the file's unfinished day, since one that's still open makes the estimate too low.
 
+Each Projected and Alone is rounded once, to the nearest claim, after adding up and after any caps.
+So **the regions' Projected and Alone add up to All regions only before rounding:** 150 regions
+that each show 4 can come to 667. Reported adds up exactly. On each screen the rows add up to
+Projected and the cells to their row, so a row or a cell can be up to one claim from its unrounded
+figure, and Rest up to two.
+
 ## Alone, and the range
 Alone is what Projected would be if that storm were the only one included, with its own delays and
 its own worth of a closed day. Excluded storms show it too. Every region keeps the unfinished day
@@ -92,8 +98,8 @@ counts at the estimate's own figure, and Alone has a `+`.
 The range runs from the lowest to the highest of Projected and the included storms' Alone figures.
 Each end is widened by a margin for chance, 2 × √(P × (P − F) ÷ F) rounded up, where P is Projected
 and F is the number of claims from finished days. The low end stops at Reported, and the high end
-has a `+` if any of those figures has. While F is 0, there's no range. All regions gets its range
-from its own figures, so it isn't the sum of the regions' ranges.
+has a `+` if any of those figures has. While F is 0, there's no range. Each screen gets its range
+from the rounded figures that it shows, so that of All regions isn't the sum of the regions' ranges.
 
 **The range is a guide, and not a confidence interval.** It shows how much the past storms disagree,
 so a storm that's quicker or slower than all of them can fall outside it. With fewer than three, the
@@ -105,7 +111,7 @@ one and a half times the usual length.
 
 | Past storms included | 1 | 2 | 3 | 5 | 10 |
 |-|-:|-:|-:|-:|-:|
-| After three days | 15% | 50% | 67% | 80% | 89% |
+| After three days | 15% | 50% | 67% | 81% | 89% |
 | After seven days | 15% | 57% | 68% | 80% | 96% |
 
 ## Capping a region at its policies
@@ -163,13 +169,14 @@ that the claim file has changed, and drawing the figures, captions and warnings 
   latest report date instead. Deciding which regions have stalled is only tested.
 - **An unfinished day isn't treated as a complete one.** Its claims, and no others, are kept apart
   from the finished ones. While it stays the unfinished day, being quiet can't lower Projected, and
-  each claim on it adds at most one. Under a cap, that's so of a region, but not of each damage date.
+  each claim on it adds at most one. That's so of Projected, but a row can move by more, through
+  rounding or under a cap.
 - **Each claim is counted once.** Each row that's read from the claim file is counted, or else added
   to the number of bad or repeated rows. Reported, for a region or the whole storm, is the number of
   claims counted there that aren't dated in the future. Splitting the file into rows is only tested.
-- **Projected and Reported add up,** from damage dates to their region and from regions to the whole
-  storm, with or without caps. The triangle's cells, the totals beside its rows and adding up Alone
-  are only tested.
+- **Projected is rounded only once.** However many regions and damage dates there are, it's the sum
+  of their unrounded figures, after any caps, to the nearest claim. Reported adds up exactly. The
+  triangle's cells, the totals beside its rows, and adding up and rounding Alone are only tested.
 - **Earlier estimates stay as they were.** While the program runs, new claims, a new date or an
   exclusion never change or remove one, or its range. The only way it writes a file is by adding
   lines, and estimates count as saved only once that has succeeded. Turning them into lines, and
@@ -198,7 +205,7 @@ The proofs don't rule out a crash. The program checks these as it runs, and woul
 - The share of claims that past storms had reached is from 0 to 100%, and doesn't fall during the
   unfinished day or a region's silence.
 - The claims from finished days are no more than Reported.
-- A capped row's cells come from within its claims to come.
+- A row's cells come from within its claims to come.
 - No count overflows.
 
 **How good the estimate is isn't proved.** The past storms' delays, the allowance for closed offices,

@@ -1,11 +1,11 @@
 import time
 import ./history { Estimate }
-import ./projection { Progress, Seen, whole }
+import ./projection { Progress, Seen, Unrounded, whole }
 
 // Twice as many are projected as were reported.
 fn estimate(hour: Int, reported: u32, excluded: List<Text> = [], region: Text? = none) -> Estimate {
   progress = Progress { day_start: whole / 2, day_end: whole / 2 }
-  totals = Totals.of(Seen { finished: reported, unfinished: 0 }, progress)
+  totals = Unrounded.of(Seen { finished: reported, unfinished: 0 }, progress).rounded()
   Estimate {
     at: Moment.epoch() + 1h * hour,
     region,

@@ -1,13 +1,11 @@
-import ./projection { Progress, Seen, whole }
+import ./projection { Progress, Seen, Unrounded, whole }
 
 fn estimate(second: Int, region: Text?, finished: u8) -> Estimate {
+  progress = Progress { day_start: whole / 2, day_end: whole / 2 }
   Estimate {
     at: Moment.from_ms(second * 1000),
     region,
-    totals: Totals.of(
-      Seen { finished, unfinished: 0 },
-      Progress { day_start: whole / 2, day_end: whole / 2 },
-    ),
+    totals: Unrounded.of(Seen { finished, unfinished: 0 }, progress).rounded(),
     unfinished_day: time.Date.from_day_number(0),
     excluded: ["Ada"],
   }

@@ -346,15 +346,15 @@ test "estimates that were shown outlast a power cut, and new inputs only add to 
   on_machine(() => {
     first = start_showing("Projected 250")
     first.type_text(" ")
-    expect shows(first, "Projected 334")
+    expect shows(first, "Projected 333")
     power_loss()
     before = saved_text()
-    expect saved_projections() == [250, 334]
+    expect saved_projections() == [250, 333]
 
     write_file("claims.csv", sample_claims() + late_claim)
     write_file("past.csv", past_storms + "\nBo,North,2019-11-04,2019-11-11,500")
     quit(start_showing("[ ] Ada"))
-    expect saved_text().starts_with(before) and saved_projections() == [250, 334, 505]
+    expect saved_text().starts_with(before) and saved_projections() == [250, 333, 505]
   })
 }
 
@@ -363,15 +363,15 @@ test "estimates wait for a full disk, and are printed if it stays full" with sce
     set_disk_fault(:full)
     app = start_showing("Estimates not saved yet")
     app.type_text(" ")
-    expect shows(app, "Projected 334")
+    expect shows(app, "Projected 333")
     set_disk_fault(:ok)
     expect becomes_true(5s, () => not screen(app).contains("not saved"))
-    expect saved_projections() == [250, 334]
+    expect saved_projections() == [250, 333]
 
     set_disk_fault(:full)
     app.type_text(" q")
     expect app.wait_for_exit(5s) == 1 and app.terminal_output().contains(`"projected":250`)
-    expect saved_projections() == [250, 334]
+    expect saved_projections() == [250, 333]
   })
 }
 
@@ -380,9 +380,9 @@ test "two screens can add to one history at the same time" with scenarios {
     apps = [start_showing("Projected 250"), start_showing("Projected 250")]
     apps[0].type_text(" ")
     apps[1].type_text("\x1b[B ")
-    expect shows(apps[0], "Projected 334") and shows(apps[1], "Projected 200")
+    expect shows(apps[0], "Projected 333") and shows(apps[1], "Projected 200")
     for app in apps { quit(app) }
-    expect saved_projections().sorted() == [200, 250, 334]
+    expect saved_projections().sorted() == [200, 250, 333]
     expect History.parse(saved_text()).damaged_lines == 0
   })
 }
@@ -895,7 +895,7 @@ test "a capped estimate is recorded as it's shown, after the one from before the
 
     app = start_showing("Projected 1,500   Reported 1,050   To come 450", with_policies)
     expect all_figures(app) == "1,500; 1,500 1,250 1,500; 1,195 to 1,500; capped"
-    expect has_words(screen(app), "Mon 9 Nov 200 800 50* ~252 ~0 ~0° 198 1,050 1,500")
+    expect has_words(screen(app), "Mon 9 Nov 200 800 50* ~253 ~0 ~0° 197 1,050 1,500")
 
     // The file is read only at the start.
     write_policies("north,1200")

@@ -7,7 +7,7 @@ import ./days { Day }
 import ./past { Storm }
 import ./pattern { Curve, Pattern }
 import ./policies { Policies }
-import ./projection { Progress, Seen, Share, Totals }
+import ./projection { Progress, Seen, Share, Totals, Unrounded, one_claim }
 import ./records { Report }
 
 // One damage date in one region. `counts` is by the day of the report.
@@ -48,7 +48,7 @@ fn Region.has_stalled(self, latest_report: Day) -> Bool {
     expected += projection.expected_since(row.seen, @progress(damaged), share)
   }
 
-  expected >= claims_missed_in_a_stall * i128(projection.whole)
+  expected >= claims_missed_in_a_stall * one_claim
 }
 
 // If the region has stalled, the days since haven't finished, so they can't have cleared it.
@@ -66,8 +66,9 @@ pub type Nowcast {
   // These know nothing of the caps, which apply to the figures that come from them.
   regions: Map<Text, Region>,
   policies: Policies,
-  // A capped row depends on all the others in its region, which is too slow for each frame.
-  capped_rows: Map<Text, Map<Day, Totals>>,
+  // Every region's rows, after any cap. Capping or rounding a row depends on the others, which
+  // are too slow to work out for each row of each frame.
+  capped_rows: Map<Text, Map<Day, Unrounded>>,
   // Whether a forced closure is holding claims back anywhere. That region may have none yet.
   has_any_backlog: Bool,
 }
@@ -247,8 +248,8 @@ pub fn Nowcast.has_backlog(self, region: Text?) -> Bool {
 
 pub fn Nowcast.is_too_early(self, region: Text?) -> Bool {
   var is_too_early = false
-  @each_region(region, (_, each) => {
-    if each.totals().is_partial { is_too_early = true }
+  @each_region(region, (key, _) => {
+    if @capped_rows[key].any((_, row) => row.is_partial) { is_too_early = true }
   })
 
   is_too_early
@@ -269,28 +270,29 @@ pub fn Nowcast.damage_dates(self, region: Text?) -> List<Day> {
   dates.keys().sorted()
 }
 
-fn Region.totals(self) -> Totals {
+fn Region.totals(self) -> Unrounded {
   claim result.reported == @reported() and result.projected == @projected()
 
-  var totals = Totals.zero()
+  var totals = Unrounded.zero()
   for damaged, row in @rows {
-    totals = totals.plus(Totals.of(row.seen, @progress(damaged)))
+    totals = totals.plus(Unrounded.of(row.seen, @progress(damaged)))
   }
 
   totals
 }
 
 pub fn Nowcast.totals(self, region: Text?) -> Totals {
-  // **The figures add up:** the rows to their region, and the regions to the total.
+  // **The figures add up:** the rows to their region, and the regions to the total. Projected is
+  // rounded once, after that.
   claim result.reported == @reported(region)
-  claim result.projected == @projected(region)
+  claim projection.is_rounded_from(result.projected, @projected(region))
 
   // **No claim is projected beyond a region's cap.**
   claim if region is some(key) and @cap(key) is some(cap) {
     result.projected <= cap or result.projected == result.reported
   }
 
-  var totals = Totals.zero()
+  var totals = Unrounded.zero()
   if region is some(key) {
     if @regions.get(key) is some(only) { totals = only.totals().capped(@policies.cap(key)) }
   } else {
@@ -299,7 +301,7 @@ pub fn Nowcast.totals(self, region: Text?) -> Totals {
     }
   }
 
-  totals.with_plus(@has_backlog(region))
+  totals.rounded().with_plus(@has_backlog(region))
 }
 
 // The claims from finished days, going by each region's own unfinished day.
@@ -324,7 +326,8 @@ pub data Line { cells: List<Cell>, totals: Totals }
 // What's projected beyond these cells, including the rest of the unfinished day.
 pub fn Line.rest(self) -> Int { @totals.projected - @cells.sum(cell => cell.count) }
 
-// Returns `width` cells of one of the `damage_dates`, from the delay `first_delay` on.
+// Returns `width` cells of one of the `damage_dates`, from the delay `first_delay` on. It's the
+// screen's running total that's rounded, by date and then by day, so the rows and cells add up.
 pub fn Nowcast.line(self, region: Text?, damaged: Day, first_delay: Size, width: Size) -> Line {
   first_day = damaged + first_delay
   var first_unfinished = @unfinished_day
@@ -332,17 +335,21 @@ pub fn Nowcast.line(self, region: Text?, damaged: Day, first_delay: Size, width:
     first_unfinished = min(first_unfinished, each.unfinished_day)
   })
 
-  var totals = Totals.zero()
+  // `to_come` has the row's claims to come by the start of each cell, and by the end of the last.
+  var above = Unrounded.zero(), totals = Unrounded.zero()
+  var to_come = List.filled(width + 1, i128(0))
   var cells = List.filled_by(width, at => Cell {
     kind: if first_day + at < first_unfinished { :finished } else { :unknown },
   })
 
   @each_region(region, (key, each) => {
+    for date, capped in @capped_rows[key] {
+      if date < damaged { above = above.plus(capped) }
+    }
+
     row = each.rows.get(damaged) else return
     progress = each.progress(damaged)
-    uncapped = Totals.of(row.seen, progress)
-    capped = if @capped_rows.get(key) is some(rows) { rows[damaged] } else { uncapped }
-    (all, left) = (uncapped.to_come(), capped.to_come())
+    (uncapped, capped) = (Unrounded.of(row.seen, progress), @capped_rows[key][damaged])
     totals = totals.plus(capped)
 
     for at, edit cell in cells {
@@ -353,13 +360,18 @@ pub fn Nowcast.line(self, region: Text?, damaged: Day, first_delay: Size, width:
         cell.count += row.counts.get(day) else 0
       } else if not progress.is_too_early() {
         cell.kind = :projected
-        by_start = projection.claims_by(row.seen, progress, each.share(damaged, day))
-        by_end = projection.claims_by(row.seen, progress, each.share(damaged, day + 1))
-        cell.count += projection.shrink(by_end - capped.reported, all, left)
-          - projection.shrink(by_start - capped.reported, all, left)
       }
+    }
+
+    // The rest of the unfinished day is in no cell, so it comes before them all.
+    for at, edit sum in to_come {
+      share = each.share(damaged, max(first_day + at, each.unfinished_day + 1))
+      by_then = projection.claims_by(row.seen, progress, share) - capped.reported * one_claim
+      sum += projection.shrink(by_then, uncapped.to_come(), capped.to_come())
     }
   })
 
-  Line { cells, totals: totals.with_plus(@has_backlog(region)) }
+  running = to_come.map(sum => projection.round(above.projected + sum))
+  for at, edit cell in cells { cell.count += running[at + 1] - running[at] }
+  Line { cells, totals: totals.rounded_after(above).with_plus(@has_backlog(region)) }
 }

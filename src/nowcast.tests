@@ -33,6 +33,16 @@ fn capping(region: Str, cap: Cap) -> Policies {
 
 fn counts(line: Line) -> List<Int> { line.cells.map(cell => cell.count) }
 
+// A region's rows added up, after its cap.
+fn Nowcast.unrounded(self, key: Text) -> Unrounded {
+  var sum = Unrounded.zero()
+  if @capped_rows.get(key) is some(rows) {
+    for _, row in rows { sum = sum.plus(row) }
+  }
+
+  sum
+}
+
 test "the missing part of a row is filled in from past storms" {
   nowcast = nowcast_of([cohort("north", monday, [20, 80, 5])], monday + 2, usual(), weekends())
   line = nowcast.line(none, monday, 0, 5)
@@ -129,7 +139,10 @@ test "the cells add up to their row, and the rows and regions to the total" (
 
   all = nowcast.totals(none)
   expect all.reported + nowcast.postdated == cohorts.sum(each => each.counts.values().sum())
-  expect all.projected == nowcast.totals("north").projected + nowcast.totals("south").projected
+  (north, south) = (nowcast.unrounded("north"), nowcast.unrounded("south"))
+  expect all.projected == north.plus(south).rounded().projected
+  expect nowcast.totals("north").projected == north.rounded().projected
+  expect nowcast.totals("south").projected == south.rounded().projected
 
   lines = nowcast.damage_dates(none).map(damaged => nowcast.line(none, damaged, 0, 40))
   expect all.projected == lines.sum(line => line.totals.projected)
@@ -138,7 +151,9 @@ test "the cells add up to their row, and the rows and regions to the total" (
     line = nowcast.line(none, damaged, 0, 14)
     expect line.totals.reported == parts.sum(part => part.totals.reported)
     for at, cell in line.cells {
-      expect cell.count == parts.sum(part => part.cells[at].count)
+      // Each of the three screens rounds a projected cell by less than a claim.
+      difference = cell.count - parts.sum(part => part.cells[at].count)
+      expect difference.abs() <= if cell.kind is :projected { 2 } else { 0 }
       kinds = parts.map(part => part.cells[at].kind)
       expect (cell.kind is :projected) == kinds.has(:projected)
       expect (cell.kind is :finished) == kinds.all(kind => kind is :finished)
@@ -162,6 +177,10 @@ test "the cells add up to their row, and the rows and regions to the total" (
   }
 }
 
+fn is_within(claims: F64, actual: Int, expected: F64) -> Bool {
+  (F64(actual) - expected).abs() <= claims + float_error
+}
+
 // With the offices always open, the method is the textbook one, worked out here in floats.
 test "it agrees with a plain chain ladder" (live: Delays, past_delays: Delays, so_far: u8) {
   past_counts = past_delays.map(count => Int(count)) + [1]
@@ -180,7 +199,7 @@ test "it agrees with a plain chain ladder" (live: Delays, past_delays: Delays, s
   excess = max(F64(so_far) + 1.0 - scale * F64(in_on_the_day), 0.0)
   expected = scale * F64(past_counts.sum()) + excess
 
-  expect is_near(totals.projected, expected)
+  expect is_within(0.5, totals.projected, expected)
 }
 
 const places: List<Text> = ["north", "south", "west"]
@@ -208,11 +227,6 @@ fn random_calendar(edit rng: random.Rng) -> Calendar {
   Calendar { weekend: Weekend { weekdays }, closures }
 }
 
-// There are two roundings to a whole claim.
-fn is_near(actual: Int, expected: F64) -> Bool {
-  (F64(actual) - expected).abs() <= 1.0 + float_error
-}
-
 test "it agrees with the plain model, over regions, damage dates and closures" (seed: u64) {
   var rng = random.new(seed)
   calendar = random_calendar(edit rng)
@@ -236,9 +250,11 @@ test "it agrees with the plain model, over regions, damage dates and closures" (
 
   last = live.flat_map(each => each.counts.keys()).filter(day => day <= today).max() else today
   expect nowcast.unfinished_day == last
-  known = live.filter(each => each.counts.any((day, _) => day <= today))
+  known = live
+    .map(each => Cohort { ..each, counts: each.counts.filter((day, _) => day <= today) })
+    .filter(each => not each.counts.is_empty())
   for region, own in known.group_by(each => each.region) {
-    latest = own.flat_map(each => each.counts.keys()).filter(day => day <= today).max() else today
+    latest = own.flat_map(each => each.counts.keys()).max() else today
     own_day = nowcast.unfinished_day_in(region)
     expect own_day == if model.has_stalled(own, latest, last) { latest } else { last }
 
@@ -252,13 +268,20 @@ test "it agrees with the plain model, over regions, damage dates and closures" (
     expect nowcast.is_too_early(region)
       == lines.any(line => line.cells.any(cell => cell.kind is :unknown))
 
-    for each in storms { expect_plain_alone(nowcast, each, own, has_plus, calendar) }
+    for each in storms { expect_plain_alone(nowcast, each, own, has_plus, model) }
   }
 
   for each in storms {
     alone = nowcast.alone(OwnPattern.learn(each, calendar))
-    sum = alone.totals("north").plus(alone.totals("south")).plus(alone.totals("west"))
-    expect alone.totals(none) == sum.with_plus(nowcast.has_backlog(none))
+    (all, parts) = (alone.totals(none), places.map(place => alone.totals(place)))
+    by_itself = Model.new(each.cohorts, calendar)
+    figures = known.group_by(own => own.region).map((region, own) => {
+      plain_alone(by_itself, model, own, nowcast.unfinished_day_in(region), none)
+    })
+
+    expect is_within(0.5, all.projected, figures.sum())
+    expect all.reported == parts.sum(part => part.reported)
+    expect all.is_partial == (parts.any(part => part.is_partial) or nowcast.has_backlog(none))
     expect alone.is_too_early(none) == places.any(place => alone.is_too_early(place))
   }
 
@@ -277,20 +300,15 @@ fn expect_plain_alone(
   past_storm: Storm,
   own: [Cohort],
   has_plus: Bool,
-  calendar: Calendar,
+  estimate: Model,
 ) {
-  (region, model) = (own[0].region, Model.new(past_storm.cohorts, calendar))
+  (region, model) = (own[0].region, Model.new(past_storm.cohorts, estimate.calendar))
   day = nowcast.unfinished_day_in(region)
-  var expected = 0.0, is_too_early = false
-  for live in own {
-    projection = model.projection(live, day)
-    if projection is none { is_too_early = true }
-    expected += projection else F64(nowcast.line(region, live.damaged, 0, 0).totals.projected)
-  }
+  is_too_early = own.any(live => model.projection(live, day) is none)
 
-  alone = nowcast.alone(OwnPattern.learn(past_storm, calendar))
+  alone = nowcast.alone(OwnPattern.learn(past_storm, estimate.calendar))
   totals = alone.totals(region)
-  expect (F64(totals.projected) - expected).abs() <= F64(own.size) + float_error
+  expect is_within(0.5, totals.projected, plain_alone(model, estimate, own, day, none))
   expect totals.reported == nowcast.totals(region).reported
   expect alone.is_too_early(region) == is_too_early
   expect totals.is_partial == (is_too_early or has_plus)
@@ -318,9 +336,9 @@ fn expect_plain_line(line: Line, live: Cohort, unfinished_day: Int, has_plus: Bo
 
   scaled = F64(seen[..age].sum()) / shares[age]
   excess = max(F64(seen[age]) - scaled * (shares[age + 1] - shares[age]), 0.0)
-  expect is_near(line.totals.projected, scaled + excess)
+  expect is_within(1.0, line.totals.projected, scaled + excess)
   for delay in age + 1..line.cells.size {
-    expect is_near(line.cells[delay].count, scaled * (shares[delay + 1] - shares[delay]))
+    expect is_within(1.0, line.cells[delay].count, scaled * (shares[delay + 1] - shares[delay]))
   }
 }
 
@@ -374,7 +392,7 @@ test "wherever a feed stops, its region keeps the figures that it had, and the o
   north_alone = nowcast_of([north], monday + today, storms, never_closed())
   expect now.line("south", monday, 0, 20) == then.line("south", monday, 0, 20)
   expect now.line("north", monday, 0, 20) == north_alone.line("north", monday, 0, 20)
-  expect now.totals(none) == north_alone.totals(none).plus(then.totals(none))
+  expect now.totals(none) == north_alone.unrounded("north").plus(then.unrounded("south")).rounded()
 }
 
 test "a region has stalled once exactly ten claims are missing, over all its damage dates" {
@@ -533,11 +551,14 @@ test "caps lower the figures as the plain model says, and change nothing else" (
   expect after.stalls == before.stalls
   for place in places {
     expect_capped(after.totals(place), before.totals(place), policies.caps.get(place))
+    expect after.is_capped(place) == (after.totals(place) != before.totals(place))
     expect_shrunk_rows(after, before, place)
   }
 
-  expect after.totals(none).projected == places.sum(place => after.totals(place).projected)
+  expect after.totals(none).projected
+    == projection.round(places.sum(place => after.unrounded(place).projected))
   expect after.totals(none).is_partial == before.totals(none).is_partial
+  expect after.is_capped(none) == (after.totals(none) != before.totals(none))
 
   for own in storms.map(each => OwnPattern.learn(each, calendar)) {
     (alone, full) = (after.alone(own), before.alone(own))
@@ -545,7 +566,10 @@ test "caps lower the figures as the plain model says, and change nothing else" (
       expect_capped(alone.totals(place), full.totals(place), policies.caps.get(place))
     }
 
-    expect alone.totals(none).projected == places.sum(place => alone.totals(place).projected)
+    // Each of the four figures is rounded by half a claim at most.
+    sum = places.sum(place => alone.totals(place).projected)
+    expect (alone.totals(none).projected - sum).abs() < 2
+    expect alone.is_capped(none) == (alone.totals(none) != full.totals(none))
     expect alone.totals(none).is_partial == full.totals(none).is_partial
   }
 }
@@ -556,7 +580,7 @@ fn expect_capped(after: Totals, before: Totals, cap: Int?) {
 }
 
 fn expect_shrunk_rows(after: Nowcast, before: Nowcast, region: Text) {
-  (left, all) = (after.totals(region).to_come(), before.totals(region).to_come())
+  (left, all) = (after.unrounded(region).to_come(), before.unrounded(region).to_come())
   var sum = 0
   for damaged in before.damage_dates(region) {
     (line, full) = (after.line(region, damaged, 0, 25), before.line(region, damaged, 0, 25))
@@ -567,14 +591,20 @@ fn expect_shrunk_rows(after: Nowcast, before: Nowcast, region: Text) {
     }
 
     proportion = F64(left) / F64(all)
-    expect (F64(line.totals.to_come()) - F64(full.totals.to_come()) * proportion).abs() < 1.0
+    (row, full_row) = (after.capped_rows[region][damaged], before.capped_rows[region][damaged])
+    expect row.projected <= full_row.projected
+    expect is_within(
+      1.0,
+      line.totals.to_come(),
+      F64(full_row.to_come()) / F64(one_claim) * proportion,
+    )
     expect line.totals.reported == full.totals.reported
-    expect line.totals.is_partial == full.totals.is_partial and 0 <= line.rest() <= full.rest()
+    expect line.totals.is_partial == full.totals.is_partial and line.rest() >= 0
     for at, cell in line.cells {
       was = full.cells[at]
       if cell.kind is :projected {
         expect (F64(cell.count) - F64(was.count) * proportion).abs() < 2.0
-        expect 0 <= cell.count <= was.count and Cell { ..cell, count: was.count } == was
+        expect 0 <= cell.count <= was.count + 1 and Cell { ..cell, count: was.count } == was
       } else {
         expect cell == was
       }
@@ -617,10 +647,6 @@ fn plain_alone(alone: Model, estimate: Model, own: [Cohort], day: Day, cap: Int?
   })
 
   plain_model.capped(figure, own.sum(live => claims_in(live)), cap)
-}
-
-fn is_within(claims: F64, actual: Int, expected: F64) -> Bool {
-  (F64(actual) - expected).abs() <= claims + float_error
 }
 
 // `rows` are those of every region on that screen.

@@ -24,9 +24,10 @@ pub fn Alone.is_too_early(self, region: Text?) -> Bool { @too_early.has(region) 
 
 pub fn Alone.is_capped(self, region: Text?) -> Bool { @capped.has(region) }
 
-fn Alone.put(edit self, region: Text?, totals: Totals, has_backlog: Bool) {
+fn Alone.put(edit self, region: Text?, totals: Unrounded, uncapped: Unrounded, has_backlog: Bool) {
   if totals.is_partial { @too_early.add(region) }
-  @by_region[region] = totals.with_plus(has_backlog)
+  if totals.rounded() != uncapped.rounded() { @capped.add(region) }
+  @by_region[region] = totals.rounded().with_plus(has_backlog)
 }
 
 // Each region keeps the unfinished day that this nowcast gave it.
@@ -39,34 +40,29 @@ pub fn Nowcast.alone(self, own: OwnPattern) -> Alone {
     totals.projected <= cap or totals.projected == totals.reported
   }
 
-  var alone = Alone { storm: own.storm }, all = Totals.zero()
+  var alone = Alone { storm: own.storm }, all = Unrounded.zero(), all_uncapped = Unrounded.zero()
   for key, region in @regions {
     uncapped = region.totals_by(own.pattern.curve(key), own.pattern.pace)
     totals = uncapped.capped(@policies.cap(key))
-    if totals != uncapped {
-      alone.capped.add(key)
-      alone.capped.add(none)
-    }
-
-    alone.put(key, totals, @has_backlog(key))
-    all = all.plus(totals)
+    alone.put(key, totals, uncapped, @has_backlog(key))
+    (all, all_uncapped) = (all.plus(totals), all_uncapped.plus(uncapped))
   }
 
-  alone.put(none, all, @has_backlog(none))
+  alone.put(none, all, all_uncapped, @has_backlog(none))
   alone
 }
 
 // A damage date that's too early for this curve counts at the region's own figure, with a plus.
 // That's the figure before any cap.
-fn Region.totals_by(self, curve: Curve, pace: Pace) -> Totals {
-  var totals = Totals.zero()
+fn Region.totals_by(self, curve: Curve, pace: Pace) -> Unrounded {
+  var totals = Unrounded.zero()
   for damaged, row in @rows {
     progress = @progress_by(damaged, curve, pace)
     totals = totals.plus(
       if progress.is_too_early() {
-        Totals.of(row.seen, @progress(damaged)).with_plus(true)
+        Unrounded.of(row.seen, @progress(damaged)).with_plus(true)
       } else {
-        Totals.of(row.seen, progress)
+        Unrounded.of(row.seen, progress)
       }
     )
   }

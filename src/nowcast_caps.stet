@@ -15,42 +15,46 @@ pub fn Nowcast.cap(self, region: Text?) -> Int? {
   if @regions.any((key, _) => @policies.cap(key) is none) { none } else { @policies.total() }
 }
 
-// Whether a cap lowers Projected.
+// Whether a cap lowers Projected, as it's shown.
 pub fn Nowcast.is_capped(self, region: Text?) -> Bool {
-  if region is some(key) { @capped_rows.has(key) } else { not @capped_rows.is_empty() }
+  if @policies.caps.is_empty() { return false }
+
+  var capped = Unrounded.zero(), uncapped = Unrounded.zero()
+  @each_region(region, (key, each) => {
+    totals = each.totals()
+    (capped, uncapped) = (capped.plus(totals.capped(@policies.cap(key))), uncapped.plus(totals))
+  })
+
+  capped.rounded() != uncapped.rounded()
 }
 
-// The rows of just those regions whose cap lowers Projected.
-fn cap_rows(regions: Map<Text, Region>, policies: Policies) -> Map<Text, Map<Day, Totals>> {
+fn cap_rows(regions: Map<Text, Region>, policies: Policies) -> Map<Text, Map<Day, Unrounded>> {
   claim rows_add_up(regions, policies, result)
 
-  var capped = Map<Text, Map<Day, Totals>>()
+  var capped = Map<Text, Map<Day, Unrounded>>()
   for key, region in regions {
-    invariant every done, _ in capped { not _rest.has(done) }
     invariant every done, each in regions {
       _rest.has(done) or adds_up(each, policies.cap(done), capped.get(done))
     }
 
-    if policies.cap(key) is some(cap) and region.totals().is_lowered_by(cap) {
-      capped[key] = region.rows_within(cap)
-    }
+    capped[key] = region.rows_within(policies.cap(key))
   }
 
   capped
 }
 
 // The dates are sorted so that the order of the claim file doesn't decide the rounding.
-fn Region.rows_within(self, cap: Int) -> Map<Day, Totals> {
+fn Region.rows_within(self, cap: Int?) -> Map<Day, Unrounded> {
   claim result.values().sum(row => row.projected) == @projected_within(cap)
 
-  var rows = @rows.map((damaged, row) => (damaged, Totals.of(row.seen, @progress(damaged))))
+  var rows = @rows.map((damaged, row) => (damaged, Unrounded.of(row.seen, @progress(damaged))))
   prove rows.sum(row => row.1.projected) == @projected()
   prove rows.sum(row => row.1.reported) == @reported()
   prove every i in 0..rows.size, j in 0..i { rows[i].0 != rows[j].0 }
   rows.sort_by(row => row.0)
   prove every i in 0..rows.size, j in 0..i { rows[i].0 != rows[j].0 }
   shrunk = projection.shrink_to(cap, rows.map(row => row.1))
-  var by_date = Map<Day, Totals>()
+  var by_date = Map<Day, Unrounded>()
   for at, row in shrunk {
     invariant every later in at..rows.size { not by_date.has(rows[later].0) }
     invariant by_date.values().sum(each => each.projected)

@@ -52,7 +52,7 @@ pub spec fn Nowcast.reported(self, region: Text?) -> Int {
   sum_over(@regions, region, each => each.reported())
 }
 
-// A region's rows added up and then capped, or for none, the sum of those figures.
+// A region's rows added up and then capped, or for none, the sum of those figures, unrounded.
 pub spec fn Nowcast.projected(self, region: Text?) -> Int {
   key = region else return @regions.entry_list()
     .sum(each => { each.value.projected_within(@policies.cap(each.key)) })
@@ -61,20 +61,20 @@ pub spec fn Nowcast.projected(self, region: Text?) -> Int {
 }
 
 spec fn Region.projected_within(self, cap: Int?) -> Int {
-  projection.within(@projected(), @reported(), cap)
+  projection.parts_within(@projected(), @reported(), cap)
 }
 
 // Each region's rows add up to its capped figure, whether or not the cap has shrunk them.
 spec fn rows_add_up(
   regions: Map<Text, Region>,
   policies: Policies,
-  capped_rows: Map<Text, Map<Day, Totals>>,
+  capped_rows: Map<Text, Map<Day, Unrounded>>,
 ) -> Bool {
   every key, region in regions { adds_up(region, policies.cap(key), capped_rows.get(key)) }
 }
 
-spec fn adds_up(region: Region, cap: Int?, capped_rows: Map<Day, Totals>?) -> Bool {
-  rows = capped_rows else return region.projected_within(cap) == region.projected()
+spec fn adds_up(region: Region, cap: Int?, capped_rows: Map<Day, Unrounded>?) -> Bool {
+  rows = capped_rows else return false
   region.projected_within(cap) == rows.values().sum(row => row.projected)
 }
 
@@ -87,7 +87,7 @@ spec fn Region.projected(self) -> Int {
 }
 
 // The result is optional so that a proof can read a call that panics as none.
-fn Region.projected_row(self, damaged: Day, seen: Seen) -> Int? {
+fn Region.projected_row(self, damaged: Day, seen: Seen) -> i128? {
   projection.claims_by(seen, @progress(damaged), projection.whole)
 }
 

@@ -13,6 +13,9 @@ pub const min_share = whole / 50
 // A trillion is far more claims than any file has, and leaves room to multiply.
 pub type Count = Int where 0 <= it <= 1_000_000_000_000
 
+// Claims are projected in parts, with this many to a claim. Only what's shown is rounded.
+pub const one_claim = i128(whole)
+
 // The claims reported on days that have finished, and so far on the day that hasn't.
 pub data Seen { finished: Count, unfinished: Count }
 
@@ -25,43 +28,45 @@ pub fn Progress.is_too_early(self) -> Bool {
   @day_start < min_share
 }
 
-// Returns how many claims there will be once `share` of them are in, going by the finished days.
-fn scale(finished: Count, from: Share, share: Share) -> Int {
-  require min_share <= from <= share
+// Returns how many claims make up `share`, if `finished` make up `from`. It rounds up, so that an
+// exact half isn't lost.
+fn scale(finished: Count, from: Share, share: Share) -> i128 {
+  require min_share <= from
 
-  claim finished <= result <= finished * 50
-  claim 2 * (result * from - finished * share).abs() <= from
+  claim 0 <= result <= finished * 50 * one_claim
+  claim 0 <= result * from - finished * share * one_claim <= finished * from
 
-  Int((i128(finished) * share + from / 2) / from)
+  finished * ((share * one_claim + from - 1) / from)
 }
 
 // Returns how many claims are expected by the end of the unfinished day or a later one, when past
 // storms had reached `share`. If it's too early to tell, that's just those that have been seen.
-pub fn claims_by(seen: Seen, progress: Progress, share: Share) -> Int {
+pub fn claims_by(seen: Seen, progress: Progress, share: Share) -> i128 {
   require share >= progress.day_end
 
   // **Never below what's reported.**
-  claim result >= seen.finished + seen.unfinished
-  claim result <= seen.finished * 50 + seen.unfinished
+  claim result >= (seen.finished + seen.unfinished) * one_claim
+  claim result <= (seen.finished * 50 + seen.unfinished) * one_claim
 
-  // It's the finished days' claims scaled up, to the nearest claim, unless the unfinished day has
-  // already had more than was expected of it.
+  // It's the finished days' claims scaled up, to within a part for each, unless the unfinished
+  // day has already had more than was expected of it.
   claim if not progress.is_too_early()
       and (seen.finished + seen.unfinished) * progress.day_start
         <= seen.finished * progress.day_end {
-    2 * (result * progress.day_start - seen.finished * share).abs() <= progress.day_start
+    0
+      <= result * progress.day_start - seen.finished * share * one_claim
+      <= seen.finished * progress.day_start
   }
 
-  reported = seen.finished + seen.unfinished
+  reported = (seen.finished + seen.unfinished) * one_claim
   if progress.is_too_early() { return reported }
 
-  by_day_end = scale(seen.finished, progress.day_start, progress.day_end)
-  later = scale(seen.finished, progress.day_start, share) - by_day_end
-  max(by_day_end, reported) + later
+  later = scale(seen.finished, progress.day_start, share - progress.day_end)
+  max(scale(seen.finished, progress.day_start, share), reported + later)
 }
 
-// Returns how many claims the projection puts between `share` and the start of the unfinished day,
-// where `whole` is one claim. It's never short, so that thirds still add up to a whole one.
+// Returns how many claims the projection puts between `share` and the start of the unfinished day.
+// It's never short, so that thirds still add up to a whole one.
 pub fn expected_since(seen: Seen, progress: Progress, share: Share) -> i128 {
   require share <= progress.day_start
 
@@ -69,7 +74,7 @@ pub fn expected_since(seen: Seen, progress: Progress, share: Share) -> i128 {
 
   // Shares are rounded down, so the exact one is below this.
   reached = progress.day_start + 1
-  seen.finished * (whole - i128(share) * whole / reached)
+  seen.finished * (one_claim - share * one_claim / reached)
 }
 
 // **An unfinished day.** However quiet it has been, the projection is no lower than if it hadn't
@@ -79,7 +84,7 @@ pub proof fn unfinished_day_is_never_scaled(quiet: Seen, busy: Seen, progress: P
 
   claim 0
     <= claims_by(busy, progress, whole) - claims_by(quiet, progress, whole)
-    <= busy.unfinished - quiet.unfinished
+    <= (busy.unfinished - quiet.unfinished) * one_claim
 }
 
 // No day is projected to bring a negative number of claims.
@@ -89,9 +94,9 @@ pub proof fn claims_only_grow(seen: Seen, progress: Progress, earlier: Share, la
   claim claims_by(seen, progress, earlier) <= claims_by(seen, progress, later)
 }
 
-// The figures for a damage date, a region or the whole storm. `is_partial` means that it's too
-// early to project some of it, and that part is in `projected` only as far as it has been reported,
-// or else that a forced closure is still holding claims back.
+// The figures that are shown for a damage date, a region or the whole storm. `is_partial` means
+// that it's too early to project some of it, and that part is in `projected` only as far as it has
+// been reported, or else that a forced closure is still holding claims back.
 pub type Totals {
   pub readonly reported: Int = 0,
   pub readonly projected: Int = 0,
@@ -104,62 +109,115 @@ pub Totals is Json
 
 pub fn Totals.zero() -> Totals { Totals {} }
 
-pub fn Totals.of(seen: Seen, progress: Progress) -> Totals {
-  claim result.reported == seen.finished + seen.unfinished
-  claim result.projected == claims_by(seen, progress, whole)
-
-  Totals {
-    reported: seen.finished + seen.unfinished,
-    projected: claims_by(seen, progress, whole),
-    is_partial: progress.is_too_early(),
-  }
-}
-
-pub fn Totals.plus(self, other: Totals) -> Totals {
-  claim result.reported == @reported + other.reported
-  claim result.projected == @projected + other.projected
-
-  projected = @projected.checked_add(other.projected) else panic("no file has that many claims")
-  Totals {
-    reported: @reported + other.reported,
-    projected,
-    is_partial: @is_partial or other.is_partial,
-  }
-}
-
 pub fn Totals.with_plus(self, has_plus: Bool) -> Totals {
   Totals { ..self, is_partial: @is_partial or has_plus }
 }
 
 pub fn Totals.to_come(self) -> Int { @projected - @reported }
 
+// The same figures, with `projected` in parts of a claim. Only these can be added up or capped.
+pub type Unrounded {
+  pub readonly reported: Int = 0,
+  pub readonly projected: i128 = 0,
+  pub readonly is_partial: Bool = false,
+}
+  claim 0 <= @reported * one_claim <= @projected
+
+pub fn Unrounded.zero() -> Unrounded { Unrounded {} }
+
+pub fn Unrounded.of(seen: Seen, progress: Progress) -> Unrounded {
+  claim result.reported == seen.finished + seen.unfinished
+  claim result.projected == claims_by(seen, progress, whole)
+
+  Unrounded {
+    reported: seen.finished + seen.unfinished,
+    projected: claims_by(seen, progress, whole),
+    is_partial: progress.is_too_early(),
+  }
+}
+
+pub fn Unrounded.plus(self, other: Unrounded) -> Unrounded {
+  claim result.reported == @reported + other.reported
+  claim result.projected == @projected + other.projected
+
+  Unrounded {
+    reported: @reported.checked_add(other.reported) else panic("no file has that many claims"),
+    projected: @projected.checked_add(other.projected) else panic("no file has that many claims"),
+    is_partial: @is_partial or other.is_partial,
+  }
+}
+
+pub fn Unrounded.with_plus(self, has_plus: Bool) -> Unrounded {
+  Unrounded { ..self, is_partial: @is_partial or has_plus }
+}
+
+pub fn Unrounded.to_come(self) -> i128 { @projected - @reported * one_claim }
+
+// A half goes up.
+pub spec fn is_rounded_from(claims: Int, parts: Int) -> Bool {
+  -one_claim < 2 * (claims * one_claim - parts) <= one_claim
+}
+
+pub fn round(parts: i128) -> Int {
+  require parts >= 0
+
+  claim is_rounded_from(result, parts)
+
+  claims = parts.div_round(one_claim, :half_up) else never
+  Int.of(claims) else panic("no file has that many claims")
+}
+
+pub fn Unrounded.rounded(self) -> Totals {
+  claim result.reported == @reported and result.is_partial == @is_partial
+  claim is_rounded_from(result.projected, @projected)
+
+  Totals { reported: @reported, projected: round(@projected), is_partial: @is_partial }
+}
+
+// Rounds a row so that it takes the rows above it to their rounded sum.
+pub fn Unrounded.rounded_after(self, above: Unrounded) -> Totals {
+  claim result.reported == @reported and result.is_partial == @is_partial
+  claim (result.projected * one_claim - @projected).abs() < one_claim
+
+  projected = round(above.plus(self).projected) - round(above.projected)
+  Totals { reported: @reported, projected, is_partial: @is_partial }
+}
+
 pub spec fn within(projected: Int, reported: Int, cap: Int?) -> Int {
   if cap is some(most) and projected > most { max(most, reported) } else { projected }
 }
 
-// A cap takes away only claims that are still to come, even if more than it have been reported.
-pub fn Totals.capped(self, cap: Int?) -> Totals {
-  claim result.reported == @reported and result.is_partial == @is_partial
-  claim result.projected == within(@projected, @reported, cap)
-
-  Totals { ..self, projected: max(min(@projected, cap else @projected), @reported) }
+// The same for a projection that's in parts of a claim.
+pub spec fn parts_within(projected: Int, reported: Int, cap: Int?) -> Int {
+  most = cap else return projected
+  within(projected, reported * one_claim, most * one_claim)
 }
 
-// **An unfinished day,** under a cap. More claims on it still can't lower a region's projection,
-// and each adds one at most.
-pub proof fn cap_never_scales_a_claim(quiet: Totals, busy: Totals, cap: Int?) {
-  require 0 <= busy.projected - quiet.projected <= busy.reported - quiet.reported
+// A cap takes away only claims that are still to come, even if more than it have been reported.
+pub fn Unrounded.capped(self, cap: Int?) -> Unrounded {
+  claim result.reported == @reported and result.is_partial == @is_partial
+  claim result.projected == parts_within(@projected, @reported, cap)
+
+  most = cap else return self
+  Unrounded { ..self, projected: min(@projected, max(most, @reported) * one_claim) }
+}
+
+// **An unfinished day,** under a cap and once it's rounded. More claims on it still can't lower a
+// projection, and each adds one at most.
+pub proof fn cap_never_scales_a_claim(quiet: Unrounded, busy: Unrounded, cap: Int?) {
+  require 0 <= busy.projected - quiet.projected <= (busy.reported - quiet.reported) * one_claim
 
   claim 0
     <= busy.capped(cap).projected - quiet.capped(cap).projected
-    <= busy.reported - quiet.reported
+    <= (busy.reported - quiet.reported) * one_claim
+  claim if quiet.capped(cap).rounded() returns fewer and busy.capped(cap).rounded() returns more {
+    0 <= more.projected - fewer.projected <= busy.reported - quiet.reported
+  }
 }
 
-pub fn Totals.is_lowered_by(self, cap: Int?) -> Bool { @capped(cap).projected < @projected }
-
-// Returns what's left of `some_to_come`, to the nearest claim, if all that are to come shrink from
+// Returns what's left of `some_to_come`, to the nearest part, if all that are to come shrink from
 // `all` to `left`.
-pub fn shrink(some_to_come: Int, all: Int, left: Int) -> Int {
+pub fn shrink(some_to_come: i128, all: i128, left: i128) -> i128 {
   require 0 <= some_to_come <= all and 0 <= left <= all
 
   claim 0 <= result <= left and is_nearest(result, some_to_come, all, left)
@@ -188,36 +246,36 @@ proof fn rounding_keeps_order(
 }
 
 // Shrinks every row's claims to come in the same proportion, until their sum fits the cap. It's the
-// running total that's rounded, so no claim is lost or gained by that.
-pub fn shrink_to(cap: Int, rows: [Totals]) -> List<Totals> {
+// running total that's rounded, so no part of a claim is lost or gained by that.
+pub fn shrink_to(cap: Int?, rows: [Unrounded]) -> List<Unrounded> {
   claim result.size == rows.size
   claim result.sum(row => row.projected)
-    == within(rows.sum(row => row.projected), rows.sum(row => row.reported), cap)
+    == parts_within(rows.sum(row => row.projected), rows.sum(row => row.reported), cap)
 
-  var sum = Totals.zero()
+  var sum = Unrounded.zero()
   for at, row in rows {
     invariant sum.projected == rows[..at].sum(each => each.projected)
     invariant sum.reported == rows[..at].sum(each => each.reported)
+    invariant sum.to_come() == rows[..at].sum(each => each.projected - each.reported * one_claim)
 
     sum = sum.plus(row)
   }
 
   (all, left) = (sum.to_come(), sum.capped(cap).to_come())
 
-  var shrunk = List<Totals>(), before = 0, kept_before = 0
+  var shrunk = List<Unrounded>(), before: i128 = 0, kept_before: i128 = 0
   for at, row in rows {
-    invariant all - before
-      == rows[at..].sum(each => each.projected) - rows[at..].sum(each => each.reported)
+    invariant all - before == rows[at..].sum(each => each.projected - each.reported * one_claim)
     invariant 0 <= before <= all and shrunk.size == at
     invariant 0 <= kept_before <= left and is_nearest(kept_before, before, all, left)
     invariant shrunk.sum(each => each.projected)
-      == rows[..at].sum(each => each.reported) + kept_before
+      == rows[..at].sum(each => each.reported) * one_claim + kept_before
 
-    prove rows[at + 1..].sum(each => each.reported) <= rows[at + 1..].sum(each => each.projected)
+    prove rows[at + 1..].sum(each => each.projected - each.reported * one_claim) >= 0
     after = before + row.to_come()
     kept = shrink(after, all, left)
     proof rounding_keeps_order(before, after, kept_before, kept, all, left)
-    shrunk.push(row.capped(row.reported + (kept - kept_before)))
+    shrunk.push(Unrounded { ..row, projected: row.reported * one_claim + (kept - kept_before) })
     (before, kept_before) = (after, kept)
   }
 

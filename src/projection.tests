@@ -2,7 +2,7 @@
 const usual = Progress { day_start: whole / 4, day_end: whole / 100 * 40 }
 
 fn projected(finished: Count, unfinished: Count) -> Int {
-  Totals.of(Seen { finished, unfinished }, usual).projected
+  Unrounded.of(Seen { finished, unfinished }, usual).rounded().projected
 }
 
 test "the unfinished day changes nothing until it has brought more than was expected" {
@@ -13,10 +13,20 @@ test "the unfinished day changes nothing until it has brought more than was expe
 
 test "it's too early to project from less than 2%" {
   seen = Seen { finished: 10, unfinished: 5 }
-  early = Totals.of(seen, Progress { day_start: each(0, whole / 50 - 1), day_end: whole / 10 })
-  expect early == Totals { reported: 15, projected: 15, is_partial: true }
+  early = Unrounded.of(seen, Progress { day_start: each(0, whole / 50 - 1), day_end: whole / 10 })
+  expect early.rounded() == Totals { reported: 15, projected: 15, is_partial: true }
 
-  ready = Totals.of(seen, Progress { day_start: whole / 50, day_end: whole / 10 })
-  expect ready == Totals { reported: 15, projected: 500 }
-  expect ready.plus(early) == Totals { reported: 30, projected: 515, is_partial: true }
+  ready = Unrounded.of(seen, Progress { day_start: whole / 50, day_end: whole / 10 })
+  expect ready.rounded() == Totals { reported: 15, projected: 500 }
+  expect ready.plus(early).rounded() == Totals { reported: 30, projected: 515, is_partial: true }
+}
+
+test "an exact half goes up, even if it's made of thirds" {
+  progress = Progress { day_start: whole * 3 / 4, day_end: whole }
+  four_thirds = Unrounded.of(Seen { finished: 1, unfinished: 0 }, progress)
+  seven_sixths = Unrounded.of(
+    Seen { finished: 1, unfinished: 0 },
+    Progress { day_start: whole * 6 / 7, day_end: whole },
+  )
+  expect four_thirds.plus(seven_sixths).rounded().projected == 3
 }

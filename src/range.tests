@@ -1,15 +1,14 @@
-import ./projection { Progress, Seen, whole }
+import ./projection { Progress, Seen, Unrounded, whole }
 
 fn unscaled(count: Int) -> Totals {
-  Totals.of(Seen { finished: count, unfinished: 0 }, Progress { day_start: whole, day_end: whole })
+  progress = Progress { day_start: whole, day_end: whole }
+  Unrounded.of(Seen { finished: count, unfinished: 0 }, progress).rounded()
 }
 
 // 2,000 are projected from 1,000, and 1,050 have been reported.
 fn halfway() -> Totals {
-  Totals.of(
-    Seen { finished: 1_000, unfinished: 50 },
-    Progress { day_start: whole / 2, day_end: whole / 100 * 80 },
-  )
+  progress = Progress { day_start: whole / 2, day_end: whole / 100 * 80 }
+  Unrounded.of(Seen { finished: 1_000, unfinished: 50 }, progress).rounded()
 }
 
 test "the margin is rounded up, unless it's exact" {

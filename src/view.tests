@@ -93,16 +93,16 @@ test "damage dates that don't fit are a page away" {
 
 test "Space excludes the selected storm, and brings it back" {
   screen = screen_after(down + " ")
-  expect has_words(screen, "[x] Ada 1,000 1d 200") and has_words(screen, "[ ] Bo 1,000 2d 334")
+  expect has_words(screen, "[x] Ada 1,000 1d 200") and has_words(screen, "[ ] Bo 1,000 2d 333")
   expect screen.contains("Projected 200 ")
-  expect screen_after(" ").contains("Projected 334 ")
+  expect screen_after(" ").contains("Projected 333 ")
   expect screen_after("  ").contains("Projected 250 ")
 }
 
 test "the last storm can't be excluded" {
   screen = screen_after(" " + down + " ")
   expect screen.contains("That's the last past storm") and has_words(screen, "[x] Bo")
-  expect screen.contains("Projected 334 ")
+  expect screen.contains("Projected 333 ")
 }
 
 test "the graph shows the region's own estimates, and moves with an exclusion" {
@@ -206,7 +206,10 @@ fn says_capped(keys: Str, caps: [(Text, Cap)]) -> Bool {
 test "the caption for a cap is about the figures on that screen" {
   // The north's highest Alone is Bo's 267, and its high end is 302.
   expect says_capped(right, [("north", 301)]) and not says_capped("", [("north", 301)])
-  expect says_capped("", [("north", 266)]) and not says_capped(left, [("north", 266)])
+  expect says_capped("", [("north", 265)]) and not says_capped(left, [("north", 265)])
+
+  // This takes Bo's Alone for all regions from 333⅓ to 332⅔, and both are shown as 333.
+  expect not says_capped("", [("north", 266)])
 
   // Without Bo, the high end is 180, but Bo's Alone is still shown.
   expect says_capped("{right}{down} ", [("north", 266)])

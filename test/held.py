@@ -10,7 +10,7 @@ from terminal import Screen
 SIZE, TRIALS, AGES = 2_000, 100, (3, 7)
 
 # README.md gives these counts. They're by the number of past storms, and then for each age.
-HELD = {1: [15, 15], 2: [50, 57], 3: [67, 68], 5: [80, 80], 10: [89, 96]}
+HELD = {1: [15, 15], 2: [50, 57], 3: [67, 68], 5: [81, 80], 10: [89, 96]}
 
 rng = random.Random(1)
 
