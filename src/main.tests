@@ -1066,3 +1066,21 @@ test "a region's damage dates are added up before they're rounded" with scenario
     quit(app)
   })
 }
+
+test "past storms whose names begin alike can be told apart" with scenarios {
+  in_november([200, 800, 50], [], () => {
+    write_three_storms()
+    var text = read_file("past.csv") else panic("it has been written")
+    for (from, to) in [("Ada", "Ian"), ("Bea", "Ida"), ("Cy", "Irma")] {
+      text = text.replace(from, "Hurricane {to}")
+    }
+
+    write_file("past.csv", text)
+    app = start_showing("Projected 2,000 ")
+    for row in ["Ian 2,000 1d 2,000", "Ida 2,000 1d 1,250", "Irma 2,000 2d 5,000"] {
+      expect has_words(screen(app), "[x] Hurricane {row}")
+    }
+
+    quit(app)
+  })
+}

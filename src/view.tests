@@ -3,7 +3,7 @@ import zone { Zone }
 import ./calendar { Calendar, Closure }
 import ./claim_file { ClaimFile }
 import ./fixtures {
-  claims_csv, cohort, has_words, monday, sample_app, storm, wednesday_noon, weekends,
+  claims_csv, cohort, has_words, monday, sample_app, sample_claims, storm, wednesday_noon, weekends,
 }
 import ./history { History }
 import ./policies { Cap, Policies }
@@ -238,4 +238,39 @@ test "the caption for a cap fits beside the longest others, and takes no more li
     " Range 987,245 to 1,000,000+   probably too narrow: under 3 past storms",
   ]
   expect has_words(screen, "[x] Bo 1,000 2d 1,000,000+") and screen.contains("q quit")
+}
+
+// Each storm has `scale` times Ada's claims.
+fn app_with_storms(names: [Text], scale: Int = 1) -> App {
+  var claims = ClaimFile.new()
+  claims.update(sample_claims())
+  by_delay = [100, 400, 300, 200].map(count => count * scale)
+  storms = names.map(name => storm(name, monday - 70, by_delay))
+  App.new(storms, weekends(), claims, wednesday_noon, History.new(), Zone.new_utc(), wednesday_noon)
+}
+
+const cyclones: List<Text> = [
+  "Severe Tropical Cyclone Debbie 2017",
+  "Severe Tropical Cyclone Marcia 2015",
+  "Severe Tropical Cyclone Yasi 2011",
+]
+
+test "a long name is whole on a wide screen, and loses its middle on a narrow one" {
+  wide = screen_after("", app_with_storms(cyclones), (120, 24))
+  for name in cyclones { expect has_words(wide, "[x] {name} 1,000 1d 200") }
+
+  narrow = screen_after("", app_with_storms(cyclones))
+  for ending in ["ebbie 2017", "arcia 2015", " Yasi 2011"] {
+    expect has_words(narrow, "[x] Severe Tr…{ending} 1,000 1d 200")
+  }
+}
+
+test "the list of estimates tells the excluded storms apart too" {
+  (keys, columns, excluded) = each(
+    (" e", 120, cyclones[0][..]),
+    (" e", 80, "Severe Trop… Debbie 2017"),
+    (" {down} e", 80, "Sever… 2017, Sever… 2015"),
+  )
+  screen = screen_after(keys, app_with_storms(cyclones), (columns, 24))
+  expect has_words(screen, "171 to 229 {excluded}")
 }
