@@ -56,6 +56,8 @@
 - A damage date that's too early to project expects nothing toward a stall. A claim that isn't
   counted yet doesn't end one.
 - Stall warnings take at most five lines. Each region's own screen gives its unfinished day.
+- A past storm's name is whole up to half the screen's columns, less 20. In the list of estimates,
+  excluded storms whose names don't all fit share the room, and each loses its middle.
 - The last past storm can't be excluded. Exclusions apply to every region, and a restart takes them
   from the history's last estimate.
 - A claim's date is taken as written, whatever time or offset follows it. One that's reported after

@@ -36,6 +36,9 @@ or that a closure is still holding claims back. A caption says which. In the gra
 solid, the ends of the range are dashed and Reported is dotted. ▲ marks a change in the excluded
 storms, and ≈ a gap of more than two days.
 
+A past storm's name is whole up to 20 characters on a screen of 80 columns, and up to 40 from 120.
+One that doesn't fit loses its middle. The graph gives up room only when a name needs it.
+
 | Key | What it does |
 |-|-|
 | ← → | Switch region |

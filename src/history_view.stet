@@ -13,6 +13,25 @@ const columns = [
   ui.TableColumn { title: "Excluded", width: :fill },
 ]
 
+// The list leaves about 20 columns for the excluded storms, or more if one of these names needs
+// them.
+pub fn width_for(storms: [Text]) -> Size {
+  70 + max(storms.map(name => tui.display_width(name)).max() else 0, 20)
+}
+
+// Names that don't all fit share the room, as long as each can keep this much.
+const min_name_width = 8
+
+fn show_excluded(names: [Text]) {
+  if names.is_empty() { return }
+  ui.with_size(height: :fixed(1), (room, _) => {
+    whole = names.join(", ")
+    if tui.display_width(whole) <= room { return ui.label(whole) }
+    each = max((room + 2) / names.size - 2, min(min_name_width, room))
+    ui.label(names.map(name => looks.shorten(name, each)).join(", "))
+  })
+}
+
 // Returns the row that's now selected.
 pub fn show(history: History, region: Text?, local: Zone, selected: Size) -> Size {
   var positions = List<Int>()
@@ -27,7 +46,7 @@ pub fn show(history: History, region: Text?, local: Zone, selected: Size) -> Siz
       1 => ui.label(estimate.totals.reported.with_commas(), Style {}, :right)
       2 => ui.label(looks.projected_count(estimate.totals), Style {}, :right)
       3 => ui.label(estimate.range.map(range => looks.ends(range)) else "", Style {}, :right)
-      else => ui.label(estimate.excluded.join(", "))
+      else => show_excluded(estimate.excluded)
     }
   })
 }

@@ -1,4 +1,5 @@
 // The colors and number formats that the parts of the screen share.
+import unicode
 import zone { Zone }
 import extra/term_ui as ui
 import extra/tui { Frame, Run, Style }
@@ -27,6 +28,19 @@ pub fn ends(range: Range) -> Text {
 // Writes text so that it ends just before the column `end`.
 pub fn put_before(edit frame: Frame, end: Int, row: Int, text: Str, style: Style) {
   frame.put(end - tui.display_width(text), row, text, style)
+}
+
+// A name that's wider than `columns` loses its middle, since names often differ only at the end.
+pub fn shorten(name: Str, columns: Size) -> Text {
+  if tui.display_width(name) <= columns { return copy name }
+
+  var end = ""
+  for letter in reverse unicode.graphemes(name).list() {
+    if tui.display_width(letter + end) > columns / 2 { break }
+    end = letter + end
+  }
+
+  tui.truncate(name, columns - tui.display_width(end)) + end
 }
 
 pub fn one_line(take runs: List<Run>) { ui.styled_text(runs, wraps: false) }

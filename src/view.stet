@@ -1,4 +1,5 @@
 // What the screen shows, and what each key does.
+import unicode
 import extra/term_ui as ui
 import extra/tui { Run, Style }
 import ./app { App }
@@ -35,11 +36,11 @@ pub fn show(edit app: App, edit selection: Selection, now: Moment) {
     basis(app, region)
   })
 
-  ui.with_size((_, rows) => {
+  ui.with_size((columns, rows) => {
     triangle_view.show(app.nowcast, region, rows.ceil_div(2), edit selection.scroll)
     ui.row(height: :fill, () => {
       graph.show(app.history, region, app.local)
-      storm_list(edit app, region, edit selection, now)
+      storm_list(edit app, region, columns, edit selection, now)
     })
   })
 
@@ -63,7 +64,9 @@ pub fn show(edit app: App, edit selection: Selection, now: Moment) {
 
 fn estimate_dialog(app: App, region: Text?, edit selection: Selection) {
   selected = selection.estimate else return
-  ui.dialog("estimates", "Estimates: {app.region_name(region)}", :fixed(90), :percent(75), () => {
+  title = "Estimates: {app.region_name(region)}"
+  width = history_view.width_for(app.storms.map(storm => storm.name))
+  ui.dialog("estimates", title, :fixed(width), :percent(75), () => {
     selection.estimate = history_view.show(app.history, region, app.local, selected)
     ui.label("↑↓ scroll  Esc close  q quit", style: looks.muted)
     if ui.is_pressed(:escape) or ui.is_pressed(:char('e')) { selection.estimate = none }
@@ -147,20 +150,47 @@ fn basis(app: App, region: Text?) {
   ])
 }
 
-// The width of the list of storms, apart from the figures in Alone.
+// The least width of the list of storms, apart from the figures in Alone.
 const storm_list_width = 32
 
-fn storm_list(edit app: App, region: Text?, edit selection: Selection, now: Moment) {
+// The border, the scroll bar, the gaps between the columns and the box before each name.
+const storm_list_trim = 10
+
+// How wide a name can ask to be. It's whole up to 20 characters at 80 columns, and 40 at 120.
+fn room_for_name(name: Str, screen_columns: Size) -> Int {
+  most = screen_columns / 2 - 20
+  if unicode.grapheme_count(name) <= most { tui.display_width(name) } else { most }
+}
+
+fn widest(title: Str, figures: [Text]) -> Size {
+  max(figures.map(figure => figure.size).max() else 0, title.size)
+}
+
+fn storm_list(
+  edit app: App,
+  region: Text?,
+  screen_columns: Size,
+  edit selection: Selection,
+  now: Moment,
+) {
+  claims = app.storms.map(storm => storm.claims.with_commas())
+  medians = app.storms.map(storm => "{storm.median_delay}d")
   alone = app.alone.map(each => looks.projected_count(each.totals(region)))
-  alone_width = max(alone.map(figure => figure.size).max() else 0, "Alone".size)
+  (claims_width, median_width, alone_width) =
+    (widest("Claims", claims), widest("Median", medians), widest("Alone", alone))
   storm_columns = [
     ui.TableColumn { title: "", width: :fill },
-    ui.TableColumn { title: "Claims", width: :fit, align: :right },
-    ui.TableColumn { title: "Median", width: :fit, align: :right },
+    ui.TableColumn { title: "Claims", width: :fixed(claims_width), align: :right },
+    ui.TableColumn { title: "Median", width: :fixed(median_width), align: :right },
     ui.TableColumn { title: "Alone", width: :fixed(alone_width), align: :right },
   ]
 
-  ui.panel("Past storms", width: :fixed(storm_list_width + alone_width), () => {
+  beside_names = storm_list_trim + claims_width + median_width + alone_width
+  for_names = app.storms.map(storm => room_for_name(storm.name, screen_columns)).max() else 0
+  width = min(max(storm_list_width + alone_width, beside_names + for_names), screen_columns)
+  name_width = max(width - beside_names, 0)
+
+  ui.panel("Past storms", width: :fixed(width), () => {
     selection.storm = ui.table_list(
       "storms",
       storm_columns,
@@ -170,10 +200,11 @@ fn storm_list(edit app: App, region: Text?, edit selection: Selection, now: Mome
       (row, column) => {
         storm = app.storms[row]
         style = Style { dim: app.is_excluded(storm) }
+        box = if app.is_excluded(storm) { "[ ]" } else { "[x]" }
         match column {
-          0 => ui.label("[{if app.is_excluded(storm) { " " } else { "x" }}] {storm.name}", style)
-          1 => ui.label(storm.claims.with_commas(), style, :right)
-          2 => ui.label("{storm.median_delay}d", style, :right)
+          0 => ui.label("{box} {looks.shorten(storm.name, name_width)}", style)
+          1 => ui.label(claims[row], style, :right)
+          2 => ui.label(medians[row], style, :right)
           else => ui.label(alone[row], style, :right)
         }
       },
