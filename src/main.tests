@@ -1084,3 +1084,19 @@ test "past storms whose names begin alike can be told apart" with scenarios {
     quit(app)
   })
 }
+
+test "a misspelled region in the closures is named, even after another with no claims"
+    with scenarios {
+  (second, projected, warning) = each(
+    ("nroth", "400+", "2 regions with no claims, past or present: islands, nroth"),
+    ("north", "1,333+", "a region that has no claims, past or present: islands"),
+  )
+  in_november([200, 0, 50], [], () => {
+    write_three_storms()
+    rows = "2026-11-10,islands,yes\n2026-11-10,{second},yes\n"
+    write_file("closed.csv", "date,region,no_claims\n{rows}")
+    app = start_showing("Projected {projected}", with_closures)
+    expect screen(app).lines().has(" The closures name {warning}")
+    quit(app)
+  })
+}
