@@ -355,3 +355,28 @@ test "whatever the caps, the range holds Projected, is recorded, and leaves othe
   expect app.nowcast.line("south", monday, 0, 9)
     == without_north.nowcast.line("south", monday, 0, 9)
 }
+
+// The north has past and present claims, and the south has present ones.
+type Listed = north | south | islands | nroth | wset
+
+test "the closures and the policies each have their unknown regions counted and named, once" (
+  closed: List<Listed>,
+  insured: List<Listed>,
+) {
+  closures = closed.map(region => Closure { day: monday - 30, region: copy region.name })
+  caps = insured.map(region => (copy region.name, Cap(1_000)))
+  warnings = sample_app(calendar: Calendar { ..weekends(), closures }, caps: caps).warnings()
+  for (file, regions) in [("closures", closed), ("policies", insured)] {
+    unknown = Set.of(regions.filter(region => region is not :north | :south))
+    about_it = warnings.filter(warning => warning.starts_with("The {file} name"))
+    expect about_it.size == min(unknown.size, 1)
+    for warning in about_it {
+      expect warning.contains(
+        if unknown.size == 1 { " a region " } else { " {unknown.size} regions " }
+      )
+      for region in Listed.all {
+        expect warning.count(region.name) == if unknown.has(region) { 1 } else { 0 }
+      }
+    }
+  }
+}
