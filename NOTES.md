@@ -52,7 +52,8 @@
 - A half is rounded up. A screen's rows and cells are rounded as a running total, by damage date and
   then by day, so one can move by a claim when an earlier one changes, or go up by one under a cap.
 - A date that's too early for a past storm counts in its Alone at the estimate's uncapped figure.
-- Listed regions with no claims, past or present, share one warning, which says how many there are.
+- The closures and the policies each have one warning for their regions with no claims, past or
+  present. It says how many there are, and names as many as fit on its line.
 - A damage date that's too early to project expects nothing toward a stall. A claim that isn't
   counted yet doesn't end one.
 - Stall warnings take at most five lines. Each region's own screen gives its unfinished day.

@@ -377,14 +377,12 @@ pub fn App.warnings(self) -> List<Text> {
     )
   }
 
-  if @without_claims(@calendar.closures.filter_map(each => each.region)).first() is some(region) {
-    warnings.push("The closures name a region that has no claims, past or present: {region}")
-  }
-
-  unknown = @without_claims(@policies.caps.keys())
-  if not unknown.is_empty() {
+  in_closures = Set.of(@calendar.closures.filter_map(each => each.region)).keys()
+  for (file, listed) in [("closures", in_closures), ("policies", @policies.caps.keys())] {
+    unknown = @without_claims(listed)
+    if unknown.is_empty() { continue }
     regions = if unknown.size == 1 { "a region that has" } else { "{unknown.size} regions with" }
-    warnings.push("The policies name {regions} no claims, past or present: {unknown.join(", ")}")
+    warnings.push("The {file} name {regions} no claims, past or present: {unknown.join(", ")}")
   }
 
   if @history.damaged_lines > 0 {
