@@ -1100,3 +1100,32 @@ test "a misspelled region in the closures is named, even after another with no c
     quit(app)
   })
 }
+
+const stray_quotes: List<Text> = [
+  "claim_id,region,damage_date,report_date,note\n",
+  "A,north,2026-11-09,2026-11-1,\"big\n",
+  "B,north,2026-11-09,2026-11-09,pipe\n",
+  "D,north,2026-11-09,2026-11-1,12\"\n",
+  "C,north,2026-11-09,2026-11-10,\n",
+]
+
+test "a good claim between two bad rows with stray quotes is counted, however the lines arrive"
+    with scenarios {
+  at_start = each(1, stray_quotes.size)
+  in_november([], [], () => {
+    write_file("claims.csv", stray_quotes[..at_start].join(""))
+    app = start_showing("Reported")
+    for count in at_start..=stray_quotes.size {
+      write_file("claims.csv", stray_quotes[..count].join(""))
+      wait(2s)
+    }
+
+    expect screen(app).contains("Reported 2 ")
+    expect screen(app).contains("2 bad rows not counted, from line 2")
+
+    write_file("claims.csv", stray_quotes[0] + "E,north,2026-11-09,2026-11-09,\"roof\nfence\"\n")
+    wait(settling_time)
+    expect shows(app, "Reported 1 ") and not screen(app).contains("bad row")
+    quit(app)
+  })
+}
