@@ -167,3 +167,55 @@ test "a header is refused if it has swallowed a claim, or names a column twice" 
     reason: "there's more than one region column",
   }
 }
+
+table Cells  | region: Str | reported: Str {
+  good       | "North"     | "1970-01-03"
+  no_region  | ""          | "1970-01-03"
+  bad_date   | "North"     | "1970-01-3"
+  too_soon   | "North"     | "1970-01-01"
+  extra_cell | "North,x"   | "1970-01-03"
+}
+
+type NotePlace = first | second | last
+
+fn with_note(place: NotePlace, id: Str, rest: Str, note: [u8]) -> List<u8> {
+  match place {
+    :first => concat([note, ",{id},{rest}\n"])
+    :second => concat(["{id},", note, ",{rest}\n"])
+    :last => concat(["{id},{rest},", note, "\n"])
+  }
+}
+
+test "whatever is wrong with the rows around it, a good claim is counted" (
+  rows: List<(Cells, Note)>,
+  place: NotePlace,
+) {
+  var contents = with_note(place, "claim_id", "region,damage_date,report_date", "notes")
+  var grown = file_of(contents)
+  for id, (cells, note) in rows {
+    contents += with_note(place, "{id}", "{cells.region},1970-01-02,{cells.reported}", note.text)
+    grown.update(contents)
+  }
+
+  file = file_of(contents)
+  for id, (cells, note) in rows {
+    if cells is :good and note.is_valid { expect file.by_id.has("{id}") }
+  }
+
+  expect grown.by_id == file.by_id
+  expect (grown.bad_rows, grown.first_bad_row) == (file.bad_rows, file.first_bad_row)
+}
+
+test "after a bad row that spans lines, the rest is read as if that row had only its first" (
+  rows: List<(Cells, Note)>,
+) {
+  var rest = List<u8>()
+  for id, (cells, note) in rows {
+    rest += with_note(:last, "{id}", "{cells.region},1970-01-02,{cells.reported}", note.text)
+  }
+
+  file = file_of(concat([notes_header, "x,North,1970-01-02,soon,\"big\n", rest]))
+  without = file_of(concat([notes_header, rest]))
+  expect file.by_id == without.by_id and file.bad_rows == without.bad_rows + 1
+  expect file.first_bad_row?.line == 2
+}
