@@ -1,6 +1,9 @@
 # Notes
 
-## Open question
+## Open questions
+- Should a row also be bad if a line inside its note is a good claim by itself? Two stray quotes can
+  join two bad lines into one good row, and that still hides a claim between them (README.md, Stray
+  quotes). The ticket asked for one simple rule, so for now it's taken for a note.
 - Should a region that has reported more claims than it has policies get a warning? Its cap can't
   hold there without breaking rules 1 and 10, so Projected, each Alone and the high end stay at
   Reported, with nothing to come. For now the only sign is `capped by policies`.
@@ -26,6 +29,7 @@
 15. Without `--policies`, or where no cap is reached, every figure is what it would be with no caps.
 16. However many regions and damage dates there are, rounding to whole claims moves no Projected or
     Alone by as much as one claim.
+17. A bad row never hides a good claim.
 
 ## Other rules
 - It's too early to project a damage date until past storms had 2% of their claims by that point.
@@ -72,7 +76,10 @@
 - A closure whose date is followed by anything but a time, such as the end of a range, is a bad row.
 - A quoted cell can have line breaks. But if two lines of a row, or one of a header, each have a
   whole row's cells and dates, the quote is taken for a stray one, and its first line is a bad row.
-  The policies have no dates, so there it goes by a number in the `policies` column.
+  The policies have no dates, so there it goes by a number in the `policies` column. For this, a line
+  is split at every comma, even one in quotes.
+- A bad row that spans lines is reported with the whole row's mistake. The other lines of its note
+  are then read as rows, so they usually add to the number of bad ones.
 - If the claim file goes missing or loses its header, the last figures stay, with a warning.
 - They also stay if it's rewritten and not just added to, until it has been still for ten seconds,
   or has been seen at its old size or more for a minute.

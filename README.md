@@ -65,6 +65,22 @@ Offices are also closed on Saturdays and Sundays, unless you give `--weekend fri
 `--weekend none`. `--history` is where the estimates are kept, as a line of JSON each. Use a new one
 for each storm.
 
+### Stray quotes
+A quoted cell can have line breaks, so two stray quotes can make one row of the lines between them.
+If a row that spans lines is bad, its first line alone is the bad row. The claim file is read afresh
+from the next line, and a bad row in any other file stops the program from starting. A row is also
+bad if two of its lines each look like a whole row.
+
+That leaves a joined row that's good, and in which at most one line looks like a whole row. It can't
+be told from a row with a long note, so in any of the files it's taken with no warning. It can hide:
+- Rows that are bad anyway. If the note isn't the last column, the start of one and the end of
+  another can be taken as one good row.
+- One good row, if the lines with the two quotes both lack a cell or a date, and yet make a good row
+  together. That takes a column of notes that's neither first nor last.
+- In the policies, a good row even if the line with the other quote is otherwise good, when that
+  has a comma in a cell before `policies`, as in `south,"Smith, J",4000,"big`. The hidden region
+  then has no cap.
+
 ## The method
 For each region and damage date, the claims from finished days are divided by the share that past
 storms had reached by then. Delays are measured in office time, in which a closed day counts for
@@ -151,8 +167,7 @@ slowly and out of date order. The other limits are these:
 - A file that gets whole days in a nightly batch is projected a day later than it could be.
 - In an export that's still being written but is hours behind, one mistyped date can finish a day
   early, and the estimate dips until it catches up.
-- A note that spans lines gets no warning, so two stray quotes can hide rows that are bad anyway. A
-  row that's pasted into a note is counted in place of the note's own, with a warning.
+- A row that's pasted into a note is usually counted in place of the note's own, with a warning.
 - A shut region that has no claims yet has no screen, so its `+` is only in All regions.
 - A misnamed `no_claims` isn't noticed if the closures have `region`. Those days count as ordinary
   closures, with no `+`.

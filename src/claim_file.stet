@@ -58,28 +58,36 @@ fn ClaimFile.count_lines(edit self, bytes: [u8]) {
   claim if old @columns is not none { succeeds }
 
   var at = 0
-  loop {
-    if @reader.reread_next() is some(step) {
-      @count_step(step)
-    } else if bytes[at..].find('\n') is some(size) {
-      line = bytes[at..at + size + 1]
-      if @would_swallow(line) {
-        @count_step(@reader.end())
-      } else {
-        @count_step(@reader.add_line(line))
-        at += line.size
-      }
-    } else if @reader.is_mid_row() {
-      // Waiting for the quote to close would let one stray quote hide every later claim.
-      @can_resume = false
-      @count_step(@reader.end())
-    } else {
-      break
-    }
+  while bytes[at..].find('\n') is some(first_line_size) {
+    (step, size) = @read_row(bytes[at..])
+    bad_before = @bad_rows
+    @count_step(step)
+
+    // A bad row costs only its first line, since a stray quote may have joined good ones to it.
+    at += if @bad_rows == bad_before { size } else { first_line_size + 1 }
+
+    // The reader would go back to those lines too, but only after a mistake in the CSV itself.
+    while @reader.is_mid_row() { _ = @reader.end() }
   }
 
   @counted.extend(bytes[..at])
   @has_partial_line = at < bytes.size
+}
+
+// Reads the row or blank line that `bytes` begins with, and returns how many of them that took.
+fn ClaimFile.read_row(edit self, bytes: [u8]) -> (csv.LineResult, Size) {
+  var at = 0
+  while bytes[at..].find('\n') is some(size) {
+    line = bytes[at..at + size + 1]
+    if @would_swallow(line) { return (@reader.end(), at) }
+    step = @reader.add_line(line)
+    at += line.size
+    if step is not :need_input or not @reader.is_mid_row() { return (step, at) }
+  }
+
+  // Waiting for the quote to close would let one stray quote hide every later claim.
+  @can_resume = false
+  (@reader.end(), at)
 }
 
 // Whether a quote that's still open would make one row of this line's claim and an earlier one.
@@ -132,8 +140,12 @@ fn ClaimFile.count_row(edit self) {
 
 // Nothing can be read without the header, so that's the one row whose rejection is a failure.
 fn ClaimFile.reject(edit self, reason: Str) {
-  bad = BadLine { line: @reader.line, reason }
-  if @columns is none { fail bad }
+  // The reader's line numbers hold until lines are read again, which is after the first bad row.
+  if @first_bad_row is none {
+    bad = BadLine { line: @reader.line, reason }
+    if @columns is none { fail bad }
+    @first_bad_row = bad
+  }
+
   @bad_rows += 1
-  if @first_bad_row is none { @first_bad_row = bad }
 }
