@@ -1,12 +1,9 @@
 # Notes
 
-## Open questions
+## Open question
 - Should a row also be bad if a line inside its note is a good claim by itself? Two stray quotes can
   join two bad lines into one good row, and that still hides a claim between them (README.md, Stray
   quotes). The ticket asked for one simple rule, so for now it's taken for a note.
-- Should a region that has reported more claims than it has policies get a warning? Its cap can't
-  hold there without breaking rules 1 and 10, so Projected, each Alone and the high end stay at
-  Reported, with nothing to come. For now the only sign is `capped by policies`.
 
 ## Rules that must always hold
 1. The projected count is never below the number already reported.
@@ -58,6 +55,8 @@
 - A date that's too early for a past storm counts in its Alone at the estimate's uncapped figure.
 - The closures and the policies each have one warning for their regions with no claims, past or
   present. It says how many there are, and names as many as fit on its line.
+- The warning for regions with more claims than policies goes by Reported. It comes after those for
+  stalls, and takes at most three lines, however many regions it has to name.
 - A damage date that's too early to project expects nothing toward a stall. A claim that isn't
   counted yet doesn't end one.
 - Stall warnings take at most five lines. Each region's own screen gives its unfinished day.
