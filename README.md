@@ -145,7 +145,8 @@ twice stops the program from starting, and a region with no claims, past or pres
 - The range is worked out from the capped figures, and then its high end is capped. For All regions
   that cap is the file's total, and applies only if every region that has claims is listed.
 - Reported claims always count. If a region has more of them than policies, Projected, each Alone
-  and both ends of the range are Reported. The high end for All regions is never below Projected.
+  and both ends of the range are Reported, and every screen has a warning that names it. Several
+  such regions share one warning. The high end for All regions is never below Projected.
 
 The screen says `capped by policies` while a cap lowers its Projected, any Alone or the high end.
 Estimates are recorded as they're shown, and the history doesn't say which of them were capped.
@@ -174,6 +175,8 @@ slowly and out of date order. The other limits are these:
 - If two screens share a history, a restart takes the exclusions of the one that recorded last.
 - The graph doesn't go back to before the screen was first run, and estimates from before the
   program had ranges have none.
+- The warning about unknown regions in the closures or the policies has one line. It says how many
+  there are, but later names can be off its edge.
 - Warnings come first on a short screen. At 24 rows, a dozen leave no room for the past storms.
 
 ## What's proved
@@ -218,6 +221,8 @@ that the claim file has changed, and drawing the figures, captions and warnings 
   is higher. That can move the low end too. A cap changes no stall, and no other region's Projected
   or Reported. It's only tested that Alone, the range and the cells stay the same in other regions
   and where no cap is reached, and that the claims to come shrink in proportion.
+- **The regions that have more claims than policies** are all found, and no others. Wording and
+  showing their warning are only tested.
 
 The proofs don't rule out a crash. The program checks these as it runs, and would stop if one failed:
 - The share of claims that past storms had reached is from 0 to 100%, and doesn't fall during the

@@ -327,6 +327,16 @@ pub fn App.stall_warnings(self) -> List<Text> {
   })
 }
 
+// Names the regions whose cap can't hold, since they have reported more claims than that.
+pub fn App.over_cap_warning(self) -> Text? {
+  names = @nowcast.over_cap().map(key => @region_name(key)).sorted()
+  match names {
+    [] => none
+    [only] => "{only} has more claims than policies"
+    else => "{names.size} regions have more claims than policies: {names.join(", ")}"
+  }
+}
+
 // Says what has been left out of the figures or looks like a mistake, the most serious first.
 pub fn App.warnings(self) -> List<Text> {
   var warnings = List<Text>()

@@ -1129,3 +1129,34 @@ test "a good claim between two bad rows with stray quotes is counted, however th
     quit(app)
   })
 }
+
+const over_cap = "North has more claims than policies"
+
+test "a region with more claims than policies gets a warning on every screen" with scenarios {
+  in_november([200, 800, 50], [], () => {
+    write_three_storms()
+    write_policies("north,300")
+    app = start_showing(over_cap, with_policies)
+    figures = "1,050; 1,050 1,050 1,050; 1,050 to 1,050; capped"
+    expect all_figures(app) == figures
+    expect next_figures(app, "North") == figures and screen(app).contains(over_cap)
+
+    add_claims([], [1])
+    expect shows(app, "1 of 2") and next_region_shows(app, "South", over_cap)
+    app.type_text("e")
+    expect shows(app, "Estimates: South") and screen(app).contains(over_cap)
+    quit(app)
+  })
+}
+
+test "as many claims as policies get no warning, until one more arrives" with scenarios {
+  in_november([200, 800, 50], [], () => {
+    write_three_storms()
+    write_policies("north,1050")
+    app = start_showing("Projected 1,050 ", with_policies)
+    expect not screen(app).contains("more claims than")
+    add_claims([0, 0, 1], [])
+    expect shows(app, "Reported 1,051") and screen(app).contains(over_cap)
+    quit(app)
+  })
+}

@@ -28,6 +28,23 @@ pub fn Nowcast.is_capped(self, region: Text?) -> Bool {
   capped.rounded() != uncapped.rounded()
 }
 
+// The keys of the regions that have reported more claims than they have policies.
+pub fn Nowcast.over_cap(self) -> List<Text> {
+  claim every key: Text {
+    result.has(key) == (@policies.caps.get(key) is some(cap) and @reported(key) > cap)
+  }
+
+  @regions.keys().filter(key => @policies.cap(key) is some(cap) and @regions[key].claims() > cap)
+}
+
+fn Region.claims(self) -> Int {
+  claim result == @reported()
+
+  var claims = 0
+  for _, row in @rows { claims += row.seen.finished + row.seen.unfinished }
+  claims
+}
+
 fn cap_rows(regions: Map<Text, Region>, policies: Policies) -> Map<Text, Map<Day, Unrounded>> {
   claim rows_add_up(regions, policies, result)
 

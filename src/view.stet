@@ -21,6 +21,7 @@ pub data Selection {
 }
 
 const max_stall_rows = 5
+const max_over_cap_rows = 3
 
 // This runs again after every key or timer, so state changes only inside a handler.
 pub fn show(edit app: App, edit selection: Selection, now: Moment) {
@@ -48,6 +49,12 @@ pub fn show(edit app: App, edit selection: Selection, now: Moment) {
   ui.column(height: :at_most(max_stall_rows), padding: (1, 0), () => {
     for warning in app.stall_warnings() { ui.text(warning, style: looks.warning) }
   })
+
+  if app.over_cap_warning() is some(warning) {
+    ui.column(height: :at_most(max_over_cap_rows), padding: (1, 0), () => {
+      ui.text(warning, style: looks.warning)
+    })
+  }
 
   for warning in app.warnings() { ui.label(" {warning}", style: looks.warning) }
   help_line(edit selection)

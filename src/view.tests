@@ -138,7 +138,7 @@ test "every warning is on the screen, even when they all come at once" {
   rows = List.filled_by(9, at => "x{at},North,2019-12-1{at},2020-01-06\n").join("")
     + "x,North\ny,North,2020-01-06,2020-02-09\ny,North,2020-01-06,2020-02-10\nz,No"
   calendar = Calendar { ..weekends(), closures: [Closure { day: monday + 1, region: "nroth" }] }
-  var app = sample_app(rows, calendar, History.parse(`{"at":`))
+  var app = sample_app(rows, calendar, History.parse(`{"at":`), caps: [("north", 1)])
   app.check_date(wednesday_noon + 24h)
   (app.read_problem, app.save_problem) = ("it's missing", "the disk is full")
   warnings = app.warnings()
@@ -146,6 +146,7 @@ test "every warning is on the screen, even when they all come at once" {
 
   screen = screen_after("", app, size: (80, each(24, 16, 12)))
   for warning in warnings { expect screen.contains(warning) }
+  expect screen.contains("North has more claims than policies")
 }
 
 // The north is up to date, and these regions sent nothing after Monday.
@@ -317,4 +318,30 @@ test "whatever the names and the figures, a storm's row has its whole name, or b
 fn graph_top(screen: Str) -> Text {
   top = screen.lines().first_where(line => line.contains("Past storms")) else panic("it's there")
   copy top.cut_text("╮").0
+}
+
+// Each of these regions has two claims and one policy.
+fn screen_over_caps(names: [Text]) -> Text {
+  var app = sample_app(caps: names.map(name => (name.lower_ascii(), Cap(1))))
+  live = names.map(name => cohort(name, monday, [1, 1]))
+  app.update_claims(claims_csv(live), wednesday_noon, wednesday_noon)
+  screen_after("", app)
+}
+
+test "regions with more claims than policies share a warning, which counts and names them" {
+  names = List.filled_by(each(2, 20), at => "Zone{at + 10}")
+  screen = screen_over_caps(names)
+  expect screen.count("more claims than policies") == 1 and names.all(name => screen.contains(name))
+  expect screen.contains("{names.size} regions have more claims than policies: Zone10, Zone11")
+}
+
+test "hundreds of such regions don't push the figures off the screen" {
+  screen = screen_over_caps(List.filled_by(300, at => "Zone{at}"))
+  expect screen.contains("300 regions have more claims") and screen.contains("Projected 600 ")
+  expect screen.contains("Mon  6 Jan") and screen.contains("[x] Bo") and screen.contains("q quit")
+}
+
+test "a claim that isn't counted yet doesn't take a region over its policies" {
+  app = sample_app("x,North,2020-01-06,2020-01-09\n", caps: [("north", 85)])
+  expect not screen_after("", app).contains("more claims than")
 }
