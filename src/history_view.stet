@@ -13,8 +13,7 @@ const columns = [
   ui.TableColumn { title: "Excluded", width: :fill },
 ]
 
-// The list leaves about 20 columns for the excluded storms, or more if one of these names needs
-// them.
+// The list leaves about 20 columns for the excluded storms, or more if one of these needs them.
 pub fn width_for(storms: [Text]) -> Size {
   70 + max(storms.map(name => tui.display_width(name)).max() else 0, 20)
 }
@@ -23,7 +22,6 @@ pub fn width_for(storms: [Text]) -> Size {
 const min_name_width = 8
 
 fn show_excluded(names: [Text]) {
-  if names.is_empty() { return }
   ui.with_size(height: :fixed(1), (room, _) => {
     whole = names.join(", ")
     if tui.display_width(whole) <= room { return ui.label(whole) }
