@@ -37,10 +37,10 @@
 - A listed closure gets a warning that the estimate may be too low, until an open day has finished.
 - The `+` for a `no_claims` day is on the triangle's rows too. In a region that has stalled, it
   stays until an open day has finished there, whatever the other regions have sent.
-- "All regions" is the sum of the regions, and has the file's unfinished day. Its cell is marked as
-  closed or projected if any of them is. It's finished only if its day is finished in every region,
-  even one that has no claims for that damage date. Otherwise it has the claims so far, if any
-  region's cell has.
+- "All regions" is the sum of the regions before rounding, and has the file's unfinished day. Its
+  cell is marked as closed or projected if any of them is. It's finished only if its day is finished
+  in every region, even one that has no claims for that damage date. Otherwise it has the claims so
+  far, if any region's cell has.
 - The caption for a `+` gives the causes of every `+` in Projected, the range and Alone: too early,
   a closure, or both. If it's too early only for a past storm alone, it says that.
 - A range is called probably too narrow by the number of included storms, even if one of them has
@@ -75,8 +75,8 @@
 - A closure whose date is followed by anything but a time, such as the end of a range, is a bad row.
 - A quoted cell can have line breaks. But if two lines of a row, or one of a header, each have a
   whole row's cells and dates, the quote is taken for a stray one, and its first line is a bad row.
-  The policies have no dates, so there it goes by a number in the `policies` column. For this, a line
-  is split at every comma, even one in quotes.
+  The policies have no dates, so there it goes by a number in the `policies` column. For this, a
+  line is split at every comma, even one in quotes.
 - A bad row that spans lines is reported with the whole row's mistake. The other lines of its note
   are then read as rows, so they usually add to the number of bad ones.
 - If the claim file goes missing or loses its header, the last figures stay, with a warning.

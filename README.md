@@ -69,7 +69,7 @@ for each storm.
 A quoted cell can have line breaks, so two stray quotes can make one row of the lines between them.
 If a row that spans lines is bad, its first line alone is the bad row. The claim file is read afresh
 from the next line, and a bad row in any other file stops the program from starting. A row is also
-bad if two of its lines each look like a whole row.
+bad if two of its lines each look like a whole row, with its cells and dates.
 
 That leaves a joined row that's good, and in which at most one line looks like a whole row. It can't
 be told from a row with a long note, so in any of the files it's taken with no warning. It can hide:
@@ -118,7 +118,7 @@ The range runs from the lowest to the highest of Projected and the included stor
 Each end is widened by a margin for chance, 2 × √(P × (P − F) ÷ F) rounded up, where P is Projected
 and F is the number of claims from finished days. The low end stops at Reported, and the high end
 has a `+` if any of those figures has. While F is 0, there's no range. Each screen gets its range
-from the rounded figures that it shows, so that of All regions isn't the sum of the regions' ranges.
+from its own rounded figures, so the range for All regions isn't the sum of the regions' ranges.
 
 **The range is a guide, and not a confidence interval.** It shows how much the past storms disagree,
 so a storm that's quicker or slower than all of them can fall outside it. With fewer than three, the
@@ -166,6 +166,8 @@ The rules for stalls, forced closures and recent storms are guesses.
 as an estimate: after a long pause, if the screen starts in the middle of it, or if a batch is added
 slowly and out of date order. The other limits are these:
 - A file that gets whole days in a nightly batch is projected a day later than it could be.
+- In very small regions, most claims on the unfinished day are more than it was expected to bring.
+  With many such regions, All regions can be too high by up to that day's claims, until it finishes.
 - In an export that's still being written but is hours behind, one mistyped date can finish a day
   early, and the estimate dips until it catches up.
 - A row that's pasted into a note is usually counted in place of the note's own, with a warning.
@@ -190,8 +192,8 @@ that the claim file has changed, and drawing the figures, captions and warnings 
   latest report date instead. Deciding which regions have stalled is only tested.
 - **An unfinished day isn't treated as a complete one.** Its claims, and no others, are kept apart
   from the finished ones. While it stays the unfinished day, being quiet can't lower Projected, and
-  each claim on it adds at most one. That's so of Projected, but a row can move by more, through
-  rounding or under a cap.
+  each claim on it adds at most one. That isn't so of each row of the triangle, which rounding or a
+  cap can move when another row changes.
 - **Each claim is counted once.** Each row that's read from the claim file is counted, or else added
   to the number of bad or repeated rows. Reported, for a region or the whole storm, is the number of
   claims counted there that aren't dated in the future. Splitting the file into rows is only tested.
@@ -235,9 +237,9 @@ The proofs don't rule out a crash. The program checks these as it runs, and woul
 Alone and the `+` on Projected are only tested. So are the rules that a stall changes no other
 region's figures and that a quiet `no_claims` day never lowers a projection. They're compared with a
 slow, plain model (src/plain_model.tests) on generated storms with several regions, damage dates,
-stalls and closures, and with the true size of made-up storms. It's also only tested that misnamed
-columns are refused, that recent storms get a warning, and that saved estimates come back after a
-power cut or a full disk.
+stalls and closures, and with the true size of made-up storms. It's also only tested that a share of
+exactly 2% is enough, that a bad row hides no good claim, that misnamed columns are refused, that
+recent storms get a warning, and that saved estimates come back after a power cut or a full disk.
 
 ## Speed
 With two million claims and a million past ones, it starts in about 3 seconds and uses 400 MB. With
