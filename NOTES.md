@@ -1,32 +1,23 @@
 # Notes
 
-## Open question
-- Should a row also be bad if a line inside its note is a good claim by itself? Two stray quotes can
-  join two bad lines into one good row, and that still hides a claim between them (README.md, Stray
-  quotes). The ticket asked for one simple rule, so for now it's taken for a note.
-
 ## Rules that must always hold
-1. The projected count is never below the number already reported.
+1. The projected count is never below the number already reported. Wherever there's a range, on the
+   screen or in the history, Reported ≤ low end ≤ Projected ≤ high end.
 2. An unfinished day isn't treated as a complete one: a quiet morning doesn't pull the estimate down,
-   and a busy one isn't multiplied up.
-3. Earlier estimates stay as they were, using only what was known at the time.
-4. A lull while the offices are closed isn't mistaken for a small storm.
-5. A storm that I've excluded has no effect on the estimate.
-6. Every claim in the file is counted once, or I'm told that it wasn't.
+   and a busy one isn't multiplied up. That goes for a stalled region's own unfinished day too, and
+   its stall changes no other region's figures.
+3. Earlier estimates and their ranges stay as they were, using only what was known at the time.
+4. A lull while the offices are closed isn't mistaken for a small storm, and a `no_claims` day never
+   lowers a projection by being quiet.
+5. An excluded storm has no effect on the estimate or its range.
+6. Every claim in the file is counted once, or the user is told that it wasn't, and a bad row never
+   hides a good claim. The exception is a good row that two stray quotes have made of several
+   lines, which is taken for one with a long note (README.md, Stray quotes).
 7. The figures add up: on each screen, the cells to their row and the rows to Projected. The regions
-   add up to All regions, exactly for Reported, and before rounding for Projected and Alone.
-8. A stalled region's unfinished day isn't treated as a complete one, and the stall changes no other
-   region's figures.
-9. A day that could take no claims never lowers a projection by being quiet.
-10. In every range, on the screen or in the history, Reported ≤ low end ≤ Projected ≤ high end.
-11. An excluded storm has no effect on the range.
-12. An earlier estimate keeps the range that it was made with.
-13. No claim is projected beyond a region's cap. Claims that have been reported always count.
-14. A cap changes no other region's figures.
-15. Without `--policies`, or where no cap is reached, every figure is what it would be with no caps.
-16. However many regions and damage dates there are, rounding to whole claims moves no Projected or
-    Alone by as much as one claim.
-17. A bad row never hides a good claim.
+   add up to All regions, exactly for Reported, and before rounding for Projected and Alone. However
+   many regions and damage dates there are, rounding moves no Projected or Alone by a whole claim.
+8. No claim is projected beyond a region's cap, but those that have been reported always count. A
+   cap changes no other region's figures, and one that isn't reached changes nothing.
 
 ## Other rules
 - It's too early to project a damage date until past storms had 2% of their claims by that point.
@@ -87,7 +78,7 @@
   and printed at exit if need be. Alone isn't recorded.
 - An estimate that was made without a range is never given one, in the list or in the graph.
 - A damaged line in the history is skipped with a warning, and a repeated one is read once. A line
-  whose range breaks rule 10 is damaged. A file that isn't a history is refused, as is one with no
+  whose range breaks rule 1 is damaged. A file that isn't a history is refused, as is one with no
   estimate and more than cut-off lines.
 - Two screens can share a history, but each sees the other's estimates only when it's restarted.
 - The exit code is 0 after q, 130 after Ctrl-C, 2 for a wrong command line and 1 for other failures.
