@@ -415,7 +415,7 @@ fn november_claims(north: [Int], south: [Int]) -> Text {
 
 fn in_november(north: [Int], south: [Int], story: fn()) {
   on_machine(() => {
-    move_clock(time.Date.from_day_number(storm_day + 7).start_of_day() - Clock.now())
+    move_clock(time.Date.from_day_number(storm_day + 7).start_of_day() + 12h - Clock.now())
     write_file("claims.csv", november_claims(north, south))
     write_file("past.csv", past_csv([("Ada", ada())]))
     story()
@@ -1157,6 +1157,157 @@ test "as many claims as policies get no warning, until one more arrives" with sc
     expect not screen(app).contains("more claims than")
     add_claims([0, 0, 1], [])
     expect shows(app, "Reported 1,051") and screen(app).contains(over_cap)
+    quit(app)
+  })
+}
+
+test "a file with only its header has an estimate of nothing, until the first claim"
+    with scenarios {
+  in_november([], [], () => {
+    write_three_storms()
+    app = start_showing("Projected 0   Reported 0 ")
+    expect range_line(app) == "It's too early for a range."
+    expect screen(app).lines()[3] == " No claims have been reported yet."
+
+    add_claims([1], [])
+    expect shows(app, "Projected 1+ ") and not screen(app).contains("No claims have been")
+    expect screen(app).lines()[3].starts_with(" Mon 2026-11-09 is unfinished.")
+    expect saved_figures(none) == ["0 0 2026-11-16", "1+ 1 2026-11-09"]
+    quit(app)
+  })
+}
+
+// The lines between the panels and the line of keys.
+fn warning_lines(app: HostProcess) -> List<Text> {
+  lines = screen(app).lines().map(line => copy line.trim())
+  border = lines.find_last_where(line => line.starts_with("╰")) else panic("there are panels")
+  copy lines[border + 1..lines.size - 1]
+}
+
+// The south stopped on Tuesday, and the west on Monday.
+fn two_stalls() -> Text {
+  claims_csv([
+    cohort("north", storm_day, [200, 800, 600, 50]),
+    cohort("south", storm_day, [200, 80]),
+    cohort("west", storm_day, [200]),
+  ])
+}
+
+test "regions that stalled on different days have a warning each" with scenarios {
+  in_november([], [], () => {
+    write_three_storms()
+    write_file("claims.csv", two_stalls())
+    app = start_showing("Projected 3,715+   Reported 2,130 ")
+    expect range_line(app) == "Range 2,518 to 7,526+"
+    expect warning_lines(app).filter(line => line.contains("stalled")) == [
+      "Feed may have stalled on Tue 2026-11-10: south",
+      "Feed may have stalled on Mon 2026-11-09: west",
+    ]
+    quit(app)
+  })
+}
+
+test "stalls come first, then a cap that can't hold, and then the other warnings" with scenarios {
+  in_november([], [], () => {
+    write_three_storms()
+    write_file("claims.csv", two_stalls() + "x,north\n")
+    write_policies("north,300\nnroth,5")
+    write_file("closed.csv", "date,region\n2026-10-01,islands\n")
+    app = start_showing("Projected 3,183+ ", with_policies + with_closures)
+    expect screen(app).lines().has(" Range 2,418 to 5,949+")
+    expect warning_lines(app) == [
+      "Feed may have stalled on Tue 2026-11-10: south",
+      "Feed may have stalled on Mon 2026-11-09: west",
+      "north has more claims than policies",
+      "1 bad row not counted, from line 2132: it has 2 cells, and not 4",
+      "No claims since Thu 2026-11-12, so the figures are as of that day",
+      "The closures name a region that has no claims, past or present: islands",
+      "The policies name a region that has no claims, past or present: nroth",
+    ]
+    quit(app)
+  })
+}
+
+fn last_line(app: HostProcess) -> Text { screen(app).lines()[23].trim() }
+
+test "a refusal to exclude the last storm replaces the line of keys for a moment" with scenarios {
+  refusal = "That's the last past storm, and the projection needs one."
+  in_november([200, 800, 50], [], () => {
+    app = start_showing("Projected 2,000 ")
+    (line_of_keys, before) = (last_line(app), saved_text())
+    expect line_of_keys.ends_with("q quit")
+
+    app.type_text(" ")
+    wait(100ms)
+    expect last_line(app) == refusal
+    wait(2s)
+    expect last_line(app) == refusal
+    wait(2s)
+    expect last_line(app) == line_of_keys and screen(app).contains("Projected 2,000 ")
+    quit(app)
+    expect saved_text() == before
+  })
+}
+
+test "while the list of estimates is open, no key reaches the screen behind it" with scenarios {
+  in_november([200, 800, 50], [], () => {
+    write_three_storms()
+    app = start_showing("Projected 2,000 ")
+    before = saved_text()
+    app.type_text("e \x1b[C{down}")
+    wait(2s)
+    expect screen(app).contains("Estimates: All regions") and saved_text() == before
+
+    app.type_text("\x1b")
+    expect becomes_true(5s, () => not screen(app).contains("Estimates:"))
+    expect screen(app).contains("Nowcast   All regions") and screen(app).count("[x] ") == 3
+
+    app.type_text(" ")
+    expect shows(app, "[ ] Ada") and screen(app).contains("[x] Bea")
+    expect all_figures(app) == "2,000; 2,000 1,250 5,000; 1,160 to 5,090{too_narrow}"
+    quit(app)
+  })
+}
+
+test "SIGTERM puts the terminal back, and the last estimate is kept" with scenarios {
+  (enter_full_screen, leave_full_screen) = ("\x1b[?1049h", "\x1b[?1049l")
+  in_november([200, 800, 50], [], () => {
+    write_three_storms()
+    app = start_showing("Projected 2,000 ")
+    app.type_text(" ")
+    expect shows(app, "[ ] Ada")
+    expect app.terminal_output().contains(enter_full_screen)
+    expect not app.terminal_output().contains(leave_full_screen)
+
+    app.signal(:term)
+    expect app.wait_for_exit(5s) == 128 + 15 and app.terminal_output().contains(leave_full_screen)
+    last = History.parse(saved_text()).estimates.last_where(each => each.region is none)
+    expect last?.excluded == ["Ada"]
+  })
+}
+
+test "a region's past claims make it known, even if their storm is excluded" with scenarios {
+  in_november([200, 800, 50], [], () => {
+    write_three_storms(cy: by_region(cy_delays, cy_delays) + [cohort("east", ada_day, [1])])
+    write_policies("east,5")
+    app = start_showing("Projected 2,000 ", with_policies)
+    expect not screen(app).contains("east")
+
+    app.type_text("{down}{down} ")
+    expect shows(app, "Projected 1,538 ") and screen(app).contains("[ ] Cy")
+    expect not screen(app).contains("east")
+    quit(app)
+  })
+}
+
+test "an ordinary closure of every office gets a warning, but no plus" with scenarios {
+  in_november([200, 0, 50], [], () => {
+    write_three_storms()
+    write_file("closed.csv", "date,region\n2026-11-10,\n")
+    app = start_showing("Projected 1,333 ", with_closures)
+    expect range_line(app) == "Range 493 to 4,174"
+    expect warning_lines(app)
+      .has("May be too low after a closure, until an open day has finished: All regions")
     quit(app)
   })
 }
