@@ -111,7 +111,7 @@ fn draw(edit frame: Frame, points: [Point], local: Zone) {
   plot.add_steps(xs, top, :dotted, at => (points[at].totals.reported, looks.reported))
   plot.add_steps(xs, top, :solid, at => {
     totals = points[at].totals
-    (totals.projected, if totals.is_partial { looks.unfinished } else { looks.projected })
+    (totals.projected, if totals.has_plus { looks.unfinished } else { looks.projected })
   })
 
   plot.put(edit frame, left)

@@ -41,7 +41,7 @@ test "each estimate holds until the next, and a change of storms is marked" {
 }
 
 fn with_range(made: Estimate, low: Int, high: Int) -> Estimate {
-  Estimate { ..made, range: Range { low, high, is_partial: false } }
+  Estimate { ..made, range: Range { low, high, has_plus: false } }
 }
 
 test "a range's ends are dashed and within the scale, and only where an estimate had one" {

@@ -59,10 +59,7 @@ fn line_with_range(members: Str) -> Text {
 }
 
 test "a range is saved and read back, and a line without one has none" {
-  ranged = Estimate {
-    ..estimate(1, "north", 5),
-    range: Range { low: 6, high: 19, is_partial: true },
-  }
+  ranged = Estimate { ..estimate(1, "north", 5), range: Range { low: 6, high: 19, has_plus: true } }
 
   var history = History.parse("{saved_line}\n")
   history.record(ranged)

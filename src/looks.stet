@@ -15,14 +15,14 @@ pub const muted = Style { dim: true }
 
 // A plus marks a figure that may lack a part which it's too early to project, or which a closure
 // is holding back.
-pub fn count(number: Int, is_partial: Bool) -> Text {
-  if is_partial { "{number.with_commas()}+" } else { number.with_commas() }
+pub fn count(number: Int, has_plus: Bool) -> Text {
+  if has_plus { "{number.with_commas()}+" } else { number.with_commas() }
 }
 
-pub fn projected_count(totals: Totals) -> Text { count(totals.projected, totals.is_partial) }
+pub fn projected_count(totals: Totals) -> Text { count(totals.projected, totals.has_plus) }
 
 pub fn ends(range: Range) -> Text {
-  "{range.low.with_commas()} to {count(range.high, range.is_partial)}"
+  "{range.low.with_commas()} to {count(range.high, range.has_plus)}"
 }
 
 // Writes text so that it ends just before the column `end`.

@@ -436,7 +436,7 @@ fn next_region_shows(app: HostProcess, name: Str, figures: Str) -> Bool {
 // Each of a region's saved estimates, as its projection, its reported count and its unfinished day.
 fn saved_figures(region: Text?) -> List<Text> {
   History.parse(saved_text()).estimates.filter(each => each.region == region).map(each => {
-    plus = if each.totals.is_partial { "+" } else { "" }
+    plus = if each.totals.has_plus { "+" } else { "" }
     "{each.totals.projected}{plus} {each.totals.reported} {each.unfinished_day}"
   })
 }

@@ -249,7 +249,7 @@ pub fn Nowcast.has_backlog(self, region: Text?) -> Bool {
 pub fn Nowcast.is_too_early(self, region: Text?) -> Bool {
   var is_too_early = false
   @each_region(region, (key, _) => {
-    if @capped_rows[key].any((_, row) => row.is_partial) { is_too_early = true }
+    if @capped_rows[key].any((_, row) => row.is_too_early) { is_too_early = true }
   })
 
   is_too_early

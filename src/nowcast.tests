@@ -68,7 +68,7 @@ test "a report dated in the future isn't counted, and finishes no day" {
 test "a damage date with no finished day is counted as reported, and marked" {
   live = [cohort("north", monday, [20, 5]), cohort("north", monday + 1, [9])]
   nowcast = nowcast_of(live, monday + 1, usual(), weekends())
-  expect nowcast.totals(none).projected == 209 and nowcast.totals(none).is_partial
+  expect nowcast.totals(none).projected == 209 and nowcast.totals(none).has_plus
   expect nowcast.line(none, monday + 1, 0, 2).cells.map(cell => cell.kind)
     == [:unfinished, :unknown]
 }
@@ -112,7 +112,7 @@ test "an empty file, and damage in a mistyped year, give plain answers" {
 
   ancient = Cohort { region: "north", damaged: -700_000, counts: Map.of_pairs([(Int(monday), 1)]) }
   totals = nowcast_of([ancient], monday, usual(), weekends()).totals(none)
-  expect totals.projected == 1 and not totals.is_partial
+  expect totals.projected == 1 and not totals.has_plus
 }
 
 type Place = north | south
@@ -191,8 +191,8 @@ test "it agrees with a plain chain ladder" (live: Delays, past_delays: Delays, s
 
   in_before = past_counts.first_items(live.size).sum()
   in_on_the_day = past_counts.get(live.size) else 0
-  expect totals.is_partial == (in_before * 50 < past_counts.sum())
-  if totals.is_partial { return }
+  expect totals.has_plus == (in_before * 50 < past_counts.sum())
+  if totals.has_plus { return }
 
   finished = F64(live_counts[..live.size].sum())
   scale = finished / F64(in_before)
@@ -261,7 +261,7 @@ test "it agrees with the plain model, over regions, damage dates and closures" (
     has_plus = plain_model.has_plus(calendar, region, last, own_day)
     lines = own.map(each => nowcast.line(region, each.damaged, 0, 25))
     for at, line in lines { expect_plain_line(line, own[at], own_day, has_plus, model) }
-    expect nowcast.totals(region).is_partial == lines.any(line => line.totals.is_partial)
+    expect nowcast.totals(region).has_plus == lines.any(line => line.totals.has_plus)
     expect nowcast.finished(region)
       == own.sum(each => each.counts.filter((day, _) => day < own_day).values().sum())
     expect nowcast.has_backlog(region) == has_plus
@@ -281,15 +281,15 @@ test "it agrees with the plain model, over regions, damage dates and closures" (
 
     expect is_within(0.5, all.projected, figures.sum())
     expect all.reported == parts.sum(part => part.reported)
-    expect all.is_partial == (parts.any(part => part.is_partial) or nowcast.has_backlog(none))
+    expect all.has_plus == (parts.any(part => part.has_plus) or nowcast.has_backlog(none))
     expect alone.is_too_early(none) == places.any(place => alone.is_too_early(place))
   }
 
   expect nowcast.finished(none) == places.sum(place => nowcast.finished(place))
   expect nowcast.is_too_early(none) == places.any(place => nowcast.is_too_early(place))
 
-  expect nowcast.totals(none).is_partial == places.any(place => {
-    nowcast.totals(place).is_partial
+  expect nowcast.totals(none).has_plus == places.any(place => {
+    nowcast.totals(place).has_plus
       or plain_model.has_plus(calendar, place, last, nowcast.unfinished_day_in(place))
   })
 }
@@ -311,7 +311,7 @@ fn expect_plain_alone(
   expect is_within(0.5, totals.projected, plain_alone(model, estimate, own, day, none))
   expect totals.reported == nowcast.totals(region).reported
   expect alone.is_too_early(region) == is_too_early
-  expect totals.is_partial == (is_too_early or has_plus)
+  expect totals.has_plus == (is_too_early or has_plus)
 }
 
 fn expect_plain_line(line: Line, live: Cohort, unfinished_day: Int, has_plus: Bool, model: Model) {
@@ -328,7 +328,7 @@ fn expect_plain_line(line: Line, live: Cohort, unfinished_day: Int, has_plus: Bo
   shares = model.shares(live, live.damaged + line.cells.size)
   is_too_early = line.cells[age + 1].kind is :unknown
   expect is_too_early == plain_model.is_too_early(shares[age])
-  expect line.totals.is_partial == (is_too_early or has_plus)
+  expect line.totals.has_plus == (is_too_early or has_plus)
   if is_too_early {
     expect line.totals.projected == seen.sum()
     return
@@ -368,7 +368,7 @@ test "listing a closure during the storm never makes it look smaller" (seed: u64
   closed = nowcast_of(live, today, storms, Calendar { ..calendar, closures }).totals(none)
 
   // Rounding can cost one claim.
-  expect closed.is_partial or closed.projected >= open.projected - 1
+  expect closed.has_plus or closed.projected >= open.projected - 1
 }
 
 type Weekday = Int where 0 <= it <= 4
@@ -479,9 +479,9 @@ test "whenever a closure shuts claims out, the storm keeps its size, with a plus
 
   is_shut = first <= age <= reopening
   expect nowcast.totals("south").projected == by_delay.sum()
-  expect nowcast.totals("south").is_partial == is_shut
-  expect nowcast.totals(none).is_partial == is_shut
-  expect nowcast.totals("north").is_partial == (is_shut and is_everywhere)
+  expect nowcast.totals("south").has_plus == is_shut
+  expect nowcast.totals(none).has_plus == is_shut
+  expect nowcast.totals("north").has_plus == (is_shut and is_everywhere)
 }
 
 test "a region that stalls before it reopens keeps its plus" {
@@ -489,8 +489,8 @@ test "a region that stalls before it reopens keeps its plus" {
   calendar = Calendar { ..weekends(), closures: forced_closures(monday + 2, monday + 2, "south") }
   nowcast = nowcast_of(live, monday + 4, usual(), calendar)
   expect nowcast.unfinished_day_in("south") == monday + 1
-  expect nowcast.totals("south").projected == 200 and nowcast.totals("south").is_partial
-  expect nowcast.totals(none).is_partial and not nowcast.totals("north").is_partial
+  expect nowcast.totals("south").projected == 200 and nowcast.totals("south").has_plus
+  expect nowcast.totals(none).has_plus and not nowcast.totals("north").has_plus
 }
 
 test "a region with no claims keeps the total's plus through its own ordinary closure" {
@@ -498,7 +498,7 @@ test "a region with no claims keeps the total's plus through its own ordinary cl
     forced_closures(monday + 1, monday + 1, "") + [Closure { day: monday + 2, region: "south" }]
   live = [cohort("north", monday, [20, 0, 140, 1])]
   nowcast = nowcast_of(live, monday + 3, usual(), Calendar { ..weekends(), closures })
-  expect nowcast.totals(none).is_partial and not nowcast.totals("north").is_partial
+  expect nowcast.totals(none).has_plus and not nowcast.totals("north").has_plus
 }
 
 test "a cap that's below the reported claims leaves them all, with none to come" {
@@ -557,7 +557,7 @@ test "caps lower the figures as the plain model says, and change nothing else" (
 
   expect after.totals(none).projected
     == projection.round(places.sum(place => after.unrounded(place).projected))
-  expect after.totals(none).is_partial == before.totals(none).is_partial
+  expect after.totals(none).has_plus == before.totals(none).has_plus
   expect after.is_capped(none) == (after.totals(none) != before.totals(none))
 
   for own in storms.map(each => OwnPattern.learn(each, calendar)) {
@@ -570,13 +570,13 @@ test "caps lower the figures as the plain model says, and change nothing else" (
     sum = places.sum(place => alone.totals(place).projected)
     expect (alone.totals(none).projected - sum).abs() < 2
     expect alone.is_capped(none) == (alone.totals(none) != full.totals(none))
-    expect alone.totals(none).is_partial == full.totals(none).is_partial
+    expect alone.totals(none).has_plus == full.totals(none).has_plus
   }
 }
 
 fn expect_capped(after: Totals, before: Totals, cap: Int?) {
   expect F64(after.projected) == plain_model.capped(F64(before.projected), before.reported, cap)
-  expect after.reported == before.reported and after.is_partial == before.is_partial
+  expect after.reported == before.reported and after.has_plus == before.has_plus
 }
 
 fn expect_shrunk_rows(after: Nowcast, before: Nowcast, region: Text) {
@@ -599,7 +599,7 @@ fn expect_shrunk_rows(after: Nowcast, before: Nowcast, region: Text) {
       F64(full_row.to_come()) / F64(one_claim) * proportion,
     )
     expect line.totals.reported == full.totals.reported
-    expect line.totals.is_partial == full.totals.is_partial and line.rest() >= 0
+    expect line.totals.has_plus == full.totals.has_plus and line.rest() >= 0
     for at, cell in line.cells {
       was = full.cells[at]
       if cell.kind is :projected {

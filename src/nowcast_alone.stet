@@ -25,7 +25,7 @@ pub fn Alone.is_too_early(self, region: Text?) -> Bool { @too_early.has(region) 
 pub fn Alone.is_capped(self, region: Text?) -> Bool { @capped.has(region) }
 
 fn Alone.put(edit self, region: Text?, totals: Unrounded, uncapped: Unrounded, has_backlog: Bool) {
-  if totals.is_partial { @too_early.add(region) }
+  if totals.is_too_early { @too_early.add(region) }
   if totals.rounded() != uncapped.rounded() { @capped.add(region) }
   @by_region[region] = totals.rounded().with_plus(has_backlog)
 }
@@ -60,7 +60,7 @@ fn Region.totals_by(self, curve: Curve, pace: Pace) -> Unrounded {
     progress = @progress_by(damaged, curve, pace)
     totals = totals.plus(
       if progress.is_too_early() {
-        Unrounded.of(row.seen, @progress(damaged)).with_plus(true)
+        Unrounded.of(row.seen, @progress(damaged)).marked_too_early()
       } else {
         Unrounded.of(row.seen, progress)
       }

@@ -94,32 +94,34 @@ pub proof fn claims_only_grow(seen: Seen, progress: Progress, earlier: Share, la
   claim claims_by(seen, progress, earlier) <= claims_by(seen, progress, later)
 }
 
-// The figures that are shown for a damage date, a region or the whole storm. `is_partial` means
-// that it's too early to project some of it, and that part is in `projected` only as far as it has
-// been reported, or else that a forced closure is still holding claims back.
+// The figures that are shown for a damage date, a region or the whole storm. A plus means that
+// `projected` may be short, since it's too early to project some of it, or since a `no_claims` day
+// is still holding claims back.
 pub type Totals {
   pub readonly reported: Int = 0,
   pub readonly projected: Int = 0,
-  pub readonly is_partial: Bool = false,
+  pub readonly has_plus: Bool = false,
 }
   // **Never below what's reported,** wherever the figures came from.
   claim 0 <= @reported <= @projected
 
-pub Totals is Json
+// Histories have always had the plus under this name.
+pub Totals is Json { has_plus as "is_partial" }
 
 pub fn Totals.zero() -> Totals { Totals {} }
 
 pub fn Totals.with_plus(self, has_plus: Bool) -> Totals {
-  Totals { ..self, is_partial: @is_partial or has_plus }
+  Totals { ..self, has_plus: @has_plus or has_plus }
 }
 
 pub fn Totals.to_come(self) -> Int { @projected - @reported }
 
-// The same figures, with `projected` in parts of a claim. Only these can be added up or capped.
+// A projection in parts of a claim, which can be added up or capped before it's rounded to Totals.
+// `is_too_early` is true if that's so for any damage date in it, and is one cause of a plus.
 pub type Unrounded {
   pub readonly reported: Int = 0,
   pub readonly projected: i128 = 0,
-  pub readonly is_partial: Bool = false,
+  pub readonly is_too_early: Bool = false,
 }
   claim 0 <= @reported * one_claim <= @projected
 
@@ -132,7 +134,7 @@ pub fn Unrounded.of(seen: Seen, progress: Progress) -> Unrounded {
   Unrounded {
     reported: seen.finished + seen.unfinished,
     projected: claims_by(seen, progress, whole),
-    is_partial: progress.is_too_early(),
+    is_too_early: progress.is_too_early(),
   }
 }
 
@@ -143,13 +145,11 @@ pub fn Unrounded.plus(self, other: Unrounded) -> Unrounded {
   Unrounded {
     reported: @reported.checked_add(other.reported) else panic("no file has that many claims"),
     projected: @projected.checked_add(other.projected) else panic("no file has that many claims"),
-    is_partial: @is_partial or other.is_partial,
+    is_too_early: @is_too_early or other.is_too_early,
   }
 }
 
-pub fn Unrounded.with_plus(self, has_plus: Bool) -> Unrounded {
-  Unrounded { ..self, is_partial: @is_partial or has_plus }
-}
+pub fn Unrounded.marked_too_early(self) -> Unrounded { Unrounded { ..self, is_too_early: true } }
 
 pub fn Unrounded.to_come(self) -> i128 { @projected - @reported * one_claim }
 
@@ -168,19 +168,19 @@ pub fn round(parts: i128) -> Int {
 }
 
 pub fn Unrounded.rounded(self) -> Totals {
-  claim result.reported == @reported and result.is_partial == @is_partial
+  claim result.reported == @reported and result.has_plus == @is_too_early
   claim is_rounded_from(result.projected, @projected)
 
-  Totals { reported: @reported, projected: round(@projected), is_partial: @is_partial }
+  Totals { reported: @reported, projected: round(@projected), has_plus: @is_too_early }
 }
 
 // Rounds a row so that it takes the rows above it to their rounded sum.
 pub fn Unrounded.rounded_after(self, above: Unrounded) -> Totals {
-  claim result.reported == @reported and result.is_partial == @is_partial
+  claim result.reported == @reported and result.has_plus == @is_too_early
   claim (result.projected * one_claim - @projected).abs() < one_claim
 
   projected = round(above.plus(self).projected) - round(above.projected)
-  Totals { reported: @reported, projected, is_partial: @is_partial }
+  Totals { reported: @reported, projected, has_plus: @is_too_early }
 }
 
 pub spec fn within(projected: Int, reported: Int, cap: Int?) -> Int {
@@ -195,7 +195,7 @@ pub spec fn parts_within(projected: Int, reported: Int, cap: Int?) -> Int {
 
 // A cap takes away only claims that are still to come, even if more than it have been reported.
 pub fn Unrounded.capped(self, cap: Int?) -> Unrounded {
-  claim result.reported == @reported and result.is_partial == @is_partial
+  claim result.reported == @reported and result.is_too_early == @is_too_early
   claim result.projected == parts_within(@projected, @reported, cap)
 
   most = cap else return self

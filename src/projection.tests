@@ -14,11 +14,11 @@ test "the unfinished day changes nothing until it has brought more than was expe
 test "it's too early to project from less than 2%" {
   seen = Seen { finished: 10, unfinished: 5 }
   early = Unrounded.of(seen, Progress { day_start: each(0, whole / 50 - 1), day_end: whole / 10 })
-  expect early.rounded() == Totals { reported: 15, projected: 15, is_partial: true }
+  expect early.rounded() == Totals { reported: 15, projected: 15, has_plus: true }
 
   ready = Unrounded.of(seen, Progress { day_start: whole / 50, day_end: whole / 10 })
   expect ready.rounded() == Totals { reported: 15, projected: 500 }
-  expect ready.plus(early).rounded() == Totals { reported: 30, projected: 515, is_partial: true }
+  expect ready.plus(early).rounded() == Totals { reported: 30, projected: 515, has_plus: true }
 }
 
 test "an exact half goes up, even if it's made of thirds" {

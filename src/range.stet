@@ -4,10 +4,11 @@ must only panic explicitly
 import json { Json }
 import ./projection { Totals }
 
-// `is_partial` is the high end's plus.
-pub data Range { low: Int, high: Int, is_partial: Bool }
+// The plus is on the high end.
+pub data Range { low: Int, high: Int, has_plus: Bool }
 
-pub Range is Json
+// Histories have always had the plus under this name.
+pub Range is Json { has_plus as "is_partial" }
 
 pub fn Range.fits(self, totals: Totals) -> Bool {
   totals.reported <= @low <= totals.projected <= @high
@@ -33,7 +34,7 @@ pub fn Range.around(totals: Totals, finished: Int, alone: [Totals]) -> Range? {
       and figures.any(each => each.projected + margin == range.high)
       and figures.all(each => max(each.projected - margin, totals.reported) >= range.low)
       and figures.any(each => max(each.projected - margin, totals.reported) == range.low)
-      and range.is_partial == figures.any(each => each.is_partial)
+      and range.has_plus == figures.any(each => each.has_plus)
   }
 
   if finished == 0 { return none }
@@ -48,13 +49,13 @@ pub fn Range.around(totals: Totals, finished: Int, alone: [Totals]) -> Range? {
   Range {
     low: max(lowest - margin, totals.reported),
     high: highest.checked_add(margin) else panic("no file has that many claims"),
-    is_partial: totals.is_partial or alone.any(each => each.is_partial),
+    has_plus: totals.has_plus or alone.any(each => each.has_plus),
   }
 }
 
 // Projected can be above the cap, if more claims than that have been reported.
 pub fn Range.capped(self, cap: Int?, totals: Totals) -> Range {
-  claim result.low == @low and result.is_partial == @is_partial
+  claim result.low == @low and result.has_plus == @has_plus
   claim if @fits(totals) {
     result.high == projection.within(@high, totals.projected, cap)
   }

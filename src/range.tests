@@ -25,15 +25,15 @@ test "the margin agrees with the formula in floats" (finished: u16, to_come: u16
 
 test "the range takes in Projected, even if every storm is on one side of it" {
   expect Range.around(halfway(), 1_000, [unscaled(3_000), unscaled(2_500)])
-    == Range { low: 1_910, high: 3_090, is_partial: false }
+    == Range { low: 1_910, high: 3_090, has_plus: false }
   expect Range.around(halfway(), 1_000, [unscaled(1_100), unscaled(1_500)])
-    == Range { low: 1_050, high: 2_090, is_partial: false }
+    == Range { low: 1_050, high: 2_090, has_plus: false }
 }
 
 test "the high end has a plus if any figure has, even the lowest" {
   (on_projected, on_lowest) = (each(false, true), each(false, true))
   alone = [unscaled(1_500).with_plus(on_lowest), unscaled(3_000)]
-  expect Range.around(halfway().with_plus(on_projected), 1_000, alone)?.is_partial
+  expect Range.around(halfway().with_plus(on_projected), 1_000, alone)?.has_plus
     == (on_projected or on_lowest)
 }
 

@@ -88,7 +88,7 @@ fn draw(edit frame: Frame, nowcast: Nowcast, region: Text?, dates: [Day], first_
       edit frame,
       rest_end,
       row,
-      looks.count(line.rest(), line.totals.is_partial),
+      looks.count(line.rest(), line.totals.has_plus),
       looks.muted,
     )
     looks.put_before(

@@ -96,7 +96,7 @@ fn heading(app: App, region: Text?, position: Int, count: Int) {
 
 fn figures(app: App, region: Text?) {
   totals = app.nowcast.totals(region)
-  to_come = looks.count(totals.to_come(), totals.is_partial)
+  to_come = looks.count(totals.to_come(), totals.has_plus)
   runs: List<Run> = [
     Run {
       text: "Projected {looks.projected_count(totals)}",
