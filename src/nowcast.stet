@@ -7,7 +7,7 @@ import ./days { Day }
 import ./past { Storm }
 import ./pattern { Curve, Pattern }
 import ./policies { Policies }
-import ./projection { Progress, Seen, Share, Totals, Unrounded, one_claim }
+import ./projection { Parts, Progress, Seen, Share, Totals, Unrounded, one_claim }
 import ./records { Report }
 
 // One damage date in one region. `counts` is by the day of the report.
@@ -42,10 +42,10 @@ const claims_missed_in_a_stall = 10
 fn Region.has_stalled(self, latest_report: Day) -> Bool {
   if latest_report == @unfinished_day { return false }
 
-  var expected: i128 = 0
+  var expected: Parts = 0
   for damaged, row in @rows {
     share = @share(damaged, latest_report + 1)
-    expected += projection.expected_since(row.seen, @progress(damaged), share)
+    expected += projection.parts_since(row.seen, @progress(damaged), share)
   }
 
   expected >= claims_missed_in_a_stall * one_claim
@@ -66,9 +66,9 @@ pub type Nowcast {
   // These know nothing of the caps, which apply to the figures that come from them.
   regions: Map<Text, Region>,
   policies: Policies,
-  // Every region's rows, after any cap. Capping or rounding a row depends on the others, which
-  // are too slow to work out for each row of each frame.
-  capped_rows: Map<Text, Map<Day, Unrounded>>,
+  // Every region's rows, shrunk if it's over a cap. Capping or rounding a row depends on the
+  // others, which are too slow to work out for each row of each frame.
+  row_figures: Map<Text, Map<Day, Unrounded>>,
   // Whether a forced closure is holding claims back anywhere. That region may have none yet.
   has_any_backlog: Bool,
 }
@@ -112,7 +112,7 @@ pub fn Nowcast.of(
 
   // **The figures add up** under the caps that were given.
   claim identical(result.policies, policies)
-  claim rows_add_up(result.regions, policies, result.capped_rows)
+  claim rows_add_up(result.regions, policies, result.row_figures)
 
   tallies = counts.entry_list()
   known = tallies.filter(tally => tally.key.reported <= today)
@@ -134,8 +134,8 @@ pub fn Nowcast.of(
 
   has_any_backlog = calendar.has_backlog(unfinished_day)
     or regions.any((_, region) => region.has_backlog(unfinished_day))
-  capped_rows = cap_rows(regions, policies)
-  Nowcast { unfinished_day, stalls, postdated, regions, policies, capped_rows, has_any_backlog }
+  row_figures = project_rows(regions, policies)
+  Nowcast { unfinished_day, stalls, postdated, regions, policies, row_figures, has_any_backlog }
 }
 
 // Each region's latest report date.
@@ -249,7 +249,7 @@ pub fn Nowcast.has_backlog(self, region: Text?) -> Bool {
 pub fn Nowcast.is_too_early(self, region: Text?) -> Bool {
   var is_too_early = false
   @each_region(region, (key, _) => {
-    if @capped_rows[key].any((_, row) => row.is_too_early) { is_too_early = true }
+    if @row_figures[key].any((_, row) => row.is_too_early) { is_too_early = true }
   })
 
   is_too_early
@@ -270,15 +270,13 @@ pub fn Nowcast.damage_dates(self, region: Text?) -> List<Day> {
   dates.keys().sorted()
 }
 
-fn Region.totals(self) -> Unrounded {
+// The region's rows added up, before any cap.
+fn Region.uncapped(self) -> Unrounded {
   claim result.reported == @reported() and result.projected == @projected()
 
-  var totals = Unrounded.zero()
-  for damaged, row in @rows {
-    totals = totals.plus(Unrounded.of(row.seen, @progress(damaged)))
-  }
-
-  totals
+  var sum = Unrounded.zero()
+  for damaged, row in @rows { sum = sum.plus(Unrounded.of(row.seen, @progress(damaged))) }
+  sum
 }
 
 pub fn Nowcast.totals(self, region: Text?) -> Totals {
@@ -294,10 +292,10 @@ pub fn Nowcast.totals(self, region: Text?) -> Totals {
 
   var totals = Unrounded.zero()
   if region is some(key) {
-    if @regions.get(key) is some(only) { totals = only.totals().capped(@policies.cap(key)) }
+    if @regions.get(key) is some(only) { totals = only.uncapped().capped(@policies.cap(key)) }
   } else {
     for key, each in @regions {
-      totals = totals.plus(each.totals().capped(@policies.cap(key)))
+      totals = totals.plus(each.uncapped().capped(@policies.cap(key)))
     }
   }
 
@@ -343,13 +341,13 @@ pub fn Nowcast.line(self, region: Text?, damaged: Day, first_delay: Size, width:
   })
 
   @each_region(region, (key, each) => {
-    for date, capped in @capped_rows[key] {
+    for date, capped in @row_figures[key] {
       if date < damaged { above = above.plus(capped) }
     }
 
     row = each.rows.get(damaged) else return
     progress = each.progress(damaged)
-    (uncapped, capped) = (Unrounded.of(row.seen, progress), @capped_rows[key][damaged])
+    (uncapped, capped) = (Unrounded.of(row.seen, progress), @row_figures[key][damaged])
     totals = totals.plus(capped)
 
     for at, edit cell in cells {
@@ -366,7 +364,7 @@ pub fn Nowcast.line(self, region: Text?, damaged: Day, first_delay: Size, width:
     // The rest of the unfinished day is in no cell, so it comes before them all.
     for at, edit sum in to_come {
       share = each.share(damaged, max(first_day + at, each.unfinished_day + 1))
-      by_then = projection.claims_by(row.seen, progress, share) - capped.reported * one_claim
+      by_then = projection.parts_by(row.seen, progress, share) - capped.reported * one_claim
       sum += projection.shrink(by_then, uncapped.to_come(), capped.to_come())
     }
   })

@@ -36,7 +36,7 @@ fn counts(line: Line) -> List<Int> { line.cells.map(cell => cell.count) }
 // A region's rows added up, after its cap.
 fn Nowcast.unrounded(self, key: Text) -> Unrounded {
   var sum = Unrounded.zero()
-  if @capped_rows.get(key) is some(rows) {
+  if @row_figures.get(key) is some(rows) {
     for _, row in rows { sum = sum.plus(row) }
   }
 
@@ -591,7 +591,7 @@ fn expect_shrunk_rows(after: Nowcast, before: Nowcast, region: Text) {
     }
 
     proportion = F64(left) / F64(all)
-    (row, full_row) = (after.capped_rows[region][damaged], before.capped_rows[region][damaged])
+    (row, full_row) = (after.row_figures[region][damaged], before.row_figures[region][damaged])
     expect row.projected <= full_row.projected
     expect is_within(
       1.0,

@@ -42,7 +42,7 @@ pub fn Nowcast.alone(self, own: OwnPattern) -> Alone {
 
   var alone = Alone { storm: own.storm }, all = Unrounded.zero(), all_uncapped = Unrounded.zero()
   for key, region in @regions {
-    uncapped = region.totals_by(own.pattern.curve(key), own.pattern.pace)
+    uncapped = region.uncapped_by(own.pattern.curve(key), own.pattern.pace)
     totals = uncapped.capped(@policies.cap(key))
     alone.put(key, totals, uncapped, @has_backlog(key))
     (all, all_uncapped) = (all.plus(totals), all_uncapped.plus(uncapped))
@@ -54,11 +54,11 @@ pub fn Nowcast.alone(self, own: OwnPattern) -> Alone {
 
 // A damage date that's too early for this curve counts at the region's own figure, with a plus.
 // That's the figure before any cap.
-fn Region.totals_by(self, curve: Curve, pace: Pace) -> Unrounded {
-  var totals = Unrounded.zero()
+fn Region.uncapped_by(self, curve: Curve, pace: Pace) -> Unrounded {
+  var sum = Unrounded.zero()
   for damaged, row in @rows {
     progress = @progress_by(damaged, curve, pace)
-    totals = totals.plus(
+    sum = sum.plus(
       if progress.is_too_early() {
         Unrounded.of(row.seen, @progress(damaged)).marked_too_early()
       } else {
@@ -67,5 +67,5 @@ fn Region.totals_by(self, curve: Curve, pace: Pace) -> Unrounded {
     )
   }
 
-  totals
+  sum
 }

@@ -21,8 +21,8 @@ pub fn Nowcast.is_capped(self, region: Text?) -> Bool {
 
   var capped = Unrounded.zero(), uncapped = Unrounded.zero()
   @each_region(region, (key, each) => {
-    totals = each.totals()
-    (capped, uncapped) = (capped.plus(totals.capped(@policies.cap(key))), uncapped.plus(totals))
+    own = each.uncapped()
+    (capped, uncapped) = (capped.plus(own.capped(@policies.cap(key))), uncapped.plus(own))
   })
 
   capped.rounded() != uncapped.rounded()
@@ -45,19 +45,19 @@ fn Region.claims(self) -> Int {
   claims
 }
 
-fn cap_rows(regions: Map<Text, Region>, policies: Policies) -> Map<Text, Map<Day, Unrounded>> {
+fn project_rows(regions: Map<Text, Region>, policies: Policies) -> Map<Text, Map<Day, Unrounded>> {
   claim rows_add_up(regions, policies, result)
 
-  var capped = Map<Text, Map<Day, Unrounded>>()
+  var figures = Map<Text, Map<Day, Unrounded>>()
   for key, region in regions {
     invariant every done, each in regions {
-      _rest.has(done) or adds_up(each, policies.cap(done), capped.get(done))
+      _rest.has(done) or adds_up(each, policies.cap(done), figures.get(done))
     }
 
-    capped[key] = region.rows_within(policies.cap(key))
+    figures[key] = region.rows_within(policies.cap(key))
   }
 
-  capped
+  figures
 }
 
 // The dates are sorted so that the order of the claim file doesn't decide the rounding.

@@ -68,13 +68,13 @@ spec fn Region.projected_within(self, cap: Int?) -> Int {
 spec fn rows_add_up(
   regions: Map<Text, Region>,
   policies: Policies,
-  capped_rows: Map<Text, Map<Day, Unrounded>>,
+  row_figures: Map<Text, Map<Day, Unrounded>>,
 ) -> Bool {
-  every key, region in regions { adds_up(region, policies.cap(key), capped_rows.get(key)) }
+  every key, region in regions { adds_up(region, policies.cap(key), row_figures.get(key)) }
 }
 
-spec fn adds_up(region: Region, cap: Int?, capped_rows: Map<Day, Unrounded>?) -> Bool {
-  rows = capped_rows else return false
+spec fn adds_up(region: Region, cap: Int?, row_figures: Map<Day, Unrounded>?) -> Bool {
+  rows = row_figures else return false
   region.projected_within(cap) == rows.values().sum(row => row.projected)
 }
 
@@ -87,8 +87,8 @@ spec fn Region.projected(self) -> Int {
 }
 
 // The result is optional so that a proof can read a call that panics as none.
-fn Region.projected_row(self, damaged: Day, seen: Seen) -> i128? {
-  projection.claims_by(seen, @progress(damaged), projection.whole)
+fn Region.projected_row(self, damaged: Day, seen: Seen) -> Parts? {
+  projection.parts_by(seen, @progress(damaged), projection.whole)
 }
 
 spec fn has_all_of(regions: Map<Text, Region>, tallies: [Tally]) -> Bool {

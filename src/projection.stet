@@ -15,6 +15,7 @@ pub type Count = Int where 0 <= it <= 1_000_000_000_000
 
 // Claims are projected in parts, with this many to a claim. Only what's shown is rounded.
 pub const one_claim = i128(whole)
+pub type Parts = i128
 
 // The claims reported on days that have finished, and so far on the day that hasn't.
 pub data Seen { finished: Count, unfinished: Count }
@@ -28,9 +29,9 @@ pub fn Progress.is_too_early(self) -> Bool {
   @day_start < min_share
 }
 
-// Returns how many claims make up `share`, if `finished` make up `from`. It rounds up, so that an
-// exact half isn't lost.
-fn scale(finished: Count, from: Share, share: Share) -> i128 {
+// Returns the parts of a claim that make up `share`, if `finished` claims make up `from`. It rounds
+// up, so that an exact half isn't lost.
+fn scale_to_parts(finished: Count, from: Share, share: Share) -> Parts {
   require min_share <= from
 
   claim 0 <= result <= finished * 50 * one_claim
@@ -39,9 +40,9 @@ fn scale(finished: Count, from: Share, share: Share) -> i128 {
   finished * ((share * one_claim + from - 1) / from)
 }
 
-// Returns how many claims are expected by the end of the unfinished day or a later one, when past
-// storms had reached `share`. If it's too early to tell, that's just those that have been seen.
-pub fn claims_by(seen: Seen, progress: Progress, share: Share) -> i128 {
+// Returns the parts of a claim that are expected by the end of the unfinished day or a later one,
+// when past storms had reached `share`. If it's too early to tell, that's just what has been seen.
+pub fn parts_by(seen: Seen, progress: Progress, share: Share) -> Parts {
   require share >= progress.day_end
 
   // **Never below what's reported.**
@@ -61,13 +62,13 @@ pub fn claims_by(seen: Seen, progress: Progress, share: Share) -> i128 {
   reported = (seen.finished + seen.unfinished) * one_claim
   if progress.is_too_early() { return reported }
 
-  later = scale(seen.finished, progress.day_start, share - progress.day_end)
-  max(scale(seen.finished, progress.day_start, share), reported + later)
+  later = scale_to_parts(seen.finished, progress.day_start, share - progress.day_end)
+  max(scale_to_parts(seen.finished, progress.day_start, share), reported + later)
 }
 
-// Returns how many claims the projection puts between `share` and the start of the unfinished day.
-// It's never short, so that thirds still add up to a whole one.
-pub fn expected_since(seen: Seen, progress: Progress, share: Share) -> i128 {
+// Returns the parts of a claim that the projection puts between `share` and the start of the
+// unfinished day. It's never short, so that thirds still add up to a whole claim.
+pub fn parts_since(seen: Seen, progress: Progress, share: Share) -> Parts {
   require share <= progress.day_start
 
   if progress.is_too_early() { return 0 }
@@ -83,7 +84,7 @@ pub proof fn unfinished_day_is_never_scaled(quiet: Seen, busy: Seen, progress: P
   require quiet.finished == busy.finished and quiet.unfinished <= busy.unfinished
 
   claim 0
-    <= claims_by(busy, progress, whole) - claims_by(quiet, progress, whole)
+    <= parts_by(busy, progress, whole) - parts_by(quiet, progress, whole)
     <= (busy.unfinished - quiet.unfinished) * one_claim
 }
 
@@ -91,7 +92,7 @@ pub proof fn unfinished_day_is_never_scaled(quiet: Seen, busy: Seen, progress: P
 pub proof fn claims_only_grow(seen: Seen, progress: Progress, earlier: Share, later: Share) {
   require progress.day_end <= earlier <= later
 
-  claim claims_by(seen, progress, earlier) <= claims_by(seen, progress, later)
+  claim parts_by(seen, progress, earlier) <= parts_by(seen, progress, later)
 }
 
 // The figures that are shown for a damage date, a region or the whole storm. A plus means that
@@ -120,7 +121,7 @@ pub fn Totals.to_come(self) -> Int { @projected - @reported }
 // `is_too_early` is true if that's so for any damage date in it, and is one cause of a plus.
 pub type Unrounded {
   pub readonly reported: Int = 0,
-  pub readonly projected: i128 = 0,
+  pub readonly projected: Parts = 0,
   pub readonly is_too_early: Bool = false,
 }
   claim 0 <= @reported * one_claim <= @projected
@@ -129,11 +130,11 @@ pub fn Unrounded.zero() -> Unrounded { Unrounded {} }
 
 pub fn Unrounded.of(seen: Seen, progress: Progress) -> Unrounded {
   claim result.reported == seen.finished + seen.unfinished
-  claim result.projected == claims_by(seen, progress, whole)
+  claim result.projected == parts_by(seen, progress, whole)
 
   Unrounded {
     reported: seen.finished + seen.unfinished,
-    projected: claims_by(seen, progress, whole),
+    projected: parts_by(seen, progress, whole),
     is_too_early: progress.is_too_early(),
   }
 }
@@ -151,14 +152,14 @@ pub fn Unrounded.plus(self, other: Unrounded) -> Unrounded {
 
 pub fn Unrounded.marked_too_early(self) -> Unrounded { Unrounded { ..self, is_too_early: true } }
 
-pub fn Unrounded.to_come(self) -> i128 { @projected - @reported * one_claim }
+pub fn Unrounded.to_come(self) -> Parts { @projected - @reported * one_claim }
 
 // A half goes up.
 pub spec fn is_rounded_from(claims: Int, parts: Int) -> Bool {
   -one_claim < 2 * (claims * one_claim - parts) <= one_claim
 }
 
-pub fn round(parts: i128) -> Int {
+pub fn round(parts: Parts) -> Int {
   require parts >= 0
 
   claim is_rounded_from(result, parts)
@@ -217,7 +218,7 @@ pub proof fn cap_never_scales_a_claim(quiet: Unrounded, busy: Unrounded, cap: In
 
 // Returns what's left of `some_to_come`, to the nearest part, if all that are to come shrink from
 // `all` to `left`.
-pub fn shrink(some_to_come: i128, all: i128, left: i128) -> i128 {
+pub fn shrink(some_to_come: Parts, all: Parts, left: Parts) -> Parts {
   require 0 <= some_to_come <= all and 0 <= left <= all
 
   claim 0 <= result <= left and is_nearest(result, some_to_come, all, left)
@@ -263,7 +264,7 @@ pub fn shrink_to(cap: Int?, rows: [Unrounded]) -> List<Unrounded> {
 
   (all, left) = (sum.to_come(), sum.capped(cap).to_come())
 
-  var shrunk = List<Unrounded>(), before: i128 = 0, kept_before: i128 = 0
+  var shrunk = List<Unrounded>(), before: Parts = 0, kept_before: Parts = 0
   for at, row in rows {
     invariant all - before == rows[at..].sum(each => each.projected - each.reported * one_claim)
     invariant 0 <= before <= all and shrunk.size == at
