@@ -157,7 +157,7 @@ five days and 8% after seven. Sooner than that, it has been over 50% too high fo
 on a Saturday. Around a closure that took no claims but wasn't marked `no_claims`, it has been over
 50% too low, with a warning, and then 35% too high. It hasn't been tried on real claims.
 
-The rules for stalls, forced closures and recent storms are guesses.
+The rules for stalls, `no_claims` days and recent storms are guesses.
 - A small region's stall isn't noticed, and nor is any stall until a whole silent day has finished.
 - A backlog that takes days to clear makes the estimate too low meanwhile, even after the `+` goes.
 - A past storm that's still receiving claims after 56 days gets no warning.
@@ -171,7 +171,7 @@ slowly and out of date order. The other limits are these:
 - In an export that's still being written but is hours behind, one mistyped date can finish a day
   early, and the estimate dips until it catches up.
 - A row that's pasted into a note is usually counted in place of the note's own, with a warning.
-- A shut region that has no claims yet has no screen, so its `+` is only in All regions.
+- A region with a `no_claims` day and no claims yet has no screen, so its `+` is only in All regions.
 - A misnamed `no_claims` isn't noticed if the closures have `region`. Those days count as ordinary
   closures, with no `+`.
 - If two screens share a history, a restart takes the exclusions of the one that recorded last.

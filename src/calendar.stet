@@ -32,8 +32,9 @@ pub fn Weekend.parse(text: Str) -> Weekend? {
 // Day 0 was a Thursday.
 fn Weekend.has(self, day: Int) -> Bool { @weekdays.has((day + 3).floor_mod(7)) }
 
-// A closure with no region is for every office. A forced one means that no claims could be taken.
-pub data Closure { day: Day, region: Text?, is_forced: Bool = false }
+// A closure with no region is for every office. `takes_no_claims` makes it a `no_claims` day, and
+// any other closure is called ordinary.
+pub data Closure { day: Day, region: Text?, takes_no_claims: Bool = false }
 
 fn check_header(columns: Columns) {
   columns.refuse_misnamed("region", known: ["date", "no_claims"])
@@ -48,13 +49,14 @@ pub fn parse_closures(text: Str) -> List<Closure> {
       fail BadRow { reason: "only a time can follow the date, so give each closed day a row" }
     }
 
-    is_forced = match columns.optional(row, "no_claims").map(cell => cell.lower_ascii()) else "no" {
+    answer = columns.optional(row, "no_claims") else "no"
+    takes_no_claims = match answer.lower_ascii() {
       "yes" => true
       "no" => false
       else => fail BadRow { reason: "no_claims isn't yes, no or blank" }
     }
 
-    closures.push(Closure { day, region, is_forced })
+    closures.push(Closure { day, region, takes_no_claims })
   })
 
   closures
@@ -70,16 +72,16 @@ pub fn Calendar.closures_just_before(self, day: Day) -> List<Closure> {
 }
 
 // One region's calendar. Both lists are sorted, and have no repeats. `other_days` has the ordinary
-// closures that aren't on a weekend. A forced day can be one of those too, or on a weekend.
-pub type Offices { weekend: Weekend, other_days: List<Day>, forced_days: List<Day> }
+// closures that aren't on a weekend. A `no_claims` day can be one of those too, or on a weekend.
+pub type Offices { weekend: Weekend, other_days: List<Day>, no_claims_days: List<Day> }
 
 // With no region, only the closures that are for every office apply.
 pub fn Calendar.offices(self, region: Str?) -> Offices {
-  var other_days = Set<Day>(), forced_days = Set<Day>()
+  var other_days = Set<Day>(), no_claims_days = Set<Day>()
   for closure in @closures {
     if closure.region is some(only) and region != only { continue }
-    if closure.is_forced {
-      forced_days.add(closure.day)
+    if closure.takes_no_claims {
+      no_claims_days.add(closure.day)
     } else if not @weekend.has(closure.day) {
       other_days.add(closure.day)
     }
@@ -88,25 +90,26 @@ pub fn Calendar.offices(self, region: Str?) -> Offices {
   Offices {
     weekend: @weekend,
     other_days: other_days.keys().sorted(),
-    forced_days: forced_days.keys().sorted(),
+    no_claims_days: no_claims_days.keys().sorted(),
   }
 }
 
-fn Offices.last_forced_by(self, day: Int) -> Day? {
-  @forced_days[..@forced_days.partition_point(forced => forced <= day)].last()
+// The last one that isn't after `day`.
+fn Offices.last_no_claims_day(self, day: Int) -> Day? {
+  @no_claims_days[..@no_claims_days.partition_point(each => each <= day)].last()
 }
 
-pub fn Offices.is_forced_shut(self, day: Int) -> Bool { @last_forced_by(day) == day }
+pub fn Offices.takes_no_claims(self, day: Int) -> Bool { @last_no_claims_day(day) == day }
 
 pub fn Offices.is_closed(self, day: Int) -> Bool {
-  @is_forced_shut(day) or @ordinary_closed_days(day, day + 1) == 1
+  @takes_no_claims(day) or @ordinary_closed_days(day, day + 1) == 1
 }
 
-// Whether a forced closure has begun by `today`, and no open day has followed it before
+// Whether a `no_claims` day has begun by `today`, and no open day has followed it before
 // `unfinished_day`.
 pub fn Offices.has_backlog(self, today: Day, unfinished_day: Day) -> Bool {
-  forced = @last_forced_by(today) else return false
-  for day in forced + 1..unfinished_day {
+  last = @last_no_claims_day(today) else return false
+  for day in last + 1..unfinished_day {
     if not @is_closed(day) { return false }
   }
 
@@ -115,7 +118,7 @@ pub fn Offices.has_backlog(self, today: Day, unfinished_day: Day) -> Bool {
 
 // Whether that's so of any region, even one that only the closures name.
 pub fn Calendar.has_backlog(self, unfinished_day: Day) -> Bool {
-  @closures.any(closure => closure.is_forced)
+  @closures.any(closure => closure.takes_no_claims)
     and Set.of(@closures.map(closure => closure.region))
       .any(region => @offices(region).has_backlog(unfinished_day, unfinished_day))
 }
@@ -125,11 +128,11 @@ pub fn Offices.time_between(self, from: Int, to: Int, pace: Pace) -> Int {
   var closed_since = to, while_closed = 0
   while closed_since > from and @is_closed(closed_since - 1) {
     closed_since -= 1
-    if not @is_forced_shut(closed_since) { while_closed += pace.on_the_day }
+    if not @takes_no_claims(closed_since) { while_closed += pace.on_the_day }
   }
 
-  // An open day has followed all the earlier ones, so a forced day has by now counted for as much
-  // as it would have anyway.
+  // An open day has followed all the earlier ones, so a `no_claims` day has by now counted for as
+  // much as it would have anyway.
   closed = @ordinary_closed_days(from, closed_since)
   open = closed_since - from - closed
   open * open_day + closed * (pace.on_the_day + pace.on_reopening) + while_closed

@@ -14,9 +14,9 @@ test "a closure is for one region, or for all if it names none" {
 }
 
 test "no_claims is yes, no or blank, in any case" {
-  (cell, is_forced) = each(("yes", true), (" YES ", true), ("No", false), ("", false))
+  (cell, takes_no_claims) = each(("yes", true), (" YES ", true), ("No", false), ("", false))
   start = "date,No_Claims\n1970-01-02"
-  expect parse_closures("{start},{cell}") == [Closure { day: 1, region: none, is_forced }]
+  expect parse_closures("{start},{cell}") == [Closure { day: 1, region: none, takes_no_claims }]
   expect parse_closures("{start},{each("y", "true", "1", "yes no")}") fails BadLine { line: 2, .. }
 }
 
@@ -45,8 +45,12 @@ test "office time is what walking through the days gives" (
   length: u8,
   pace: Pace,
 ) {
-  closures = closed.map(((day, place, is_forced)) => {
-    Closure { day, region: if place is :everywhere { none } else { copy place.name }, is_forced }
+  closures = closed.map(((day, place, takes_no_claims)) => {
+    Closure {
+      day,
+      region: if place is :everywhere { none } else { copy place.name },
+      takes_no_claims,
+    }
   })
 
   offices = Calendar { weekend: Weekend { weekdays: Set.of(weekdays) }, closures }.offices("here")
@@ -55,8 +59,8 @@ test "office time is what walking through the days gives" (
   for day in from..from + length {
     rows = closed.filter(((listed, place, _)) => listed == day and place is not :elsewhere)
     is_closed = weekdays.has(time.Date.from_day_number(day).weekday() - 1)
-      or rows.any(((_, _, is_forced)) => not is_forced)
-    takes_no_claims = rows.any(((_, _, is_forced)) => is_forced)
+      or rows.any(((_, _, no_claims)) => not no_claims)
+    takes_no_claims = rows.any(((_, _, no_claims)) => no_claims)
     expect offices.is_closed(day) == (is_closed or takes_no_claims)
     if takes_no_claims {
       backlog += if is_closed { pace.on_the_day + pace.on_reopening } else { 100 }
@@ -93,10 +97,10 @@ test "a closure's date can be followed by a time, but by nothing that names more
 
 test "a closure is taken for every office only if no column could be its region" {
   region_name = each("", "region,", " Region ,", "office,", "regions,", ",")
-  (forced_name, note_name) = (each("", ",no_claims"), each("", ",why"))
-  header = "{region_name}date{forced_name}{note_name}"
+  (no_claims_name, note_name) = (each("", ",no_claims"), each("", ",why"))
+  header = "{region_name}date{no_claims_name}{note_name}"
   before = if region_name == "" { "" } else { "south," }
-  text = "{header}\n{before}1970-01-02{",no".repeat("{forced_name}{note_name}".count(","))}\n"
+  text = "{header}\n{before}1970-01-02{",no".repeat("{no_claims_name}{note_name}".count(","))}\n"
 
   if region_name is "region," | " Region ," {
     expect parse_closures(text) == [Closure { day: 1, region: "south" }]

@@ -506,7 +506,7 @@ test "a region that could take no claims keeps its projection, with a plus" with
   })
 }
 
-test "the claims that were shut out aren't multiplied up when they come" with scenarios {
+test "the claims that no_claims days held back aren't multiplied up when they come" with scenarios {
   (no_claims, projected) = each(("yes", 201), ("no", 400))
   in_november([], [20, 0, 0, 180, 1], () => {
     close_south(["2026-11-10", "2026-11-11"], no_claims)
@@ -521,7 +521,8 @@ test "it doesn't start if no_claims is neither yes nor no" with scenarios {
   })
 }
 
-test "a total that lacks a shut region has a plus, until an open day has finished" with scenarios {
+test "a total that lacks a region with no_claims days has a plus, until an open day has finished"
+    with scenarios {
   in_november([20, 80, 60, 5], [], () => {
     close_south(["2026-11-09", "2026-11-10", "2026-11-11"], "yes")
     app = start_showing("Projected 200+   Reported 165", with_closures)
@@ -535,7 +536,7 @@ test "a total that lacks a shut region has a plus, until an open day has finishe
   })
 }
 
-test "a past storm's forced closure delays its claims, and says nothing of other closed days"
+test "a past storm's no_claims day delays its claims, and says nothing of other closed days"
     with scenarios {
   (no_claims, shown) = each(
     ("yes", ["Projected 200   Reported 95", "counts 0%, +0% on reopening"]),

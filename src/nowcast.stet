@@ -69,7 +69,7 @@ pub type Nowcast {
   // Every region's rows, shrunk if it's over a cap. Capping or rounding a row depends on the
   // others, which are too slow to work out for each row of each frame.
   row_figures: Map<Text, Map<Day, Unrounded>>,
-  // Whether a forced closure is holding claims back anywhere. That region may have none yet.
+  // Whether a `no_claims` day is holding claims back anywhere. That region may have none yet.
   has_any_backlog: Bool,
 }
 

@@ -124,7 +124,7 @@ test "the cells add up to their row, and the rows and regions to the total" (
   past_delays: Delays,
   past_start: Offset,
   age: Offset,
-  is_forced: Bool,
+  takes_no_claims: Bool,
   south_cap: u16?,
 ) {
   cohorts = live.map(((place, offset, delays)) => {
@@ -132,7 +132,7 @@ test "the cells add up to their row, and the rows and regions to the total" (
   })
 
   storms = [storm("Ada", monday - past_start, past_delays.map(count => Int(count)) + [1])]
-  closures: List<Closure> = [Closure { day: monday + 2, region: "south", is_forced }]
+  closures: List<Closure> = [Closure { day: monday + 2, region: "south", takes_no_claims }]
   calendar = Calendar { ..weekends(), closures }
   policies = if south_cap is some(cap) { capping("south", Int(cap) + 1) } else { Policies {} }
   nowcast = nowcast_of(cohorts, monday + age, storms, calendar, policies)
@@ -221,7 +221,7 @@ fn random_calendar(edit rng: random.Rng) -> Calendar {
   closures = List.filled_by(rng.below(9), at => Closure {
     day: monday - 70 * (at % 2) + rng.below(14),
     region: places.get(rng.below(4)).map(name => copy name),
-    is_forced: rng.below(3) == 0,
+    takes_no_claims: rng.below(3) == 0,
   })
 
   Calendar { weekend: Weekend { weekdays }, closures }
@@ -429,7 +429,7 @@ test "a stall leaves unfinished even a damage date that the region has sent noth
 }
 
 // Closures that took no claims, from `first` to `last`. A blank region is every office.
-fn forced_closures(first: Day, last: Day, region: Str) -> List<Closure> {
+fn no_claims_days(first: Day, last: Day, region: Str) -> List<Closure> {
   var text = "date,region,no_claims\n"
   for day in first..=last { text.add("{time.Date.from_day_number(day)},{region},yes\n") }
   parse_closures(text)
@@ -441,7 +441,7 @@ test "a day that could take no claims never lowers a projection by being quiet" 
   storms = [Storm.new("Past", [random_cohort(edit rng, "south", monday - 70, ordinary)])]
   first = monday + 1 + rng.below(10)
   reopening = first + 1 + rng.below(9)
-  closures = ordinary.closures + forced_closures(first, reopening - 1, ["south", ""][rng.below(2)])
+  closures = ordinary.closures + no_claims_days(first, reopening - 1, ["south", ""][rng.below(2)])
   calendar = Calendar { ..ordinary, closures }
 
   // The north's claim is only there to finish the days before it.
@@ -456,7 +456,7 @@ test "a day that could take no claims never lowers a projection by being quiet" 
 
 type Age = Int where 1 <= it <= 16
 
-test "whenever a closure shuts claims out, the storm keeps its size, with a plus until they're in" (
+test "any no_claims days leave the storm its size, with a plus until their claims are in" (
   ends: (Offset, Offset),
   is_everywhere: Bool,
   age: Age,
@@ -472,21 +472,20 @@ test "whenever a closure shuts claims out, the storm keeps its size, with a plus
     cohort("north", monday, (if is_everywhere { lulled } else { by_delay })[..age] + [1]),
     cohort("south", monday, lulled[..age]),
   ]
-  closures =
-    forced_closures(monday + first, monday + last, if is_everywhere { "" } else { "south" })
+  closures = no_claims_days(monday + first, monday + last, if is_everywhere { "" } else { "south" })
   storms = [storm("Ada", monday - 70, by_delay)]
   nowcast = nowcast_of(live, monday + age, storms, Calendar { ..weekends(), closures })
 
-  is_shut = first <= age <= reopening
+  has_backlog = first <= age <= reopening
   expect nowcast.totals("south").projected == by_delay.sum()
-  expect nowcast.totals("south").has_plus == is_shut
-  expect nowcast.totals(none).has_plus == is_shut
-  expect nowcast.totals("north").has_plus == (is_shut and is_everywhere)
+  expect nowcast.totals("south").has_plus == has_backlog
+  expect nowcast.totals(none).has_plus == has_backlog
+  expect nowcast.totals("north").has_plus == (has_backlog and is_everywhere)
 }
 
 test "a region that stalls before it reopens keeps its plus" {
   live = [cohort("north", monday, [20, 80, 60, 40, 1]), cohort("south", monday, [20, 80])]
-  calendar = Calendar { ..weekends(), closures: forced_closures(monday + 2, monday + 2, "south") }
+  calendar = Calendar { ..weekends(), closures: no_claims_days(monday + 2, monday + 2, "south") }
   nowcast = nowcast_of(live, monday + 4, usual(), calendar)
   expect nowcast.unfinished_day_in("south") == monday + 1
   expect nowcast.totals("south").projected == 200 and nowcast.totals("south").has_plus
@@ -495,7 +494,7 @@ test "a region that stalls before it reopens keeps its plus" {
 
 test "a region with no claims keeps the total's plus through its own ordinary closure" {
   closures =
-    forced_closures(monday + 1, monday + 1, "") + [Closure { day: monday + 2, region: "south" }]
+    no_claims_days(monday + 1, monday + 1, "") + [Closure { day: monday + 2, region: "south" }]
   live = [cohort("north", monday, [20, 0, 140, 1])]
   nowcast = nowcast_of(live, monday + 3, usual(), Calendar { ..weekends(), closures })
   expect nowcast.totals(none).has_plus and not nowcast.totals("north").has_plus

@@ -56,8 +56,8 @@ fn Curve.of(cohorts: [Cohort], offices: Map<Text, Offices>, pace: Pace) -> Curve
 }
 
 // Compares each closure, and the day of reopening, with the mean of the ordinary days on either
-// side. If there's nothing to compare, closed days are worth nothing. A forced closure says nothing
-// of what the others are worth.
+// side. If there's nothing to compare, closed days are worth nothing. A `no_claims` day says
+// nothing of what the others are worth.
 fn measure_pace(cohorts: [Cohort], offices: Map<Text, Offices>) -> Pace {
   // These are all doubled, so that a mean is a whole number.
   var if_open = 0, while_closed = 0, extra_on_reopening = 0
@@ -66,13 +66,14 @@ fn measure_pace(cohorts: [Cohort], offices: Map<Text, Offices>) -> Pace {
     counts =
       List.filled_by(days_compared, delay => cohort.counts.get(cohort.damaged + delay) else 0)
     closed = List.filled_by(days_compared, delay => local.is_closed(cohort.damaged + delay))
-    forced = List.filled_by(days_compared, delay => local.is_forced_shut(cohort.damaged + delay))
+    no_claims =
+      List.filled_by(days_compared, delay => local.takes_no_claims(cohort.damaged + delay))
     for before in 0..days_compared - 1 {
       if closed[before] or not closed[before + 1] { continue }
       length = closed[before + 1..].find(false) else break
       (reopening, after) = (before + length + 1, before + length + 2)
       if after == days_compared or closed[after] { continue }
-      if forced[before + 1..reopening].has(true) { continue }
+      if no_claims[before + 1..reopening].has(true) { continue }
 
       ordinary = counts[before] + counts[after]
       if_open += length * ordinary

@@ -10,19 +10,21 @@ pub fn Model.new(past: [Cohort], calendar: Calendar) -> Model {
   Model { past, calendar, pace: plain_pace(past, calendar) }
 }
 
-fn is_listed(calendar: Calendar, region: Str, day: Int, is_forced: Bool) -> Bool {
+fn is_listed(calendar: Calendar, region: Str, day: Int, no_claims: Bool) -> Bool {
   calendar.closures.any(closure => {
-    closure.day == day and (closure.region else region) == region and closure.is_forced == is_forced
+    closure.day == day
+      and (closure.region else region) == region
+      and closure.takes_no_claims == no_claims
   })
 }
 
 fn takes_no_claims(calendar: Calendar, region: Str, day: Int) -> Bool {
-  is_listed(calendar, region, day, is_forced: true)
+  is_listed(calendar, region, day, no_claims: true)
 }
 
 fn is_closed_anyway(calendar: Calendar, region: Str, day: Int) -> Bool {
   calendar.weekend.weekdays.has(time.Date.from_day_number(day).weekday() - 1)
-    or is_listed(calendar, region, day, is_forced: false)
+    or is_listed(calendar, region, day, no_claims: false)
 }
 
 pub fn is_closed(calendar: Calendar, region: Str, day: Int) -> Bool {

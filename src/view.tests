@@ -50,7 +50,7 @@ test "an estimate that lacks a part says so" {
 
 // It's too early for some of the north's claims, and the south can't take any today.
 fn app_with_both_causes() -> App {
-  closure = Closure { day: monday + 2, region: "south", is_forced: true }
+  closure = Closure { day: monday + 2, region: "south", takes_no_claims: true }
   sample_app("x,North,2020-01-08,2020-01-08\n", Calendar { ..weekends(), closures: [closure] })
 }
 
@@ -181,7 +181,7 @@ test "the range and Alone aren't cut off in the millions, even beside long names
   ]
   calendar = Calendar {
     ..weekends(),
-    closures: [Closure { day: monday + 2, region: "south", is_forced: true }],
+    closures: [Closure { day: monday + 2, region: "south", takes_no_claims: true }],
   }
 
   app = App.new(
@@ -226,7 +226,7 @@ test "the caption for a cap fits beside the longest others, and takes no more li
   ]
   calendar = Calendar {
     ..weekends(),
-    closures: [Closure { day: monday + 2, region: "south", is_forced: true }],
+    closures: [Closure { day: monday + 2, region: "south", takes_no_claims: true }],
   }
 
   policies = Policies { caps: Map.of_pairs([("north", 1_000_000)]) }
