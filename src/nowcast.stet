@@ -66,12 +66,13 @@ pub type Nowcast {
   // These know nothing of the caps, which apply to the figures that come from them.
   regions: Map<Text, Region>,
   policies: Policies,
-  // Every region's rows, shrunk if it's over a cap. Capping or rounding a row depends on the
-  // others, which are too slow to work out for each row of each frame.
-  row_figures: Map<Text, Map<Day, Unrounded>>,
+  // Each region's projection. It's kept, since it's too slow to work out for each frame.
+  figures: Map<Text, Figures>,
   // Whether a `no_claims` day is holding claims back anywhere. That region may have none yet.
   has_any_backlog: Bool,
 }
+  // **The figures add up,** and are never stale.
+  claim every key, region in @regions { adds_up(region, @policies.cap(key), @figures.get(key)) }
 
 // A report, and the number of claims that have it.
 type Tally = MapEntry<Report, Int>
@@ -110,9 +111,8 @@ pub fn Nowcast.of(
 
   claim result.postdated == claims_where(all, report => report.reported > today)
 
-  // **The figures add up** under the caps that were given.
+  // The figures add up under the caps that were given.
   claim identical(result.policies, policies)
-  claim rows_add_up(result.regions, policies, result.row_figures)
 
   tallies = counts.entry_list()
   known = tallies.filter(tally => tally.key.reported <= today)
@@ -134,8 +134,8 @@ pub fn Nowcast.of(
 
   has_any_backlog = calendar.has_backlog(unfinished_day)
     or regions.any((_, region) => region.has_backlog(unfinished_day))
-  row_figures = project_rows(regions, policies)
-  Nowcast { unfinished_day, stalls, postdated, regions, policies, row_figures, has_any_backlog }
+  figures = project(regions, policies)
+  Nowcast { unfinished_day, stalls, postdated, regions, policies, figures, has_any_backlog }
 }
 
 // Each region's latest report date.
@@ -246,14 +246,7 @@ pub fn Nowcast.has_backlog(self, region: Text?) -> Bool {
   @regions.get(key) is some(only) and only.has_backlog(@unfinished_day)
 }
 
-pub fn Nowcast.is_too_early(self, region: Text?) -> Bool {
-  var is_too_early = false
-  @each_region(region, (key, _) => {
-    if @row_figures[key].any((_, row) => row.is_too_early) { is_too_early = true }
-  })
-
-  is_too_early
-}
+pub fn Nowcast.is_too_early(self, region: Text?) -> Bool { @sum(region).capped.is_too_early }
 
 fn Nowcast.each_region(self, region: Text?, use: fn(Text, Region)) {
   key = region else {
@@ -279,6 +272,19 @@ fn Region.uncapped(self) -> Unrounded {
   sum
 }
 
+fn Nowcast.sum(self, region: Text?) -> Sum {
+  claim result.capped.reported == @reported(region)
+  claim result.capped.projected == @projected(region)
+
+  if region is some(key) {
+    return if @regions.has(key) { @figures[key].sum } else { Sum.zero() }
+  }
+
+  var sum = Sum.zero()
+  for key, _ in @regions { sum = sum.plus(@figures[key].sum) }
+  sum
+}
+
 pub fn Nowcast.totals(self, region: Text?) -> Totals {
   // **The figures add up:** the rows to their region, and the regions to the total. Projected is
   // rounded once, after that.
@@ -290,16 +296,7 @@ pub fn Nowcast.totals(self, region: Text?) -> Totals {
     result.projected <= cap or result.projected == result.reported
   }
 
-  var totals = Unrounded.zero()
-  if region is some(key) {
-    if @regions.get(key) is some(only) { totals = only.uncapped().capped(@policies.cap(key)) }
-  } else {
-    for key, each in @regions {
-      totals = totals.plus(each.uncapped().capped(@policies.cap(key)))
-    }
-  }
-
-  totals.rounded().with_plus(@has_backlog(region))
+  @sum(region).capped.rounded().with_plus(@has_backlog(region))
 }
 
 // The claims from finished days, going by each region's own unfinished day.
@@ -341,13 +338,13 @@ pub fn Nowcast.line(self, region: Text?, damaged: Day, first_delay: Size, width:
   })
 
   @each_region(region, (key, each) => {
-    for date, capped in @row_figures[key] {
+    for date, capped in @figures[key].rows {
       if date < damaged { above = above.plus(capped) }
     }
 
     row = each.rows.get(damaged) else return
     progress = each.progress(damaged)
-    (uncapped, capped) = (Unrounded.of(row.seen, progress), @row_figures[key][damaged])
+    (uncapped, capped) = (Unrounded.of(row.seen, progress), @figures[key].rows[damaged])
     totals = totals.plus(capped)
 
     for at, edit cell in cells {

@@ -36,8 +36,8 @@ fn counts(line: Line) -> List<Int> { line.cells.map(cell => cell.count) }
 // A region's rows added up, after its cap.
 fn Nowcast.unrounded(self, key: Text) -> Unrounded {
   var sum = Unrounded.zero()
-  if @row_figures.get(key) is some(rows) {
-    for _, row in rows { sum = sum.plus(row) }
+  if @figures.get(key) is some(figures) {
+    for _, row in figures.rows { sum = sum.plus(row) }
   }
 
   sum
@@ -590,7 +590,7 @@ fn expect_shrunk_rows(after: Nowcast, before: Nowcast, region: Text) {
     }
 
     proportion = F64(left) / F64(all)
-    (row, full_row) = (after.row_figures[region][damaged], before.row_figures[region][damaged])
+    (row, full_row) = (after.figures[region].rows[damaged], before.figures[region].rows[damaged])
     expect row.projected <= full_row.projected
     expect is_within(
       1.0,

@@ -24,10 +24,10 @@ pub fn Alone.is_too_early(self, region: Text?) -> Bool { @too_early.has(region) 
 
 pub fn Alone.is_capped(self, region: Text?) -> Bool { @capped.has(region) }
 
-fn Alone.put(edit self, region: Text?, totals: Unrounded, uncapped: Unrounded, has_backlog: Bool) {
-  if totals.is_too_early { @too_early.add(region) }
-  if totals.rounded() != uncapped.rounded() { @capped.add(region) }
-  @by_region[region] = totals.rounded().with_plus(has_backlog)
+fn Alone.put(edit self, region: Text?, sum: Sum, has_backlog: Bool) {
+  if sum.capped.is_too_early { @too_early.add(region) }
+  if sum.is_capped() { @capped.add(region) }
+  @by_region[region] = sum.capped.rounded().with_plus(has_backlog)
 }
 
 // Each region keeps the unfinished day that this nowcast gave it.
@@ -40,15 +40,14 @@ pub fn Nowcast.alone(self, own: OwnPattern) -> Alone {
     totals.projected <= cap or totals.projected == totals.reported
   }
 
-  var alone = Alone { storm: own.storm }, all = Unrounded.zero(), all_uncapped = Unrounded.zero()
+  var alone = Alone { storm: own.storm }, all = Sum.zero()
   for key, region in @regions {
-    uncapped = region.uncapped_by(own.pattern.curve(key), own.pattern.pace)
-    totals = uncapped.capped(@policies.cap(key))
-    alone.put(key, totals, uncapped, @has_backlog(key))
-    (all, all_uncapped) = (all.plus(totals), all_uncapped.plus(uncapped))
+    sum = Sum.of(region.uncapped_by(own.pattern.curve(key), own.pattern.pace), @policies.cap(key))
+    alone.put(key, sum, @has_backlog(key))
+    all = all.plus(sum)
   }
 
-  alone.put(none, all, all_uncapped, @has_backlog(none))
+  alone.put(none, all, @has_backlog(none))
   alone
 }
 

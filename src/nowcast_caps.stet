@@ -1,6 +1,23 @@
 // Where a cap lowers a region's projection, and what that leaves for each damage date.
 part of nowcast
 
+// A projection for one region or several, with their caps and without them.
+data Sum { capped: Unrounded, uncapped: Unrounded }
+
+fn Sum.zero() -> Sum { Sum { capped: Unrounded.zero(), uncapped: Unrounded.zero() } }
+
+fn Sum.of(uncapped: Unrounded, cap: Int?) -> Sum { Sum { capped: uncapped.capped(cap), uncapped } }
+
+fn Sum.plus(self, other: Sum) -> Sum {
+  Sum { capped: @capped.plus(other.capped), uncapped: @uncapped.plus(other.uncapped) }
+}
+
+// Whether a cap lowers the figure as it's shown.
+fn Sum.is_capped(self) -> Bool { @capped.rounded() != @uncapped.rounded() }
+
+// One region's projection. If its cap lowers the sum, the rows have been shrunk to fit.
+data Figures { sum: Sum, rows: Map<Day, Unrounded> }
+
 // All regions together have a cap only if each one that has claims does.
 pub fn Nowcast.cap(self, region: Text?) -> Int? {
   claim if region is some(key) {
@@ -15,18 +32,7 @@ pub fn Nowcast.cap(self, region: Text?) -> Int? {
   if @regions.any((key, _) => @policies.cap(key) is none) { none } else { @policies.total() }
 }
 
-// Whether a cap lowers Projected, as it's shown.
-pub fn Nowcast.is_capped(self, region: Text?) -> Bool {
-  if @policies.caps.is_empty() { return false }
-
-  var capped = Unrounded.zero(), uncapped = Unrounded.zero()
-  @each_region(region, (key, each) => {
-    own = each.uncapped()
-    (capped, uncapped) = (capped.plus(own.capped(@policies.cap(key))), uncapped.plus(own))
-  })
-
-  capped.rounded() != uncapped.rounded()
-}
+pub fn Nowcast.is_capped(self, region: Text?) -> Bool { @sum(region).is_capped() }
 
 // The keys of the regions that have reported more claims than they have policies.
 pub fn Nowcast.over_cap(self) -> List<Text> {
@@ -34,27 +40,20 @@ pub fn Nowcast.over_cap(self) -> List<Text> {
     result.has(key) == (@policies.caps.get(key) is some(cap) and @reported(key) > cap)
   }
 
-  @regions.keys().filter(key => @policies.cap(key) is some(cap) and @regions[key].claims() > cap)
+  @regions.keys().filter(key => @policies.cap(key) is some(cap) and @sum(key).capped.reported > cap)
 }
 
-fn Region.claims(self) -> Int {
-  claim result == @reported()
+fn project(regions: Map<Text, Region>, policies: Policies) -> Map<Text, Figures> {
+  claim every key, region in regions { adds_up(region, policies.cap(key), result.get(key)) }
 
-  var claims = 0
-  for _, row in @rows { claims += row.seen.finished + row.seen.unfinished }
-  claims
-}
-
-fn project_rows(regions: Map<Text, Region>, policies: Policies) -> Map<Text, Map<Day, Unrounded>> {
-  claim rows_add_up(regions, policies, result)
-
-  var figures = Map<Text, Map<Day, Unrounded>>()
+  var figures = Map<Text, Figures>()
   for key, region in regions {
     invariant every done, each in regions {
       _rest.has(done) or adds_up(each, policies.cap(done), figures.get(done))
     }
 
-    figures[key] = region.rows_within(policies.cap(key))
+    cap = policies.cap(key)
+    figures[key] = Figures { sum: Sum.of(region.uncapped(), cap), rows: region.rows_within(cap) }
   }
 
   figures

@@ -64,18 +64,12 @@ spec fn Region.projected_within(self, cap: Int?) -> Int {
   projection.parts_within(@projected(), @reported(), cap)
 }
 
-// Each region's rows add up to its capped figure, whether or not the cap has shrunk them.
-spec fn rows_add_up(
-  regions: Map<Text, Region>,
-  policies: Policies,
-  row_figures: Map<Text, Map<Day, Unrounded>>,
-) -> Bool {
-  every key, region in regions { adds_up(region, policies.cap(key), row_figures.get(key)) }
-}
-
-spec fn adds_up(region: Region, cap: Int?, row_figures: Map<Day, Unrounded>?) -> Bool {
-  rows = row_figures else return false
-  region.projected_within(cap) == rows.values().sum(row => row.projected)
+// The kept sum is the region's capped figure, and so is the sum of its rows, shrunk or not.
+spec fn adds_up(region: Region, cap: Int?, figures: Figures?) -> Bool {
+  kept = figures else return false
+  kept.sum.capped.reported == region.reported()
+    and kept.sum.capped.projected == region.projected_within(cap)
+    and kept.rows.values().sum(row => row.projected) == region.projected_within(cap)
 }
 
 spec fn Region.reported(self) -> Int {
