@@ -1,6 +1,6 @@
 // The triangle of damage dates against days taken to report, with its missing part projected.
 // Each region is projected by itself. A `region` of none means their sum.
-part nowcast_alone, nowcast_caps, nowcast_terms
+part nowcast_alone, nowcast_caps, nowcast_lines, nowcast_terms
 
 import ./calendar { Calendar, Offices, Pace }
 import ./days { Day }
@@ -307,66 +307,4 @@ pub fn Nowcast.finished(self, region: Text?) -> Int {
   })
 
   finished
-}
-
-// An unfinished cell has the claims so far, and an unknown one is too early to project. A sum of
-// cells is projected if any of them is, and finished only if its day is finished in every region.
-pub type CellKind = finished | unfinished | projected | unknown
-
-// `is_closed` means closed in any of the regions that were added up.
-pub data Cell { kind: CellKind, count: Int = 0, is_closed: Bool = false }
-
-pub data Line { cells: List<Cell>, totals: Totals }
-
-// What's projected beyond these cells, including the rest of the unfinished day.
-pub fn Line.rest(self) -> Int { @totals.projected - @cells.sum(cell => cell.count) }
-
-// Returns `width` cells of one of the `damage_dates`, from the delay `first_delay` on. It's the
-// screen's running total that's rounded, by date and then by day, so the rows and cells add up.
-pub fn Nowcast.line(self, region: Text?, damaged: Day, first_delay: Size, width: Size) -> Line {
-  first_day = damaged + first_delay
-  var first_unfinished = @unfinished_day
-  @each_region(region, (_, each) => {
-    first_unfinished = min(first_unfinished, each.unfinished_day)
-  })
-
-  // `to_come` has the row's claims to come by the start of each cell, and by the end of the last.
-  var above = Unrounded.zero(), totals = Unrounded.zero()
-  var to_come = List.filled(width + 1, i128(0))
-  var cells = List.filled_by(width, at => Cell {
-    kind: if first_day + at < first_unfinished { :finished } else { :unknown },
-  })
-
-  @each_region(region, (key, each) => {
-    for date, capped in @figures[key].rows {
-      if date < damaged { above = above.plus(capped) }
-    }
-
-    row = each.rows.get(damaged) else return
-    progress = each.progress(damaged)
-    (uncapped, capped) = (Unrounded.of(row.seen, progress), @figures[key].rows[damaged])
-    totals = totals.plus(capped)
-
-    for at, edit cell in cells {
-      day = first_day + at
-      if each.offices.is_closed(day) { cell.is_closed = true }
-      if day <= each.unfinished_day {
-        if cell.kind is :unknown { cell.kind = :unfinished }
-        cell.count += row.counts.get(day) else 0
-      } else if not progress.is_too_early() {
-        cell.kind = :projected
-      }
-    }
-
-    // The rest of the unfinished day is in no cell, so it comes before them all.
-    for at, edit sum in to_come {
-      share = each.share(damaged, max(first_day + at, each.unfinished_day + 1))
-      by_then = projection.parts_by(row.seen, progress, share) - capped.reported * one_claim
-      sum += projection.shrink(by_then, uncapped.to_come(), capped.to_come())
-    }
-  })
-
-  running = to_come.map(sum => projection.round(above.projected + sum))
-  for at, edit cell in cells { cell.count += running[at + 1] - running[at] }
-  Line { cells, totals: totals.rounded_after(above).with_plus(@has_backlog(region)) }
 }
