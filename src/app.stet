@@ -21,12 +21,12 @@ pub type App {
   // The names of the storms that the estimate leaves out, in the order of `storms`.
   pub readonly excluded: List<Text>,
   pub readonly calendar: Calendar,
-  policies: Policies,
+  pub readonly policies: Policies,
   pub readonly local: Zone,
   pub readonly claims: ClaimFile,
-  today: Day,
+  pub readonly today: Day,
   // The day on which the claim file was last written. It can't know of any later one.
-  written_on: Day,
+  pub readonly written_on: Day,
   pub readonly pattern: Pattern,
   pub readonly nowcast: Nowcast,
   // These two are in the order of `storms`, and have the excluded ones too.
@@ -317,100 +317,4 @@ pub fn App.is_excluded(self, storm: Storm) -> Bool { @excluded.has(storm.name) }
 pub fn App.region_name(self, region: Text?) -> Text {
   key = region else return "All regions"
   @claims.region_names.get(key) else key
-}
-
-// Names the regions that have stalled. Those that stopped on the same day share a warning.
-pub fn App.stall_warnings(self) -> List<Text> {
-  @nowcast.stalls.entry_list().group_by(stall => stall.value).map((day, stalls) => {
-    names = stalls.map(stall => @region_name(stall.key)).sorted().join(", ")
-    "Feed may have stalled on {days.label(day)}: {names}"
-  })
-}
-
-// Names the regions whose cap can't hold, since they have reported more claims than that.
-pub fn App.over_cap_warning(self) -> Text? {
-  names = @nowcast.over_cap().map(key => @region_name(key)).sorted()
-  match names {
-    [] => none
-    [only] => "{only} has more claims than policies"
-    else => "{names.size} regions have more claims than policies: {names.join(", ")}"
-  }
-}
-
-// Says what has been left out of the figures or looks like a mistake, the most serious first.
-pub fn App.warnings(self) -> List<Text> {
-  var warnings = List<Text>()
-  if @read_problem is some(problem) { warnings.push("Not up to date: {problem}") }
-  if @save_problem is some(problem) { warnings.push("Estimates not saved yet: {problem}") }
-  if @claims.first_bad_row is some(bad) {
-    warnings.push(
-      "{@claims.bad_rows.with_noun("bad row", "bad rows")} not counted, from {bad.message()}"
-    )
-  }
-
-  if @nowcast.postdated > 0 {
-    why = if @written_on < @today {
-      "dated after the file was written"
-    } else {
-      "with a future report date"
-    }
-
-    warnings.push("{@nowcast.postdated.with_noun("claim", "claims")} {why} not counted yet")
-  }
-
-  if @nowcast.unfinished_day < @today {
-    warnings.push(
-      "No claims since {days.label(@nowcast.unfinished_day)}, so the figures are as of that day"
-    )
-  }
-
-  // A closure can be far quieter than the past ones were, and only the reopening shows that.
-  closed = @calendar.closures_just_before(@nowcast.unfinished_day)
-  if not closed.is_empty() {
-    names = Set.of(closed.map(closure => @region_name(closure.region))).keys().join(", ")
-    warnings.push("May be too low after a closure, until an open day has finished: {names}")
-  }
-
-  for storm in @storms {
-    if not @is_excluded(storm) and storm.may_be_open(@nowcast.unfinished_day) {
-      warnings.push("Past storm {storm.name} may not be fully reported, since it's so recent")
-    }
-  }
-
-  if @claims.has_partial_line {
-    warnings.push("The last line isn't counted until it has a line break")
-  }
-
-  if @claims.repeated_rows > 0 {
-    warnings.push(
-      "{@claims.repeated_rows.with_noun("row", "rows")} replaced an earlier one with the same claim_id"
-    )
-  }
-
-  in_closures = Set.of(@calendar.closures.filter_map(each => each.region)).keys()
-  for (file, listed) in [("closures", in_closures), ("policies", @policies.caps.keys())] {
-    unknown = @without_claims(listed)
-    if unknown.is_empty() { continue }
-    regions = if unknown.size == 1 { "a region that has" } else { "{unknown.size} regions with" }
-    warnings.push("The {file} name {regions} no claims, past or present: {unknown.join(", ")}")
-  }
-
-  if @history.damaged_lines > 0 {
-    warnings.push(
-      "{@history.damaged_lines.with_noun("damaged line", "damaged lines")} in the history skipped"
-    )
-  }
-
-  warnings
-}
-
-// Those of these regions that have no claims, past or present.
-fn App.without_claims(self, regions: [Text]) -> List<Text> {
-  var unknown = Set.of(regions.filter(region => not @claims.region_names.has(region)))
-  for storm in @storms {
-    if unknown.is_empty() { break }
-    for cohort in storm.cohorts { _ = unknown.swap_remove(cohort.region) }
-  }
-
-  regions.filter(region => unknown.has(region))
 }

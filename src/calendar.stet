@@ -64,6 +64,11 @@ pub fn parse_closures(text: Str) -> List<Closure> {
 
 pub data Calendar { weekend: Weekend, closures: List<Closure> = [] }
 
+// Each region that has a closure of its own, once.
+pub fn Calendar.named_regions(self) -> List<Text> {
+  Set.of(@closures.filter_map(closure => closure.region)).keys()
+}
+
 // The closures that no open day has followed before `day`.
 pub fn Calendar.closures_just_before(self, day: Day) -> List<Closure> {
   var last_weekday = day - 1

@@ -96,3 +96,9 @@ pub fn sample_claims() -> Text {
 pub fn has_words(screen: Str, words: Str) -> Bool {
   screen.lines().any(line => line.words().list().join(" ").contains(words))
 }
+
+pub fn app_with(storms: List<Storm>, earlier: History = History.new()) -> App {
+  var claims = ClaimFile.new()
+  claims.update(sample_claims())
+  App.new(storms, weekends(), claims, wednesday_noon, earlier, Zone.new_utc(), wednesday_noon)
+}

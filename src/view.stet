@@ -9,6 +9,7 @@ import ./history_view
 import ./looks { one_line }
 import ./range { min_storms }
 import ./triangle_view { Scroll }
+import ./warnings { Warning }
 
 // What the user is looking at. A region of none is all of them together.
 pub data Selection {
@@ -19,9 +20,6 @@ pub data Selection {
   // The selected row of the list of estimates, while that's open.
   estimate: Size? = none,
 }
-
-const max_stall_rows = 5
-const max_over_cap_rows = 3
 
 // This runs again after every key or timer, so state changes only inside a handler.
 pub fn show(edit app: App, edit selection: Selection, now: Moment) {
@@ -45,18 +43,7 @@ pub fn show(edit app: App, edit selection: Selection, now: Moment) {
     })
   })
 
-  // These wrap, to name every region, but mustn't crowd out the figures.
-  ui.column(height: :at_most(max_stall_rows), padding: (1, 0), () => {
-    for warning in app.stall_warnings() { ui.text(warning, style: looks.warning) }
-  })
-
-  if app.over_cap_warning() is some(warning) {
-    ui.column(height: :at_most(max_over_cap_rows), padding: (1, 0), () => {
-      ui.text(warning, style: looks.warning)
-    })
-  }
-
-  for warning in app.warnings() { ui.label(" {warning}", style: looks.warning) }
+  for warning in warnings.of(app) { show_warning(warning) }
   help_line(edit selection)
 
   if ui.is_pressed(:right) { selection.region = regions[(position + 1) % regions.size] }
@@ -224,6 +211,16 @@ fn storm_list(
       selection.refusal = "That's the last past storm, and the projection needs one."
     }
   }
+}
+
+fn show_warning(warning: Warning) {
+  if warning.max_lines == 1 {
+    return ui.label(" {warning.paragraphs.join(" ")}", style: looks.warning)
+  }
+
+  ui.column(height: :at_most(warning.max_lines), padding: (1, 0), () => {
+    for paragraph in warning.paragraphs { ui.text(paragraph, style: looks.warning) }
+  })
 }
 
 fn help_line(edit selection: Selection) {

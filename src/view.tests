@@ -141,11 +141,11 @@ test "every warning is on the screen, even when they all come at once" {
   var app = sample_app(rows, calendar, History.parse(`{"at":`), caps: [("north", 1)])
   app.check_date(wednesday_noon + 24h)
   (app.read_problem, app.save_problem) = ("it's missing", "the disk is full")
-  warnings = app.warnings()
-  expect warnings.size == 10
+  all = warnings.texts(app)
+  expect all.size == 11
 
   screen = screen_after("", app, size: (80, each(24, 16, 12)))
-  for warning in warnings { expect screen.contains(warning) }
+  for warning in all { expect screen.contains(warning) }
   expect screen.contains("North has more claims than policies")
 }
 
@@ -167,6 +167,18 @@ test "hundreds of stalls don't push the figures off the screen" {
   screen = screen_with_stalls(List.filled_by(300, at => "Zone{at}"))
   expect screen.contains("Projected 6,200+") and screen.contains("Mon  6 Jan")
   expect screen.contains("Feed may have stalled on Mon 2020-01-06: Zone0, ")
+}
+
+test "one day's many stalls leave a line for another day's" {
+  tuesday = cohort("Late", monday, [20, 60])
+  names = List.filled_by(300, at => "Zone{at}")
+  live = names.map(name => cohort(name, monday, [20]))
+    + [tuesday, cohort("North", monday, [20, 60, 50, 5])]
+  var app = sample_app()
+  app.update_claims(claims_csv(live), wednesday_noon + 24h, wednesday_noon + 24h)
+  screen = screen_after("", app)
+  expect screen.contains("Feed may have stalled on Mon 2020-01-06: Zone0, ")
+  expect screen.contains("Feed may have stalled on Tue 2020-01-07: Late")
 }
 
 test "the range and Alone aren't cut off in the millions, even beside long names and captions" {
