@@ -14,7 +14,6 @@ import ./pattern { Pattern }
 import ./policies { Policies }
 import ./projection { Totals }
 import ./range { Range }
-import ./records { Report }
 
 pub type App {
   pub readonly storms: List<Storm>,
@@ -34,8 +33,8 @@ pub type App {
   pub readonly alone: List<Alone>,
   pub readonly history: History,
   // Why the claim file couldn't be read, or the history saved, at the last try.
-  pub read_problem: Text? = none,
-  pub save_problem: Text? = none,
+  pub readonly read_problem: Text? = none,
+  pub readonly save_problem: Text? = none,
 }
   // **Earlier estimates stay as they were,** whatever the file, the clock or the user does.
   claim every method {
@@ -55,16 +54,7 @@ pub type App {
   }
   // **Only what was known at the time.** The figures are never stale.
   claim every method {
-    if old is_current(
-      @nowcast,
-      @claims.counts,
-      min(@today, @written_on),
-      @pattern,
-      @calendar,
-      @policies,
-    ) {
-      is_current(@nowcast, @claims.counts, min(@today, @written_on), @pattern, @calendar, @policies)
-    }
+    if old @is_current() { @is_current() }
   }
   // **An unfinished day.** No day is finished unless the file was written after it had ended.
   claim every method {
@@ -96,14 +86,7 @@ pub fn App.new(
   now: Moment,
   take policies: Policies = Policies {},
 ) -> App {
-  claim is_current(
-    result.nowcast,
-    result.claims.counts,
-    min(result.today, result.written_on),
-    result.pattern,
-    result.calendar,
-    result.policies,
-  )
+  claim result.is_current()
   claim history.begins_with(result.history.estimates, (old earlier).estimates)
   claim every estimate in added(result.history, old earlier) {
     is_shown(estimate, result.nowcast, result.alone, result.excluded)
@@ -124,7 +107,8 @@ pub fn App.new(
 
   (today, written_on) = (days.local_day(now, local), days.local_day(written, local))
   pattern = Pattern.learn(storms.filter(storm => not excluded.has(storm.name)), calendar)
-  nowcast = Nowcast.of(claims.counts, min(today, written_on), pattern, calendar, policies)
+  last_known = last_known_day(today, written_on)
+  nowcast = Nowcast.of(claims.counts, last_known, pattern, calendar, policies)
   own_patterns = storms.map(storm => OwnPattern.learn(storm, calendar))
   alone = own_patterns.map(own => nowcast.alone(own))
   record(edit earlier, nowcast, alone, excluded, now)
@@ -144,6 +128,9 @@ pub fn App.new(
     history: earlier,
   }
 }
+
+// A claim that's reported after either day is in the future, and isn't counted yet.
+fn last_known_day(today: Day, written_on: Day) -> Day { min(today, written_on) }
 
 pub data LastStorm {}
 
@@ -192,20 +179,14 @@ pub fn App.check_date(edit self, now: Moment) {
 }
 
 fn App.estimate(edit self, now: Moment) {
-  claim is_current(
-    @nowcast,
-    @claims.counts,
-    min(@today, @written_on),
-    @pattern,
-    @calendar,
-    @policies,
-  )
+  claim @is_current()
   claim is_recorded(@history, @nowcast, @alone, @excluded)
   claim @nowcast.unfinished_day <= @written_on
   claim @is_as_of(now, old @history)
 
   @today = days.local_day(now, @local)
-  @nowcast = Nowcast.of(@claims.counts, min(@today, @written_on), @pattern, @calendar, @policies)
+  last_known = last_known_day(@today, @written_on)
+  @nowcast = Nowcast.of(@claims.counts, last_known, @pattern, @calendar, @policies)
   @alone = @own_patterns.map(own => @nowcast.alone(own))
   record(edit @history, @nowcast, @alone, @excluded, now)
 }
@@ -243,6 +224,11 @@ fn record(edit made: History, nowcast: Nowcast, alone: [Alone], excluded: [Text]
   }
 }
 
+pub fn App.set_read_problem(edit self, take problem: Text?) { @read_problem = problem }
+
+// `mark_saved` clears it.
+pub fn App.set_save_problem(edit self, take problem: Text) { @save_problem = problem }
+
 pub fn App.mark_saved(edit self) {
   @history.mark_saved()
   @save_problem = none
@@ -278,15 +264,19 @@ pub fn App.range(self, region: Text?) -> Range? {
 pub fn App.is_capped(self, region: Text?) -> Bool {
   if @nowcast.is_capped(region) or @alone.any(each => each.is_capped(region)) { return true }
 
-  cap = @nowcast.cap(region) else return false
-  (totals, included) = (@nowcast.totals(region), included_totals(@alone, @excluded, region))
-  range = Range.around(totals, @nowcast.finished(region), included) else return false
-  range.capped(cap, totals) != range
+  @nowcast.cap(region) is not none
+    and @range(region) != uncapped_range(@nowcast, @alone, @excluded, region)
 }
 
 fn range_of(nowcast: Nowcast, alone: [Alone], excluded: [Text], region: Text?) -> Range? {
-  (totals, included) = (nowcast.totals(region), included_totals(alone, excluded, region))
-  Range.around(totals, nowcast.finished(region), included)?.capped(nowcast.cap(region), totals)
+  range = try uncapped_range(nowcast, alone, excluded, region)
+  range.capped(nowcast.cap(region), nowcast.totals(region))
+}
+
+// This comes from the capped figures, but its own high end hasn't been capped yet.
+fn uncapped_range(nowcast: Nowcast, alone: [Alone], excluded: [Text], region: Text?) -> Range? {
+  included = included_totals(alone, excluded, region)
+  Range.around(nowcast.totals(region), nowcast.finished(region), included)
 }
 
 fn included_totals(alone: [Alone], excluded: [Text], region: Text?) -> List<Totals> {

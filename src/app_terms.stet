@@ -1,16 +1,13 @@
 // The terms that the app's claims are stated in. None of this runs.
 part of app
 
-spec fn is_current(
-  nowcast: Nowcast,
-  counts: Map<Report, Int>,
-  today: Day,
-  pattern: Pattern,
-  calendar: Calendar,
-  policies: Policies,
-) -> Bool {
-  nowcast_of(counts, today, pattern, calendar, policies) is some(fresh)
-    and identical(nowcast, fresh)
+import ./records
+
+// The day is worked out again here, so that a slip in `last_known_day` can't change the claim too.
+spec fn App.is_current(self) -> Bool {
+  last_known = min(@today, @written_on)
+  nowcast_of(@claims.counts, last_known, @pattern, @calendar, @policies) is some(fresh)
+    and identical(@nowcast, fresh)
 }
 
 spec fn can_show(nowcast: Nowcast, region: Text?) -> Bool {
@@ -52,7 +49,7 @@ fn pattern_without(excluded: [Text], storms: [Storm], calendar: Calendar) -> Pat
 }
 
 fn nowcast_of(
-  counts: Map<Report, Int>,
+  counts: Map<records.Report, Int>,
   today: Day,
   pattern: Pattern,
   calendar: Calendar,

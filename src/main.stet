@@ -108,7 +108,7 @@ fn Live.refresh(edit self) {
   claim history.begins_with(@app.history.estimates, old @app.history.estimates)
 
   @app.check_date(Clock.now())
-  @app.read_problem = none
+  @app.set_read_problem(none)
   path = copy @follower.path
   status = explain(
     path,
@@ -116,12 +116,12 @@ fn Live.refresh(edit self) {
       (contents, written) => @app.update_claims(contents, written, Clock.now())
     ),
   ) catch failure {
-    @app.read_problem = failure.message
+    @app.set_read_problem(failure.message)
     return
   }
 
   if status is :being_rewritten {
-    @app.read_problem = "{path.display()} was rewritten, and may not be complete yet"
+    @app.set_read_problem("{path.display()} was rewritten, and may not be complete yet")
   }
 }
 
@@ -139,7 +139,7 @@ fn Live.save(edit self) {
 
   if not @app.history.has_unsaved() { return }
   io.append_lines(@history_path, @app.history.unsaved_lines(), wait: time_to_lock) catch e {
-    @app.save_problem = "{e.unquoted()}"
+    @app.set_save_problem("{e.unquoted()}")
     return
   }
 

@@ -140,7 +140,8 @@ test "every warning is on the screen, even when they all come at once" {
   calendar = Calendar { ..weekends(), closures: [Closure { day: monday + 1, region: "nroth" }] }
   var app = sample_app(rows, calendar, History.parse(`{"at":`), caps: [("north", 1)])
   app.check_date(wednesday_noon + 24h)
-  (app.read_problem, app.save_problem) = ("it's missing", "the disk is full")
+  app.set_read_problem("it's missing")
+  app.set_save_problem("the disk is full")
   all = warnings.texts(app)
   expect all.size == 11
 
