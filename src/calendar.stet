@@ -1,7 +1,7 @@
 // When the offices are closed. Delays are measured in office time, which passes slowly while they
 // are, so a storm on a Friday can be compared with one on a Monday.
 import ./days { Day }
-import ./records { BadRow, Columns }
+import ./records { BadRow, Columns, Required }
 
 // Office time is counted in hundredths of an open day.
 pub const open_day = 100
@@ -36,13 +36,15 @@ fn Weekend.has(self, day: Int) -> Bool { @weekdays.has((day + 3).floor_mod(7)) }
 // any other closure is called ordinary.
 pub data Closure { day: Day, region: Text?, takes_no_claims: Bool = false }
 
+const required_columns = [Required { name: "date", holds: :date }]
+
 fn check_header(columns: Columns) {
   columns.refuse_misnamed("region", known: ["date", "no_claims"])
 }
 
 pub fn parse_closures(text: Str) -> List<Closure> {
   var closures = List<Closure>()
-  records.each_row(text, ["date"], check_header, (columns, row) => {
+  records.each_row(text, required_columns, check_header, (columns, row) => {
     region = columns.optional(row, "region").map(name => records.region_key(name))
     day = columns.day(row, "date")
     if not days.is_one_day(columns.text(row, "date")) {

@@ -1,7 +1,9 @@
 // The claim file for the storm that's being estimated. Another program is adding to it, so it may
 // end in the middle of a row, and one bad row mustn't stop the rest from being counted.
 import csv
-import ./records { BadLine, BadRow, Columns, Report }
+import ./records { BadLine, BadRow, Columns, Report, Required }
+
+const required_columns = [Required { name: "claim_id" }] + records.report_columns
 
 pub type ClaimFile {
   // How many claims there are of each region, damage date and report date.
@@ -117,7 +119,7 @@ fn ClaimFile.count_step(edit self, step: csv.LineResult) {
 fn ClaimFile.count_row(edit self) {
   row = @reader.row
   columns = @columns else {
-    @columns = Columns.read(row, ["claim_id", "region", "damage_date", "report_date"])
+    @columns = Columns.read(row, required_columns)
     return
   }
 

@@ -2,7 +2,7 @@
 import unicode
 import ./days { Day }
 import ./projection { Count }
-import ./records { BadLine, BadRow, Columns }
+import ./records { BadLine, BadRow, Columns, Required }
 
 // One storm's claims for one region and damage date, counted by the day that they were reported.
 pub data Cohort { region: Text, damaged: Day, counts: Map<Int, Int> = Map() }
@@ -12,11 +12,12 @@ pub data Storm { name: Text, cohorts: List<Cohort>, claims: Int, median_delay: I
 // "Cora" and "CORA" are one storm.
 pub fn storm_key(name: Str) -> Text { unicode.name_key(name) }
 
-const required_columns = ["storm", "region", "damage_date", "report_date"]
+const required_columns = [Required { name: "storm" }] + records.report_columns
 
 // Rows that have ids are one claim each, whatever other columns there are.
 fn check_header(columns: Columns) {
-  if not columns.has("claim_id") { columns.refuse_misnamed("claims", known: required_columns) }
+  if columns.has("claim_id") { return }
+  columns.refuse_misnamed("claims", known: required_columns.map(column => column.name[..]))
 }
 
 // Returns the storms in the order that the file first names them. Each has at least one claim.

@@ -1,5 +1,5 @@
 // How many policies each region has. The program projects no further than that.
-import ./records { BadRow }
+import ./records { BadRow, Required }
 
 pub type Cap = Int where 1 <= it <= 1_000_000_000
 
@@ -13,11 +13,16 @@ pub fn Policies.total(self) -> Int? {
   if @caps.is_empty() { none } else { @caps.values().sum(cap => Int(cap)) }
 }
 
+const required_columns = [
+  Required { name: "region" },
+  Required { name: "policies", holds: :number },
+]
+
 pub fn parse(text: Str) -> Policies {
   var caps = Map<Text, Cap>()
   records.each_row(
     text,
-    ["region", "policies"],
+    required_columns,
     _ => {},
     (columns, row) => {
       name = columns.text(row, "region")

@@ -17,25 +17,37 @@ pub data Report { region: Text, damaged: Day, reported: Day } where damaged <= r
 // The files come from different systems, so "North" in one is "NORTH" in another.
 pub fn region_key(name: Str) -> Text { unicode.name_key(name) }
 
-// `dates` is how many of the required columns hold a date. The policies have none, so `number_at`
-// is the column that marks one of their rows.
-pub type Columns { names: List<Text>, dates: Int, number_at: Int? }
+// A column that a file has to have. Those with a date or a number tell its rows from other lines.
+pub data Required { name: Text, holds: Contents = :text }
+pub type Contents = text | date | number
 
-pub fn Columns.read(header: [Text], required: [Str]) -> Columns {
+// `dates` is how many of the required columns hold a date, and `numbers_at` is where the numbers
+// are.
+pub type Columns { names: List<Text>, dates: Int, numbers_at: List<Size> }
+
+pub fn Columns.read(header: [Text], required: [Required]) -> Columns {
   names = header.map(name => name.trim().lower_ascii())
-  for wanted in required {
-    count = names.count(name => name == wanted)
-    if count == 0 { fail BadRow { reason: "there's no {wanted} column" } }
-    if count > 1 {
-      fail BadRow { reason: "there's more than one {wanted} column" }
+  var columns = Columns { names, dates: 0, numbers_at: [] }
+  for column in required {
+    at = columns.position_of(column.name)
+    match column.holds {
+      :text => {}
+      :date => columns.dates += 1
+      :number => columns.numbers_at.push(at)
     }
   }
 
-  dates = required.count(name => name.ends_with("date"))
-  number_at = if dates == 0 { names.find_where(name => name == "policies") } else { none }
-  columns = Columns { names, dates, number_at }
   columns.refuse_swallowed_rows(header, own_rows: 0)
   columns
+}
+
+fn Columns.position_of(self, wanted: Str) -> Size {
+  if @names.count(name => name == wanted) > 1 {
+    fail BadRow { reason: "there's more than one {wanted} column" }
+  }
+
+  @names.find_where(name => name == wanted)
+    else fail BadRow { reason: "there's no {wanted} column" }
 }
 
 fn Columns.refuse_swallowed_rows(self, cells: [Text], own_rows: Int) {
@@ -45,14 +57,14 @@ fn Columns.refuse_swallowed_rows(self, cells: [Text], own_rows: Int) {
   }
 }
 
-// Whether the line has enough cells and dates to be a row by itself, if its quotes are ignored. Two
-// stray quotes make one valid cell of all the rows between them, and only this tells it from a
-// note.
+// Whether the line has enough cells, dates and numbers to be a row by itself, if its quotes are
+// ignored. Two stray quotes make one valid cell of all the rows between them, and only this tells
+// it from a note.
 pub fn Columns.resembles_row(self, line: [u8]) -> Bool {
   cells = line.split(',').list()
   cells.size >= @names.size
     and cells.count(cell => days.parse(bare(cell)) is not none) >= @dates
-    and (@number_at is not some(at) or bare(cells[at]).to_int() is not none)
+    and @numbers_at.all(at => bare(cells[at]).to_int() is not none)
 }
 
 fn bare(cell: [u8]) -> Text { copy unicode.trim(cell.trim().trim_chars("\"").utf8_lossy()) }
@@ -85,6 +97,13 @@ pub fn Columns.day(self, row: [Text], name: Str) -> Day {
   days.parse(@text(row, name)) else fail BadRow { reason: "{name} isn't a date like 2027-01-05" }
 }
 
+// The columns that `report` reads.
+pub const report_columns: List<Required> = [
+  Required { name: "region" },
+  Required { name: "damage_date", holds: :date },
+  Required { name: "report_date", holds: :date },
+]
+
 pub fn Columns.report(self, row: [Text]) -> Report {
   region = region_key(@text(row, "region"))
   damaged = @day(row, "damage_date")
@@ -96,7 +115,7 @@ pub fn Columns.report(self, row: [Text]) -> Report {
 // Reads a file that's complete, and fails with a BadLine at its first mistake.
 pub fn each_row(
   text: Str,
-  required: [Str],
+  required: [Required],
   check_header: fn(Columns) fails BadRow,
   use: fn(Columns, [Text]) fails BadRow,
 ) {
