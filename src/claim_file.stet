@@ -35,10 +35,14 @@ pub type ClaimFile {
 // The rows that are in the counts or in a warning.
 spec fn ClaimFile.rows_accounted_for(self) -> Int { @by_id.size + @repeated_rows + @bad_rows }
 
-pub fn ClaimFile.new() -> ClaimFile {
+pub fn ClaimFile.new() -> ClaimFile { ClaimFile { reader: new_reader() } }
+
+// `reread_after_error` is on only because it ends a row at its first misplaced quote. It's
+// `count_lines` that goes back after a bad row, since the reader can't tell one by its cells.
+fn new_reader() -> csv.LineReader {
   var reader = csv.line_reader(',')
   (reader.reread_after_error, reader.max_row_bytes) = (true, Size.largest())
-  ClaimFile { reader }
+  reader
 }
 
 // Takes in all that the file now holds. If it has only grown, just the new lines are parsed. If it
@@ -62,18 +66,24 @@ fn ClaimFile.count_lines(edit self, bytes: [u8]) {
   var at = 0
   while bytes[at..].find('\n') is some(first_line_size) {
     (step, size) = @read_row(bytes[at..])
-    bad_before = @bad_rows
-    @count_step(step)
-
-    // A bad row costs only its first line, since a stray quote may have joined good ones to it.
-    at += if @bad_rows == bad_before { size } else { first_line_size + 1 }
-
-    // The reader would go back to those lines too, but only after a mistake in the CSV itself.
-    while @reader.is_mid_row() { _ = @reader.end() }
+    match @count_step(step) {
+      :good => at += size
+      // A bad row costs only its first line, since a stray quote may have joined good ones to it.
+      :bad => {
+        at += first_line_size + 1
+        if size > first_line_size + 1 { @start_reading_afresh() }
+      }
+    }
   }
 
   @counted.extend(bytes[..at])
   @has_partial_line = at < bytes.size
+}
+
+// The blank line stands for those above, since only a file's first may have a byte-order mark.
+fn ClaimFile.start_reading_afresh(edit self) {
+  @reader = new_reader()
+  _ = @reader.add_line("\n")
 }
 
 // Reads the row or blank line that `bytes` begins with, and returns how many of them that took.
@@ -81,7 +91,10 @@ fn ClaimFile.read_row(edit self, bytes: [u8]) -> (csv.LineResult, Size) {
   var at = 0
   while bytes[at..].find('\n') is some(size) {
     line = bytes[at..at + size + 1]
-    if @would_swallow(line) { return (@reader.end(), at) }
+    if at > 0 and @columns is some(columns) and columns.is_swallowed(line, bytes[..at]) {
+      return (@reader.end(), at)
+    }
+
     step = @reader.add_line(line)
     at += line.size
     if step is not :need_input or not @reader.is_mid_row() { return (step, at) }
@@ -92,15 +105,10 @@ fn ClaimFile.read_row(edit self, bytes: [u8]) -> (csv.LineResult, Size) {
   (@reader.end(), at)
 }
 
-// Whether a quote that's still open would make one row of this line's claim and an earlier one.
-fn ClaimFile.would_swallow(self, line: [u8]) -> Bool {
-  @reader.is_mid_row()
-    and @columns is some(columns)
-    and columns.resembles_row(line)
-    and @reader.unfinished_lines().split('\n').any(earlier => columns.resembles_row(earlier))
-}
+// A blank line is good too.
+type Verdict = good | bad
 
-fn ClaimFile.count_step(edit self, step: csv.LineResult) {
+fn ClaimFile.count_step(edit self, step: csv.LineResult) -> Verdict {
   // **Each row after the header is counted, or else reported** as a repeat or a bad row.
   claim if old @columns is not none {
     succeeds
@@ -111,9 +119,11 @@ fn ClaimFile.count_step(edit self, step: csv.LineResult) {
 
   match step {
     :need_input => {}
-    :row => @count_row() catch bad { @reject(bad.reason) }
-    :invalid(kind) => @reject("{kind.message()}")
+    :row => @count_row() catch bad { return @reject(bad.reason) }
+    :invalid(kind) => return @reject("{kind.message()}")
   }
+
+  :good
 }
 
 fn ClaimFile.count_row(edit self) {
@@ -141,8 +151,8 @@ fn ClaimFile.count_row(edit self) {
 }
 
 // Nothing can be read without the header, so that's the one row whose rejection is a failure.
-fn ClaimFile.reject(edit self, reason: Str) {
-  // The reader's line numbers hold until lines are read again, which is after the first bad row.
+fn ClaimFile.reject(edit self, reason: Str) -> Verdict {
+  // The reader's line numbers hold only up to the first bad row, after which it may be a new one.
   if @first_bad_row is none {
     bad = BadLine { line: @reader.line, reason }
     if @columns is none { fail bad }
@@ -150,4 +160,5 @@ fn ClaimFile.reject(edit self, reason: Str) {
   }
 
   @bad_rows += 1
+  :bad
 }

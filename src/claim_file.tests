@@ -39,6 +39,8 @@ test "a bad row is reported, and costs only itself" {
     ("b,North,1970-01-05,1970-01-06,d,North,1970-01-05,1970-01-06", "it has 8 cells, and not 4"),
     ("b,North", "it has 2 cells, and not 4"),
     ("b,\"North,1970-01-05,1970-01-06", "a quote isn't closed"),
+    // The first mistake ends the row, though a quote opens after it.
+    ("b,6\",\"7", "{csv.ErrorKind.bare_quote.message()}"[..]),
   )
   file = file_of("{header}a,North,1970-01-02,1970-01-03\n{row}\nc,North,1970-01-02,1970-01-03\n")
   expect total(file) == 2 and file.bad_rows == 1
@@ -218,4 +220,9 @@ test "after a bad row that spans lines, the rest is read as if that row had only
   without = file_of(concat([notes_header, rest]))
   expect file.by_id == without.by_id and file.bad_rows == without.bad_rows + 1
   expect file.first_bad_row?.line == 2
+}
+
+test "a byte-order mark is dropped only at the top, even after a bad row that spans lines" {
+  file = file_of(notes_header + "x,\"6 inch\n\u{feff}" + noted(2, ""))
+  expect file.by_id.keys() == ["\u{feff}2"]
 }

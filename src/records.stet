@@ -37,7 +37,7 @@ pub fn Columns.read(header: [Text], required: [Required]) -> Columns {
     }
   }
 
-  columns.refuse_swallowed_rows(header, own_rows: 0)
+  columns.check_lines(header, is_header: true)
   columns
 }
 
@@ -50,24 +50,37 @@ fn Columns.position_of(self, wanted: Str) -> Size {
     else fail BadRow { reason: "there's no {wanted} column" }
 }
 
-fn Columns.refuse_swallowed_rows(self, cells: [Text], own_rows: Int) {
-  if cells.any(cell => cell.has('\n'))
-      and cells.join(",").lines().count(line => @resembles_row(line)) > own_rows {
-    fail BadRow { reason: "{csv.ErrorKind.unclosed_quote.message()}" }
+// The rule for stray quotes. Two of them make one valid cell of all the lines between them, and
+// only this tells that from a note: a line resembles a row, but it's in the header, or one of the
+// `earlier` lines of its row resembles one too.
+pub fn Columns.is_swallowed(self, line: [u8], earlier: [u8], is_header: Bool = false) -> Bool {
+  @resembles_row(line) and (is_header or earlier.split('\n').any(each => @resembles_row(each)))
+}
+
+// Applies that rule to each line of a row that has been read whole.
+fn Columns.check_lines(self, cells: [Text], is_header: Bool = false) {
+  if not cells.any(cell => cell.has('\n')) { return }
+
+  var earlier = ""
+  for line in cells.join(",").lines() {
+    if @is_swallowed(line, earlier, is_header) {
+      fail BadRow { reason: "{csv.ErrorKind.unclosed_quote.message()}" }
+    }
+
+    earlier.add("{line}\n")
   }
 }
 
-// Whether the line has enough cells, dates and numbers to be a row by itself, if its quotes are
-// ignored. Two stray quotes make one valid cell of all the rows between them, and only this tells
-// it from a note.
-pub fn Columns.resembles_row(self, line: [u8]) -> Bool {
+// Whether the line has enough cells, dates and numbers to be a row, if its quotes are ignored.
+fn Columns.resembles_row(self, line: [u8]) -> Bool {
+  if line.count(byte => byte == ',') + 1 < @names.size { return false }
+
   cells = line.split(',').list()
-  cells.size >= @names.size
-    and cells.count(cell => days.parse(bare(cell)) is not none) >= @dates
-    and @numbers_at.all(at => bare(cells[at]).to_int() is not none)
+  cells.count(cell => days.parse(bare(cell.utf8_lossy())) is not none) >= @dates
+    and @numbers_at.all(at => bare(cells[at].utf8_lossy()).to_int() is not none)
 }
 
-fn bare(cell: [u8]) -> Text { copy unicode.trim(cell.trim().trim_chars("\"").utf8_lossy()) }
+fn bare(cell: Str) -> Str { unicode.trim(cell.trim().trim_chars("\"")) }
 
 pub fn Columns.has(self, name: Str) -> Bool { @names.any(each => each == name) }
 
@@ -125,7 +138,7 @@ pub fn each_row(
     columns = Columns.read(reader.row, required)
     check_header(columns)
     while reader.next() {
-      columns.refuse_swallowed_rows(reader.row, own_rows: 1)
+      columns.check_lines(reader.row)
       use(columns, reader.row)
     }
   } catch e {
