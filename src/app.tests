@@ -1,4 +1,4 @@
-import ./fixtures { app_with, monday, sample_app, sample_claims, storm, wednesday_noon, weekends }
+import ./fixtures { monday, sample_app, sample_claims, sample_storms, storm, wednesday_noon }
 import ./policies { Cap }
 import ./warnings
 
@@ -9,10 +9,10 @@ test "an excluded storm might as well not be in the file" (
 ) {
   usual = storm("Ada", monday - 73, [100, 40, 20, 400, 300, 200])
   odd = storm("Odd", monday - start, by_delay.map(count => Int(count)) + [1])
-  var app = app_with(if is_first { [odd, usual] } else { [usual, odd] })
+  var app = sample_app(storms: if is_first { [odd, usual] } else { [usual, odd] })
   app.toggle_storm("Odd", wednesday_noon)
 
-  without = app_with([usual])
+  without = sample_app(storms: [usual])
   expect app.pattern.pace == without.pattern.pace
   for region in ["north", "south"] {
     expect app.nowcast.line(region, monday, 0, 14) == without.nowcast.line(region, monday, 0, 14)
@@ -68,31 +68,22 @@ test "an exclusion outlasts a restart, unless that storm is the only one left" {
   first.toggle_storm("Bo", wednesday_noon)
   second = sample_app(earlier: first.history)
   expect second.excluded == ["Bo"] and recorded(second, none) == [250, 200]
-  expect app_with([storm("Bo", monday, [1])], first.history).excluded.is_empty()
+  expect sample_app(earlier: first.history, storms: [storm("Bo", monday, [1])]).excluded.is_empty()
 }
 
 test "an exclusion outlasts a restart on a file that has the storm's name in another case" {
   var first = sample_app()
   first.toggle_storm("Bo", wednesday_noon)
-  second = app_with([first.storms[0], Storm { ..first.storms[1], name: "BO" }], first.history)
+  renamed = [first.storms[0], Storm { ..first.storms[1], name: "BO" }]
+  second = sample_app(earlier: first.history, storms: renamed)
   expect second.excluded == ["BO"] and second.nowcast.totals(none).projected == 200
 }
 
 test "today is the local date, and so is the day that the file was written" {
   (written, now) =
     each((wednesday_noon, wednesday_noon - 3h), (wednesday_noon - 3h, wednesday_noon))
-  var claims = ClaimFile.new()
-  claims.update(sample_claims())
   hawaii = zone.parse_posix("HST10") else panic("that's a zone")
-  app = App.new(
-    [storm("Ada", monday, [1])],
-    weekends(),
-    claims,
-    written,
-    History.new(),
-    hawaii,
-    now,
-  )
+  app = sample_app(storms: [storm("Ada", monday, [1])], written: written, now: now, local: hawaii)
   expect app.nowcast.postdated == 5
 }
 
@@ -120,15 +111,19 @@ fn batch_file(batches: [Batch]) -> Text {
 }
 
 fn start(batches: [Batch], written: Moment, storms: [Storm], earlier: History, now: Moment) -> App {
-  var claims = ClaimFile.new()
-  claims.update(batch_file(batches))
-  App.new(storms, weekends(), claims, written, earlier, Zone.new_utc(), now)
+  sample_app(
+    earlier: earlier,
+    claims: batch_file(batches),
+    storms: storms,
+    written: written,
+    now: now,
+  )
 }
 
 test "whatever happens, the screen and the history have what a fresh start on the known claims gives" (
   events: Events,
 ) {
-  storms = sample_app().storms + [storm("Cy", monday - 18, [50, 20, 5, 5, 90, 10])]
+  storms = sample_storms() + [storm("Cy", monday - 18, [50, 20, 5, 5, 90, 10])]
   var now = wednesday_noon, batches = List<Batch>(), included = [true; 3], saved = ""
   var written = now
   var app = start([], written, storms, History.new(), now)

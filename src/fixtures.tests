@@ -62,30 +62,30 @@ pub fn past_csv(storms: [(Str, List<Cohort>)]) -> Text {
 
 fn date(day: Day) -> time.Date { time.Date.from_day_number(day) }
 
-// On a Wednesday, after a storm on Monday. Ada had 50% of its claims by then, and Bo had 30%.
+// The past storm that most tests use has 10%, 40%, 30% and 20% of its claims on its four days.
+pub const ada_delays = [100, 400, 300, 200]
+
+// Ada had 50% of its claims after two days, and Bo had 30%.
+pub fn sample_storms() -> List<Storm> {
+  [storm("Ada", monday - 70, ada_delays), storm("Bo", monday - 63, [100, 200, 300, 200, 200])]
+}
+
+// On a Wednesday, after a storm on Monday. A test passes just what it needs to be different.
 pub fn sample_app(
   more_rows: Str = "",
   calendar: Calendar = weekends(),
   earlier: History = History.new(),
   caps: [(Text, Cap)] = [],
+  claims: Str = sample_claims(),
+  storms: [Storm] = sample_storms(),
+  written: Moment = wednesday_noon,
+  now: Moment = wednesday_noon,
+  local: Zone = Zone.new_utc(),
 ) -> App {
-  var claims = ClaimFile.new()
-  claims.update(sample_claims() + more_rows)
-  storms = [
-    storm("Ada", monday - 70, [100, 400, 300, 200]),
-    storm("Bo", monday - 63, [100, 200, 300, 200, 200]),
-  ]
+  var file = ClaimFile.new()
+  file.update(claims + more_rows)
   policies = Policies { caps: Map.of_pairs(copy caps) }
-  App.new(
-    storms,
-    calendar,
-    claims,
-    wednesday_noon,
-    earlier,
-    Zone.new_utc(),
-    wednesday_noon,
-    policies,
-  )
+  App.new(storms, calendar, file, written, earlier, local, now, policies)
 }
 
 pub fn sample_claims() -> Text {
@@ -95,10 +95,4 @@ pub fn sample_claims() -> Text {
 // Whether some line of the screen has these words, whatever the spaces between them.
 pub fn has_words(screen: Str, words: Str) -> Bool {
   screen.lines().any(line => line.words().list().join(" ").contains(words))
-}
-
-pub fn app_with(storms: List<Storm>, earlier: History = History.new()) -> App {
-  var claims = ClaimFile.new()
-  claims.update(sample_claims())
-  App.new(storms, weekends(), claims, wednesday_noon, earlier, Zone.new_utc(), wednesday_noon)
 }

@@ -7,29 +7,22 @@ import server/scenarios {
   read_file, set_disk_fault, power_loss, wait,
 }
 import ./days { Day }
-import ./fixtures { claims_csv, cohort, has_words, monday, past_csv, sample_claims }
+import ./fixtures {
+  ada_delays, claims_csv, cohort, has_words, monday, past_csv, sample_claims, sample_storms,
+}
 import ./past { Cohort }
 
 // The same storms as `sample_app` has.
-const past_storms = """
-  storm,region,damage_date,report_date,claims
-  Ada,North,2019-10-28,2019-10-28,100
-  Ada,North,2019-10-28,2019-10-29,400
-  Ada,North,2019-10-28,2019-10-30,300
-  Ada,North,2019-10-28,2019-10-31,200
-  Bo,North,2019-11-04,2019-11-04,100
-  Bo,North,2019-11-04,2019-11-05,200
-  Bo,North,2019-11-04,2019-11-06,300
-  Bo,North,2019-11-04,2019-11-07,200
-  Bo,North,2019-11-04,2019-11-08,200
-  """
+fn past_storms() -> Text {
+  past_csv(sample_storms().map(each => (each.name[..], copy each.cohorts)))
+}
 
 const arguments = "claims.csv --past past.csv --history history.jsonl"
 
 fn on_machine(story: fn()) {
   scenarios.run(main, autostart: false, () => {
     write_file("claims.csv", sample_claims())
-    write_file("past.csv", past_storms)
+    write_file("past.csv", past_storms())
     story()
   })
 }
@@ -95,7 +88,7 @@ test "it says why it can't start" with scenarios {
 
     write_file("claims.csv", "id\n")
     expect_refusal(arguments, 1, "claims.csv: line 1: there's no claim_id column")
-    write_file("past.csv", "{past_storms}\nBo,North,2019-11-04,2019-11-03,1")
+    write_file("past.csv", "{past_storms()}Bo,North,2019-11-04,2019-11-03,1")
     expect_refusal(arguments, 1, "past.csv: line 11: it was reported before the damage")
   })
 }
@@ -352,7 +345,7 @@ test "estimates that were shown outlast a power cut, and new inputs only add to 
     expect saved_projections() == [250, 333]
 
     write_file("claims.csv", sample_claims() + late_claim)
-    write_file("past.csv", past_storms + "\nBo,North,2019-11-04,2019-11-11,500")
+    write_file("past.csv", past_storms() + "Bo,North,2019-11-04,2019-11-11,500")
     quit(start_showing("[ ] Ada"))
     expect saved_text().starts_with(before) and saved_projections() == [250, 333, 505]
   })
@@ -405,7 +398,7 @@ const ada_day: Day = 20_696
 const storm_day: Day = 20_766
 
 fn ada() -> List<Cohort> {
-  ["north", "south"].map(region => cohort(region, ada_day, [100, 400, 300, 200]))
+  ["north", "south"].map(region => cohort(region, ada_day, ada_delays))
 }
 
 // Each list has a region's claims by day, from the Monday on.
@@ -604,7 +597,6 @@ test "a past storm gets that warning for eight weeks" with scenarios {
   })
 }
 
-const ada_delays = [100, 400, 300, 200]
 const bea_delays = [300, 500, 100, 100]
 const cy_delays = [50, 150, 300, 500]
 

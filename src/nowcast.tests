@@ -1,7 +1,7 @@
 import random
 import time
 import ./calendar { Closure, Weekend, parse_closures }
-import ./fixtures { cohort, monday, never_closed, storm, weekends }
+import ./fixtures { ada_delays, cohort, monday, never_closed, storm, weekends }
 import ./past { Cohort }
 import ./plain_model { Model, float_error }
 import ./policies { Cap }
@@ -24,8 +24,7 @@ fn nowcast_of(
   Nowcast.of(counts, today, Pattern.learn(storms, calendar), calendar, policies)
 }
 
-// 10%, 40%, 30% and 20% on four open days.
-fn usual() -> List<Storm> { [storm("Ada", monday - 70, [100, 400, 300, 200])] }
+fn usual() -> List<Storm> { [storm("Ada", monday - 70, ada_delays)] }
 
 fn capping(region: Str, cap: Cap) -> Policies {
   Policies { caps: Map.of_pairs([(copy region, cap)]) }

@@ -1,12 +1,10 @@
 // A Session runs the view with no terminal.
-import zone { Zone }
 import ./calendar { Calendar, Closure }
-import ./claim_file { ClaimFile }
 import ./fixtures {
-  claims_csv, cohort, has_words, monday, sample_app, sample_claims, storm, wednesday_noon, weekends,
+  ada_delays, claims_csv, cohort, has_words, monday, sample_app, storm, wednesday_noon, weekends,
 }
 import ./history { History }
-import ./policies { Cap, Policies }
+import ./policies { Cap }
 
 const right = "\x1b[C"
 const down = "\x1b[B"
@@ -48,10 +46,15 @@ test "an estimate that lacks a part says so" {
   expect screen.contains("Projected 251+   Reported 106   To come 145+   + too early for some")
 }
 
-// It's too early for some of the north's claims, and the south can't take any today.
-fn app_with_both_causes() -> App {
+// Wednesday is a `no_claims` day in the south.
+fn south_takes_none() -> Calendar {
   closure = Closure { day: monday + 2, region: "south", takes_no_claims: true }
-  sample_app("x,North,2020-01-08,2020-01-08\n", Calendar { ..weekends(), closures: [closure] })
+  Calendar { ..weekends(), closures: [closure] }
+}
+
+// It's also too early for some of the north's claims.
+fn app_with_both_causes() -> App {
+  sample_app("x,North,2020-01-08,2020-01-08\n", south_takes_none())
 }
 
 test "the caption for a plus gives the region's own causes" {
@@ -153,9 +156,7 @@ test "every warning is on the screen, even when they all come at once" {
 // The north is up to date, and these regions sent nothing after Monday.
 fn screen_with_stalls(names: [Text]) -> Text {
   live = names.map(name => cohort(name, monday, [20])) + [cohort("North", monday, [20, 60, 5])]
-  var app = sample_app()
-  app.update_claims(claims_csv(live), wednesday_noon, wednesday_noon)
-  screen_after("", app)
+  screen_after("", sample_app(claims: claims_csv(live)))
 }
 
 test "every region that has stalled is named, and the triangle stays on the screen" {
@@ -175,38 +176,20 @@ test "one day's many stalls leave a line for another day's" {
   names = List.filled_by(300, at => "Zone{at}")
   live = names.map(name => cohort(name, monday, [20]))
     + [tuesday, cohort("North", monday, [20, 60, 50, 5])]
-  var app = sample_app()
-  app.update_claims(claims_csv(live), wednesday_noon + 24h, wednesday_noon + 24h)
-  screen = screen_after("", app)
+  thursday = wednesday_noon + 24h
+  screen = screen_after("", sample_app(claims: claims_csv(live), written: thursday, now: thursday))
   expect screen.contains("Feed may have stalled on Mon 2020-01-06: Zone0, ")
   expect screen.contains("Feed may have stalled on Tue 2020-01-07: Late")
 }
 
 test "the range and Alone aren't cut off in the millions, even beside long names and captions" {
-  var claims = ClaimFile.new()
-  claims.update(claims_csv([
-    cohort("North", monday, [24_000, 0, 1]),
-    cohort("North", monday + 2, [1]),
-  ]))
+  claims = claims_csv([cohort("North", monday, [24_000, 0, 1]), cohort("North", monday + 2, [1])])
   storms = [
     storm("A storm with a very long name", monday - 70, [100_000, 0, 4_900_000]),
     storm("Bo", monday - 7, [22, 0, 978]),
   ]
-  calendar = Calendar {
-    ..weekends(),
-    closures: [Closure { day: monday + 2, region: "south", takes_no_claims: true }],
-  }
-
-  app = App.new(
-    storms,
-    calendar,
-    claims,
-    wednesday_noon,
-    History.new(),
-    Zone.new_utc(),
-    wednesday_noon,
-  )
-  screen = screen_after("", app)
+  screen =
+    screen_after("", sample_app(calendar: south_takes_none(), claims: claims, storms: storms))
   expect screen.contains("Range 1,075,574 to 1,215,337+   probably too narrow: under 3 past storms")
   expect has_words(screen, "5,000,000 2d 1,200,001+")
     and has_words(screen, "[x] Bo 1,000 2d 1,090,910+")
@@ -231,20 +214,13 @@ test "the caption for a cap is about the figures on that screen" {
 }
 
 test "the caption for a cap fits beside the longest others, and takes no more lines" {
-  var claims = ClaimFile.new()
-  claims.update(claims_csv([cohort("North", monday, [24_000, 0, 1])]))
+  claims = claims_csv([cohort("North", monday, [24_000, 0, 1])])
   storms = [
     storm("Ada", monday - 70, [110_000, 0, 4_890_000]),
     storm("Bo", monday - 63, [1, 0, 999]),
   ]
-  calendar = Calendar {
-    ..weekends(),
-    closures: [Closure { day: monday + 2, region: "south", takes_no_claims: true }],
-  }
-
-  policies = Policies { caps: Map.of_pairs([("north", 1_000_000)]) }
-  now = wednesday_noon
-  app = App.new(storms, calendar, claims, now, History.new(), Zone.new_utc(), now, policies)
+  caps: List<(Text, Cap)> = [("north", 1_000_000)]
+  app = sample_app(calendar: south_takes_none(), caps: caps, claims: claims, storms: storms)
   screen = screen_after("", app)
   expect screen.lines()[1..4] == [
     " Projected 1,000,000+   Reported 24,001   To come 975,999+",
@@ -256,11 +232,8 @@ test "the caption for a cap fits beside the longest others, and takes no more li
 
 // Each storm has `scale` times Ada's claims.
 fn app_with_storms(names: [Text], scale: Int = 1) -> App {
-  var claims = ClaimFile.new()
-  claims.update(sample_claims())
-  by_delay = [100, 400, 300, 200].map(count => count * scale)
-  storms = names.map(name => storm(name, monday - 70, by_delay))
-  App.new(storms, weekends(), claims, wednesday_noon, History.new(), Zone.new_utc(), wednesday_noon)
+  by_delay = ada_delays.map(count => count * scale)
+  sample_app(storms: names.map(name => storm(name, monday - 70, by_delay)))
 }
 
 const cyclones: List<Text> = [
@@ -335,10 +308,9 @@ fn graph_top(screen: Str) -> Text {
 
 // Each of these regions has two claims and one policy.
 fn screen_over_caps(names: [Text]) -> Text {
-  var app = sample_app(caps: names.map(name => (name.lower_ascii(), Cap(1))))
+  caps = names.map(name => (name.lower_ascii(), Cap(1)))
   live = names.map(name => cohort(name, monday, [1, 1]))
-  app.update_claims(claims_csv(live), wednesday_noon, wednesday_noon)
-  screen_after("", app)
+  screen_after("", sample_app(caps: caps, claims: claims_csv(live)))
 }
 
 test "regions with more claims than policies share a warning, which counts and names them" {

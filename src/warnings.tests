@@ -1,8 +1,5 @@
-import zone { Zone }
 import ./calendar { Calendar, Closure }
-import ./claim_file { ClaimFile }
-import ./fixtures { app_with, claims_csv, cohort, monday, sample_app, wednesday_noon, weekends }
-import ./history { History }
+import ./fixtures { claims_csv, cohort, monday, sample_app, wednesday_noon, weekends }
 import ./policies { Cap }
 
 pub fn texts(app: App) -> List<Text> { of(app).flat_map(warning => warning.paragraphs) }
@@ -41,12 +38,8 @@ test "a closure for a misspelled region gets a warning" {
 
 test "a region that's closed and silent gets a warning, since the total has nothing for it" {
   closures = [0, 1].map(delay => Closure { day: monday + delay, region: "south" })
-  var app = sample_app(calendar: Calendar { ..weekends(), closures })
-  app.update_claims(
-    claims_csv([cohort("North", monday, [20, 60, 5])]),
-    wednesday_noon,
-    wednesday_noon,
-  )
+  claims = claims_csv([cohort("North", monday, [20, 60, 5])])
+  app = sample_app(calendar: Calendar { ..weekends(), closures }, claims: claims)
   expect app.nowcast.totals(none).projected == 200
   expect texts(app).has("May be too low after a closure, until an open day has finished: south")
 }
@@ -74,21 +67,16 @@ test "a closure's lull never makes the storm look small without a warning" (
   }
 
   north = if is_everywhere { lulled } else { usual }
-  var claims = ClaimFile.new()
-  claims.update(claims_csv([
-    cohort("North", monday, north[..age] + [1]),
-    cohort("South", monday, lulled[..age]),
-  ]))
   now = wednesday_noon + 24h * (age - 2)
-  storms = [Storm.new("Ada", ["north", "south"].map(key => cohort(key, monday - 70, usual)))]
-  app = App.new(
-    storms,
-    Calendar { ..weekends(), closures },
-    claims,
-    now,
-    History.new(),
-    Zone.new_utc(),
-    now,
+  app = sample_app(
+    calendar: Calendar { ..weekends(), closures },
+    claims: claims_csv([
+      cohort("North", monday, north[..age] + [1]),
+      cohort("South", monday, lulled[..age]),
+    ]),
+    storms: [Storm.new("Ada", ["north", "south"].map(key => cohort(key, monday - 70, usual)))],
+    written: now,
+    now: now,
   )
 
   is_warned = texts(app).any(warning => warning.starts_with("May be too low after a closure"))
@@ -111,7 +99,7 @@ test "just the included storms of the last eight weeks are named, whatever the c
     Storm.new("Storm{at}", starts[at].map(ago => cohort("north", unfinished_day - ago, [5, 5])))
   })
 
-  var app = app_with(storms)
+  var app = sample_app(storms: storms)
   now = wednesday_noon + 24h * days_later
   app.check_date(now)
   if left_out is some(at) { app.toggle_storm(storms[at].name, now) }
