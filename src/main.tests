@@ -10,6 +10,7 @@ import ./days { Day }
 import ./fixtures {
   ada_delays, claims_csv, cohort, has_words, monday, past_csv, sample_claims, sample_storms,
 }
+import ./keys { ctrl_c, down, escape, left, right, up }
 import ./past { Cohort }
 
 // The same storms as `sample_app` has.
@@ -51,7 +52,7 @@ test "it shows the estimate, and q quits but Ctrl-C isn't a success" with scenar
     quit(start_showing("Projected 250   Reported 105"))
 
     app = start_showing("Projected 250")
-    app.type_text("\x03")
+    app.type_text(ctrl_c)
     expect app.wait_for_exit(5s) == 130
   })
 }
@@ -114,12 +115,12 @@ test "a correction is followed, even if the file keeps its size and the region o
     with scenarios {
   on_machine(() => {
     app = start_showing("Projected 250")
-    app.type_text("\x1b[D")
+    app.type_text(left)
     expect shows(app, "South  2 of 2")
     write_file("claims.csv", sample_claims().replace(",South,", ",North,"))
     wait(settling_time)
     expect shows(app, "All regions") and shows(app, "Reported 105")
-    app.type_text("\x1b[D")
+    app.type_text(left)
     expect shows(app, "North  1 of 1") and shows(app, "Reported 105")
     quit(app)
   })
@@ -216,7 +217,7 @@ test "a file that never settles holds up each correction for a minute, with a wa
         if second == 58 { expect screen(app).contains("claims.csv was rewritten") }
       }
 
-      app.type_text("\x1b[D")
+      app.type_text(left)
       expect shows(app, "{to}  2 of 2") and not screen(app).contains("Not up to date")
     }
 
@@ -372,7 +373,7 @@ test "two screens can add to one history at the same time" with scenarios {
   on_machine(() => {
     apps = [start_showing("Projected 250"), start_showing("Projected 250")]
     apps[0].type_text(" ")
-    apps[1].type_text("\x1b[B ")
+    apps[1].type_text("{down} ")
     expect shows(apps[0], "Projected 333") and shows(apps[1], "Projected 200")
     for app in apps { quit(app) }
     expect saved_projections().sorted() == [200, 250, 333]
@@ -422,7 +423,7 @@ fn add_claims(north: [Int], south: [Int]) {
 }
 
 fn next_region_shows(app: HostProcess, name: Str, figures: Str) -> Bool {
-  app.type_text("\x1b[C")
+  app.type_text(right)
   shows(app, "Nowcast   {name}") and screen(app).contains(figures)
 }
 
@@ -581,7 +582,7 @@ test "a past storm that's still receiving claims gets a warning, until it's excl
     app = start_showing("Projected 133 ")
     expect screen(app).contains("Bea may not be fully reported")
 
-    app.type_text("\x1b[B ")
+    app.type_text("{down} ")
     expect shows(app, "Projected 200 ") and not screen(app).contains("fully reported")
     quit(app)
   })
@@ -623,9 +624,6 @@ fn alone_figures(app: HostProcess) -> Text {
 fn range_line(app: HostProcess) -> Text { screen(app).lines()[2].trim() }
 
 const too_narrow = "   probably too narrow: under 3 past storms"
-
-const up = "\x1b[A"
-const down = "\x1b[B"
 
 test "each past storm shows its own projection, but only the included ones widen the range"
     with scenarios {
@@ -1247,11 +1245,11 @@ test "while the list of estimates is open, no key reaches the screen behind it" 
     write_three_storms()
     app = start_showing("Projected 2,000 ")
     before = saved_text()
-    app.type_text("e \x1b[C{down}")
+    app.type_text("e {right}{down}")
     wait(2s)
     expect screen(app).contains("Estimates: All regions") and saved_text() == before
 
-    app.type_text("\x1b")
+    app.type_text(escape)
     expect becomes_true(5s, () => not screen(app).contains("Estimates:"))
     expect screen(app).contains("Nowcast   All regions") and screen(app).count("[x] ") == 3
 

@@ -4,14 +4,8 @@ import ./fixtures {
   ada_delays, claims_csv, cohort, has_words, monday, sample_app, storm, wednesday_noon, weekends,
 }
 import ./history { History }
+import ./keys { down, home, left, page_down, page_up, right }
 import ./policies { Cap }
-
-const right = "\x1b[C"
-const down = "\x1b[B"
-const page_down = "\x1b[6~"
-const page_up = "\x1b[5~"
-const home = "\x1b[H"
-const left = "\x1b[D"
 
 // Returns the text on the screen after these keys are typed.
 fn screen_after(keys: Str, take app: App = sample_app(), size: (Int, Int) = (80, 24)) -> Text {
