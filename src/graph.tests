@@ -1,15 +1,13 @@
 import time
 import ./history { Estimate }
-import ./projection { Progress, Seen, Unrounded, whole }
+import ./projection { totals_of }
 
 // Twice as many are projected as were reported.
 fn estimate(hour: Int, reported: u32, excluded: List<Text> = [], region: Text? = none) -> Estimate {
-  progress = Progress { day_start: whole / 2, day_end: whole / 2 }
-  totals = Unrounded.of(Seen { finished: reported, unfinished: 0 }, progress).rounded()
   Estimate {
     at: Moment.epoch() + 1h * hour,
     region,
-    totals,
+    totals: totals_of(reported, 2 * reported),
     unfinished_day: time.Date.from_day_number(0),
     excluded,
   }

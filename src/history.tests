@@ -1,11 +1,11 @@
-import ./projection { Progress, Seen, Unrounded, whole }
+import ./projection { totals_of }
 
-fn estimate(second: Int, region: Text?, finished: u8) -> Estimate {
-  progress = Progress { day_start: whole / 2, day_end: whole / 2 }
+// Twice as many are projected as were reported.
+fn estimate(second: Int, region: Text?, reported: Int) -> Estimate {
   Estimate {
     at: Moment.from_ms(second * 1000),
     region,
-    totals: Unrounded.of(Seen { finished, unfinished: 0 }, progress).rounded(),
+    totals: totals_of(reported, 2 * reported),
     unfinished_day: time.Date.from_day_number(0),
     excluded: ["Ada"],
   }
@@ -43,7 +43,7 @@ test "a line that's cut off anywhere costs only itself" {
 
 test "lines that a second try at saving repeated are read once" {
   var history = History.new()
-  for second in 1..=3 { history.record(estimate(second, none, u8(second))) }
+  for second in 1..=3 { history.record(estimate(second, none, second)) }
   lines = history.unsaved_lines()
   expect History.parse("{lines.first_bytes(lines.size - 9)}\n{lines}").estimates
     == history.estimates

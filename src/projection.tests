@@ -1,3 +1,6 @@
+// For other modules' tests, which can't build a Totals themselves.
+pub fn totals_of(reported: Int, projected: Int) -> Totals { Totals { reported, projected } }
+
 // A quarter of the claims are usually in by the start of this day, and 40% by its end.
 const usual = Progress { day_start: whole / 4, day_end: whole / 100 * 40 }
 

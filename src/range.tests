@@ -1,15 +1,7 @@
-import ./projection { Progress, Seen, Unrounded, whole }
+import ./projection { totals_of }
 
-fn unscaled(count: Int) -> Totals {
-  progress = Progress { day_start: whole, day_end: whole }
-  Unrounded.of(Seen { finished: count, unfinished: 0 }, progress).rounded()
-}
-
-// 2,000 are projected from 1,000, and 1,050 have been reported.
-fn halfway() -> Totals {
-  progress = Progress { day_start: whole / 2, day_end: whole / 100 * 80 }
-  Unrounded.of(Seen { finished: 1_000, unfinished: 50 }, progress).rounded()
-}
+// Projected, or one storm's Alone, when 1,050 claims have been reported.
+fn figure(projected: Int) -> Totals { totals_of(1_050, projected) }
 
 test "the margin is rounded up, unless it's exact" {
   expect margin_for_chance(2_000, 1_000) == 90 and margin_for_chance(200, 100) == 29
@@ -24,17 +16,17 @@ test "the margin agrees with the formula in floats" (finished: u16, to_come: u16
 }
 
 test "the range takes in Projected, even if every storm is on one side of it" {
-  expect Range.around(halfway(), 1_000, [unscaled(3_000), unscaled(2_500)])
+  expect Range.around(figure(2_000), 1_000, [figure(3_000), figure(2_500)])
     == Range { low: 1_910, high: 3_090, has_plus: false }
-  expect Range.around(halfway(), 1_000, [unscaled(1_100), unscaled(1_500)])
+  expect Range.around(figure(2_000), 1_000, [figure(1_100), figure(1_500)])
     == Range { low: 1_050, high: 2_090, has_plus: false }
 }
 
 test "the high end has a plus if any figure has, even the lowest" {
   (on_projected, on_lowest) = (each(false, true), each(false, true))
-  alone = [unscaled(1_500).with_plus(on_lowest), unscaled(3_000)]
-  expect Range.around(halfway().with_plus(on_projected), 1_000, alone)?.has_plus
+  alone = [figure(1_500).with_plus(on_lowest), figure(3_000)]
+  expect Range.around(figure(2_000).with_plus(on_projected), 1_000, alone)?.has_plus
     == (on_projected or on_lowest)
 }
 
-expect Range.around(halfway(), 0, [halfway()]) is none
+expect Range.around(figure(2_000), 0, [figure(2_000)]) is none
