@@ -365,9 +365,7 @@ test "listing a closure during the storm never makes it look smaller" (seed: u64
 
   open = nowcast_of(live, today, storms, calendar).totals(none)
   closed = nowcast_of(live, today, storms, Calendar { ..calendar, closures }).totals(none)
-
-  // Rounding can cost one claim.
-  expect closed.has_plus or closed.projected >= open.projected - 1
+  expect closed.has_plus or closed.projected >= open.projected
 }
 
 type Weekday = Int where 0 <= it <= 4
