@@ -88,6 +88,12 @@ pub fn sample_app(
   App.new(storms, calendar, file, written, earlier, local, now, policies)
 }
 
+pub fn sample_past() -> Text {
+  past_csv(sample_storms().map(each => (each.name[..], copy each.cohorts)))
+}
+
+pub const late_claim = "late,North,2020-01-06,2020-01-07\n"
+
 pub fn sample_claims() -> Text {
   claims_csv([cohort("North", monday, [20, 60, 5]), cohort("South", monday, [5, 15])])
 }

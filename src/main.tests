@@ -1,50 +1,36 @@
-// These tests run the real main on a simulated machine, where waiting takes no time.
+// These tests, and those in end_to_end/, run the real main on a simulated machine, where waiting
+// takes no time.
 import random
 import time
-import extra/tui
 import server/scenarios {
-  HostProcess, becomes_true, run_command, start_command, write_file, remove_file, move_clock,
-  read_file, set_disk_fault, power_loss, wait,
+  HostProcess, becomes_true, move_clock, power_loss, read_file, remove_file, run_command,
+  set_disk_fault, wait, write_file,
 }
-import ./days { Day }
 import ./fixtures {
-  ada_delays, claims_csv, cohort, has_words, monday, past_csv, sample_claims, sample_storms,
+  claims_csv, cohort, has_words, late_claim, monday, past_csv, sample_claims, sample_past,
 }
 import ./keys { ctrl_c, down, escape, left, right, up }
 import ./past { Cohort }
-
-// The same storms as `sample_app` has.
-fn past_storms() -> Text {
-  past_csv(sample_storms().map(each => (each.name[..], copy each.cohorts)))
+import ./end_to_end/november {
+  ada, ada_day, add_claims, bea_delays, by_region, close_south, cy_delays, in_november, late_start,
+  storm_day, write_policies, write_three_storms,
+}
+import ./end_to_end/running {
+  all_figures, alone_figures, arguments, expect_refusal, next_figures, next_region_shows, quit,
+  range_line, screen, settling_time, shows, start_showing, too_narrow, warning_lines, with_closures,
+  with_policies,
+}
+import ./end_to_end/saved {
+  saved_estimates, saved_figures, saved_projections, saved_ranges, saved_text,
 }
 
-const arguments = "claims.csv --past past.csv --history history.jsonl"
-
-fn on_machine(story: fn()) {
+// The machine starts with the sample's claims and past storms.
+pub fn on_machine(story: fn()) {
   scenarios.run(main, autostart: false, () => {
     write_file("claims.csv", sample_claims())
-    write_file("past.csv", past_storms())
+    write_file("past.csv", sample_past())
     story()
   })
-}
-
-fn screen(app: HostProcess) -> Text {
-  var pane = tui.Pane.new(80, 24, 0)
-  _ = pane.push(app.terminal_output().bytes)
-  pane.frame(0).text()
-}
-
-fn shows(app: HostProcess, text: Str) -> Bool { becomes_true(5s, () => screen(app).contains(text)) }
-
-fn start_showing(text: Str, more_arguments: Str = "") -> HostProcess {
-  app = start_command(arguments + more_arguments, has_terminal: true)
-  expect shows(app, text)
-  app
-}
-
-fn quit(app: HostProcess) {
-  app.type_text("q")
-  expect app.wait_for_exit(5s) == 0
 }
 
 test "it shows the estimate, and q quits but Ctrl-C isn't a success" with scenarios {
@@ -68,11 +54,6 @@ test "the closures and the weekend come from the command line" with scenarios {
   })
 }
 
-fn expect_refusal(command: Str, code: Int, message: Str) {
-  result = run_command(command)
-  expect result.exit_code == code and result.stderr.contains(message)
-}
-
 test "it says why it can't start" with scenarios {
   on_machine(() => {
     expect_refusal(arguments, 1, "can't use the terminal")
@@ -89,12 +70,10 @@ test "it says why it can't start" with scenarios {
 
     write_file("claims.csv", "id\n")
     expect_refusal(arguments, 1, "claims.csv: line 1: there's no claim_id column")
-    write_file("past.csv", "{past_storms()}Bo,North,2019-11-04,2019-11-03,1")
+    write_file("past.csv", "{sample_past()}Bo,North,2019-11-04,2019-11-03,1")
     expect_refusal(arguments, 1, "past.csv: line 11: it was reported before the damage")
   })
 }
-
-const late_claim = "late,North,2020-01-06,2020-01-07\n"
 
 test "the figures follow the file as it grows" with scenarios {
   on_machine(() => {
@@ -107,9 +86,6 @@ test "the figures follow the file as it grows" with scenarios {
     quit(app)
   })
 }
-
-// How long a file that has been rewritten has to stay the same.
-const settling_time = 10s
 
 test "a correction is followed, even if the file keeps its size and the region on the screen goes"
     with scenarios {
@@ -299,15 +275,6 @@ test "time alone never changes an estimate, whatever the file's dates and across
   })
 }
 
-fn saved_text() -> Text { read_file("history.jsonl") else "" }
-
-// The projections for all regions together.
-fn saved_projections() -> List<Int> {
-  History.parse(saved_text()).estimates
-    .filter(each => each.region is none)
-    .map(each => each.totals.projected)
-}
-
 // The action has to record an estimate, which has to have the time of that action.
 fn expect_timely_estimate(action: fn()) {
   wait(10s)
@@ -346,7 +313,7 @@ test "estimates that were shown outlast a power cut, and new inputs only add to 
     expect saved_projections() == [250, 333]
 
     write_file("claims.csv", sample_claims() + late_claim)
-    write_file("past.csv", past_storms() + "Bo,North,2019-11-04,2019-11-11,500")
+    write_file("past.csv", sample_past() + "Bo,North,2019-11-04,2019-11-11,500")
     quit(start_showing("[ ] Ada"))
     expect saved_text().starts_with(before) and saved_projections() == [250, 333, 505]
   })
@@ -394,47 +361,6 @@ test "whatever fails during a run, the earlier estimates are kept and the next r
   })
 }
 
-// In the tests below, Ada was on Monday 2026-08-31, and the live storm is on Monday 2026-11-09.
-const ada_day: Day = 20_696
-const storm_day: Day = 20_766
-
-fn ada() -> List<Cohort> {
-  ["north", "south"].map(region => cohort(region, ada_day, ada_delays))
-}
-
-// Each list has a region's claims by day, from the Monday on.
-fn november_claims(north: [Int], south: [Int]) -> Text {
-  claims_csv([cohort("North", storm_day, north), cohort("South", storm_day, south)])
-}
-
-fn in_november(north: [Int], south: [Int], story: fn()) {
-  on_machine(() => {
-    move_clock(time.Date.from_day_number(storm_day + 7).start_of_day() + 12h - Clock.now())
-    write_file("claims.csv", november_claims(north, south))
-    write_file("past.csv", past_csv([("Ada", ada())]))
-    story()
-  })
-}
-
-fn add_claims(north: [Int], south: [Int]) {
-  rows = november_claims(north, south).lines()[1..].map(row => "late/{row}\n")
-  earlier = read_file("claims.csv") else panic("it has been written")
-  write_file("claims.csv", "{earlier}{rows.join("")}")
-}
-
-fn next_region_shows(app: HostProcess, name: Str, figures: Str) -> Bool {
-  app.type_text(right)
-  shows(app, "Nowcast   {name}") and screen(app).contains(figures)
-}
-
-// Each of a region's saved estimates, as its projection, its reported count and its unfinished day.
-fn saved_figures(region: Text?) -> List<Text> {
-  History.parse(saved_text()).estimates.filter(each => each.region == region).map(each => {
-    plus = if each.totals.has_plus { "+" } else { "" }
-    "{each.totals.projected}{plus} {each.totals.reported} {each.unfinished_day}"
-  })
-}
-
 test "a region whose feed has stopped keeps its own unfinished day, until it catches up"
     with scenarios {
   in_november([20, 80, 60, 5], [20, 8], () => {
@@ -478,13 +404,6 @@ test "a region that stalled on the first day is too early to project" with scena
     expect has_words(screen(app), "Mon 9 Nov 20* ? ? ? ? ?° ?° 0+ 20 20+")
     quit(app)
   })
-}
-
-const with_closures = " --closed closed.csv"
-
-fn close_south(dates: [Str], no_claims: Str) {
-  rows = dates.map(date => "{date},south,{no_claims}\n")
-  write_file("closed.csv", "date,region,no_claims\n{rows.join("")}")
 }
 
 test "a region that could take no claims keeps its projection, with a plus" with scenarios {
@@ -598,33 +517,6 @@ test "a past storm gets that warning for eight weeks" with scenarios {
   })
 }
 
-const bea_delays = [300, 500, 100, 100]
-const cy_delays = [50, 150, 300, 500]
-
-fn by_region(north: [Int], south: [Int]) -> List<Cohort> {
-  [cohort("north", ada_day, north), cohort("south", ada_day, south)]
-}
-
-// Bea was quicker than Ada, and Cy was slower.
-fn write_three_storms(
-  bea: List<Cohort> = by_region(bea_delays, bea_delays),
-  cy: List<Cohort> = by_region(cy_delays, cy_delays),
-) {
-  write_file("past.csv", past_csv([("Ada", ada()), ("Bea", bea), ("Cy", cy)]))
-}
-
-// The last column of the list of past storms, from the top down.
-fn alone_figures(app: HostProcess) -> Text {
-  rows = screen(app).lines().filter(line => line.contains("│[x] ") or line.contains("│[ ] "))
-  rows
-    .filter_map(row => row.trim_suffix("│").words().list().last().map(word => copy word))
-    .join(" ")
-}
-
-fn range_line(app: HostProcess) -> Text { screen(app).lines()[2].trim() }
-
-const too_narrow = "   probably too narrow: under 3 past storms"
-
 test "each past storm shows its own projection, but only the included ones widen the range"
     with scenarios {
   in_november([200, 800, 50], [], () => {
@@ -688,8 +580,6 @@ test "storms that differ in opposite ways in two regions agree on the total" wit
     quit(app)
   })
 }
-
-const late_start = [0, 200, 300, 500]
 
 test "a storm that it's too early for counts at the estimate's figure, with a plus" with scenarios {
   in_november([200, 50], [], () => {
@@ -759,12 +649,6 @@ const old_history = """
 
   """
 
-fn saved_ranges(region: Text?) -> List<Text> {
-  History.parse(saved_text()).estimates.filter(each => each.region == region).map(each => {
-    if each.range is some(range) { "{range.low} to {range.high}" } else { "none" }
-  })
-}
-
 test "an old history's estimates get no range, and a change in the range alone is recorded"
     with scenarios {
   in_november([200, 800, 50], [], () => {
@@ -796,10 +680,6 @@ test "an old history's estimates get no range, and a change in the range alone i
     expect saved_ranges(none) == ["none", "1910 to 2090"]
   })
 }
-
-const with_policies = " --policies policies.csv"
-
-fn write_policies(rows: Str) { write_file("policies.csv", "region,policies\n{rows}\n") }
 
 test "it doesn't start if the policies have a mistake" with scenarios {
   (text, message) = each(
@@ -845,20 +725,6 @@ test "a cap shrinks every damage date's claims to come in the same proportion" w
     expect has_words(screen(app), first) and has_words(screen(app), second)
     quit(app)
   })
-}
-
-// Projected, each Alone, the range, and whether the screen says that a cap lowers any of them.
-fn all_figures(app: HostProcess) -> Text {
-  shown = screen(app)
-  projected = shown.lines()[1].words().list()[1]
-  ends = shown.lines().filter_map(line => line.strip_prefix(" Range ")).join("")
-  caption = if shown.contains("capped by policies") { "; capped" } else { "" }
-  "{projected}; {alone_figures(app)}; {ends}{caption}"
-}
-
-fn next_figures(app: HostProcess, region: Str) -> Text {
-  expect next_region_shows(app, region, "Projected")
-  all_figures(app)
 }
 
 test "a cap lowers just the figures that are above it" with scenarios {
@@ -1168,13 +1034,6 @@ test "a file with only its header has an estimate of nothing, until the first cl
   })
 }
 
-// The lines between the panels and the line of keys.
-fn warning_lines(app: HostProcess) -> List<Text> {
-  lines = screen(app).lines().map(line => copy line.trim())
-  border = lines.find_last_where(line => line.starts_with("╰")) else panic("there are panels")
-  copy lines[border + 1..lines.size - 1]
-}
-
 // The south stopped on Tuesday, and the west on Monday.
 fn two_stalls() -> Text {
   claims_csv([
@@ -1272,8 +1131,7 @@ test "SIGTERM puts the terminal back, and the last estimate is kept" with scenar
 
     app.signal(:term)
     expect app.wait_for_exit(5s) == 128 + 15 and app.terminal_output().contains(leave_full_screen)
-    last = History.parse(saved_text()).estimates.last_where(each => each.region is none)
-    expect last?.excluded == ["Ada"]
+    expect saved_estimates(none).last()?.excluded == ["Ada"]
   })
 }
 
