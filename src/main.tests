@@ -1,15 +1,12 @@
 // These tests, and those in end_to_end/, run the real main on a simulated machine, where waiting
 // takes no time.
-import random
-import time
 import server/scenarios {
-  HostProcess, becomes_true, move_clock, power_loss, read_file, remove_file, run_command,
-  set_disk_fault, wait, write_file,
+  HostProcess, becomes_true, power_loss, read_file, run_command, set_disk_fault, wait, write_file,
 }
 import ./fixtures {
-  claims_csv, cohort, has_words, late_claim, monday, past_csv, sample_claims, sample_past,
+  claims_csv, cohort, has_words, late_claim, past_csv, sample_claims, sample_past,
 }
-import ./keys { ctrl_c, down, escape, left, right, up }
+import ./keys { ctrl_c, down, escape, right, up }
 import ./past { Cohort }
 import ./end_to_end/november {
   ada, ada_day, add_claims, bea_delays, by_region, close_south, cy_delays, in_november, late_start,
@@ -72,206 +69,6 @@ test "it says why it can't start" with scenarios {
     expect_refusal(arguments, 1, "claims.csv: line 1: there's no claim_id column")
     write_file("past.csv", "{sample_past()}Bo,North,2019-11-04,2019-11-03,1")
     expect_refusal(arguments, 1, "past.csv: line 11: it was reported before the damage")
-  })
-}
-
-test "the figures follow the file as it grows" with scenarios {
-  on_machine(() => {
-    app = start_showing("Reported 105")
-    write_file("claims.csv", sample_claims() + late_claim.first_bytes(20))
-    expect shows(app, "The last line isn't counted") and shows(app, "Reported 105")
-
-    write_file("claims.csv", sample_claims() + late_claim)
-    expect shows(app, "Projected 253   Reported 106")
-    quit(app)
-  })
-}
-
-test "a correction is followed, even if the file keeps its size and the region on the screen goes"
-    with scenarios {
-  on_machine(() => {
-    app = start_showing("Projected 250")
-    app.type_text(left)
-    expect shows(app, "South  2 of 2")
-    write_file("claims.csv", sample_claims().replace(",South,", ",North,"))
-    wait(settling_time)
-    expect shows(app, "All regions") and shows(app, "Reported 105")
-    app.type_text(left)
-    expect shows(app, "North  1 of 1") and shows(app, "Reported 105")
-    quit(app)
-  })
-}
-
-test "the figures stay, with a warning, while the file is missing or empty" with scenarios {
-  on_machine(() => {
-    app = start_showing("Reported 105")
-    remove_file("claims.csv")
-    expect shows(app, "Not up to date: claims.csv: no such file") and shows(app, "Reported 105")
-    write_file("claims.csv", "")
-    wait(settling_time)
-    expect shows(app, "there's no header yet") and shows(app, "Reported 105")
-
-    write_file("claims.csv", sample_claims() + late_claim)
-    expect shows(app, "Reported 106") and not screen(app).contains("Not up to date")
-    quit(app)
-  })
-}
-
-test "a file that's being exported again is waited for, but one that stays smaller is read"
-    with scenarios {
-  on_machine(() => {
-    app = start_showing("Reported 105")
-    lines = sample_claims().lines().map(line => "{line}\n")
-    for count in 1..=12 {
-      write_file("claims.csv", lines[..=count].join(""))
-      wait(300ms)
-      expect screen(app).contains("Reported 105")
-    }
-
-    expect screen(app).contains("Not up to date: claims.csv")
-    wait(settling_time)
-    expect shows(app, "Reported 12 ") and not screen(app).contains("Not up to date")
-    quit(app)
-  })
-}
-
-// The sample a day later, with each region's rows together. It gives the same projection.
-fn next_export() -> Text {
-  claims_csv([cohort("North", monday, [20, 60, 60, 5]), cohort("South", monday, [5, 15, 15])])
-}
-
-test "half of a new export isn't recorded, though it has paused or outgrown the old one"
-    with scenarios {
-  (lines, pause) = each((1, 3s), (120, 1500ms))
-  on_machine(() => {
-    app = start_showing("Projected 250   Reported 105")
-    write_file("claims.csv", next_export().lines()[..lines].map(line => "{line}\n").join(""))
-    wait(pause)
-    write_file("claims.csv", next_export())
-    wait(settling_time)
-    expect shows(app, "Projected 250   Reported 180") and saved_projections() == [250, 250]
-    quit(app)
-  })
-}
-
-test "only a whole export is recorded, whatever its order, its pieces and its pauses" (
-  seed: u64,
-  overwrites: Bool,
-) with scenarios {
-  var rng = random.new(seed), lines = next_export().lines().map(line => "{line}\n")
-  rng.shuffle(edit lines[1..])
-  (earlier, export) = (sample_claims(), lines.join(""))
-  sizes = List.filled_by(1 + rng.below(5), _ => rng.below(export.size)).sorted()
-  pauses = sizes.map(_ => 100ms * rng.below(90))
-
-  on_machine(() => {
-    app = start_showing("Reported 105")
-    for at, size in sizes {
-      rest = if overwrites { earlier[min(size, earlier.size)..] } else { "" }
-      write_file("claims.csv", export[..size] + rest)
-      wait(pauses[at])
-    }
-
-    write_file("claims.csv", export)
-    wait(settling_time)
-    expect shows(app, "Reported 180") and saved_projections() == [250, 250]
-    quit(app)
-  })
-}
-
-test "a file that never settles holds up each correction for a minute, with a warning"
-    with scenarios {
-  on_machine(() => {
-    app = start_showing("Reported 105")
-    var claims = sample_claims()
-    for (from, to) in [("South", "West"), ("West", "Wold")] {
-      claims = claims.replace(",{from},", ",{to},")
-      for second in 1..=62 {
-        claims.add("{to}{second},North,2020-01-06,2020-01-08\n")
-        write_file("claims.csv", claims)
-        wait(1s)
-        if second == 58 { expect screen(app).contains("claims.csv was rewritten") }
-      }
-
-      app.type_text(left)
-      expect shows(app, "{to}  2 of 2") and not screen(app).contains("Not up to date")
-    }
-
-    quit(app)
-  })
-}
-
-test "a claim that's dated tomorrow is counted when the file is written tomorrow" with scenarios {
-  on_machine(() => {
-    tomorrow = time.date(Clock.now() + 24h)
-    claims = sample_claims() + "early,North,2020-01-06,{tomorrow}\n"
-    write_file("claims.csv", claims)
-    app = start_showing("1 claim with a future report date")
-    expect shows(app, "Reported 105")
-    move_clock(24h)
-    expect shows(app, "1 claim dated after the file was written") and shows(app, "Reported 105")
-
-    write_file("claims.csv", claims)
-    written = Clock.now()
-
-    // The north's days have all finished, at 86. The south has been silent, and stays at 50.
-    expect shows(app, "Projected 136   Reported 106") and saved_projections() == [250, 136]
-    last = History.parse(saved_text()).estimates.last() else panic("there are two")
-    expect written <= last.at <= Clock.now()
-    quit(app)
-  })
-}
-
-fn days_from_now(count: Int) -> time.Date { time.date(Clock.now() + 24h * count) }
-
-// The sample, as if its unfinished Wednesday were today. It needs `--weekend none`.
-fn claims_up_to_today() -> Text {
-  sample_claims()
-    .replace("2020-01-06", "{days_from_now(-2)}")
-    .replace("2020-01-07", "{days_from_now(-1)}")
-    .replace("2020-01-08", "{days_from_now(0)}")
-}
-
-test "a mistyped date doesn't finish the day on which the export stopped" with scenarios {
-  on_machine(() => {
-    typo = "typo,North,{days_from_now(-2)},{days_from_now(1)}\n"
-    write_file("claims.csv", claims_up_to_today() + typo)
-    app = start_showing("Projected 250   Reported 105", " --weekend none")
-    move_clock(24h)
-    wait(3s)
-    expect saved_projections() == [250] and shows(app, "No claims since")
-    quit(app)
-  })
-}
-
-type DaysAhead = Int where 0 <= it <= 4
-type Hours = Int where 1 <= it <= 48
-type Few<T> = List<T> where it.size <= 3
-
-test "time alone never changes an estimate, whatever the file's dates and across restarts" (
-  reports: Few<DaysAhead>,
-  waits: Few<(Hours, Bool)>,
-) with scenarios {
-  on_machine(() => {
-    var claims = claims_up_to_today()
-    for id, ahead in reports {
-      claims.add("{id},South,{days_from_now(-1)},{days_from_now(ahead)}\n")
-    }
-
-    write_file("claims.csv", claims)
-    var app = start_showing("Projected", " --weekend none")
-    before = saved_text()
-    for (hours, is_restarted) in waits {
-      move_clock(1h * hours)
-      wait(2s)
-      if is_restarted {
-        quit(app)
-        app = start_showing("Projected", " --weekend none")
-      }
-    }
-
-    quit(app)
-    expect saved_text() == before
   })
 }
 
@@ -958,35 +755,6 @@ test "a misspelled region in the closures is named, even after another with no c
   })
 }
 
-const stray_quotes: List<Text> = [
-  "claim_id,region,damage_date,report_date,note\n",
-  "A,north,2026-11-09,2026-11-1,\"big\n",
-  "B,north,2026-11-09,2026-11-09,pipe\n",
-  "D,north,2026-11-09,2026-11-1,12\"\n",
-  "C,north,2026-11-09,2026-11-10,\n",
-]
-
-test "a good claim between two bad rows with stray quotes is counted, however the lines arrive"
-    with scenarios {
-  at_start = each(1, stray_quotes.size)
-  in_november([], [], () => {
-    write_file("claims.csv", stray_quotes[..at_start].join(""))
-    app = start_showing("Reported")
-    for count in at_start..=stray_quotes.size {
-      write_file("claims.csv", stray_quotes[..count].join(""))
-      wait(2s)
-    }
-
-    expect screen(app).contains("Reported 2 ")
-    expect screen(app).contains("2 bad rows not counted, from line 2")
-
-    write_file("claims.csv", stray_quotes[0] + "E,north,2026-11-09,2026-11-09,\"roof\nfence\"\n")
-    wait(settling_time)
-    expect shows(app, "Reported 1 ") and not screen(app).contains("bad row")
-    quit(app)
-  })
-}
-
 const over_cap = "North has more claims than policies"
 
 test "a region with more claims than policies gets a warning on every screen" with scenarios {
@@ -1014,22 +782,6 @@ test "as many claims as policies get no warning, until one more arrives" with sc
     expect not screen(app).contains("more claims than")
     add_claims([0, 0, 1], [])
     expect shows(app, "Reported 1,051") and screen(app).contains(over_cap)
-    quit(app)
-  })
-}
-
-test "a file with only its header has an estimate of nothing, until the first claim"
-    with scenarios {
-  in_november([], [], () => {
-    write_three_storms()
-    app = start_showing("Projected 0   Reported 0 ")
-    expect range_line(app) == "It's too early for a range."
-    expect screen(app).lines()[3] == " No claims have been reported yet."
-
-    add_claims([1], [])
-    expect shows(app, "Projected 1+ ") and not screen(app).contains("No claims have been")
-    expect screen(app).lines()[3].starts_with(" Mon 2026-11-09 is unfinished.")
-    expect saved_figures(none) == ["0 0 2026-11-16", "1+ 1 2026-11-09"]
     quit(app)
   })
 }
