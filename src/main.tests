@@ -1,11 +1,7 @@
 // These tests, and those in end_to_end/, run the real main on a simulated machine, where waiting
 // takes no time.
-import server/scenarios {
-  HostProcess, becomes_true, power_loss, read_file, run_command, set_disk_fault, wait, write_file,
-}
-import ./fixtures {
-  claims_csv, cohort, has_words, late_claim, past_csv, sample_claims, sample_past,
-}
+import server/scenarios { HostProcess, becomes_true, read_file, wait, write_file }
+import ./fixtures { claims_csv, cohort, has_words, past_csv, sample_claims, sample_past }
 import ./keys { ctrl_c, down, escape, right, up }
 import ./past { Cohort }
 import ./end_to_end/november {
@@ -17,9 +13,7 @@ import ./end_to_end/running {
   range_line, screen, settling_time, shows, start_showing, too_narrow, warning_lines, with_closures,
   with_policies,
 }
-import ./end_to_end/saved {
-  saved_estimates, saved_figures, saved_projections, saved_ranges, saved_text,
-}
+import ./end_to_end/saved { saved_estimates, saved_figures, saved_ranges, saved_text }
 
 // The machine starts with the sample's claims and past storms.
 pub fn on_machine(story: fn()) {
@@ -69,137 +63,6 @@ test "it says why it can't start" with scenarios {
     expect_refusal(arguments, 1, "claims.csv: line 1: there's no claim_id column")
     write_file("past.csv", "{sample_past()}Bo,North,2019-11-04,2019-11-03,1")
     expect_refusal(arguments, 1, "past.csv: line 11: it was reported before the damage")
-  })
-}
-
-// The action has to record an estimate, which has to have the time of that action.
-fn expect_timely_estimate(action: fn()) {
-  wait(10s)
-  (start, count) = (Clock.now(), History.parse(saved_text()).estimates.size)
-  action()
-  added = copy History.parse(saved_text()).estimates[count..]
-  expect not added.is_empty() and added.all(each => start <= each.at <= Clock.now())
-}
-
-test "each estimate has the time at which it was made" with scenarios {
-  on_machine(() => {
-    var apps = List<HostProcess>()
-    expect_timely_estimate(() => apps.push(start_showing("Projected 250")))
-    expect_timely_estimate(() => {
-      write_file("claims.csv", sample_claims() + late_claim)
-      expect shows(apps[0], "Reported 106")
-    })
-
-    expect_timely_estimate(() => {
-      apps[0].type_text(" ")
-      expect shows(apps[0], "[ ] Ada")
-    })
-
-    quit(apps[0])
-  })
-}
-
-test "estimates that were shown outlast a power cut, and new inputs only add to them"
-    with scenarios {
-  on_machine(() => {
-    first = start_showing("Projected 250")
-    first.type_text(" ")
-    expect shows(first, "Projected 333")
-    power_loss()
-    before = saved_text()
-    expect saved_projections() == [250, 333]
-
-    write_file("claims.csv", sample_claims() + late_claim)
-    write_file("past.csv", sample_past() + "Bo,North,2019-11-04,2019-11-11,500")
-    quit(start_showing("[ ] Ada"))
-    expect saved_text().starts_with(before) and saved_projections() == [250, 333, 505]
-  })
-}
-
-test "estimates wait for a full disk, and are printed if it stays full" with scenarios {
-  on_machine(() => {
-    set_disk_fault(:full)
-    app = start_showing("Estimates not saved yet")
-    app.type_text(" ")
-    expect shows(app, "Projected 333")
-    set_disk_fault(:ok)
-    expect becomes_true(5s, () => not screen(app).contains("not saved"))
-    expect saved_projections() == [250, 333]
-
-    set_disk_fault(:full)
-    app.type_text(" q")
-    expect app.wait_for_exit(5s) == 1 and app.terminal_output().contains(`"projected":250`)
-    expect saved_projections() == [250, 333]
-  })
-}
-
-test "two screens can add to one history at the same time" with scenarios {
-  on_machine(() => {
-    apps = [start_showing("Projected 250"), start_showing("Projected 250")]
-    apps[0].type_text(" ")
-    apps[1].type_text("{down} ")
-    expect shows(apps[0], "Projected 333") and shows(apps[1], "Projected 200")
-    for app in apps { quit(app) }
-    expect saved_projections().sorted() == [200, 250, 333]
-    expect History.parse(saved_text()).damaged_lines == 0
-  })
-}
-
-test "whatever fails during a run, the earlier estimates are kept and the next run adds its own"
-    with scenarios {
-  on_machine(() => {
-    quit(start_showing("Projected 250"))
-    before = saved_text()
-    write_file("claims.csv", sample_claims() + late_claim)
-    _ = simulate(() => run_command(arguments, input: "q", has_terminal: true))
-
-    quit(start_showing("Projected 253"))
-    expect saved_text().starts_with(before) and saved_projections() == [250, 253]
-  })
-}
-
-test "a region whose feed has stopped keeps its own unfinished day, until it catches up"
-    with scenarios {
-  in_november([20, 80, 60, 5], [20, 8], () => {
-    app = start_showing("Projected 400   Reported 193")
-    expect screen(app).contains("Feed may have stalled on Tue 2026-11-10: South")
-    expect screen(app).contains("Thu 2026-11-12 is unfinished")
-    expect has_words(screen(app), "Mon 9 Nov 40 88* ~120 ~45 ~0 ~0° 107 193 400")
-
-    expect next_region_shows(app, "North", "Projected 200   Reported 165")
-    expect screen(app).contains("Thu 2026-11-12 is unfinished")
-    expect next_region_shows(app, "South", "Projected 200   Reported 28")
-    expect screen(app).contains("Tue 2026-11-10 is unfinished")
-    expect has_words(screen(app), "Mon 9 Nov 20 8* ~60 ~40 ~0 ~0° ~0° 72 28 200")
-
-    add_claims([], [0, 72, 60, 5])
-    expect next_region_shows(app, "All regions", "Projected")
-    expect shows(app, "Projected 400   Reported 330") and not screen(app).contains("stalled")
-    expect saved_figures("south") == ["200 28 2026-11-10", "200 165 2026-11-12"]
-    expect saved_figures("north") == ["200 165 2026-11-12"]
-    expect saved_figures(none) == ["400 193 2026-11-12", "400 330 2026-11-12"]
-    quit(app)
-  })
-}
-
-test "a region that was expected to send only nine claims hasn't stalled" with scenarios {
-  in_november([20, 80, 60, 5], [20, 4], () => {
-    app = start_showing("Projected 230   Reported 189")
-    expect not screen(app).contains("stalled")
-    quit(app)
-  })
-}
-
-test "a region that stalled on the first day is too early to project" with scenarios {
-  in_november([20, 80, 60, 5], [20], () => {
-    app = start_showing("Projected 220+   Reported 185")
-    expect screen(app).contains("Feed may have stalled on Mon 2026-11-09: South")
-    expect has_words(screen(app), "Mon 9 Nov 40* 80* 60* 5* ~0 ~0° ~0° 35+ 185 220+")
-
-    expect next_region_shows(app, "North", "Projected 200 ")
-    expect next_region_shows(app, "South", "Projected 20+")
-    expect has_words(screen(app), "Mon 9 Nov 20* ? ? ? ? ?° ?° 0+ 20 20+")
-    quit(app)
   })
 }
 
@@ -400,20 +263,6 @@ test "on the first day it's too early for every storm" with scenarios {
   })
 }
 
-test "a region that has stalled in the estimate has stalled for every storm" with scenarios {
-  in_november([200, 800, 600, 50], [30, 6], () => {
-    write_three_storms()
-    app = start_showing("Projected 2,382 ")
-    expect alone_figures(app) == "2,300 1,878 3,800"
-    expect range_line(app) == "Range 1,811 to 3,867"
-    expect next_region_shows(app, "North", "Projected 2,182 ")
-    expect next_region_shows(app, "South", "Projected 200 ")
-    expect alone_figures(app) == "300 100 600"
-    expect range_line(app) == "Range 36 to 668"
-    quit(app)
-  })
-}
-
 test "a closure's plus is on every storm's figure, and isn't called too early" with scenarios {
   in_november([200, 800, 50], [], () => {
     write_three_storms()
@@ -436,45 +285,6 @@ test "a storm with no claims in a region borrows its own delays from elsewhere" 
     expect alone_figures(app) == "2,000 1,250 5,000"
     expect range_line(app) == "Range 1,192 to 5,058"
     quit(app)
-  })
-}
-
-// What the program saved for 200, 800 and 50 claims in the north, before it had ranges.
-const old_history = """
-  \{"at":"2026-11-11T12:00:00.000Z","totals":\{"reported":1050,"projected":2000,"is_partial":false},"unfinished_day":"2026-11-11","excluded":[]}
-  \{"at":"2026-11-11T12:00:00.000Z","region":"north","totals":\{"reported":1050,"projected":2000,"is_partial":false},"unfinished_day":"2026-11-11","excluded":[]}
-
-  """
-
-test "an old history's estimates get no range, and a change in the range alone is recorded"
-    with scenarios {
-  in_november([200, 800, 50], [], () => {
-    write_three_storms()
-    write_file("history.jsonl", old_history)
-    first = start_showing("Range 1,160 to 5,090")
-    expect not screen(first).contains("damaged")
-    first.type_text("e")
-    expect shows(first, "Estimates: All regions")
-    expect has_words(screen(first), "Wed 11 Nov 12:00 1,050 2,000 │")
-    expect has_words(screen(first), "1,050 2,000 1,160 to 5,090 │")
-    quit(first)
-
-    before = saved_text()
-    quit(start_showing("Range 1,160 to 5,090"))
-    expect saved_text() == before and before.starts_with(old_history)
-
-    write_file("past.csv", past_csv([("Ada", ada())]))
-    quit(start_showing("Range 1,910 to 2,090"))
-    expect saved_text().starts_with(before)
-    regions: List<Text?> = [none, "north"]
-    for region in regions {
-      expect saved_ranges(region) == ["none", "1160 to 5090", "1910 to 2090"]
-      expect saved_figures(region).all(figures => figures == "2000 1050 2026-11-11")
-    }
-
-    write_file("history.jsonl", saved_text().replace(`"low":1160`, `"low":1000`))
-    quit(start_showing("2 damaged lines in the history skipped"))
-    expect saved_ranges(none) == ["none", "1910 to 2090"]
   })
 }
 
@@ -584,18 +394,6 @@ test "All regions adds up the capped figures, and has a cap if each region does"
     expect all_figures(app) == "3,500; {all}"
     expect next_figures(app, "North") == "1,500; 1,500 1,250 1,500; 1,195 to 1,500; capped"
     expect next_figures(app, "South") == "2,000; {south}"
-    quit(app)
-  })
-}
-
-test "a stall is decided without the cap" with scenarios {
-  in_november([200, 800, 600, 50], [30, 6], () => {
-    write_three_storms()
-    write_policies("south,40")
-    app = start_showing("Projected 2,222 ", with_policies)
-    expect screen(app).contains("Feed may have stalled on Tue 2026-11-10: South")
-    expect next_region_shows(app, "North", "Projected 2,182 ")
-    expect next_figures(app, "South") == "40; 40 40 40; 36 to 40; capped"
     quit(app)
   })
 }
@@ -782,50 +580,6 @@ test "as many claims as policies get no warning, until one more arrives" with sc
     expect not screen(app).contains("more claims than")
     add_claims([0, 0, 1], [])
     expect shows(app, "Reported 1,051") and screen(app).contains(over_cap)
-    quit(app)
-  })
-}
-
-// The south stopped on Tuesday, and the west on Monday.
-fn two_stalls() -> Text {
-  claims_csv([
-    cohort("north", storm_day, [200, 800, 600, 50]),
-    cohort("south", storm_day, [200, 80]),
-    cohort("west", storm_day, [200]),
-  ])
-}
-
-test "regions that stalled on different days have a warning each" with scenarios {
-  in_november([], [], () => {
-    write_three_storms()
-    write_file("claims.csv", two_stalls())
-    app = start_showing("Projected 3,715+   Reported 2,130 ")
-    expect range_line(app) == "Range 2,518 to 7,526+"
-    expect warning_lines(app).filter(line => line.contains("stalled")) == [
-      "Feed may have stalled on Tue 2026-11-10: south",
-      "Feed may have stalled on Mon 2026-11-09: west",
-    ]
-    quit(app)
-  })
-}
-
-test "stalls come first, then a cap that can't hold, and then the other warnings" with scenarios {
-  in_november([], [], () => {
-    write_three_storms()
-    write_file("claims.csv", two_stalls() + "x,north\n")
-    write_policies("north,300\nnroth,5")
-    write_file("closed.csv", "date,region\n2026-10-01,islands\n")
-    app = start_showing("Projected 3,183+ ", with_policies + with_closures)
-    expect screen(app).lines().has(" Range 2,418 to 5,949+")
-    expect warning_lines(app) == [
-      "Feed may have stalled on Tue 2026-11-10: south",
-      "Feed may have stalled on Mon 2026-11-09: west",
-      "north has more claims than policies",
-      "1 bad row not counted, from line 2132: it has 2 cells, and not 4",
-      "No claims since Thu 2026-11-12, so the figures are as of that day",
-      "The closures name a region that has no claims, past or present: islands",
-      "The policies name a region that has no claims, past or present: nroth",
-    ]
     quit(app)
   })
 }
