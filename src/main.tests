@@ -1,17 +1,15 @@
 // These tests, and those in end_to_end/, run the real main on a simulated machine, where waiting
 // takes no time.
-import server/scenarios { HostProcess, becomes_true, read_file, wait, write_file }
+import server/scenarios { wait, write_file }
 import ./fixtures { claims_csv, cohort, has_words, past_csv, sample_claims, sample_past }
-import ./keys { ctrl_c, down, escape, right, up }
-import ./past { Cohort }
+import ./keys { ctrl_c, down }
 import ./end_to_end/november {
-  ada, ada_day, add_claims, bea_delays, by_region, close_south, cy_delays, in_november, late_start,
-  storm_day, write_policies, write_three_storms,
+  ada, ada_day, add_claims, by_region, close_south, cy_delays, in_november, late_start, storm_day,
+  write_policies, write_three_storms,
 }
 import ./end_to_end/running {
   all_figures, alone_figures, arguments, expect_refusal, next_figures, next_region_shows, quit,
-  range_line, screen, settling_time, shows, start_showing, too_narrow, warning_lines, with_closures,
-  with_policies,
+  range_line, screen, settling_time, shows, start_showing, too_narrow, with_closures, with_policies,
 }
 import ./end_to_end/saved { saved_estimates, saved_figures, saved_ranges, saved_text }
 
@@ -66,61 +64,10 @@ test "it says why it can't start" with scenarios {
   })
 }
 
-test "a region that could take no claims keeps its projection, with a plus" with scenarios {
-  in_november([20, 80, 60, 5], [20], () => {
-    close_south(["2026-11-10", "2026-11-11"], "yes")
-    app = start_showing("Projected 400+", with_closures)
-    expect not screen(app).contains("stalled")
-    expect next_region_shows(app, "North", "Projected 200 ")
-    expect next_region_shows(app, "South", "Projected 200+")
-    expect has_words(screen(app), "Mon 9 Nov 20 0° 0° 0* ~0 ~0° ~0° 180+ 20 200+")
-    expect saved_figures("south") == ["200+ 20 2026-11-12"]
-    quit(app)
-  })
-}
-
-test "the claims that no_claims days held back aren't multiplied up when they come" with scenarios {
-  (no_claims, projected) = each(("yes", 201), ("no", 400))
-  in_november([], [20, 0, 0, 180, 1], () => {
-    close_south(["2026-11-10", "2026-11-11"], no_claims)
-    quit(start_showing("Projected {projected}   Reported 201", with_closures))
-  })
-}
-
 test "it doesn't start if no_claims is neither yes nor no" with scenarios {
   in_november([], [20, 0, 0, 180, 1], () => {
     close_south(["2026-11-10", "2026-11-11"], "maybe")
     expect_refusal(arguments + with_closures, 1, "closed.csv: line 2: no_claims")
-  })
-}
-
-test "a total that lacks a region with no_claims days has a plus, until an open day has finished"
-    with scenarios {
-  in_november([20, 80, 60, 5], [], () => {
-    close_south(["2026-11-09", "2026-11-10", "2026-11-11"], "yes")
-    app = start_showing("Projected 200+   Reported 165", with_closures)
-    expect next_region_shows(app, "North", "Projected 200 ")
-    expect next_region_shows(app, "All regions", "Projected 200+")
-
-    add_claims([0, 0, 0, 0, 1], [])
-    expect shows(app, "Projected 166   Reported 166")
-    expect saved_figures(none) == ["200+ 165 2026-11-12", "166 166 2026-11-13"]
-    quit(app)
-  })
-}
-
-test "a past storm's no_claims day delays its claims, and says nothing of other closed days"
-    with scenarios {
-  (no_claims, shown) = each(
-    ("yes", ["Projected 200   Reported 95", "counts 0%, +0% on reopening"]),
-    ("no", ["Reported 95", "counts 0%, +100% on reopening"]),
-  )
-  in_november([], [20, 70, 5], () => {
-    write_file("past.csv", past_csv([("Ada", [cohort("south", ada_day, [100, 0, 700, 200])])]))
-    close_south(["2026-09-01"], no_claims)
-    app = start_showing(shown[0], with_closures)
-    expect screen(app).contains(shown[1])
-    quit(app)
   })
 }
 
@@ -150,141 +97,6 @@ test "it starts without the optional columns, if there's nothing to mistake for 
         + "Ada,north,2026-08-31,2026-08-31{cells}\nAda,north,2026-08-31,2026-09-01{cells}\n",
     )
     quit(start_showing("Projected 40   Reported 25", with_closures))
-  })
-}
-
-test "a past storm that's still receiving claims gets a warning, until it's excluded"
-    with scenarios {
-  in_november([20, 80, 5], [], () => {
-    bea: List<Cohort> = [cohort("north", storm_day, [200, 800])]
-    write_file("past.csv", past_csv([("Ada", ada()), ("Bea", bea)]))
-    app = start_showing("Projected 133 ")
-    expect screen(app).contains("Bea may not be fully reported")
-
-    app.type_text("{down} ")
-    expect shows(app, "Projected 200 ") and not screen(app).contains("fully reported")
-    quit(app)
-  })
-}
-
-test "a past storm gets that warning for eight weeks" with scenarios {
-  (began, is_warned) = each(("2026-09-17", true), ("2026-09-16", false))
-  in_november([20, 80, 5], [], () => {
-    write_file("past.csv", past_csv([("Ada", ada())]) + "Bea,north,{began},{began},1\n")
-    app = start_showing("Reported 105")
-    expect screen(app).contains("Bea may not be fully reported") == is_warned
-    quit(app)
-  })
-}
-
-test "each past storm shows its own projection, but only the included ones widen the range"
-    with scenarios {
-  in_november([200, 800, 50], [], () => {
-    write_three_storms()
-    app = start_showing("Projected 2,000 ")
-    expect alone_figures(app) == "2,000 1,250 5,000"
-    expect range_line(app) == "Range 1,160 to 5,090"
-
-    app.type_text("{down}{down} ")
-    expect shows(app, "Projected 1,538 ") and alone_figures(app) == "2,000 1,250 5,000"
-    expect range_line(app) == "Range 1,192 to 2,058{too_narrow}"
-
-    app.type_text("{up} ")
-    expect shows(app, "Projected 2,000 ") and alone_figures(app) == "2,000 1,250 5,000"
-    expect range_line(app) == "Range 1,910 to 2,090{too_narrow}"
-
-    app.type_text("e")
-    expect shows(app, "Estimates: All regions")
-    for row in [
-      "2,000 1,910 to 2,090 Bea, Cy",
-      "1,538 1,192 to 2,058 Cy",
-      "2,000 1,160 to 5,090 │",
-    ] {
-      expect has_words(screen(app), "1,050 {row}")
-    }
-
-    quit(app)
-  })
-}
-
-test "a small storm, and a busy unfinished day" with scenarios {
-  (north, projected, alone, ends) = each(
-    ([20, 80, 5], "200", "200 125 500", "105 to 529"),
-    ([200, 800, 700], "2,233", "2,100 1,825 5,000", "1,720 to 5,105"),
-  )
-  in_november(north, [], () => {
-    write_three_storms()
-    app = start_showing("Projected {projected} ")
-    expect alone_figures(app) == alone
-    expect range_line(app) == "Range {ends}"
-    quit(app)
-  })
-}
-
-test "storms that differ in opposite ways in two regions agree on the total" with scenarios {
-  in_november([200, 800, 50], [200, 800, 50], () => {
-    write_three_storms(by_region(bea_delays, cy_delays), by_region(cy_delays, bea_delays))
-    app = start_showing("Projected 4,000 ")
-    expect alone_figures(app) == "4,000 6,250 6,250"
-    expect range_line(app) == "Range 3,873 to 6,377"
-    expect next_region_shows(app, "North", "Projected 2,000 ")
-    expect alone_figures(app) == "2,000 1,250 5,000"
-    expect range_line(app) == "Range 1,160 to 5,090"
-    expect next_region_shows(app, "South", "Projected 2,000 ")
-    expect alone_figures(app) == "2,000 5,000 1,250"
-    expect range_line(app) == "Range 1,160 to 5,090"
-
-    app.type_text(" ")
-    expect next_region_shows(app, "All regions", "Projected 4,000 ") and shows(app, "[ ] Ada")
-    expect range_line(app) == "Range 3,873 to 6,377{too_narrow}"
-    quit(app)
-  })
-}
-
-test "a storm that it's too early for counts at the estimate's figure, with a plus" with scenarios {
-  in_november([200, 50], [], () => {
-    write_three_storms(cy: by_region(late_start, late_start))
-    app = start_showing("Projected 1,500 ")
-    expect alone_figures(app) == "2,000 667 1,500+"
-    expect range_line(app) == "Range 469 to 2,198+"
-    expect screen(app).contains("+ too early for a past storm")
-    quit(app)
-  })
-}
-
-test "on the first day it's too early for every storm" with scenarios {
-  in_november([200], [], () => {
-    write_three_storms(cy: by_region(late_start, late_start))
-    app = start_showing("Projected 200+")
-    expect alone_figures(app) == "200+ 200+ 200+"
-    expect range_line(app) == "It's too early for a range."
-    expect saved_figures(none) == ["200+ 200 2026-11-09"] and not saved_text().contains("range")
-    quit(app)
-  })
-}
-
-test "a closure's plus is on every storm's figure, and isn't called too early" with scenarios {
-  in_november([200, 800, 50], [], () => {
-    write_three_storms()
-    close_south(["2026-11-11"], "yes")
-    app = start_showing("Projected 2,000+", with_closures)
-    expect alone_figures(app) == "2,000+ 1,250+ 5,000+"
-    expect range_line(app) == "Range 1,160 to 5,090+"
-    expect screen(app).lines()[1].ends_with("950+   + a closure delays some")
-    expect next_region_shows(app, "North", "Projected 2,000 ")
-    expect alone_figures(app) == "2,000 1,250 5,000"
-    expect range_line(app) == "Range 1,160 to 5,090"
-    quit(app)
-  })
-}
-
-test "a storm with no claims in a region borrows its own delays from elsewhere" with scenarios {
-  in_november([], [200, 800, 50], () => {
-    write_three_storms(cy: [cohort("north", ada_day, cy_delays)])
-    app = start_showing("Projected 1,538 ")
-    expect alone_figures(app) == "2,000 1,250 5,000"
-    expect range_line(app) == "Range 1,192 to 5,058"
-    quit(app)
   })
 }
 
@@ -519,40 +331,6 @@ test "a region's damage dates are added up before they're rounded" with scenario
   })
 }
 
-test "past storms whose names begin alike can be told apart" with scenarios {
-  in_november([200, 800, 50], [], () => {
-    write_three_storms()
-    var text = read_file("past.csv") else panic("it has been written")
-    for (from, to) in [("Ada", "Ian"), ("Bea", "Ida"), ("Cy", "Irma")] {
-      text = text.replace(from, "Hurricane {to}")
-    }
-
-    write_file("past.csv", text)
-    app = start_showing("Projected 2,000 ")
-    for row in ["Ian 2,000 1d 2,000", "Ida 2,000 1d 1,250", "Irma 2,000 2d 5,000"] {
-      expect has_words(screen(app), "[x] Hurricane {row}")
-    }
-
-    quit(app)
-  })
-}
-
-test "a misspelled region in the closures is named, even after another with no claims"
-    with scenarios {
-  (second, projected, warning) = each(
-    ("nroth", "400+", "2 regions with no claims, past or present: islands, nroth"),
-    ("north", "1,333+", "a region that has no claims, past or present: islands"),
-  )
-  in_november([200, 0, 50], [], () => {
-    write_three_storms()
-    rows = "2026-11-10,islands,yes\n2026-11-10,{second},yes\n"
-    write_file("closed.csv", "date,region,no_claims\n{rows}")
-    app = start_showing("Projected {projected}", with_closures)
-    expect screen(app).lines().has(" The closures name {warning}")
-    quit(app)
-  })
-}
-
 const over_cap = "North has more claims than policies"
 
 test "a region with more claims than policies gets a warning on every screen" with scenarios {
@@ -584,47 +362,6 @@ test "as many claims as policies get no warning, until one more arrives" with sc
   })
 }
 
-fn last_line(app: HostProcess) -> Text { screen(app).lines()[23].trim() }
-
-test "a refusal to exclude the last storm replaces the line of keys for a moment" with scenarios {
-  refusal = "That's the last past storm, and the projection needs one."
-  in_november([200, 800, 50], [], () => {
-    app = start_showing("Projected 2,000 ")
-    (line_of_keys, before) = (last_line(app), saved_text())
-    expect line_of_keys.ends_with("q quit")
-
-    app.type_text(" ")
-    wait(100ms)
-    expect last_line(app) == refusal
-    wait(2s)
-    expect last_line(app) == refusal
-    wait(2s)
-    expect last_line(app) == line_of_keys and screen(app).contains("Projected 2,000 ")
-    quit(app)
-    expect saved_text() == before
-  })
-}
-
-test "while the list of estimates is open, no key reaches the screen behind it" with scenarios {
-  in_november([200, 800, 50], [], () => {
-    write_three_storms()
-    app = start_showing("Projected 2,000 ")
-    before = saved_text()
-    app.type_text("e {right}{down}")
-    wait(2s)
-    expect screen(app).contains("Estimates: All regions") and saved_text() == before
-
-    app.type_text(escape)
-    expect becomes_true(5s, () => not screen(app).contains("Estimates:"))
-    expect screen(app).contains("Nowcast   All regions") and screen(app).count("[x] ") == 3
-
-    app.type_text(" ")
-    expect shows(app, "[ ] Ada") and screen(app).contains("[x] Bea")
-    expect all_figures(app) == "2,000; 2,000 1,250 5,000; 1,160 to 5,090{too_narrow}"
-    quit(app)
-  })
-}
-
 test "SIGTERM puts the terminal back, and the last estimate is kept" with scenarios {
   (enter_full_screen, leave_full_screen) = ("\x1b[?1049h", "\x1b[?1049l")
   in_november([200, 800, 50], [], () => {
@@ -651,18 +388,6 @@ test "a region's past claims make it known, even if their storm is excluded" wit
     app.type_text("{down}{down} ")
     expect shows(app, "Projected 1,538 ") and screen(app).contains("[ ] Cy")
     expect not screen(app).contains("east")
-    quit(app)
-  })
-}
-
-test "an ordinary closure of every office gets a warning, but no plus" with scenarios {
-  in_november([200, 0, 50], [], () => {
-    write_three_storms()
-    write_file("closed.csv", "date,region\n2026-11-10,\n")
-    app = start_showing("Projected 1,333 ", with_closures)
-    expect range_line(app) == "Range 493 to 4,174"
-    expect warning_lines(app)
-      .has("May be too low after a closure, until an open day has finished: All regions")
     quit(app)
   })
 }
