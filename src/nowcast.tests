@@ -1,3 +1,4 @@
+// The helpers at the top also serve the tests of the nowcast's parts.
 import random
 import time
 import ./calendar { Closure, Weekend, parse_closures }
@@ -30,7 +31,44 @@ fn capping(region: Str, cap: Cap) -> Policies {
   Policies { caps: Map.of_pairs([(copy region, cap)]) }
 }
 
+// Closures that took no claims, from `first` to `last`. A blank region is every office.
+fn no_claims_days(first: Day, last: Day, region: Str) -> List<Closure> {
+  var text = "date,region,no_claims\n"
+  for day in first..=last { text.add("{time.Date.from_day_number(day)},{region},yes\n") }
+  parse_closures(text)
+}
+
+const places: List<Text> = ["north", "south", "west"]
+
+// Up to five weeks of claims, which may be a handful or thousands, and fall off on closed days.
+fn random_cohort(edit rng: random.Rng, region: Str, damaged: Day, calendar: Calendar) -> Cohort {
+  most = [3, 12, 400][rng.below(3)]
+  by_delay = List.filled_by(rng.below(35), delay => {
+    is_closed = plain_model.is_closed(calendar, region, damaged + delay)
+    rng.below(most) / if is_closed { 3 } else { 1 }
+  })
+
+  cohort(region, damaged, by_delay + [1])
+}
+
+// Up to four closures during the past storms, and four during the live one.
+fn random_calendar(edit rng: random.Rng) -> Calendar {
+  weekdays = Set.of([5, 6].first_items(rng.below(3)))
+  closures = List.filled_by(rng.below(9), at => Closure {
+    day: monday - 70 * (at % 2) + rng.below(14),
+    region: places.get(rng.below(4)).map(name => copy name),
+    takes_no_claims: rng.below(3) == 0,
+  })
+
+  Calendar { weekend: Weekend { weekdays }, closures }
+}
+
+type Offset = Int where 0 <= it <= 9
+type Delays = List<u8> where it.size <= 12
+
 fn counts(line: Line) -> List<Int> { line.cells.map(cell => cell.count) }
+
+fn claims_in(live: Cohort) -> Int { live.counts.values().sum() }
 
 // A region's rows added up, after its cap.
 fn Nowcast.unrounded(self, key: Text) -> Unrounded {
@@ -40,6 +78,18 @@ fn Nowcast.unrounded(self, key: Text) -> Unrounded {
   }
 
   sum
+}
+
+fn is_within(claims: F64, actual: Int, expected: F64) -> Bool {
+  (F64(actual) - expected).abs() <= claims + float_error
+}
+
+fn plain_alone(alone: Model, estimate: Model, own: [Cohort], day: Day, cap: Int?) -> F64 {
+  figure = own.sum(live => {
+    alone.projection(live, day) else (estimate.projection(live, day) else F64(claims_in(live)))
+  })
+
+  plain_model.capped(figure, own.sum(live => claims_in(live)), cap)
 }
 
 test "the missing part of a row is filled in from past storms" {
@@ -114,72 +164,6 @@ test "an empty file, and damage in a mistyped year, give plain answers" {
   expect totals.projected == 1 and not totals.has_plus
 }
 
-type Place = north | south
-type Offset = Int where 0 <= it <= 9
-type Delays = List<u8> where it.size <= 12
-
-test "the cells add up to their row, and the rows and regions to the total" (
-  live: List<(Place, Offset, Delays)>,
-  past_delays: Delays,
-  past_start: Offset,
-  age: Offset,
-  takes_no_claims: Bool,
-  south_cap: u16?,
-) {
-  cohorts = live.map(((place, offset, delays)) => {
-    cohort(place.name, monday + offset, delays.map(count => Int(count)))
-  })
-
-  storms = [storm("Ada", monday - past_start, past_delays.map(count => Int(count)) + [1])]
-  closures: List<Closure> = [Closure { day: monday + 2, region: "south", takes_no_claims }]
-  calendar = Calendar { ..weekends(), closures }
-  policies = if south_cap is some(cap) { capping("south", Int(cap) + 1) } else { Policies {} }
-  nowcast = nowcast_of(cohorts, monday + age, storms, calendar, policies)
-
-  all = nowcast.totals(none)
-  expect all.reported + nowcast.postdated == cohorts.sum(each => each.counts.values().sum())
-  (north, south) = (nowcast.unrounded("north"), nowcast.unrounded("south"))
-  expect all.projected == north.plus(south).rounded().projected
-  expect nowcast.totals("north").projected == north.rounded().projected
-  expect nowcast.totals("south").projected == south.rounded().projected
-
-  lines = nowcast.damage_dates(none).map(damaged => nowcast.line(none, damaged, 0, 40))
-  expect all.projected == lines.sum(line => line.totals.projected)
-  for damaged in nowcast.damage_dates(none) {
-    parts = nowcast.region_keys().map(key => nowcast.line(key, damaged, 0, 14))
-    line = nowcast.line(none, damaged, 0, 14)
-    expect line.totals.reported == parts.sum(part => part.totals.reported)
-    for at, cell in line.cells {
-      // Each of the three screens rounds a projected cell by less than a claim.
-      difference = cell.count - parts.sum(part => part.cells[at].count)
-      expect difference.abs() <= if cell.kind is :projected { 2 } else { 0 }
-      kinds = parts.map(part => part.cells[at].kind)
-      expect (cell.kind is :projected) == kinds.has(:projected)
-      expect (cell.kind is :finished) == kinds.all(kind => kind is :finished)
-      expect cell.kind is not :unknown or cell.count == 0
-      expect cell.is_closed == parts.any(part => part.cells[at].is_closed)
-    }
-  }
-
-  regions: List<Text?> = [none, "north", "south"]
-  for region in regions {
-    for damaged in nowcast.damage_dates(region) {
-      line = nowcast.line(region, damaged, 0, 40)
-      expect line.cells.all(cell => cell.count >= 0) and line.rest() >= 0
-
-      // During a stall, one region's claims can share a cell with another's projection.
-      if region is not none or nowcast.stalls.is_empty() {
-        seen = line.cells.filter(cell => cell.kind is :finished | :unfinished)
-        expect seen.sum(cell => cell.count) == line.totals.reported
-      }
-    }
-  }
-}
-
-fn is_within(claims: F64, actual: Int, expected: F64) -> Bool {
-  (F64(actual) - expected).abs() <= claims + float_error
-}
-
 // With the offices always open, the method is the textbook one, worked out here in floats.
 test "it agrees with a plain chain ladder" (live: Delays, past_delays: Delays, so_far: u8) {
   past_counts = past_delays.map(count => Int(count)) + [1]
@@ -199,31 +183,6 @@ test "it agrees with a plain chain ladder" (live: Delays, past_delays: Delays, s
   expected = scale * F64(past_counts.sum()) + excess
 
   expect is_within(0.5, totals.projected, expected)
-}
-
-const places: List<Text> = ["north", "south", "west"]
-
-// Up to five weeks of claims, which may be a handful or thousands, and fall off on closed days.
-fn random_cohort(edit rng: random.Rng, region: Str, damaged: Day, calendar: Calendar) -> Cohort {
-  most = [3, 12, 400][rng.below(3)]
-  by_delay = List.filled_by(rng.below(35), delay => {
-    is_closed = plain_model.is_closed(calendar, region, damaged + delay)
-    rng.below(most) / if is_closed { 3 } else { 1 }
-  })
-
-  cohort(region, damaged, by_delay + [1])
-}
-
-// Up to four closures during the past storms, and four during the live one.
-fn random_calendar(edit rng: random.Rng) -> Calendar {
-  weekdays = Set.of([5, 6].first_items(rng.below(3)))
-  closures = List.filled_by(rng.below(9), at => Closure {
-    day: monday - 70 * (at % 2) + rng.below(14),
-    region: places.get(rng.below(4)).map(name => copy name),
-    takes_no_claims: rng.below(3) == 0,
-  })
-
-  Calendar { weekend: Weekend { weekdays }, closures }
 }
 
 test "it agrees with the plain model, over regions, damage dates and closures" (seed: u64) {
@@ -425,13 +384,6 @@ test "a stall leaves unfinished even a damage date that the region has sent noth
   expect line.cells.map(cell => cell.kind) == [:unfinished, :unfinished, :unfinished, :projected]
 }
 
-// Closures that took no claims, from `first` to `last`. A blank region is every office.
-fn no_claims_days(first: Day, last: Day, region: Str) -> List<Closure> {
-  var text = "date,region,no_claims\n"
-  for day in first..=last { text.add("{time.Date.from_day_number(day)},{region},yes\n") }
-  parse_closures(text)
-}
-
 test "a day that could take no claims never lowers a projection by being quiet" (seed: u64) {
   var rng = random.new(seed)
   ordinary = random_calendar(edit rng)
@@ -495,220 +447,4 @@ test "a region with no claims keeps the total's plus through its own ordinary cl
   live = [cohort("north", monday, [20, 0, 140, 1])]
   nowcast = nowcast_of(live, monday + 3, usual(), Calendar { ..weekends(), closures })
   expect nowcast.totals(none).has_plus and not nowcast.totals("north").has_plus
-}
-
-test "a cap that's below the reported claims leaves them all, with none to come" {
-  live = [cohort("north", monday, [20, 80, 5])]
-  nowcast = nowcast_of(live, monday + 2, usual(), weekends(), capping("north", each(1, 104, 105)))
-  line = nowcast.line(none, monday, 0, 5)
-  expect counts(line) == [20, 80, 5, 0, 0] and line.rest() == 0
-  expect nowcast.totals(none).projected == 105 and nowcast.totals("north").projected == 105
-}
-
-test "rows that tie share the last claim under a cap, whatever the order of the file" {
-  storms = [storm("Ada", monday - 70, [500, 0, 0, 0, 0, 500])]
-  live =
-    [0, 1, 2].map(at => cohort("north", monday + at, [10])) + [cohort("south", monday + 3, [1])]
-  in_order = if each(false, true) { live } else { live.reversed() }
-  nowcast = nowcast_of(in_order, monday + 3, storms, never_closed(), capping("north", 31))
-  expect [0, 1, 2].map(at => nowcast.line("north", monday + at, 0, 0).totals.projected)
-    == [10, 11, 10]
-}
-
-test "caps lower the figures as the plain model says, and change nothing else" (seed: u64) {
-  var rng = random.new(seed)
-  calendar = random_calendar(edit rng)
-  storms = List.filled_by(2, _ => {
-    Storm.new("Past", [random_cohort(edit rng, places[rng.below(2)], monday - 70, calendar)])
-  })
-
-  var live = List<Cohort>()
-  for place in places {
-    for at in 0..4 {
-      live.push(random_cohort(edit rng, place, monday + 2 * at, calendar))
-    }
-  }
-
-  today = monday + rng.below(21)
-  before = nowcast_of(live, today, storms, calendar)
-  var policies = Policies {}
-  for place in places {
-    totals = before.totals(place)
-    choices = [
-      0,
-      rng.below(totals.reported + 1),
-      totals.reported + rng.below(totals.to_come() + 1),
-      totals.projected - 1 + rng.below(3),
-    ]
-    if Cap.of(choices[rng.below(4)]) is some(cap) { policies.caps[place] = cap }
-  }
-
-  after = nowcast_of(live, today, storms, calendar, policies)
-  expect after.stalls == before.stalls
-  for place in places {
-    expect_capped(after.totals(place), before.totals(place), policies.caps.get(place))
-    expect after.is_capped(place) == (after.totals(place) != before.totals(place))
-    expect_shrunk_rows(after, before, place)
-  }
-
-  expect after.totals(none).projected
-    == projection.round(places.sum(place => after.unrounded(place).projected))
-  expect after.totals(none).has_plus == before.totals(none).has_plus
-  expect after.is_capped(none) == (after.totals(none) != before.totals(none))
-
-  for own in storms.map(each => OwnPattern.learn(each, calendar)) {
-    (alone, full) = (after.alone(own), before.alone(own))
-    for place in places {
-      expect_capped(alone.totals(place), full.totals(place), policies.caps.get(place))
-    }
-
-    // Each of the four figures is rounded by half a claim at most.
-    sum = places.sum(place => alone.totals(place).projected)
-    expect (alone.totals(none).projected - sum).abs() < 2
-    expect alone.is_capped(none) == (alone.totals(none) != full.totals(none))
-    expect alone.totals(none).has_plus == full.totals(none).has_plus
-  }
-}
-
-fn expect_capped(after: Totals, before: Totals, cap: Int?) {
-  expect F64(after.projected) == plain_model.capped(F64(before.projected), before.reported, cap)
-  expect after.reported == before.reported and after.has_plus == before.has_plus
-}
-
-fn expect_shrunk_rows(after: Nowcast, before: Nowcast, region: Text) {
-  (left, all) = (after.unrounded(region).to_come(), before.unrounded(region).to_come())
-  var sum = 0
-  for damaged in before.damage_dates(region) {
-    (line, full) = (after.line(region, damaged, 0, 25), before.line(region, damaged, 0, 25))
-    sum += line.totals.projected
-    if left == all {
-      expect line == full
-      continue
-    }
-
-    proportion = F64(left) / F64(all)
-    (row, full_row) = (after.figures[region].rows[damaged], before.figures[region].rows[damaged])
-    expect row.projected <= full_row.projected
-    expect is_within(
-      1.0,
-      line.totals.to_come(),
-      F64(full_row.to_come()) / F64(one_claim) * proportion,
-    )
-    expect line.totals.reported == full.totals.reported
-    expect line.totals.has_plus == full.totals.has_plus and line.rest() >= 0
-    for at, cell in line.cells {
-      was = full.cells[at]
-      if cell.kind is :projected {
-        expect (F64(cell.count) - F64(was.count) * proportion).abs() < 2.0
-        expect 0 <= cell.count <= was.count + 1 and Cell { ..cell, count: was.count } == was
-      } else {
-        expect cell == was
-      }
-    }
-  }
-
-  expect sum == after.totals(region).projected
-}
-
-// One damage date's figures in the plain model, after any cap, with nothing rounded.
-data PlainRow { region: Text, damaged: Day, projected: F64, cells: List<F64> }
-
-const cells_compared = 8
-
-fn claims_in(live: Cohort) -> Int { live.counts.values().sum() }
-
-// `own` is one region's claims.
-fn plain_rows(model: Model, own: [Cohort], unfinished_day: Day, cap: Int?) -> List<PlainRow> {
-  figures = own.map(live => model.projection(live, unfinished_day) else F64(claims_in(live)))
-  reported = own.sum(live => claims_in(live))
-  to_come = figures.sum() - F64(reported)
-  left = plain_model.capped(figures.sum(), reported, cap) - F64(reported)
-  proportion = if left < to_come { left / to_come } else { 1.0 }
-  List.filled_by(own.size, at => {
-    live = own[at]
-    cells = List.filled_by(cells_compared, delay => {
-      day = live.damaged + delay
-      if day <= unfinished_day { return F64(live.counts.get(day) else 0) }
-      model.expected_on(live, unfinished_day, day) * proportion
-    })
-
-    projected = F64(claims_in(live)) + (figures[at] - F64(claims_in(live))) * proportion
-    PlainRow { region: live.region, damaged: live.damaged, projected, cells }
-  })
-}
-
-fn plain_alone(alone: Model, estimate: Model, own: [Cohort], day: Day, cap: Int?) -> F64 {
-  figure = own.sum(live => {
-    alone.projection(live, day) else (estimate.projection(live, day) else F64(claims_in(live)))
-  })
-
-  plain_model.capped(figure, own.sum(live => claims_in(live)), cap)
-}
-
-// `rows` are those of every region on that screen.
-fn expect_rounded_once(nowcast: Nowcast, region: Text?, rows: [PlainRow]) {
-  projected = nowcast.totals(region).projected
-  expect is_within(0.5, projected, rows.sum(row => row.projected))
-
-  var sum = 0
-  for damaged, parts in rows.group_by(row => row.damaged) {
-    line = nowcast.line(region, damaged, 0, cells_compared)
-    sum += line.totals.projected
-    expect is_within(1.0, line.totals.projected, parts.sum(part => part.projected))
-    expect is_within(2.0, line.rest(), parts.sum(part => part.projected - part.cells.sum()))
-    expect line.rest() >= 0 and nowcast.line(region, damaged, 5, 2).cells == line.cells[5..7]
-    for at, cell in line.cells {
-      expect cell.count >= 0 and is_within(1.0, cell.count, parts.sum(part => part.cells[at]))
-    }
-  }
-
-  expect sum == projected
-}
-
-test "however many regions and damage dates there are, no rounding adds up" (seed: u64) {
-  var rng = random.new(seed)
-  calendar = random_calendar(edit rng)
-  storms = List.filled_by(2, _ => {
-    storm("Past", monday - 70 + rng.below(7), List.filled_by(9, _ => rng.below(60)) + [1])
-  })
-
-  // Most regions are small, and some have stalled or have a cap near their claims.
-  var live = Map<Text, List<Cohort>>(), policies = Policies {}
-  last = rng.below(8)
-  for at in 0..[1, 3, 30][rng.below(3)] {
-    (key, most) = (places.get(at) else "r{at}", [2, 2, 3, 40][rng.below(4)])
-    latest = if rng.below(4) == 0 { rng.below(last + 1) } else { last }
-    own = List.filled_by(1 + rng.below(latest + 1), offset => {
-      cohort(key, monday + offset, [1] + List.filled_by(latest - offset, _ => rng.below(most)))
-    })
-
-    cap = 1 + rng.below(3 * own.sum(each => claims_in(each)))
-    if rng.below(3) == 0 { policies.caps[key] = cap }
-    live[key] = own
-  }
-
-  nowcast = nowcast_of(live.values().join([]), monday + last, storms, calendar, policies)
-  model = Model.new(storms.flat_map(each => each.cohorts), calendar)
-  var all = List<PlainRow>()
-  for key, own in live {
-    rows = plain_rows(model, own, nowcast.unfinished_day_in(key), policies.caps.get(key))
-    expect_rounded_once(nowcast, key, rows)
-    all.extend(rows)
-  }
-
-  expect_rounded_once(nowcast, none, all)
-
-  for each in storms {
-    (alone, by_itself) =
-      (nowcast.alone(OwnPattern.learn(each, calendar)), Model.new(each.cohorts, calendar))
-    var sum = 0.0
-    for key, own in live {
-      figure =
-        plain_alone(by_itself, model, own, nowcast.unfinished_day_in(key), policies.caps.get(key))
-      expect is_within(0.5, alone.totals(key).projected, figure)
-      sum += figure
-    }
-
-    expect is_within(0.5, alone.totals(none).projected, sum)
-  }
 }
