@@ -5,17 +5,30 @@ import extra/tui { Style }
 import ./history { History }
 import ./looks
 
+const made_width = "Wed 30 Sep 12:00".size
+const reported_width = "10,000,000".size
+const projected_width = "10,000,000+".size
+
 const columns = [
-  ui.TableColumn { title: "Made", width: :fixed(16) },
-  ui.TableColumn { title: "Reported", width: :fixed(10), align: :right },
-  ui.TableColumn { title: "Projected", width: :fixed(11), align: :right },
+  ui.TableColumn { title: "Made", width: :fixed(made_width) },
+  ui.TableColumn { title: "Reported", width: :fixed(reported_width), align: :right },
+  ui.TableColumn { title: "Projected", width: :fixed(projected_width), align: :right },
   ui.TableColumn { title: "Range", width: :fit, align: :right },
   ui.TableColumn { title: "Excluded", width: :fill },
 ]
 
-// The list leaves about 20 columns for the excluded storms, or more if one of these needs them.
+// A shorter range leaves the rest of this to the excluded storms.
+const room_for_range = "1,000,000 to 10,000,000+".size
+const least_room_for_names = 20
+
+// A dialog has a blank column inside each border.
+const dialog_trim = looks.borders + 2
+
+// How wide the dialog has to be to show any one of these storms as excluded.
 pub fn width_for(storms: [Text]) -> Size {
-  70 + max(storms.map(name => tui.display_width(name)).max() else 0, 20)
+  for_figures = made_width + reported_width + projected_width + room_for_range
+  for_names = max(storms.map(name => tui.display_width(name)).max() else 0, least_room_for_names)
+  dialog_trim + looks.list_trim(columns.size) + for_figures + for_names
 }
 
 // Names that don't all fit share the room, as long as each can keep this much.

@@ -13,6 +13,14 @@ pub const unfinished = Style { color: :yellow }
 pub const warning = Style { color: :red }
 pub const muted = Style { dim: true }
 
+// The columns that term_ui takes for a box, and for a list's scroll bar. It also leaves a gap of
+// one between a list's columns.
+pub const borders = 2
+const scroll_bar = 1
+
+// What a list takes besides the contents of its columns.
+pub fn list_trim(column_count: Size) -> Int { scroll_bar + column_count - 1 }
+
 // A plus marks a figure that may lack a part which it's too early to project, or which a closure
 // is holding back.
 pub fn count(number: Int, has_plus: Bool) -> Text {

@@ -1,5 +1,4 @@
 // What the screen shows, and what each key does.
-import unicode
 import extra/term_ui as ui
 import extra/tui { Run, Style }
 import ./app { App }
@@ -8,6 +7,7 @@ import ./graph
 import ./history_view
 import ./looks { one_line }
 import ./range { min_storms }
+import ./storms_view
 import ./triangle_view { Scroll }
 import ./warnings { Warning }
 
@@ -39,13 +39,14 @@ pub fn show(edit app: App, edit selection: Selection, now: Moment) {
     triangle_view.show(app.nowcast, region, rows.ceil_div(2), edit selection.scroll)
     ui.row(height: :fill, () => {
       graph.show(app.history, region, app.local)
-      storm_list(edit app, region, columns, edit selection, now)
+      selection.storm = storms_view.show(app, region, columns, selection.storm)
     })
   })
 
   for warning in warnings.of(app) { show_warning(warning) }
   help_line(edit selection)
 
+  if ui.is_pressed(:char(' ')) { toggle_storm(edit app, edit selection, now) }
   if ui.is_pressed(:right) { selection.region = regions[(position + 1) % regions.size] }
   if ui.is_pressed(:left) {
     selection.region = regions[(position - 1).floor_mod(regions.size)]
@@ -144,72 +145,11 @@ fn basis(app: App, region: Text?) {
   ])
 }
 
-// The least width of the list of storms, apart from the figures in Alone.
-const storm_list_width = 32
-
-// The border, the scroll bar, the gaps between the columns and the box before each name.
-const storm_list_trim = 10
-
-// How wide a name can ask to be. It's whole up to 20 characters at 80 columns, and 40 at 120.
-fn room_for_name(name: Str, screen_columns: Size) -> Int {
-  most = screen_columns / 2 - 20
-  if unicode.grapheme_count(name) <= most { tui.display_width(name) } else { most }
-}
-
-fn widest(title: Str, figures: [Text]) -> Size {
-  max(figures.map(figure => figure.size).max() else 0, title.size)
-}
-
-fn storm_list(
-  edit app: App,
-  region: Text?,
-  screen_columns: Size,
-  edit selection: Selection,
-  now: Moment,
-) {
-  claims = app.storms.map(storm => storm.claims.with_commas())
-  medians = app.storms.map(storm => "{storm.median_delay}d")
-  alone = app.alone.map(each => looks.projected_count(each.totals(region)))
-  (claims_width, median_width, alone_width) =
-    (widest("Claims", claims), widest("Median", medians), widest("Alone", alone))
-  storm_columns = [
-    ui.TableColumn { title: "", width: :fill },
-    ui.TableColumn { title: "Claims", width: :fixed(claims_width), align: :right },
-    ui.TableColumn { title: "Median", width: :fixed(median_width), align: :right },
-    ui.TableColumn { title: "Alone", width: :fixed(alone_width), align: :right },
-  ]
-
-  beside_names = storm_list_trim + claims_width + median_width + alone_width
-  for_names = app.storms.map(storm => room_for_name(storm.name, screen_columns)).max() else 0
-  width = min(max(storm_list_width + alone_width, beside_names + for_names), screen_columns)
-  name_width = max(width - beside_names, 0)
-
-  ui.panel("Past storms", width: :fixed(width), () => {
-    selection.storm = ui.table_list(
-      "storms",
-      storm_columns,
-      app.storms.size,
-      selection.storm,
-      takes_focus: false,
-      (row, column) => {
-        storm = app.storms[row]
-        style = Style { dim: app.is_excluded(storm) }
-        box = if app.is_excluded(storm) { "[ ]" } else { "[x]" }
-        match column {
-          0 => ui.label("{box} {looks.shorten(storm.name, name_width)}", style)
-          1 => ui.label(claims[row], style, :right)
-          2 => ui.label(medians[row], style, :right)
-          else => ui.label(alone[row], style, :right)
-        }
-      },
-    )
-  })
-
-  if ui.is_pressed(:char(' ')) {
-    selection.refusal = none
-    app.toggle_storm(app.storms[selection.storm].name, now) catch _ {
-      selection.refusal = "That's the last past storm, and the projection needs one."
-    }
+// Excludes the selected storm, or brings it back.
+fn toggle_storm(edit app: App, edit selection: Selection, now: Moment) {
+  selection.refusal = none
+  app.toggle_storm(app.storms[selection.storm].name, now) catch _ {
+    selection.refusal = "That's the last past storm, and the projection needs one."
   }
 }
 
