@@ -1,14 +1,14 @@
 // A Session runs the view with no terminal.
 import ./calendar { Calendar, Closure }
 import ./fixtures {
-  ada_delays, claims_csv, cohort, has_words, monday, sample_app, storm, wednesday_noon, weekends,
+  claims_csv, cohort, has_words, monday, sample_app, storm, wednesday_noon, weekends,
 }
 import ./history { History }
 import ./keys { down, home, left, page_down, page_up, right }
 import ./policies { Cap }
 
 // Returns the text on the screen after these keys are typed.
-fn screen_after(keys: Str, take app: App = sample_app(), size: (Int, Int) = (80, 24)) -> Text {
+pub fn screen_after(keys: Str, take app: App = sample_app(), size: (Int, Int) = (80, 24)) -> Text {
   var selection = Selection {}, session = ui.Session.new(size)
   session.send_keys(keys)
   frame = session.render((edit provider) => with ui.View = edit provider {
@@ -61,6 +61,54 @@ test "a caption that would be cut off gets a line of its own" {
   both = "+ too early for some, and a closure delays some"
   expect screen_after("", app_with_both_causes()).lines()[2] == " {both}"
   expect screen_after("", app_with_both_causes(), (100, 24)).lines()[1].ends_with("145+   {both}")
+}
+
+fn says_capped(keys: Str, caps: [(Text, Cap)]) -> Bool {
+  screen_after(keys, sample_app(caps: caps)).contains("capped by policies")
+}
+
+test "the caption for a cap is about the figures on that screen" {
+  // The north's highest Alone is Bo's 267, and its high end is 302.
+  expect says_capped(right, [("north", 301)]) and not says_capped("", [("north", 301)])
+  expect says_capped("", [("north", 265)]) and not says_capped(left, [("north", 265)])
+
+  // This takes Bo's Alone for all regions from 333⅓ to 332⅔, and both are shown as 333.
+  expect not says_capped("", [("north", 266)])
+
+  // Without Bo, the high end is 180, but Bo's Alone is still shown.
+  expect says_capped("{right}{down} ", [("north", 266)])
+  expect not says_capped("{right}{down} ", [("north", 267)])
+}
+
+test "the caption for a cap fits beside the longest others, and takes no more lines" {
+  claims = claims_csv([cohort("North", monday, [24_000, 0, 1])])
+  storms = [
+    storm("Ada", monday - 70, [110_000, 0, 4_890_000]),
+    storm("Bo", monday - 63, [1, 0, 999]),
+  ]
+  caps: List<(Text, Cap)> = [("north", 1_000_000)]
+  app = sample_app(calendar: south_takes_none(), caps: caps, claims: claims, storms: storms)
+  screen = screen_after("", app)
+  expect screen.lines()[1..4] == [
+    " Projected 1,000,000+   Reported 24,001   To come 975,999+",
+    " + too early for a past storm, and a closure delays some   capped by policies",
+    " Range 987,245 to 1,000,000+   probably too narrow: under 3 past storms",
+  ]
+  expect has_words(screen, "[x] Bo 1,000 2d 1,000,000+") and screen.contains("q quit")
+}
+
+test "the range and Alone aren't cut off in the millions, even beside long names and captions" {
+  claims = claims_csv([cohort("North", monday, [24_000, 0, 1]), cohort("North", monday + 2, [1])])
+  storms = [
+    storm("A storm with a very long name", monday - 70, [100_000, 0, 4_900_000]),
+    storm("Bo", monday - 7, [22, 0, 978]),
+  ]
+  screen =
+    screen_after("", sample_app(calendar: south_takes_none(), claims: claims, storms: storms))
+  expect screen.contains("Range 1,075,574 to 1,215,337+   probably too narrow: under 3 past storms")
+  expect has_words(screen, "5,000,000 2d 1,200,001+")
+    and has_words(screen, "[x] Bo 1,000 2d 1,090,910+")
+  expect screen.contains("+ too early for some, and a closure delays some")
 }
 
 test "the triangle marks what's unfinished, projected, closed and too early" {
@@ -174,130 +222,6 @@ test "one day's many stalls leave a line for another day's" {
   screen = screen_after("", sample_app(claims: claims_csv(live), written: thursday, now: thursday))
   expect screen.contains("Feed may have stalled on Mon 2020-01-06: Zone0, ")
   expect screen.contains("Feed may have stalled on Tue 2020-01-07: Late")
-}
-
-test "the range and Alone aren't cut off in the millions, even beside long names and captions" {
-  claims = claims_csv([cohort("North", monday, [24_000, 0, 1]), cohort("North", monday + 2, [1])])
-  storms = [
-    storm("A storm with a very long name", monday - 70, [100_000, 0, 4_900_000]),
-    storm("Bo", monday - 7, [22, 0, 978]),
-  ]
-  screen =
-    screen_after("", sample_app(calendar: south_takes_none(), claims: claims, storms: storms))
-  expect screen.contains("Range 1,075,574 to 1,215,337+   probably too narrow: under 3 past storms")
-  expect has_words(screen, "5,000,000 2d 1,200,001+")
-    and has_words(screen, "[x] Bo 1,000 2d 1,090,910+")
-  expect screen.contains("+ too early for some, and a closure delays some")
-}
-
-fn says_capped(keys: Str, caps: [(Text, Cap)]) -> Bool {
-  screen_after(keys, sample_app(caps: caps)).contains("capped by policies")
-}
-
-test "the caption for a cap is about the figures on that screen" {
-  // The north's highest Alone is Bo's 267, and its high end is 302.
-  expect says_capped(right, [("north", 301)]) and not says_capped("", [("north", 301)])
-  expect says_capped("", [("north", 265)]) and not says_capped(left, [("north", 265)])
-
-  // This takes Bo's Alone for all regions from 333⅓ to 332⅔, and both are shown as 333.
-  expect not says_capped("", [("north", 266)])
-
-  // Without Bo, the high end is 180, but Bo's Alone is still shown.
-  expect says_capped("{right}{down} ", [("north", 266)])
-  expect not says_capped("{right}{down} ", [("north", 267)])
-}
-
-test "the caption for a cap fits beside the longest others, and takes no more lines" {
-  claims = claims_csv([cohort("North", monday, [24_000, 0, 1])])
-  storms = [
-    storm("Ada", monday - 70, [110_000, 0, 4_890_000]),
-    storm("Bo", monday - 63, [1, 0, 999]),
-  ]
-  caps: List<(Text, Cap)> = [("north", 1_000_000)]
-  app = sample_app(calendar: south_takes_none(), caps: caps, claims: claims, storms: storms)
-  screen = screen_after("", app)
-  expect screen.lines()[1..4] == [
-    " Projected 1,000,000+   Reported 24,001   To come 975,999+",
-    " + too early for a past storm, and a closure delays some   capped by policies",
-    " Range 987,245 to 1,000,000+   probably too narrow: under 3 past storms",
-  ]
-  expect has_words(screen, "[x] Bo 1,000 2d 1,000,000+") and screen.contains("q quit")
-}
-
-// Each storm has `scale` times Ada's claims.
-fn app_with_storms(names: [Text], scale: Int = 1) -> App {
-  by_delay = ada_delays.map(count => count * scale)
-  sample_app(storms: names.map(name => storm(name, monday - 70, by_delay)))
-}
-
-const cyclones: List<Text> = [
-  "Severe Tropical Cyclone Debbie 2017",
-  "Severe Tropical Cyclone Marcia 2015",
-  "Severe Tropical Cyclone Yasi 2011",
-]
-
-test "a long name is whole on a wide screen, and loses its middle on a narrow one" {
-  wide = screen_after("", app_with_storms(cyclones), (120, 24))
-  for name in cyclones { expect has_words(wide, "[x] {name} 1,000 1d 200") }
-
-  narrow = screen_after("", app_with_storms(cyclones))
-  for ending in ["ebbie 2017", "arcia 2015", " Yasi 2011"] {
-    expect has_words(narrow, "[x] Severe Tr…{ending} 1,000 1d 200")
-  }
-}
-
-test "the list of estimates tells the excluded storms apart too" {
-  (keys, columns, excluded) = each(
-    (" e", 120, cyclones[0][..]),
-    (" e", 80, "Severe Trop… Debbie 2017"),
-    (" {down} e", 80, "Sever… 2017, Sever… 2015"),
-  )
-  screen = screen_after(keys, app_with_storms(cyclones), (columns, 24))
-  expect has_words(screen, "171 to 229 {excluded}")
-}
-
-// The second takes two columns, and the third is two code points.
-const letters = ["n", "風", "e\u{301}"]
-
-type NameLength = Int where 2 <= it <= 60
-type NameLengths = List<NameLength> where 1 <= it.size <= 12
-type Letter = Int where 0 <= it <= 2
-type Digits = Int where 0 <= it <= 4
-type Wide = Int where 80 <= it <= 160
-
-test "whatever the names and the figures, a storm's row has its whole name, or both its ends" (
-  lengths: NameLengths,
-  letter: Letter,
-  digits: Digits,
-  columns: Wide,
-) {
-  ends = List.filled_by(lengths.size, at => "ABCDEFGHIJKL"[at..at + 1])
-  names = List.filled_by(lengths.size, at => "S{letters[letter].repeat(lengths[at] - 2)}{ends[at]}")
-  scale = 10.pow(digits)
-  claims = (1_000 * scale).with_commas()
-  screen = screen_after("", app_with_storms(names, scale), (columns, 32))
-  rows = screen.lines().filter_map(line => line.cut_text("│[x] ").1)
-  expect rows.size == names.size
-  for at, row in rows {
-    (name, figures) = row.cut(' ')
-    expect has_words(figures else "", "{claims} 1d 200 │")
-    if name != names[at] {
-      expect lengths[at] > if columns < 120 { 20 } else { 40 }
-      expect name.starts_with("S") and name.contains("…") and name.ends_with(ends[at])
-    }
-  }
-
-  // The graph gives up no room that the names don't use.
-  short = screen_after("", app_with_storms(["A"], scale), (columns, 32))
-  if graph_top(screen) != graph_top(short) and letters[letter] == "n" {
-    cell = claims.pad_start("Claims".size)
-    expect rows.any(row => (row.cut(' ').1 else "").starts_with(cell))
-  }
-}
-
-fn graph_top(screen: Str) -> Text {
-  top = screen.lines().first_where(line => line.contains("Past storms")) else panic("it's there")
-  copy top.cut_text("╮").0
 }
 
 // Each of these regions has two claims and one policy.
