@@ -1,15 +1,16 @@
 # Storm Claims Nowcast
 
-A live estimate, on a full terminal screen, of how many insurance claims a storm has caused,
-allowing for those that people haven't reported yet. It follows a growing claim file, fills a
-triangle of damage dates against days taken to report, and projects the rest from past storms.
+In the days after a storm, an insurer has seen only the earliest claims. This terminal program
+follows the growing claim file and estimates how many there will be in the end, going by how
+quickly people reported after past storms.
 
+## Try it
     stet build
     cp sample/history.jsonl tmp/
     tmp/main sample/claims.csv --past sample/past.csv --closed sample/closed.csv --history tmp/history.jsonl
 
-The sample is a made-up storm of 1,600 claims, seen on its seventh day. The past storm Cora was
-unusually slow, as its figure under Alone shows, so try excluding it.
+The sample is a made-up storm of 1,600 claims, seen on its seventh day. Your graph will end at the
+time that you run it.
 
 ```
  Storm Claims Nowcast   All regions
@@ -28,128 +29,73 @@ unusually slow, as its figure under Alone shows, so try excluding it.
 │     │                                   ││[x] Agnes       1,498     3d 1,763 │
 │2,500┤                ⣀⣀⣀⣀⣀⣀⣀⣀⣀⣀⣀⣀⣀⣀⣀⣀⣀⣀⣀││[x] Bram        2,192     4d 1,727 │
 │     │    ⣀⣀⣀⣀⡖⠒⠒⠒⠋⠉⠉⠉⠁        ⡀⡀⡀⡀⡀⡀⡀⡀⡂⡒││[x] Cora        1,731    11d 4,346 │
+│    0┤⣀⣀⣀⣀⡧⠤⠄⠄⠤⠤⠄⠄⠆⠊⠁⠁⠉⠉⠁⠁⠉⠉⠁⠁⠉          ││                                   │
+│     └────────────────────────────≈──────││                                   │
+│      Tue 10 Nov 09:00   Thu  7 Jan 16:59││                                   │
+│⠒ projected  ⠒ partial  ⠒ ⠒ range        ││                                   │
+│⠂⠂ reported  ▲ storms                    ││                                   │
+╰─────────────────────────────────────────╯╰───────────────────────────────────╯
+ No claims since Mon 2026-11-16, so the figures are as of that day
+ ←→ region  ↑↓ storm  Space exclude  [ ] days  e estimates  q quit
 ```
 
-"Rest" is the part of a row's projection that isn't in the cells on the screen. A `+` after a figure
-means that it's too early to project some damage dates, which count only as far as they're reported,
-or that a closure is still holding claims back. A caption says which. In the graph, Projected is
-solid, the ends of the range are dashed and Reported is dotted. ▲ marks a change in the excluded
-storms, and ≈ a gap of more than two days.
+- **Projected** is the estimate. A `+` after a figure means that it's too early to project some
+  damage dates, which count only as far as they're reported, or that a closure is holding claims back.
+- The **unfinished** day is the latest one in the claim file, which may still get more claims.
+- The triangle has a row for each damage date. **Rest** is the part of a row's projection that isn't
+  in the cells on the screen.
+- **Alone** is what Projected would be if that past storm were the only one included.
+- The **range** shows how much the included storms disagree, with a margin for chance.
+- The graph shows the earlier estimates. ▲ marks a change in the excluded storms, and ≈ marks a gap
+  of more than two days.
 
-A past storm's name is whole up to 20 characters on a screen of 80 columns, and up to 40 from 120.
-One that doesn't fit loses its middle. The graph gives up room only when a name needs it.
+Cora was unusually slow, so press ↓ twice and then Space to exclude it. Projected falls to 1,678.
 
 | Key | What it does |
 |-|-|
 | ← → | Switch region |
 | ↑ ↓, Space | Choose a past storm, and exclude it or bring it back |
 | `[` `]`, PgUp PgDn, Home | Scroll the triangle's days and dates, and go back to the start |
-| e | List the region's earlier estimates, with the ranges that they were made with |
+| e | List the region's earlier estimates and their ranges |
 | q | Quit |
 
-## Files
-The inputs are UTF-8 CSV with a header. Other columns are ignored, except as below. Dates are
-written as 2027-01-05, and may be followed by a time.
+## Your own files
+The inputs are UTF-8 CSV with a header. Dates are written as 2027-01-05, and a time may follow.
 
 | File | Columns |
 |-|-|
 | The claim file, checked every second | `claim_id`, `region`, `damage_date`, `report_date` |
 | `--past` | `storm`, `region`, `damage_date`, `report_date`, and `claims` if a row stands for several |
-| `--closed`, optional | A row for each day: `date`, `region` if it isn't every office, and `no_claims` (`yes`, `no` or blank). List closures during past storms too |
-| `--policies`, optional | A row for each region that has a cap: `region`, and `policies`, a whole number from 1 to a billion |
+| `--closed`, optional | `date`, `region` if it isn't every office, and `no_claims` (`yes`, `no` or blank) |
+| `--policies`, optional | `region`, and `policies`, a whole number from 1 to a billion |
 
-A misnamed column would change the answer, so the program doesn't start if the past storms have an
-unknown column and neither `claims` nor `claim_id`, or if the closures have one and no `region`.
+Give each closed day a row, including those during past storms. Offices are also closed on Saturdays
+and Sundays, unless you give `--weekend fri,sat`, say, or `--weekend none`. The estimates are kept
+in the `--history` file, as a line of JSON each, so use a new one for each storm.
 
-Offices are also closed on Saturdays and Sundays, unless you give `--weekend fri,sat`, say, or
-`--weekend none`. `--history` is where the estimates are kept, as a line of JSON each. Use a new one
-for each storm.
-
-### Stray quotes
-A quoted cell can have line breaks, so two stray quotes can make one row of the lines between them.
-If a row that spans lines is bad, its first line alone is the bad row. The claim file is read afresh
-from the next line, and a bad row in any other file stops the program from starting. A row is also
-bad if two of its lines each look like a whole row, with its cells and dates.
-
-That leaves a joined row that's good, and in which at most one line looks like a whole row. It can't
-be told from a row with a long note, so in any of the files it's taken with no warning. It can hide:
-- Rows that are bad anyway. If the note isn't the last column, the start of one and the end of
-  another can be taken as one good row.
-- One good row, if the lines with the two quotes both lack a cell or a date, and yet make a good row
-  together. That takes a column of notes that's neither first nor last.
-- In the policies, a good row even if the line with the other quote is otherwise good, when that
-  has a comma in a cell before `policies`, as in `south,"Smith, J",4000,"big`. The hidden region
-  then has no cap.
+**Write each export of the claim file under another name, and then rename it,** so that the program
+never sees half of one.
 
 ## The method
 For each region and damage date, the claims from finished days are divided by the share that past
-storms had reached by then. Delays are measured in office time, in which a closed day counts for
-part of a day and lengthens the day of reopening. Both amounts are measured from the past storms.
+storms had reached by then. The unfinished day's claims count as reported, but raise the projection
+only once there are more than the whole day was expected to bring. Each total is rounded only at
+the end, so the regions as they're shown needn't add up to All regions.
 
-A closure with `no_claims` of `yes` is a day on which no claims could be taken. It counts for
-nothing while it lasts, and all that it would have counted is added to the next open day. Claims
-that are dated on it still count. That goes for past storms too, where a run of closed days that
-includes one isn't used to measure the two amounts. Once the file reaches such a day, the region and
-All regions have a `+` until an open day after it has finished.
+Delays are measured in office time. A closed day counts for part of a day and lengthens the day of
+reopening, by amounts that are measured from the past storms. A `no_claims` day is one on which no
+claims could be taken, so all that it would have counted goes to the next open day.
 
-The latest day in the claim file is unfinished. Its claims count as reported, but raise the
-projection only once there are more than the whole day was expected to bring.
-
-A region has stalled if it has no claims after some day, although its projection by that method
-expects at least 10 on the finished days since. Its own latest report date is then its unfinished
-day, with a warning, until it has a later claim. Other regions keep the file's unfinished day.
-
-Past storms are taken to be fully reported. An included one gets a warning if it began less than 56
-days before the file's unfinished day, since one that's still open makes the estimate too low.
-
-Each Projected and Alone is rounded once, to the nearest claim, after adding up and after any caps.
-So **the regions' Projected and Alone add up to All regions only before rounding:** 150 regions
-that each show 4 can come to 667. Reported adds up exactly. On each screen the rows add up to
-Projected and the cells to their row, so a row or a cell can be up to one claim from its unrounded
-figure, and Rest up to two.
-
-## Alone, and the range
-Alone is what Projected would be if that storm were the only one included, with its own delays and
-its own worth of a closed day. Excluded storms show it too. Every region keeps the unfinished day
-that the estimate gives it. If it's too early for that storm to project a damage date, the date
-counts at the estimate's own figure, and Alone has a `+`.
+A region has **stalled** if it has sent nothing on finished days that should have brought at least
+10 claims. It gets a warning, and its own latest report date is its unfinished day until it sends more.
 
 The range runs from the lowest to the highest of Projected and the included storms' Alone figures.
-Each end is widened by a margin for chance, 2 × √(P × (P − F) ÷ F) rounded up, where P is Projected
-and F is the number of claims from finished days. The low end stops at Reported, and the high end
-has a `+` if any of those figures has. While F is 0, there's no range. Each screen gets its range
-from its own rounded figures, so the range for All regions isn't the sum of the regions' ranges.
+Each end is widened by 2 × √(P × (P − F) ÷ F), rounded up, where P is Projected and F is the number
+of claims from finished days. The low end stops at Reported, and the high end has a `+` if any of
+those figures has. While F is 0, there's no range.
 
-**The range is a guide, and not a confidence interval.** It shows how much the past storms disagree,
-so a storm that's quicker or slower than all of them can fall outside it. With fewer than three, the
-screen says that it's probably too narrow. Even the sample's range of three just misses its 1,600.
-
-This is how often the range for All regions held the true size of 100 made-up storms of 2,000
-claims (test/held.py). Each storm, past or live, had its own speed, with delays from two thirds to
-one and a half times the usual length.
-
-| Past storms included | 1 | 2 | 3 | 5 | 10 |
-|-|-:|-:|-:|-:|-:|
-| After three days | 15% | 50% | 67% | 81% | 89% |
-| After seven days | 15% | 57% | 68% | 80% | 96% |
-
-## Capping a region at its policies
-With `--policies FILE`, the program projects no further than each listed region's number of
-policies. The file is read once, at the start. A missing column, a bad row or a region that's listed
-twice stops the program from starting, and a region with no claims, past or present, gets a warning.
-
-- A region's Projected and each Alone are worked out as above, and then capped. All regions adds up
-  the capped figures. Stalls and every `+` are decided without the caps.
-- If the cap lowers Projected, the claims to come shrink in the same proportion for every damage
-  date and every projected cell.
-- The range is worked out from the capped figures, and then its high end is capped. For All regions
-  that cap is the file's total, and applies only if every region that has claims is listed.
-- Reported claims always count. If a region has more of them than policies, Projected, each Alone
-  and both ends of the range are Reported, and every screen has a warning that names it. Several
-  such regions share one warning. The high end for All regions is never below Projected.
-
-The screen says `capped by policies` while a cap lowers its Projected, any Alone or the high end.
-Estimates are recorded as they're shown, and the history doesn't say which of them were capped.
+With `--policies`, a listed region's Projected, Alone figures and high end are **capped** at its
+number of policies. Claims that have been reported still count, with a warning if they pass the cap.
 
 ## Limits
 On made-up storms of 20,000 claims that are as quick as the past ones, Projected is within 15% after
