@@ -3,9 +3,9 @@
 ## Rules that must always hold
 1. The projected count is never below the number already reported. Wherever there's a range, on the
    screen or in the history, Reported ≤ low end ≤ Projected ≤ high end.
-2. An unfinished day isn't treated as a complete one: a quiet morning doesn't pull the estimate down,
-   and a busy one isn't multiplied up. That goes for a stalled region's own unfinished day too, and
-   its stall changes no other region's figures.
+2. An unfinished day isn't treated as a complete one: a quiet morning doesn't pull the estimate
+   down, and a busy one isn't multiplied up. That goes for a stalled region's own unfinished day
+   too, and its stall changes no other region's figures.
 3. Earlier estimates and their ranges stay as they were, using only what was known at the time.
 4. A lull while the offices are closed isn't mistaken for a small storm, and a `no_claims` day never
    lowers a projection by being quiet.
@@ -49,7 +49,8 @@
 - Alone uses that storm's own delays and its own worth of a closed day, but the estimate's
   unfinished days. Excluded storms show it too. A date that's too early for that storm counts at
   the estimate's uncapped figure, and gives Alone a `+`.
-- Each screen's range comes from its own rounded figures, so All regions' isn't the sum of the others.
+- Each screen's range comes from its own rounded figures, so All regions' isn't the sum of the
+  others.
 - A range is called probably too narrow if fewer than three storms are included, counting any that
   has no claims in the region, or is too early to project it.
 
@@ -57,7 +58,8 @@
 - Stalls and every `+` are decided without the caps. All regions adds up the capped figures, and a
   range comes from the capped figures before its own high end is capped.
 - If a cap lowers Projected, the claims to come shrink in the same proportion in every row and cell.
-- If a region has more claims than policies, Projected, each Alone and both ends are Reported.
+- If a region has reported more claims than policies, Projected, each Alone and both ends are
+  Reported.
 - For All regions, the high end's cap is the whole file's total, even with listed regions that have
   no claims, but it never takes the high end below Projected. An unlisted region lifts that cap
   once it has a claim that's counted.
@@ -65,7 +67,8 @@
   even an excluded storm's. That goes by the rounded figures.
 
 ### The screen
-- All regions has the file's unfinished day. Its cell is marked as closed or projected if any
+- Each region's screen gives its own unfinished day, and All regions gives the file's.
+- A cell of All regions is marked as closed or projected if any
   region's is. It's finished only if its day is finished in every region, even one that has no
   claims for that damage date. Otherwise it has the claims so far, if any region's cell has.
 - The caption for a `+` gives the causes of every `+` in Projected, the range and Alone: too early,
@@ -102,8 +105,8 @@
 
 ### The history
 - An estimate is recorded as it's shown, for each region that has claims, whenever its figures, its
-  range, its unfinished day or the exclusions change. Alone isn't recorded. Those that can't be saved
-  are tried again each second, and printed at exit if need be.
+  range, its unfinished day or the exclusions change. Alone isn't recorded. Those that can't be
+  saved are tried again each second, and printed at exit if need be.
 - An estimate that was made without a range is never given one, in the list or in the graph.
 - A damaged line is skipped with a warning, and a repeated one is read once. A line whose range
   breaks rule 1 is damaged. A file that isn't a history is refused, as is one with no estimate and

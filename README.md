@@ -40,7 +40,8 @@ time that you run it.
 ```
 
 - **Projected** is the estimate. A `+` after a figure means that it's too early to project some
-  damage dates, which count only as far as they're reported, or that a closure is holding claims back.
+  damage dates, which count only as far as they're reported, or that a closure is holding claims
+  back.
 - The **unfinished** day is the latest one in the claim file, which may still get more claims.
 - The triangle has a row for each damage date. **Rest** is the part of a row's projection that isn't
   in the cells on the screen.
@@ -87,7 +88,8 @@ reopening, by amounts that are measured from the past storms. A `no_claims` day 
 claims could be taken, so all that it would have counted goes to the next open day.
 
 A region has **stalled** if it has sent nothing on finished days that should have brought at least
-10 claims. It gets a warning, and its own latest report date is its unfinished day until it sends more.
+10 claims. It gets a warning, and its own latest report date is its unfinished day until it sends
+more.
 
 The range runs from the lowest to the highest of Projected and the included storms' Alone figures.
 Each end is widened by 2 × √(P × (P − F) ÷ F), rounded up, where P is Projected and F is the number
@@ -97,97 +99,121 @@ those figures has. While F is 0, there's no range.
 With `--policies`, a listed region's Projected, Alone figures and high end are **capped** at its
 number of policies. Claims that have been reported still count, with a warning if they pass the cap.
 
-## Limits
-On made-up storms of 20,000 claims that are as quick as the past ones, Projected is within 15% after
-five days and 8% after seven. Sooner than that, it has been over 50% too high for a storm that began
-on a Saturday. Around a closure that took no claims but wasn't marked `no_claims`, it has been over
-50% too low, with a warning, and then 35% too high. It hasn't been tried on real claims.
-
-The rules for stalls, `no_claims` days and recent storms are guesses.
-- A small region's stall isn't noticed, and nor is any stall until a whole silent day has finished.
-- A backlog that takes days to clear makes the estimate too low meanwhile, even after the `+` goes.
-- A past storm that's still receiving claims after 56 days gets no warning.
-
-**Write each export under another name, and then rename it.** Otherwise part of one can be recorded
-as an estimate: after a long pause, if the screen starts in the middle of it, or if a batch is added
-slowly and out of date order. The other limits are these:
-- A file that gets whole days in a nightly batch is projected a day later than it could be.
-- In very small regions, most claims on the unfinished day are more than it was expected to bring.
-  With many such regions, All regions can be too high by up to that day's claims, until it finishes.
-- In an export that's still being written but is hours behind, one mistyped date can finish a day
-  early, and the estimate dips until it catches up.
-- A row that's pasted into a note is usually counted in place of the note's own, with a warning.
-- A region with a `no_claims` day and no claims yet has no screen, so its `+` is only in All regions.
-- A misnamed `no_claims` isn't noticed if the closures have `region`. Those days count as ordinary
-  closures, with no `+`.
-- If two screens share a history, a restart takes the exclusions of the one that recorded last.
-- The graph doesn't go back to before the screen was first run, and estimates from before the
-  program had ranges have none.
-- The warning about unknown regions in the closures or the policies has one line. It says how many
-  there are, but later names can be off its edge.
-- Warnings come first on a short screen. At 24 rows, a dozen leave no room for the past storms.
-
 ## What's proved
-The proofs cover what happens between reading and drawing. Reading the files and the clock, noticing
-that the claim file has changed, and drawing the figures, captions and warnings are only tested.
+These rules hold for every input, in the code between reading the files and drawing the screen.
 
-- **Never below what's reported.** No projected total is below the reported count beside it: for a
-  damage date, a region, the whole storm or an estimate read from the history.
-- **The file's unfinished day** is its latest report date that isn't in the future. Here and below,
-  that means after today or after the day that the file was written. A stalled region has its own
-  latest report date instead. Deciding which regions have stalled is only tested.
-- **An unfinished day isn't treated as a complete one.** Its claims, and no others, are kept apart
-  from the finished ones. While it stays the unfinished day, being quiet can't lower Projected, and
-  each claim on it adds at most one. That isn't so of each row of the triangle, which rounding or a
-  cap can move when another row changes.
-- **Each claim is counted once.** Each row that's read from the claim file is counted, or else added
-  to the number of bad or repeated rows. Reported, for a region or the whole storm, is the number of
-  claims counted there that aren't dated in the future. Splitting the file into rows is only tested.
-- **Projected is rounded only once.** However many regions and damage dates there are, it's the sum
-  of their unrounded figures, after any caps, to the nearest claim. Reported adds up exactly. The
-  triangle's cells, the totals beside its rows, and adding up and rounding Alone are only tested.
-- **Earlier estimates stay as they were.** While the program runs, new claims, a new date or an
-  exclusion never change or remove one, or its range. The only way it writes a file is by adding
-  lines, and estimates count as saved only once that has succeeded. Turning them into lines, and
-  reading them back, are only tested.
-- **An estimate uses only what was known at the time:** that day's date, the claims read so far and
-  the included storms. A claim that's dated in the future changes nothing, except that it still
-  replaces an earlier row with its id. Each region's current Projected, Reported and range are
-  always its latest recorded estimate. That the screen gets that same range is only tested.
-- **An excluded storm has no effect.** Projected and the range are what the other storms would give
-  by themselves. Keeping an exclusion across a restart is only tested.
-- **Reported ≤ low end ≤ Projected ≤ high end** in every range that's shown or recorded. A range
-  that's read from the history is checked as it's read.
-- **The range's formula** gives the ends, the margin and the `+` that are described above, and gives
-  a range whenever there are claims from finished days. No Alone is ever out of date. That the
-  formula is given the right figures, and that its answer is the one shown, are only tested.
-- **No claim is projected beyond a region's cap.** Its Projected, each Alone and its high end are at
-  most the cap, unless more claims than that have been reported, and then they're Reported. That an
-  Alone counts the same reported claims as Projected is only tested. If every region that has claims
-  is listed, the high end for All regions is at most the file's total, or Projected if that's higher.
-- **A cap lowers Projected only if it's above the cap,** and then to the cap or Reported, whichever
-  is higher. That can move the low end too. A cap changes no stall, and no other region's Projected
-  or Reported. It's only tested that Alone, the range and the cells stay the same in other regions
-  and where no cap is reached, and that the claims to come shrink in proportion.
-- **The regions that have more claims than policies** are all found, and no others. Wording and
-  showing their warning are only tested.
+- No projected total is below the reported count beside it. In every range that's shown or recorded,
+  Reported ≤ low end ≤ Projected ≤ high end. A line of the history is checked for this as it's read.
+- Each row that's read from the claim file is counted once, or else added to the number of bad or
+  repeated rows. Reported is the number of counted claims that aren't dated in the future, which
+  means after today or after the day that the file was written.
+- The unfinished day is the latest report date that isn't in the future, or a stalled region's own.
+  Its claims are kept apart from the finished ones. While it stays the unfinished day, being quiet
+  can't lower Projected, and each claim on it adds at most one.
+- Projected is the sum of the unrounded figures, after any caps, to the nearest claim.
+- Each region's current Projected, Reported and range are its latest recorded estimate, and come
+  only from that day's date, the claims read so far and the included storms. A claim that's dated
+  in the future changes nothing, except that it replaces an earlier row with its id.
+- An excluded storm has no effect on Projected or the range, and no Alone is ever out of date.
+- The range's formula gives the ends and the `+` that are described above, for the figures it's
+  given.
+- Earlier estimates are never changed or removed while the program runs. It only ever adds lines to
+  a file, and estimates count as saved only once that has succeeded.
+- A region's Projected, Alone figures and high end pass its cap only to count reported claims. If
+  every region with claims has a cap, All regions' high end passes the file's total only to reach
+  Projected.
+- A cap lowers Projected only if it's above the cap, and no further than it must. It changes no
+  stall, and no other region's Projected or Reported. The regions that have more claims than
+  policies are all found, and no others.
 
-The proofs don't rule out a crash. The program checks these as it runs, and would stop if one failed:
-- The share of claims that past storms had reached is from 0 to 100%, and doesn't fall during the
-  unfinished day or a region's silence.
-- The claims from finished days are no more than Reported.
-- A row's cells come from within its claims to come.
-- No count overflows.
+The proofs don't rule out a crash. The program checks as it runs that no count overflows, and that
+its shares and counts are consistent with each other, and it would stop if they weren't.
 
-**How good the estimate is isn't proved.** The past storms' delays, the allowance for closed offices,
-Alone and the `+` on Projected are only tested. So are the rules that a stall changes no other
-region's figures and that a quiet `no_claims` day never lowers a projection. They're compared with a
-slow, plain model (src/plain_model.tests) on generated storms with several regions, damage dates,
-stalls and closures, and with the true size of made-up storms. It's also only tested that a share of
-exactly 2% is enough, that a bad row hides no good claim, that misnamed columns are refused, that
-recent storms get a warning, and that saved estimates come back after a power cut or a full disk.
+## What's only tested
+- **How good the estimate is isn't proved.** The past storms' delays, the allowance for closures,
+  finding stalls, Alone, the `+` on Projected and the triangle's rows and cells are compared with a
+  slow, plain model (src/plain_model.tests). Projected is also compared with made-up storms.
+- Tests show that a stall changes no other region's figures, that a quiet `no_claims` day never
+  lowers a projection, and that a share of exactly 2% is enough to project from.
+- They show that a cap shrinks the claims to come in proportion, and that it changes no Alone, range
+  or cell in other regions or where it isn't reached.
+- They cover reading the clock and the files, including splitting them into rows, refusing misnamed
+  columns, noticing changes, and that a bad row hides no good claim.
+- They cover saving estimates and exclusions, and reading them back after a power cut or a full
+  disk.
+- They cover all that's drawn, including the warnings, and that the range is worked out from the
+  right figures and is the one that's shown.
+
+`stet prove` checks the proofs, and `stet test --scripts` runs the tests.
+
+## Limits
+Those that can mislead you most come first. The program hasn't been tried on real claims, and its
+rules for stalls, `no_claims` days and recent storms are guesses.
+
+**The range is a guide, and not a confidence interval.** A storm that's quicker or slower than all
+the past ones can fall outside it, as the sample's does. This is how often it held the true size of
+100 made-up storms of 2,000 claims, each with delays from two thirds to one and a half times the
+usual.
+
+| Past storms included | 1 | 2 | 3 | 5 | 10 |
+|-|-:|-:|-:|-:|-:|
+| After three days | 15% | 50% | 67% | 81% | 89% |
+| After seven days | 15% | 57% | 68% | 80% | 96% |
+
+**Early estimates are rough.** On made-up storms of 20,000 claims that are as quick as the past
+ones, Projected is within 15% after five days and 8% after seven. Sooner than that, it has been over
+50% too high for a storm that began on a Saturday.
+
+**A storm can look finished when it isn't.**
+- A storm with no claims on its first day shows none to come on its second, with no `+`.
+- One mistyped report date can finish days early. The estimate dips until a late export catches up,
+  and if an old export is written again, it can show none to come.
+- A weekend at the very start of a past storm isn't measured. A closed day can then count for
+  nothing, which can leave none to come.
+
+**Stalls, closures and small regions can skew it.**
+- One claim ends a stall, even if the days before it are still missing. A small region's stall isn't
+  noticed, and nor is any until a whole silent day has finished.
+- Around a closure that took no claims but wasn't marked `no_claims`, Projected has been over 50%
+  too low, with a warning, and then 35% too high. A misnamed `no_claims` column can do that
+  unnoticed.
+- A backlog that takes days to clear makes the estimate too low, even after the `+` goes. A stalled
+  region loses its closure's warning before an open day has finished there.
+- Claims that are dated on a `no_claims` day are multiplied up.
+- With many very small regions, All regions can be too high by up to the unfinished day's claims.
+
+**Some mistakes in the files get no warning.**
+- A past storm that's still receiving claims makes the estimate too low. It gets no warning after 56
+  days, or if one of its damage dates is mistyped as older, or if it reuses an older storm's name.
+- Rows that repeat a `claim_id` in the past storms all count.
+- Past storms or policies that are cut short in their last number are accepted. If an optional
+  column is there twice, the first is used.
+- Two stray quotes can join several lines into one good row. Unless two of those lines look like
+  whole rows, it's taken for a row with a long note. That can hide bad rows, or make one good row
+  of two. It can hide a good claim if the notes are neither the first column nor the last, and a
+  region's cap if a quoted comma comes before `policies`.
+
+**The history can mislead.**
+- Part of an export can be recorded for good, even as 0. That happens if it pauses for ten seconds,
+  if the program starts in the middle of it, or if a batch is added slowly and out of date order.
+- It doesn't mark a cap, so adding one looks like a fall.
+- A restart takes the exclusions of whichever screen recorded last. If the only included storms have
+  left the file, the excluded ones come back without a word.
+- If it's removed during a run, it's begun again with no warning. A file that replaces it is added
+  to, whatever that is.
+
+**The rest are smaller.**
+- A note with a line that looks like a row can cost its claim, with a warning, or be counted in its
+  place. In the other files, it stops the program from starting.
+- A file that gets whole days in a nightly batch is projected a day later than it could be.
+- A region with a `no_claims` day and no claims yet has no screen, so its `+` is only in All
+  regions.
+- The graph goes back only to the first run, and estimates from before the program had ranges have
+  none.
+- The warning about unknown regions gives their number, but later names can be off its edge.
+- On 24 rows, six warnings can leave the graph blank, and a dozen leave no room for the past storms.
 
 ## Speed
 With two million claims and a million past ones, it starts in about 3 seconds and uses 400 MB. With
 500,000 claims, 150 regions and 20 past storms, the slowest key, Space, takes about 0.2 seconds, or
-0.7 with a year of damage dates, with or without caps.
+0.7 with a year of damage dates.
