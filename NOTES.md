@@ -49,8 +49,7 @@
 - Alone uses that storm's own delays and its own worth of a closed day, but the estimate's
   unfinished days. Excluded storms show it too. A date that's too early for that storm counts at
   the estimate's uncapped figure, and gives Alone a `+`.
-- Each screen's range comes from its own rounded figures, so All regions' isn't the sum of the
-  others.
+- Each screen's range comes from its own rounded figures, so the ranges don't add up.
 - A range is called probably too narrow if fewer than three storms are included, counting any that
   has no claims in the region, or is too early to project it.
 
@@ -68,9 +67,9 @@
 
 ### The screen
 - Each region's screen gives its own unfinished day, and All regions gives the file's.
-- A cell of All regions is marked as closed or projected if any
-  region's is. It's finished only if its day is finished in every region, even one that has no
-  claims for that damage date. Otherwise it has the claims so far, if any region's cell has.
+- A cell of All regions is marked as closed or projected if any region's is. It's finished only if
+  its day is finished in every region, even one that has no claims for that damage date. Otherwise
+  it has the claims so far, if any region's cell has.
 - The caption for a `+` gives the causes of every `+` in Projected, the range and Alone: too early,
   a closure, or both. If it's too early only for a past storm alone, it says that.
 - In the graph, Projected is solid, the ends of the range are dashed and Reported is dotted.
